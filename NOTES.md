@@ -1,0 +1,46 @@
+# Notes
+
+## Open questions for the owner
+The brief is silent on these. Each has the answer that the app gives today.
+
+- **If a firm has two safety managers, which is "the manager"?** The one who wrote the briefing. The other has to be told like anyone else. If the writer leaves, their chains still count, but nobody new can get to step 1.
+- **Should the words be hidden until someone has heard them?** No. Safety information is never kept from a worker. Reading it just doesn't count as being briefed.
+- **What if a teller loses their chain before the listener confirms?** The listener may still confirm, since they did hear it, and is warned that it won't cover them. It starts to count if the teller gets back to step 2 or nearer.
+- **Is every briefing for the whole firm?** Yes, including people who join while it's open, and people who are on no crew.
+
+## Rules that must always hold
+### Who may see and do what
+- A **visitor** sees only the sign-in form. Nobody has an account unless a safety manager invited them.
+- A **worker** sees every briefing, who told whom, and who is covered. They confirm what they were told, pass on what they've been briefed on, and ask questions.
+- A **foreman** is a worker who also has their own crew's page, which shows who is uncovered and who could tell them.
+- A **safety manager** also writes, corrects and closes briefings, answers questions, has every crew's page, and looks after people and crews. Nobody else can do those things.
+- Only safety managers see email addresses.
+
+### Tellings
+- A telling counts only once its listener confirms it.
+- Nobody can confirm for someone else, not even a safety manager.
+- Nobody can record a telling in someone else's name, or to themselves.
+- A person's step is the length of their shortest confirmed chain to the manager. They're covered if that's three or fewer.
+- Only someone who is covered can pass a briefing on, and not from step 3.
+- Canceling a telling uncovers exactly those who are left without a chain of three steps or fewer. It never covers anyone.
+- Only its teller, its listener or a safety manager can cancel a telling.
+- A telling is never erased or rewritten, and a canceled one stays canceled.
+- Nobody has two tellings of one briefing from the same teller, unless the earlier one was canceled.
+
+### Briefings
+- A briefing's words never change once a telling of it has been recorded.
+- A briefing is never erased, and its writer never changes.
+- A closed briefing takes no new tellings, confirmations or questions.
+
+### Questions
+- Only someone who has been told a briefing can ask about it, and only in their own name.
+- Only the asker and the safety managers can tell who asked a question.
+- Nobody else can read a question until a safety manager shares it, with its answer.
+
+## Other rules that a user would notice
+- Someone who is already covered can be told again, by someone else. That may shorten their chain, and gives them a second one to fall back on.
+- A listener who says "I didn't hear it" cancels that telling. The teller can record a new one.
+- Before a telling is canceled, the app names everyone who would be uncovered. If that list changes meanwhile, it asks again.
+- A mistaken telling can be canceled even after its briefing has been closed.
+- Someone who has left can't sign in or be told, and isn't counted or suggested as a teller. What they told others still counts.
+- A due date can't be set in the past. Passing it only marks the briefing as overdue.
