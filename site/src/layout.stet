@@ -1,0 +1,70 @@
+// What the screens share.
+import avatar { Avatar }
+import icons { Icon }
+import router
+import widgets/dialog
+import widgets/menus
+import widgets/toasts
+import ./sign_in { SignInAgain }
+import ../../src/account
+
+// Goes around every screen, including the sign-in form.
+pub view Layout(children: view()) {
+  <title>"Briefed Face to Face"</title>
+  if Server.session_ended { <SignInAgain/> }
+
+  // An invisible screen keeps its typing and its scroll position.
+  <div class.signed-out={Server.session_ended}>children()</div>
+  <dialog.ConfirmDialog/>
+  <toasts.ToastList/>
+
+  // The last title wins, and the screen's may be private.
+  if Server.session_ended { <title>"Sign in again"</title> }
+}
+
+// Goes around the screens that need an account.
+pub view Shell(children: view()) in Layout {
+  live me = await Server.account.me()
+  live section = router.segments().first() else "briefings"
+
+  // Shows what everyone else has done meanwhile.
+  task live { await Server.follow_changes() }
+
+  <div class="shell">
+    <header>
+      <a class="brand" href="/"><Icon name={icons.hard_hat}/>"Briefed Face to Face"</a>
+      <nav>
+        <a href="/" aria-current={if @section == "briefings" { "page" }}>
+          <Icon name={icons.megaphone}/>
+          "Briefings"
+        </a>
+        if @me.is_manager {
+          <a href="/people" aria-current={if @section == "people" { "page" }}>
+            <Icon name={icons.contact}/>
+            "People"
+          </a>
+        }
+      </nav>
+      <AccountMenu name={@me.name}/>
+    </header>
+    <main class="flow">children()</main>
+  </div>
+}
+
+view AccountMenu(name: Str) {
+  <menus.Menu class="ghost end" aria-label="Account: {name}">
+    view label() {
+      <Avatar name={name}/>
+      <span class="wide-only">{name}</span>
+    }
+    <menus.MenuLink href="/account">"Change password"</menus.MenuLink>
+    <menus.MenuItem on.click={Server.sign_out("/")}>"Sign out"</menus.MenuItem>
+  </menus.Menu>
+}
+
+// Goes around the screens that a visitor can see.
+pub view Entrance(children: view()) in Layout { <main class="flow narrow">children()</main> }
+
+// An input and its label. If what's typed is refused, Stet puts the reason after the label, inside
+// the div.
+pub view Field(label: Str, ...input) {<div><label>{label} <input .../></label></div>}

@@ -1,0 +1,41 @@
+// Signing in, which loads the page afresh at the same address.
+import icons { Icon }
+import ./layout { Field }
+import ../../src/account
+
+pub view SignInForm() {
+  <div class="card stack sign-in">
+    <hgroup>
+      <h1><Icon name={icons.hard_hat}/>"Briefed Face to Face"</h1>
+      <p>"Safety briefings, passed on aloud, and never more than three steps from the source."</p>
+    </hgroup>
+    <form on.submit={await Server.account.sign_in(form)}>
+      <Field label="Email" name="email" type="email" required autocomplete="username"/>
+      <Field
+        label="Password"
+        name="password"
+        type="password"
+        required
+        autocomplete="current-password"
+      />
+      <button class="primary">"Sign in"</button>
+      // This loads a new page, so that SignInAgain doesn't stay over it.
+      <a href="/forgot-password" rel="external">"Forgot your password?"</a>
+    </form>
+    <p class="muted">"No account yet? Ask your safety manager to invite you."</p>
+  </div>
+}
+
+// For a session that ends while a screen is open. The same member signs in with no reload.
+pub view SignInAgain() {
+  // Escape does nothing, since there's no screen to go back to.
+  <dialog aria-label="Sign in again" class="sign-in-again" on.cancel={}>
+    <SignInForm/>
+
+    // This follows the form so that it doesn't get the focus, where a typed space would press it.
+    <div class="row">
+      <p>"Your session has ended."</p>
+      <button class="end" on.click={Nav.reload()}>"Continue as a visitor"</button>
+    </div>
+  </dialog>
+}

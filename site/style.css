@@ -1,0 +1,13 @@
+@import "stet/look";
+
+/* High-visibility orange, on the cool gray of galvanized tube. */
+@palette { color: #d9480f; gray: cool }
+
+.short-form { max-width: 28rem }
+
+.sign-in { width: 100%; max-width: 26rem; margin-inline: auto }
+.signed-out { visibility: hidden }
+.sign-in-again { width: 26rem; border: 0; background: none; box-shadow: none }
+.sign-in-again[open] { display: grid; gap: 1rem }
+.sign-in-again > .row { order: -1 }
+.sign-in-again::backdrop { background: var(--background) }

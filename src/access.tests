@@ -1,0 +1,50 @@
+import server/access_test { Customer }
+import server/scenarios { anonymous }
+import server/two_worlds
+import ./account { signed_in }
+import ./briefings { written }
+import ./main { play }
+import ./people { invited }
+
+// This fails if a user can see or change what's another's, or use what's only for managers. It
+// finds each export by itself. What the whole firm shares is listed here.
+test "each route keeps users apart" with scenarios {
+  set_time_limit(5m)
+  access_test.run(play, set_up_users, [
+    :shared("/_calls/reset/*"),
+    :shared("/_calls/briefings/list"),
+  ])
+}
+
+// The test above lets a `:shared` route send anything. This one plays a scene twice, changing only
+// a secret, and fails if any route then sends an outsider something different. Copy it for each
+// thing that your app hides, such as a private title or a bid.
+test "only a manager can tell what someone's email address is" with scenarios {
+  set_time_limit(5m)
+  two_worlds.run(play, worlds => {
+    (admin, (bo, _)) = (signed_in("admin"), invited("bo"))
+    _ = worlds.secretly_either(
+      owner: admin,
+      outsiders: [bo, anonymous()],
+      () => admin.post_call(Server.people.invite("Ann", "ann@example.com", :worker)),
+      () => admin.post_call(Server.people.invite("Ann", "amy@example.com", :worker)),
+    )
+  })
+}
+
+// This is called for each of two users, on one server. If the test can't make an export work, it
+// prints a line to add here, and a release waits for that.
+fn set_up_users(name: Str) -> Customer {
+  (manager, (worker, _), (signed_out, _)) =
+    (signed_in("admin"), invited(name), invited("old-{name}"))
+  expect signed_out.post("/_calls/sign_out", "").status() == 204
+  (leaver, leaver_id) = invited("left-{name}", :manager)
+  _ = written(manager, "Ties at {name}")
+  Customer {
+    people: [worker],
+    staff: [copy manager],
+    staff_only: ["/_calls/people/*", "/_calls/briefings/write"],
+    refused: [(signed_out, "/_calls/account/me")],
+    leavers: [(leaver, manager.new_call(Server.people.set_disabled(leaver_id, true)))],
+  }
+}

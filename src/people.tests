@@ -1,0 +1,59 @@
+import test_tabs { open_tab }
+import server/scenarios { TestClient, anonymous, checkpoint }
+import ./account { mailed_code, signed_in }
+import ./main { play }
+import ./people
+import ./reset
+import ./roles { Role }
+
+// Returns someone whom the admin has invited, and their account's id.
+pub fn invited(name: Str, role: Role = :worker) -> (TestClient, Text) {
+  (admin, since) = (signed_in("admin"), checkpoint())
+  admin.send(Server.people.invite(name, "{name}@example.com", role))
+  anonymous().send(Server.reset.set_password(mailed_code(name, since), "a-password"))
+  (signed_in(name), id_of(admin, name))
+}
+
+fn id_of(staff: TestClient, name: Str) -> Text {
+  everyone = staff.send(Server.people.list())
+  copy (everyone.first_where(it => it.email == "{name}@example.com") else panic("not listed")).id
+}
+
+test "an admin invites someone as a manager, demotes them, and disables them"
+    with scenarios, test_tabs {
+  play(() => {
+    (office, since) = (signed_in("admin").open_tab("/account"), checkpoint())
+    office.click("People")
+    office.type("Their name", "ann")
+    office.type("Their email", "ann@example.com")
+    office.type("Their role", "manager")
+    office.click("Invite")
+    anonymous().send(Server.reset.set_password(mailed_code("ann", since), "a-password"))
+
+    ann = signed_in("ann")
+    expect ann.send(Server.people.list()).size == 2
+    office.click("Make ann@example.com worker")
+    expect ann.send(Server.people.list()) fails e and e.kind is :forbidden
+    office.click("Disable ann@example.com")
+    expect ann.send(Server.people.list()) fails e and e.kind is :signed_out
+  })
+}
+
+test "a worker can't invite, promote or disable anyone" with scenarios {
+  play(() => {
+    ((ann, ann_id), (_, bo_id)) = (invited("ann"), invited("bo"))
+    inviting = Server.people.invite("cy", "cy@example.com", :worker)
+    expect ann.send(inviting) fails e and e.kind is :forbidden
+    expect ann.send(Server.people.set_role(ann_id, :manager)) fails e and e.kind is :forbidden
+    expect ann.send(Server.people.set_disabled(bo_id, true)) fails e and e.kind is :forbidden
+  })
+}
+
+test "an admin can disable another, even the first, but not themselves" with scenarios {
+  play(() => {
+    ((ann, ann_id), first) = (invited("ann", :manager), signed_in("admin"))
+    ann.send(Server.people.set_disabled(id_of(ann, "admin"), true))
+    expect first.send(Server.people.list()) fails e and e.kind is :signed_out
+    expect ann.send(Server.people.set_disabled(ann_id, true)) fails e and e.kind is :forbidden
+  })
+}

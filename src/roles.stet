@@ -1,0 +1,12 @@
+// Each account has one role, which is saved as its rank (`user.role`).
+pub type Role = worker | manager
+
+// The gap is for roles that are added later, since a saved rank can't change its meaning.
+pub table Role.rank(self) -> Int {
+  :worker  => 0
+  :manager => 5
+}
+
+pub fn with_rank(rank: Int) -> Role {
+  if rank >= Role.manager.rank() { :manager } else { :worker }
+}

@@ -1,0 +1,45 @@
+// These tests break each rule on purpose. The mutations never do, so nothing else would notice if a
+// rule were weakened or removed.
+
+// Mo is a manager, and has written the briefing "b".
+fn sample_state() -> State {
+  var sample = State {}
+  sample.briefings.insert("b", briefing_by("mo"))
+  sample
+}
+
+fn briefing_by(author_id: Str) -> Briefing {
+  Briefing {
+    author_id,
+    written_at: Moment.epoch(),
+    wording: Wording { title: "Ties", script: "Never remove a tie." },
+  }
+}
+
+// Returns the name of the rule that this edit breaks, or "" if it's allowed.
+fn broken_by(user_id: Str, make_edit: fn(edit State)) -> Text {
+  role = if user_id is "mo" | "max" { Role.manager } else { Role.worker }
+  before = sample_state()
+  var after = copy before, tx = saved_state.fake_tx(user_id, Moment.epoch(), role.rank())
+  make_edit(edit after)
+  saved_state.run_rules(before, after, edit tx)
+  if tx.broken_rule is some(rule) { "{rule.text()}" } else { "" }
+}
+
+test "only a manager can set someone else's name" {
+  expect broken_by(each("ann", "mo"), db => db.names.put("ann", "Ann")) == ""
+  expect broken_by("bo", db => db.names.put("ann", "Ann")) != ""
+}
+
+test "only a manager can write or change a briefing" {
+  expect broken_by("max", db => db.briefings.put("c", briefing_by("max"))) == ""
+  expect broken_by("ann", db => db.briefings.put("c", briefing_by("ann")))
+    == "only a manager can write or change a briefing"
+}
+
+test "a briefing stays, in its writer's name" {
+  rule = "a briefing stays, in its writer's name"
+  expect broken_by("max", db => db.briefings.put("c", briefing_by("mo"))) == rule
+  expect broken_by("max", db => db.briefings.put("b", briefing_by("max"))) == rule
+  expect broken_by("mo", db => db.briefings.remove("b")) == rule
+}
