@@ -11,3 +11,8 @@
 .sign-in-again[open] { display: grid; gap: 1rem }
 .sign-in-again > .row { order: -1 }
 .sign-in-again::backdrop { background: var(--background) }
+
+/* An avatar, a name and a line under it. */
+.person { display: flex; align-items: center; gap: 0.75rem; min-width: 0 }
+.person > div { min-width: 0; overflow-wrap: anywhere }
+.person small { display: block; color: var(--muted-foreground) }

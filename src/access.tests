@@ -4,7 +4,7 @@ import server/two_worlds
 import ./account { signed_in }
 import ./briefings { written }
 import ./main { play }
-import ./people { invited }
+import ./people { Profile, invited, invited_manager }
 
 // This fails if a user can see or change what's another's, or use what's only for managers. It
 // finds each export by itself. What the whole firm shares is listed here.
@@ -26,8 +26,8 @@ test "only a manager can tell what someone's email address is" with scenarios {
     _ = worlds.secretly_either(
       owner: admin,
       outsiders: [bo, anonymous()],
-      () => admin.post_call(Server.people.invite("Ann", "ann@example.com", :worker)),
-      () => admin.post_call(Server.people.invite("Ann", "amy@example.com", :worker)),
+      () => admin.post_call(Server.people.invite("ann@example.com", Profile { name: "Ann" })),
+      () => admin.post_call(Server.people.invite("amy@example.com", Profile { name: "Ann" })),
     )
   })
 }
@@ -38,13 +38,13 @@ fn set_up_users(name: Str) -> Customer {
   (manager, (worker, _), (signed_out, _)) =
     (signed_in("admin"), invited(name), invited("old-{name}"))
   expect signed_out.post("/_calls/sign_out", "").status() == 204
-  (leaver, leaver_id) = invited("left-{name}", :manager)
+  (leaver, leaver_id) = invited_manager("left-{name}")
   _ = written(manager, "Ties at {name}")
   Customer {
     people: [worker],
     staff: [copy manager],
-    staff_only: ["/_calls/people/*", "/_calls/briefings/write"],
+    staff_only: ["/_calls/people/*", "/_calls/crews/*", "/_calls/briefings/write"],
     refused: [(signed_out, "/_calls/account/me")],
-    leavers: [(leaver, manager.new_call(Server.people.set_disabled(leaver_id, true)))],
+    leavers: [(leaver, manager.new_call(Server.people.mark_left(leaver_id)))],
   }
 }

@@ -1,92 +1,125 @@
-// What staff and admins do to other people's accounts. Each can change those of a lower rank, and
-// admins can also demote or disable each other. Nobody can change their own, so an admin is always
-// left.
+// What safety managers do to accounts. A manager can demote or disable another, but not themselves,
+// so one is always left.
 //
 // Nothing here sets a password or an address, since whoever can do that can sign in as anyone, and
-// read what's private to them. People choose their own passwords, by a link that's mailed to them.
+// confirm for them. People choose their own passwords, by a link that's mailed to them.
+import calls { Edit }
 import server/backend { After, Staff, Tx }
 import server/members
 import server/password_reset
-import ./account
-import ./account { UserName }
 import ./account_mail
 import ./roles
 import ./roles { Role }
-import ./state { database, State }
+import ./state { database, Person, State }
 
-// If the role went to whoever joined first, a stranger could take over a new server. If no admin
+// If the role went to whoever joined first, a stranger could take over a new server. If no manager
 // can sign in, a new ADMIN_EMAIL adds another, who can then disable the old ones.
-pub fn add_first_admin() {
+pub fn add_first_manager() {
   members.add_admin_from_env_with(
     "ADMIN_EMAIL",
     "ADMIN_PASSWORD",
     database,
     Role.manager.rank(),
-    (draft, admin) => { draft.state.names.insert(admin.id, "Admin") },
+    (draft, manager) => {
+      draft.state.people.insert(manager.id, Person { name: "Safety manager" })
+    },
   )
 }
 
-pub data Person {
-  key id: Text,
-  name: Text,
-  email: Text,
-  role: Role,
-  is_invited: Bool,
-  is_disabled: Bool,
-  may_change: Bool,
+// What a manager can edit about someone.
+pub data Profile { name: state.UserName, crew_id: Text? = none, is_foreman: Bool = false }
+
+fn Profile.new(person: Person) -> Profile {
+  Profile { name: person.name, crew_id: person.crew_id, is_foreman: person.is_foreman }
 }
 
-export query list(staff: Staff) -> List<Person> {
-  database.members().list().items.map(member => Person {
+pub type Status = active | invited | left
+
+pub data Account {
+  key id: Text,
+  profile: Profile,
+  email: Text,
+  role: Role,
+  status: Status,
+  is_me: Bool,
+}
+
+export query list(staff: Staff) -> List<Account> {
+  database.members().list().items.filter_map(member => Account {
     id: member.id,
-    name: account.name_of(database.state(), member.id),
+    profile: Profile(try database.state().people.get(member.id)),
     email: member.name,
     role: roles.with_rank(member.role),
-    is_invited: member.invited,
-    is_disabled: member.disabled,
-    may_change: member.id != staff.id,
+    status: if member.disabled { :left } else if member.invited { :invited } else { :active },
+    is_me: member.id == staff.id,
   })
 }
 
-// Adds a member, and mails them a link. Until they've used it, inviting them again sends a new one.
+// Adds a worker, and mails them a link. Until they've used it, inviting them again sends a new one.
 // Checking the mail settings needs a port, which a transaction can't use. So this returns `After`,
 // and Invitation's `save` is the transaction.
-export mutation invite(_: Staff, name: UserName, email: Text, role: Role) -> After<Invitation, ()> {
+export mutation invite(_: Staff, email: Text, profile: Profile) -> After<Invitation, ()> {
   account_mail.check_can_send()
-  After(Invitation { name, email, role })
+  After(Invitation { email, profile })
 }
 
-data Invitation { name: UserName, email: Text, role: Role }
+data Invitation { email: Text, profile: Profile }
 
 Invitation is backend.Change {
   fn save(self, staff: Staff, edit db: State, edit tx: Tx) {
     member = password_reset.invite(edit tx, @email, members.as_staff(staff), database)
-    members.set_role(edit tx, member.id, @role.rank(), members.as_staff(staff), database)
-    db.names.put(member.id, @name)
+    save_profile(edit db, member.id, @profile, has_left: false)
   }
 }
 
-// Removes someone who hasn't accepted, which ends their link and frees their address.
-export mutation withdraw(staff: Staff, edit db: State, edit tx: Tx, id: Text) {
-  members.withdraw_invitation(edit tx, id, members.as_staff(staff), database)
-  db.names.remove(id)
+export mutation update(_: Staff, edit db: State, id: Text, change: Edit<Profile>) -> Profile {
+  person = db.people.get(id) else fail calls.not_found()
+  profile = change.over(Profile(person))
+  save_profile(edit db, id, profile, person.has_left)
+  profile
+}
+
+fn save_profile(edit db: State, id: Str, profile: Profile, has_left: Bool) {
+  Profile { name, crew_id, is_foreman } = profile
+  if crew_id is some(crew) {
+    if has_left {
+      fail calls.invalid("They've left the firm.", field: "crew_id")
+    }
+
+    if not db.crews.has(crew) {
+      fail calls.invalid("That crew has been removed.", field: "crew_id")
+    }
+  } else if is_foreman {
+    fail calls.invalid("Choose the crew that they're foreman of.", field: "crew_id")
+  }
+
+  db.people.put(id, Person { name, crew_id, is_foreman, has_left })
 }
 
 export mutation set_role(staff: Staff, edit _db: State, edit tx: Tx, id: Text, role: Role) {
   members.set_role(edit tx, id, role.rank(), members.as_staff(staff), database)
 }
 
-// For someone who has left. They're signed out and can't sign in, and their rows stay.
-export mutation set_disabled(
-  staff: Staff,
-  edit _db: State,
-  edit tx: Tx,
-  id: Text,
-  is_disabled: Bool,
-) {
-  if is_disabled {
-    members.disable(edit tx, id, members.as_staff(staff), database)
-  } else {
-    members.enable(edit tx, id, members.as_staff(staff), database)
-  }
+// Removes the account of someone who hasn't accepted, which ends their link and frees their
+// address.
+export mutation withdraw(staff: Staff, edit db: State, edit tx: Tx, id: Text) {
+  members.withdraw_invitation(edit tx, id, members.as_staff(staff), database)
+  take_off_the_books(edit db, id)
+}
+
+// They're signed out, and can't sign in.
+export mutation mark_left(staff: Staff, edit db: State, edit tx: Tx, id: Text) {
+  members.disable(edit tx, id, members.as_staff(staff), database)
+  take_off_the_books(edit db, id)
+}
+
+export mutation bring_back(staff: Staff, edit db: State, edit tx: Tx, id: Text) {
+  members.enable(edit tx, id, members.as_staff(staff), database)
+  _ = db.people.update(id, person => { person.has_left = false })
+}
+
+// Their name stays, since tellings may refer to them.
+fn take_off_the_books(edit db: State, id: Str) {
+  person = db.people.get(id) else fail calls.not_found()
+  db.people.put(id, Person { name: person.name, has_left: true })
 }

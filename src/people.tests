@@ -1,59 +1,108 @@
-import test_tabs { open_tab }
+import test_tabs { css }
 import server/scenarios { TestClient, anonymous, checkpoint }
 import ./account { mailed_code, signed_in }
 import ./main { play }
 import ./people
 import ./reset
-import ./roles { Role }
 
-// Returns someone whom the admin has invited, and their account's id.
-pub fn invited(name: Str, role: Role = :worker) -> (TestClient, Text) {
-  (admin, since) = (signed_in("admin"), checkpoint())
-  admin.send(Server.people.invite(name, "{name}@example.com", role))
+// Returns someone who has accepted the manager's invitation, and their account's id.
+pub fn invited(name: Str, crew_id: Text? = none, is_foreman: Bool = false) -> (TestClient, Text) {
+  (manager, since) = (signed_in("admin"), checkpoint())
+  manager.send(Server.people.invite("{name}@example.com", Profile { name, crew_id, is_foreman }))
   anonymous().send(Server.reset.set_password(mailed_code(name, since), "a-password"))
-  (signed_in(name), id_of(admin, name))
+  (signed_in(name), account_of(manager, name).id)
 }
 
-fn id_of(staff: TestClient, name: Str) -> Text {
-  everyone = staff.send(Server.people.list())
-  copy (everyone.first_where(it => it.email == "{name}@example.com") else panic("not listed")).id
+pub fn invited_manager(name: Str) -> (TestClient, Text) {
+  (client, id) = invited(name)
+  signed_in("admin").send(Server.people.set_role(id, :manager))
+  (client, id)
 }
 
-test "an admin invites someone as a manager, demotes them, and disables them"
-    with scenarios, test_tabs {
-  play(() => {
-    (office, since) = (signed_in("admin").open_tab("/account"), checkpoint())
-    office.click("People")
-    office.type("Their name", "ann")
-    office.type("Their email", "ann@example.com")
-    office.type("Their role", "manager")
-    office.click("Invite")
-    anonymous().send(Server.reset.set_password(mailed_code("ann", since), "a-password"))
-
-    ann = signed_in("ann")
-    expect ann.send(Server.people.list()).size == 2
-    office.click("Make ann@example.com worker")
-    expect ann.send(Server.people.list()) fails e and e.kind is :forbidden
-    office.click("Disable ann@example.com")
-    expect ann.send(Server.people.list()) fails e and e.kind is :signed_out
-  })
+pub fn account_of(manager: TestClient, name: Str) -> Account {
+  everyone = manager.send(Server.people.list())
+  email = "{name.lower_ascii()}@example.com"
+  copy (everyone.first_where(it => it.email.lower_ascii() == email) else panic("not listed"))
 }
 
-test "a worker can't invite, promote or disable anyone" with scenarios {
+test "a worker can't invite, promote, move or disable anyone" with scenarios {
   play(() => {
     ((ann, ann_id), (_, bo_id)) = (invited("ann"), invited("bo"))
-    inviting = Server.people.invite("cy", "cy@example.com", :worker)
-    expect ann.send(inviting) fails e and e.kind is :forbidden
+    renaming = Edit.of(Profile { name: "bo" }, Profile { name: "ann" })
+    expect ann.send(Server.people.invite("cy@example.com", Profile { name: "cy" })) fails e
+      and e.kind is :forbidden
     expect ann.send(Server.people.set_role(ann_id, :manager)) fails e and e.kind is :forbidden
-    expect ann.send(Server.people.set_disabled(bo_id, true)) fails e and e.kind is :forbidden
+    expect ann.send(Server.people.update(bo_id, renaming)) fails e and e.kind is :forbidden
+    expect ann.send(Server.people.mark_left(bo_id)) fails e and e.kind is :forbidden
   })
 }
 
-test "an admin can disable another, even the first, but not themselves" with scenarios {
+test "a manager can disable another, even the first, but not themselves" with scenarios {
   play(() => {
-    ((ann, ann_id), first) = (invited("ann", :manager), signed_in("admin"))
-    ann.send(Server.people.set_disabled(id_of(ann, "admin"), true))
+    ((ann, ann_id), first) = (invited_manager("ann"), signed_in("admin"))
+    ann.send(Server.people.mark_left(account_of(ann, "admin").id))
     expect first.send(Server.people.list()) fails e and e.kind is :signed_out
-    expect ann.send(Server.people.set_disabled(ann_id, true)) fails e and e.kind is :forbidden
+    expect ann.send(Server.people.mark_left(ann_id)) fails e and e.kind is :forbidden
+  })
+}
+
+test "a foreman needs a crew, and it has to exist" with scenarios {
+  play(() => {
+    expect invited("ann", is_foreman: true) fails e
+      and e.message == "Choose the crew that they're foreman of."
+    expect invited("ann", crew_id: "gone") fails e and e.message == "That crew has been removed."
+  })
+}
+
+// ## Through the page
+
+test "a manager sets up a crew, invites its foreman, and later sees them out"
+    with scenarios, test_tabs {
+  play(() => {
+    (office, since) = (signed_in("admin").open_tab("/people"), checkpoint())
+    office.click("Add a crew")
+    office.type("Crew's name", "North")
+    office.type("Site", "Mill Lane")
+    office.click("Add")
+    office.click("Invite someone")
+    office.type("Full name", "Ann")
+    office.type("Their crew", "North")
+    office.click("Foreman of that crew")
+    office.type("Email", "ann@example.com")
+    office.click("Send the invitation")
+    expect office.texts(css("tbody tr:first-child td"))[1..4] == ["North", "Foreman", "Invited"]
+    expect office.has_text(css(".crews"), "1 person")
+
+    anonymous().send(Server.reset.set_password(mailed_code("ann", since), "a-password"))
+    ann = signed_in("ann")
+    office.reload()
+    office.click("Change Ann")
+    office.click("Make a safety manager")
+    office.click("Make them a manager")
+    expect ann.send(Server.people.list()).size == 2
+    office.click("Change Ann")
+    office.click("Make a worker")
+    expect ann.send(Server.people.list()) fails e and e.kind is :forbidden
+
+    office.click("Change Ann")
+    office.click("Mark as left")
+    office.click("They've left")
+    expect ann.send(Server.account.me()) fails e and e.kind is :signed_out
+    expect office.texts(css("tbody tr:first-child td"))[1..4] == ["No crew", "Worker", "Has left"]
+    office.click("Change Ann")
+    office.click("Bring them back")
+    expect signed_in("ann").send(Server.account.me()).name == "Ann"
+  })
+}
+
+test "a manager puts in their own name" with scenarios, test_tabs {
+  play(() => {
+    office = signed_in("admin").open_tab("/people")
+    office.click("Change Safety manager")
+    expect not office.is_visible("Mark as left")
+    office.click("Edit name and crew")
+    office.type("Full name", "Mo Reed")
+    office.click("Save")
+    expect office.is_visible("Account: Mo Reed")
   })
 }

@@ -11,12 +11,35 @@ import ./roles { Role }
 pub type UserName = Text
   where not it.is_blank() and it.char_count() <= 100, "Enter a name of up to 100 characters."
 
+pub type CrewName = Text
+  where not it.is_blank() and it.char_count() <= 60, "Enter a name of up to 60 characters."
+
+pub type Site = Text where it.char_count() <= 100, "Keep the site to 100 characters."
+
 pub type Title = Text
   where not it.is_blank() and it.char_count() <= 100, "Enter a title of up to 100 characters."
 
 pub type Script = Text
   where not it.is_blank() and it.char_count() <= 3_000,
     "Write what to say, in up to 3,000 characters."
+
+pub data Crew { name: CrewName, site: Site }
+
+// Someone who has left keeps their row, since tellings refer to it.
+pub data Person {
+  name: UserName,
+  crew_id: Text? = none,
+  is_foreman: Bool = false,
+  has_left: Bool = false,
+} where crew_id is not none or not is_foreman, crew_id is none or not has_left
+
+pub data PersonIndexes { crew: store.Index<Text> }
+
+pub PersonIndexes is store.Indexes<Text, Person> {
+  fn add_keys(edit self, _id: Text, person: Person) {
+    if person.crew_id is some(crew_id) { @crew.add(crew_id) }
+  }
+}
 
 // What a teller says aloud. Each line of the script is one point.
 pub data Wording { title: Title, script: Script }
@@ -25,11 +48,18 @@ pub data Wording { title: Title, script: Script }
 pub data Briefing { author_id: Text, written_at: Moment, wording: Wording, due: time.Date? = none }
 
 pub type State {
-  pub names: store.Table<Text, UserName> = store.Table(),  // by account id
+  pub crews: store.Table<Text, Crew> = store.Table(),
+  pub people: store.Table<Text, Person, store.InMemory, PersonIndexes> = store.Table(),
   pub briefings: store.Table<Text, Briefing> = store.Table(),
 }
 
 pub State is store.Tables
+
+pub fn State.crew_size(self, crew_id: Str) -> Int { @people.count_by(it => it.crew, crew_id) }
+
+pub fn State.name_of(self, person_id: Str) -> Text {
+  @people.get(person_id)?.name else panic("everyone who has had an account has a row")
+}
 
 pub const database = saved_state.Database<State>.new()
 

@@ -1,9 +1,14 @@
 // These tests break each rule on purpose. The mutations never do, so nothing else would notice if a
 // rule were weakened or removed.
 
-// Mo is a manager, and has written the briefing "b".
+// Mo and Max are managers, and Mo has written the briefing "b".
 fn sample_state() -> State {
   var sample = State {}
+  sample.crews.insert("north", Crew { name: "North", site: "" })
+  for id in ["mo", "max", "ann", "bo", "cy", "di"] {
+    sample.people.insert(id, Person { name: "Someone", crew_id: "north" })
+  }
+
   sample.briefings.insert("b", briefing_by("mo"))
   sample
 }
@@ -26,9 +31,19 @@ fn broken_by(user_id: Str, make_edit: fn(edit State)) -> Text {
   if tx.broken_rule is some(rule) { "{rule.text()}" } else { "" }
 }
 
-test "only a manager can set someone else's name" {
-  expect broken_by(each("ann", "mo"), db => db.names.put("ann", "Ann")) == ""
-  expect broken_by("bo", db => db.names.put("ann", "Ann")) != ""
+test "only a manager changes people and crews" {
+  rule = "only a manager changes people and crews"
+  promoted = Person { name: "Ann", crew_id: "north", is_foreman: true }
+  expect broken_by("mo", db => db.people.put("ann", promoted)) == ""
+  expect broken_by("ann", db => db.people.put("ann", promoted)) == rule
+  expect broken_by("ann", db => db.crews.put("south", Crew { name: "South", site: "" })) == rule
+  expect broken_by("mo", db => db.people.remove("ann")) == rule
+}
+
+test "a person's crew exists" {
+  rule = "a person's crew exists"
+  expect broken_by("mo", db => db.crews.remove("north")) == rule
+  expect broken_by("mo", db => db.people.put("ann", Person { name: "Ann", crew_id: "x" })) == rule
 }
 
 test "only a manager can write or change a briefing" {

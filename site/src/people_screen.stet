@@ -1,71 +1,88 @@
-// The staff's list of accounts. For anyone else the query is refused, and they get the error page.
-import ../../src/people { Person }
-import ../../src/roles { Role }
-import ./layout { Field, Shell }
+// The manager's list of accounts and crews. For anyone else the queries are refused.
+import avatar { Avatar }
+import fields
+import icons { Icon }
+import extra/data_table { DataTable }
+import ../../src/crews
+import ../../src/people { Account }
+import ./crew_forms { CrewList }
+import ./layout { Shell }
+import ./person_forms { InviteDialog, PersonActions }
+
+data Row { id: Text, name: Text, email: Text, crew: Text, job: Text, status: Text }
+
+Row is fields.Fields
+
+const columns = [
+  data_table.column("name", "Name", also_shows: ["email"]),
+  data_table.column("crew", "Crew", filter: true),
+  data_table.column("job", "Job", filter: true),
+  data_table.column("status", "Account"),
+  data_table.actions_column("Actions"),
+]
 
 view PeopleScreen() at "/people" in Shell {
-  live everyone = await Server.people.list()
+  live accounts = await Server.people.list()
+  live all_crews = await Server.crews.list()
+  live rows = @accounts.map(account => row_for(account, @all_crews))
+  live table = data_table.table(@rows, row => row.id, columns, default_sort: "name")
+  var is_inviting = false
 
   <title>"People"</title>
-  <h1>"People"</h1>
-  <ul class="list">
-    for person in @everyone { <PersonRow person={person}/> }
-  </ul>
-  <h2>"Invite someone"</h2>
-  <form
-    class="card"
-    on.submit={
-      await Server.people.invite(form)
-      form.reset()
-    }
-  >
-    <Field label="Their name" name="name" required autocomplete="off"/>
-    <Field label="Their email" name="email" type="email" required autocomplete="off"/>
-    <label>
-      "Their role"
-      <select name="role">
-        for role in Role.all key role {
-          <option value={role}>{role.name}</option>
+  <header>
+    <hgroup>
+      <h1>"People"</h1>
+      <p>"Everyone here has to hear each briefing, unless they've left."</p>
+    </hgroup>
+    <button class="primary" on.click={@is_inviting = true}>
+      <Icon name={icons.user_plus}/>
+      "Invite someone"
+    </button>
+  </header>
+  <DataTable table={@table} label="People">
+    view cell(row, field) {
+      match field {
+        "name" => <NameCell row={row}/>
+        "actions" => if @accounts.first_where(it => it.id == row.id) is some(account) {
+          <PersonActions account={account} all_crews={@all_crews}/>
         }
-      </select>
-    </label>
-    <button class="primary">"Invite"</button>
-  </form>
+        else => "{@table.cell_text(row, field)}"
+      }
+    }
+  </DataTable>
+  <CrewList all_crews={@all_crews}/>
+  if @is_inviting {
+    <InviteDialog all_crews={@all_crews} on.close={@is_inviting = false}/>
+  }
 }
 
-view PersonRow(person: Person) {
-  <li tabindex="-1">
-    <div>
-      "{person.name} ({person.email})"
-      <small>
-        {person.role.name}
-        if person.is_invited { ", invited" }
-      </small>
-    </div>
-    if person.may_change {
-      for role in Role.all.filter(it => it != person.role) key role {
-        <button
-          aria-label="Make {person.email} {role.name}"
-          on.click={await Server.people.set_role(person.id, role)}
-        >
-          "Make {role.name}"
-        </button>
-      }
-      verb = if person.is_disabled { "Enable" } else { "Disable" }
-      <button
-        aria-label="{verb} {person.email}"
-        on.click={await Server.people.set_disabled(person.id, not person.is_disabled)}
-      >
-        {verb}
-      </button>
-      if person.is_invited {
-        <button
-          aria-label="Delete {person.email}"
-          on.click={await Server.people.withdraw(person.id)}
-        >
-          "Delete"
-        </button>
-      }
-    }
-  </li>
+view NameCell(row: Row) {
+  <div class="person">
+    <Avatar name={row.name}/>
+    <div>{row.name} <small>{row.email}</small></div>
+  </div>
+}
+
+fn row_for(account: Account, all_crews: [crews.Listed]) -> Row {
+  Account { id, profile, email, role, status, .. } = account
+  Row {
+    id,
+    name: profile.name,
+    email,
+    crew: all_crews.first_where(crew => profile.crew_id == crew.id)?.details.name else "No crew",
+    job: if role is :manager {
+      "Safety manager"
+    } else if profile.is_foreman {
+      "Foreman"
+    } else {
+      "Worker"
+    },
+    status: status_label(status),
+  }
+}
+
+table status_label(status: people.Status) -> Str {
+  :active  => "Active"
+  :invited => "Invited"
+  :left    => "Has left"
 }

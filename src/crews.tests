@@ -1,0 +1,30 @@
+import server/scenarios { TestClient }
+import ./account { signed_in }
+import ./main { play }
+import ./people { invited }
+
+pub fn added_crew(manager: TestClient, name: Str, site: Str = "") -> Text {
+  manager.send(Server.crews.add(Details { name, site }))
+}
+
+test "no two crews have the same name" with scenarios {
+  play(() => {
+    manager = signed_in("admin")
+    _ = added_crew(manager, "North")
+    expect added_crew(manager, "north") fails e and e.message == "Another crew has that name."
+  })
+}
+
+test "a crew can be removed only once nobody is on it" with scenarios {
+  play(() => {
+    manager = signed_in("admin")
+    north = added_crew(manager, "North")
+    (_, ann_id) = invited("ann", crew_id: north)
+    removing = Server.crews.remove(north, Seen.of(Details { name: "North", site: "" }))
+    expect manager.send(removing) fails e and e.message == "Move everyone off this crew first."
+
+    manager.send(Server.people.mark_left(ann_id))
+    manager.send(removing)
+    expect manager.send(Server.crews.list()).is_empty()
+  })
+}
