@@ -21,6 +21,7 @@ pub fn add_first_manager() {
     database,
     Role.manager.rank(),
     (draft, manager) => {
+      if draft.tx.role < Role.manager.rank() { panic("this change is made as the new manager") }
       draft.state.people.insert(manager.id, Person { name: "Safety manager" })
     },
   )

@@ -1,0 +1,181 @@
+// How far each person is from the manager. Steps are never saved, but worked out afresh from one
+// briefing's tellings, so they can't fall behind a confirmation or a cancellation.
+
+pub const max_steps = 3
+
+// The manager is at step 0.
+pub type Step = Int where 0 <= it <= max_steps
+
+// Who took a telling back, and when.
+pub data Cancellation { by_id: Text, at: Moment }
+
+// One person's word that they told another a briefing.
+pub data Telling {
+  briefing_id: Text,
+  teller_id: Text,
+  listener_id: Text,
+  recorded_at: Moment,
+  confirmed_at: Moment? = none,
+  canceled: Cancellation? = none,
+} where teller_id != listener_id
+
+pub fn Telling.counts(self) -> Bool { @confirmed_at is not none and @canceled is none }
+pub fn Telling.is_waiting(self) -> Bool { @confirmed_at is none and @canceled is none }
+
+// One briefing's tellings, by id.
+pub type Tellings = Map<Text, Telling>
+
+// The brief's rule, which the code below is proved against: `person` is joined to the manager by at
+// most `length` tellings, each of them confirmed and not canceled.
+pub spec fn has_chain(tellings: Tellings, manager: Str, person: Str, length: Int) -> Bool {
+  decreases max(length, 0)
+
+  person == manager
+    or (length > 0 and any _, telling in tellings {
+      telling.listener_id == person
+        and telling.confirmed_at is not none
+        and telling.canceled is none
+        and has_chain(tellings, manager, telling.teller_id, length - 1)
+    })
+}
+
+// Returns the step of everyone who is covered.
+pub fn steps(tellings: Tellings, manager: Str) -> Map<Text, Step> {
+  claim every person: Text { result.has(person) == has_chain(tellings, manager, person, 3) }
+
+  // A step is the length of the shortest chain.
+  claim every person, step in result {
+    has_chain(tellings, manager, person, step)
+      and (step == 0 or not has_chain(tellings, manager, person, step - 1))
+  }
+
+  // Nobody is shown as briefed on another's say-so, or by someone who wasn't briefed themselves.
+  claim every person, _ in result {
+    person == manager or any _, telling in tellings {
+      telling.listener_id == person
+        and telling.confirmed_at is not none
+        and telling.canceled is none
+        and result.has(telling.teller_id)
+    }
+  }
+
+  var found = Map<Text, Step>()
+  found[manager] = 0
+  for step in 1..=max_steps {
+    invariant is_right_up_to(tellings, manager, found, step - 1)
+
+    found = one_step_further(tellings, found, step)
+  }
+
+  found
+}
+
+// `found` has just the people whose shortest chain is of `length` or fewer, each with its length.
+spec fn is_right_up_to(
+  tellings: Tellings,
+  manager: Str,
+  found: Map<Text, Step>,
+  length: Int,
+) -> Bool {
+  every person: Text {
+    found.has(person) == has_chain(tellings, manager, person, length)
+      and if found.get(person) is some(step) {
+        has_chain(tellings, manager, person, step)
+          and (step == 0 or not has_chain(tellings, manager, person, step - 1))
+      }
+  }
+}
+
+// Adds the people at `step` to those who are nearer.
+fn one_step_further(tellings: Tellings, nearer: Map<Text, Step>, step: Step) -> Map<Text, Step> {
+  claim every person: Text {
+    result.get(person)
+      == if nearer.has(person) {
+        nearer.get(person)
+      } else if any _, telling in tellings { reaches(telling, nearer, person) } {
+        some(step)
+      } else {
+        none
+      }
+  }
+
+  var found = copy nearer
+  for _, telling in tellings {
+    listener = telling.listener_id
+    if reaches(telling, nearer, listener) and not nearer.has(listener) { found[listener] = step }
+  }
+
+  found
+}
+
+fn reaches(telling: Telling, nearer: Map<Text, Step>, person: Str) -> Bool {
+  telling.listener_id == person and telling.counts() and nearer.has(telling.teller_id)
+}
+
+// Someone at step 3 is covered, but whoever they told would be too far away.
+pub fn can_pass_on(step: Step?) -> Bool {
+  claim result == (step is some(0 | 1 | 2))
+
+  step is some(near) and near < max_steps
+}
+
+// Returns who is covered now, and wouldn't be if this telling were canceled.
+pub fn relying_on(tellings: Tellings, manager: Str, id: Str) -> List<Text> {
+  claim every person: Text {
+    result.has(person)
+      == (has_chain(tellings, manager, person, 3)
+        and not has_chain(without(tellings, id), manager, person, 3))
+  }
+
+  still_covered = steps(without(tellings, id), manager)
+  steps(tellings, manager).keys().filter(person => not still_covered.has(person))
+}
+
+fn without(tellings: Tellings, id: Str) -> Tellings {
+  var rest = copy tellings
+  _ = rest.swap_remove(id)
+  rest
+}
+
+// Canceling a telling uncovers just the people whom `relying_on` names, and never covers anyone.
+pub proof fn canceling_uncovers_exactly(
+  before: Tellings,
+  after: Tellings,
+  manager: Str,
+  id: Text,
+  person: Text,
+) {
+  require after.get(id) is some(telling) and telling.canceled is not none
+  require every other: Text { other == id or after.get(other) == before.get(other) }
+  claim steps(after, manager).has(person)
+    == (steps(before, manager).has(person) and not relying_on(before, manager, id).has(person))
+
+  more_tellings_keep_a_chain(after, before, manager, person, 3)
+  more_tellings_keep_a_chain(after, without(before, id), manager, person, 3)
+  more_tellings_keep_a_chain(without(before, id), after, manager, person, 3)
+}
+
+proof fn more_tellings_keep_a_chain(
+  fewer: Tellings,
+  more: Tellings,
+  manager: Str,
+  person: Str,
+  length: Int,
+) {
+  require every id, telling in fewer {
+    if telling.counts() { more.get(id) == telling }
+  }
+
+  claim if has_chain(fewer, manager, person, length) { has_chain(more, manager, person, length) }
+  decreases max(length, 0)
+
+  if length > 0 {
+    prove every _, telling in fewer {
+      if has_chain(fewer, manager, telling.teller_id, length - 1) {
+        has_chain(more, manager, telling.teller_id, length - 1)
+      }
+    } by {
+      more_tellings_keep_a_chain(fewer, more, manager, telling.teller_id, length - 1)
+    }
+  }
+}
