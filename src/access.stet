@@ -1,6 +1,8 @@
 // Who may see and do what. Queries and mutations get their rows from these functions, and don't
 // test the user themselves. An export that takes `Staff` is for safety managers alone.
+import calls
 import server/backend { User }
+import ./chains { Telling }
 import ./roles
 import ./state { Briefing, State }
 
@@ -9,4 +11,67 @@ pub fn is_manager(user: User) -> Bool { roles.with_rank(user.role) is :manager }
 // Safety information is never kept from anyone in the firm. The newest comes first.
 pub fn briefings(db: State, _user: User) -> List<(Text, Briefing)> {
   db.briefings.all().reversed().to_list()
+}
+
+pub fn briefing(db: State, _user: User, id: Str) -> Briefing {
+  db.briefings.get(id) else fail calls.not_found("There's no such briefing.")
+}
+
+// Returns the briefing if the user may pass it on.
+pub fn briefing_to_tell(db: State, user: User, id: Str) -> Briefing {
+  claim if succeeds { chains.can_pass_on(db.step_of(id, user.id)) }
+
+  found = briefing(db, user, id)
+  step = db.step_of(id, user.id)
+  if chains.can_pass_on(step) { return found }
+
+  fail calls.forbidden(
+    if step is none {
+      "You can't pass this briefing on, since you aren't covered for it yourself."
+    } else {
+      "You're three steps from the manager, so anyone you told would be too far away."
+    }
+  )
+}
+
+// Who told whom is no secret within the firm.
+pub fn tellings(db: State, user: User, briefing_id: Str) -> chains.Tellings {
+  _ = briefing(db, user, briefing_id)
+  db.tellings_of(briefing_id)
+}
+
+// To answer a telling is to confirm or deny it.
+pub type TellingAction = answer | cancel
+
+type Part = listener | teller | bystander
+
+// The first row that matches wins.
+table telling_rules(action: TellingAction, part: Part, is_manager: Bool) -> Str? {
+  _       | :listener | _    => none
+  :answer | _         | _    => "Only the listener can say whether they heard it."
+  :cancel | :teller   | _    => none
+  :cancel | _         | true => none
+  :cancel | _         | _    => "Only its teller, its listener or a safety manager can cancel it."
+}
+
+// Returns why the user may not do this, or none if they may. Screens ask this too, so that they
+// offer only what the server would allow.
+pub fn telling_refusal(user: User, saved: Telling, action: TellingAction) -> Str? {
+  claim if action is :answer { (result is none) == (saved.listener_id == user.id) }
+
+  part: Part = if saved.listener_id == user.id {
+    :listener
+  } else if saved.teller_id == user.id {
+    :teller
+  } else {
+    :bystander
+  }
+
+  telling_rules(action, part, is_manager(user))
+}
+
+pub fn telling(db: State, user: User, id: Str, action: TellingAction) -> Telling {
+  saved = db.tellings.get(id) else fail calls.not_found("There's no such telling.")
+  if telling_refusal(user, saved, action) is some(reason) { fail calls.forbidden(reason) }
+  saved
 }

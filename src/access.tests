@@ -1,10 +1,12 @@
+import calls { Seen }
 import server/access_test { Customer }
 import server/scenarios { anonymous }
 import server/two_worlds
 import ./account { signed_in }
-import ./briefings { written }
+import ./briefings { details, written }
 import ./main { play }
 import ./people { Profile, invited, invited_manager }
+import ./tellings
 
 // This fails if a user can see or change what's another's, or use what's only for managers. It
 // finds each export by itself. What the whole firm shares is listed here.
@@ -13,6 +15,8 @@ test "each route keeps users apart" with scenarios {
   access_test.run(play, set_up_users, [
     :shared("/_calls/reset/*"),
     :shared("/_calls/briefings/list"),
+    :shared("/_calls/tellings/history"),
+    :shared("/_calls/tellings/record"),
   ])
 }
 
@@ -35,11 +39,19 @@ test "only a manager can tell what someone's email address is" with scenarios {
 // This is called for each of two users, on one server. If the test can't make an export work, it
 // prints a line to add here, and a release waits for that.
 fn set_up_users(name: Str) -> Customer {
-  (manager, (worker, _), (signed_out, _)) =
+  (manager, (worker, worker_id), (signed_out, _)) =
     (signed_in("admin"), invited(name), invited("old-{name}"))
   expect signed_out.post("/_calls/sign_out", "").status() == 204
   (leaver, leaver_id) = invited_manager("left-{name}")
-  _ = written(manager, "Ties at {name}")
+  for title in ["Ties at {name}", "Wind at {name}"] {
+    (id, said) = (written(manager, title), Seen.of(details(title).wording))
+    manager.send(Server.tellings.record(id, said, Set.of([worker_id, leaver_id])))
+    if title.starts_with("Ties") {
+      worker.send(Server.tellings.confirm(worker.send(Server.tellings.history(id))[0].id))
+      worker.send(Server.tellings.record(id, said, Set.of([leaver_id])))
+    }
+  }
+
   Customer {
     people: [worker],
     staff: [copy manager],

@@ -41,7 +41,9 @@ pub spec fn has_chain(tellings: Tellings, manager: Str, person: Str, length: Int
 
 // Returns the step of everyone who is covered.
 pub fn steps(tellings: Tellings, manager: Str) -> Map<Text, Step> {
-  claim every person: Text { result.has(person) == has_chain(tellings, manager, person, 3) }
+  claim every person: Text {
+    result.has(person) == has_chain(tellings, manager, person, 3)
+  }
 
   // A step is the length of the shortest chain.
   claim every person, step in result {

@@ -8,7 +8,12 @@ import ./reset
 // Returns someone who has accepted the manager's invitation, and their account's id.
 pub fn invited(name: Str, crew_id: Text? = none, is_foreman: Bool = false) -> (TestClient, Text) {
   (manager, since) = (signed_in("admin"), checkpoint())
-  manager.send(Server.people.invite("{name}@example.com", Profile { name, crew_id, is_foreman }))
+  manager.send(Server.people.invite("{name.lower_ascii()}@example.com", Profile {
+    name,
+    crew_id,
+    is_foreman,
+  }))
+
   anonymous().send(Server.reset.set_password(mailed_code(name, since), "a-password"))
   (signed_in(name), account_of(manager, name).id)
 }

@@ -2,43 +2,128 @@
 // also proved for every mutation, and state.tests breaks each on purpose.
 part of state
 
+type Tx = saved_state.Tx
+
 pub State is saved_state.Stored {
   keeps_members = true
   keeps_jobs = true
   staff_role = Role.manager.rank()  // So an export that takes `Staff` is for safety managers.
 
-  fn rules(before: State, after: State, edit tx: saved_state.Tx) {
-    State { crews, people, briefings } = after
-    is_manager = tx.role >= Role.manager.rank()
+  fn rules(before: State, after: State, edit tx: Tx) {
+    // A new table won't compile until it's listed here, and it needs rules of its own.
+    State { crews: _, people: _, briefings: _, tellings: _ } = after
 
-    roster_by_manager = crews.all_changes(before.crews, (_, _, _) => is_manager)
-      and people.all_changes(before.people, (_, _, now) => is_manager and now is not none)
-    kept_roster = tx.keeps_rule("only a manager changes people and crews", roster_by_manager)
-    proved require kept_roster
+    roster =
+      tx.keeps_rule("only a manager changes people and crews", keeps_roster(before, after, tx))
+    proved require roster
 
-    by_manager = briefings.all_changes(before.briefings, (_, _, _) => is_manager)
-    kept_by_manager = tx.keeps_rule("only a manager can write or change a briefing", by_manager)
-    proved require kept_by_manager
+    writers =
+      tx.keeps_rule("only a manager writes or changes a briefing", keeps_writers(before, after, tx))
+    proved require writers
 
-    same_author = briefings.all_changes(before.briefings, (_, was, now) => {
-      now?.author_id == (was?.author_id else tx.user_id)
-    })
+    authors =
+      tx.keeps_rule("a briefing stays, in its writer's name", keeps_authors(before, after, tx))
+    proved require authors
 
-    kept_same_author = tx.keeps_rule("a briefing stays, in its writer's name", same_author)
-    proved require kept_same_author
+    tellers =
+      tx.keeps_rule("nobody records a telling in another's name", keeps_tellers(before, after, tx))
+    proved require tellers
+
+    limit =
+      tx.keeps_rule("a teller is covered, at step 2 or nearer", keeps_limit(before, after, tx))
+    proved require limit
+
+    confirmers =
+      tx.keeps_rule("nobody confirms for someone else", keeps_confirmers(before, after, tx))
+    proved require confirmers
+
+    cancelers = tx.keeps_rule(
+      "only its teller, its listener or a manager cancels a telling",
+      keeps_cancelers(before, after, tx),
+    )
+    proved require cancelers
+
+    record = tx.keeps_rule("a telling is never erased or rewritten", keeps_record(before, after))
+    proved require record
   }
 
   fn invariants(before: State, after: State, edit checks: saved_state.Checks) {
-    State { crews, people, .. } = after
-
-    crew_exists = people.all_new_values(
-      before.people,
-      person => person.crew_id,
-      crew_id => { crews.has(crew_id else return true) },
-    )
-    is_empty_if_gone =
-      crews.all_changes(before.crews, (id, _, _) => crews.has(id) or after.crew_size(id) == 0)
-    kept_crews = checks.keeps_rule("a person's crew exists", crew_exists and is_empty_if_gone)
-    proved require kept_crews
+    crews = checks.keeps_rule("a person's crew exists", keeps_crews(before, after))
+    proved require crews
   }
+}
+
+fn is_manager(tx: Tx) -> Bool { tx.role >= Role.manager.rank() }
+
+// ## People and crews
+
+fn keeps_roster(before: State, after: State, tx: Tx) -> Bool {
+  after.crews.all_changes(before.crews, (_, _, _) => is_manager(tx))
+    and after.people.all_changes(before.people, (_, _, now) => is_manager(tx) and now is not none)
+}
+
+fn keeps_crews(before: State, after: State) -> Bool {
+  joins_real_crew = after.people.all_new_values(
+    before.people,
+    person => person.crew_id,
+    crew_id => crew_id is not some(id) or after.crews.has(id),
+  )
+
+  joins_real_crew
+    and after.crews.all_changes(
+      before.crews,
+      (id, _, now) => now is not none or after.crew_size(id) == 0,
+    )
+}
+
+// ## Briefings
+
+fn keeps_writers(before: State, after: State, tx: Tx) -> Bool {
+  after.briefings.all_changes(before.briefings, (_, _, _) => is_manager(tx))
+}
+
+fn keeps_authors(before: State, after: State, tx: Tx) -> Bool {
+  after.briefings.all_changes(before.briefings, (_, was, now) => {
+    now?.author_id == (was?.author_id else tx.user_id)
+  })
+}
+
+// ## Tellings
+
+fn keeps_tellers(before: State, after: State, tx: Tx) -> Bool {
+  after.tellings.all_new_values(before.tellings, it => it.teller_id, id => id == tx.user_id)
+}
+
+fn keeps_limit(before: State, after: State, tx: Tx) -> Bool {
+  after.tellings.all_new_values(
+    before.tellings,
+    telling => telling.briefing_id,
+    briefing_id => chains.can_pass_on(before.step_of(briefing_id, tx.user_id)),
+  )
+}
+
+// A new telling has no `was`, so it can't begin as confirmed.
+fn keeps_confirmers(before: State, after: State, tx: Tx) -> Bool {
+  after.tellings.all_changes(before.tellings, (_, was, now) => {
+    now?.confirmed_at == was?.confirmed_at or was?.listener_id == tx.user_id
+  })
+}
+
+fn keeps_cancelers(before: State, after: State, tx: Tx) -> Bool {
+  after.tellings.all_changes(before.tellings, (_, was, now) => {
+    telling = now else return true
+    is_involved = telling.teller_id == tx.user_id or telling.listener_id == tx.user_id
+    telling.canceled == was?.canceled
+      or (telling.canceled?.by_id == tx.user_id and (is_involved or is_manager(tx)))
+  })
+}
+
+// A telling can be confirmed once, and canceled once, after which it never changes.
+fn keeps_record(before: State, after: State) -> Bool {
+  after.tellings.all_changes(before.tellings, (_, old_row, new_row) => {
+    was = old_row else return true
+    now = new_row else return false
+    confirmed_at = if was.confirmed_at is none { now.confirmed_at } else { was.confirmed_at }
+    was.canceled is none and now == Telling { ..was, confirmed_at, canceled: now.canceled }
+  })
 }

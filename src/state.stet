@@ -5,6 +5,7 @@ import time
 import server/members
 import server/saved_state
 import server/store
+import ./chains { Step, Telling, Tellings }
 import ./roles { Role }
 
 // A form shows the message that follows each `where`.
@@ -47,10 +48,23 @@ pub data Wording { title: Title, script: Script }
 // Every chain for a briefing begins at the manager who wrote it.
 pub data Briefing { author_id: Text, written_at: Moment, wording: Wording, due: time.Date? = none }
 
+// `pair` is the briefing, the teller and the listener. Only one telling that stands can have each.
+pub data TellingIndexes { briefing: store.Index<Text>, pair: store.Index<(Text, Text, Text)> }
+
+pub TellingIndexes is store.Indexes<Text, Telling> {
+  fn add_keys(edit self, _id: Text, telling: Telling) {
+    @briefing.add(telling.briefing_id)
+    if telling.canceled is none {
+      @pair.add_unique((telling.briefing_id, telling.teller_id, telling.listener_id))
+    }
+  }
+}
+
 pub type State {
   pub crews: store.Table<Text, Crew> = store.Table(),
   pub people: store.Table<Text, Person, store.InMemory, PersonIndexes> = store.Table(),
   pub briefings: store.Table<Text, Briefing> = store.Table(),
+  pub tellings: store.Table<Text, Telling, store.InMemory, TellingIndexes> = store.Table(),
 }
 
 pub State is store.Tables
@@ -59,6 +73,26 @@ pub fn State.crew_size(self, crew_id: Str) -> Int { @people.count_by(it => it.cr
 
 pub fn State.name_of(self, person_id: Str) -> Text {
   @people.get(person_id)?.name else panic("everyone who has had an account has a row")
+}
+
+// They're in the order that they were recorded.
+pub fn State.tellings_of(self, briefing_id: Str) -> Tellings {
+  claim every id: Text {
+    result.get(id)
+      == if @tellings.row(id)?.briefing_id == briefing_id { @tellings.row(id) } else { none }
+  }
+
+  @tellings.all_with_key(it => it.briefing, briefing_id).to_map()
+}
+
+pub fn State.has_told(self, briefing_id: Str, teller_id: Str, listener_id: Str) -> Bool {
+  @tellings.count_by(it => it.pair, (briefing_id, teller_id, listener_id)) > 0
+}
+
+// Returns none if they aren't covered.
+pub fn State.step_of(self, briefing_id: Str, person_id: Str) -> Step? {
+  briefing = try @briefings.get(briefing_id)
+  chains.steps(@tellings_of(briefing_id), briefing.author_id).get(person_id)
 }
 
 pub const database = saved_state.Database<State>.new()

@@ -1,7 +1,9 @@
 // These tests break each rule on purpose. The mutations never do, so nothing else would notice if a
 // rule were weakened or removed.
+import ./chains { Cancellation, tellings_from }
 
-// Mo and Max are managers, and Mo has written the briefing "b".
+// Mo and Max are managers, and Mo has written the briefing "b". Ann, Bo and Cy are at steps 1, 2
+// and 3, and Di has yet to confirm Ann's telling.
 fn sample_state() -> State {
   var sample = State {}
   sample.crews.insert("north", Crew { name: "North", site: "" })
@@ -10,6 +12,10 @@ fn sample_state() -> State {
   }
 
   sample.briefings.insert("b", briefing_by("mo"))
+  for id, telling in tellings_from("mo>ann ann>bo bo>cy ann?di mo!di") {
+    sample.tellings.insert(id, telling)
+  }
+
   sample
 }
 
@@ -46,10 +52,10 @@ test "a person's crew exists" {
   expect broken_by("mo", db => db.people.put("ann", Person { name: "Ann", crew_id: "x" })) == rule
 }
 
-test "only a manager can write or change a briefing" {
+test "only a manager writes or changes a briefing" {
   expect broken_by("max", db => db.briefings.put("c", briefing_by("max"))) == ""
   expect broken_by("ann", db => db.briefings.put("c", briefing_by("ann")))
-    == "only a manager can write or change a briefing"
+    == "only a manager writes or changes a briefing"
 }
 
 test "a briefing stays, in its writer's name" {
@@ -57,4 +63,49 @@ test "a briefing stays, in its writer's name" {
   expect broken_by("max", db => db.briefings.put("c", briefing_by("mo"))) == rule
   expect broken_by("max", db => db.briefings.put("b", briefing_by("max"))) == rule
   expect broken_by("mo", db => db.briefings.remove("b")) == rule
+}
+
+// Saves a telling that's written as in `tellings_from`.
+fn put(edit db: State, id: Str, telling: Str) {
+  db.tellings.put(id, tellings_from(telling).values()[0])
+}
+
+fn cancel(edit db: State, id: Str, by_id: Str) {
+  _ = db.tellings.update(id, it => { it.canceled = Cancellation { by_id, at: Moment.epoch() } })
+}
+
+test "nobody records a telling in another's name" {
+  expect broken_by("bo", db => put(edit db, "new", "bo?di")) == ""
+  expect broken_by(each("ann", "mo"), db => put(edit db, "new", "bo?di"))
+    == "nobody records a telling in another's name"
+}
+
+test "a teller is covered, at step 2 or nearer" {
+  teller = each("cy", "di", "max")
+  expect broken_by(teller, db => put(edit db, "new", "{teller}?ann"))
+    == "a teller is covered, at step 2 or nearer"
+}
+
+test "nobody confirms for someone else" {
+  rule = "nobody confirms for someone else"
+  expect broken_by("di", db => put(edit db, "ann?di", "ann>di")) == ""
+  expect broken_by(each("ann", "mo", "bo"), db => put(edit db, "ann?di", "ann>di")) == rule
+  expect broken_by("bo", db => put(edit db, "new", "bo>di")) == rule
+}
+
+test "only its teller, its listener or a manager cancels a telling" {
+  rule = "only its teller, its listener or a manager cancels a telling"
+  user = each("ann", "bo", "max")
+  expect broken_by(user, db => cancel(edit db, "ann>bo", user)) == ""
+  expect broken_by(user, db => cancel(edit db, "ann>bo", "mo")) == rule
+  expect broken_by("cy", db => cancel(edit db, "ann>bo", "cy")) == rule
+}
+
+test "a telling is never erased or rewritten" {
+  rule = "a telling is never erased or rewritten"
+  expect broken_by("ann", db => db.tellings.remove("ann?di")) == rule
+  expect broken_by("ann", db => put(edit db, "ann>bo", "ann>di")) == rule
+  expect broken_by("bo", db => put(edit db, "ann>bo", "ann?bo")) == rule
+  expect broken_by("di", db => cancel(edit db, "mo!di", "di")) == rule
+  expect broken_by("di", db => put(edit db, "mo!di", "mo>di")) != ""
 }

@@ -1,0 +1,77 @@
+// A small firm for scenes. Mo is the manager. Fay is foreman of North, with Ann and Bo, and Cy is
+// foreman of South, with Di and Ed. Mo has written a briefing called Ties.
+import calls { Edit, Seen }
+import test_tabs { BrowserTab }
+import server/scenarios { TestClient }
+import ./account { signed_in }
+import ./briefings { details, written }
+import ./crews { added_crew }
+import ./people { Profile, account_of, invited }
+import ./tellings
+
+// `briefing` is the one that the methods are about.
+pub type Firm {
+  people: Map<Text, (TestClient, Text)>,
+  pub north: Text,
+  pub south: Text,
+  pub briefing: Text,
+}
+
+// Sets up the firm, and plays out these tellings, as `tell` does.
+pub fn Firm.new(tellings: Str = "") -> Firm {
+  mo = signed_in("admin")
+  first = account_of(mo, "admin")
+  _ = mo.send(Server.people.update(first.id, Edit.of(first.profile, Profile { name: "Mo" })))
+  (north, south) = (added_crew(mo, "North", "Mill Lane"), added_crew(mo, "South", "Dock Road"))
+
+  var firm = Firm { people: Map(), north, south, briefing: written(mo, "Ties") }
+  firm.people["Mo"] = (mo, first.id)
+  for name in ["Fay", "Ann", "Bo"] { firm.hire(name, north, is_foreman: name == "Fay") }
+  for name in ["Cy", "Di", "Ed"] { firm.hire(name, south, is_foreman: name == "Cy") }
+  firm.tell(tellings)
+  firm
+}
+
+pub fn Firm.hire(edit self, name: Str, crew_id: Text?, is_foreman: Bool = false) {
+  @people[name] = invited(name, crew_id, is_foreman)
+}
+
+pub fn Firm.client(self, name: Str) -> TestClient { copy @people[name].0 }
+pub fn Firm.id(self, name: Str) -> Text { copy @people[name].1 }
+
+// Each person has a browser of their own.
+pub fn Firm.open(self, name: Str, address: Str) -> BrowserTab {
+  @client(name).open_tab(address, browser: name)
+}
+
+// Plays out tellings such as "Mo>Ann Ann?Bo", in which > is confirmed and ? is left waiting.
+pub fn Firm.tell(self, tellings: Str) {
+  for word in tellings.words() {
+    sign = word.bytes.find_in(ascii_set(">?")) else panic("{word} has no sign")
+    (teller, listener) = (word[..sign], word[sign + 1..])
+    @record(teller, listener)
+    if word[sign] == '>' { @confirm(listener, @telling(teller, listener)) }
+  }
+}
+
+pub fn Firm.record(self, teller: Str, listener: Str) {
+  said = Seen.of(details("Ties").wording)
+  @client(teller).send(Server.tellings.record(@briefing, said, Set.of([@id(listener)])))
+}
+
+pub fn Firm.confirm(self, name: Str, id: Str) { @client(name).send(Server.tellings.confirm(id)) }
+
+pub fn Firm.cancel(self, name: Str, id: Str) {
+  impact = @client("Mo").send(Server.tellings.impact(id))
+  @client(name).send(Server.tellings.cancel(Seen.of(impact)))
+}
+
+pub fn Firm.history(self) -> List<tellings.Entry> {
+  @client("Mo").send(Server.tellings.history(@briefing))
+}
+
+// Returns the id of the latest telling between these two.
+pub fn Firm.telling(self, teller: Str, listener: Str) -> Text {
+  @history().last_where(it => it.teller == teller and it.listener == listener)?.id
+    else panic("{teller} hasn't told {listener}")
+}

@@ -1,0 +1,156 @@
+// Recording who listened, confirming it, and canceling a mistake.
+import calls { Seen }
+import server/backend { Tx, User }
+import ./access
+import ./chains { Cancellation, Telling }
+import ./state { State }
+
+// The teller passes the words that they read out, in case the manager has corrected them since.
+export mutation record(
+  user: User,
+  edit db: State,
+  edit tx: Tx,
+  briefing_id: Text,
+  said: Seen<state.Wording>,
+  listeners: Set<Text>,
+) {
+  briefing = access.briefing_to_tell(db, user, briefing_id)
+  said.check_unchanged(briefing.wording, "The words have just been corrected. Read them out again.")
+  if listeners.is_empty() { fail calls.invalid("Tick everyone who listened.") }
+
+  for listener_id in listeners { check_can_listen(db, briefing, user.id, listener_id) }
+  add_tellings(edit db, edit tx, briefing_id, listeners)
+}
+
+fn check_can_listen(db: State, briefing: state.Briefing, teller_id: Str, listener_id: Str) {
+  listener = db.people.get(listener_id) else fail calls.not_found("There's no such person.")
+  if listener_id == teller_id { fail calls.invalid("You can't brief yourself.") }
+  if listener_id == briefing.author_id {
+    fail calls.invalid("{listener.name} wrote this briefing.")
+  }
+
+  if listener.has_left { fail calls.invalid("{listener.name} has left the firm.") }
+}
+
+// It skips anyone whom this teller has already recorded, as from another phone.
+fn add_tellings(edit db: State, edit tx: Tx, briefing_id: Str, listeners: Set<Text>) {
+  claim every id: Text {
+    is_kept_or_new((old db).tellings.row(id), db.tellings.row(id), briefing_id, tx.user_id)
+  }
+
+  teller_id = copy tx.user_id
+  for listener_id in listeners {
+    invariant every id: Text {
+      is_kept_or_new((old db).tellings.row(id), db.tellings.row(id), briefing_id, teller_id)
+    }
+
+    if db.has_told(briefing_id, teller_id, listener_id) { continue }
+    telling = Telling { briefing_id, teller_id, listener_id, recorded_at: tx.now }
+    db.tellings.insert(tx.new_id(), telling)
+  }
+}
+
+spec fn is_kept_or_new(was: Telling?, now: Telling?, briefing_id: Str, teller_id: Str) -> Bool {
+  identical(was, now)
+    or (was is none
+      and now is some(added)
+      and added.briefing_id == briefing_id
+      and added.teller_id == teller_id
+      and added.is_waiting())
+}
+
+export mutation confirm(user: User, edit db: State, edit tx: Tx, id: Text) {
+  telling = access.telling(db, user, id, :answer)
+  if telling.canceled is some(cancellation) {
+    fail calls.invalid("{db.name_of(cancellation.by_id)} has canceled that telling.")
+  }
+
+  if telling.confirmed_at is none {
+    db.tellings.put(id, Telling { ..telling, confirmed_at: tx.now })
+  }
+}
+
+// The listener says that it didn't happen. Nobody can be relying on a telling that's still waiting.
+export mutation deny(user: User, edit db: State, edit tx: Tx, id: Text) {
+  telling = access.telling(db, user, id, :answer)
+  if telling.counts() {
+    fail calls.invalid("You've already confirmed it. You can cancel it in the briefing's record.")
+  }
+
+  mark_canceled(edit db, tx, id, telling)
+}
+
+// What canceling a telling would do. `uncovered` has the names of those who'd lose their cover.
+pub data Impact { id: Text, teller: Text, listener: Text, uncovered: List<Text> }
+
+export query impact(user: User, db: State, id: Text) -> Impact {
+  impact_of(db, id, access.telling(db, user, id, :cancel))
+}
+
+fn impact_of(db: State, id: Str, telling: Telling) -> Impact {
+  briefing = db.briefings.get(telling.briefing_id) else panic("a briefing is never erased")
+  relying = chains.relying_on(db.tellings_of(telling.briefing_id), briefing.author_id, id)
+  people = relying.filter_map(person_id => db.people.get(person_id))
+  Impact {
+    id,
+    teller: db.name_of(telling.teller_id),
+    listener: db.name_of(telling.listener_id),
+    uncovered: people.filter(person => not person.has_left).map(person => person.name).sorted(),
+  }
+}
+
+// It's refused if it would now uncover anyone but the people who were shown.
+export mutation cancel(user: User, edit db: State, edit tx: Tx, seen: Seen<Impact>) {
+  id = seen.value.id
+  telling = access.telling(db, user, id, :cancel)
+  if telling.canceled is none { seen.check_unchanged(impact_of(db, id, telling)) }
+  mark_canceled(edit db, tx, id, telling)
+}
+
+// If two people cancel it at once, the first stays on the record.
+fn mark_canceled(edit db: State, tx: Tx, id: Str, telling: Telling) {
+  if telling.canceled is not none { return }
+  canceled = Cancellation { by_id: tx.user_id, at: tx.now }
+  db.tellings.put(id, Telling { ..telling, canceled })
+}
+
+// ## The record
+
+pub type Status = waiting | confirmed | canceled
+
+pub data Entry {
+  key id: Text,
+  teller_id: Text,
+  teller: Text,
+  listener_id: Text,
+  listener: Text,
+  status: Status,
+  recorded_at: Moment,
+  confirmed_at: Moment?,
+  canceled_at: Moment?,
+  canceled_by: Text?,
+  may_cancel: Bool,
+}
+
+// Every telling of a briefing, oldest first.
+export query history(user: User, db: State, briefing_id: Text) -> List<Entry> {
+  access.tellings(db, user, briefing_id).map((id, telling) => Entry {
+    id,
+    teller_id: telling.teller_id,
+    teller: db.name_of(telling.teller_id),
+    listener_id: telling.listener_id,
+    listener: db.name_of(telling.listener_id),
+    status: if telling.counts() {
+      :confirmed
+    } else if telling.is_waiting() {
+      :waiting
+    } else {
+      :canceled
+    },
+    recorded_at: telling.recorded_at,
+    confirmed_at: telling.confirmed_at,
+    canceled_at: telling.canceled?.at,
+    canceled_by: telling.canceled.map(it => db.name_of(it.by_id)),
+    may_cancel: telling.canceled is none and access.telling_refusal(user, telling, :cancel) is none,
+  })
+}

@@ -1,0 +1,139 @@
+import tasks
+import server/scenarios { anonymous, kill, start }
+import ./briefings { details }
+import ./firm { Firm }
+import ./main { play }
+import ./people
+
+with scenarios
+
+fn statuses(firm: Firm) -> List<Text> {
+  firm.history().map(it => "{it.teller} {it.listener} {it.status.name}")
+}
+
+test "nobody can pass a briefing on until they've confirmed it" {
+  play(() => {
+    firm = Firm("Mo?Ann")
+    expect firm.record("Ann", "Bo") fails e and e.message.contains("you aren't covered")
+    firm.confirm("Ann", firm.telling("Mo", "Ann"))
+    firm.record("Ann", "Bo")
+    expect statuses(firm) == ["Mo Ann confirmed", "Ann Bo waiting"]
+  })
+}
+
+test "nobody passes it on from step 3, until they hear it from someone nearer" {
+  play(() => {
+    firm = Firm("Mo>Ann Ann>Bo Bo>Cy")
+    expect firm.record("Cy", "Di") fails e and e.message.contains("three steps from the manager")
+    firm.tell("Ann>Cy Cy>Di")
+  })
+}
+
+test "only the listener can confirm or deny a telling" {
+  play(() => {
+    firm = Firm("Mo>Ann Ann?Bo")
+    id = firm.telling("Ann", "Bo")
+    for name in ["Ann", "Fay", "Mo", "Di"] {
+      for call in [Server.tellings.confirm(id), Server.tellings.deny(id)] {
+        expect firm.client(name).send(call) fails e
+          and e.message == "Only the listener can say whether they heard it."
+      }
+    }
+
+    expect anonymous().send(Server.tellings.confirm(id)) fails e and e.kind is :signed_out
+    expect statuses(firm)[1] == "Ann Bo waiting"
+  })
+}
+
+test "nobody tells themselves, the writer, a stranger or someone who has left" {
+  play(() => {
+    firm = Firm("Mo>Ann")
+    firm.client("Mo").send(Server.people.mark_left(firm.id("Ed")))
+    for (listener_id, message) in [
+      (firm.id("Ann"), "You can't brief yourself."),
+      (firm.id("Mo"), "Mo wrote this briefing."),
+      (firm.id("Ed"), "Ed has left the firm."),
+      (Text("nobody"), "There's no such person."),
+    ] {
+      listeners = Set.of([firm.id("Bo"), listener_id])
+      recording = Server.tellings.record(firm.briefing, Seen.of(details("Ties").wording), listeners)
+      expect firm.client("Ann").send(recording) fails e and e.message == message
+    }
+
+    expect statuses(firm) == ["Mo Ann confirmed"]
+  })
+}
+
+test "a telling is recorded once, but can be made again if it's denied" {
+  play(() => {
+    firm = Firm("Mo?Ann Mo?Ann")
+    denied = firm.telling("Mo", "Ann")
+    firm.client("Ann").send(Server.tellings.deny(denied))
+    expect firm.confirm("Ann", denied) fails e and e.message == "Ann has canceled that telling."
+    firm.tell("Mo>Ann")
+    expect statuses(firm) == ["Mo Ann canceled", "Mo Ann confirmed"]
+  })
+}
+
+test "a screen that's out of date can't deny what's been confirmed since" {
+  play(() => {
+    firm = Firm("Mo>Ann")
+    expect firm.client("Ann").send(Server.tellings.deny(firm.telling("Mo", "Ann"))) fails e
+      and e.message.contains("already confirmed")
+  })
+}
+
+test "a telling is canceled by its teller, its listener or a manager, and is offered to just them" {
+  play(() => {
+    firm = Firm("Mo>Ann")
+    for name in ["Ann", "Bo", "Mo", "Fay", "Di"] {
+      firm.tell("Ann>Bo")
+      id = firm.telling("Ann", "Bo")
+      history = firm.client(name).send(Server.tellings.history(firm.briefing))
+      may_cancel = name is "Ann" | "Bo" | "Mo"
+      expect history.last()?.may_cancel == may_cancel
+      expect (firm.cancel(name, id) fails e and e.kind is :forbidden) != may_cancel
+    }
+  })
+}
+
+test "a cancellation is refused if it would uncover someone who wasn't shown" {
+  play(() => {
+    firm = Firm("Mo>Ann")
+    mo = firm.client("Mo")
+    impact = mo.send(Server.tellings.impact(firm.telling("Mo", "Ann")))
+    firm.tell("Ann>Bo")
+    expect impact.uncovered == ["Ann"]
+    expect mo.send(Server.tellings.cancel(Seen.of(impact))) fails e
+      and e.code == "changed_elsewhere"
+  })
+}
+
+test "if a confirmation races a cancellation, just one of them wins" {
+  play(() => {
+    simulate(only: [], () => {
+      firm = Firm("Mo?Ann")
+      id = firm.telling("Mo", "Ann")
+      impact = firm.client("Mo").send(Server.tellings.impact(id))
+      racers = [
+        (firm.client("Ann"), Server.tellings.confirm(id)),
+        (firm.client("Mo"), Server.tellings.cancel(Seen.of(impact))),
+      ]
+
+      won = tasks.map_index(2, i => racers[i].0.post_call(racers[i].1).status() < 300)
+      expect won[0] != won[1]
+      expect statuses(firm) == [if won[0] { "Mo Ann confirmed" } else { "Mo Ann canceled" }]
+    })
+  })
+}
+
+test "chains and cancellations last through a restart" {
+  play(() => {
+    firm = Firm("Mo>Ann Ann>Bo Mo>Cy")
+    firm.cancel("Mo", firm.telling("Mo", "Ann"))
+    kill()
+    start([])
+    expect firm.record("Bo", "Di") fails e and e.kind is :forbidden
+    firm.record("Cy", "Di")
+  })
+}
