@@ -16,3 +16,32 @@
 .person { display: flex; align-items: center; gap: 0.75rem; min-width: 0 }
 .person > div { min-width: 0; overflow-wrap: anywhere }
 .person small { display: block; color: var(--muted-foreground) }
+
+/* Standings take their colors from scaffold tags: green is safe, amber is wait, and red is stop. */
+.tone-source { --tone: light-dark(#1e293b, #e2e8f0) }
+.tone-step-1 { --tone: light-dark(#14653a, #2f9e62) }
+.tone-step-2 { --tone: light-dark(#2f9e62, #5cc98d) }
+.tone-step-3 { --tone: light-dark(#84cc9f, #b1e8c7) }
+.tone-waiting { --tone: #f0a814 }
+.tone-cut-off { --tone: light-dark(#d12c2c, #f16a6a) }
+.tone-untold { --tone: light-dark(#c3cad4, #566070) }
+
+.tag, .tally-key li, .mine { display: inline-flex; align-items: center; gap: 0.45em }
+.tag::before, .tally-key li::before, .mine::before {
+  content: ""; flex: none; width: 0.7em; height: 0.7em; border-radius: 2px; background: var(--tone);
+}
+.tag {
+  padding: 0.1rem 0.55rem; border-radius: 4px; font-size: 0.8125rem; font-weight: 600;
+  white-space: nowrap; background: color-mix(in srgb, var(--tone) 18%, transparent);
+}
+
+.tally-bar { display: flex; gap: 2px; height: 0.75rem; border-radius: 3px; overflow: hidden }
+.tally-bar:empty { background: var(--muted) }
+.tally-bar span { flex-basis: 0; background: var(--tone) }
+.tally-key {
+  display: flex; flex-wrap: wrap; gap: 0.15rem 0.9rem; margin: 0; padding: 0;
+  font-size: 0.8125rem; color: var(--muted-foreground);
+}
+.tally-key b, .figure b { color: var(--foreground) }
+.figure { color: var(--muted-foreground) }
+.figure b { font-size: 1.75rem; line-height: 1 }

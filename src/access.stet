@@ -2,6 +2,7 @@
 // test the user themselves. An export that takes `Staff` is for safety managers alone.
 import calls
 import server/backend { User }
+import ../share/steps { can_pass_on }
 import ./chains { Telling }
 import ./roles
 import ./state { Briefing, State }
@@ -19,11 +20,11 @@ pub fn briefing(db: State, _user: User, id: Str) -> Briefing {
 
 // Returns the briefing if the user may pass it on.
 pub fn briefing_to_tell(db: State, user: User, id: Str) -> Briefing {
-  claim if succeeds { chains.can_pass_on(db.step_of(id, user.id)) }
+  claim if succeeds { can_pass_on(db.step_of(id, user.id)) }
 
   found = briefing(db, user, id)
   step = db.step_of(id, user.id)
-  if chains.can_pass_on(step) { return found }
+  if can_pass_on(step) { return found }
 
   fail calls.forbidden(
     if step is none {

@@ -14,7 +14,7 @@ test "each route keeps users apart" with scenarios {
   set_time_limit(5m)
   access_test.run(play, set_up_users, [
     :shared("/_calls/reset/*"),
-    :shared("/_calls/briefings/list"),
+    :shared("/_calls/board/show"),
     :shared("/_calls/tellings/history"),
     :shared("/_calls/tellings/record"),
   ])

@@ -1,21 +1,13 @@
-// Writing briefings, and listing them.
+// Writing briefings.
 import calls
 import time
-import server/backend { Staff, Tx, User }
-import ./access
+import server/backend { Staff, Tx }
 import ./state { Briefing, State }
 
 pub type Wording = state.Wording
 
 // What the manager's form has.
 pub data Details { wording: Wording, due: time.Date? }
-
-pub data Listed { key id: Text, title: Text, due: time.Date? }
-
-export query list(user: User, db: State) -> List<Listed> {
-  access.briefings(db, user)
-    .map(((id, briefing)) => Listed { id, title: briefing.wording.title, due: briefing.due })
-}
 
 export mutation write(_: Staff, edit db: State, edit tx: Tx, details: Details) -> Text {
   Details { wording, due } = details

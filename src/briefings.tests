@@ -1,9 +1,9 @@
-import test_tabs { css }
 import time
 import server/scenarios { TestClient, kill, start }
 import ./account { signed_in }
 import ./main { play }
 import ./people { invited }
+import ./board
 
 pub fn details(title: Str, due: Str = "") -> Details {
   script = "Check the tag.\n\nClip on above four meters."
@@ -12,16 +12,6 @@ pub fn details(title: Str, due: Str = "") -> Details {
 
 pub fn written(manager: TestClient, title: Str, due: Str = "") -> Text {
   manager.send(Server.briefings.write(details(title, due)))
-}
-
-test "everyone sees the briefings, newest first" with scenarios, test_tabs {
-  play(() => {
-    (manager, tab) = (signed_in("admin"), invited("ann").0.open_tab("/"))
-    expect tab.is_visible("There are no open briefings.")
-    for title in ["Ties", "Wind"] { _ = written(manager, title) }
-    tab.reload()
-    expect tab.texts(css("main h3")) == ["Wind", "Ties"]
-  })
 }
 
 test "a worker can't write a briefing" with scenarios {
@@ -48,6 +38,6 @@ test "a briefing is written once, even if it's sent again after a restart" with 
     kill()
     start([])
     expect written(same_call, "Ties") == id
-    expect manager.send(Server.briefings.list()).size == 1
+    expect manager.send(Server.board.show()).briefings.size == 1
   })
 }

@@ -1,10 +1,6 @@
 // How far each person is from the manager. Steps are never saved, but worked out afresh from one
 // briefing's tellings, so they can't fall behind a confirmation or a cancellation.
-
-pub const max_steps = 3
-
-// The manager is at step 0.
-pub type Step = Int where 0 <= it <= max_steps
+import ../share/steps { Step, max_steps }
 
 // Who took a telling back, and when.
 pub data Cancellation { by_id: Text, at: Moment }
@@ -40,7 +36,7 @@ pub spec fn has_chain(tellings: Tellings, manager: Str, person: Str, length: Int
 }
 
 // Returns the step of everyone who is covered.
-pub fn steps(tellings: Tellings, manager: Str) -> Map<Text, Step> {
+pub fn steps_from(tellings: Tellings, manager: Str) -> Map<Text, Step> {
   claim every person: Text {
     result.has(person) == has_chain(tellings, manager, person, 3)
   }
@@ -114,13 +110,6 @@ fn reaches(telling: Telling, nearer: Map<Text, Step>, person: Str) -> Bool {
   telling.listener_id == person and telling.counts() and nearer.has(telling.teller_id)
 }
 
-// Someone at step 3 is covered, but whoever they told would be too far away.
-pub fn can_pass_on(step: Step?) -> Bool {
-  claim result == (step is some(0 | 1 | 2))
-
-  step is some(near) and near < max_steps
-}
-
 // Returns who is covered now, and wouldn't be if this telling were canceled.
 pub fn relying_on(tellings: Tellings, manager: Str, id: Str) -> List<Text> {
   claim every person: Text {
@@ -129,8 +118,8 @@ pub fn relying_on(tellings: Tellings, manager: Str, id: Str) -> List<Text> {
         and not has_chain(without(tellings, id), manager, person, 3))
   }
 
-  still_covered = steps(without(tellings, id), manager)
-  steps(tellings, manager).keys().filter(person => not still_covered.has(person))
+  still_covered = steps_from(without(tellings, id), manager)
+  steps_from(tellings, manager).keys().filter(person => not still_covered.has(person))
 }
 
 fn without(tellings: Tellings, id: Str) -> Tellings {
@@ -149,8 +138,8 @@ pub proof fn canceling_uncovers_exactly(
 ) {
   require after.get(id) is some(telling) and telling.canceled is not none
   require every other: Text { other == id or after.get(other) == before.get(other) }
-  claim steps(after, manager).has(person)
-    == (steps(before, manager).has(person) and not relying_on(before, manager, id).has(person))
+  claim steps_from(after, manager).has(person)
+    == (steps_from(before, manager).has(person) and not relying_on(before, manager, id).has(person))
 
   more_tellings_keep_a_chain(after, before, manager, person, 3)
   more_tellings_keep_a_chain(after, without(before, id), manager, person, 3)

@@ -22,7 +22,7 @@ pub fn tellings_from(text: Str) -> Tellings {
 }
 
 fn steps_of(text: Str) -> Text {
-  steps(tellings_from(text), "mo").map((person, step) => "{person}={step}").sorted().join(" ")
+  steps_from(tellings_from(text), "mo").map((person, step) => "{person}={step}").sorted().join(" ")
 }
 
 test "with no tellings, only the manager is covered" { expect steps_of("") == "mo=0" }

@@ -98,7 +98,7 @@ fn keeps_limit(before: State, after: State, tx: Tx) -> Bool {
   after.tellings.all_new_values(
     before.tellings,
     telling => telling.briefing_id,
-    briefing_id => chains.can_pass_on(before.step_of(briefing_id, tx.user_id)),
+    briefing_id => can_pass_on(before.step_of(briefing_id, tx.user_id)),
   )
 }
 

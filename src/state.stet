@@ -5,7 +5,8 @@ import time
 import server/members
 import server/saved_state
 import server/store
-import ./chains { Step, Telling, Tellings }
+import ../share/steps { Step, can_pass_on }
+import ./chains { Telling, Tellings }
 import ./roles { Role }
 
 // A form shows the message that follows each `where`.
@@ -92,7 +93,7 @@ pub fn State.has_told(self, briefing_id: Str, teller_id: Str, listener_id: Str) 
 // Returns none if they aren't covered.
 pub fn State.step_of(self, briefing_id: Str, person_id: Str) -> Step? {
   briefing = try @briefings.get(briefing_id)
-  chains.steps(@tellings_of(briefing_id), briefing.author_id).get(person_id)
+  chains.steps_from(@tellings_of(briefing_id), briefing.author_id).get(person_id)
 }
 
 pub const database = saved_state.Database<State>.new()

@@ -1,14 +1,55 @@
-// The first screen, which lists the briefings.
+// The first screen: what's waiting to be confirmed, and how far each briefing has got.
+import locale
+import ../../share/steps { Standing, can_pass_on }
+import ../../src/board { Summary }
+import ./confirm_card { ConfirmCard }
 import ./layout { Shell }
-import ../../src/briefings
+import ./standing { DueBadge, TallyBar, TallyKey, tone_of }
 
 view BoardScreen() at "/" in Shell {
-  live briefings = await Server.briefings.list()
+  live shown = await Server.board.show()
 
   <title>"Briefings"</title>
-  <h1>"Briefings"</h1>
-  if @briefings.is_empty() {
+  <header>
+    <hgroup>
+      <h1>"Briefings"</h1>
+      <p>"Heard aloud, confirmed by the listener, and at most three steps from the manager."</p>
+    </hgroup>
+  </header>
+  for pending in @shown.pending { <ConfirmCard pending={pending}/> }
+  if @shown.briefings.is_empty() {
     <p class="empty">"There are no open briefings."</p>
   }
-  for briefing in @briefings { <h3>{briefing.title}</h3> }
+  <ul class="briefing-cards">
+    for summary in @shown.briefings { <BriefingCard summary={summary}/> }
+  </ul>
+}
+
+view BriefingCard(summary: Summary) {
+  live tally = summary.tally
+
+  <li class="card briefing-card">
+    <div>
+      <h2><a href="/briefings/{summary.id}">{summary.title}</a></h2>
+      <p class="muted">"{summary.author} · {locale.moment_date(summary.written_at)}"</p>
+    </div>
+    <div class="row">
+      <p class="figure"><b>"{@tally.covered()}"</b> " of {@tally.total()} covered"</p>
+      <span class="end"><DueBadge due={summary.due} tally={@tally}/></span>
+    </div>
+    <TallyBar tally={@tally}/>
+    <TallyKey tally={@tally}/>
+    <p class="mine {tone_of(summary.my_standing)}">{where_i_stand(summary.my_standing)}</p>
+  </li>
+}
+
+fn where_i_stand(mine: Standing) -> Text {
+  match mine {
+    :covered(0) => "You wrote this"
+    :covered(step) if can_pass_on(step) => "You're at step {step}, and can pass it on"
+    :covered(step) => "You're covered, at step {step}"
+    :waiting => "Waiting for you to confirm"
+    :cut_off => "Your chain is broken, so you need to hear it again"
+    :untold => "You haven't been told yet"
+  }
 }

@@ -1,0 +1,83 @@
+// How a standing, a tally and a due date are shown, so that they look the same on every screen.
+import locale
+import time
+import ../../share/steps { Standing, Tally }
+
+pub fn label_of(standing: Standing) -> Text {
+  match standing {
+    :covered(0) => "Wrote it"
+    :covered(step) => "Step {step}"
+    :waiting => "Yet to confirm"
+    :cut_off => "Chain broken"
+    :untold => "Not told"
+  }
+}
+
+// Each of these classes sets --tone, in style.css.
+pub table tone_of(standing: Standing) -> Literal {
+  :covered(0) => "tone-source"
+  :covered(1) => "tone-step-1"
+  :covered(2) => "tone-step-2"
+  :covered(_) => "tone-step-3"
+  :waiting    => "tone-waiting"
+  :cut_off    => "tone-cut-off"
+  :untold     => "tone-untold"
+}
+
+pub view StandingTag(standing: Standing) {
+  <span class="tag {tone_of(standing)}">{label_of(standing)}</span>
+}
+
+fn shares_of(tally: Tally) -> List<(Standing, Int)> {
+  shares: List<(Standing, Int)> = [
+    (:covered(1), tally.step_1),
+    (:covered(2), tally.step_2),
+    (:covered(3), tally.step_3),
+    (:waiting, tally.waiting),
+    (:cut_off, tally.cut_off),
+    (:untold, tally.untold),
+  ]
+
+  shares.filter(((_, count)) => count > 0)
+}
+
+pub view TallyBar(tally: Tally) {
+  <div class="tally-bar" role="img" aria-label="{tally.covered()} of {tally.total()} covered">
+    for (standing, count) in shares_of(tally) key label_of(standing) {
+      <span class={tone_of(standing)} style.flex-grow="{count}"></span>
+    }
+  </div>
+}
+
+pub view TallyKey(tally: Tally) {
+  <ul class="tally-key">
+    for (standing, count) in shares_of(tally) key label_of(standing) {
+      <li class={tone_of(standing)}>"{label_of(standing)} " <b>"{count}"</b></li>
+    }
+  </ul>
+}
+
+// A briefing is only overdue while someone is still uncovered.
+pub view DueBadge(due: time.Date?, tally: Tally) {
+  var today = locale.local_date(Clock.now())
+
+  // A phone may be left on this screen overnight.
+  task midnight {
+    loop {
+      await sleep(1m)
+      @today = locale.local_date(Clock.now())
+    }
+  }
+
+  if tally.uncovered() == 0 and tally.total() > 0 {
+    <span class="badge success">"Everyone covered"</span>
+  } else if due is some(day) {
+    if @today is some(today) and day < today {
+      <span class="badge danger">"Overdue since {locale.date(day, :month_and_day)}"</span>
+    } else if @today == day {
+      <span class="badge warning">"Due today"</span>
+    } else {
+      <span class="badge">"Due {locale.date(day, :month_and_day)}"</span>
+    }
+  }
+}

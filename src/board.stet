@@ -1,0 +1,71 @@
+// The first screen: what's waiting for the user to confirm, and how far each briefing has got.
+import time
+import server/backend { User }
+import ../share/steps { Standing, Step, Tally }
+import ./access
+import ./coverage
+import ./coverage { Coverage }
+import ./state { Briefing, State }
+
+// A telling that the user has yet to confirm or deny. `step` is where confirming it would leave
+// them, which is none if they'd still be uncovered.
+pub data Pending {
+  key id: Text,
+  briefing_id: Text,
+  title: Text,
+  teller: Text,
+  recorded_at: Moment,
+  step: Step?,
+}
+
+pub data Summary {
+  key id: Text,
+  title: Text,
+  author: Text,
+  written_at: Moment,
+  due: time.Date?,
+  tally: Tally,
+  my_standing: Standing,
+}
+
+pub data Board { pending: List<Pending> = [], briefings: List<Summary> = [] }
+
+export query show(user: User, db: State) -> Board {
+  var board = Board {}
+  for (id, briefing) in access.briefings(db, user) {
+    cover = coverage.of(db, id, briefing)
+    board.pending.append(pending_for(db, user, briefing, cover))
+    board.briefings.push(summarize(db, user, id, briefing, cover))
+  }
+
+  board
+}
+
+pub fn summarize(db: State, user: User, id: Str, briefing: Briefing, cover: Coverage) -> Summary {
+  Summary {
+    id,
+    title: briefing.wording.title,
+    author: db.name_of(briefing.author_id),
+    written_at: briefing.written_at,
+    due: briefing.due,
+    tally: coverage.tally(cover.audience(db)),
+    my_standing: cover.standing(user.id),
+  }
+}
+
+pub fn pending_for(db: State, user: User, briefing: Briefing, cover: Coverage) -> List<Pending> {
+  var pending = List<Pending>()
+  for id, telling in cover.heard_by(user.id) {
+    if not telling.is_waiting() { continue }
+    pending.push(Pending {
+      id,
+      briefing_id: telling.briefing_id,
+      title: briefing.wording.title,
+      teller: db.name_of(telling.teller_id),
+      recorded_at: telling.recorded_at,
+      step: [cover.step(user.id), cover.step_by_way_of(telling)].filter_map(it => it).min(),
+    })
+  }
+
+  pending
+}

@@ -1,0 +1,89 @@
+import test_tabs { css }
+import server/scenarios { becomes_true, wait }
+import ./briefings { written }
+import ./firm { Firm }
+import ./main { play }
+import ./people { invited }
+
+with scenarios, test_tabs
+
+test "an empty board says so" {
+  play(() => {
+    expect invited("Ann").0.open_tab("/").is_visible("There are no open briefings.")
+  })
+}
+
+test "each briefing shows how many stand where, newest first" {
+  play(() => {
+    // Di was told by Cy, who has since lost their chain. Ed has left, and isn't counted.
+    var firm = Firm("Mo>Fay Mo>Ann Ann>Bo Mo>Cy Cy>Di Mo>Ed Bo?Cy")
+    firm.cancel("Mo", firm.telling("Mo", "Cy"))
+    firm.client("Mo").send(Server.people.mark_left(firm.id("Ed")))
+    firm.hire("Gus", none)
+    _ = written(firm.client("Mo"), "Wind")
+
+    tab = firm.open("Bo", "/")
+    expect tab.texts(css(".briefing-card h2")) == ["Wind", "Ties"]
+    expect tab.texts(css(".figure")) == ["0 of 6 covered", "3 of 6 covered"]
+    expect tab.texts(css(".briefing-card:last-child .tally-key li"))
+      == ["Step 1 2", "Step 2 1", "Yet to confirm 1", "Chain broken 1", "Not told 1"]
+    expect tab.texts(css(".mine"))
+      == ["You haven't been told yet", "You're at step 2, and can pass it on"]
+  })
+}
+
+test "a listener is asked as soon as it's recorded, and is covered once they confirm" {
+  play(() => {
+    firm = Firm("Mo>Ann")
+    (bo, fay) = (firm.open("Bo", "/"), firm.open("Fay", "/"))
+    firm.record("Ann", "Bo")
+    expect becomes_true(15s, () => bo.is_visible("Did Ann tell you “Ties”?"))
+    expect bo.is_visible("You'll be covered, at step 2.") and bo.is_visible("1 of 6 covered")
+    expect fay.count(css(".confirm-card")) == 0
+
+    bo.set_network(each(:ok, :lost_reply(1), :repeat(5s)))
+    bo.click("Yes, I heard Ties from Ann")
+    wait(45s)
+    expect bo.count(css(".confirm-card")) == 0 and fay.is_visible("2 of 6 covered")
+  })
+}
+
+test "a listener says that they didn't hear it" {
+  play(() => {
+    tab = Firm("Mo?Ann").open("Ann", "/")
+    tab.click("No, I didn't hear Ties from Mo")
+    tab.click("I didn't hear it")
+    expect tab.is_visible("You haven't been told yet") and tab.count(css(".confirm-card")) == 0
+  })
+}
+
+test "a listener is warned if their teller has slipped to step 3, and stays uncovered" {
+  play(() => {
+    firm = Firm("Mo>Ann Ann>Bo Bo>Cy Mo>Cy Cy?Di")
+    firm.cancel("Mo", firm.telling("Mo", "Cy"))
+    tab = firm.open("Di", "/")
+    expect tab.has_text(css(".outcome"), "This won't cover you")
+    tab.click("Yes, I heard Ties from Cy")
+    expect tab.is_visible("Your chain is broken, so you need to hear it again")
+    expect tab.is_visible("3 of 6 covered")
+  })
+}
+
+test "a farther teller doesn't set back someone who is already covered" {
+  play(() => {
+    tab = Firm("Mo>Ann Mo>Bo Ann?Bo").open("Bo", "/")
+    expect tab.is_visible("You'll be covered, at step 1.")
+  })
+}
+
+test "a briefing falls due, and then overdue, on a screen that's left open overnight" {
+  set_time_limit(120s)
+  play(() => {
+    firm = Firm()
+    for due in ["2027-03-02", "2027-03-01"] { _ = written(firm.client("Mo"), "Wind", due) }
+    tab = firm.open("Ann", "/")
+    expect tab.texts(css(".briefing-card .badge")) == ["Due today", "Due Mar 2"]
+    wait(16h)
+    expect tab.texts(css(".briefing-card .badge")) == ["Overdue since Mar 1", "Due today"]
+  })
+}
