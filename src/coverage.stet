@@ -1,6 +1,6 @@
 // Where everyone stands with one briefing. Every screen gets its figures from here.
 import unicode
-import ../share/steps { Standing, Step, Tally, can_pass_on }
+import ../share/steps { Standing, Step, Tally, can_pass_on, max_steps }
 import ./chains { Telling, Tellings }
 import ./state { Briefing, State }
 
@@ -42,6 +42,24 @@ pub fn Coverage.standing(self, person_id: Str) -> Standing {
   if heard.any((_, telling) => can_pass_on(@step(telling.teller_id))) { :waiting } else { :cut_off }
 }
 
+// The last telling in a person's shortest chain. Of several that are as short, it's the earliest.
+pub fn Coverage.last_link(self, person_id: Str) -> (Text, Telling)? {
+  step = try @step(person_id)
+  for id, telling in @heard_by(person_id) {
+    if telling.counts() and @step(telling.teller_id) == step - 1 { return (id, telling) }
+  }
+
+  none
+}
+
+// The people in someone's shortest chain, from the manager to them. It's empty if they're
+// uncovered.
+pub fn Coverage.chain_to(self, person_id: Str) -> List<Text> {
+  if @step(person_id) is none { return [] }
+  (_, link) = @last_link(person_id) else return [person_id]
+  @chain_to(link.teller_id) + [Text(person_id)]
+}
+
 // A person, and where they stand.
 pub data Colleague {
   key id: Text,
@@ -72,3 +90,42 @@ pub fn Coverage.audience(self, db: State) -> List<Colleague> {
 }
 
 pub fn tally(colleagues: [Colleague]) -> Tally { Tally(colleagues.map(it => it.standing)) }
+
+// Who could tell someone. Each list begins with those nearest the manager.
+pub data Tellers { on_crew: List<Colleague>, elsewhere: List<Colleague> }
+
+// This leaves out anyone who is already waiting for the listener to confirm.
+pub fn Coverage.tellers_for(
+  self,
+  everyone: [Colleague],
+  listener_id: Str,
+  crew_id: Text?,
+) -> Tellers {
+  heard = @heard_by(listener_id)
+  able = everyone.filter(teller => {
+    can_pass_on(teller.standing.step())
+      and not teller.has_left
+      and teller.id != listener_id
+      and heard.all((_, telling) => telling.teller_id != teller.id)
+  })
+
+  nearest_first = able.sorted_by(teller => teller.standing.step() else max_steps)
+  Tellers {
+    on_crew: nearest_first.filter(teller => crew_id is not none and teller.crew_id == crew_id),
+    elsewhere: nearest_first.filter(teller => crew_id is none or teller.crew_id != crew_id),
+  }
+}
+
+// The people who are on no crew are a group with no `crew_id`.
+pub data Group { crew_id: Text?, name: Text, people: List<Colleague> }
+
+// Sorts people into their crews, in order of name, and leaves out any crew that has none of them.
+pub fn by_crew(db: State, colleagues: [Colleague]) -> List<Group> {
+  var groups = db.crews_by_name().map(((id, crew)) => group_of(colleagues, id, crew.name))
+  groups.push(group_of(colleagues, none, "No crew"))
+  groups.filter(group => not group.people.is_empty())
+}
+
+fn group_of(colleagues: [Colleague], crew_id: Text?, name: Str) -> Group {
+  Group { crew_id, name, people: colleagues.filter(it => it.crew_id == crew_id) }
+}

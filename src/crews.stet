@@ -10,7 +10,7 @@ pub data Listed { key id: Text, details: Details, size: Int }
 fn Details.new(crew: state.Crew) -> Details { Details { name: crew.name, site: crew.site } }
 
 export query list(_: Staff, db: State) -> List<Listed> {
-  crews = db.crews.all().to_list().sorted_by(((_, crew)) => unicode.lower(crew.name))
+  crews = db.crews_by_name()
   crews.map(((id, crew)) => Listed { id, details: Details(crew), size: db.crew_size(id) })
 }
 

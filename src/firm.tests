@@ -44,6 +44,11 @@ pub fn Firm.open(self, name: Str, address: Str) -> BrowserTab {
   @client(name).open_tab(address, browser: name)
 }
 
+// Opens the briefing's screen, or the one that's at `rest` below it.
+pub fn Firm.open_briefing(self, name: Str, rest: Str = "") -> BrowserTab {
+  @open(name, "/briefings/{@briefing}{rest}")
+}
+
 // Plays out tellings such as "Mo>Ann Ann?Bo", in which > is confirmed and ? is left waiting.
 pub fn Firm.tell(self, tellings: Str) {
   for word in tellings.words() {

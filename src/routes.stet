@@ -7,6 +7,7 @@ import ./board
 import ./briefings
 import ./crews
 import ./people
+import ./reading
 import ./reset
 import ./state { database }
 import ./tellings
@@ -25,6 +26,7 @@ pub fn add(edit router: backend.Router) {
   briefings.add_routes(edit router)
   crews.add_routes(edit router)
   people.add_routes(edit router)
+  reading.add_routes(edit router)
   reset.add_routes(edit router)
   tellings.add_routes(edit router)
   backend.add_sign_out(edit router, database)

@@ -2,6 +2,7 @@
 part rules
 
 import time
+import unicode
 import server/members
 import server/saved_state
 import server/store
@@ -69,6 +70,10 @@ pub type State {
 }
 
 pub State is store.Tables
+
+pub fn State.crews_by_name(self) -> List<(Text, Crew)> {
+  @crews.all().to_list().sorted_by(((_, crew)) => unicode.lower(crew.name))
+}
 
 pub fn State.crew_size(self, crew_id: Str) -> Int { @people.count_by(it => it.crew, crew_id) }
 

@@ -1,0 +1,35 @@
+// One briefing's own screen: its words, where the user stands, and how each crew is doing.
+import server/backend { User }
+import ../share/steps { Tally }
+import ./access
+import ./board { Pending, Summary }
+import ./briefings { Wording }
+import ./coverage
+import ./coverage { Tellers }
+import ./state { State }
+
+pub data CrewTally { name: Text, tally: Tally }
+
+// `my_chain` has the names from the manager to the user, and is empty if they're uncovered.
+pub data Reading {
+  summary: Summary,
+  wording: Wording,
+  crews: List<CrewTally>,
+  pending: List<Pending>,
+  my_chain: List<Text>,
+  my_tellers: Tellers,
+}
+
+export query briefing(user: User, db: State, id: Text) -> Reading {
+  saved = access.briefing(db, user, id)
+  cover = coverage.of(db, id, saved)
+  crews = coverage.by_crew(db, cover.audience(db))
+  Reading {
+    summary: board.summarize(db, user, id, saved, cover),
+    wording: saved.wording,
+    crews: crews.map(crew => CrewTally { name: crew.name, tally: coverage.tally(crew.people) }),
+    pending: board.pending_for(db, user, saved, cover),
+    my_chain: cover.chain_to(user.id).map(person_id => db.name_of(person_id)),
+    my_tellers: cover.tellers_for(cover.everyone(db), user.id, db.people.get(user.id)?.crew_id),
+  }
+}
