@@ -45,3 +45,9 @@
 .tally-key b, .figure b { color: var(--foreground) }
 .figure { color: var(--muted-foreground) }
 .figure b { font-size: 1.75rem; line-height: 1 }
+
+.back { display: inline-flex; align-items: center; gap: 0.4rem; justify-self: start; text-decoration: none }
+.eyebrow {
+  color: var(--primary-text); font-size: 0.8125rem; font-weight: 700;
+  letter-spacing: 0.06em; text-transform: uppercase;
+}

@@ -5,7 +5,7 @@ import ./access
 import ./board { Pending, Summary }
 import ./briefings { Wording }
 import ./coverage
-import ./coverage { Tellers }
+import ./coverage { Group, Tellers }
 import ./state { State }
 
 pub data CrewTally { name: Text, tally: Tally }
@@ -31,5 +31,27 @@ export query briefing(user: User, db: State, id: Text) -> Reading {
     pending: board.pending_for(db, user, saved, cover),
     my_chain: cover.chain_to(user.id).map(person_id => db.name_of(person_id)),
     my_tellers: cover.tellers_for(cover.everyone(db), user.id, db.people.get(user.id)?.crew_id),
+  }
+}
+
+// What a teller needs. `groups` begins with their own crew, and each begins with its uncovered.
+pub data Talk {
+  wording: Wording,
+  listeners_step: Int,
+  groups: List<Group>,
+  already_told: List<Text>,
+}
+
+export query talk(user: User, db: State, id: Text) -> Talk {
+  saved = access.briefing_to_tell(db, user, id)
+  cover = coverage.of(db, id, saved)
+  others = cover.audience(db).filter(person => person.id != user.id)
+  groups = coverage.by_crew(db, others.sorted_by(person => person.standing.is_covered()))
+  my_crew = db.people.get(user.id)?.crew_id
+  Talk {
+    wording: saved.wording,
+    listeners_step: (cover.step(user.id) else panic("a teller is covered")) + 1,
+    groups: groups.sorted_by(group => my_crew is none or group.crew_id != my_crew),
+    already_told: others.filter(person => db.has_told(id, user.id, person.id)).map(it => it.id),
   }
 }

@@ -1,5 +1,5 @@
 import test_tabs { css }
-import server/scenarios
+import server/scenarios { wait }
 import ./firm { Firm }
 import ./main { play }
 
@@ -47,5 +47,45 @@ test "someone who is uncovered is shown whom to ask" {
 test "an address with no briefing says so" {
   play(() => {
     expect Firm().open("Ann", "/briefings/x").is_visible("There's no such briefing.")
+  })
+}
+
+// ## Giving a briefing
+
+test "a teller ticks who listened, from their own crew and from another" {
+  play(() => {
+    firm = Firm("Mo>Di Mo>Cy Di?Bo")
+    tab = firm.open_briefing("Di")
+    tab.click("Give this briefing")
+    expect tab.texts(css("summary")) == ["South 1 uncovered", "North 3 uncovered"]
+    expect tab.texts(css("details[open] .tick > span")) == ["Ed", "Not told", "Cy", "Step 1"]
+    expect tab.is_visible("Once they confirm, they'll be covered at step 2 or nearer.")
+    tab.click("Record who listened")
+    expect tab.is_visible("Tick everyone who listened.")
+
+    tab.click("Ed")
+    tab.click("North 3 uncovered")
+    expect tab.texts(css(".told > span")) == ["Bo"]
+    tab.click("Fay")
+    tab.set_network(each(:ok, :lost_reply(1), :repeat(5s)))
+    tab.click("Record who listened")
+    wait(45s)
+    expect tab.address() == "/briefings/{firm.briefing}"
+    expect firm.history()[3..].map(it => "{it.teller} {it.listener} {it.status.name}")
+      == ["Di Ed waiting", "Di Fay waiting"]
+  })
+}
+
+test "a teller who loses their chain while they're talking is told why it isn't recorded" {
+  play(() => {
+    firm = Firm("Mo>Di")
+    tab = firm.open_briefing("Di", "/tell")
+    tab.click("Ed")
+    tab.set_network(:late_request(2s))
+    tab.click("Record who listened")
+    firm.cancel("Mo", firm.telling("Mo", "Di"))
+    wait(10s)
+    expect tab.has_text(css("body"), "you aren't covered for it yourself")
+    expect firm.history().size == 1
   })
 }

@@ -1,0 +1,85 @@
+// The words in large type to read aloud, and then a box to tick for each person who listened.
+import calls
+import icons { Icon }
+import router
+import widgets/toasts
+import ../../src/coverage { Colleague, Group }
+import ../../src/tellings
+import ./layout { Shell }
+import ./script { Script }
+import ./standing { StandingTag }
+import ../../src/reading
+
+view TellScreen(id: Text) at "/briefings/{id}/tell" in Shell {
+  live talk = await Server.reading.talk(id)
+  live decision = calls.deciding_on(@talk.wording)
+
+  fn record(listeners: Set<Text>) {
+    await Server.tellings.record(id, @decision.seen, listeners)
+    who = listeners.size.with_noun("listener", "listeners")
+    toasts.show("Recorded {who}. It counts once they confirm.", kind: :success)
+    router.push("/briefings/{id}")
+  }
+
+  <title>"Give “{@talk.wording.title}”"</title>
+  <form class="talk" on.submit={await record(form)}>
+    <a class="back" href="/briefings/{id}"><Icon name={icons.arrow_left}/>"Back to the briefing"</a>
+    <article class="card stack">
+      <hgroup>
+        <p class="eyebrow">"First, say this aloud"</p>
+        <h1>{@talk.wording.title}</h1>
+      </hgroup>
+      <Script text={@talk.wording.script} is_large={true}/>
+    </article>
+    <div class="card stack">
+      <hgroup>
+        <p class="eyebrow">"Then tick who listened"</p>
+        <p>"Once they confirm, they'll be covered at step {@talk.listeners_step} or nearer."</p>
+      </hgroup>
+      if @talk.groups.is_empty() {
+        <p class="empty">"There's nobody to tell yet."</p>
+      }
+      for i, group in @talk.groups key group.crew_id else "" {
+        <CrewTicks group={group} already_told={@talk.already_told} starts_open={i == 0}/>
+      }
+    </div>
+    <footer>
+      <button class="primary">"Record who listened"</button>
+      <button type="button" on.click={router.push("/briefings/{id}")}>"Cancel"</button>
+    </footer>
+  </form>
+}
+
+view CrewTicks(group: Group, already_told: [Text], starts_open: Bool) {
+  live uncovered = group.people.count(person => not person.standing.is_covered())
+
+  <details open={starts_open}>
+    <summary>
+      {group.name}
+      <small class="muted">
+        if @uncovered == 0 { " all covered" } else { " {@uncovered} uncovered" }
+      </small>
+    </summary>
+    <div class="ticks">
+      for person in group.people {
+        <Tick person={person} is_told={already_told.has(person.id)}/>
+      }
+    </div>
+  </details>
+}
+
+view Tick(person: Colleague, is_told: Bool) {
+  if is_told {
+    <div class="tick told">
+      <Icon name={icons.check}/>
+      <span>{person.name}</span>
+      <small>"You've told them"</small>
+    </div>
+  } else {
+    <label class="tick">
+      <input type="checkbox" name="listeners" value={person.id} aria-label={person.name}/>
+      <span>{person.name}</span>
+      <StandingTag standing={person.standing}/>
+    </label>
+  }
+}
