@@ -1,5 +1,6 @@
 import tasks
-import server/scenarios { anonymous, kill, start }
+import test_tabs { css }
+import server/scenarios { anonymous, becomes_true, kill, start }
 import ./briefings { details }
 import ./firm { Firm }
 import ./main { play }
@@ -135,5 +136,52 @@ test "chains and cancellations last through a restart" {
     start([])
     expect firm.record("Bo", "Di") fails e and e.kind is :forbidden
     firm.record("Cy", "Di")
+  })
+}
+
+// ## Through the page
+
+test "canceling names just those who have no other short chain, and uncovers them" with test_tabs {
+  play(() => {
+    // Bo falls back on Cy, at step 3, which leaves Ed a step too far.
+    firm = Firm("Mo>Ann Ann>Bo Bo>Ed Ann>Fay Mo>Di Di>Cy Cy>Bo")
+    tab = firm.open_briefing("Mo", "?tab=record")
+    expect tab.is_visible("6 of 6 covered") and tab.is_visible("Everyone covered")
+    tab.click("Cancel Cy to Bo")
+    expect tab.is_visible("Nobody would be uncovered.")
+    tab.click("Keep it")
+
+    tab.click("Cancel Mo to Ann")
+    expect tab.texts(css(".impact li")) == ["Ann", "Ed", "Fay"]
+    tab.click("Cancel the telling")
+    expect tab.texts(css(".tally-key li"))
+      == ["Step 1 1", "Step 2 1", "Step 3 1", "Chain broken 2", "Not told 1"]
+    expect tab.is_visible("Canceled by Mo") and not tab.is_visible("Cancel Mo to Ann")
+  })
+}
+
+test "if someone confirms while the question is open, it's asked again" with test_tabs {
+  play(() => {
+    firm = Firm("Mo>Ann Ann?Bo")
+    tab = firm.open_briefing("Mo", "?tab=record")
+    tab.click("Cancel Mo to Ann")
+    firm.confirm("Bo", firm.telling("Ann", "Bo"))
+    expect becomes_true(15s, () => tab.texts(css(".impact li")) == ["Ann", "Bo"])
+    tab.click("Cancel the telling")
+    expect statuses(firm)[0] == "Mo Ann confirmed"
+    tab.click("Cancel the telling")
+    expect statuses(firm)[0] == "Mo Ann canceled"
+  })
+}
+
+test "the record lists each telling, newest first" with test_tabs {
+  play(() => {
+    firm = Firm("Mo>Ann Ann?Bo Mo?Cy")
+    firm.client("Cy").send(Server.tellings.deny(firm.telling("Mo", "Cy")))
+    tab = firm.open_briefing("Bo", "?tab=record")
+    expect tab.texts(css("tbody td:nth-child(1)")) == ["Cy", "Bo", "Ann"]
+    expect tab.texts(css("tbody td:nth-child(2)")) == ["Mo", "Ann", "Mo"]
+    expect tab.texts(css("tbody .status")) == ["Canceled by Cy", "Yet to confirm", "Confirmed"]
+    expect tab.count(css("tbody button")) == 1 and tab.is_visible("Cancel Ann to Bo")
   })
 }

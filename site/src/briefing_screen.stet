@@ -4,11 +4,14 @@ import ../../src/reading { CrewTally }
 import ./confirm_card { ConfirmCard }
 import ./layout { Shell }
 import ./my_standing { MyStanding }
+import ./record_table { RecordTable }
 import ./script { Script }
 import ./standing { DueBadge, TallyBar, TallyKey }
+import ../../src/tellings
 
 view BriefingScreen(id: Text) at "/briefings/{id}" in Shell {
   live shown = await Server.reading.briefing(id)
+  live history = await Server.tellings.history(id)
   live summary = @shown.summary
   live tally = @summary.tally
 
@@ -38,6 +41,7 @@ view BriefingScreen(id: Text) at "/briefings/{id}" in Shell {
       </ul>
     </aside>
   </div>
+  <RecordTable history={@history}/>
 }
 
 view CrewRow(crew: CrewTally) {
