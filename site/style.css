@@ -34,6 +34,8 @@
   padding: 0.1rem 0.55rem; border-radius: 4px; font-size: 0.8125rem; font-weight: 600;
   white-space: nowrap; background: color-mix(in srgb, var(--tone) 18%, transparent);
 }
+.tag:has(small) { white-space: normal }
+.tag small { font-size: inherit; font-weight: 400 }
 
 .tally-bar { display: flex; gap: 2px; height: 0.75rem; border-radius: 3px; overflow: hidden }
 .tally-bar:empty { background: var(--muted) }
@@ -51,3 +53,10 @@
   color: var(--primary-text); font-size: 0.8125rem; font-weight: 700;
   letter-spacing: 0.06em; text-transform: uppercase;
 }
+
+.chain { display: flex; flex-wrap: wrap; gap: 0.25rem 0.5rem; padding: 0; list-style: none; font-weight: 600 }
+.chain li { margin: 0 }
+.chain li + li::before { content: "→"; margin-inline-end: 0.5rem; color: var(--muted-foreground) }
+
+/* Cards space their contents with gaps. */
+.card :is(h2, h3, p, ol), .list p { margin-block: 0 }

@@ -15,6 +15,7 @@ test "each route keeps users apart" with scenarios {
   access_test.run(play, set_up_users, [
     :shared("/_calls/reset/*"),
     :shared("/_calls/board/show"),
+    :shared("/_calls/network/*"),
     :shared("/_calls/reading/*"),
     :shared("/_calls/tellings/history"),
     :shared("/_calls/tellings/record"),

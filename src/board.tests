@@ -26,7 +26,7 @@ test "each briefing shows how many stand where, newest first" {
     expect tab.texts(css(".briefing-card h2")) == ["Wind", "Ties"]
     expect tab.texts(css(".figure")) == ["0 of 6 covered", "3 of 6 covered"]
     expect tab.texts(css(".briefing-card:last-child .tally-key li"))
-      == ["Step 1 2", "Step 2 1", "Yet to confirm 1", "Chain broken 1", "Not told 1"]
+      == ["2 at step 1", "1 at step 2", "1 yet to confirm", "1 with a broken chain", "1 not told"]
     expect tab.texts(css(".mine"))
       == ["You haven't been told yet", "You're at step 2, and can pass it on"]
   })

@@ -42,22 +42,22 @@ pub fn Coverage.standing(self, person_id: Str) -> Standing {
   if heard.any((_, telling) => can_pass_on(@step(telling.teller_id))) { :waiting } else { :cut_off }
 }
 
-// The last telling in a person's shortest chain. Of several that are as short, it's the earliest.
-pub fn Coverage.last_link(self, person_id: Str) -> (Text, Telling)? {
-  step = try @step(person_id)
-  for id, telling in @heard_by(person_id) {
-    if telling.counts() and @step(telling.teller_id) == step - 1 { return (id, telling) }
-  }
-
-  none
+// Of the covered people who told someone, returns the one who is nearest the manager, or the first
+// of several. If the listener is covered, this is the teller in their shortest chain.
+pub fn Coverage.nearest_teller(self, listener_id: Str) -> Text? {
+  is_covered = @step(listener_id) is not none
+  heard = @heard_by(listener_id).values().filter(telling => telling.counts() or not is_covered)
+  tellers = heard.filter_map(telling => (telling.teller_id, try @step(telling.teller_id)))
+  tellers.min_by(((_, step)) => step)?.0
 }
 
 // The people in someone's shortest chain, from the manager to them. It's empty if they're
 // uncovered.
 pub fn Coverage.chain_to(self, person_id: Str) -> List<Text> {
-  if @step(person_id) is none { return [] }
-  (_, link) = @last_link(person_id) else return [person_id]
-  @chain_to(link.teller_id) + [Text(person_id)]
+  step = @step(person_id) else return []
+  if step == 0 { return [person_id] }
+  teller_id = @nearest_teller(person_id) else panic("someone who is covered has been told")
+  @chain_to(teller_id) + [Text(person_id)]
 }
 
 // A person, and where they stand.
@@ -122,7 +122,7 @@ pub data Group { crew_id: Text?, name: Text, people: List<Colleague> }
 // Sorts people into their crews, in order of name, and leaves out any crew that has none of them.
 pub fn by_crew(db: State, colleagues: [Colleague]) -> List<Group> {
   var groups = db.crews_by_name().map(((id, crew)) => group_of(colleagues, id, crew.name))
-  groups.push(group_of(colleagues, none, "No crew"))
+  groups.push(group_of(colleagues, none, state.no_crew))
   groups.filter(group => not group.people.is_empty())
 }
 

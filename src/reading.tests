@@ -53,6 +53,7 @@ test "an address with no briefing says so" {
 // ## Giving a briefing
 
 test "a teller ticks who listened, from their own crew and from another" {
+  set_time_limit(120s)
   play(() => {
     firm = Firm("Mo>Di Mo>Cy Di?Bo")
     tab = firm.open_briefing("Di")

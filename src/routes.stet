@@ -6,6 +6,7 @@ import ./account_mail
 import ./board
 import ./briefings
 import ./crews
+import ./network
 import ./people
 import ./reading
 import ./reset
@@ -25,6 +26,7 @@ pub fn add(edit router: backend.Router) {
   board.add_routes(edit router)
   briefings.add_routes(edit router)
   crews.add_routes(edit router)
+  network.add_routes(edit router)
   people.add_routes(edit router)
   reading.add_routes(edit router)
   reset.add_routes(edit router)

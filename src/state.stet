@@ -75,6 +75,12 @@ pub fn State.crews_by_name(self) -> List<(Text, Crew)> {
   @crews.all().to_list().sorted_by(((_, crew)) => unicode.lower(crew.name))
 }
 
+pub const no_crew = "No crew"
+
+pub fn State.crew_name(self, crew_id: Text?) -> Text {
+  @crews.get(crew_id else return no_crew)?.name else panic("a person's crew exists")
+}
+
 pub fn State.crew_size(self, crew_id: Str) -> Int { @people.count_by(it => it.crew, crew_id) }
 
 pub fn State.name_of(self, person_id: Str) -> Text {

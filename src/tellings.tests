@@ -155,7 +155,7 @@ test "canceling names just those who have no other short chain, and uncovers the
     expect tab.texts(css(".impact li")) == ["Ann", "Ed", "Fay"]
     tab.click("Cancel the telling")
     expect tab.texts(css(".tally-key li"))
-      == ["Step 1 1", "Step 2 1", "Step 3 1", "Chain broken 2", "Not told 1"]
+      == ["1 at step 1", "1 at step 2", "1 at step 3", "2 with a broken chain", "1 not told"]
     expect tab.is_visible("Canceled by Mo") and not tab.is_visible("Cancel Mo to Ann")
   })
 }

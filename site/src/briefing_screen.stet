@@ -1,17 +1,24 @@
 // One briefing: what to say, where the user stands, and how far it has got.
 import locale
+import widgets/tabs
 import ../../src/reading { CrewTally }
+import ./chain_map { ChainMap }
 import ./confirm_card { ConfirmCard }
 import ./layout { Shell }
 import ./my_standing { MyStanding }
 import ./record_table { RecordTable }
 import ./script { Script }
 import ./standing { DueBadge, TallyBar, TallyKey }
-import ../../src/tellings
+import ../../src/network
 
-view BriefingScreen(id: Text) at "/briefings/{id}" in Shell {
+table Tab | label: Str {
+  map     | "Who told whom"
+  record  | "Record"
+}
+
+view BriefingScreen(id: Text, edit tab: Tab = :map) at "/briefings/{id}" in Shell {
   live shown = await Server.reading.briefing(id)
-  live history = await Server.tellings.history(id)
+  live told = await Server.network.of_briefing(id)
   live summary = @shown.summary
   live tally = @summary.tally
 
@@ -41,7 +48,21 @@ view BriefingScreen(id: Text) at "/briefings/{id}" in Shell {
       </ul>
     </aside>
   </div>
-  <RecordTable history={@history}/>
+  <tabs.Tabs
+    id="details"
+    aria-label="Details"
+    items={Tab.all}
+    selected={@tab}
+    on.select={@tab = value}
+  >
+    view label(each_tab) { {each_tab.label} }
+  </tabs.Tabs>
+  <tabs.Panel id="details">
+    match @tab {
+      :map => <ChainMap told={@told}/>
+      :record => <RecordTable history={@told.history}/>
+    }
+  </tabs.Panel>
 }
 
 view CrewRow(crew: CrewTally) {

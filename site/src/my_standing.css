@@ -5,9 +5,6 @@
 .my-standing > div { flex: 1 1 18rem; display: grid; gap: 0.3rem; min-width: 0 }
 h2 { font-size: 1.15rem }
 .button { min-height: 3rem; padding-inline: 1.25rem }
-.chain { display: flex; flex-wrap: wrap; gap: 0.25rem 0.5rem; padding: 0; list-style: none; font-weight: 600 }
-.chain li { margin: 0 }
-.chain li + li::before { content: "→"; margin-inline-end: 0.5rem; color: var(--muted-foreground) }
 
 @media (max-width: 40rem) {
   .button { flex-grow: 1 }

@@ -2,7 +2,7 @@
 import icons { Icon }
 import ../../share/steps { Standing, can_pass_on }
 import ../../src/reading { Reading }
-import ./standing { tone_of }
+import ./standing { Chain, tone_of }
 import ./teller_list { TellerList }
 
 pub view MyStanding(shown: Reading) {
@@ -12,11 +12,7 @@ pub view MyStanding(shown: Reading) {
     <div>
       <h2>{heading(@mine)}</h2>
       <p class="muted">{advice(@mine)}</p>
-      if shown.my_chain.size > 1 {
-        <ol class="chain" aria-label="Your chain">
-          for i, name in shown.my_chain key i { <li>{name}</li> }
-        </ol>
-      }
+      <Chain names={shown.my_chain}/>
       if not @mine.is_covered() { <TellerList tellers={shown.my_tellers}/> }
     </div>
     if can_pass_on(@mine.step()) {

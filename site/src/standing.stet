@@ -28,6 +28,15 @@ pub view StandingTag(standing: Standing) {
   <span class="tag {tone_of(standing)}">{label_of(standing)}</span>
 }
 
+// The people in a chain, beginning with the manager.
+pub view Chain(names: [Text]) {
+  if names.size > 1 {
+    <ol class="chain" aria-label="Shortest chain">
+      for i, name in names key i { <li>{name}</li> }
+    </ol>
+  }
+}
+
 fn shares_of(tally: Tally) -> List<(Standing, Int)> {
   shares: List<(Standing, Int)> = [
     (:covered(1), tally.step_1),
@@ -49,10 +58,19 @@ pub view TallyBar(tally: Tally) {
   </div>
 }
 
+fn phrase_for(standing: Standing) -> Text {
+  match standing {
+    :covered(step) => "at step {step}"
+    :waiting => "yet to confirm"
+    :cut_off => "with a broken chain"
+    :untold => "not told"
+  }
+}
+
 pub view TallyKey(tally: Tally) {
   <ul class="tally-key">
     for (standing, count) in shares_of(tally) key label_of(standing) {
-      <li class={tone_of(standing)}>"{label_of(standing)} " <b>"{count}"</b></li>
+      <li class={tone_of(standing)}><b>"{count}"</b> " {phrase_for(standing)}"</li>
     }
   </ul>
 }

@@ -1,3 +1,1 @@
 .tellers { display: flex; flex-wrap: wrap; align-items: center; gap: 0.35rem 0.5rem; font-size: 0.875rem }
-.tag { white-space: normal }
-.tag small { font-size: inherit; font-weight: 400 }

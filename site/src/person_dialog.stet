@@ -1,0 +1,42 @@
+// One person's part in a briefing: their chain, whom they heard it from, and whom they told.
+import widgets/dialog
+import ../../src/network { Node }
+import ../../src/tellings { Entry }
+import ./cancel_dialog { CancelButton }
+import ./record_table { StatusNote }
+import ./standing { Chain, StandingTag }
+
+pub view PersonDialog(node: Node, chain: [Node], history: [Entry], on.close) {
+  live heard = history.filter(entry => entry.listener_id == node.id)
+  live told = history.filter(entry => entry.teller_id == node.id)
+
+  <dialog.Dialog aria-label={node.name} on.close={on.close()}>
+    <div class="stack">
+      <div class="row">
+        <h2>{node.name}</h2>
+        <StandingTag standing={node.standing}/>
+        <button class="end" autofocus on.click={on.close()}>"Close"</button>
+      </div>
+      if node.standing.is_covered() { <Chain names={chain.map(it => it.name)}/> }
+      if not @heard.is_empty() {
+        <h3>"Heard it from"</h3>
+        <ul class="list heard">
+          for entry in @heard { <TellingRow name={entry.teller} entry={entry}/> }
+        </ul>
+      }
+      if not @told.is_empty() {
+        <h3>"Told"</h3>
+        <ul class="list told">
+          for entry in @told { <TellingRow name={entry.listener} entry={entry}/> }
+        </ul>
+      }
+    </div>
+  </dialog.Dialog>
+}
+
+view TellingRow(name: Str, entry: Entry) {
+  <li>
+    <div><b>{name}</b> <p><StatusNote entry={entry}/></p></div>
+    <CancelButton entry={entry}/>
+  </li>
+}

@@ -1,0 +1,43 @@
+// Who told whom, for the drawing.
+import server/backend { User }
+import ../share/steps { Standing }
+import ./access
+import ./coverage
+import ./state { State }
+import ./tellings { Entry }
+
+// `teller_id` is who they hang from in the drawing, which is their teller who is nearest the
+// manager.
+pub data Node {
+  key id: Text,
+  name: Text,
+  crew: Text,
+  has_left: Bool,
+  standing: Standing,
+  teller_id: Text?,
+}
+
+// `nodes` are in order of name, and `history` has every telling, oldest first.
+pub data Network { nodes: List<Node>, history: List<Entry> }
+
+export query of_briefing(user: User, db: State, id: Text) -> Network {
+  cover = coverage.of(db, id, access.briefing(db, user, id))
+  history = tellings.history(user, db, id)
+  tellers = Set.of(history.filter(it => it.status is not :canceled).map(it => it.teller_id))
+
+  // Someone who has left is only drawn if a chain may run through them.
+  people = cover.everyone(db).filter(person => {
+    not person.has_left or person.standing is :covered(0) or tellers.has(person.id)
+  })
+
+  nodes = people.map(person => Node {
+    id: person.id,
+    name: person.name,
+    crew: db.crew_name(person.crew_id),
+    has_left: person.has_left,
+    standing: person.standing,
+    teller_id: cover.nearest_teller(person.id),
+  })
+
+  Network { nodes, history }
+}

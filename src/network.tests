@@ -1,0 +1,71 @@
+import test_tabs { BrowserTab, css }
+import server/scenarios
+import ./firm { Firm }
+import ./main { play }
+import ./people
+
+with scenarios, test_tabs
+
+// Reads a person's column back from where their box is drawn.
+fn column_of(tab: BrowserTab, label: Str) -> Int? {
+  transform = try tab.attribute(label, "transform")
+  (x, _) = (try transform.strip_prefix("translate(")).cut(' ')
+  (try x.to_int()) / 228
+}
+
+// Says whether the arrows of this kind are just these.
+fn has_arrows(tab: BrowserTab, kind: Str, labels: [Str]) -> Bool {
+  tab.count(css(".map .arrow{kind}")) == labels.size
+    and labels.all(label => tab.count(css(".map .arrow{kind}[aria-label='{label}']")) == 1)
+}
+
+test "the drawing has each telling that stands, and puts each person at their step" {
+  play(() => {
+    firm = Firm("Mo>Ann Ann>Bo Bo>Cy Mo>Bo Mo>Ed Cy?Di")
+    firm.cancel("Mo", firm.telling("Mo", "Ed"))
+    tab = firm.open_briefing("Fay")
+    for (label, column) in [
+      ("Mo: Wrote it", 0),
+      ("Ann: Step 1", 1),
+      ("Bo: Step 1", 1),
+      ("Cy: Step 2", 2),
+      ("Di: Yet to confirm", 3),
+    ] {
+      expect column_of(tab, label) == column
+    }
+
+    expect has_arrows(tab, ".branch:not(.waiting)", ["Mo told Ann", "Bo told Cy", "Mo told Bo"])
+    expect has_arrows(tab, ":not(.branch)", ["Ann told Bo"])
+    expect has_arrows(tab, ".waiting", ["Cy told Di"])
+    expect tab.texts(css(".untold .tag")) == ["Ed South", "Fay North"]
+  })
+}
+
+test "a telling is canceled from the drawing, and those who lose their chain move past the limit" {
+  play(() => {
+    tab = Firm("Mo>Ann Ann>Bo Bo>Cy Mo>Cy Cy>Di Di>Ed").open_briefing("Cy")
+    tab.click("Cy: Step 1")
+    expect tab.texts(css(".heard b")) == ["Bo", "Mo"] and tab.texts(css(".told b")) == ["Di"]
+    tab.click("Cancel Mo to Cy")
+    tab.click("Cancel the telling")
+    expect tab.texts(css("dialog .chain li")) == ["Mo", "Ann", "Bo", "Cy"]
+    tab.click("Close")
+    expect column_of(tab, "Cy: Step 3") == 3
+    expect column_of(tab, each("Di: Chain broken", "Ed: Chain broken")) == 4
+    expect has_arrows(tab, ":not(.branch)", ["Di told Ed"])
+  })
+}
+
+test "a chain still runs through someone who has left" {
+  play(() => {
+    firm = Firm("Mo>Ann Mo>Ed Ann>Bo")
+    for name in ["Ann", "Ed"] {
+      firm.client("Mo").send(Server.people.mark_left(firm.id(name)))
+    }
+
+    tab = firm.open_briefing("Bo")
+    expect tab.texts(css(".map .name")) == ["Mo", "Ann", "Bo"]
+    expect tab.texts(css(".map .note")) == ["Wrote the briefing", "Has left", "North"]
+    expect tab.is_visible("1 of 4 covered")
+  })
+}
