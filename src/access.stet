@@ -10,8 +10,12 @@ import ./state { Briefing, State }
 pub fn is_manager(user: User) -> Bool { roles.with_rank(user.role) is :manager }
 
 // Safety information is never kept from anyone in the firm. The newest comes first.
-pub fn briefings(db: State, _user: User) -> List<(Text, Briefing)> {
-  db.briefings.all().reversed().to_list()
+pub fn briefings(db: State, _user: User, is_closed: Bool) -> List<(Text, Briefing)> {
+  db.briefings.all().reversed().to_list().filter(((_, it)) => it.is_closed == is_closed)
+}
+
+pub fn check_open(db: State, briefing_id: Str) {
+  if not db.is_open(briefing_id) { fail calls.invalid("This briefing has been closed.") }
 }
 
 pub fn briefing(db: State, _user: User, id: Str) -> Briefing {
@@ -23,6 +27,7 @@ pub fn briefing_to_tell(db: State, user: User, id: Str) -> Briefing {
   claim if succeeds { can_pass_on(db.step_of(id, user.id)) }
 
   found = briefing(db, user, id)
+  check_open(db, id)
   step = db.step_of(id, user.id)
   if can_pass_on(step) { return found }
 

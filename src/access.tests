@@ -14,7 +14,7 @@ test "each route keeps users apart" with scenarios {
   set_time_limit(5m)
   access_test.run(play, set_up_users, [
     :shared("/_calls/reset/*"),
-    :shared("/_calls/board/show"),
+    :shared("/_calls/board/*"),
     :shared("/_calls/network/*"),
     :shared("/_calls/reading/*"),
     :shared("/_calls/tellings/history"),
@@ -57,7 +57,7 @@ fn set_up_users(name: Str) -> Customer {
   Customer {
     people: [worker],
     staff: [copy manager],
-    staff_only: ["/_calls/people/*", "/_calls/crews/*", "/_calls/briefings/write"],
+    staff_only: ["/_calls/people/*", "/_calls/crews/*", "/_calls/briefings/*"],
     refused: [(signed_out, "/_calls/account/me")],
     leavers: [(leaver, manager.new_call(Server.people.mark_left(leaver_id)))],
   }

@@ -24,6 +24,7 @@ pub data Summary {
   author: Text,
   written_at: Moment,
   due: time.Date?,
+  is_closed: Bool,
   tally: Tally,
   my_standing: Standing,
 }
@@ -32,13 +33,28 @@ pub data Board { pending: List<Pending> = [], briefings: List<Summary> = [] }
 
 export query show(user: User, db: State) -> Board {
   var board = Board {}
-  for (id, briefing) in access.briefings(db, user) {
+  for (id, briefing) in access.briefings(db, user, is_closed: false) {
     cover = coverage.of(db, id, briefing)
     board.pending.append(pending_for(db, user, briefing, cover))
     board.briefings.push(summarize(db, user, id, briefing, cover))
   }
 
   board
+}
+
+pub data ClosedPage { briefings: List<Summary>, has_more: Bool }
+
+const page_size = 12
+
+// Pages are numbered from 1. Only the briefings on the page have their coverage worked out.
+export query closed(user: User, db: State, page: Size) -> ClosedPage {
+  pages = access.briefings(db, user, is_closed: true).chunks(page_size).list()
+  shown = pages.get(page - 1) else []
+  briefings = shown.map(((id, briefing)) => {
+    summarize(db, user, id, briefing, coverage.of(db, id, briefing))
+  })
+
+  ClosedPage { briefings, has_more: page < pages.size }
 }
 
 pub fn summarize(db: State, user: User, id: Str, briefing: Briefing, cover: Coverage) -> Summary {
@@ -48,6 +64,7 @@ pub fn summarize(db: State, user: User, id: Str, briefing: Briefing, cover: Cove
     author: db.name_of(briefing.author_id),
     written_at: briefing.written_at,
     due: briefing.due,
+    is_closed: briefing.is_closed,
     tally: coverage.tally(cover.audience(db)),
     my_standing: cover.standing(user.id),
   }
@@ -56,7 +73,7 @@ pub fn summarize(db: State, user: User, id: Str, briefing: Briefing, cover: Cove
 pub fn pending_for(db: State, user: User, briefing: Briefing, cover: Coverage) -> List<Pending> {
   var pending = List<Pending>()
   for id, telling in cover.heard_by(user.id) {
-    if not telling.is_waiting() { continue }
+    if briefing.is_closed or not telling.is_waiting() { continue }
     pending.push(Pending {
       id,
       briefing_id: telling.briefing_id,

@@ -1,7 +1,7 @@
-// Writing briefings.
-import calls
+// What a manager does to a briefing: writing it, correcting it, and closing it.
+import calls { Edit }
 import time
-import server/backend { Staff, Tx }
+import server/backend { Now, Staff, Tx }
 import ./state { Briefing, State }
 
 pub type Wording = state.Wording
@@ -9,12 +9,53 @@ pub type Wording = state.Wording
 // What the manager's form has.
 pub data Details { wording: Wording, due: time.Date? }
 
+fn Details.new(briefing: Briefing) -> Details {
+  Details { wording: briefing.wording, due: briefing.due }
+}
+
+fn saved(db: State, id: Str) -> Briefing {
+  db.briefings.get(id) else fail calls.not_found("There's no such briefing.")
+}
+
+// The words that a new briefing starts with, if it's a copy of another.
+export query starting_point(_: Staff, db: State, copied_id: Text?) -> Wording? {
+  saved(db, try copied_id).wording
+}
+
 export mutation write(_: Staff, edit db: State, edit tx: Tx, details: Details) -> Text {
   Details { wording, due } = details
   check_not_past(due, tx.now)
   id = tx.new_id()
   db.briefings.insert(id, Briefing { author_id: tx.user_id, written_at: tx.now, wording, due })
   id
+}
+
+pub data Editable { details: Details, are_words_fixed: Bool }
+
+export query to_edit(_: Staff, db: State, id: Text) -> Editable {
+  Editable { details: Details(saved(db, id)), are_words_fixed: db.has_been_told(id) }
+}
+
+export mutation update(
+  _: Staff,
+  edit db: State,
+  now: Now,
+  id: Text,
+  change: Edit<Details>,
+) -> Details {
+  briefing = saved(db, id)
+  Details { wording, due } = change.over(Details(briefing))
+  if wording != briefing.wording and db.has_been_told(id) {
+    fail calls.invalid("Someone has been told these words, so they can't change. Write a copy.")
+  }
+
+  if due != briefing.due { check_not_past(due, now) }
+  db.briefings.put(id, Briefing { ..briefing, wording, due })
+  Details { wording, due }
+}
+
+export mutation set_closed(_: Staff, edit db: State, id: Text, is_closed: Bool) {
+  db.briefings.put(id, Briefing { ..saved(db, id), is_closed })
 }
 
 // The server doesn't know the manager's time zone, so it refuses a day once that's over everywhere.

@@ -1,9 +1,12 @@
+import test_tabs { css }
 import time
-import server/scenarios { TestClient, kill, start }
+import server/scenarios { TestClient, kill, start, wait }
 import ./account { signed_in }
+import ./firm { Firm }
 import ./main { play }
 import ./people { invited }
 import ./board
+import ./reading
 
 pub fn details(title: Str, due: Str = "") -> Details {
   script = "Check the tag.\n\nClip on above four meters."
@@ -39,5 +42,118 @@ test "a briefing is written once, even if it's sent again after a restart" with 
     start([])
     expect written(same_call, "Ties") == id
     expect manager.send(Server.board.show()).briefings.size == 1
+  })
+}
+
+test "words can't change once someone has been told, but an overdue date can stay or move"
+    with scenarios {
+  play(() => {
+    var firm = Firm()
+    (mo, before) = (firm.client("Mo"), details("Ties", due: "2027-03-01"))
+    firm.briefing = written(mo, "Ties", due: "2027-03-01")
+    firm.tell("Mo?Ann")
+    wait(72h)
+    rewording = Edit.of(before, details("Wind", due: "2027-03-01"))
+    expect mo.send(Server.briefings.update(firm.briefing, rewording)) fails e
+      and e.message.contains("they can't change")
+    for due in ["2027-03-01", "2027-03-09"] {
+      _ = mo.send(Server.briefings.update(firm.briefing, Edit.of(before, details("Ties", due))))
+    }
+  })
+}
+
+test "a telling of words that have since been corrected is refused" with scenarios {
+  play(() => {
+    firm = Firm()
+    rewording = Edit.of(details("Ties"), details("Wind"))
+    _ = firm.client("Mo").send(Server.briefings.update(firm.briefing, rewording))
+    expect firm.record("Mo", "Ann") fails e and e.message.contains("just been corrected")
+  })
+}
+
+test "a closed briefing takes no tellings or confirmations, but a mistake can be canceled"
+    with scenarios {
+  play(() => {
+    firm = Firm("Mo>Ann Mo?Bo Mo>Cy")
+    closing = Server.briefings.set_closed(firm.briefing, true)
+    expect firm.client("Fay").send(closing) fails e and e.kind is :forbidden
+    firm.client("Mo").send(closing)
+    refusal = "This briefing has been closed."
+    expect firm.record("Ann", "Di") fails e and e.message == refusal
+    expect firm.confirm("Bo", firm.telling("Mo", "Bo")) fails e and e.message == refusal
+    expect firm.client("Bo").send(Server.reading.briefing(firm.briefing)).pending.is_empty()
+    firm.cancel("Cy", firm.telling("Mo", "Cy"))
+  })
+}
+
+test "closed briefings come twelve to a page" with scenarios, test_tabs {
+  play(() => {
+    mo = signed_in("admin")
+    for number in 1..=14 {
+      mo.send(Server.briefings.set_closed(written(mo, "{number}"), number > 1))
+    }
+
+    tab = mo.open_tab("/")
+    expect tab.texts(css(".briefing-card h2")) == ["1"]
+    tab.click("Closed briefings")
+    expect tab.count(css(".briefing-card")) == 12
+    tab.click("Older")
+    expect tab.texts(css(".briefing-card h2")) == ["2"] and not tab.is_visible("Older")
+  })
+}
+
+const script_label = "What to say, with one point on each line"
+
+test "a manager writes a briefing, corrects it, closes it and reopens it"
+    with scenarios, test_tabs {
+  play(() => {
+    tab = Firm().open("Mo", "/")
+    tab.click("Write a briefing")
+    tab.type("Title", "Wind")
+    tab.type(script_label, "Stop at 23 mph.")
+    tab.type("Everyone should hear it by (optional)", "2027-02-20")
+    tab.click("Put it on the board")
+    expect tab.is_visible("That date has already passed.")
+    tab.type("Everyone should hear it by (optional)", "2027-03-05")
+    tab.click("Put it on the board")
+    expect tab.is_visible("Due Mar 5") and tab.is_visible("0 of 6 covered")
+
+    tab.click("Edit")
+    tab.type(script_label, "Stop at 23 mph.\nCome down at 38.")
+    tab.click("Save")
+    expect tab.texts(css(".script li")) == ["Stop at 23 mph.", "Come down at 38."]
+
+    tab.click("Close briefing")
+    expect tab.has_text(css("dialog"), "6 people are uncovered.")
+    tab.click("Close it")
+    expect not tab.is_visible("Give this briefing")
+    tab.click("Reopen")
+    expect tab.is_visible("Give this briefing")
+  })
+}
+
+test "if someone is told during an edit, the words lock, and a copy is offered"
+    with scenarios, test_tabs {
+  play(() => {
+    firm = Firm()
+    tab = firm.open_briefing("Mo", "/edit")
+    tab.type("Title", "Wind")
+    firm.tell("Mo?Ann")
+    wait(15s)
+    expect tab.is_disabled("Title") and tab.value("Title") == "Ties"
+    tab.click("write a corrected copy")
+    expect tab.value(script_label) == details("Ties").wording.script
+  })
+}
+
+test "a worker isn't offered a manager's buttons or screens" with scenarios, test_tabs {
+  play(() => {
+    firm = Firm()
+    tab = firm.open("Fay", "/")
+    expect not tab.is_visible("Write a briefing") and not tab.is_visible("People")
+    for address in ["/write", "/people", "/briefings/{firm.briefing}/edit"] {
+      tab.visit(address)
+      expect tab.texts(css("h1")) == ["You don't have permission to do that."]
+    }
   })
 }

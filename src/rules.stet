@@ -25,6 +25,12 @@ pub State is saved_state.Stored {
       tx.keeps_rule("a briefing stays, in its writer's name", keeps_authors(before, after, tx))
     proved require authors
 
+    words = tx.keeps_rule("words that have been told never change", keeps_words(before, after))
+    proved require words
+
+    closed = tx.keeps_rule("a closed briefing isn't told or confirmed", keeps_closed(before, after))
+    proved require closed
+
     tellers =
       tx.keeps_rule("nobody records a telling in another's name", keeps_tellers(before, after, tx))
     proved require tellers
@@ -86,6 +92,20 @@ fn keeps_authors(before: State, after: State, tx: Tx) -> Bool {
   after.briefings.all_changes(before.briefings, (_, was, now) => {
     now?.author_id == (was?.author_id else tx.user_id)
   })
+}
+
+fn keeps_words(before: State, after: State) -> Bool {
+  after.briefings.all_changes(before.briefings, (id, was, now) => {
+    was is none or now?.wording == was?.wording or not before.has_been_told(id)
+  })
+}
+
+fn keeps_closed(before: State, after: State) -> Bool {
+  after.tellings.all_new_values(
+    before.tellings,
+    telling => (telling.briefing_id, telling.confirmed_at),
+    ((briefing_id, _)) => before.is_open(briefing_id),
+  )
 }
 
 // ## Tellings

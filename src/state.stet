@@ -48,7 +48,13 @@ pub PersonIndexes is store.Indexes<Text, Person> {
 pub data Wording { title: Title, script: Script }
 
 // Every chain for a briefing begins at the manager who wrote it.
-pub data Briefing { author_id: Text, written_at: Moment, wording: Wording, due: time.Date? = none }
+pub data Briefing {
+  author_id: Text,
+  written_at: Moment,
+  wording: Wording,
+  due: time.Date? = none,
+  is_closed: Bool = false,
+}
 
 // `pair` is the briefing, the teller and the listener. Only one telling that stands can have each.
 pub data TellingIndexes { briefing: store.Index<Text>, pair: store.Index<(Text, Text, Text)> }
@@ -95,6 +101,15 @@ pub fn State.tellings_of(self, briefing_id: Str) -> Tellings {
   }
 
   @tellings.all_with_key(it => it.briefing, briefing_id).to_map()
+}
+
+// A canceled telling counts here, since the record still refers to the words.
+pub fn State.has_been_told(self, briefing_id: Str) -> Bool {
+  @tellings.count_by(it => it.briefing, briefing_id) > 0
+}
+
+pub fn State.is_open(self, briefing_id: Str) -> Bool {
+  @briefings.get(briefing_id)?.is_closed == false
 }
 
 pub fn State.has_told(self, briefing_id: Str, teller_id: Str, listener_id: Str) -> Bool {

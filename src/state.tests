@@ -4,14 +4,15 @@ import ./chains { Cancellation, tellings_from }
 
 // Mo and Max are managers, and Mo has written the briefing "b". Ann, Bo and Cy are at steps 1, 2
 // and 3, and Di has yet to confirm Ann's telling.
-fn sample_state() -> State {
+fn sample_state(is_closed: Bool) -> State {
   var sample = State {}
   sample.crews.insert("north", Crew { name: "North", site: "" })
   for id in ["mo", "max", "ann", "bo", "cy", "di"] {
     sample.people.insert(id, Person { name: "Someone", crew_id: "north" })
   }
 
-  sample.briefings.insert("b", briefing_by("mo"))
+  sample.briefings.insert("b", Briefing { ..briefing_by("mo"), is_closed })
+  sample.briefings.insert("untold", briefing_by("mo"))
   for id, telling in tellings_from("mo>ann ann>bo bo>cy ann?di mo!di") {
     sample.tellings.insert(id, telling)
   }
@@ -28,9 +29,9 @@ fn briefing_by(author_id: Str) -> Briefing {
 }
 
 // Returns the name of the rule that this edit breaks, or "" if it's allowed.
-fn broken_by(user_id: Str, make_edit: fn(edit State)) -> Text {
+fn broken_by(user_id: Str, is_closed: Bool = false, make_edit: fn(edit State)) -> Text {
   role = if user_id is "mo" | "max" { Role.manager } else { Role.worker }
-  before = sample_state()
+  before = sample_state(is_closed)
   var after = copy before, tx = saved_state.fake_tx(user_id, Moment.epoch(), role.rank())
   make_edit(edit after)
   saved_state.run_rules(before, after, edit tx)
@@ -63,6 +64,24 @@ test "a briefing stays, in its writer's name" {
   expect broken_by("max", db => db.briefings.put("c", briefing_by("mo"))) == rule
   expect broken_by("max", db => db.briefings.put("b", briefing_by("max"))) == rule
   expect broken_by("mo", db => db.briefings.remove("b")) == rule
+}
+
+test "words that have been told never change" {
+  reworded = Briefing {
+    ..briefing_by("mo"),
+    wording: Wording { title: "Ties", script: "Ask first." },
+  }
+
+  expect broken_by("mo", db => db.briefings.put("untold", reworded)) == ""
+  expect broken_by("mo", db => db.briefings.put("b", reworded))
+    == "words that have been told never change"
+}
+
+test "a closed briefing isn't told or confirmed" {
+  rule = "a closed briefing isn't told or confirmed"
+  expect broken_by("bo", is_closed: true, db => put(edit db, "new", "bo?di")) == rule
+  expect broken_by("di", is_closed: true, db => put(edit db, "ann?di", "ann>di")) == rule
+  expect broken_by("di", is_closed: true, db => cancel(edit db, "ann?di", "di")) == ""
 }
 
 // Saves a telling that's written as in `tellings_from`.

@@ -66,6 +66,7 @@ export mutation confirm(user: User, edit db: State, edit tx: Tx, id: Text) {
   }
 
   if telling.confirmed_at is none {
+    access.check_open(db, telling.briefing_id)
     db.tellings.put(id, Telling { ..telling, confirmed_at: tx.now })
   }
 }

@@ -1,12 +1,15 @@
 // The first screen: what's waiting to be confirmed, and how far each briefing has got.
+import icons { Icon }
 import locale
 import ../../share/steps { Standing, can_pass_on }
 import ../../src/board { Summary }
 import ./confirm_card { ConfirmCard }
 import ./layout { Shell }
 import ./standing { DueBadge, TallyBar, TallyKey, tone_of }
+import ../../src/account
 
 view BoardScreen() at "/" in Shell {
+  live me = await Server.account.me()
   live shown = await Server.board.show()
 
   <title>"Briefings"</title>
@@ -15,6 +18,9 @@ view BoardScreen() at "/" in Shell {
       <h1>"Briefings"</h1>
       <p>"Heard aloud, confirmed by the listener, and at most three steps from the manager."</p>
     </hgroup>
+    if @me.is_manager {
+      <a class="button primary" href="/write"><Icon name={icons.pen_line}/>"Write a briefing"</a>
+    }
   </header>
   for pending in @shown.pending { <ConfirmCard pending={pending}/> }
   if @shown.briefings.is_empty() {
@@ -23,6 +29,25 @@ view BoardScreen() at "/" in Shell {
   <ul class="briefing-cards">
     for summary in @shown.briefings { <BriefingCard summary={summary}/> }
   </ul>
+  <p><a href="/closed">"Closed briefings"</a></p>
+}
+
+view ClosedScreen(page: Size = 1) at "/closed" in Shell {
+  live shown = await Server.board.closed(page)
+
+  <title>"Closed briefings"</title>
+  <a class="back" href="/"><Icon name={icons.arrow_left}/>"Open briefings"</a>
+  <h1>"Closed briefings"</h1>
+  if @shown.briefings.is_empty() {
+    <p class="empty">"There are none here."</p>
+  }
+  <ul class="briefing-cards">
+    for summary in @shown.briefings { <BriefingCard summary={summary}/> }
+  </ul>
+  <nav class="row" aria-label="Pages">
+    if page > 1 { <a href="/closed?page={page - 1}">"Newer"</a> }
+    if @shown.has_more { <a class="end" href="/closed?page={page + 1}">"Older"</a> }
+  </nav>
 }
 
 view BriefingCard(summary: Summary) {
@@ -35,11 +60,13 @@ view BriefingCard(summary: Summary) {
     </div>
     <div class="row">
       <p class="figure"><b>"{@tally.covered()}"</b> " of {@tally.total()} covered"</p>
-      <span class="end"><DueBadge due={summary.due} tally={@tally}/></span>
+      <span class="end"><DueBadge summary={summary}/></span>
     </div>
     <TallyBar tally={@tally}/>
     <TallyKey tally={@tally}/>
-    <p class="mine {tone_of(summary.my_standing)}">{where_i_stand(summary.my_standing)}</p>
+    if not summary.is_closed {
+      <p class="mine {tone_of(summary.my_standing)}">{where_i_stand(summary.my_standing)}</p>
+    }
   </li>
 }
 

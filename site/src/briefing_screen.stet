@@ -1,5 +1,7 @@
 // One briefing: what to say, where the user stands, and how far it has got.
+import icons { Icon }
 import locale
+import widgets/dialog
 import widgets/tabs
 import ../../src/reading { CrewTally }
 import ./chain_map { ChainMap }
@@ -9,7 +11,10 @@ import ./my_standing { MyStanding }
 import ./record_table { RecordTable }
 import ./script { Script }
 import ./standing { DueBadge, TallyBar, TallyKey }
+import ../../src/board { Summary }
 import ../../src/network
+import ../../src/account
+import ../../src/briefings
 
 table Tab | label: Str {
   map     | "Who told whom"
@@ -17,6 +22,7 @@ table Tab | label: Str {
 }
 
 view BriefingScreen(id: Text, edit tab: Tab = :map) at "/briefings/{id}" in Shell {
+  live me = await Server.account.me()
   live shown = await Server.reading.briefing(id)
   live told = await Server.network.of_briefing(id)
   live summary = @shown.summary
@@ -28,12 +34,17 @@ view BriefingScreen(id: Text, edit tab: Tab = :map) at "/briefings/{id}" in Shel
       <h1>{@summary.title}</h1>
       <p class="row">
         "Written by {@summary.author} on {locale.moment_date(@summary.written_at)}"
-        <DueBadge due={@summary.due} tally={@tally}/>
+        <DueBadge summary={@summary}/>
       </p>
     </hgroup>
+    if @me.is_manager { <ManagerButtons summary={@summary}/> }
   </header>
   for pending in @shown.pending { <ConfirmCard pending={pending}/> }
-  if @shown.pending.is_empty() or @summary.my_standing.is_covered() { <MyStanding shown={@shown}/> }
+  if @summary.is_closed {
+    <p class="alert">"This briefing is closed, so it takes no more tellings or questions."</p>
+  } else if @shown.pending.is_empty() or @summary.my_standing.is_covered() {
+    <MyStanding shown={@shown}/>
+  }
   <div class="overview">
     <article class="card stack">
       <h2>"What to say"</h2>
@@ -63,6 +74,32 @@ view BriefingScreen(id: Text, edit tab: Tab = :map) at "/briefings/{id}" in Shel
       :record => <RecordTable history={@told.history}/>
     }
   </tabs.Panel>
+}
+
+view ManagerButtons(summary: Summary) {
+  fn close() {
+    uncovered = summary.tally.uncovered().with_noun("person is", "people are")
+    detail = "{uncovered} uncovered. Nobody can tell it or confirm it unless you reopen it."
+    if await dialog.confirm("Close this briefing?", detail, accept: "Close it", decline: "Back") {
+      await Server.briefings.set_closed(summary.id, true)
+    }
+  }
+
+  <div class="row">
+    <a class="button ghost" href="/briefings/{summary.id}/edit">
+      <Icon name={icons.pen_line}/>"Edit"
+    </a>
+    if summary.is_closed {
+      <button class="ghost" on.click={await Server.briefings.set_closed(summary.id, false)}>
+        <Icon name={icons.archive_restore}/>
+        "Reopen"
+      </button>
+    } else {
+      <button class="ghost" on.click={await close()}>
+        <Icon name={icons.archive}/>"Close briefing"
+      </button>
+    }
+  </div>
 }
 
 view CrewRow(crew: CrewTally) {

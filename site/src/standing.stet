@@ -1,7 +1,7 @@
 // How a standing, a tally and a due date are shown, so that they look the same on every screen.
 import locale
-import time
 import ../../share/steps { Standing, Tally }
+import ../../src/board { Summary }
 
 pub fn label_of(standing: Standing) -> Text {
   match standing {
@@ -76,7 +76,7 @@ pub view TallyKey(tally: Tally) {
 }
 
 // A briefing is only overdue while someone is still uncovered.
-pub view DueBadge(due: time.Date?, tally: Tally) {
+pub view DueBadge(summary: Summary) {
   var today = locale.local_date(Clock.now())
 
   // A phone may be left on this screen overnight.
@@ -87,9 +87,11 @@ pub view DueBadge(due: time.Date?, tally: Tally) {
     }
   }
 
-  if tally.uncovered() == 0 and tally.total() > 0 {
+  if summary.is_closed {
+    <span class="badge">"Closed"</span>
+  } else if summary.tally.uncovered() == 0 and summary.tally.total() > 0 {
     <span class="badge success">"Everyone covered"</span>
-  } else if due is some(day) {
+  } else if summary.due is some(day) {
     if @today is some(today) and day < today {
       <span class="badge danger">"Overdue since {locale.date(day, :month_and_day)}"</span>
     } else if @today == day {

@@ -1,0 +1,92 @@
+// The manager's forms for writing a briefing and correcting one.
+import editing { Draft }
+import router
+import ../../src/briefings { Details, Wording }
+import ./layout { Field, Shell }
+
+// With `from`, it starts as a copy of that briefing.
+view NewBriefingScreen(from: Text? = none) at "/write" in Shell {
+  live copied = await Server.briefings.starting_point(from)
+  var draft = Draft<Details>.blank().preset((edit new) => {
+    if @copied is some(wording) { new.wording.set(wording) }
+  })
+
+  <title>"Write a briefing"</title>
+  <form
+    class="writing"
+    edits={edit @draft}
+    key={from else ""}
+    on.submit={
+      id = await Server.briefings.write(form)
+      form.reset()
+      router.replace("/briefings/{id}")
+    }
+  >
+    <hgroup>
+      <h1>"Write a briefing"</h1>
+      <p>
+        "It will be retold twice, so keep it short. Its words are fixed once anyone has been told."
+      </p>
+    </hgroup>
+    <DetailsFields details={edit @draft}/>
+    <footer>
+      <button class="primary">"Put it on the board"</button>
+      <button type="button" on.click={router.push("/")}>"Cancel"</button>
+    </footer>
+  </form>
+}
+
+view EditBriefingScreen(id: Text) at "/briefings/{id}/edit" in Shell {
+  live saved = await Server.briefings.to_edit(id)
+  var draft = Draft.of(@saved.details)
+
+  // If someone is told meanwhile, what's been typed in the locked fields mustn't be sent.
+  task lock_words {
+    restart on @saved.are_words_fixed
+
+    if @saved.are_words_fixed { @draft.wording.set(@saved.details.wording) }
+  }
+
+  <title>"Edit a briefing"</title>
+  <form
+    class="writing"
+    edits={edit @draft}
+    key={id}
+    on.submit={
+      await Server.briefings.update(id, form)
+      router.push("/briefings/{id}")
+    }
+  >
+    <h1>"Edit a briefing"</h1>
+    if @saved.are_words_fixed {
+      <p class="alert">
+        <span>
+          "People have been told these words, so they can't change. To say something different, "
+          <a href="/write?from={id}">"write a corrected copy"</a>
+          "."
+        </span>
+      </p>
+    }
+    <DetailsFields details={edit @draft} are_words_fixed={@saved.are_words_fixed}/>
+    <footer>
+      <button class="primary">"Save"</button>
+      <button type="button" on.click={router.push("/briefings/{id}")}>"Cancel"</button>
+    </footer>
+  </form>
+}
+
+view DetailsFields(edit details: Draft<Details>, are_words_fixed: Bool = false) {
+  <Field label="Title" value={edit @details.wording.title} required disabled={are_words_fixed}/>
+  <div>
+    <label>
+      "What to say, with one point on each line"
+      <textarea
+        rows="8"
+        value={edit @details.wording.script}
+        required
+        disabled={are_words_fixed}
+      ></textarea>
+    </label>
+  </div>
+  <Field label="Everyone should hear it by (optional)" type="date" value={edit @details.due}/>
+}
