@@ -9,6 +9,23 @@ import ./state { Briefing, State }
 
 pub fn is_manager(user: User) -> Bool { roles.with_rank(user.role) is :manager }
 
+pub fn crew_led_by(db: State, user: User) -> Text? {
+  person = try db.people.get(user.id)
+  if person.is_foreman { person.crew_id } else { none }
+}
+
+pub fn may_see_crew(db: State, user: User, crew_id: Str) -> Bool {
+  is_manager(user) or crew_led_by(db, user) == crew_id
+}
+
+pub fn crew(db: State, user: User, id: Str) -> state.Crew {
+  if not may_see_crew(db, user, id) {
+    fail calls.forbidden("Only this crew's foreman and the safety managers can open its page.")
+  }
+
+  db.crews.get(id) else fail calls.not_found("There's no such crew.")
+}
+
 // Safety information is never kept from anyone in the firm. The newest comes first.
 pub fn briefings(db: State, _user: User, is_closed: Bool) -> List<(Text, Briefing)> {
   db.briefings.all().reversed().to_list().filter(((_, it)) => it.is_closed == is_closed)

@@ -4,6 +4,7 @@ import server/scenarios { anonymous }
 import server/two_worlds
 import ./account { signed_in }
 import ./briefings { details, written }
+import ./crews { added_crew }
 import ./main { play }
 import ./people { Profile, invited, invited_manager }
 import ./tellings
@@ -15,6 +16,7 @@ test "each route keeps users apart" with scenarios {
   access_test.run(play, set_up_users, [
     :shared("/_calls/reset/*"),
     :shared("/_calls/board/*"),
+    :shared_reply("/_calls/crew_cover/show"),  // It has every open briefing's title.
     :shared("/_calls/network/*"),
     :shared("/_calls/reading/*"),
     :shared("/_calls/tellings/history"),
@@ -41,13 +43,14 @@ test "only a manager can tell what someone's email address is" with scenarios {
 // This is called for each of two users, on one server. If the test can't make an export work, it
 // prints a line to add here, and a release waits for that.
 fn set_up_users(name: Str) -> Customer {
-  (manager, (worker, worker_id), (signed_out, _)) =
-    (signed_in("admin"), invited(name), invited("old-{name}"))
+  (manager, (signed_out, _)) = (signed_in("admin"), invited("old-{name}"))
   expect signed_out.post("/_calls/sign_out", "").status() == 204
+  (worker, worker_id) = invited(name, added_crew(manager, "{name}'s crew"), is_foreman: true)
   (leaver, leaver_id) = invited_manager("left-{name}")
   for title in ["Ties at {name}", "Wind at {name}"] {
     (id, said) = (written(manager, title), Seen.of(details(title).wording))
     manager.send(Server.tellings.record(id, said, Set.of([worker_id, leaver_id])))
+    _ = manager.send(Server.briefings.starting_point(id))
     if title.starts_with("Ties") {
       worker.send(Server.tellings.confirm(worker.send(Server.tellings.history(id))[0].id))
       worker.send(Server.tellings.record(id, said, Set.of([leaver_id])))

@@ -3,10 +3,14 @@ import server/backend { Password, Session, User }
 import ./access
 import ./state { database, State }
 
-pub data Me { name: Text, is_manager: Bool }
+pub data Me { name: Text, is_manager: Bool, crew_led: Text? }
 
 export query me(user: User, db: State) -> Me {
-  Me { name: db.name_of(user.id), is_manager: access.is_manager(user) }
+  Me {
+    name: db.name_of(user.id),
+    is_manager: access.is_manager(user),
+    crew_led: access.crew_led_by(db, user),
+  }
 }
 
 export mutation sign_in(edit session: Session, email: Text, password: Password) by anyone {

@@ -55,9 +55,12 @@ pub fn Coverage.nearest_teller(self, listener_id: Str) -> Text? {
 // uncovered.
 pub fn Coverage.chain_to(self, person_id: Str) -> List<Text> {
   step = @step(person_id) else return []
-  if step == 0 { return [person_id] }
-  teller_id = @nearest_teller(person_id) else panic("someone who is covered has been told")
-  @chain_to(teller_id) + [Text(person_id)]
+  var chain: List<Text> = [person_id]
+  for _ in 0..step {
+    chain.insert(0, @nearest_teller(chain[0]) else panic("someone who is covered has been told"))
+  }
+
+  chain
 }
 
 // A person, and where they stand.

@@ -64,11 +64,12 @@ test "a foreman needs a crew, and it has to exist" with scenarios {
 test "a manager sets up a crew, invites its foreman, and later sees them out"
     with scenarios, test_tabs {
   play(() => {
-    (office, since) = (signed_in("admin").open_tab("/people"), checkpoint())
+    (office, since) = (signed_in("admin").open_tab("/crews"), checkpoint())
     office.click("Add a crew")
     office.type("Crew's name", "North")
     office.type("Site", "Mill Lane")
     office.click("Add")
+    office.click("People")
     office.click("Invite someone")
     office.type("Full name", "Ann")
     office.type("Their crew", "North")
@@ -76,11 +77,13 @@ test "a manager sets up a crew, invites its foreman, and later sees them out"
     office.type("Email", "ann@example.com")
     office.click("Send the invitation")
     expect office.texts(css("tbody tr:first-child td"))[1..4] == ["North", "Foreman", "Invited"]
+    office.click("Crews")
+    expect office.has_text(css(".crews"), "Mill Lane · Led by Ann")
     expect office.has_text(css(".crews"), "1 person")
 
     anonymous().send(Server.reset.set_password(mailed_code("ann", since), "a-password"))
     ann = signed_in("ann")
-    office.reload()
+    office.click("People")
     office.click("Change Ann")
     office.click("Make a safety manager")
     office.click("Make them a manager")

@@ -5,6 +5,7 @@ import ./account
 import ./account_mail
 import ./board
 import ./briefings
+import ./crew_cover
 import ./crews
 import ./network
 import ./people
@@ -25,6 +26,7 @@ pub fn add(edit router: backend.Router) {
   account.add_routes(edit router)
   board.add_routes(edit router)
   briefings.add_routes(edit router)
+  crew_cover.add_routes(edit router)
   crews.add_routes(edit router)
   network.add_routes(edit router)
   people.add_routes(edit router)

@@ -6,6 +6,8 @@ import ./layout { Entrance }
 import ./account_screen
 import ./board_screen
 import ./briefing_screen
+import ./crew_screen
+import ./crews_screen
 import ./people_screen
 import ./reset_screens
 import ./sign_in { SignInForm }

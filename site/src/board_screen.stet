@@ -7,10 +7,12 @@ import ./confirm_card { ConfirmCard }
 import ./layout { Shell }
 import ./standing { DueBadge, TallyBar, TallyKey, tone_of }
 import ../../src/account
+import ../../src/crew_cover
 
 view BoardScreen() at "/" in Shell {
   live me = await Server.account.me()
   live shown = await Server.board.show()
+  live crews = await Server.crew_cover.overview()
 
   <title>"Briefings"</title>
   <header>
@@ -23,6 +25,14 @@ view BoardScreen() at "/" in Shell {
     }
   </header>
   for pending in @shown.pending { <ConfirmCard pending={pending}/> }
+  if @crews.first_where(crew => @me.crew_led == crew.id and crew.uncovered > 0) is some(crew) {
+    <p class="alert warning crew-alert">
+      <span>
+        "{crew.uncovered.with_noun("person on your crew is", "people on your crew are")} still uncovered. "
+        <a href="/crews/{crew.id}">"See who could tell them"</a>
+      </span>
+    </p>
+  }
   if @shown.briefings.is_empty() {
     <p class="empty">"There are no open briefings."</p>
   }

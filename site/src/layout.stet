@@ -25,7 +25,7 @@ pub view Layout(children: view()) {
 // Goes around the screens that need an account.
 pub view Shell(children: view()) in Layout {
   live me = await Server.account.me()
-  live section = router.segments().first() else "briefings"
+  live section = router.segments().first() else ""
 
   // Shows what everyone else has done meanwhile.
   task live { await Server.follow_changes() }
@@ -34,21 +34,36 @@ pub view Shell(children: view()) in Layout {
     <header>
       <a class="brand" href="/"><Icon name={icons.hard_hat}/>"Briefed Face to Face"</a>
       <nav>
-        <a href="/" aria-current={if @section == "briefings" { "page" }}>
-          <Icon name={icons.megaphone}/>
+        <NavLink
+          href="/"
+          icon={icons.megaphone}
+          is_current={@section is not "crews" | "people" | "account"}
+        >
           "Briefings"
-        </a>
+        </NavLink>
         if @me.is_manager {
-          <a href="/people" aria-current={if @section == "people" { "page" }}>
-            <Icon name={icons.contact}/>
+          <NavLink href="/crews" icon={icons.users} is_current={@section == "crews"}>
+            "Crews"
+          </NavLink>
+          <NavLink href="/people" icon={icons.contact} is_current={@section == "people"}>
             "People"
-          </a>
+          </NavLink>
+        } else if @me.crew_led is some(crew_id) {
+          <NavLink href="/crews/{crew_id}" icon={icons.users} is_current={@section == "crews"}>
+            "My crew"
+          </NavLink>
         }
       </nav>
       <AccountMenu name={@me.name}/>
     </header>
     <main class="flow">children()</main>
   </div>
+}
+
+view NavLink(icon: icons.Drawing, is_current: Bool, children: view(), ...a) {
+  <a aria-current={if is_current { "page" }} ...>
+    <Icon name={icon}/>children()
+  </a>
 }
 
 view AccountMenu(name: Str) {

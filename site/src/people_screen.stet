@@ -1,11 +1,10 @@
-// The manager's list of accounts and crews. For anyone else the queries are refused.
+// The manager's list of accounts. For anyone else the queries are refused.
 import avatar { Avatar }
 import fields
 import icons { Icon }
 import extra/data_table { DataTable }
 import ../../src/crews
 import ../../src/people { Account }
-import ./crew_forms { CrewList }
 import ./layout { Shell }
 import ./person_forms { InviteDialog, PersonActions }
 
@@ -50,7 +49,6 @@ view PeopleScreen() at "/people" in Shell {
       }
     }
   </DataTable>
-  <CrewList all_crews={@all_crews}/>
   if @is_inviting {
     <InviteDialog all_crews={@all_crews} on.close={@is_inviting = false}/>
   }

@@ -14,15 +14,15 @@ view TellScreen(id: Text) at "/briefings/{id}/tell" in Shell {
   live talk = await Server.reading.talk(id)
   live decision = calls.deciding_on(@talk.wording)
 
-  fn record(listeners: Set<Text>) {
-    await Server.tellings.record(id, @decision.seen, listeners)
-    who = listeners.size.with_noun("listener", "listeners")
-    toasts.show("Recorded {who}. It counts once they confirm.", kind: :success)
-    router.push("/briefings/{id}")
-  }
-
   <title>"Give “{@talk.wording.title}”"</title>
-  <form class="talk" on.submit={await record(form)}>
+  <form
+    class="talk"
+    on.submit={
+      await Server.tellings.record(id, @decision.seen, form)
+      toasts.show("Recorded. It counts for each listener once they confirm it.", kind: :success)
+      router.push("/briefings/{id}")
+    }
+  >
     <a class="back" href="/briefings/{id}"><Icon name={icons.arrow_left}/>"Back to the briefing"</a>
     <article class="card stack">
       <hgroup>

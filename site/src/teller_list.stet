@@ -3,6 +3,8 @@
 import ../../src/coverage { Tellers }
 import ./standing { label_of, tone_of }
 
+const most_shown = 8
+
 pub view TellerList(tellers: Tellers) {
   live is_on_crew = not tellers.on_crew.is_empty()
   live listed = if @is_on_crew { tellers.on_crew } else { tellers.elsewhere }
@@ -17,7 +19,7 @@ pub view TellerList(tellers: Tellers) {
         "Nobody on the crew can pass it on. Ask"
       }
     </span>
-    for teller in @listed {
+    for teller in @listed[..min(@listed.size, most_shown)] {
       <span class="tag {tone_of(teller.standing)}">
         {teller.name}
         <small>
@@ -28,6 +30,9 @@ pub view TellerList(tellers: Tellers) {
           }
         </small>
       </span>
+    }
+    if @listed.size > most_shown {
+      <span class="muted">"and {@listed.size - most_shown} more"</span>
     }
   </div>
 }

@@ -3,36 +3,54 @@ import calls
 import editing { Draft }
 import icons { Icon }
 import widgets/dialog
+import ../../src/crew_cover { Overview }
 import ../../src/crews { Details, Listed }
-import ./layout { DialogButtons, Field }
+import ./crew_screen { describe_crew }
+import ./layout { DialogButtons, Field, Shell }
 
-pub view CrewList(all_crews: [Listed]) {
+view CrewsScreen() at "/crews" in Shell {
+  live all_crews = await Server.crews.list()
+  live overviews = await Server.crew_cover.overview()
   var is_adding = false
 
-  <section>
-    <header>
-      <h2>"Crews"</h2>
-      <button on.click={@is_adding = true}><Icon name={icons.plus}/>"Add a crew"</button>
-    </header>
-    if all_crews.is_empty() {
-      <p class="empty">"Add a crew for each gang or site, and then invite its people."</p>
+  <title>"Crews"</title>
+  <header>
+    <hgroup>
+      <h1>"Crews"</h1>
+      <p>"Open a crew to see who is uncovered, and who could tell them."</p>
+    </hgroup>
+    <button class="primary" on.click={@is_adding = true}>
+      <Icon name={icons.plus}/>"Add a crew"
+    </button>
+  </header>
+  if @all_crews.is_empty() {
+    <p class="empty">"Add a crew for each gang or site, and then invite its people."</p>
+  }
+  <ul class="list crews">
+    for crew in @all_crews {
+      overview = @overviews.first_where(it => it.id == crew.id) else continue
+      <CrewRow crew={crew} overview={overview}/>
     }
-    <ul class="list crews">
-      for crew in all_crews { <CrewRow crew={crew}/> }
-    </ul>
-    if @is_adding { <NewCrewDialog on.close={@is_adding = false}/> }
-  </section>
+  </ul>
+  if @is_adding { <NewCrewDialog on.close={@is_adding = false}/> }
 }
 
-view CrewRow(crew: Listed) {
+view CrewRow(crew: Listed, overview: Overview) {
   live name = crew.details.name
   live decision = calls.deciding_on(crew.details)
   var is_editing = false
 
   <li>
-    <div>{@name} <small>{crew.details.site}</small></div>
+    <div>
+      <a href="/crews/{crew.id}"><b>{@name}</b></a>
+      <small>{describe_crew(crew.details.site, overview.foremen)}</small>
+    </div>
     <span class="muted">{crew.size.with_noun("person", "people")}</span>
-    if crew.size == 0 {
+    if overview.uncovered > 0 {
+      <span class="badge warning">"{overview.uncovered} uncovered"</span>
+    } else if crew.size > 0 {
+      <span class="badge success">"All covered"</span>
+    } else {
       <button
         class="ghost small"
         aria-label="Remove {@name}"

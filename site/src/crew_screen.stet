@@ -1,0 +1,74 @@
+// A crew's page: for each open briefing, who is still uncovered and who could tell them.
+import avatar { Avatar }
+import icons { Icon }
+import locale
+import ../../share/steps { can_pass_on }
+import ../../src/crew_cover { CrewBriefing, Gap }
+import ./layout { Shell }
+import ./standing { DueBadge, StandingTag, TallyBar }
+import ./teller_list { TellerList }
+
+view CrewScreen(id: Text) at "/crews/{id}" in Shell {
+  live crew = await Server.crew_cover.show(id)
+
+  <title>{@crew.name}</title>
+  <header>
+    <hgroup>
+      <h1>{@crew.name}</h1>
+      <p>{describe_crew(@crew.site, @crew.foremen)}</p>
+    </hgroup>
+  </header>
+  if @crew.briefings.is_empty() {
+    <p class="empty">"There are no open briefings."</p>
+  }
+  for briefing in @crew.briefings { <BriefingGaps briefing={briefing}/> }
+}
+
+pub fn describe_crew(site: Str, foremen: [Text]) -> Text {
+  led_by = if foremen.is_empty() { Text("No foreman") } else { "Led by {locale.list(foremen)}" }
+  if site.is_blank() { led_by } else { "{site} · {led_by}" }
+}
+
+view BriefingGaps(briefing: CrewBriefing) {
+  live summary = briefing.summary
+
+  <article class="card stack">
+    <div class="row">
+      <div class="title">
+        <h2><a href="/briefings/{briefing.id}">{@summary.title}</a></h2>
+        <div class="row">
+          <p class="figure">
+            <b>"{@summary.tally.covered()}"</b> " of {@summary.tally.total()} covered"
+          </p>
+          <DueBadge summary={@summary}/>
+        </div>
+      </div>
+      if can_pass_on(@summary.my_standing.step()) and not briefing.gaps.is_empty() {
+        <a class="button" href="/briefings/{briefing.id}/tell" aria-label="Give {@summary.title}">
+          <Icon name={icons.megaphone}/>
+          "Give it yourself"
+        </a>
+      }
+    </div>
+    <TallyBar tally={@summary.tally}/>
+    if not briefing.gaps.is_empty() {
+      <ul class="gaps">
+        for gap in briefing.gaps { <GapRow gap={gap}/> }
+      </ul>
+    }
+  </article>
+}
+
+view GapRow(gap: Gap) {
+  <li>
+    <div class="person"><Avatar name={gap.person.name}/> <b>{gap.person.name}</b></div>
+    <StandingTag standing={gap.person.standing}/>
+    <div class="remedy">
+      if gap.told_by.is_empty() {
+        <TellerList tellers={gap.tellers}/>
+      } else {
+        <p class="muted">"Told by {locale.list(gap.told_by)}. Remind them to confirm it."</p>
+      }
+    </div>
+  </li>
+}

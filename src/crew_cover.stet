@@ -1,0 +1,76 @@
+// A foreman's view of their crew: who is still uncovered, and which coworkers could tell them.
+import server/backend { User }
+import ../share/steps { can_pass_on }
+import ./access
+import ./board { Summary }
+import ./coverage
+import ./coverage { Colleague, Coverage, Tellers }
+import ./state { Briefing, State }
+
+// Someone who is uncovered. `told_by` has the tellers whose tellings would cover them once they've
+// confirmed.
+pub data Gap { key id: Text, person: Colleague, told_by: List<Text>, tellers: Tellers }
+
+// The summary's tally is of this crew alone.
+pub data CrewBriefing { key id: Text, summary: Summary, gaps: List<Gap> }
+
+pub data CrewCover { name: Text, site: Text, foremen: List<Text>, briefings: List<CrewBriefing> }
+
+export query show(user: User, db: State, crew_id: Text) -> CrewCover {
+  crew = access.crew(db, user, crew_id)
+  open = access.briefings(db, user, is_closed: false)
+  briefings = open.map(((id, briefing)) => for_crew(db, user, crew_id, id, briefing))
+  CrewCover {
+    name: crew.name,
+    site: crew.site,
+    foremen: foremen_of(db, crew_id),
+    briefings: briefings.sorted_by(briefing => briefing.gaps.is_empty()),
+  }
+}
+
+fn for_crew(db: State, user: User, crew_id: Str, id: Str, briefing: Briefing) -> CrewBriefing {
+  cover = coverage.of(db, id, briefing)
+  everyone = cover.everyone(db)
+  on_crew = cover.audience(db).filter(person => person.crew_id == crew_id)
+  uncovered = on_crew.filter(person => not person.standing.is_covered())
+  CrewBriefing {
+    id,
+    summary: Summary {
+      ..board.summarize(db, user, id, briefing, cover),
+      tally: coverage.tally(on_crew),
+    },
+    gaps: uncovered.map(person => gap_for(db, cover, everyone, person)),
+  }
+}
+
+fn gap_for(db: State, cover: Coverage, everyone: [Colleague], person: Colleague) -> Gap {
+  tellers = cover.heard_by(person.id).values().map(telling => telling.teller_id)
+  Gap {
+    id: person.id,
+    person,
+    told_by: tellers.filter(id => can_pass_on(cover.step(id))).map(id => db.name_of(id)),
+    tellers: cover.tellers_for(everyone, person.id, person.crew_id),
+  }
+}
+
+fn foremen_of(db: State, crew_id: Str) -> List<Text> {
+  on_crew = db.people.all_with_key(it => it.crew, crew_id).values()
+  on_crew.filter(person => person.is_foreman).map(person => person.name).sorted()
+}
+
+// `uncovered` counts the people who are uncovered for at least one open briefing.
+pub data Overview { key id: Text, foremen: List<Text>, uncovered: Int }
+
+// This has each crew whose page the user may open.
+export query overview(user: User, db: State) -> List<Overview> {
+  crew_ids = db.crews.all().keys().filter(id => access.may_see_crew(db, user, id))
+  if crew_ids.is_empty() { return [] }
+
+  open = access.briefings(db, user, is_closed: false)
+  covers = open.map(((id, briefing)) => coverage.of(db, id, briefing))
+  crew_ids.map(id => {
+    on_crew = db.people.all_with_key(it => it.crew, id).keys()
+    uncovered = on_crew.count(person_id => covers.any(cover => cover.step(person_id) is none))
+    Overview { id, foremen: foremen_of(db, id), uncovered }
+  })
+}

@@ -1,0 +1,73 @@
+import test_tabs { BrowserTab, css }
+import server/scenarios { becomes_true }
+import ./briefings { written }
+import ./firm { Firm }
+import ./main { play }
+import ./people
+
+with scenarios, test_tabs
+
+fn tellers_of_row(tab: BrowserTab, row: Int) -> List<Text> {
+  tab.texts(css(".gaps li:nth-child({row}) .tellers .tag"))
+}
+
+test "a foreman sees who on the crew is uncovered, and who on it could tell them" {
+  play(() => {
+    // Ann is covered but is at step 3, and Cy could pass it on but is on another crew.
+    var firm = Firm("Mo>Cy Cy>Fay Fay>Ann Fay?Bo")
+    firm.hire("Gus", firm.north)
+    tab = firm.open("Fay", "/")
+    expect tab.has_text(css(".crew-alert"), "2 people on your crew are still uncovered.")
+    tab.click("My crew")
+    expect tab.is_visible("Mill Lane · Led by Fay") and tab.is_visible("2 of 4 covered")
+    expect tab.texts(css(".gaps b")) == ["Bo", "Gus"]
+    expect tab.texts(css(".gaps li > .tag")) == ["Yet to confirm", "Not told"]
+    expect tab.is_visible("Told by Fay. Remind them to confirm it.")
+    expect tellers_of_row(tab, 2) == ["Fay step 2"] and tab.is_visible("Give Ties")
+
+    firm.tell("Mo>Ann")
+    expect becomes_true(15s, () => tellers_of_row(tab, 2) == ["Ann step 1", "Fay step 2"])
+  })
+}
+
+test "if nobody on the crew can pass it on, others are suggested, but not anyone who has left" {
+  play(() => {
+    firm = Firm("Mo>Ann Mo>Bo Bo>Fay Mo>Cy Cy>Di")
+    firm.cancel("Mo", firm.telling("Mo", "Cy"))
+    firm.client("Mo").send(Server.people.mark_left(firm.id("Ann")))
+    tab = firm.open("Cy", "/crews/{firm.south}")
+    expect tab.texts(css(".gaps b")) == ["Cy", "Di", "Ed"]
+    expect tab.texts(css(".gaps li > .tag")) == ["Not told", "Chain broken", "Not told"]
+    expect tellers_of_row(tab, 2) == ["Mo manager", "Bo step 1", "Fay step 2"]
+    expect not tab.is_visible("Give Ties")
+  })
+}
+
+test "a crew's page is for its own foreman and the managers" {
+  play(() => {
+    firm = Firm()
+    for name in ["Ann", "Cy"] {
+      expect firm.client(name).send(Server.crew_cover.show(firm.north)) fails e
+        and e.message == "Only this crew's foreman and the safety managers can open its page."
+    }
+
+    expect firm.client("Ann").send(Server.crew_cover.overview()).is_empty()
+    expect not firm.open("Ann", "/").is_visible("My crew")
+  })
+}
+
+test "a manager sees how many on each crew are missing any open briefing" {
+  play(() => {
+    firm = Firm("Mo>Fay Mo>Ann Mo>Bo Mo>Cy")
+    tab = firm.open("Mo", "/crews")
+    expect tab.texts(css(".crews .badge")) == ["All covered", "2 uncovered"]
+
+    wind = written(firm.client("Mo"), "Wind")
+    tab.reload()
+    expect tab.texts(css(".crews .badge")) == ["3 uncovered", "3 uncovered"]
+
+    firm.client("Mo").send(Server.briefings.set_closed(wind, true))
+    tab.click("North")
+    expect tab.texts(css("article h2")) == ["Ties"] and tab.is_visible("Everyone covered")
+  })
+}
