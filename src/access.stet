@@ -2,12 +2,15 @@
 // test the user themselves. An export that takes `Staff` is for safety managers alone.
 import calls
 import server/backend { User }
+import server/private_rows { Private }
 import ../share/steps { can_pass_on }
 import ./chains { Telling }
 import ./roles
-import ./state { Briefing, State }
+import ./state { Briefing, Question, State }
 
 pub fn is_manager(user: User) -> Bool { roles.with_rank(user.role) is :manager }
+
+// ## Crews
 
 pub fn crew_led_by(db: State, user: User) -> Text? {
   person = try db.people.get(user.id)
@@ -26,13 +29,17 @@ pub fn crew(db: State, user: User, id: Str) -> state.Crew {
   db.crews.get(id) else fail calls.not_found("There's no such crew.")
 }
 
+// ## Briefings
+
 // Safety information is never kept from anyone in the firm. The newest comes first.
 pub fn briefings(db: State, _user: User, is_closed: Bool) -> List<(Text, Briefing)> {
   db.briefings.all().reversed().to_list().filter(((_, it)) => it.is_closed == is_closed)
 }
 
+const closed = "This briefing has been closed."
+
 pub fn check_open(db: State, briefing_id: Str) {
-  if not db.is_open(briefing_id) { fail calls.invalid("This briefing has been closed.") }
+  if not db.is_open(briefing_id) { fail calls.invalid(closed) }
 }
 
 pub fn briefing(db: State, _user: User, id: Str) -> Briefing {
@@ -56,6 +63,8 @@ pub fn briefing_to_tell(db: State, user: User, id: Str) -> Briefing {
     }
   )
 }
+
+// ## Tellings
 
 // Who told whom is no secret within the firm.
 pub fn tellings(db: State, user: User, briefing_id: Str) -> chains.Tellings {
@@ -97,4 +106,42 @@ pub fn telling(db: State, user: User, id: Str, action: TellingAction) -> Telling
   saved = db.tellings.get(id) else fail calls.not_found("There's no such telling.")
   if telling_refusal(user, saved, action) is some(reason) { fail calls.forbidden(reason) }
   saved
+}
+
+// ## Questions
+
+// Returns why the user may not ask about this briefing, or none if they may.
+pub fn asking_refusal(db: State, user: User, briefing_id: Str) -> Str? {
+  if not db.is_open(briefing_id) { return closed }
+  if db.is_listener(briefing_id, user.id) { none } else { "You can ask once someone has told you." }
+}
+
+// Returns none unless the user asked it, or is a manager.
+pub fn question(user: User, stored: Private<Question>) -> Question? {
+  claim (result is not none) == (stored.owner == user.id or user.role >= roles.Role.manager.rank())
+
+  stored.read(private_rows.read_as(if is_manager(user) { stored.owner } else { user.id }))
+}
+
+// Returns the question and the id of its asker.
+pub fn question_to_answer(db: State, user: User, briefing_id: Str, id: Str) -> (Text, Question) {
+  if not is_manager(user) {
+    fail calls.forbidden("Only a safety manager can answer a question.")
+  }
+
+  stored =
+    db.questions.get((briefing_id, id)) else fail calls.not_found("There's no such question.")
+  (stored.owner, question(user, stored) else panic("a manager can read every question"))
+}
+
+// The part of a question that everyone may see, once a manager has shared it.
+pub data SharedAnswer { question: Text, answer: Text }
+
+pub fn shared_answer(stored: Private<Question>) -> SharedAnswer? {
+  claim (result is not none)
+    == (stored.read(private_rows.read_as(stored.owner))?.answer?.is_shared == true)
+
+  asked = try stored.read(private_rows.read_as(stored.owner))
+  answer = try asked.answer
+  if answer.is_shared { SharedAnswer { question: asked.text, answer: answer.text } } else { none }
 }

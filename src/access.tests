@@ -1,13 +1,15 @@
-import calls { Seen }
+import calls { Edit, Seen }
 import server/access_test { Customer }
 import server/scenarios { anonymous }
 import server/two_worlds
 import ./account { signed_in }
 import ./briefings { details, written }
 import ./crews { added_crew }
+import ./firm { Firm }
 import ./main { play }
 import ./people { Profile, invited, invited_manager }
 import ./tellings
+import ./questions
 
 // This fails if a user can see or change what's another's, or use what's only for managers. It
 // finds each export by itself. What the whole firm shares is listed here.
@@ -18,6 +20,7 @@ test "each route keeps users apart" with scenarios {
     :shared("/_calls/board/*"),
     :shared_reply("/_calls/crew_cover/show"),  // It has every open briefing's title.
     :shared("/_calls/network/*"),
+    :shared_input("/_calls/questions/*", "briefing_id"),
     :shared("/_calls/reading/*"),
     :shared("/_calls/tellings/history"),
     :shared("/_calls/tellings/record"),
@@ -40,6 +43,38 @@ test "only a manager can tell what someone's email address is" with scenarios {
   })
 }
 
+test "nobody but its asker and the managers can tell what a question says" with scenarios {
+  set_time_limit(5m)
+  two_worlds.run(play, worlds => {
+    firm = Firm("Mo>Fay Fay>Ann")
+    ann = firm.client("Ann")
+    _ = worlds.secretly_either(
+      owner: ann,
+      outsiders: [firm.client("Fay"), anonymous()],
+      () => ann.post_call(Server.questions.ask(firm.briefing, "Is Fay right?")),
+      () => ann.post_call(Server.questions.ask(firm.briefing, "Is Fay wrong?")),
+    )
+  })
+}
+
+test "nobody can tell who asked a question that's been shared" with scenarios {
+  set_time_limit(5m)
+  two_worlds.run(play, worlds => {
+    firm = Firm("Mo>Fay Fay>Ann Fay>Bo")
+    (mo, asking) = (firm.client("Mo"), Server.questions.ask(firm.briefing, "Which tag?"))
+    _ = worlds.secretly_either(
+      owner: mo,
+      outsiders: [firm.client("Fay"), anonymous()],
+      () => firm.client("Ann").post_call(asking),
+      () => firm.client("Bo").post_call(asking),
+    )
+
+    id = copy mo.send(Server.questions.list(firm.briefing)).asked[0].id
+    sharing = Edit.of(none, some(questions.Answer { text: "The green one.", is_shared: true }))
+    _ = mo.send(Server.questions.answer(firm.briefing, id, sharing))
+  })
+}
+
 // This is called for each of two users, on one server. If the test can't make an export work, it
 // prints a line to add here, and a release waits for that.
 fn set_up_users(name: Str) -> Customer {
@@ -53,6 +88,7 @@ fn set_up_users(name: Str) -> Customer {
     _ = manager.send(Server.briefings.starting_point(id))
     if title.starts_with("Ties") {
       worker.send(Server.tellings.confirm(worker.send(Server.tellings.history(id))[0].id))
+      worker.send(Server.questions.ask(id, "What does {name} do?"))
       worker.send(Server.tellings.record(id, said, Set.of([leaver_id])))
     }
   }
@@ -60,7 +96,9 @@ fn set_up_users(name: Str) -> Customer {
   Customer {
     people: [worker],
     staff: [copy manager],
-    staff_only: ["/_calls/people/*", "/_calls/crews/*", "/_calls/briefings/*"],
+    staff_only: [
+      "/_calls/people/*", "/_calls/crews/*", "/_calls/briefings/*", "/_calls/questions/answer",
+    ],
     refused: [(signed_out, "/_calls/account/me")],
     leavers: [(leaver, manager.new_call(Server.people.mark_left(leaver_id)))],
   }

@@ -5,6 +5,7 @@ import ../share/steps { Standing, Step, Tally }
 import ./access
 import ./coverage
 import ./coverage { Coverage }
+import ./questions
 import ./state { Briefing, State }
 
 // A telling that the user has yet to confirm or deny. `step` is where confirming it would leave
@@ -27,6 +28,7 @@ pub data Summary {
   is_closed: Bool,
   tally: Tally,
   my_standing: Standing,
+  questions: questions.Counts,
 }
 
 pub data Board { pending: List<Pending> = [], briefings: List<Summary> = [] }
@@ -67,6 +69,7 @@ pub fn summarize(db: State, user: User, id: Str, briefing: Briefing, cover: Cove
     is_closed: briefing.is_closed,
     tally: coverage.tally(cover.audience(db)),
     my_standing: cover.standing(user.id),
+    questions: questions.count(db, user, id),
   }
 }
 

@@ -37,6 +37,7 @@ export query briefing(user: User, db: State, id: Text) -> Reading {
 // What a teller needs. `groups` begins with their own crew, and each begins with its uncovered.
 pub data Talk {
   wording: Wording,
+  answers: List<access.SharedAnswer>,
   listeners_step: Int,
   groups: List<Group>,
   already_told: List<Text>,
@@ -50,6 +51,7 @@ export query talk(user: User, db: State, id: Text) -> Talk {
   my_crew = db.people.get(user.id)?.crew_id
   Talk {
     wording: saved.wording,
+    answers: db.questions.all().under(id).values().filter_map(access.shared_answer),
     listeners_step: (cover.step(user.id) else panic("a teller is covered")) + 1,
     groups: groups.sorted_by(group => my_crew is none or group.crew_id != my_crew),
     already_told: others.filter(person => db.has_told(id, user.id, person.id)).map(it => it.id),

@@ -9,6 +9,7 @@ import ./crew_cover
 import ./crews
 import ./network
 import ./people
+import ./questions
 import ./reading
 import ./reset
 import ./state { database }
@@ -30,6 +31,7 @@ pub fn add(edit router: backend.Router) {
   crews.add_routes(edit router)
   network.add_routes(edit router)
   people.add_routes(edit router)
+  questions.add_routes(edit router)
   reading.add_routes(edit router)
   reset.add_routes(edit router)
   tellings.add_routes(edit router)

@@ -11,7 +11,7 @@ pub State is saved_state.Stored {
 
   fn rules(before: State, after: State, edit tx: Tx) {
     // A new table won't compile until it's listed here, and it needs rules of its own.
-    State { crews: _, people: _, briefings: _, tellings: _ } = after
+    State { crews: _, people: _, briefings: _, tellings: _, questions: _ } = after
 
     roster =
       tx.keeps_rule("only a manager changes people and crews", keeps_roster(before, after, tx))
@@ -51,6 +51,16 @@ pub State is saved_state.Stored {
 
     record = tx.keeps_rule("a telling is never erased or rewritten", keeps_record(before, after))
     proved require record
+
+    askers =
+      tx.keeps_rule("only a listener asks, in their own name", keeps_askers(before, after, tx))
+    proved require askers
+
+    answers = tx.keeps_rule(
+      "a question stays as asked, and only a manager answers",
+      keeps_questions(before, after, tx),
+    )
+    proved require answers
   }
 
   fn invariants(before: State, after: State, edit checks: saved_state.Checks) {
@@ -145,5 +155,27 @@ fn keeps_record(before: State, after: State) -> Bool {
     now = new_row else return false
     confirmed_at = if was.confirmed_at is none { now.confirmed_at } else { was.confirmed_at }
     was.canceled is none and now == Telling { ..was, confirmed_at, canceled: now.canceled }
+  })
+}
+
+// ## Questions
+
+fn keeps_askers(before: State, after: State, tx: Tx) -> Bool {
+  after.questions.all_changes(before.questions, (key, was, now) => {
+    was is not none
+      or (now?.owner == tx.user_id
+        and before.is_listener(key.0, tx.user_id)
+        and before.is_open(key.0))
+  })
+}
+
+fn keeps_questions(before: State, after: State, tx: Tx) -> Bool {
+  after.questions.all_changes(before.questions, (_, old_row, new_row) => {
+    stored = new_row else return false
+    reader = private_rows.read_as(stored.owner)
+    now = stored.read(reader) else return false
+    was_stored = old_row else return now.answer is none
+    was = was_stored.read(reader) else return false
+    is_manager(tx) and now == Question { ..was, answer: now.answer }
   })
 }

@@ -4,6 +4,7 @@ part rules
 import time
 import unicode
 import server/members
+import server/private_rows { Private }
 import server/saved_state
 import server/store
 import ../share/steps { Step, can_pass_on }
@@ -25,6 +26,12 @@ pub type Title = Text
 pub type Script = Text
   where not it.is_blank() and it.char_count() <= 3_000,
     "Write what to say, in up to 3,000 characters."
+
+pub type QuestionText = Text
+  where not it.is_blank() and it.char_count() <= 500, "Ask in up to 500 characters."
+
+pub type AnswerText = Text
+  where not it.is_blank() and it.char_count() <= 1_000, "Answer in up to 1,000 characters."
 
 pub data Crew { name: CrewName, site: Site }
 
@@ -57,22 +64,33 @@ pub data Briefing {
 }
 
 // `pair` is the briefing, the teller and the listener. Only one telling that stands can have each.
-pub data TellingIndexes { briefing: store.Index<Text>, pair: store.Index<(Text, Text, Text)> }
+pub data TellingIndexes {
+  briefing: store.Index<Text>,
+  pair: store.Index<(Text, Text, Text)>,
+  listener: store.Index<(Text, Text)>,
+}
 
 pub TellingIndexes is store.Indexes<Text, Telling> {
   fn add_keys(edit self, _id: Text, telling: Telling) {
     @briefing.add(telling.briefing_id)
     if telling.canceled is none {
+      @listener.add((telling.briefing_id, telling.listener_id))
       @pair.add_unique((telling.briefing_id, telling.teller_id, telling.listener_id))
     }
   }
 }
+
+pub data Answer { text: AnswerText, is_shared: Bool }
+pub data Question { text: QuestionText, asked_at: Moment, answer: Answer? = none }
 
 pub type State {
   pub crews: store.Table<Text, Crew> = store.Table(),
   pub people: store.Table<Text, Person, store.InMemory, PersonIndexes> = store.Table(),
   pub briefings: store.Table<Text, Briefing> = store.Table(),
   pub tellings: store.Table<Text, Telling, store.InMemory, TellingIndexes> = store.Table(),
+
+  // By briefing and id. Each belongs to its asker.
+  pub questions: store.Table<(Text, Text), Private<Question>> = store.Table(),
 }
 
 pub State is store.Tables
@@ -114,6 +132,10 @@ pub fn State.is_open(self, briefing_id: Str) -> Bool {
 
 pub fn State.has_told(self, briefing_id: Str, teller_id: Str, listener_id: Str) -> Bool {
   @tellings.count_by(it => it.pair, (briefing_id, teller_id, listener_id)) > 0
+}
+
+pub fn State.is_listener(self, briefing_id: Str, person_id: Str) -> Bool {
+  @tellings.count_by(it => it.listener, (briefing_id, person_id)) > 0
 }
 
 // Returns none if they aren't covered.

@@ -17,7 +17,13 @@ fn sample_state(is_closed: Bool) -> State {
     sample.tellings.insert(id, telling)
   }
 
+  sample.questions.insert(("b", "q"), question_by("ann"))
   sample
+}
+
+fn question_by(asker_id: Str, text: Str = "Why?", is_answered: Bool = false) -> Private<Question> {
+  answer = if is_answered { some(Answer { text: "Wind.", is_shared: true }) } else { none }
+  Private(asker_id, Question { text, asked_at: Moment.epoch(), answer })
 }
 
 fn briefing_by(author_id: Str) -> Briefing {
@@ -127,4 +133,23 @@ test "a telling is never erased or rewritten" {
   expect broken_by("bo", db => put(edit db, "ann>bo", "ann?bo")) == rule
   expect broken_by("di", db => cancel(edit db, "mo!di", "di")) == rule
   expect broken_by("di", db => put(edit db, "mo!di", "mo>di")) != ""
+}
+
+test "only a listener asks, in their own name" {
+  rule = "only a listener asks, in their own name"
+  expect broken_by("di", db => db.questions.put(("b", "new"), question_by("di"))) == ""
+  expect broken_by("di", db => db.questions.put(("b", "new"), question_by("ann"))) == rule
+  expect broken_by("di", db => db.questions.put(("untold", "new"), question_by("di"))) == rule
+  expect broken_by("di", is_closed: true, db => db.questions.put(("b", "new"), question_by("di")))
+    == rule
+}
+
+test "a question stays as asked, and only a manager answers" {
+  rule = "a question stays as asked, and only a manager answers"
+  answered = question_by("ann", is_answered: true)
+  expect broken_by("max", db => db.questions.put(("b", "q"), answered)) == ""
+  expect broken_by("ann", db => db.questions.put(("b", each("q", "new")), answered)) == rule
+  expect broken_by("mo", db => db.questions.put(("b", "q"), question_by("ann", "Who?"))) == rule
+  expect broken_by("mo", db => db.questions.put(("b", "q"), question_by("bo"))) == rule
+  expect broken_by("mo", db => db.questions.remove(("b", "q"))) == rule
 }

@@ -3,6 +3,7 @@ import icons { Icon }
 import locale
 import ../../share/steps { Standing, can_pass_on }
 import ../../src/board { Summary }
+import ../../src/questions
 import ./confirm_card { ConfirmCard }
 import ./layout { Shell }
 import ./standing { DueBadge, TallyBar, TallyKey, tone_of }
@@ -37,12 +38,15 @@ view BoardScreen() at "/" in Shell {
     <p class="empty">"There are no open briefings."</p>
   }
   <ul class="briefing-cards">
-    for summary in @shown.briefings { <BriefingCard summary={summary}/> }
+    for summary in @shown.briefings {
+      <BriefingCard summary={summary} is_manager={@me.is_manager}/>
+    }
   </ul>
   <p><a href="/closed">"Closed briefings"</a></p>
 }
 
 view ClosedScreen(page: Size = 1) at "/closed" in Shell {
+  live me = await Server.account.me()
   live shown = await Server.board.closed(page)
 
   <title>"Closed briefings"</title>
@@ -52,7 +56,9 @@ view ClosedScreen(page: Size = 1) at "/closed" in Shell {
     <p class="empty">"There are none here."</p>
   }
   <ul class="briefing-cards">
-    for summary in @shown.briefings { <BriefingCard summary={summary}/> }
+    for summary in @shown.briefings {
+      <BriefingCard summary={summary} is_manager={@me.is_manager}/>
+    }
   </ul>
   <nav class="row" aria-label="Pages">
     if page > 1 { <a href="/closed?page={page - 1}">"Newer"</a> }
@@ -60,7 +66,7 @@ view ClosedScreen(page: Size = 1) at "/closed" in Shell {
   </nav>
 }
 
-view BriefingCard(summary: Summary) {
+view BriefingCard(summary: Summary, is_manager: Bool) {
   live tally = summary.tally
 
   <li class="card briefing-card">
@@ -74,10 +80,28 @@ view BriefingCard(summary: Summary) {
     </div>
     <TallyBar tally={@tally}/>
     <TallyKey tally={@tally}/>
+    if question_news(summary.questions, is_manager) is some(news) {
+      <a class="news" href="/briefings/{summary.id}?tab=questions#details">
+        <Icon name={icons.message_circle}/>
+        {news}
+      </a>
+    }
     if not summary.is_closed {
       <p class="mine {tone_of(summary.my_standing)}">{where_i_stand(summary.my_standing)}</p>
     }
   </li>
+}
+
+fn question_news(counts: questions.Counts, is_manager: Bool) -> Text? {
+  if is_manager and counts.unanswered > 0 {
+    return "{counts.unanswered.with_noun("question", "questions")} to answer"
+  }
+
+  if not is_manager and counts.answered > 0 {
+    return "{counts.answered.with_noun("answer", "answers")} for you"
+  }
+
+  none
 }
 
 fn where_i_stand(mine: Standing) -> Text {

@@ -8,6 +8,7 @@ import ./chain_map { ChainMap }
 import ./confirm_card { ConfirmCard }
 import ./layout { Shell }
 import ./my_standing { MyStanding }
+import ./questions_panel { QuestionsPanel }
 import ./record_table { RecordTable }
 import ./script { Script }
 import ./standing { DueBadge, TallyBar, TallyKey }
@@ -15,16 +16,20 @@ import ../../src/board { Summary }
 import ../../src/network
 import ../../src/account
 import ../../src/briefings
+import ../../src/questions
 
-table Tab | label: Str {
-  map     | "Who told whom"
-  record  | "Record"
+table Tab   | label: Str {
+  map       | "Who told whom"
+  questions | "Questions"
+  record    | "Record"
 }
 
 view BriefingScreen(id: Text, edit tab: Tab = :map) at "/briefings/{id}" in Shell {
   live me = await Server.account.me()
   live shown = await Server.reading.briefing(id)
   live told = await Server.network.of_briefing(id)
+  live asked = await Server.questions.list(id)
+  live question_count = @asked.asked.size + @asked.shared.size
   live summary = @shown.summary
   live tally = @summary.tally
 
@@ -43,7 +48,7 @@ view BriefingScreen(id: Text, edit tab: Tab = :map) at "/briefings/{id}" in Shel
   if @summary.is_closed {
     <p class="alert">"This briefing is closed, so it takes no more tellings or questions."</p>
   } else if @shown.pending.is_empty() or @summary.my_standing.is_covered() {
-    <MyStanding shown={@shown}/>
+    <MyStanding shown={@shown} may_ask={@asked.may_ask}/>
   }
   <div class="overview">
     <article class="card stack">
@@ -66,11 +71,15 @@ view BriefingScreen(id: Text, edit tab: Tab = :map) at "/briefings/{id}" in Shel
     selected={@tab}
     on.select={@tab = value}
   >
-    view label(each_tab) { {each_tab.label} }
+    view label(each_tab) {
+      {each_tab.label}
+      if each_tab is :questions and @question_count > 0 { " ({@question_count})" }
+    }
   </tabs.Tabs>
   <tabs.Panel id="details">
     match @tab {
       :map => <ChainMap told={@told}/>
+      :questions => <QuestionsPanel briefing_id={id} shown={@asked} is_manager={@me.is_manager}/>
       :record => <RecordTable history={@told.history}/>
     }
   </tabs.Panel>

@@ -5,6 +5,7 @@ import widgets/relative_time { RelativeTime }
 import widgets/toasts
 import ../../src/board { Pending }
 import ../../src/tellings
+import ./questions_panel { AskButton }
 
 pub view ConfirmCard(pending: Pending) {
   live about = "{pending.title} from {pending.teller}"
@@ -29,6 +30,7 @@ pub view ConfirmCard(pending: Pending) {
           "This won't cover you, since {pending.teller} is no longer within two steps of the manager."
         </p>
       }
+      <div><AskButton briefing_id={pending.briefing_id}/></div>
     </div>
     <div class="row">
       <button class="primary" aria-label="Yes, I heard {@about}" on.click={await confirm(pending)}>

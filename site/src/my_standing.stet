@@ -2,10 +2,11 @@
 import icons { Icon }
 import ../../share/steps { Standing, can_pass_on }
 import ../../src/reading { Reading }
+import ./questions_panel { AskButton }
 import ./standing { Chain, tone_of }
 import ./teller_list { TellerList }
 
-pub view MyStanding(shown: Reading) {
+pub view MyStanding(shown: Reading, may_ask: Bool) {
   live mine = shown.summary.my_standing
 
   <div class="card my-standing {tone_of(@mine)}">
@@ -14,6 +15,7 @@ pub view MyStanding(shown: Reading) {
       <p class="muted">{advice(@mine)}</p>
       <Chain names={shown.my_chain}/>
       if not @mine.is_covered() { <TellerList tellers={shown.my_tellers}/> }
+      if may_ask { <div><AskButton briefing_id={shown.summary.id}/></div> }
     </div>
     if can_pass_on(@mine.step()) {
       <a class="button primary" href="/briefings/{shown.summary.id}/tell">

@@ -6,6 +6,7 @@ import widgets/toasts
 import ../../src/coverage { Colleague, Group }
 import ../../src/tellings
 import ./layout { Shell }
+import ./questions_panel { SharedAnswers }
 import ./script { Script }
 import ./standing { StandingTag }
 import ../../src/reading
@@ -30,6 +31,10 @@ view TellScreen(id: Text) at "/briefings/{id}/tell" in Shell {
         <h1>{@talk.wording.title}</h1>
       </hgroup>
       <Script text={@talk.wording.script} is_large={true}/>
+      if not @talk.answers.is_empty() {
+        <p class="eyebrow">"Others have asked"</p>
+        <SharedAnswers answers={@talk.answers}/>
+      }
     </article>
     <div class="card stack">
       <hgroup>

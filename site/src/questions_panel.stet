@@ -1,0 +1,145 @@
+// A briefing's questions: asking one, answering one, and the answers that are shared with everyone.
+import editing { Draft }
+import icons { Icon }
+import widgets/dialog
+import widgets/relative_time { RelativeTime }
+import widgets/toasts
+import ../../src/access { SharedAnswer }
+import ../../src/questions { Asked, Questions }
+
+pub view QuestionsPanel(briefing_id: Text, shown: Questions, is_manager: Bool) {
+  <div class="stack questions">
+    if shown.asked.is_empty() and shown.shared.is_empty() {
+      <p class="empty">
+        if is_manager {
+          "Nobody has asked anything yet."
+        } else {
+          "No answers have been shared yet."
+        }
+      </p>
+    }
+    for asked in shown.asked {
+      <AskedCard briefing_id={briefing_id} asked={asked} may_answer={is_manager}/>
+    }
+    if not shown.shared.is_empty() {
+      <div class="card"><SharedAnswers answers={shown.shared}/></div>
+    }
+    if shown.may_ask {
+      <div class="card"><AskForm briefing_id={briefing_id} on.sent={}/></div>
+    }
+  </div>
+}
+
+pub view SharedAnswers(answers: [SharedAnswer]) {
+  <dl class="shared-answers">
+    for i, shared in answers key i {
+      <div><dt class="question">{shared.question}</dt><dd class="answer">{shared.answer}</dd></div>
+    }
+  </dl>
+}
+
+view AskedCard(briefing_id: Text, asked: Asked, may_answer: Bool) {
+  var is_editing = false
+
+  <article class="card stack asked">
+    <div>
+      <p class="question">{asked.text}</p>
+      <small class="muted">
+        "{asked.asker} · " <RelativeTime at={asked.asked_at} is_past={true}/>
+      </small>
+    </div>
+    if may_answer and (@is_editing or asked.answer is none) {
+      <AnswerForm
+        briefing_id={briefing_id}
+        asked={asked}
+        on.begin={@is_editing = true}
+        on.close={@is_editing = false}
+      />
+    } else if asked.answer is some(answer) {
+      <p class="answer">{answer.text}</p>
+      <div class="row">
+        <span class="badge">
+          if answer.is_shared { "Shared with everyone, without a name" } else { "Private" }
+        </span>
+        if may_answer {
+          <button class="ghost small" on.click={@is_editing = true}>"Edit the answer"</button>
+        }
+      </div>
+    } else {
+      <p class="status warning">"Waiting for the safety manager"</p>
+    }
+  </article>
+}
+
+// `on.begin` keeps the form open if another manager answers first, so that the two can be compared.
+view AnswerForm(briefing_id: Text, asked: Asked, on.begin, on.close) {
+  var draft = Draft.of(asked.answer)
+
+  <form
+    edits={edit @draft}
+    key={asked.id}
+    on.input={on.begin()}
+    on.submit={
+      await Server.questions.answer(briefing_id, asked.id, form)
+      await on.close()
+    }
+  >
+    <div>
+      <textarea
+        aria-label="Answer {asked.asker}"
+        placeholder="Your answer"
+        value={edit @draft.text}
+        required
+      ></textarea>
+    </div>
+    <label>
+      <input type="checkbox" checked={edit @draft.is_shared}/>
+      "Share the question and its answer with everyone, without {asked.asker}'s name"
+    </label>
+    <div class="row">
+      <button class="primary" aria-label="Send the answer to {asked.asker}">
+        "Send the answer"
+      </button>
+      if asked.answer is not none {
+        <button type="button" on.click={on.close()}>"Cancel"</button>
+      }
+    </div>
+  </form>
+}
+
+view AskForm(briefing_id: Text, on.sent) {
+  <form
+    on.submit={
+      await Server.questions.ask(briefing_id, form)
+      form.reset()
+      toasts.show("Your question has gone to the safety manager.", kind: :success)
+      await on.sent()
+    }
+  >
+    <div><label>"Your question" <textarea name="text" rows="3" required></textarea></label></div>
+    <small class="muted">
+      "Only safety managers see who asked. They may share your question and its answer, without your name."
+    </small>
+    <div class="row"><button class="primary">"Send the question"</button></div>
+  </form>
+}
+
+pub view AskButton(briefing_id: Text) {
+  var is_asking = false
+
+  <button class="link" on.click={@is_asking = true}>
+    <Icon name={icons.message_circle}/>
+    "Ask a question"
+  </button>
+  if @is_asking {
+    <dialog.Dialog aria-label="New question" on.close={@is_asking = false}>
+      <div class="stack">
+        <div class="row">
+          <h2>"Ask the safety manager"</h2>
+          <button class="ghost end" on.click={@is_asking = false}>"Close"</button>
+        </div>
+        <AskForm briefing_id={briefing_id} on.sent={@is_asking = false}/>
+      </div>
+    </dialog.Dialog>
+  }
+}

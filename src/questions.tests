@@ -1,0 +1,83 @@
+import test_tabs { css }
+import server/scenarios { becomes_true, wait }
+import ./firm { Firm }
+import ./main { play }
+import ./people { invited_manager }
+import ./briefings
+
+with scenarios, test_tabs
+
+fn ask_as(firm: Firm, name: Str, text: Str) {
+  firm.client(name).send(Server.questions.ask(firm.briefing, text))
+}
+
+fn seen_by(firm: Firm, name: Str) -> Questions {
+  firm.client(name).send(Server.questions.list(firm.briefing))
+}
+
+test "only a listener can ask, while the briefing is open, and the form is offered to just them" {
+  play(() => {
+    firm = Firm("Mo>Ann Mo?Bo Mo>Cy")
+    firm.cancel("Mo", firm.telling("Mo", "Cy"))
+    for name in ["Ann", "Bo", "Cy", "Di"] {
+      is_listener = name is "Ann" | "Bo"
+      expect seen_by(firm, name).may_ask == is_listener
+      expect (ask_as(firm, name, "Why?") fails e
+          and e.message.contains("once someone has told you"))
+        != is_listener
+    }
+
+    firm.client("Mo").send(Server.briefings.set_closed(firm.briefing, true))
+    expect ask_as(firm, "Ann", "Why?") fails e and e.message == "This briefing has been closed."
+  })
+}
+
+test "only a manager can answer, and another's answer isn't overwritten" {
+  play(() => {
+    firm = Firm("Mo>Ann")
+    ask_as(firm, "Ann", "Why?")
+    id = copy seen_by(firm, "Ann").asked[0].id
+    first = Edit.of(none, some(Answer { text: "Wind.", is_shared: true }))
+    answering = Server.questions.answer(firm.briefing, id, first)
+    for name in ["Ann", "Fay"] {
+      expect firm.client(name).send(answering) fails e and e.kind is :forbidden
+    }
+
+    _ = firm.client("Mo").send(answering)
+    late = Edit.of(none, some(Answer { text: "Ice.", is_shared: false }))
+    expect invited_manager("Max").0.send(Server.questions.answer(firm.briefing, id, late)) fails e
+      and e.code == "changed_elsewhere"
+  })
+}
+
+test "a question goes to the manager, and reaches the others only once it's shared" {
+  set_time_limit(120s)
+  play(() => {
+    firm = Firm("Mo>Fay Fay?Ann")
+    ann = firm.open("Ann", "/")
+    ann.click("Ask a question")
+    ann.type("Your question", "Which tag?")
+    ann.set_network(each(:ok, :lost_reply(1)))
+    ann.click("Send the question")
+    wait(45s)
+
+    mo = firm.open("Mo", "/")
+    mo.click("1 question to answer")
+    expect mo.texts(css(".asked .question")) == ["Which tag?"] and mo.has_text(css(".asked"), "Ann")
+    mo.type("Answer Ann", "The one at the ladder.")
+    mo.click("Send the answer to Ann")
+    expect becomes_true(15s, () => ann.is_visible("1 answer for you"))
+    ann.click("1 answer for you")
+    expect ann.texts(css(".answer")) == ["The one at the ladder."]
+    fay = firm.open_briefing("Fay", "/tell")
+    expect not fay.received_text().contains("Which tag?")
+
+    mo.click("Edit the answer")
+    mo.click("Share the question and its answer with everyone, without Ann's name")
+    mo.click("Send the answer to Ann")
+    expect becomes_true(15s, () => fay.is_visible("The one at the ladder."))
+    fay.visit("/briefings/{firm.briefing}?tab=questions")
+    expect fay.texts(css(".question")) == ["Which tag?"]
+      and not fay.has_text(css(".questions"), "Ann")
+  })
+}
