@@ -5,7 +5,24 @@
 
 .short-form { max-width: 28rem }
 
+/* A dialog that's opened from a table's cell would otherwise take on that cell's text. */
+dialog { text-align: start; white-space: normal }
+
+/* Hazard tape runs along the top of the page. */
+body::before {
+  content: ""; position: fixed; inset: 0 0 auto; z-index: 100; height: 4px;
+  background: repeating-linear-gradient(-45deg, #f0a814 0 12px, #1e293b 12px 24px);
+}
+
+.problem { display: grid; justify-items: center; gap: 1rem; padding: 4rem 1rem; text-align: center }
+.problem h1 { font-size: 1.35rem }
+.entrance { padding-top: 10vh }
 .sign-in { width: 100%; max-width: 26rem; margin-inline: auto }
+.sign-in .emblem {
+  width: 3.25rem; height: 3.25rem; padding: 0.6rem; border-radius: var(--radius);
+  background: var(--primary); color: var(--primary-foreground);
+}
+.sign-in .primary { width: 100%; min-height: 2.75rem }
 .signed-out { visibility: hidden }
 .sign-in-again { width: 26rem; border: 0; background: none; box-shadow: none }
 .sign-in-again[open] { display: grid; gap: 1rem }

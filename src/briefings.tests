@@ -95,7 +95,7 @@ test "closed briefings come twelve to a page" with scenarios, test_tabs {
 
     tab = mo.open_tab("/")
     expect tab.texts(css(".briefing-card h2")) == ["1"]
-    tab.click("Closed briefings")
+    tab.click("Closed")
     expect tab.count(css(".briefing-card")) == 12
     tab.click("Older")
     expect tab.texts(css(".briefing-card h2")) == ["2"] and not tab.is_visible("Older")

@@ -68,7 +68,7 @@ pub data Colleague {
   key id: Text,
   name: Text,
   crew_id: Text?,
-  is_foreman: Bool,
+  crew: Text,
   has_left: Bool,
   standing: Standing,
 }
@@ -79,7 +79,7 @@ pub fn Coverage.everyone(self, db: State) -> List<Colleague> {
     id,
     name: person.name,
     crew_id: person.crew_id,
-    is_foreman: person.is_foreman,
+    crew: db.crew_name(person.crew_id),
     has_left: person.has_left,
     standing: @standing(id),
   })
@@ -94,24 +94,11 @@ pub fn Coverage.audience(self, db: State) -> List<Colleague> {
 
 pub fn tally(colleagues: [Colleague]) -> Tally { Tally(colleagues.map(it => it.standing)) }
 
-// Who could tell someone. Each list begins with those nearest the manager.
+// Who could tell someone on a crew. Each list begins with those nearest the manager.
 pub data Tellers { on_crew: List<Colleague>, elsewhere: List<Colleague> }
 
-// This leaves out anyone who is already waiting for the listener to confirm.
-pub fn Coverage.tellers_for(
-  self,
-  everyone: [Colleague],
-  listener_id: Str,
-  crew_id: Text?,
-) -> Tellers {
-  heard = @heard_by(listener_id)
-  able = everyone.filter(teller => {
-    can_pass_on(teller.standing.step())
-      and not teller.has_left
-      and teller.id != listener_id
-      and heard.all((_, telling) => telling.teller_id != teller.id)
-  })
-
+pub fn Coverage.tellers_for(self, db: State, crew_id: Text?) -> Tellers {
+  able = @everyone(db).filter(teller => can_pass_on(teller.standing.step()) and not teller.has_left)
   nearest_first = able.sorted_by(teller => teller.standing.step() else max_steps)
   Tellers {
     on_crew: nearest_first.filter(teller => crew_id is not none and teller.crew_id == crew_id),

@@ -9,10 +9,10 @@ import ./state { Briefing, State }
 
 // Someone who is uncovered. `told_by` has the tellers whose tellings would cover them once they've
 // confirmed.
-pub data Gap { key id: Text, person: Colleague, told_by: List<Text>, tellers: Tellers }
+pub data Gap { key id: Text, person: Colleague, told_by: List<Text> }
 
 // The summary's tally is of this crew alone.
-pub data CrewBriefing { key id: Text, summary: Summary, gaps: List<Gap> }
+pub data CrewBriefing { key id: Text, summary: Summary, gaps: List<Gap>, tellers: Tellers }
 
 pub data CrewCover { name: Text, site: Text, foremen: List<Text>, briefings: List<CrewBriefing> }
 
@@ -30,7 +30,6 @@ export query show(user: User, db: State, crew_id: Text) -> CrewCover {
 
 fn for_crew(db: State, user: User, crew_id: Str, id: Str, briefing: Briefing) -> CrewBriefing {
   cover = coverage.of(db, id, briefing)
-  everyone = cover.everyone(db)
   on_crew = cover.audience(db).filter(person => person.crew_id == crew_id)
   uncovered = on_crew.filter(person => not person.standing.is_covered())
   CrewBriefing {
@@ -39,17 +38,17 @@ fn for_crew(db: State, user: User, crew_id: Str, id: Str, briefing: Briefing) ->
       ..board.summarize(db, user, id, briefing, cover),
       tally: coverage.tally(on_crew),
     },
-    gaps: uncovered.map(person => gap_for(db, cover, everyone, person)),
+    gaps: uncovered.map(person => gap_for(db, cover, person)),
+    tellers: cover.tellers_for(db, crew_id),
   }
 }
 
-fn gap_for(db: State, cover: Coverage, everyone: [Colleague], person: Colleague) -> Gap {
+fn gap_for(db: State, cover: Coverage, person: Colleague) -> Gap {
   tellers = cover.heard_by(person.id).values().map(telling => telling.teller_id)
   Gap {
     id: person.id,
     person,
     told_by: tellers.filter(id => can_pass_on(cover.step(id))).map(id => db.name_of(id)),
-    tellers: cover.tellers_for(everyone, person.id, person.crew_id),
   }
 }
 

@@ -7,9 +7,7 @@ import ./people
 
 with scenarios, test_tabs
 
-fn tellers_of_row(tab: BrowserTab, row: Int) -> List<Text> {
-  tab.texts(css(".gaps li:nth-child({row}) .tellers .tag"))
-}
+fn tellers(tab: BrowserTab) -> List<Text> { tab.texts(css(".tellers .tag")) }
 
 test "a foreman sees who on the crew is uncovered, and who on it could tell them" {
   play(() => {
@@ -22,11 +20,11 @@ test "a foreman sees who on the crew is uncovered, and who on it could tell them
     expect tab.is_visible("Mill Lane · Led by Fay") and tab.is_visible("2 of 4 covered")
     expect tab.texts(css(".gaps b")) == ["Bo", "Gus"]
     expect tab.texts(css(".gaps li > .tag")) == ["Yet to confirm", "Not told"]
-    expect tab.is_visible("Told by Fay. Remind them to confirm it.")
-    expect tellers_of_row(tab, 2) == ["Fay step 2"] and tab.is_visible("Give Ties")
+    expect tab.is_visible("Told by Fay, and only needs to confirm")
+    expect tellers(tab) == ["Fay step 2"] and tab.is_visible("Give Ties")
 
     firm.tell("Mo>Ann")
-    expect becomes_true(15s, () => tellers_of_row(tab, 2) == ["Ann step 1", "Fay step 2"])
+    expect becomes_true(15s, () => tellers(tab) == ["Ann step 1", "Fay step 2"])
   })
 }
 
@@ -38,7 +36,7 @@ test "if nobody on the crew can pass it on, others are suggested, but not anyone
     tab = firm.open("Cy", "/crews/{firm.south}")
     expect tab.texts(css(".gaps b")) == ["Cy", "Di", "Ed"]
     expect tab.texts(css(".gaps li > .tag")) == ["Not told", "Chain broken", "Not told"]
-    expect tellers_of_row(tab, 2) == ["Mo manager", "Bo step 1", "Fay step 2"]
+    expect tellers(tab) == ["Mo manager", "Bo step 1, North", "Fay step 2, North"]
     expect not tab.is_visible("Give Ties")
   })
 }

@@ -33,7 +33,7 @@ export query of_briefing(user: User, db: State, id: Text) -> Network {
   nodes = people.map(person => Node {
     id: person.id,
     name: person.name,
-    crew: db.crew_name(person.crew_id),
+    crew: person.crew,
     has_left: person.has_left,
     standing: person.standing,
     teller_id: cover.nearest_teller(person.id),

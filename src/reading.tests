@@ -38,8 +38,9 @@ test "someone who is uncovered is shown whom to ask" {
 
     // Cy is on Di's crew, but is at step 3.
     di = firm.open_briefing("Di")
-    expect di.is_visible("Nobody on the crew can pass it on. Ask")
-    expect di.texts(css(".tellers .tag")) == ["Mo manager", "Fay step 1", "Ann step 2"]
+    expect di.is_visible("Nobody on the crew can pass it on, but these people can:")
+    expect di.texts(css(".tellers .tag"))
+      == ["Mo manager", "Fay step 1, North", "Ann step 2, North"]
     expect not di.is_visible("Give this briefing")
   })
 }

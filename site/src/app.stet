@@ -22,9 +22,11 @@ const config = site.Config {}
 view ErrorPage(error: CallError) at else in Entrance {
   // If a session has just ended, the layout is already offering a sign-in.
   if error.kind is :signed_out and not Server.session_ended {
-    <SignInForm/>
+    <main class="flow narrow entrance"><SignInForm/></main>
   } else {
-    <h1>{error.message}</h1>
-    <a href="/">"Go to the briefings"</a>
+    <div class="problem">
+      <h1>{error.message}</h1>
+      <a href="/">"Go to the briefings"</a>
+    </div>
   }
 }

@@ -35,14 +35,21 @@ view BoardScreen() at "/" in Shell {
     </p>
   }
   if @shown.briefings.is_empty() {
-    <p class="empty">"There are no open briefings."</p>
+    <div class="empty">
+      <p>"There are no open briefings."</p>
+      if @me.is_manager {
+        <p>
+          "If you're just starting, " <a href="/crews">"add your crews"</a> " and "
+          <a href="/people">"invite their people"</a> ". Then write one."
+        </p>
+      }
+    </div>
   }
   <ul class="briefing-cards">
     for summary in @shown.briefings {
       <BriefingCard summary={summary} is_manager={@me.is_manager}/>
     }
   </ul>
-  <p><a href="/closed">"Closed briefings"</a></p>
 }
 
 view ClosedScreen(page: Size = 1) at "/closed" in Shell {
@@ -50,7 +57,6 @@ view ClosedScreen(page: Size = 1) at "/closed" in Shell {
   live shown = await Server.board.closed(page)
 
   <title>"Closed briefings"</title>
-  <a class="back" href="/"><Icon name={icons.arrow_left}/>"Open briefings"</a>
   <h1>"Closed briefings"</h1>
   if @shown.briefings.is_empty() {
     <p class="empty">"There are none here."</p>

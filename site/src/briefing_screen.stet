@@ -47,7 +47,7 @@ view BriefingScreen(id: Text, edit tab: Tab = :map) at "/briefings/{id}" in Shel
   for pending in @shown.pending { <ConfirmCard pending={pending}/> }
   if @summary.is_closed {
     <p class="alert">"This briefing is closed, so it takes no more tellings or questions."</p>
-  } else if @shown.pending.is_empty() or @summary.my_standing.is_covered() {
+  } else if @summary.my_standing is not :waiting {
     <MyStanding shown={@shown} may_ask={@asked.may_ask}/>
   }
   <div class="overview">

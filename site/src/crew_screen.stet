@@ -52,23 +52,35 @@ view BriefingGaps(briefing: CrewBriefing) {
     </div>
     <TallyBar tally={@summary.tally}/>
     if not briefing.gaps.is_empty() {
-      <ul class="gaps">
-        for gap in briefing.gaps { <GapRow gap={gap}/> }
-      </ul>
+      <div class="sides">
+        <div>
+          <h3>"Still uncovered"</h3>
+          <ul class="gaps">
+            for gap in briefing.gaps { <GapRow gap={gap}/> }
+          </ul>
+        </div>
+        <div>
+          <h3>"Who could tell them"</h3>
+          <TellerList tellers={briefing.tellers}/>
+        </div>
+      </div>
     }
   </article>
 }
 
 view GapRow(gap: Gap) {
   <li>
-    <div class="person"><Avatar name={gap.person.name}/> <b>{gap.person.name}</b></div>
-    <StandingTag standing={gap.person.standing}/>
-    <div class="remedy">
-      if gap.told_by.is_empty() {
-        <TellerList tellers={gap.tellers}/>
-      } else {
-        <p class="muted">"Told by {locale.list(gap.told_by)}. Remind them to confirm it."</p>
-      }
+    <div class="person">
+      <Avatar name={gap.person.name}/>
+      <div>
+        <b>{gap.person.name}</b>
+        if not gap.told_by.is_empty() {
+          <small>"Told by {locale.list(gap.told_by)}, and only needs to confirm"</small>
+        } else if gap.person.standing is :cut_off {
+          <small>"Their teller is too far from the manager now"</small>
+        }
+      </div>
     </div>
+    <StandingTag standing={gap.person.standing}/>
   </li>
 }

@@ -37,7 +37,7 @@ pub view Shell(children: view()) in Layout {
         <NavLink
           href="/"
           icon={icons.megaphone}
-          is_current={@section is not "crews" | "people" | "account"}
+          is_current={@section is "" | "briefings" | "write"}
         >
           "Briefings"
         </NavLink>
@@ -53,6 +53,9 @@ pub view Shell(children: view()) in Layout {
             "My crew"
           </NavLink>
         }
+        <NavLink href="/closed" icon={icons.archive} is_current={@section == "closed"}>
+          "Closed"
+        </NavLink>
       </nav>
       <AccountMenu name={@me.name}/>
     </header>
@@ -78,7 +81,9 @@ view AccountMenu(name: Str) {
 }
 
 // Goes around the screens that a visitor can see.
-pub view Entrance(children: view()) in Layout { <main class="flow narrow">children()</main> }
+pub view Entrance(children: view()) in Layout {
+  <main class="flow narrow entrance">children()</main>
+}
 
 // An input and its label. If what's typed is refused, Stet puts the reason after the label, inside
 // the div.

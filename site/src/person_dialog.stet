@@ -11,7 +11,7 @@ pub view PersonDialog(node: Node, chain: [Node], history: [Entry], on.close) {
   live told = history.filter(entry => entry.teller_id == node.id)
 
   <dialog.Dialog aria-label={node.name} on.close={on.close()}>
-    <div class="stack">
+    <div class="stack details">
       <div class="row">
         <h2>{node.name}</h2>
         <StandingTag standing={node.standing}/>
@@ -19,13 +19,13 @@ pub view PersonDialog(node: Node, chain: [Node], history: [Entry], on.close) {
       </div>
       if node.standing.is_covered() { <Chain names={chain.map(it => it.name)}/> }
       if not @heard.is_empty() {
-        <h3>"Heard it from"</h3>
+        <h3 class="eyebrow">"Heard it from"</h3>
         <ul class="list heard">
           for entry in @heard { <TellingRow name={entry.teller} entry={entry}/> }
         </ul>
       }
       if not @told.is_empty() {
-        <h3>"Told"</h3>
+        <h3 class="eyebrow">"Told"</h3>
         <ul class="list told">
           for entry in @told { <TellingRow name={entry.listener} entry={entry}/> }
         </ul>

@@ -127,7 +127,7 @@ view AskForm(briefing_id: Text, on.sent) {
 pub view AskButton(briefing_id: Text) {
   var is_asking = false
 
-  <button class="link" on.click={@is_asking = true}>
+  <button class="link ask" on.click={@is_asking = true}>
     <Icon name={icons.message_circle}/>
     "Ask a question"
   </button>

@@ -12,7 +12,7 @@ Row is fields.Fields
 const columns = [
   data_table.column("listener", "Listener"),
   data_table.column("teller", "Told by"),
-  data_table.column("recorded_at", "Recorded"),
+  data_table.column("recorded_at", "Recorded", cell_class: "wide-only"),
   data_table.column("status", "Status", filter: true, cell_class: "wrap"),
   data_table.actions_column("Actions", width: 96),
 ]

@@ -5,9 +5,10 @@ import ../../src/account
 
 pub view SignInForm() {
   <div class="card stack sign-in">
+    <Icon name={icons.hard_hat} class="emblem"/>
     <hgroup>
-      <h1><Icon name={icons.hard_hat}/>"Briefed Face to Face"</h1>
-      <p>"Safety briefings, passed on aloud, and never more than three steps from the source."</p>
+      <h1>"Briefed Face to Face"</h1>
+      <p>"Safety briefings, passed on aloud, and never more than three steps from the manager."</p>
     </hgroup>
     <form on.submit={await Server.account.sign_in(form)}>
       <Field label="Email" name="email" type="email" required autocomplete="username"/>

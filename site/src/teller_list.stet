@@ -1,38 +1,37 @@
 // The coworkers who could tell someone. Other crews are on other sites, so they're only listed when
 // nobody on the person's own crew can.
-import ../../src/coverage { Tellers }
-import ./standing { label_of, tone_of }
+import ../../src/coverage { Colleague, Tellers }
+import ./standing { tone_of }
 
-const most_shown = 8
+const most_elsewhere = 8
 
 pub view TellerList(tellers: Tellers) {
-  live is_on_crew = not tellers.on_crew.is_empty()
-  live listed = if @is_on_crew { tellers.on_crew } else { tellers.elsewhere }
+  live elsewhere = tellers.elsewhere
 
   <div class="tellers">
-    <span class="muted">
-      if @is_on_crew {
-        "Could hear it on the crew from"
-      } else if @listed.is_empty() {
-        "Nobody is near enough to the manager to pass it on."
-      } else {
-        "Nobody on the crew can pass it on. Ask"
+    if not tellers.on_crew.is_empty() {
+      <p class="muted">"These people on the crew can pass it on:"</p>
+      for teller in tellers.on_crew { <TellerTag teller={teller} shows_crew={false}/> }
+    } else if @elsewhere.is_empty() {
+      <p class="muted">"Nobody is near enough to the manager to pass it on."</p>
+    } else {
+      <p class="muted">"Nobody on the crew can pass it on, but these people can:"</p>
+      for teller in @elsewhere[..min(@elsewhere.size, most_elsewhere)] {
+        <TellerTag teller={teller} shows_crew={teller.crew_id is not none}/>
       }
-    </span>
-    for teller in @listed[..min(@listed.size, most_shown)] {
-      <span class="tag {tone_of(teller.standing)}">
-        {teller.name}
-        <small>
-          if teller.standing is :covered(0) {
-            " manager"
-          } else {
-            " {label_of(teller.standing).lower_ascii()}"
-          }
-        </small>
-      </span>
-    }
-    if @listed.size > most_shown {
-      <span class="muted">"and {@listed.size - most_shown} more"</span>
+      if @elsewhere.size > most_elsewhere {
+        <span class="muted">"and {@elsewhere.size - most_elsewhere} more"</span>
+      }
     }
   </div>
+}
+
+view TellerTag(teller: Colleague, shows_crew: Bool) {
+  <span class="tag {tone_of(teller.standing)}">
+    {teller.name}
+    <small>
+      if teller.standing is :covered(step) and step > 0 { " step {step}" } else { " manager" }
+      if shows_crew { ", {teller.crew}" }
+    </small>
+  </span>
 }

@@ -25,7 +25,7 @@ view NewBriefingScreen(from: Text? = none) at "/write" in Shell {
     <hgroup>
       <h1>"Write a briefing"</h1>
       <p>
-        "It will be retold twice, so keep it short. Its words are fixed once anyone has been told."
+        "It may be retold twice, so keep it short. Its words are fixed once anyone has been told."
       </p>
     </hgroup>
     <DetailsFields details={edit @draft}/>
