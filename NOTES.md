@@ -43,4 +43,5 @@ The brief is silent on these. Each has the answer that the app gives today.
 - Before a telling is canceled, the app names everyone who would be uncovered. If that list changes meanwhile, it asks again.
 - A mistaken telling can be canceled even after its briefing has been closed.
 - Someone who has left can't sign in or be told, and isn't counted or suggested as a teller. What they told others still counts.
-- A due date can't be set in the past. Passing it only marks the briefing as overdue.
+- A closed briefing goes on counting the people who had to hear it when it was closed, whoever comes or goes. They're listed under the crews that they're on today.
+- A due date can't be set to a day that's over in every time zone. Passing it only marks the briefing as overdue, by the reader's own calendar.

@@ -32,8 +32,8 @@ pub fn crew(db: State, user: User, id: Str) -> state.Crew {
 // ## Briefings
 
 // Safety information is never kept from anyone in the firm. The newest comes first.
-pub fn briefings(db: State, _user: User, is_closed: Bool) -> List<(Text, Briefing)> {
-  db.briefings.all().reversed().to_list().filter(((_, it)) => it.is_closed == is_closed)
+pub fn briefing_ids(db: State, _user: User, is_open: Bool) -> List<Text> {
+  db.briefings.all().reversed().keys().filter(id => db.is_open(id) == is_open)
 }
 
 const closed = "This briefing has been closed."

@@ -6,7 +6,7 @@ import ./access
 import ./coverage
 import ./coverage { Coverage }
 import ./questions
-import ./state { Briefing, State }
+import ./state { State }
 
 // A telling that the user has yet to confirm or deny. `step` is where confirming it would leave
 // them, which is none if they'd still be uncovered.
@@ -31,17 +31,14 @@ pub data Summary {
   questions: questions.Counts,
 }
 
-pub data Board { pending: List<Pending> = [], briefings: List<Summary> = [] }
+pub data Board { pending: List<Pending>, briefings: List<Summary> }
 
 export query show(user: User, db: State) -> Board {
-  var board = Board {}
-  for (id, briefing) in access.briefings(db, user, is_closed: false) {
-    cover = coverage.of(db, id, briefing)
-    board.pending.append(pending_for(db, user, briefing, cover))
-    board.briefings.push(summarize(db, user, id, briefing, cover))
+  open = coverage.of_open_briefings(db, user)
+  Board {
+    pending: open.flat_map(cover => pending_for(db, user, cover)),
+    briefings: open.map(cover => summarize(db, user, cover)),
   }
-
-  board
 }
 
 pub data ClosedPage { briefings: List<Summary>, has_more: Bool }
@@ -50,37 +47,35 @@ const page_size = 12
 
 // Pages are numbered from 1. Only the briefings on the page have their coverage worked out.
 export query closed(user: User, db: State, page: Size) -> ClosedPage {
-  pages = access.briefings(db, user, is_closed: true).chunks(page_size).list()
-  shown = pages.get(page - 1) else []
-  briefings = shown.map(((id, briefing)) => {
-    summarize(db, user, id, briefing, coverage.of(db, id, briefing))
-  })
-
+  pages = access.briefing_ids(db, user, is_open: false).chunks(page_size).list()
+  briefings = (pages.get(page - 1) else []).map(id => summarize(db, user, Coverage(db, user, id)))
   ClosedPage { briefings, has_more: page < pages.size }
 }
 
-pub fn summarize(db: State, user: User, id: Str, briefing: Briefing, cover: Coverage) -> Summary {
+pub fn summarize(db: State, user: User, cover: Coverage) -> Summary {
+  (id, briefing) = (cover.briefing_id, cover.briefing)
   Summary {
     id,
     title: briefing.wording.title,
     author: db.name_of(briefing.author_id),
     written_at: briefing.written_at,
     due: briefing.due,
-    is_closed: briefing.is_closed,
+    is_closed: not db.is_open(id),
     tally: coverage.tally(cover.audience(db)),
     my_standing: cover.standing(user.id),
     questions: questions.count(db, user, id),
   }
 }
 
-pub fn pending_for(db: State, user: User, briefing: Briefing, cover: Coverage) -> List<Pending> {
+pub fn pending_for(db: State, user: User, cover: Coverage) -> List<Pending> {
+  if not db.is_open(cover.briefing_id) { return [] }
   var pending = List<Pending>()
   for id, telling in cover.heard_by(user.id) {
-    if briefing.is_closed or not telling.is_waiting() { continue }
+    if not telling.is_waiting() { continue }
     pending.push(Pending {
       id,
       briefing_id: telling.briefing_id,
-      title: briefing.wording.title,
+      title: cover.briefing.wording.title,
       teller: db.name_of(telling.teller_id),
       recorded_at: telling.recorded_at,
       step: [cover.step(user.id), cover.step_by_way_of(telling)].filter_map(it => it).min(),

@@ -2,6 +2,7 @@
 import calls { Edit }
 import time
 import server/backend { Now, Staff, Tx }
+import ./coverage
 import ./state { Briefing, State }
 
 pub type Wording = state.Wording
@@ -55,7 +56,8 @@ export mutation update(
 }
 
 export mutation set_closed(_: Staff, edit db: State, id: Text, is_closed: Bool) {
-  db.briefings.put(id, Briefing { ..saved(db, id), is_closed })
+  audience = coverage.audience_of(db, id, saved(db, id).author_id)
+  if is_closed { db.closings.put(id, state.Closing { audience }) } else { db.closings.remove(id) }
 }
 
 // The server doesn't know the manager's time zone, so it refuses a day once that's over everywhere.

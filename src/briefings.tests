@@ -86,6 +86,24 @@ test "a closed briefing takes no tellings or confirmations, but a mistake can be
   })
 }
 
+test "a closed briefing's figures hold as people come and go, until it's reopened"
+    with scenarios, test_tabs {
+  play(() => {
+    var firm = Firm("Mo>Ann Mo>Bo")
+    mo = firm.client("Mo")
+    mo.send(Server.briefings.set_closed(firm.briefing, true))
+    mo.send(Server.people.mark_left(firm.id("Ann")))
+    for name in ["Gus", "Hal"] { firm.hire(name, firm.north) }
+    mo.send(Server.briefings.set_closed(firm.briefing, true))
+    tab = firm.open("Mo", "/closed")
+    expect tab.is_visible("2 of 6 covered")
+
+    mo.send(Server.briefings.set_closed(firm.briefing, false))
+    tab.click("Briefings")
+    expect tab.is_visible("1 of 7 covered")
+  })
+}
+
 test "closed briefings come twelve to a page" with scenarios, test_tabs {
   play(() => {
     mo = signed_in("admin")

@@ -1,16 +1,22 @@
 // Where everyone stands with one briefing. Every screen gets its figures from here.
 import unicode
+import server/backend { User }
 import ../share/steps { Standing, Step, Tally, can_pass_on, max_steps }
+import ./access
 import ./chains { Telling, Tellings }
 import ./state { Briefing, State }
 
 pub type Coverage {
-  author_id: Text,
+  pub readonly briefing_id: Text,
+  pub readonly briefing: Briefing,
+  audience_ids: Set<Text>,
   steps: Map<Text, Step>,
   heard: Map<Text, Tellings>,  // Each listener's tellings, apart from any that were canceled.
 }
 
-pub fn Coverage.new(author_id: Str, tellings: Tellings) -> Coverage {
+pub fn Coverage.new(db: State, user: User, briefing_id: Str) -> Coverage {
+  briefing = access.briefing(db, user, briefing_id)
+  tellings = access.tellings(db, user, briefing_id)
   var heard = Map<Text, Tellings>()
   for id, telling in tellings {
     if telling.canceled is none {
@@ -18,12 +24,25 @@ pub fn Coverage.new(author_id: Str, tellings: Tellings) -> Coverage {
     }
   }
 
-  Coverage { author_id, steps: chains.steps_from(tellings, author_id), heard }
+  audience_ids = audience_of(db, briefing_id, briefing.author_id)
+  steps = chains.steps_from(tellings, briefing.author_id)
+  Coverage { briefing_id, briefing, audience_ids, steps, heard }
 }
 
-pub fn of(db: State, briefing_id: Str, briefing: Briefing) -> Coverage {
-  Coverage(briefing.author_id, db.tellings_of(briefing_id))
+// The newest comes first.
+pub fn of_open_briefings(db: State, user: User) -> List<Coverage> {
+  access.briefing_ids(db, user, is_open: true).map(id => Coverage(db, user, id))
 }
+
+// The ids of the people who have to hear a briefing, or who had to when it was closed.
+pub fn audience_of(db: State, briefing_id: Str, author_id: Str) -> Set<Text> {
+  if db.closings.get(briefing_id) is some(closing) { return closing.audience }
+  present =
+    db.people.all().to_list().filter(((id, person)) => not person.has_left and id != author_id)
+  Set.of(present.map(((id, _)) => id))
+}
+
+pub fn Coverage.has_to_hear(self, person_id: Str) -> Bool { @audience_ids.has(person_id) }
 
 pub fn Coverage.step(self, person_id: Str) -> Step? { @steps.get(person_id) }
 
@@ -89,7 +108,7 @@ pub fn Coverage.everyone(self, db: State) -> List<Colleague> {
 
 // The people who have to hear the briefing, in order of name.
 pub fn Coverage.audience(self, db: State) -> List<Colleague> {
-  @everyone(db).filter(colleague => not colleague.has_left and colleague.id != @author_id)
+  @everyone(db).filter(colleague => @has_to_hear(colleague.id))
 }
 
 pub fn tally(colleagues: [Colleague]) -> Tally { Tally(colleagues.map(it => it.standing)) }

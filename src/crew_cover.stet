@@ -5,7 +5,7 @@ import ./access
 import ./board { Summary }
 import ./coverage
 import ./coverage { Colleague, Coverage, Tellers }
-import ./state { Briefing, State }
+import ./state { State }
 
 // Someone who is uncovered. `told_by` has the tellers whose tellings would cover them once they've
 // confirmed.
@@ -18,8 +18,7 @@ pub data CrewCover { name: Text, site: Text, foremen: List<Text>, briefings: Lis
 
 export query show(user: User, db: State, crew_id: Text) -> CrewCover {
   crew = access.crew(db, user, crew_id)
-  open = access.briefings(db, user, is_closed: false)
-  briefings = open.map(((id, briefing)) => for_crew(db, user, crew_id, id, briefing))
+  briefings = coverage.of_open_briefings(db, user).map(cover => for_crew(db, user, crew_id, cover))
   CrewCover {
     name: crew.name,
     site: crew.site,
@@ -28,16 +27,12 @@ export query show(user: User, db: State, crew_id: Text) -> CrewCover {
   }
 }
 
-fn for_crew(db: State, user: User, crew_id: Str, id: Str, briefing: Briefing) -> CrewBriefing {
-  cover = coverage.of(db, id, briefing)
+fn for_crew(db: State, user: User, crew_id: Str, cover: Coverage) -> CrewBriefing {
   on_crew = cover.audience(db).filter(person => person.crew_id == crew_id)
   uncovered = on_crew.filter(person => not person.standing.is_covered())
   CrewBriefing {
-    id,
-    summary: Summary {
-      ..board.summarize(db, user, id, briefing, cover),
-      tally: coverage.tally(on_crew),
-    },
+    id: cover.briefing_id,
+    summary: Summary { ..board.summarize(db, user, cover), tally: coverage.tally(on_crew) },
     gaps: uncovered.map(person => gap_for(db, cover, person)),
     tellers: cover.tellers_for(db, crew_id),
   }
@@ -65,8 +60,7 @@ export query overview(user: User, db: State) -> List<Overview> {
   crew_ids = db.crews.all().keys().filter(id => access.may_see_crew(db, user, id))
   if crew_ids.is_empty() { return [] }
 
-  open = access.briefings(db, user, is_closed: false)
-  covers = open.map(((id, briefing)) => coverage.of(db, id, briefing))
+  covers = coverage.of_open_briefings(db, user)
   crew_ids.map(id => {
     on_crew = db.people.all_with_key(it => it.crew, id).keys()
     uncovered = on_crew.count(person_id => covers.any(cover => cover.step(person_id) is none))

@@ -1,8 +1,7 @@
 // Who told whom, for the drawing.
 import server/backend { User }
 import ../share/steps { Standing }
-import ./access
-import ./coverage
+import ./coverage { Coverage }
 import ./state { State }
 import ./tellings { Entry }
 
@@ -21,13 +20,13 @@ pub data Node {
 pub data Network { nodes: List<Node>, history: List<Entry> }
 
 export query of_briefing(user: User, db: State, id: Text) -> Network {
-  cover = coverage.of(db, id, access.briefing(db, user, id))
+  cover = Coverage(db, user, id)
   history = tellings.history(user, db, id)
   tellers = Set.of(history.filter(it => it.status is not :canceled).map(it => it.teller_id))
 
   // Someone who has left is only drawn if a chain may run through them.
   people = cover.everyone(db).filter(person => {
-    not person.has_left or person.standing is :covered(0) or tellers.has(person.id)
+    cover.has_to_hear(person.id) or person.standing is :covered(0) or tellers.has(person.id)
   })
 
   nodes = people.map(person => Node {

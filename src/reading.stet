@@ -5,7 +5,7 @@ import ./access
 import ./board { Pending, Summary }
 import ./briefings { Wording }
 import ./coverage
-import ./coverage { Group, Tellers }
+import ./coverage { Coverage, Group, Tellers }
 import ./state { State }
 
 pub data CrewTally { name: Text, tally: Tally }
@@ -21,14 +21,13 @@ pub data Reading {
 }
 
 export query briefing(user: User, db: State, id: Text) -> Reading {
-  saved = access.briefing(db, user, id)
-  cover = coverage.of(db, id, saved)
+  cover = Coverage(db, user, id)
   crews = coverage.by_crew(db, cover.audience(db))
   Reading {
-    summary: board.summarize(db, user, id, saved, cover),
-    wording: saved.wording,
+    summary: board.summarize(db, user, cover),
+    wording: cover.briefing.wording,
     crews: crews.map(crew => CrewTally { name: crew.name, tally: coverage.tally(crew.people) }),
-    pending: board.pending_for(db, user, saved, cover),
+    pending: board.pending_for(db, user, cover),
     my_chain: cover.chain_to(user.id).map(person_id => db.name_of(person_id)),
     my_tellers: cover.tellers_for(db, db.people.get(user.id)?.crew_id),
   }
@@ -45,7 +44,7 @@ pub data Talk {
 
 export query talk(user: User, db: State, id: Text) -> Talk {
   saved = access.briefing_to_tell(db, user, id)
-  cover = coverage.of(db, id, saved)
+  cover = Coverage(db, user, id)
   others = cover.audience(db).filter(person => person.id != user.id)
   groups = coverage.by_crew(db, others.sorted_by(person => person.standing.is_covered()))
   my_crew = db.people.get(user.id)?.crew_id

@@ -11,7 +11,7 @@ pub State is saved_state.Stored {
 
   fn rules(before: State, after: State, edit tx: Tx) {
     // A new table won't compile until it's listed here, and it needs rules of its own.
-    State { crews: _, people: _, briefings: _, tellings: _, questions: _ } = after
+    State { crews: _, people: _, briefings: _, closings: _, tellings: _, questions: _ } = after
 
     roster =
       tx.keeps_rule("only a manager changes people and crews", keeps_roster(before, after, tx))
@@ -96,6 +96,7 @@ fn keeps_crews(before: State, after: State) -> Bool {
 
 fn keeps_writers(before: State, after: State, tx: Tx) -> Bool {
   after.briefings.all_changes(before.briefings, (_, _, _) => is_manager(tx))
+    and after.closings.all_changes(before.closings, (_, _, _) => is_manager(tx))
 }
 
 fn keeps_authors(before: State, after: State, tx: Tx) -> Bool {

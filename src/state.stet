@@ -55,13 +55,10 @@ pub PersonIndexes is store.Indexes<Text, Person> {
 pub data Wording { title: Title, script: Script }
 
 // Every chain for a briefing begins at the manager who wrote it.
-pub data Briefing {
-  author_id: Text,
-  written_at: Moment,
-  wording: Wording,
-  due: time.Date? = none,
-  is_closed: Bool = false,
-}
+pub data Briefing { author_id: Text, written_at: Moment, wording: Wording, due: time.Date? = none }
+
+// Who had to hear a briefing when it was closed. Its figures then hold as people come and go.
+pub data Closing { audience: Set<Text> }
 
 // `pair` is the briefing, the teller and the listener. Only one telling that stands can have each.
 pub data TellingIndexes {
@@ -87,6 +84,7 @@ pub type State {
   pub crews: store.Table<Text, Crew> = store.Table(),
   pub people: store.Table<Text, Person, store.InMemory, PersonIndexes> = store.Table(),
   pub briefings: store.Table<Text, Briefing> = store.Table(),
+  pub closings: store.Table<Text, Closing> = store.Table(),  // by briefing
   pub tellings: store.Table<Text, Telling, store.InMemory, TellingIndexes> = store.Table(),
 
   // By briefing and id. Each belongs to its asker.
@@ -127,7 +125,7 @@ pub fn State.has_been_told(self, briefing_id: Str) -> Bool {
 }
 
 pub fn State.is_open(self, briefing_id: Str) -> Bool {
-  @briefings.get(briefing_id)?.is_closed == false
+  @briefings.has(briefing_id) and not @closings.has(briefing_id)
 }
 
 pub fn State.has_told(self, briefing_id: Str, teller_id: Str, listener_id: Str) -> Bool {

@@ -11,7 +11,8 @@ fn sample_state(is_closed: Bool) -> State {
     sample.people.insert(id, Person { name: "Someone", crew_id: "north" })
   }
 
-  sample.briefings.insert("b", Briefing { ..briefing_by("mo"), is_closed })
+  sample.briefings.insert("b", briefing_by("mo"))
+  if is_closed { sample.closings.insert("b", Closing { audience: Set() }) }
   sample.briefings.insert("untold", briefing_by("mo"))
   for id, telling in tellings_from("mo>ann ann>bo bo>cy ann?di mo!di") {
     sample.tellings.insert(id, telling)
@@ -62,6 +63,8 @@ test "a person's crew exists" {
 test "only a manager writes or changes a briefing" {
   expect broken_by("max", db => db.briefings.put("c", briefing_by("max"))) == ""
   expect broken_by("ann", db => db.briefings.put("c", briefing_by("ann")))
+    == "only a manager writes or changes a briefing"
+  expect broken_by("ann", is_closed: true, db => db.closings.remove("b"))
     == "only a manager writes or changes a briefing"
 }
 

@@ -3,6 +3,7 @@ import calls { Seen }
 import server/backend { Tx, User }
 import ./access
 import ./chains { Cancellation, Telling }
+import ./coverage
 import ./state { State }
 
 // The teller passes the words that they read out, in case the manager has corrected them since.
@@ -91,12 +92,12 @@ export query impact(user: User, db: State, id: Text) -> Impact {
 fn impact_of(db: State, id: Str, telling: Telling) -> Impact {
   briefing = db.briefings.get(telling.briefing_id) else panic("a briefing is never erased")
   relying = chains.relying_on(db.tellings_of(telling.briefing_id), briefing.author_id, id)
-  people = relying.filter_map(person_id => db.people.get(person_id))
+  audience = coverage.audience_of(db, telling.briefing_id, briefing.author_id)
   Impact {
     id,
     teller: db.name_of(telling.teller_id),
     listener: db.name_of(telling.listener_id),
-    uncovered: people.filter(person => not person.has_left).map(person => person.name).sorted(),
+    uncovered: relying.filter(it => audience.has(it)).map(it => db.name_of(it)).sorted(),
   }
 }
 
