@@ -13,7 +13,7 @@ The brief is silent on these. Each has the answer that the app gives today.
 - A **visitor** sees only the sign-in form. Nobody has an account unless a safety manager invited them.
 - A **worker** sees every briefing, who told whom, and who is covered. They confirm what they were told, pass on what they've been briefed on, and ask questions.
 - A **foreman** is a worker who also has their own crew's page, which shows who is uncovered and who could tell them.
-- A **safety manager** also writes, corrects and closes briefings, answers questions, has every crew's page, and looks after people and crews. Nobody else can do those things.
+- A **safety manager** also writes, corrects and closes briefings, answers questions, downloads sign-off sheets, has every crew's page, and looks after people and crews. Nobody else can do those things.
 - Only safety managers see email addresses.
 
 ### Tellings

@@ -36,6 +36,12 @@ pub fn briefing_ids(db: State, _user: User, is_open: Bool) -> List<Text> {
   db.briefings.all().reversed().keys().filter(id => db.is_open(id) == is_open)
 }
 
+pub fn check_may_download(user: User) {
+  if not is_manager(user) {
+    fail calls.forbidden("Only a safety manager can download the sheet.")
+  }
+}
+
 const closed = "This briefing has been closed."
 
 pub fn check_open(db: State, briefing_id: Str) {

@@ -98,6 +98,7 @@ fn set_up_users(name: Str) -> Customer {
     staff: [copy manager],
     staff_only: [
       "/_calls/people/*", "/_calls/crews/*", "/_calls/briefings/*", "/_calls/questions/answer",
+      "/_calls/sign_off/*",
     ],
     refused: [(signed_out, "/_calls/account/me")],
     leavers: [(leaver, manager.new_call(Server.people.mark_left(leaver_id)))],

@@ -12,6 +12,7 @@ import ./people
 import ./questions
 import ./reading
 import ./reset
+import ./sign_off
 import ./state { database }
 import ./tellings
 
@@ -35,6 +36,7 @@ pub fn add(edit router: backend.Router) {
   reading.add_routes(edit router)
   reset.add_routes(edit router)
   tellings.add_routes(edit router)
+  sign_off.add_routes(edit router)
   backend.add_sign_out(edit router, database)
   router.background(() => account_mail.send_links(database))
 }

@@ -1,4 +1,5 @@
 // One briefing: what to say, where the user stands, and how far it has got.
+import browser
 import icons { Icon }
 import locale
 import widgets/dialog
@@ -17,6 +18,7 @@ import ../../src/network
 import ../../src/account
 import ../../src/briefings
 import ../../src/questions
+import ../../src/sign_off
 
 table Tab   | label: Str {
   map       | "Who told whom"
@@ -86,6 +88,11 @@ view BriefingScreen(id: Text, edit tab: Tab = :map) at "/briefings/{id}" in Shel
 }
 
 view ManagerButtons(summary: Summary) {
+  fn download_sheet() {
+    sheet = await Server.sign_off.sheet(summary.id)
+    Files.download(File([sheet], "{summary.title} sign-off.csv"))
+  }
+
   fn close() {
     uncovered = summary.tally.uncovered().with_noun("person is", "people are")
     detail = "{uncovered} uncovered. Nobody can tell it or confirm it unless you reopen it."
@@ -98,6 +105,10 @@ view ManagerButtons(summary: Summary) {
     <a class="button ghost" href="/briefings/{summary.id}/edit">
       <Icon name={icons.pen_line}/>"Edit"
     </a>
+    <button class="ghost" on.click={await download_sheet()}>
+      <Icon name={icons.download}/>
+      "Sign-off sheet"
+    </button>
     if summary.is_closed {
       <button class="ghost" on.click={await Server.briefings.set_closed(summary.id, false)}>
         <Icon name={icons.archive_restore}/>
