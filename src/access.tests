@@ -1,5 +1,6 @@
 import calls { Edit, Seen }
 import server/access_test { Customer }
+import server/request_search
 import server/scenarios { anonymous }
 import server/two_worlds
 import ./account { signed_in }
@@ -10,6 +11,7 @@ import ./main { play }
 import ./people { Profile, invited, invited_manager }
 import ./tellings
 import ./questions
+import ./network
 
 // This fails if a user can see or change what's another's, or use what's only for managers. It
 // finds each export by itself. What the whole firm shares is listed here.
@@ -22,7 +24,6 @@ test "each route keeps users apart" with scenarios {
     :shared("/_calls/network/*"),
     :shared_input("/_calls/questions/*", "briefing_id"),
     :shared("/_calls/reading/*"),
-    :shared("/_calls/tellings/history"),
     :shared("/_calls/tellings/record"),
   ])
 }
@@ -75,6 +76,11 @@ test "nobody can tell who asked a question that's been shared" with scenarios {
   })
 }
 
+test "no request breaks a rule" (seed: request_search.Seed) with scenarios {
+  set_time_limit(5m)
+  request_search.run(play, seed, set_up_users)
+}
+
 // This is called for each of two users, on one server. If the test can't make an export work, it
 // prints a line to add here, and a release waits for that.
 fn set_up_users(name: Str) -> Customer {
@@ -87,7 +93,9 @@ fn set_up_users(name: Str) -> Customer {
     manager.send(Server.tellings.record(id, said, Set.of([worker_id, leaver_id])))
     _ = manager.send(Server.briefings.starting_point(id))
     if title.starts_with("Ties") {
-      worker.send(Server.tellings.confirm(worker.send(Server.tellings.history(id))[0].id))
+      worker.send(
+        Server.tellings.confirm(worker.send(Server.network.of_briefing(id)).history[0].id)
+      )
       worker.send(Server.questions.ask(id, "What does {name} do?"))
       worker.send(Server.tellings.record(id, said, Set.of([leaver_id])))
     }

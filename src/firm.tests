@@ -8,6 +8,7 @@ import ./briefings { details, written }
 import ./crews { added_crew }
 import ./people { Profile, account_of, invited }
 import ./tellings
+import ./network
 
 // `briefing` is the one that the methods are about.
 pub type Firm {
@@ -72,7 +73,7 @@ pub fn Firm.cancel(self, name: Str, id: Str) {
 }
 
 pub fn Firm.history(self) -> List<tellings.Entry> {
-  @client("Mo").send(Server.tellings.history(@briefing))
+  @client("Mo").send(Server.network.of_briefing(@briefing)).history
 }
 
 // Returns the id of the latest telling between these two.

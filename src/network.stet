@@ -21,7 +21,7 @@ pub data Network { nodes: List<Node>, history: List<Entry> }
 
 export query of_briefing(user: User, db: State, id: Text) -> Network {
   cover = Coverage(db, user, id)
-  history = tellings.history(user, db, id)
+  history = tellings.history(db, user, id)
   tellers = Set.of(history.filter(it => it.status is not :canceled).map(it => it.teller_id))
 
   // Someone who has left is only drawn if a chain may run through them.

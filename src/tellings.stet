@@ -135,7 +135,7 @@ pub data Entry {
 }
 
 // Every telling of a briefing, oldest first.
-export query history(user: User, db: State, briefing_id: Text) -> List<Entry> {
+pub fn history(db: State, user: User, briefing_id: Str) -> List<Entry> {
   access.tellings(db, user, briefing_id).map((id, telling) => Entry {
     id,
     teller_id: telling.teller_id,

@@ -5,6 +5,7 @@ import ./briefings { details }
 import ./firm { Firm }
 import ./main { play }
 import ./people
+import ./network
 
 with scenarios
 
@@ -90,7 +91,7 @@ test "a telling is canceled by its teller, its listener or a manager, and is off
     for name in ["Ann", "Bo", "Mo", "Fay", "Di"] {
       firm.tell("Ann>Bo")
       id = firm.telling("Ann", "Bo")
-      history = firm.client(name).send(Server.tellings.history(firm.briefing))
+      history = firm.client(name).send(Server.network.of_briefing(firm.briefing)).history
       may_cancel = name is "Ann" | "Bo" | "Mo"
       expect history.last()?.may_cancel == may_cancel
       expect (firm.cancel(name, id) fails e and e.kind is :forbidden) != may_cancel
