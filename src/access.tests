@@ -8,7 +8,7 @@ import ./briefings { details, written }
 import ./crews { added_crew }
 import ./firm { Firm }
 import ./main { play }
-import ./people { Profile, invited, invited_manager }
+import ./people { Profile, account_of, invited, invited_manager }
 import ./tellings
 import ./questions
 import ./network
@@ -47,7 +47,7 @@ test "only a manager can tell what someone's email address is" with scenarios {
 test "nobody but its asker and the managers can tell what a question says" with scenarios {
   set_time_limit(5m)
   two_worlds.run(play, worlds => {
-    firm = Firm("Mo>Fay Fay>Ann")
+    firm = Firm("Mo>Fay Fay>Ann Ann?Fay")
     ann = firm.client("Ann")
     _ = worlds.secretly_either(
       owner: ann,
@@ -55,6 +55,8 @@ test "nobody but its asker and the managers can tell what a question says" with 
       () => ann.post_call(Server.questions.ask(firm.briefing, "Is Fay right?")),
       () => ann.post_call(Server.questions.ask(firm.briefing, "Is Fay wrong?")),
     )
+
+    firm.client("Fay").send(Server.tellings.deny(firm.telling("Ann", "Fay")))
   })
 }
 
@@ -87,6 +89,8 @@ fn set_up_users(name: Str) -> Customer {
   (manager, (signed_out, _)) = (signed_in("admin"), invited("old-{name}"))
   expect signed_out.post("/_calls/sign_out", "").status() == 204
   (worker, worker_id) = invited(name, added_crew(manager, "{name}'s crew"), is_foreman: true)
+  manager.send(Server.people.invite("new-{name}@example.com", Profile { name }))
+  manager.send(Server.people.withdraw(account_of(manager, "new-{name}").id))
   (leaver, leaver_id) = invited_manager("left-{name}")
   for title in ["Ties at {name}", "Wind at {name}"] {
     (id, said) = (written(manager, title), Seen.of(details(title).wording))

@@ -27,6 +27,8 @@ test "each briefing shows how many stand where, newest first" {
     expect tab.texts(css(".figure")) == ["0 of 6 covered", "3 of 6 covered"]
     expect tab.texts(css(".briefing-card:last-child .tally-key li"))
       == ["2 at step 1", "1 at step 2", "1 yet to confirm", "1 with a broken chain", "1 not told"]
+    bar = css(".briefing-card:last-child .tally-bar .tone-step-1")
+    expect tab.attribute(bar, "style")?.contains("flex-grow: 2") == true
     expect tab.texts(css(".mine"))
       == ["You haven't been told yet", "You're at step 2, and can pass it on"]
   })

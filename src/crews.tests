@@ -1,3 +1,4 @@
+import test_tabs { css }
 import server/scenarios { TestClient }
 import ./account { signed_in }
 import ./main { play }
@@ -26,5 +27,22 @@ test "a crew can be removed only once nobody is on it" with scenarios {
     manager.send(Server.people.mark_left(ann_id))
     manager.send(removing)
     expect manager.send(Server.crews.list()).is_empty()
+  })
+}
+
+test "a manager renames a crew, and removes an empty one" with scenarios, test_tabs {
+  play(() => {
+    manager = signed_in("admin")
+    for name in ["West", "North"] { _ = added_crew(manager, name) }
+    tab = manager.open_tab("/crews")
+    tab.click("Edit North")
+    tab.type("Crew's name", "West")
+    tab.click("Save")
+    expect tab.is_visible("Another crew has that name.")
+    tab.type("Crew's name", "Yard")
+    tab.click("Save")
+    expect tab.texts(css(".crews a")) == ["West", "Yard"]
+    tab.click("Remove West")
+    expect tab.texts(css(".crews a")) == ["Yard"]
   })
 }

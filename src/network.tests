@@ -69,3 +69,21 @@ test "a chain still runs through someone who has left" {
     expect tab.is_visible("1 of 4 covered")
   })
 }
+
+test "a phone gets the tree as an outline, whose rows open a person's tellings" {
+  play(() => {
+    tab = Firm("Mo>Ann Ann>Bo Mo?Cy").open_briefing("Ann")
+    tab.resize(390, 2000)
+    for (level, names) in [(1, "Mo"), (2, "Ann Cy"), (3, "Bo")] {
+      expect tab.texts(css("[aria-level='{level}'] .outline-name")).join(" ") == names
+    }
+
+    for _ in 0..2 {
+      tab.click(css(".outline-name", text: "Ann"))
+      expect tab.texts(css(".told b")) == ["Bo"]
+      tab.click("Close")
+    }
+
+    expect not tab.overflows_horizontally(css("html"))
+  })
+}

@@ -1,6 +1,7 @@
 import test_tabs { css }
 import server/scenarios { TestClient, anonymous, checkpoint }
 import ./account { mailed_code, signed_in }
+import ./firm { Firm }
 import ./main { play }
 import ./people
 import ./reset
@@ -112,5 +113,21 @@ test "a manager puts in their own name" with scenarios, test_tabs {
     office.type("Full name", "Mo Reed")
     office.click("Save")
     expect office.is_visible("Account: Mo Reed")
+  })
+}
+
+test "someone who has been invited is counted, until the invitation is withdrawn"
+    with scenarios, test_tabs {
+  play(() => {
+    firm = Firm()
+    firm.client("Mo").send(Server.people.invite("gus@example.com", Profile { name: "Gus" }))
+    office = firm.open("Mo", "/")
+    expect office.is_visible("0 of 7 covered")
+    office.click("People")
+    office.click("Change Gus")
+    office.click("Withdraw the invitation")
+    expect not office.is_visible("Change Gus")
+    office.click("Briefings")
+    expect office.is_visible("0 of 6 covered")
   })
 }

@@ -2,6 +2,7 @@ import test_tabs { css }
 import server/scenarios { wait }
 import ./firm { Firm }
 import ./main { play }
+import ./people
 
 with scenarios, test_tabs
 
@@ -42,6 +43,17 @@ test "someone who is uncovered is shown whom to ask" {
     expect di.texts(css(".tellers .tag"))
       == ["Mo manager", "Fay step 1, North", "Ann step 2, North"]
     expect not di.is_visible("Give this briefing")
+  })
+}
+
+test "a second manager has to be told like anyone else" {
+  play(() => {
+    var firm = Firm()
+    firm.hire("Max", none)
+    firm.client("Mo").send(Server.people.set_role(firm.id("Max"), :manager))
+    expect firm.record("Max", "Ann") fails e and e.kind is :forbidden
+    firm.tell("Mo>Max Max>Ann")
+    expect firm.open_briefing("Ann").texts(css(".chain li")) == ["Mo", "Max", "Ann"]
   })
 }
 

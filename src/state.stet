@@ -138,6 +138,12 @@ pub fn State.is_listener(self, briefing_id: Str, person_id: Str) -> Bool {
 
 // Returns none if they aren't covered.
 pub fn State.step_of(self, briefing_id: Str, person_id: Str) -> Step? {
+  // The rules and the mutations both call this, so only this claim would notice a mistake in it.
+  claim if result is some(step) {
+    @briefings.row(briefing_id) is some(saved)
+      and chains.has_chain(@tellings_of(briefing_id), saved.author_id, person_id, step)
+  }
+
   briefing = try @briefings.get(briefing_id)
   chains.steps_from(@tellings_of(briefing_id), briefing.author_id).get(person_id)
 }

@@ -51,6 +51,7 @@ fn add_tellings(edit db: State, edit tx: Tx, briefing_id: Str, listeners: Set<Te
   }
 }
 
+// This is what the rules' proofs need to know about the loop above.
 spec fn is_kept_or_new(was: Telling?, now: Telling?, briefing_id: Str, teller_id: Str) -> Bool {
   identical(was, now)
     or (was is none

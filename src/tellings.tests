@@ -129,6 +129,18 @@ test "if a confirmation races a cancellation, just one of them wins" {
   })
 }
 
+test "a confirmation is saved once, even if the server crashes or its disk fails" {
+  play(() => {
+    firm = Firm("Mo?Ann")
+    (ann, confirming) = (firm.client("Ann"), Server.tellings.confirm(firm.telling("Mo", "Ann")))
+    reply = simulate(() => ann.post_call(confirming))
+    was_accepted = reply.end is :status(200..=299)
+    expect not was_accepted or statuses(firm) == ["Mo Ann confirmed"]
+    ann.send(confirming)
+    expect statuses(firm) == ["Mo Ann confirmed"]
+  })
+}
+
 test "chains and cancellations last through a restart" {
   play(() => {
     firm = Firm("Mo>Ann Ann>Bo Mo>Cy")

@@ -1,24 +1,19 @@
 // One briefing: what to say, where the user stands, and how far it has got.
-import browser
-import icons { Icon }
 import locale
-import widgets/dialog
 import widgets/tabs
 import ../../src/reading { CrewTally }
 import ./chain_map { ChainMap }
 import ./confirm_card { ConfirmCard }
 import ./layout { Shell }
+import ./manager_buttons { ManagerButtons }
 import ./my_standing { MyStanding }
 import ./questions_panel { QuestionsPanel }
 import ./record_table { RecordTable }
 import ./script { Script }
 import ./standing { DueBadge, TallyBar, TallyKey }
-import ../../src/board { Summary }
 import ../../src/network
 import ../../src/account
-import ../../src/briefings
 import ../../src/questions
-import ../../src/sign_off
 
 table Tab   | label: Str {
   map       | "Who told whom"
@@ -85,41 +80,6 @@ view BriefingScreen(id: Text, edit tab: Tab = :map) at "/briefings/{id}" in Shel
       :record => <RecordTable history={@told.history}/>
     }
   </tabs.Panel>
-}
-
-view ManagerButtons(summary: Summary) {
-  fn download_sheet() {
-    sheet = await Server.sign_off.sheet(summary.id)
-    Files.download(File([sheet], "{summary.title} sign-off.csv"))
-  }
-
-  fn close() {
-    uncovered = summary.tally.uncovered().with_noun("person is", "people are")
-    detail = "{uncovered} uncovered. Nobody can tell it or confirm it unless you reopen it."
-    if await dialog.confirm("Close this briefing?", detail, accept: "Close it", decline: "Back") {
-      await Server.briefings.set_closed(summary.id, true)
-    }
-  }
-
-  <div class="row">
-    <a class="button ghost" href="/briefings/{summary.id}/edit">
-      <Icon name={icons.pen_line}/>"Edit"
-    </a>
-    <button class="ghost" on.click={await download_sheet()}>
-      <Icon name={icons.download}/>
-      "Sign-off sheet"
-    </button>
-    if summary.is_closed {
-      <button class="ghost" on.click={await Server.briefings.set_closed(summary.id, false)}>
-        <Icon name={icons.archive_restore}/>
-        "Reopen"
-      </button>
-    } else {
-      <button class="ghost" on.click={await close()}>
-        <Icon name={icons.archive}/>"Close briefing"
-      </button>
-    }
-  </div>
 }
 
 view CrewRow(crew: CrewTally) {

@@ -1,0 +1,42 @@
+// What a manager can do to a briefing from its screen.
+import browser
+import icons { Icon }
+import widgets/dialog
+import ../../src/board { Summary }
+import ../../src/briefings
+import ../../src/sign_off
+
+pub view ManagerButtons(summary: Summary) {
+  fn download_sheet() {
+    sheet = await Server.sign_off.sheet(summary.id)
+    Files.download(File([sheet], "{summary.title} sign-off.csv"))
+  }
+
+  fn close() {
+    uncovered = summary.tally.uncovered().with_noun("person is", "people are")
+    detail = "{uncovered} uncovered. Nobody can tell it or confirm it unless you reopen it."
+    if await dialog.confirm("Close this briefing?", detail, accept: "Close it", decline: "Back") {
+      await Server.briefings.set_closed(summary.id, true)
+    }
+  }
+
+  <div class="row">
+    <a class="button ghost" href="/briefings/{summary.id}/edit">
+      <Icon name={icons.pen_line}/>"Edit"
+    </a>
+    <button class="ghost" on.click={await download_sheet()}>
+      <Icon name={icons.download}/>
+      "Sign-off sheet"
+    </button>
+    if summary.is_closed {
+      <button class="ghost" on.click={await Server.briefings.set_closed(summary.id, false)}>
+        <Icon name={icons.archive_restore}/>
+        "Reopen"
+      </button>
+    } else {
+      <button class="ghost" on.click={await close()}>
+        <Icon name={icons.archive}/>"Close briefing"
+      </button>
+    }
+  </div>
+}
