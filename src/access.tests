@@ -8,10 +8,10 @@ import ./briefings { details, written }
 import ./crews { added_crew }
 import ./firm { Firm }
 import ./main { play }
-import ./people { Profile, account_of, invited, invited_manager }
-import ./tellings
-import ./questions
 import ./network
+import ./people { Profile, account_of, invited, invited_manager }
+import ./questions
+import ./tellings
 
 // This fails if a user can see or change what's another's, or use what's only for managers. It
 // finds each export by itself. What the whole firm shares is listed here.

@@ -2,10 +2,10 @@ import test_tabs { css }
 import time
 import server/scenarios { TestClient, kill, start, wait }
 import ./account { signed_in }
+import ./board
 import ./firm { Firm }
 import ./main { play }
 import ./people { invited }
-import ./board
 import ./reading
 
 pub fn details(title: Str, due: Str = "") -> Details {

@@ -6,9 +6,9 @@ import server/scenarios { TestClient }
 import ./account { signed_in }
 import ./briefings { details, written }
 import ./crews { added_crew }
+import ./network
 import ./people { Profile, account_of, invited }
 import ./tellings
-import ./network
 
 // `briefing` is the one that the methods are about.
 pub type Firm {

@@ -1,9 +1,9 @@
 import test_tabs { css }
 import server/scenarios { becomes_true, wait }
+import ./briefings
 import ./firm { Firm }
 import ./main { play }
 import ./people { invited_manager }
-import ./briefings
 
 with scenarios, test_tabs
 

@@ -4,8 +4,8 @@ import server/scenarios { anonymous, becomes_true, kill, start }
 import ./briefings { details }
 import ./firm { Firm }
 import ./main { play }
-import ./people
 import ./network
+import ./people
 
 with scenarios
 

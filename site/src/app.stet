@@ -2,12 +2,12 @@
 // import that file here.
 import calls { CallError }
 import site
-import ./layout { Entrance }
 import ./account_screen
 import ./board_screen
 import ./briefing_screen
 import ./crew_screen
 import ./crews_screen
+import ./layout { Entrance }
 import ./people_screen
 import ./reset_screens
 import ./sign_in { SignInForm }

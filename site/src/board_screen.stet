@@ -2,13 +2,13 @@
 import icons { Icon }
 import locale
 import ../../share/steps { Standing, can_pass_on }
+import ../../src/account
 import ../../src/board { Summary }
+import ../../src/crew_cover
 import ../../src/questions
 import ./confirm_card { ConfirmCard }
 import ./layout { Shell }
 import ./standing { DueBadge, TallyBar, TallyKey, tone_of }
-import ../../src/account
-import ../../src/crew_cover
 
 view BoardScreen() at "/" in Shell {
   live me = await Server.account.me()

@@ -1,6 +1,9 @@
 // One briefing: what to say, where the user stands, and how far it has got.
 import locale
 import widgets/tabs
+import ../../src/account
+import ../../src/network
+import ../../src/questions
 import ../../src/reading { CrewTally }
 import ./chain_map { ChainMap }
 import ./confirm_card { ConfirmCard }
@@ -11,9 +14,6 @@ import ./questions_panel { QuestionsPanel }
 import ./record_table { RecordTable }
 import ./script { Script }
 import ./standing { DueBadge, TallyBar, TallyKey }
-import ../../src/network
-import ../../src/account
-import ../../src/questions
 
 table Tab   | label: Str {
   map       | "Who told whom"

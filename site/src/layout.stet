@@ -5,8 +5,8 @@ import router
 import widgets/dialog
 import widgets/menus
 import widgets/toasts
-import ./sign_in { SignInAgain }
 import ../../src/account
+import ./sign_in { SignInAgain }
 
 // Goes around every screen, including the sign-in form.
 pub view Layout(children: view()) {

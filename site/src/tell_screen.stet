@@ -4,12 +4,12 @@ import icons { Icon }
 import router
 import widgets/toasts
 import ../../src/coverage { Colleague, Group }
+import ../../src/reading
 import ../../src/tellings
 import ./layout { Shell }
 import ./questions_panel { SharedAnswers }
 import ./script { Script }
 import ./standing { StandingTag }
-import ../../src/reading
 
 view TellScreen(id: Text) at "/briefings/{id}/tell" in Shell {
   live talk = await Server.reading.talk(id)
