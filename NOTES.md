@@ -7,6 +7,7 @@ The brief is silent on these. Each has the answer that the app gives today.
 - **Should the words be hidden until someone has heard them?** No. Safety information is never kept from a worker. Reading it just doesn't count as being briefed.
 - **What if a teller loses their chain before the listener confirms?** The listener may still confirm, since they did hear it, and is warned that it won't cover them. It starts to count if the teller gets back to step 2 or nearer.
 - **Is every briefing for the whole firm?** Yes, including people who join while it's open, and people who are on no crew.
+- **How far is a manager trusted?** They can't set anyone's password or confirm for them. But they choose the address that an invitation goes to, can rename people, and can demote or disable another manager.
 
 ## Rules that must always hold
 ### Who may see and do what
@@ -39,9 +40,12 @@ The brief is silent on these. Each has the answer that the app gives today.
 
 ## Other rules that a user would notice
 - Someone who is already covered can be told again, by someone else. That may shorten their chain, and gives them a second one to fall back on.
+- The tellers who are suggested are those on the same crew. If there are none, it's the eight from elsewhere who are nearest the manager.
+- A listener can ask a question before they confirm. A shared answer is shown to tellers beside the words.
 - A listener who says "I didn't hear it" cancels that telling. The teller can record a new one.
 - Before a telling is canceled, the app names everyone who would be uncovered. If that list changes meanwhile, it asks again.
 - A mistaken telling can be canceled even after its briefing has been closed.
-- Someone who has left can't sign in or be told, and isn't counted or suggested as a teller. What they told others still counts.
+- Someone who has been invited is counted, and can be told, before they first sign in.
+- Someone who has left is taken off their crew, and has to be given one again if they come back. They can't sign in or be told, and aren't counted or suggested as a teller. What they told others still counts.
 - A closed briefing goes on counting the people who had to hear it when it was closed, whoever comes or goes. They're listed under the crews that they're on today.
 - A due date can't be set to a day that's over in every time zone. Passing it only marks the briefing as overdue, by the reader's own calendar.
