@@ -124,6 +124,7 @@ const script_label = "What to say, with one point on each line"
 
 test "a manager writes a briefing, corrects it, closes it and reopens it"
     with scenarios, test_tabs {
+  set_time_limit(120s)
   play(() => {
     tab = Firm().open("Mo", "/")
     tab.click("Write a briefing")

@@ -36,6 +36,7 @@ test "if nobody on the crew can pass it on, others are suggested, but not anyone
     tab = firm.open("Cy", "/crews/{firm.south}")
     expect tab.texts(css(".gaps b")) == ["Cy", "Di", "Ed"]
     expect tab.texts(css(".gaps li > .tag")) == ["Not told", "Chain broken", "Not told"]
+    expect tab.texts(css(".gaps .person small")) == ["Their teller is too far from the manager now"]
     expect tellers(tab) == ["Mo manager", "Bo step 1, North", "Fay step 2, North"]
     expect not tab.is_visible("Give Ties")
   })

@@ -50,6 +50,19 @@ test "only a manager can answer, and another's answer isn't overwritten" {
   })
 }
 
+test "the board counts what a manager has to answer, and each asker's own answers" {
+  play(() => {
+    firm = Firm("Mo>Ann Mo>Bo")
+    for name in ["Ann", "Ann", "Bo"] { ask_as(firm, name, "Why?") }
+    sharing = Edit.of(none, some(Answer { text: "Wind.", is_shared: true }))
+    id = copy seen_by(firm, "Ann").asked[0].id
+    _ = firm.client("Mo").send(Server.questions.answer(firm.briefing, id, sharing))
+    expect firm.open("Mo", "/").texts(css(".news")) == ["2 questions to answer"]
+    expect firm.open("Ann", "/").texts(css(".news")) == ["1 answer for you"]
+    expect firm.open("Bo", "/").texts(css(".news")).is_empty()
+  })
+}
+
 test "a question goes to the manager, and reaches the others only once it's shared" {
   set_time_limit(120s)
   play(() => {

@@ -111,6 +111,15 @@ test "a cancellation is refused if it would uncover someone who wasn't shown" {
   })
 }
 
+test "the warning leaves out someone who has left, but not whoever they told" {
+  play(() => {
+    firm = Firm("Mo>Ann Ann>Bo")
+    mo = firm.client("Mo")
+    mo.send(Server.people.mark_left(firm.id("Ann")))
+    expect mo.send(Server.tellings.impact(firm.telling("Mo", "Ann"))).uncovered == ["Bo"]
+  })
+}
+
 test "if a confirmation races a cancellation, just one of them wins" {
   play(() => {
     simulate(only: [], () => {
