@@ -5,9 +5,9 @@ A scaffolding firm's board for safety briefings that are passed on aloud. The sa
 The app draws who told whom, and shows each foreman who on the crew is uncovered and who could tell them. Before a mistaken telling is canceled, it names everyone who would lose their cover. [NOTES.md](NOTES.md) has the rules, and the questions that the brief left open.
 
 ## Starting it
-    ADMIN_EMAIL=you@example.com ADMIN_PASSWORD=choose-a-long-one stet run --watch
+    ADMIN_EMAIL=you@example.com ADMIN_PASSWORD=choose-a-long-one stet run
 
-Open http://127.0.0.1:8081, and sign in with those as the safety manager. Add a crew, and put in your own name and invite its people under People. `stet run` prints each invitation's link in place of mailing it, so open that in a private window to be that person. With no settings the server starts, but has no accounts.
+Open http://127.0.0.1:8080, and sign in with those as the safety manager. Add a crew, and put in your own name and invite its people under People. `stet run` prints each invitation's link in place of mailing it, so open that in a private window to be that person. With no settings the server starts, but has no accounts.
 
 `stet prove` checks the proofs, and `stet test --scripts` runs the tests. Those need Node 22.15 or later, Python 3.9 or later, and Chromium.
 

@@ -77,3 +77,4 @@ body::before {
 
 /* Cards space their contents with gaps. */
 .card :is(h2, h3, p, ol), .list p { margin-block: 0 }
+.alert { max-width: none }

@@ -1,5 +1,5 @@
 .briefing-cards {
-  display: grid; grid-template-columns: repeat(auto-fill, minmax(min(21rem, 100%), 1fr));
+  display: grid; grid-template-columns: repeat(auto-fit, minmax(min(21rem, 100%), 1fr));
   gap: 1rem; padding: 0; list-style: none;
 }
 .briefing-card { position: relative; display: flex; flex-direction: column; gap: 0.75rem; margin: 0 }
@@ -9,5 +9,5 @@ h2 a { color: inherit; text-decoration: none }
 
 /* The title's link covers the whole card. */
 h2 a::after { content: ""; position: absolute; inset: 0 }
-.mine { margin-top: auto; padding-top: 0.75rem; border-top: 1px solid var(--border); font-weight: 500 }
+.briefing-card .mine { margin-top: auto; padding-top: 0.75rem; border-top: 1px solid var(--border); font-weight: 500 }
 .news { position: relative; display: flex; align-items: center; gap: 0.4rem; align-self: start; font-weight: 600 }

@@ -13,7 +13,7 @@ pub view CancelButton(entry: Entry) {
       aria-label="Cancel {entry.teller} to {entry.listener}"
       on.click={@is_asking = true}
     >
-      "Cancel"
+      "Cancel telling"
     </button>
   }
   if @is_asking {

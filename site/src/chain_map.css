@@ -1,4 +1,5 @@
-.map { display: block; width: 100% }
+/* The padding leaves room for the zoom buttons. */
+.map { display: block; box-sizing: content-box; width: 100%; padding-bottom: 2.5rem }
 .heading { fill: var(--muted-foreground); font-size: 12px; font-weight: 700; letter-spacing: 0.06em; text-transform: uppercase }
 .limit { stroke: light-dark(#d12c2c, #f16a6a); stroke-width: 2; stroke-dasharray: 2 5; stroke-linecap: round }
 

@@ -96,9 +96,7 @@ pub fn Layout.last_column(self) -> Int {
 
 // The last column has room after it for curves.
 pub fn Layout.width(self) -> Int { column_x(@last_column() + 1) - 12 }
-
-// The bottom has room for the zoom buttons.
-pub fn Layout.height(self) -> Int { heading_height + row_count(@places) * row_height + 36 }
+pub fn Layout.height(self) -> Int { heading_height + row_count(@places) * row_height }
 
 // This person, and everyone whom they hang from.
 pub fn Layout.chain_to(self, id: Str) -> List<Node> {

@@ -14,7 +14,7 @@ const columns = [
   data_table.column("teller", "Told by"),
   data_table.column("recorded_at", "Recorded", cell_class: "wide-only"),
   data_table.column("status", "Status", filter: true, cell_class: "wrap"),
-  data_table.actions_column("Actions", width: 96),
+  data_table.actions_column("Actions", width: 128),
 ]
 
 pub view RecordTable(history: [Entry]) {
