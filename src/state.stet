@@ -1,4 +1,5 @@
 // What the server saves. rules.stet has the rules that every change to it has to follow.
+part meaning
 part rules
 
 import time
@@ -119,33 +120,64 @@ pub fn State.tellings_of(self, briefing_id: Str) -> Tellings {
   @tellings.all_with_key(it => it.briefing, briefing_id).to_map()
 }
 
+// ## Lookups
+// The rules and the mutations both call these, so a slip in one would change both. Their claims say
+// what each means in terms of the rows, without the indexes.
+
 // A canceled telling counts here, since the record still refers to the words.
 pub fn State.has_been_told(self, briefing_id: Str) -> Bool {
+  claim result == any id: Text { @tellings.row(id)?.briefing_id == briefing_id }
+
   @tellings.count_by(it => it.briefing, briefing_id) > 0
 }
 
 pub fn State.is_open(self, briefing_id: Str) -> Bool {
+  claim result == (@briefings.row(briefing_id) is not none and @closings.row(briefing_id) is none)
+
   @briefings.has(briefing_id) and not @closings.has(briefing_id)
 }
 
 pub fn State.has_told(self, briefing_id: Str, teller_id: Str, listener_id: Str) -> Bool {
+  claim result == any id: Text {
+    @uncanceled(briefing_id, id) is some(telling)
+      and telling.teller_id == teller_id
+      and telling.listener_id == listener_id
+  }
+
   @tellings.count_by(it => it.pair, (briefing_id, teller_id, listener_id)) > 0
 }
 
 pub fn State.is_listener(self, briefing_id: Str, person_id: Str) -> Bool {
+  claim result == any id: Text { @uncanceled(briefing_id, id)?.listener_id == person_id }
+
   @tellings.count_by(it => it.listener, (briefing_id, person_id)) > 0
 }
 
 // Returns none if they aren't covered.
 pub fn State.step_of(self, briefing_id: Str, person_id: Str) -> Step? {
-  // The rules and the mutations both call this, so only this claim would notice a mistake in it.
-  claim if result is some(step) {
-    @briefings.row(briefing_id) is some(saved)
-      and chains.has_chain(@tellings_of(briefing_id), saved.author_id, person_id, step)
+  claim result == @distance(briefing_id, person_id)
+
+  @steps_of(briefing_id).get(person_id)
+}
+
+// Returns the step of everyone who is covered.
+pub fn State.steps_of(self, briefing_id: Str) -> Map<Text, Step> {
+  claim every person_id: Text { result.get(person_id) == @distance(briefing_id, person_id) }
+
+  briefing = @briefings.get(briefing_id) else return Map()
+  tellings = @tellings_of(briefing_id)
+  steps = chains.steps_from(tellings, briefing.author_id)
+  prove every person_id: Text { steps.get(person_id) == @distance(briefing_id, person_id) } by {
+    chains_agree(self, briefing_id, tellings, briefing.author_id, person_id, 0)
+    chains_agree(self, briefing_id, tellings, briefing.author_id, person_id, 1)
+    chains_agree(self, briefing_id, tellings, briefing.author_id, person_id, 2)
+    chains_agree(self, briefing_id, tellings, briefing.author_id, person_id, 3)
+    longer_chains_count(self, briefing_id, person_id, 0)
+    longer_chains_count(self, briefing_id, person_id, 1)
+    longer_chains_count(self, briefing_id, person_id, 2)
   }
 
-  briefing = try @briefings.get(briefing_id)
-  chains.steps_from(@tellings_of(briefing_id), briefing.author_id).get(person_id)
+  steps
 }
 
 pub const database = saved_state.Database<State>.new()

@@ -1,0 +1,82 @@
+// What the brief's words mean, in terms of the saved rows. Claims are written with these, and the
+// server never runs them. They call none of its code, so that one slip can't change both.
+part of state
+
+// The telling that has this id, if it's of this briefing and hasn't been canceled.
+pub spec fn State.uncanceled(self, briefing_id: Str, id: Text) -> Telling? {
+  telling = try @tellings.row(id)
+  if telling.briefing_id == briefing_id and telling.canceled is none { telling } else { none }
+}
+
+// At most `length` confirmed tellings of the briefing lead from its writer to this person.
+pub spec fn State.has_chain(self, briefing_id: Str, person_id: Str, length: Int) -> Bool {
+  decreases max(length, 0)
+
+  briefing = @briefings.row(briefing_id) else return false
+  person_id == briefing.author_id
+    or (length > 0 and any id: Text {
+      @uncanceled(briefing_id, id) is some(telling)
+        and telling.listener_id == person_id
+        and telling.confirmed_at is not none
+        and @has_chain(briefing_id, telling.teller_id, length - 1)
+    })
+}
+
+// The length of someone's shortest chain, or none if they have none of three steps or fewer.
+pub spec fn State.distance(self, briefing_id: Str, person_id: Str) -> Step? {
+  if @has_chain(briefing_id, person_id, 0) { return 0 }
+  if @has_chain(briefing_id, person_id, 1) { return 1 }
+  if @has_chain(briefing_id, person_id, 2) { return 2 }
+  if @has_chain(briefing_id, person_id, 3) { return 3 }
+  none
+}
+
+// ## Lemmas
+
+proof fn longer_chains_count(db: State, briefing_id: Str, person_id: Str, length: Int) {
+  require length < 3
+  claim if db.has_chain(briefing_id, person_id, length) {
+    db.has_chain(briefing_id, person_id, length + 1)
+  }
+
+  decreases max(length, 0)
+
+  if length > 0 {
+    prove every teller_id: Text {
+      if db.has_chain(briefing_id, teller_id, length - 1) {
+        db.has_chain(briefing_id, teller_id, length)
+      }
+    } by {
+      longer_chains_count(db, briefing_id, teller_id, length - 1)
+    }
+  }
+}
+
+// chains.stet is given one briefing's tellings and its writer, and then means the same by a chain.
+proof fn chains_agree(
+  db: State,
+  briefing_id: Str,
+  tellings: Tellings,
+  manager: Str,
+  person_id: Str,
+  length: Int,
+) {
+  require db.briefings.row(briefing_id)?.author_id == manager
+  require every id: Text {
+    tellings.get(id)
+      == if db.tellings.row(id)?.briefing_id == briefing_id { db.tellings.row(id) } else { none }
+  }
+
+  claim db.has_chain(briefing_id, person_id, length)
+    == chains.has_chain(tellings, manager, person_id, length)
+  decreases max(length, 0)
+
+  if length > 0 {
+    prove every teller_id: Text {
+      db.has_chain(briefing_id, teller_id, length - 1)
+        == chains.has_chain(tellings, manager, teller_id, length - 1)
+    } by {
+      chains_agree(db, briefing_id, tellings, manager, teller_id, length - 1)
+    }
+  }
+}
