@@ -21,6 +21,7 @@ The brief is silent on these. Each has the answer that the app gives today.
 - A telling counts only once its listener confirms it.
 - Nobody can confirm for someone else, not even a safety manager.
 - Nobody can record a telling in someone else's name, or to themselves.
+- Nobody can be told a briefing that they wrote, or be told any once they've left.
 - A person's step is the length of their shortest confirmed chain to the manager. They're covered if that's three or fewer.
 - Only someone who is covered can pass a briefing on, and not from step 3.
 - Canceling a telling uncovers exactly those who are left without a chain of three steps or fewer. It never covers anyone.
@@ -32,6 +33,7 @@ The brief is silent on these. Each has the answer that the app gives today.
 - A briefing's words never change once a telling of it has been recorded.
 - A briefing is never erased, and its writer never changes.
 - A closed briefing takes no new tellings, confirmations or questions.
+- A closed briefing counts just the people who had to hear it when it was closed, whoever comes or goes, until it's reopened.
 
 ### Questions
 - Only someone who has been told a briefing can ask about it, and only in their own name.
@@ -47,5 +49,5 @@ The brief is silent on these. Each has the answer that the app gives today.
 - A mistaken telling can be canceled even after its briefing has been closed.
 - Someone who has been invited is counted, and can be told, before they first sign in.
 - Someone who has left is taken off their crew, and has to be given one again if they come back. They can't sign in or be told, and aren't counted or suggested as a teller. What they told others still counts.
-- A closed briefing goes on counting the people who had to hear it when it was closed, whoever comes or goes. They're listed under the crews that they're on today.
+- The people whom a closed briefing counts are listed under the crews that they're on today.
 - A due date can't be set to a day that's over in every time zone. Passing it only marks the briefing as overdue, by the reader's own calendar.

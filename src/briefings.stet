@@ -56,8 +56,12 @@ export mutation update(
 }
 
 export mutation set_closed(_: Staff, edit db: State, id: Text, is_closed: Bool) {
-  audience = coverage.audience_of(db, id, saved(db, id).author_id)
-  if is_closed { db.closings.put(id, state.Closing { audience }) } else { db.closings.remove(id) }
+  _ = saved(db, id)
+  if not is_closed {
+    db.closings.remove(id)
+  } else if db.is_open(id) {
+    db.closings.insert(id, state.Closing { audience: coverage.audience_of(db, id) })
+  }
 }
 
 // The server doesn't know the manager's time zone, so it refuses a day once that's over everywhere.

@@ -24,7 +24,7 @@ pub fn Coverage.new(db: State, user: User, briefing_id: Str) -> Coverage {
     }
   }
 
-  audience_ids = audience_of(db, briefing_id, briefing.author_id)
+  audience_ids = audience_of(db, briefing_id)
   steps = chains.steps_from(tellings, briefing.author_id)
   Coverage { briefing_id, briefing, audience_ids, steps, heard }
 }
@@ -35,10 +35,13 @@ pub fn of_open_briefings(db: State, user: User) -> List<Coverage> {
 }
 
 // The ids of the people who have to hear a briefing, or who had to when it was closed.
-pub fn audience_of(db: State, briefing_id: Str, author_id: Str) -> Set<Text> {
+pub fn audience_of(db: State, briefing_id: Str) -> Set<Text> {
+  claim every id: Text { result.has(id) == db.has_to_hear(briefing_id, id) }
+
   if db.closings.get(briefing_id) is some(closing) { return closing.audience }
+  author_id = db.briefings.get(briefing_id)?.author_id
   present =
-    db.people.all().to_list().filter(((id, person)) => not person.has_left and id != author_id)
+    db.people.all().to_list().filter(((id, person)) => not person.has_left and author_id != id)
   Set.of(present.map(((id, _)) => id))
 }
 

@@ -31,6 +31,12 @@ pub spec fn State.distance(self, briefing_id: Str, person_id: Str) -> Step? {
   none
 }
 
+// A briefing is for everyone who works here but its writer, until its closing fixes who that was.
+pub spec fn State.has_to_hear(self, briefing_id: Str, person_id: Str) -> Bool {
+  if @closings.row(briefing_id) is some(closing) { return closing.audience.has(person_id) }
+  @people.row(person_id)?.has_left == false and @briefings.row(briefing_id)?.author_id != person_id
+}
+
 // ## Lemmas
 
 proof fn longer_chains_count(db: State, briefing_id: Str, person_id: Str, length: Int) {

@@ -31,6 +31,12 @@ pub State is saved_state.Stored {
     closed = tx.keeps_rule("a closed briefing isn't told or confirmed", keeps_closed(before, after))
     proved require closed
 
+    audience = tx.keeps_rule(
+      "a closed briefing counts those who had to hear it when it was closed",
+      keeps_audience(before, after),
+    )
+    proved require audience
+
     tellers =
       tx.keeps_rule("nobody records a telling in another's name", keeps_tellers(before, after, tx))
     proved require tellers
@@ -38,6 +44,12 @@ pub State is saved_state.Stored {
     limit =
       tx.keeps_rule("a teller is covered, at step 2 or nearer", keeps_limit(before, after, tx))
     proved require limit
+
+    listeners = tx.keeps_rule(
+      "a listener works here, and didn't write the briefing",
+      keeps_listeners(before, after),
+    )
+    proved require listeners
 
     confirmers =
       tx.keeps_rule("nobody confirms for someone else", keeps_confirmers(before, after, tx))
@@ -119,6 +131,22 @@ fn keeps_closed(before: State, after: State) -> Bool {
   )
 }
 
+// A closing begins with the right people, and is never edited. Reopening the briefing removes it.
+fn keeps_audience(before: State, after: State) -> Bool {
+  after.closings.all_changes(before.closings, (id, was, now) => {
+    closing = now else return true
+    if was is some(earlier) { return closing.audience == earlier.audience }
+    briefing = before.briefings.get(id) else return false
+    is_everyone_but(before, closing.audience, briefing.author_id)
+  })
+}
+
+fn is_everyone_but(db: State, audience: Set<Text>, author_id: Str) -> Bool {
+  audience.all(id => db.people.has(id)) and db.people.all().to_list().all(((id, person)) => {
+    audience.has(id) == (not person.has_left and id != author_id)
+  })
+}
+
 // ## Tellings
 
 fn keeps_tellers(before: State, after: State, tx: Tx) -> Bool {
@@ -131,6 +159,15 @@ fn keeps_limit(before: State, after: State, tx: Tx) -> Bool {
     telling => telling.briefing_id,
     briefing_id => can_pass_on(before.step_of(briefing_id, tx.user_id)),
   )
+}
+
+fn keeps_listeners(before: State, after: State) -> Bool {
+  after.tellings.all_changes(before.tellings, (_, was, now) => {
+    telling = now else return true
+    was is not none
+      or (before.people.get(telling.listener_id)?.has_left == false
+        and before.briefings.get(telling.briefing_id)?.author_id != telling.listener_id)
+  })
 }
 
 // A new telling has no `was`, so it can't begin as confirmed.

@@ -3,7 +3,7 @@
 import ./chains { Cancellation, tellings_from }
 
 // Mo and Max are managers, and Mo has written the briefing "b". Ann, Bo and Cy are at steps 1, 2
-// and 3, and Di has yet to confirm Ann's telling.
+// and 3, and Di has yet to confirm Ann's telling. Ed has left.
 fn sample_state(is_closed: Bool) -> State {
   var sample = State {}
   sample.crews.insert("north", Crew { name: "North", site: "" })
@@ -11,8 +11,9 @@ fn sample_state(is_closed: Bool) -> State {
     sample.people.insert(id, Person { name: "Someone", crew_id: "north" })
   }
 
+  sample.people.insert("ed", Person { name: "Someone", has_left: true })
   sample.briefings.insert("b", briefing_by("mo"))
-  if is_closed { sample.closings.insert("b", Closing { audience: Set() }) }
+  if is_closed { close(edit sample, "b", "ann bo ed") }
   sample.briefings.insert("untold", briefing_by("mo"))
   for id, telling in tellings_from("mo>ann ann>bo bo>cy ann?di mo!di") {
     sample.tellings.insert(id, telling)
@@ -20,6 +21,10 @@ fn sample_state(is_closed: Bool) -> State {
 
   sample.questions.insert(("b", "q"), question_by("ann"))
   sample
+}
+
+fn close(edit db: State, id: Str, audience: Str) {
+  db.closings.put(id, Closing { audience: Set.of(audience.words().list().map(it => Text(it))) })
 }
 
 fn question_by(asker_id: Str, text: Str = "Why?", is_answered: Bool = false) -> Private<Question> {
@@ -93,6 +98,22 @@ test "a closed briefing isn't told or confirmed" {
   expect broken_by("di", is_closed: true, db => cancel(edit db, "ann?di", "di")) == ""
 }
 
+test "a briefing is closed with just the people who have to hear it" {
+  rule = "a closed briefing counts those who had to hear it when it was closed"
+  everyone = "max ann bo cy di"
+  expect broken_by("mo", db => close(edit db, "b", everyone)) == ""
+  expect broken_by("mo", db => close(edit db, "b", "max ann bo cy")) == rule
+  expect broken_by("mo", db => close(edit db, "b", "{everyone} {each("mo", "ed", "x")}")) == rule
+  expect broken_by("mo", db => close(edit db, "missing", everyone)) == rule
+}
+
+test "the people whom a closed briefing counts don't change until it's reopened" {
+  audience = each("ann bo", "ann bo ed cy", "max ann bo cy di")
+  expect broken_by("mo", is_closed: true, db => close(edit db, "b", audience))
+    == "a closed briefing counts those who had to hear it when it was closed"
+  expect broken_by("mo", is_closed: true, db => db.closings.remove("b")) == ""
+}
+
 // Saves a telling that's written as in `tellings_from`.
 fn put(edit db: State, id: Str, telling: Str) {
   db.tellings.put(id, tellings_from(telling).values()[0])
@@ -112,6 +133,12 @@ test "a teller is covered, at step 2 or nearer" {
   teller = each("cy", "di", "max")
   expect broken_by(teller, db => put(edit db, "new", "{teller}?ann"))
     == "a teller is covered, at step 2 or nearer"
+}
+
+test "a listener works here, and didn't write the briefing" {
+  expect broken_by("ann", db => put(edit db, "new", "ann?max")) == ""
+  expect broken_by("ann", db => put(edit db, "new", "ann?{each("ed", "stranger", "mo")}"))
+    == "a listener works here, and didn't write the briefing"
 }
 
 test "nobody confirms for someone else" {

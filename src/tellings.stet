@@ -36,13 +36,25 @@ fn check_can_listen(db: State, briefing: state.Briefing, teller_id: Str, listene
 // It skips anyone whom this teller has already recorded, as from another phone.
 fn add_tellings(edit db: State, edit tx: Tx, briefing_id: Str, listeners: Set<Text>) {
   claim every id: Text {
-    is_kept_or_new((old db).tellings.row(id), db.tellings.row(id), briefing_id, tx.user_id)
+    is_kept_or_new(
+      (old db).tellings.row(id),
+      db.tellings.row(id),
+      briefing_id,
+      tx.user_id,
+      listeners,
+    )
   }
 
   teller_id = copy tx.user_id
   for listener_id in listeners {
     invariant every id: Text {
-      is_kept_or_new((old db).tellings.row(id), db.tellings.row(id), briefing_id, teller_id)
+      is_kept_or_new(
+        (old db).tellings.row(id),
+        db.tellings.row(id),
+        briefing_id,
+        teller_id,
+        listeners,
+      )
     }
 
     if db.has_told(briefing_id, teller_id, listener_id) { continue }
@@ -52,12 +64,19 @@ fn add_tellings(edit db: State, edit tx: Tx, briefing_id: Str, listeners: Set<Te
 }
 
 // This is what the rules' proofs need to know about the loop above.
-spec fn is_kept_or_new(was: Telling?, now: Telling?, briefing_id: Str, teller_id: Str) -> Bool {
+spec fn is_kept_or_new(
+  was: Telling?,
+  now: Telling?,
+  briefing_id: Str,
+  teller_id: Str,
+  listeners: Set<Text>,
+) -> Bool {
   identical(was, now)
     or (was is none
       and now is some(added)
       and added.briefing_id == briefing_id
       and added.teller_id == teller_id
+      and listeners.has(added.listener_id)
       and added.is_waiting())
 }
 
@@ -93,7 +112,7 @@ export query impact(user: User, db: State, id: Text) -> Impact {
 fn impact_of(db: State, id: Str, telling: Telling) -> Impact {
   briefing = db.briefings.get(telling.briefing_id) else panic("a briefing is never erased")
   relying = chains.relying_on(db.tellings_of(telling.briefing_id), briefing.author_id, id)
-  audience = coverage.audience_of(db, telling.briefing_id, briefing.author_id)
+  audience = coverage.audience_of(db, telling.briefing_id)
   Impact {
     id,
     teller: db.name_of(telling.teller_id),
