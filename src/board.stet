@@ -53,6 +53,8 @@ export query closed(user: User, db: State, page: Size) -> ClosedPage {
 }
 
 pub fn summarize(db: State, user: User, cover: Coverage) -> Summary {
+  proved require cover.is_of(db)
+
   (id, briefing) = (cover.briefing_id, cover.briefing)
   Summary {
     id,

@@ -14,23 +14,77 @@ pub type Coverage {
   heard: Map<Text, Tellings>,  // Each listener's tellings, apart from any that were canceled.
 }
 
+// It's right about its briefing, going by the saved rows.
+pub spec fn Coverage.is_of(self, db: State) -> Bool {
+  db.briefings.row(@briefing_id) == @briefing
+    and every id: Text { @audience_ids.has(id) == db.has_to_hear(@briefing_id, id) }
+    and every id: Text { @steps.get(id) == db.distance(@briefing_id, id) }
+    and is_by_listener(@heard, id => db.uncanceled(@briefing_id, id))
+}
+
+// Each of these tellings is under its listener, and there's nothing else.
+spec fn is_by_listener(heard: Map<Text, Tellings>, telling_with: fn(Text) -> Telling?) -> Bool {
+  every listener_id, tellings in heard {
+    not tellings.is_empty() and every id, telling in tellings {
+      telling_with(id) == telling and telling.listener_id == listener_id
+    }
+  }
+    and every id: Text {
+      if telling_with(id) is some(telling) { heard.get(telling.listener_id)?.get(id) == telling }
+    }
+}
+
 pub fn Coverage.new(db: State, user: User, briefing_id: Str) -> Coverage {
-  briefing = access.briefing(db, user, briefing_id)
-  tellings = access.tellings(db, user, briefing_id)
+  claim succeeds == (db.briefings.row(briefing_id) is not none)
+  claim if succeeds { result.briefing_id == briefing_id and result.is_of(db) }
+
+  Coverage {
+    briefing_id,
+    briefing: access.briefing(db, user, briefing_id),
+    audience_ids: audience_of(db, briefing_id),
+    steps: db.steps_of(briefing_id),
+    heard: by_listener(access.tellings(db, user, briefing_id)),
+  }
+}
+
+fn by_listener(tellings: Tellings) -> Map<Text, Tellings> {
+  claim is_by_listener(result, id => if tellings.get(id)?.canceled is none {
+    tellings.get(id)
+  } else {
+    none
+  })
+
   var heard = Map<Text, Tellings>()
   for id, telling in tellings {
+    invariant is_by_listener(
+      heard,
+      done => if not _rest.has(done) and tellings.get(done)?.canceled is none {
+        tellings.get(done)
+      } else {
+        none
+      },
+    )
+
     if telling.canceled is none {
       heard.get_or_insert(telling.listener_id, Map())[id] = telling
     }
   }
 
-  audience_ids = audience_of(db, briefing_id)
-  steps = chains.steps_from(tellings, briefing.author_id)
-  Coverage { briefing_id, briefing, audience_ids, steps, heard }
+  heard
+}
+
+pub proof fn standing_is_right(cover: Coverage, db: State, person_id: Str) {
+  require cover.is_of(db)
+  claim cover.standing(person_id) == db.standing(cover.briefing_id, person_id)
 }
 
 // The newest comes first.
 pub fn of_open_briefings(db: State, user: User) -> List<Coverage> {
+  claim succeeds and every cover in result { cover.is_of(db) }
+  claim succeeds and every id: Text {
+    db.is_open(id) == any cover in result { cover.briefing_id == id }
+  }
+
   access.briefing_ids(db, user, is_open: true).map(id => Coverage(db, user, id))
 }
 
@@ -95,8 +149,39 @@ pub data Colleague {
   standing: Standing,
 }
 
+pub spec fn Colleague.is_right(self, db: State, briefing_id: Str) -> Bool {
+  db.people.row(@id) is some(person)
+    and @name == person.name
+    and @crew_id == person.crew_id
+    and @has_left == person.has_left
+    and @standing == db.standing(briefing_id, @id)
+}
+
+// The list has just the people who are wanted, and is right about each.
+pub spec fn lists_just(
+  db: State,
+  briefing_id: Str,
+  listed: [Colleague],
+  is_wanted: fn(Text, state.Person) -> Bool,
+) -> Bool {
+  every colleague in listed { colleague.is_right(db, briefing_id) }
+    and every id: Text {
+      if db.people.row(id) is some(person) {
+        is_wanted(id, person) == any colleague in listed { colleague.id == id }
+      }
+    }
+    and listed.all_distinct(colleague => colleague.id)
+}
+
 // Everyone who has ever had an account, in order of name.
 pub fn Coverage.everyone(self, db: State) -> List<Colleague> {
+  proved require @is_of(db)
+  claim lists_just(db, @briefing_id, result, (_, _) => true)
+
+  prove every id: Text { @standing(id) == db.standing(@briefing_id, id) } by {
+    standing_is_right(self, db, id)
+  }
+
   colleagues = db.people.all().to_list().map(((id, person)) => Colleague {
     id,
     name: person.name,
@@ -111,6 +196,9 @@ pub fn Coverage.everyone(self, db: State) -> List<Colleague> {
 
 // The people who have to hear the briefing, in order of name.
 pub fn Coverage.audience(self, db: State) -> List<Colleague> {
+  proved require @is_of(db)
+  claim lists_just(db, @briefing_id, result, (id, _) => db.has_to_hear(@briefing_id, id))
+
   @everyone(db).filter(colleague => @has_to_hear(colleague.id))
 }
 
@@ -119,9 +207,38 @@ pub fn tally(colleagues: [Colleague]) -> Tally { Tally(colleagues.map(it => it.s
 // Who could tell someone on a crew. Each list begins with those nearest the manager.
 pub data Tellers { on_crew: List<Colleague>, elsewhere: List<Colleague> }
 
+pub spec fn Tellers.are_right(self, db: State, briefing_id: Str, crew_id: Text?) -> Bool {
+  lists_just(db, briefing_id, @on_crew, (id, person) => {
+    not person.has_left
+      and db.has_chain(briefing_id, id, 2)
+      and crew_id is not none
+      and person.crew_id == crew_id
+  })
+    and lists_just(db, briefing_id, @elsewhere, (id, person) => {
+      not person.has_left
+        and db.has_chain(briefing_id, id, 2)
+        and (crew_id is none or person.crew_id != crew_id)
+    })
+}
+
 pub fn Coverage.tellers_for(self, db: State, crew_id: Text?) -> Tellers {
+  proved require @is_of(db)
+  claim result.are_right(db, @briefing_id, crew_id)
+
   able = @everyone(db).filter(teller => can_pass_on(teller.standing.step()) and not teller.has_left)
+  prove lists_just(
+    db,
+    @briefing_id,
+    able,
+    (id, person) => not person.has_left and db.has_chain(@briefing_id, id, 2),
+  )
   nearest_first = able.sorted_by(teller => teller.standing.step() else max_steps)
+  prove lists_just(
+    db,
+    @briefing_id,
+    nearest_first,
+    (id, person) => not person.has_left and db.has_chain(@briefing_id, id, 2),
+  )
   Tellers {
     on_crew: nearest_first.filter(teller => crew_id is not none and teller.crew_id == crew_id),
     elsewhere: nearest_first.filter(teller => crew_id is none or teller.crew_id != crew_id),

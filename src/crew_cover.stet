@@ -16,7 +16,24 @@ pub data CrewBriefing { key id: Text, summary: Summary, gaps: List<Gap>, tellers
 
 pub data CrewCover { name: Text, site: Text, foremen: List<Text>, briefings: List<CrewBriefing> }
 
+// The foreman's two lists have just the right people.
+spec fn CrewBriefing.is_right(self, db: State, crew_id: Text) -> Bool {
+  coverage.lists_just(db, @id, @gaps.map(gap => gap.person), (id, person) => {
+    person.crew_id == crew_id and db.has_to_hear(@id, id) and not db.has_chain(@id, id, 3)
+  }) and @tellers.are_right(db, @id, crew_id)
+}
+
 export query show(user: User, db: State, crew_id: Text) -> CrewCover {
+  claim if succeeds {
+    every listed in result.briefings { listed.is_right(db, crew_id) }
+  }
+
+  claim if succeeds {
+    every id: Text {
+      db.is_open(id) == any listed in result.briefings { listed.id == id }
+    }
+  }
+
   crew = access.crew(db, user, crew_id)
   briefings = coverage.of_open_briefings(db, user).map(cover => for_crew(db, user, crew_id, cover))
   CrewCover {
@@ -28,12 +45,27 @@ export query show(user: User, db: State, crew_id: Text) -> CrewCover {
 }
 
 fn for_crew(db: State, user: User, crew_id: Str, cover: Coverage) -> CrewBriefing {
+  proved require cover.is_of(db)
+  claim result.id == cover.briefing_id and result.is_right(db, crew_id)
+
   on_crew = cover.audience(db).filter(person => person.crew_id == crew_id)
   uncovered = on_crew.filter(person => not person.standing.is_covered())
+  gaps = uncovered.map(person => gap_for(db, cover, person))
+  prove coverage.lists_just(db, cover.briefing_id, on_crew, (id, person) => {
+    person.crew_id == crew_id and db.has_to_hear(cover.briefing_id, id)
+  })
+
+  prove coverage.lists_just(db, cover.briefing_id, uncovered, (id, person) => {
+    person.crew_id == crew_id
+      and db.has_to_hear(cover.briefing_id, id)
+      and not db.has_chain(cover.briefing_id, id, 3)
+  })
+
+  prove identical(gaps.map(gap => gap.person), uncovered)
   CrewBriefing {
     id: cover.briefing_id,
     summary: Summary { ..board.summarize(db, user, cover), tally: coverage.tally(on_crew) },
-    gaps: uncovered.map(person => gap_for(db, cover, person)),
+    gaps,
     tellers: cover.tellers_for(db, crew_id),
   }
 }

@@ -24,11 +24,31 @@ pub spec fn State.has_chain(self, briefing_id: Str, person_id: Str, length: Int)
 
 // The length of someone's shortest chain, or none if they have none of three steps or fewer.
 pub spec fn State.distance(self, briefing_id: Str, person_id: Str) -> Step? {
+  claim (result is not none) == @has_chain(briefing_id, person_id, 3)
+  claim (result is some(0..=2)) == @has_chain(briefing_id, person_id, 2)
+
+  proof longer_chains_count(self, briefing_id, person_id, 0)
+  proof longer_chains_count(self, briefing_id, person_id, 1)
+  proof longer_chains_count(self, briefing_id, person_id, 2)
+
   if @has_chain(briefing_id, person_id, 0) { return 0 }
   if @has_chain(briefing_id, person_id, 1) { return 1 }
   if @has_chain(briefing_id, person_id, 2) { return 2 }
   if @has_chain(briefing_id, person_id, 3) { return 3 }
   none
+}
+
+// Someone who is uncovered is waiting if confirming a telling would cover them.
+pub spec fn State.standing(self, briefing_id: Str, person_id: Str) -> Standing {
+  if @distance(briefing_id, person_id) is some(step) { return :covered(step) }
+  is_waiting = any id: Text {
+    @uncanceled(briefing_id, id) is some(telling)
+      and telling.listener_id == person_id
+      and @has_chain(briefing_id, telling.teller_id, 2)
+  }
+
+  was_told = any id: Text { @uncanceled(briefing_id, id)?.listener_id == person_id }
+  if is_waiting { :waiting } else if was_told { :cut_off } else { :untold }
 }
 
 // A briefing is for everyone who works here but its writer, until its closing fixes who that was.

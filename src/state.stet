@@ -8,7 +8,7 @@ import server/members
 import server/private_rows { Private }
 import server/saved_state
 import server/store
-import ../share/steps { Step, can_pass_on }
+import ../share/steps { Standing, Step, can_pass_on }
 import ./chains { Telling, Tellings }
 import ./roles { Role }
 
