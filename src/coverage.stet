@@ -121,6 +121,16 @@ pub fn Coverage.standing(self, person_id: Str) -> Standing {
 // Of the covered people who told someone, returns the one who is nearest the manager, or the first
 // of several. If the listener is covered, this is the teller in their shortest chain.
 pub fn Coverage.nearest_teller(self, listener_id: Str) -> Text? {
+  claim if @steps.has(listener_id) and result is some(teller_id) {
+    @steps.get(teller_id) is some(nearest)
+      and any _, telling in @heard_by(listener_id) {
+        telling.counts() and telling.teller_id == teller_id
+      }
+      and every _, telling in @heard_by(listener_id) {
+        if telling.counts() and @steps.get(telling.teller_id) is some(step) { nearest <= step }
+      }
+  }
+
   is_covered = @step(listener_id) is not none
   heard = @heard_by(listener_id).values().filter(telling => telling.counts() or not is_covered)
   tellers = heard.filter_map(telling => (telling.teller_id, try @step(telling.teller_id)))
@@ -129,10 +139,18 @@ pub fn Coverage.nearest_teller(self, listener_id: Str) -> Text? {
 
 // The people in someone's shortest chain, from the manager to them. It's empty if they're
 // uncovered.
-pub fn Coverage.chain_to(self, person_id: Str) -> List<Text> {
+pub fn Coverage.chain_to(self, db: State, person_id: Str) -> List<Text> {
+  proved require @is_of(db)
+  claim db.is_shortest_chain(@briefing_id, person_id, result)
+
   step = @step(person_id) else return []
   var chain: List<Text> = [person_id]
-  for _ in 0..step {
+  for done in 0..step {
+    invariant chain.size == done + 1 and chain[done] == person_id
+    invariant db.distance(@briefing_id, chain[0]) is some(left) and left == step - done
+    invariant every i in 0..done { db.has_link(@briefing_id, chain[i], chain[i + 1]) }
+
+    proof state.steps_follow_links(db, @briefing_id, chain[0], step - done)
     chain.insert(0, @nearest_teller(chain[0]) else panic("someone who is covered has been told"))
   }
 

@@ -22,6 +22,26 @@ pub spec fn State.has_chain(self, briefing_id: Str, person_id: Str, length: Int)
     })
 }
 
+// The listener has confirmed hearing it from this teller, and that hasn't been canceled.
+pub spec fn State.has_link(self, briefing_id: Str, teller_id: Str, listener_id: Str) -> Bool {
+  any id: Text {
+    @uncanceled(briefing_id, id) is some(telling)
+      and telling.teller_id == teller_id
+      and telling.listener_id == listener_id
+      and telling.confirmed_at is not none
+  }
+}
+
+// These people are a shortest chain from the briefing's writer to this one, or there's no chain and
+// no people.
+pub spec fn State.is_shortest_chain(self, briefing_id: Str, person_id: Str, chain: [Text]) -> Bool {
+  step = @distance(briefing_id, person_id) else return chain.is_empty()
+  chain.size == step + 1
+    and @briefings.row(briefing_id)?.author_id == chain[0]
+    and chain[step] == person_id
+    and every i in 0..step { @has_link(briefing_id, chain[i], chain[i + 1]) }
+}
+
 // The length of someone's shortest chain, or none if they have none of three steps or fewer.
 pub spec fn State.distance(self, briefing_id: Str, person_id: Str) -> Step? {
   claim (result is not none) == @has_chain(briefing_id, person_id, 3)
@@ -74,6 +94,24 @@ proof fn longer_chains_count(db: State, briefing_id: Str, person_id: Str, length
       }
     } by {
       longer_chains_count(db, briefing_id, teller_id, length - 1)
+    }
+  }
+}
+
+// A confirmed telling puts its listener at most a step beyond its teller, and someone who is
+// covered has one that puts them exactly there.
+pub proof fn steps_follow_links(db: State, briefing_id: Str, person_id: Str, step: Step) {
+  require db.distance(briefing_id, person_id) == step and step > 0
+  claim any teller_id: Text {
+    db.has_link(briefing_id, teller_id, person_id)
+      and db.distance(briefing_id, teller_id) is some(nearer)
+      and nearer == step - 1
+  }
+
+  claim every teller_id: Text {
+    if db.has_link(briefing_id, teller_id, person_id)
+        and db.distance(briefing_id, teller_id) is some(nearer) {
+      nearer >= step - 1
     }
   }
 }

@@ -28,7 +28,7 @@ export query briefing(user: User, db: State, id: Text) -> Reading {
     wording: cover.briefing.wording,
     crews: crews.map(crew => CrewTally { name: crew.name, tally: coverage.tally(crew.people) }),
     pending: board.pending_for(db, user, cover),
-    my_chain: cover.chain_to(user.id).map(person_id => db.name_of(person_id)),
+    my_chain: cover.chain_to(db, user.id).map(person_id => db.name_of(person_id)),
     my_tellers: cover.tellers_for(db, db.people.get(user.id)?.crew_id),
   }
 }

@@ -6,20 +6,49 @@ import ./access
 import ./coverage { Colleague, Coverage }
 import ./state { State }
 
+const headings: List<Text> = [
+  "Briefing", "Name", "Crew", "Status", "Step", "Shortest chain", "Confirmed (UTC)",
+]
+
 // Returns the text of a CSV file.
 export query sheet(user: User, db: State, briefing_id: Text) -> Text {
   access.check_may_download(user)
+  var sheet = csv.Writer.for_people(',')
+  sheet.write_row(headings)
+  for row in rows(user, db, briefing_id) { sheet.write_row(row) }
+  "\u{feff}{sheet.take_text()}"  // Excel misreads accents without that mark.
+}
+
+// There's one row for each person who has to hear the briefing, and no others.
+fn rows(user: User, db: State, briefing_id: Str) -> List<List<Text>> {
+  claim if succeeds {
+    any people: List<Colleague> {
+      coverage.lists_just(db, briefing_id, people, (id, _) => db.has_to_hear(briefing_id, id))
+        and result.size == people.size
+        and every i, row in result { is_row_for(db, briefing_id, people[i].id, row) }
+    }
+  }
+
   cover = Coverage(db, user, briefing_id)
-  var rows = csv.Writer.for_people(',')
-  rows.write_row([
-    "Briefing", "Name", "Crew", "Status", "Step", "Shortest chain", "Confirmed (UTC)",
-  ])
-  for person in cover.audience(db) { rows.write_row(row_for(db, cover, person)) }
-  "\u{feff}{rows.take_text()}"  // Excel misreads accents without that mark.
+  cover.audience(db).map(person => row_for(db, cover, person))
+}
+
+spec fn is_row_for(db: State, briefing_id: Str, person_id: Str, row: [Text]) -> Bool {
+  [_, name, _, status, step, chain, _] = row else return false
+  db.people.row(person_id)?.name == name
+    and (status == "Covered") == db.has_chain(briefing_id, person_id, 3)
+    and step == (if db.distance(briefing_id, person_id) is some(number) { "{number}" } else { "" })
+    and any ids: List<Text> {
+      db.is_shortest_chain(briefing_id, person_id, ids)
+        and chain == ids.map(id => db.people.row(id)?.name else "").join(" > ")
+    }
 }
 
 fn row_for(db: State, cover: Coverage, person: Colleague) -> List<Text> {
-  chain = cover.chain_to(person.id).map(id => db.name_of(id))
+  proved require cover.is_of(db) and person.is_right(db, cover.briefing_id)
+  claim is_row_for(db, cover.briefing_id, person.id, result)
+
+  chain = cover.chain_to(db, person.id).map(id => db.name_of(id))
   teller_id = cover.nearest_teller(person.id)
   last_link = cover.heard_by(person.id).values().first_where(it => teller_id == it.teller_id)
   confirmed_at = if person.standing.is_covered() { last_link?.confirmed_at } else { none }

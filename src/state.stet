@@ -107,6 +107,8 @@ pub fn State.crew_name(self, crew_id: Text?) -> Text {
 pub fn State.crew_size(self, crew_id: Str) -> Int { @people.count_by(it => it.crew, crew_id) }
 
 pub fn State.name_of(self, person_id: Str) -> Text {
+  claim @people.row(person_id)?.name == result
+
   @people.get(person_id)?.name else panic("everyone who has had an account has a row")
 }
 
