@@ -44,7 +44,7 @@ fn take_turn(firm: Firm, edit model: Model, teller: Str, listener: Str, is_mista
 
   were_covered = names.filter(name => model.distance(name) is not none)
   _ = model.told.swap_remove((teller, listener))
-  expect firm.client(teller).send(Server.tellings.impact(id)).uncovered
+  expect firm.client(teller).send(Server.tellings.impact(id)).uncovered.map(it => it.name)
     == were_covered.filter(name => model.distance(name) is none)
   firm.cancel(teller, id)
 }

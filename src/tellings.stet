@@ -102,8 +102,11 @@ export mutation deny(user: User, edit db: State, edit tx: Tx, id: Text) {
   mark_canceled(edit db, tx, id, telling)
 }
 
-// What canceling a telling would do. `uncovered` has the names of those who'd lose their cover.
-pub data Impact { id: Text, teller: Text, listener: Text, uncovered: List<Text> }
+// The id tells namesakes apart.
+pub data Named { key id: Text, name: Text }
+
+// What canceling a telling would do. `uncovered` has those who'd lose their cover.
+pub data Impact { id: Text, teller: Text, listener: Text, uncovered: List<Named> }
 
 export query impact(user: User, db: State, id: Text) -> Impact {
   impact_of(db, id, access.telling(db, user, id, :cancel))
@@ -113,11 +116,13 @@ fn impact_of(db: State, id: Str, telling: Telling) -> Impact {
   briefing = db.briefings.get(telling.briefing_id) else panic("a briefing is never erased")
   relying = chains.relying_on(db.tellings_of(telling.briefing_id), briefing.author_id, id)
   audience = coverage.audience_of(db, telling.briefing_id)
+  uncovered =
+    relying.filter(it => audience.has(it)).map(it => Named { id: it, name: db.name_of(it) })
   Impact {
     id,
     teller: db.name_of(telling.teller_id),
     listener: db.name_of(telling.listener_id),
-    uncovered: relying.filter(it => audience.has(it)).map(it => db.name_of(it)).sorted(),
+    uncovered: uncovered.sorted_by(it => (it.name[..], it.id[..])),
   }
 }
 

@@ -1,3 +1,4 @@
+import calls { Edit }
 import tasks
 import test_tabs { css }
 import server/scenarios { anonymous, becomes_true, kill, start }
@@ -105,7 +106,25 @@ test "a cancellation is refused if it would uncover someone who wasn't shown" {
     mo = firm.client("Mo")
     impact = mo.send(Server.tellings.impact(firm.telling("Mo", "Ann")))
     firm.tell("Ann>Bo")
-    expect impact.uncovered == ["Ann"]
+    expect impact.uncovered.map(it => it.name) == ["Ann"]
+    expect mo.send(Server.tellings.cancel(Seen.of(impact))) fails e
+      and e.code == "changed_elsewhere"
+  })
+}
+
+test "a cancellation is refused if it would uncover a namesake of someone who was shown" {
+  play(() => {
+    firm = Firm("Mo>Cy Cy>Ann Cy?Bo")
+    (mo, bos_telling) = (firm.client("Mo"), firm.telling("Cy", "Bo"))
+    bo = people.account_of(mo, "Bo").profile
+    _ = mo.send(
+      Server.people.update(firm.id("Bo"), Edit.of(bo, people.Profile { ..bo, name: "Ann" }))
+    )
+    impact = mo.send(Server.tellings.impact(firm.telling("Mo", "Cy")))
+
+    // One Ann gets a second chain, and the other comes to rely on Cy.
+    firm.tell("Mo>Ann")
+    firm.confirm("Bo", bos_telling)
     expect mo.send(Server.tellings.cancel(Seen.of(impact))) fails e
       and e.code == "changed_elsewhere"
   })
@@ -116,7 +135,8 @@ test "the warning leaves out someone who has left, but not whoever they told" {
     firm = Firm("Mo>Ann Ann>Bo")
     mo = firm.client("Mo")
     mo.send(Server.people.mark_left(firm.id("Ann")))
-    expect mo.send(Server.tellings.impact(firm.telling("Mo", "Ann"))).uncovered == ["Bo"]
+    impact = mo.send(Server.tellings.impact(firm.telling("Mo", "Ann")))
+    expect impact.uncovered.map(it => it.name) == ["Bo"]
   })
 }
 

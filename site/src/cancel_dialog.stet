@@ -55,7 +55,7 @@ view Question(impact: Impact, on.close) {
         <div>
           <b>"This would uncover {impact.uncovered.size.with_noun("person", "people")}:"</b>
           <ul>
-            for i, name in impact.uncovered key i { <li>{name}</li> }
+            for person in impact.uncovered { <li>{person.name}</li> }
           </ul>
         </div>
       </div>
