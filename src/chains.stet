@@ -122,7 +122,7 @@ pub fn relying_on(tellings: Tellings, manager: Str, id: Str) -> List<Text> {
   steps_from(tellings, manager).keys().filter(person => not still_covered.has(person))
 }
 
-fn without(tellings: Tellings, id: Str) -> Tellings {
+pub fn without(tellings: Tellings, id: Str) -> Tellings {
   var rest = copy tellings
   _ = rest.swap_remove(id)
   rest

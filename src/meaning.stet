@@ -10,15 +10,26 @@ pub spec fn State.uncanceled(self, briefing_id: Str, id: Text) -> Telling? {
 
 // At most `length` confirmed tellings of the briefing lead from its writer to this person.
 pub spec fn State.has_chain(self, briefing_id: Str, person_id: Str, length: Int) -> Bool {
+  @has_chain_without(none, briefing_id, person_id, length)
+}
+
+spec fn State.has_chain_without(
+  self,
+  skipped_id: Text?,
+  briefing_id: Str,
+  person_id: Str,
+  length: Int,
+) -> Bool {
   decreases max(length, 0)
 
   briefing = @briefings.row(briefing_id) else return false
   person_id == briefing.author_id
     or (length > 0 and any id: Text {
-      @uncanceled(briefing_id, id) is some(telling)
+      skipped_id != id
+        and @uncanceled(briefing_id, id) is some(telling)
         and telling.listener_id == person_id
         and telling.confirmed_at is not none
-        and @has_chain(briefing_id, telling.teller_id, length - 1)
+        and @has_chain_without(skipped_id, briefing_id, telling.teller_id, length - 1)
     })
 }
 
@@ -47,9 +58,9 @@ pub spec fn State.distance(self, briefing_id: Str, person_id: Str) -> Step? {
   claim (result is not none) == @has_chain(briefing_id, person_id, 3)
   claim (result is some(0..=2)) == @has_chain(briefing_id, person_id, 2)
 
-  proof longer_chains_count(self, briefing_id, person_id, 0)
-  proof longer_chains_count(self, briefing_id, person_id, 1)
-  proof longer_chains_count(self, briefing_id, person_id, 2)
+  proof longer_chains_count(self, briefing_id, 0)
+  proof longer_chains_count(self, briefing_id, 1)
+  proof longer_chains_count(self, briefing_id, 2)
 
   if @has_chain(briefing_id, person_id, 0) { return 0 }
   if @has_chain(briefing_id, person_id, 1) { return 1 }
@@ -71,6 +82,11 @@ pub spec fn State.standing(self, briefing_id: Str, person_id: Str) -> Standing {
   if is_waiting { :waiting } else if was_told { :cut_off } else { :untold }
 }
 
+// They're covered, but every chain that covers them goes through this telling.
+pub spec fn State.relies_on(self, briefing_id: Str, person_id: Str, id: Text) -> Bool {
+  @has_chain(briefing_id, person_id, 3) and not @has_chain_without(id, briefing_id, person_id, 3)
+}
+
 // A briefing is for everyone who works here but its writer, until its closing fixes who that was.
 pub spec fn State.has_to_hear(self, briefing_id: Str, person_id: Str) -> Bool {
   if @closings.row(briefing_id) is some(closing) { return closing.audience.has(person_id) }
@@ -79,23 +95,17 @@ pub spec fn State.has_to_hear(self, briefing_id: Str, person_id: Str) -> Bool {
 
 // ## Lemmas
 
-proof fn longer_chains_count(db: State, briefing_id: Str, person_id: Str, length: Int) {
+proof fn longer_chains_count(db: State, briefing_id: Str, length: Int) {
   require length < 3
-  claim if db.has_chain(briefing_id, person_id, length) {
-    db.has_chain(briefing_id, person_id, length + 1)
+  claim every person_id: Text {
+    if db.has_chain(briefing_id, person_id, length) {
+      db.has_chain(briefing_id, person_id, length + 1)
+    }
   }
 
   decreases max(length, 0)
 
-  if length > 0 {
-    prove every teller_id: Text {
-      if db.has_chain(briefing_id, teller_id, length - 1) {
-        db.has_chain(briefing_id, teller_id, length)
-      }
-    } by {
-      longer_chains_count(db, briefing_id, teller_id, length - 1)
-    }
-  }
+  if length > 0 { longer_chains_count(db, briefing_id, length - 1) }
 }
 
 // A confirmed telling puts its listener at most a step beyond its teller, and someone who is
@@ -124,23 +134,62 @@ proof fn chains_agree(
   manager: Str,
   person_id: Str,
   length: Int,
+  skipped_id: Text?,
 ) {
   require db.briefings.row(briefing_id)?.author_id == manager
   require every id: Text {
     tellings.get(id)
-      == if db.tellings.row(id)?.briefing_id == briefing_id { db.tellings.row(id) } else { none }
+      == if db.tellings.row(id)?.briefing_id == briefing_id and skipped_id != id {
+        db.tellings.row(id)
+      } else {
+        none
+      }
   }
 
-  claim db.has_chain(briefing_id, person_id, length)
+  claim db.has_chain_without(skipped_id, briefing_id, person_id, length)
     == chains.has_chain(tellings, manager, person_id, length)
   decreases max(length, 0)
 
   if length > 0 {
     prove every teller_id: Text {
-      db.has_chain(briefing_id, teller_id, length - 1)
+      db.has_chain_without(skipped_id, briefing_id, teller_id, length - 1)
         == chains.has_chain(tellings, manager, teller_id, length - 1)
     } by {
-      chains_agree(db, briefing_id, tellings, manager, teller_id, length - 1)
+      chains_agree(db, briefing_id, tellings, manager, teller_id, length - 1, skipped_id)
     }
+  }
+}
+
+// Canceling a telling leaves just the chains that didn't go through it. So it makes no new one, and
+// loses none if the telling didn't count.
+pub proof fn canceling_drops_its_chains(
+  before: State,
+  after: State,
+  id: Text,
+  briefing_id: Str,
+  length: Int,
+) {
+  require identical(after.briefings, before.briefings)
+  require after.tellings.row(id)?.canceled is not none
+  require every other: Text {
+    other == id or after.tellings.row(other) == before.tellings.row(other)
+  }
+
+  claim every person_id: Text {
+    after.has_chain(briefing_id, person_id, length)
+      == before.has_chain_without(id, briefing_id, person_id, length)
+  }
+
+  claim every person_id: Text {
+    after.has_chain(briefing_id, person_id, length)
+        == before.has_chain(briefing_id, person_id, length)
+      or (before.has_chain(briefing_id, person_id, length)
+        and before.uncanceled(briefing_id, id)?.confirmed_at is not none)
+  }
+
+  decreases max(length, 0)
+
+  if length > 0 {
+    canceling_drops_its_chains(before, after, id, briefing_id, length - 1)
   }
 }

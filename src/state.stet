@@ -170,16 +170,40 @@ pub fn State.steps_of(self, briefing_id: Str) -> Map<Text, Step> {
   tellings = @tellings_of(briefing_id)
   steps = chains.steps_from(tellings, briefing.author_id)
   prove every person_id: Text { steps.get(person_id) == @distance(briefing_id, person_id) } by {
-    chains_agree(self, briefing_id, tellings, briefing.author_id, person_id, 0)
-    chains_agree(self, briefing_id, tellings, briefing.author_id, person_id, 1)
-    chains_agree(self, briefing_id, tellings, briefing.author_id, person_id, 2)
-    chains_agree(self, briefing_id, tellings, briefing.author_id, person_id, 3)
-    longer_chains_count(self, briefing_id, person_id, 0)
-    longer_chains_count(self, briefing_id, person_id, 1)
-    longer_chains_count(self, briefing_id, person_id, 2)
+    chains_agree(self, briefing_id, tellings, briefing.author_id, person_id, 0, none)
+    chains_agree(self, briefing_id, tellings, briefing.author_id, person_id, 1, none)
+    chains_agree(self, briefing_id, tellings, briefing.author_id, person_id, 2, none)
+    chains_agree(self, briefing_id, tellings, briefing.author_id, person_id, 3, none)
   }
 
   steps
+}
+
+// Returns who is covered now, and wouldn't be if this telling of the briefing were canceled.
+pub fn State.relying_on(self, briefing_id: Str, id: Str) -> List<Text> {
+  claim every person_id: Text {
+    result.has(person_id) == @relies_on(briefing_id, person_id, id)
+  }
+
+  briefing = @briefings.get(briefing_id) else return []
+  tellings = @tellings_of(briefing_id)
+  relying = chains.relying_on(tellings, briefing.author_id, id)
+  prove every person_id: Text {
+    relying.has(person_id) == @relies_on(briefing_id, person_id, id)
+  } by {
+    chains_agree(self, briefing_id, tellings, briefing.author_id, person_id, 3, none)
+    chains_agree(
+      self,
+      briefing_id,
+      chains.without(tellings, id),
+      briefing.author_id,
+      person_id,
+      3,
+      id,
+    )
+  }
+
+  relying
 }
 
 pub const database = saved_state.Database<State>.new()

@@ -94,12 +94,21 @@ export mutation confirm(user: User, edit db: State, edit tx: Tx, id: Text) {
 
 // The listener says that it didn't happen. Nobody can be relying on a telling that's still waiting.
 export mutation deny(user: User, edit db: State, edit tx: Tx, id: Text) {
+  // It gives no warning, so it mustn't uncover anyone.
+  claim if succeeds and db.tellings.row(id) is some(denied) {
+    every person_id: Text {
+      db.has_chain(denied.briefing_id, person_id, 3)
+        == (old db).has_chain(denied.briefing_id, person_id, 3)
+    }
+  }
+
   telling = access.telling(db, user, id, :answer)
   if telling.counts() {
     fail calls.invalid("You've already confirmed it. You can cancel it in the briefing's record.")
   }
 
   mark_canceled(edit db, tx, id, telling)
+  proof state.canceling_drops_its_chains(old db, db, id, telling.briefing_id, 3)
 }
 
 // The id tells namesakes apart.
@@ -108,13 +117,33 @@ pub data Named { key id: Text, name: Text }
 // What canceling a telling would do. `uncovered` has those who'd lose their cover.
 pub data Impact { id: Text, teller: Text, listener: Text, uncovered: List<Named> }
 
+// It names just those who have to hear the briefing, and have no short chain without the telling.
+spec fn Impact.is_right(self, db: State, briefing_id: Str) -> Bool {
+  every person in @uncovered { db.people.row(person.id)?.name == person.name }
+    and every person_id: Text {
+      @names(person_id)
+        == (db.has_to_hear(briefing_id, person_id) and db.relies_on(briefing_id, person_id, @id))
+    }
+}
+
+spec fn Impact.names(self, person_id: Str) -> Bool {
+  any person in @uncovered { person.id == person_id }
+}
+
 export query impact(user: User, db: State, id: Text) -> Impact {
+  claim if succeeds {
+    result.id == id
+      and db.tellings.row(id) is some(telling)
+      and result.is_right(db, telling.briefing_id)
+  }
+
   impact_of(db, id, access.telling(db, user, id, :cancel))
 }
 
 fn impact_of(db: State, id: Str, telling: Telling) -> Impact {
-  briefing = db.briefings.get(telling.briefing_id) else panic("a briefing is never erased")
-  relying = chains.relying_on(db.tellings_of(telling.briefing_id), briefing.author_id, id)
+  claim result.id == id and result.is_right(db, telling.briefing_id)
+
+  relying = db.relying_on(telling.briefing_id, id)
   audience = coverage.audience_of(db, telling.briefing_id)
   uncovered =
     relying.filter(it => audience.has(it)).map(it => Named { id: it, name: db.name_of(it) })
@@ -128,10 +157,21 @@ fn impact_of(db: State, id: Str, telling: Telling) -> Impact {
 
 // It's refused if it would now uncover anyone but the people who were shown.
 export mutation cancel(user: User, edit db: State, edit tx: Tx, seen: Seen<Impact>) {
+  // Of the people who have to hear the briefing, it uncovers just those whom the warning named.
+  claim if succeeds and (old db).tellings.row(seen.value.id) is some(was) and was.canceled is none {
+    every person_id: Text {
+      if db.has_to_hear(was.briefing_id, person_id) {
+        db.has_chain(was.briefing_id, person_id, 3)
+          == ((old db).has_chain(was.briefing_id, person_id, 3) and not seen.value.names(person_id))
+      }
+    }
+  }
+
   id = seen.value.id
   telling = access.telling(db, user, id, :cancel)
   if telling.canceled is none { seen.check_unchanged(impact_of(db, id, telling)) }
   mark_canceled(edit db, tx, id, telling)
+  proof state.canceling_drops_its_chains(old db, db, id, telling.briefing_id, 3)
 }
 
 // If two people cancel it at once, the first stays on the record.
