@@ -8,7 +8,11 @@ import ./chains { Telling }
 import ./roles
 import ./state { Briefing, Question, State }
 
-pub fn is_manager(user: User) -> Bool { roles.with_rank(user.role) is :manager }
+pub fn is_manager(user: User) -> Bool {
+  claim result == (user.role >= roles.Role.manager.rank())
+
+  roles.with_rank(user.role) is :manager
+}
 
 // ## Crews
 
@@ -54,7 +58,7 @@ pub fn briefing(db: State, _user: User, id: Str) -> Briefing {
 
 // Returns the briefing if the user may pass it on.
 pub fn briefing_to_tell(db: State, user: User, id: Str) -> Briefing {
-  claim if succeeds { can_pass_on(db.step_of(id, user.id)) }
+  claim succeeds == (db.is_open(id) and db.has_chain(id, user.id, 2))
 
   found = briefing(db, user, id)
   check_open(db, id)

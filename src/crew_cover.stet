@@ -24,6 +24,10 @@ spec fn CrewBriefing.is_right(self, db: State, crew_id: Text) -> Bool {
 }
 
 export query show(user: User, db: State, crew_id: Text) -> CrewCover {
+  spec is_its_foreman =
+    db.people.row(user.id) is some(me) and me.is_foreman and me.crew_id == crew_id
+  claim succeeds
+    == (db.crews.row(crew_id) is not none and (is_its_foreman or access.is_manager(user)))
   claim if succeeds {
     every listed in result.briefings { listed.is_right(db, crew_id) }
   }

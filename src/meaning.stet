@@ -33,6 +33,15 @@ spec fn State.has_chain_without(
     })
 }
 
+// This teller has recorded telling this listener, and that hasn't been canceled.
+pub spec fn State.has_telling(self, briefing_id: Str, teller_id: Str, listener_id: Str) -> Bool {
+  any id: Text {
+    @uncanceled(briefing_id, id) is some(telling)
+      and telling.teller_id == teller_id
+      and telling.listener_id == listener_id
+  }
+}
+
 // The listener has confirmed hearing it from this teller, and that hasn't been canceled.
 pub spec fn State.has_link(self, briefing_id: Str, teller_id: Str, listener_id: Str) -> Bool {
   any id: Text {

@@ -49,6 +49,8 @@ export mutation ask(
   briefing_id: Text,
   text: QuestionText,
 ) {
+  claim succeeds == ((old db).is_open(briefing_id) and (old db).is_listener(briefing_id, user.id))
+
   _ = access.briefing(db, user, briefing_id)
   if access.asking_refusal(db, user, briefing_id) is some(reason) { fail calls.forbidden(reason) }
   question = Question { text, asked_at: tx.now }

@@ -12,6 +12,8 @@ const headings: List<Text> = [
 
 // Returns the text of a CSV file.
 export query sheet(user: User, db: State, briefing_id: Text) -> Text {
+  claim succeeds == (access.is_manager(user) and db.briefings.row(briefing_id) is not none)
+
   access.check_may_download(user)
   var sheet = csv.Writer.for_people(',')
   sheet.write_row(headings)

@@ -140,11 +140,7 @@ pub fn State.is_open(self, briefing_id: Str) -> Bool {
 }
 
 pub fn State.has_told(self, briefing_id: Str, teller_id: Str, listener_id: Str) -> Bool {
-  claim result == any id: Text {
-    @uncanceled(briefing_id, id) is some(telling)
-      and telling.teller_id == teller_id
-      and telling.listener_id == listener_id
-  }
+  claim result == @has_telling(briefing_id, teller_id, listener_id)
 
   @tellings.count_by(it => it.pair, (briefing_id, teller_id, listener_id)) > 0
 }

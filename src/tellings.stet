@@ -1,4 +1,5 @@
-// Recording who listened, confirming it, and canceling a mistake.
+// Recording who listened, confirming it, and canceling a mistake. The rules would all hold if every
+// call were refused, so each mutation claims when it's accepted.
 import calls { Seen }
 import server/backend { Tx, User }
 import ./access
@@ -15,6 +16,20 @@ export mutation record(
   said: Seen<state.Wording>,
   listeners: Set<Text>,
 ) {
+  claim succeeds
+    == ((old db).is_open(briefing_id)
+      and (old db).has_chain(briefing_id, user.id, 2)
+      and (old db).briefings.row(briefing_id)?.wording == said.value
+      and not listeners.is_empty()
+      and every id in listeners { id != user.id and (old db).has_to_hear(briefing_id, id) })
+
+  // It saves a telling for everyone who was ticked, and for nobody else.
+  claim if succeeds {
+    every id in listeners { db.has_telling(briefing_id, tx.user_id, id) }
+  }
+
+  claim only_adds(old db, db, briefing_id, tx.user_id, listeners)
+
   briefing = access.briefing_to_tell(db, user, briefing_id)
   said.check_unchanged(briefing.wording, "The words have just been corrected. Read them out again.")
   if listeners.is_empty() { fail calls.invalid("Tick everyone who listened.") }
@@ -35,27 +50,13 @@ fn check_can_listen(db: State, briefing: state.Briefing, teller_id: Str, listene
 
 // It skips anyone whom this teller has already recorded, as from another phone.
 fn add_tellings(edit db: State, edit tx: Tx, briefing_id: Str, listeners: Set<Text>) {
-  claim every id: Text {
-    is_kept_or_new(
-      (old db).tellings.row(id),
-      db.tellings.row(id),
-      briefing_id,
-      tx.user_id,
-      listeners,
-    )
-  }
+  claim only_adds(old db, db, briefing_id, tx.user_id, listeners)
+  claim every id in listeners { db.has_telling(briefing_id, tx.user_id, id) }
 
   teller_id = copy tx.user_id
   for listener_id in listeners {
-    invariant every id: Text {
-      is_kept_or_new(
-        (old db).tellings.row(id),
-        db.tellings.row(id),
-        briefing_id,
-        teller_id,
-        listeners,
-      )
-    }
+    invariant every id in listeners { _rest.has(id) or db.has_telling(briefing_id, teller_id, id) }
+    invariant only_adds(old db, db, briefing_id, teller_id, listeners)
 
     if db.has_told(briefing_id, teller_id, listener_id) { continue }
     telling = Telling { briefing_id, teller_id, listener_id, recorded_at: tx.now }
@@ -63,24 +64,36 @@ fn add_tellings(edit db: State, edit tx: Tx, briefing_id: Str, listeners: Set<Te
   }
 }
 
-// This is what the rules' proofs need to know about the loop above.
-spec fn is_kept_or_new(
-  was: Telling?,
-  now: Telling?,
+// Any telling that's changed is a new one, from this teller to one of these listeners.
+spec fn only_adds(
+  before: State,
+  after: State,
   briefing_id: Str,
   teller_id: Str,
   listeners: Set<Text>,
 ) -> Bool {
-  identical(was, now)
-    or (was is none
-      and now is some(added)
-      and added.briefing_id == briefing_id
-      and added.teller_id == teller_id
-      and listeners.has(added.listener_id)
-      and added.is_waiting())
+  every id: Text {
+    identical(before.tellings.row(id), after.tellings.row(id))
+      or (before.tellings.row(id) is none
+        and after.tellings.row(id) is some(added)
+        and added.briefing_id == briefing_id
+        and added.teller_id == teller_id
+        and listeners.has(added.listener_id)
+        and added.is_waiting())
+  }
 }
 
 export mutation confirm(user: User, edit db: State, edit tx: Tx, id: Text) {
+  claim succeeds
+    == ((old db).tellings.row(id) is some(was)
+      and was.listener_id == user.id
+      and was.canceled is none
+      and (was.confirmed_at is not none or (old db).is_open(was.briefing_id)))
+
+  claim if succeeds {
+    db.tellings.row(id) is some(now) and now.confirmed_at is not none and now.canceled is none
+  }
+
   telling = access.telling(db, user, id, :answer)
   if telling.canceled is some(cancellation) {
     fail calls.invalid("{db.name_of(cancellation.by_id)} has canceled that telling.")
@@ -94,6 +107,13 @@ export mutation confirm(user: User, edit db: State, edit tx: Tx, id: Text) {
 
 // The listener says that it didn't happen. Nobody can be relying on a telling that's still waiting.
 export mutation deny(user: User, edit db: State, edit tx: Tx, id: Text) {
+  claim succeeds
+    == ((old db).tellings.row(id) is some(was)
+      and was.listener_id == user.id
+      and (was.confirmed_at is none or was.canceled is not none))
+
+  claim if succeeds { db.tellings.row(id)?.canceled is not none }
+
   // It gives no warning, so it mustn't uncover anyone.
   claim if succeeds and db.tellings.row(id) is some(denied) {
     every person_id: Text {
@@ -131,6 +151,10 @@ spec fn Impact.names(self, person_id: Str) -> Bool {
 }
 
 export query impact(user: User, db: State, id: Text) -> Impact {
+  claim succeeds
+    == (db.tellings.row(id) is some(saved)
+      and (saved.teller_id == user.id or saved.listener_id == user.id or access.is_manager(user)))
+
   claim if succeeds {
     result.id == id
       and db.tellings.row(id) is some(telling)
@@ -157,6 +181,12 @@ fn impact_of(db: State, id: Str, telling: Telling) -> Impact {
 
 // It's refused if it would now uncover anyone but the people who were shown.
 export mutation cancel(user: User, edit db: State, edit tx: Tx, seen: Seen<Impact>) {
+  claim if impact(user, old db, seen.value.id) returns current and current == seen.value {
+    succeeds
+  }
+
+  claim if succeeds { db.tellings.row(seen.value.id)?.canceled is not none }
+
   // Of the people who have to hear the briefing, it uncovers just those whom the warning named.
   claim if succeeds and (old db).tellings.row(seen.value.id) is some(was) and was.canceled is none {
     every person_id: Text {
