@@ -31,9 +31,18 @@ pub data Summary {
   questions: questions.Counts,
 }
 
+pub spec fn Summary.is_right(self, db: State, user: User) -> Bool {
+  coverage.counts_just(db, @id, @tally, (id, _) => db.has_to_hear(@id, id))
+    and @my_standing == db.standing(@id, user.id)
+}
+
 pub data Board { pending: List<Pending>, briefings: List<Summary> }
 
 export query show(user: User, db: State) -> Board {
+  claim if succeeds {
+    every summary in result.briefings { summary.is_right(db, user) }
+  }
+
   open = coverage.of_open_briefings(db, user)
   Board {
     pending: open.flat_map(cover => pending_for(db, user, cover)),
@@ -47,6 +56,10 @@ const page_size = 12
 
 // Pages are numbered from 1. Only the briefings on the page have their coverage worked out.
 export query closed(user: User, db: State, page: Size) -> ClosedPage {
+  claim if succeeds {
+    every summary in result.briefings { summary.is_right(db, user) }
+  }
+
   pages = access.briefing_ids(db, user, is_open: false).chunks(page_size).list()
   briefings = (pages.get(page - 1) else []).map(id => summarize(db, user, Coverage(db, user, id)))
   ClosedPage { briefings, has_more: page < pages.size }
@@ -54,8 +67,12 @@ export query closed(user: User, db: State, page: Size) -> ClosedPage {
 
 pub fn summarize(db: State, user: User, cover: Coverage) -> Summary {
   proved require cover.is_of(db)
+  claim result.id == cover.briefing_id and result.is_right(db, user)
 
   (id, briefing) = (cover.briefing_id, cover.briefing)
+  audience = cover.audience(db)
+  proof coverage.tally_is_right(db, id, audience, (person_id, _) => db.has_to_hear(id, person_id))
+  proof coverage.standing_is_right(cover, db, user.id)
   Summary {
     id,
     title: briefing.wording.title,
@@ -63,7 +80,7 @@ pub fn summarize(db: State, user: User, cover: Coverage) -> Summary {
     written_at: briefing.written_at,
     due: briefing.due,
     is_closed: not db.is_open(id),
-    tally: coverage.tally(cover.audience(db)),
+    tally: coverage.tally(audience),
     my_standing: cover.standing(user.id),
     questions: questions.count(db, user, id),
   }

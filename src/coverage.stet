@@ -220,7 +220,64 @@ pub fn Coverage.audience(self, db: State) -> List<Colleague> {
   @everyone(db).filter(colleague => @has_to_hear(colleague.id))
 }
 
-pub fn tally(colleagues: [Colleague]) -> Tally { Tally(colleagues.map(it => it.standing)) }
+pub fn tally(colleagues: [Colleague]) -> Tally {
+  claim result.covered() == colleagues.count(it => it.standing is :covered(1..=3))
+  claim result.uncovered() == colleagues.count(it => it.standing is not :covered(_))
+
+  Tally(colleagues.map(it => it.standing))
+}
+
+// The tally has how many of these people are covered, leaving out the writer, and how many aren't.
+pub spec fn counts_just(
+  db: State,
+  briefing_id: Str,
+  tally: Tally,
+  is_wanted: fn(Text, state.Person) -> Bool,
+) -> Bool {
+  tally.covered() == db.headcount(
+    (id, person) => is_wanted(id, person) and db.distance(briefing_id, id) is some(1..=3)
+  )
+    and tally.uncovered() == db.headcount(
+      (id, person) => is_wanted(id, person) and not db.has_chain(briefing_id, id, 3)
+    )
+}
+
+pub proof fn tally_is_right(
+  db: State,
+  briefing_id: Str,
+  listed: [Colleague],
+  is_wanted: fn(Text, state.Person) -> Bool,
+) {
+  require lists_just(db, briefing_id, listed, is_wanted)
+  claim if tally(listed) returns counted { counts_just(db, briefing_id, counted, is_wanted) }
+
+  size_is_headcount(
+    db,
+    briefing_id,
+    listed.filter(it => it.standing is :covered(1..=3)),
+    (id, person) => is_wanted(id, person) and db.distance(briefing_id, id) is some(1..=3),
+  )
+  size_is_headcount(
+    db,
+    briefing_id,
+    listed.filter(it => it.standing is not :covered(_)),
+    (id, person) => is_wanted(id, person) and not db.has_chain(briefing_id, id, 3),
+  )
+}
+
+proof fn size_is_headcount(
+  db: State,
+  briefing_id: Str,
+  listed: [Colleague],
+  is_wanted: fn(Text, state.Person) -> Bool,
+) {
+  require lists_just(db, briefing_id, listed, is_wanted)
+  claim listed.size == db.headcount(is_wanted)
+
+  spec rows = db.people.entries().filter(((id, person)) => is_wanted(id, person))
+  pigeonhole(listed, it => it.id, rows.map(row => row.0))
+  pigeonhole(rows, row => row.0, listed.map(it => it.id))
+}
 
 // Who could tell someone on a crew. Each list begins with those nearest the manager.
 pub data Tellers { on_crew: List<Colleague>, elsewhere: List<Colleague> }

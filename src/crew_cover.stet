@@ -20,7 +20,14 @@ pub data CrewCover { name: Text, site: Text, foremen: List<Text>, briefings: Lis
 spec fn CrewBriefing.is_right(self, db: State, crew_id: Text) -> Bool {
   coverage.lists_just(db, @id, @gaps.map(gap => gap.person), (id, person) => {
     person.crew_id == crew_id and db.has_to_hear(@id, id) and not db.has_chain(@id, id, 3)
-  }) and @tellers.are_right(db, @id, crew_id)
+  })
+    and @tellers.are_right(db, @id, crew_id)
+    and coverage.counts_just(
+      db,
+      @id,
+      @summary.tally,
+      (id, person) => person.crew_id == crew_id and db.has_to_hear(@id, id),
+    )
 }
 
 export query show(user: User, db: State, crew_id: Text) -> CrewCover {
@@ -55,7 +62,7 @@ fn for_crew(db: State, user: User, crew_id: Str, cover: Coverage) -> CrewBriefin
   on_crew = cover.audience(db).filter(person => person.crew_id == crew_id)
   uncovered = on_crew.filter(person => not person.standing.is_covered())
   gaps = uncovered.map(person => gap_for(db, cover, person))
-  prove coverage.lists_just(db, cover.briefing_id, on_crew, (id, person) => {
+  proof coverage.tally_is_right(db, cover.briefing_id, on_crew, (id, person) => {
     person.crew_id == crew_id and db.has_to_hear(cover.briefing_id, id)
   })
 
@@ -91,15 +98,42 @@ fn foremen_of(db: State, crew_id: Str) -> List<Text> {
 // `uncovered` counts the people who are uncovered for at least one open briefing.
 pub data Overview { key id: Text, foremen: List<Text>, uncovered: Int }
 
+spec fn is_all_covered(db: State, crew_id: Text) -> Bool {
+  every person_id: Text {
+    every briefing_id: Text {
+      if db.people.row(person_id)?.crew_id == crew_id and db.is_open(briefing_id) {
+        db.has_chain(briefing_id, person_id, 3)
+      }
+    }
+  }
+}
+
+fn count_uncovered(db: State, covers: [Coverage], crew_id: Text) -> Int {
+  proved require every cover in covers { cover.is_of(db) }
+  proved require every id: Text {
+    db.is_open(id) == any cover in covers { cover.briefing_id == id }
+  }
+
+  claim (result == 0) == is_all_covered(db, crew_id)
+
+  on_crew = db.people.all_with_key(it => it.crew, crew_id).keys()
+  prove every id: Text { on_crew.has(id) == (db.people.row(id)?.crew_id == crew_id) }
+  on_crew.count(person_id => covers.any(cover => cover.step(person_id) is none))
+}
+
 // This has each crew whose page the user may open.
 export query overview(user: User, db: State) -> List<Overview> {
+  claim if succeeds {
+    every crew in result { (crew.uncovered == 0) == is_all_covered(db, crew.id) }
+  }
+
   crew_ids = db.crews.all().keys().filter(id => access.may_see_crew(db, user, id))
   if crew_ids.is_empty() { return [] }
 
   covers = coverage.of_open_briefings(db, user)
-  crew_ids.map(id => {
-    on_crew = db.people.all_with_key(it => it.crew, id).keys()
-    uncovered = on_crew.count(person_id => covers.any(cover => cover.step(person_id) is none))
-    Overview { id, foremen: foremen_of(db, id), uncovered }
+  crew_ids.map(id => Overview {
+    id,
+    foremen: foremen_of(db, id),
+    uncovered: count_uncovered(db, covers, id),
   })
 }

@@ -102,6 +102,10 @@ pub spec fn State.has_to_hear(self, briefing_id: Str, person_id: Str) -> Bool {
   @people.row(person_id)?.has_left == false and @briefings.row(briefing_id)?.author_id != person_id
 }
 
+pub spec fn State.headcount(self, is_counted: fn(Text, Person) -> Bool) -> Int {
+  @people.entries().count(((id, person)) => is_counted(id, person))
+}
+
 // ## Lemmas
 
 proof fn longer_chains_count(db: State, briefing_id: Str, length: Int) {

@@ -20,6 +20,10 @@ pub data Node {
 pub data Network { nodes: List<Node>, history: List<Entry> }
 
 export query of_briefing(user: User, db: State, id: Text) -> Network {
+  claim if succeeds {
+    every node in result.nodes { node.standing == db.standing(id, node.id) }
+  }
+
   cover = Coverage(db, user, id)
   history = tellings.history(db, user, id)
   tellers = Set.of(history.filter(it => it.status is not :canceled).map(it => it.teller_id))

@@ -21,6 +21,14 @@ pub data Reading {
 }
 
 export query briefing(user: User, db: State, id: Text) -> Reading {
+  claim if succeeds {
+    result.summary.id == id and result.summary.is_right(db, user)
+  }
+
+  claim if succeeds {
+    result.my_tellers.are_right(db, id, db.people.row(user.id)?.crew_id)
+  }
+
   cover = Coverage(db, user, id)
   crews = coverage.by_crew(db, cover.audience(db))
   Reading {
