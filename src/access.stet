@@ -127,7 +127,7 @@ pub fn asking_refusal(db: State, user: User, briefing_id: Str) -> Str? {
 }
 
 // Returns none unless the user asked it, or is a manager.
-pub fn question(user: User, stored: Private<Question>) -> Question? {
+fn question(user: User, stored: Private<Question>) -> Question? {
   claim (result is not none) == (stored.owner == user.id or user.role >= roles.Role.manager.rank())
 
   stored.read(private_rows.read_as(if is_manager(user) { stored.owner } else { user.id }))
@@ -135,23 +135,56 @@ pub fn question(user: User, stored: Private<Question>) -> Question? {
 
 // Returns the question and the id of its asker.
 pub fn question_to_answer(db: State, user: User, briefing_id: Str, id: Str) -> (Text, Question) {
+  claim succeeds == (is_manager(user) and db.question_row(briefing_id, id) is not none)
+
   if not is_manager(user) {
     fail calls.forbidden("Only a safety manager can answer a question.")
   }
 
-  stored =
-    db.questions.get((briefing_id, id)) else fail calls.not_found("There's no such question.")
+  stored = db.question(briefing_id, id) else fail calls.not_found("There's no such question.")
   (stored.owner, question(user, stored) else panic("a manager can read every question"))
 }
 
 // The part of a question that everyone may see, once a manager has shared it.
 pub data SharedAnswer { question: Text, answer: Text }
 
-pub fn shared_answer(stored: Private<Question>) -> SharedAnswer? {
+fn shared_answer(stored: Private<Question>) -> SharedAnswer? {
   claim (result is not none)
     == (stored.read(private_rows.read_as(stored.owner))?.answer?.is_shared == true)
 
   asked = try stored.read(private_rows.read_as(stored.owner))
   answer = try asked.answer
   if answer.is_shared { SharedAnswer { question: asked.text, answer: answer.text } } else { none }
+}
+
+pub data InFull { asker_id: Text, question: Question }
+
+// As much of a question as the user may know.
+pub data Readable { id: Text, in_full: InFull?, shared: SharedAnswer? }
+
+pub fn readable(user: User, id: Text, stored: Private<Question>) -> Readable? {
+  in_full = question(user, stored).map(question => InFull { asker_id: stored.owner, question })
+  shared = shared_answer(stored)
+  if in_full is none and shared is none { none } else { Readable { id, in_full, shared } }
+}
+
+// Every query gets its questions from here. They're in the order that they were asked.
+pub fn questions(db: State, user: User, briefing_id: Str) -> List<Readable> {
+  claim are_readable(db, user, briefing_id, result)
+
+  db.questions_about(briefing_id).filter_map(((id, stored)) => readable(user, id, stored))
+}
+
+pub spec fn are_readable(db: State, user: User, briefing_id: Str, listed: [Readable]) -> Bool {
+  every it in listed {
+    db.question_row(briefing_id, it.id) is some(stored)
+      and identical(readable(user, it.id, stored), some(it))
+  }
+    and every id: Text {
+      if db.question_row(briefing_id, id) is some(stored)
+          and readable(user, id, stored) is not none {
+        any it in listed { it.id == id }
+      }
+    }
+    and listed.strictly_sorted((a, b) => a.id < b.id)
 }

@@ -24,6 +24,10 @@ claim never uses private_rows.read_as except [
   state.State.rules,
 ]
 
+// Only these can find a saved question, and so see whose it is.
+claim never uses state.State.questions_about except [access.questions]
+claim never uses state.State.question except [access.question_to_answer]
+
 fn main() {
   system.private_file_modes()  // so that this machine's other users can't read what it saves
   host = settings.host("HOST") else "127.0.0.1"

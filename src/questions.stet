@@ -1,9 +1,8 @@
 // Listeners' questions, and the managers' answers.
 import calls { Edit }
 import server/backend { Tx, User }
-import server/private_rows { Private }
 import ./access
-import ./access { SharedAnswer }
+import ./access { InFull, SharedAnswer }
 import ./state { Question, State }
 
 pub type Answer = state.Answer
@@ -18,10 +17,17 @@ pub data Questions { asked: List<Asked> = [], shared: List<SharedAnswer> = [], m
 export query list(user: User, db: State, briefing_id: Text) -> Questions {
   _ = access.briefing(db, user, briefing_id)
   var questions = Questions { may_ask: access.asking_refusal(db, user, briefing_id) is none }
-  for ((_, id), stored) in db.questions.all().under(briefing_id).to_list() {
-    if access.question(user, stored) is some(Question { text, asked_at, answer }) {
-      questions.asked.push(Asked { id, asker: db.name_of(stored.owner), text, asked_at, answer })
-    } else if access.shared_answer(stored) is some(shared) {
+  for readable in access.questions(db, user, briefing_id) {
+    if readable.in_full
+        is some(InFull { asker_id, question: Question { text, asked_at, answer } }) {
+      questions.asked.push(Asked {
+        id: readable.id,
+        asker: db.name_of(asker_id),
+        text,
+        asked_at,
+        answer,
+      })
+    } else if readable.shared is some(shared) {
       questions.shared.push(shared)
     }
   }
@@ -34,8 +40,7 @@ export query list(user: User, db: State, briefing_id: Text) -> Questions {
 pub data Counts { unanswered: Int, answered: Int }
 
 pub fn count(db: State, user: User, briefing_id: Str) -> Counts {
-  stored = db.questions.all().under(briefing_id).values()
-  readable = stored.filter_map(it => access.question(user, it))
+  readable = access.questions(db, user, briefing_id).filter_map(it => it.in_full?.question)
   Counts {
     unanswered: readable.count(question => question.answer is none),
     answered: readable.count(question => question.answer is not none),
@@ -54,7 +59,7 @@ export mutation ask(
   _ = access.briefing(db, user, briefing_id)
   if access.asking_refusal(db, user, briefing_id) is some(reason) { fail calls.forbidden(reason) }
   question = Question { text, asked_at: tx.now }
-  db.questions.insert((briefing_id, tx.new_id()), Private(user.id, question))
+  db.add_question(briefing_id, tx.new_id(), user.id, question)
 }
 
 // A manager can correct an answer later, or stop sharing it.
@@ -67,6 +72,6 @@ export mutation answer(
 ) -> Answer? {
   (asker_id, question) = access.question_to_answer(db, user, briefing_id, id)
   given = change.over(question.answer) else fail calls.invalid("Write an answer.")
-  db.questions.put((briefing_id, id), Private(asker_id, Question { ..question, answer: given }))
+  db.save_question(briefing_id, id, asker_id, Question { ..question, answer: given })
   given
 }

@@ -58,7 +58,7 @@ export query talk(user: User, db: State, id: Text) -> Talk {
   my_crew = db.people.get(user.id)?.crew_id
   Talk {
     wording: saved.wording,
-    answers: db.questions.all().under(id).values().filter_map(access.shared_answer),
+    answers: access.questions(db, user, id).filter_map(it => it.shared),
     listeners_step: (cover.step(user.id) else panic("a teller is covered")) + 1,
     groups: groups.sorted_by(group => my_crew is none or group.crew_id != my_crew),
     already_told: others.filter(person => db.has_told(id, user.id, person.id)).map(it => it.id),

@@ -88,8 +88,9 @@ pub type State {
   pub closings: store.Table<Text, Closing> = store.Table(),  // by briefing
   pub tellings: store.Table<Text, Telling, store.InMemory, TellingIndexes> = store.Table(),
 
-  // By briefing and id. Each belongs to its asker.
-  pub questions: store.Table<(Text, Text), Private<Question>> = store.Table(),
+  // By briefing and id. Each belongs to its asker. Any code could read a row's owner, so the table
+  // is private too, and main.stet says who may call the functions that read it.
+  questions: store.Table<(Text, Text), Private<Question>> = store.Table(),
 }
 
 pub State is store.Tables
@@ -120,6 +121,42 @@ pub fn State.tellings_of(self, briefing_id: Str) -> Tellings {
   }
 
   @tellings.all_with_key(it => it.briefing, briefing_id).to_map()
+}
+
+// ## Questions
+
+pub spec fn State.question_row(self, briefing_id: Str, id: Str) -> Private<Question>? {
+  @questions.row((briefing_id, id))
+}
+
+// They're in the order that they were asked, each with its id.
+pub fn State.questions_about(self, briefing_id: Str) -> List<(Text, Private<Question>)> {
+  claim every (id, stored) in result { identical(@question_row(briefing_id, id), some(stored)) }
+  claim every id: Text {
+    @question_row(briefing_id, id) is none or any row in result { row.0 == id }
+  }
+
+  claim result.strictly_sorted((a, b) => a.0 < b.0)
+
+  @questions.all().under(briefing_id).to_list().map((((_, id), stored)) => (id, stored))
+}
+
+pub fn State.question(self, briefing_id: Str, id: Str) -> Private<Question>? {
+  @questions.get((briefing_id, id))
+}
+
+pub fn State.add_question(edit self, briefing_id: Str, id: Str, asker_id: Str, question: Question) {
+  @questions.insert((briefing_id, id), Private(asker_id, question))
+}
+
+pub fn State.save_question(
+  edit self,
+  briefing_id: Str,
+  id: Str,
+  asker_id: Str,
+  question: Question,
+) {
+  @questions.put((briefing_id, id), Private(asker_id, question))
 }
 
 // ## Lookups
