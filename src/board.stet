@@ -44,10 +44,7 @@ export query show(user: User, db: State) -> Board {
   }
 
   open = coverage.of_open_briefings(db, user)
-  Board {
-    pending: open.flat_map(cover => pending_for(db, user, cover)),
-    briefings: open.map(cover => summarize(db, user, cover)),
-  }
+  Board { pending: all_pending(db, user, open), briefings: summarize_all(db, user, open) }
 }
 
 pub data ClosedPage { briefings: List<Summary>, has_more: Bool }
@@ -61,8 +58,20 @@ export query closed(user: User, db: State, page: Size) -> ClosedPage {
   }
 
   pages = access.briefing_ids(db, user, is_open: false).chunks(page_size).list()
-  briefings = (pages.get(page - 1) else []).map(id => summarize(db, user, Coverage(db, user, id)))
-  ClosedPage { briefings, has_more: page < pages.size }
+  covers = coverage.of_briefings(db, user, pages.get(page - 1) else [])
+  ClosedPage { briefings: summarize_all(db, user, covers), has_more: page < pages.size }
+}
+
+// privacy.stet has to look inside whatever reads questions, as this does, and can't follow a loop
+// there. So a query calls this once, and leaves its other loops to helpers.
+pub fn summarize_all(db: State, user: User, covers: [Coverage]) -> List<Summary> {
+  proved require every cover in covers { cover.is_of(db) }
+  claim every summary in result { summary.is_right(db, user) }
+  claim result.size == covers.size and every i, cover in covers {
+    summarize(db, user, cover) returns _ and identical(result[i], summarize(db, user, cover))
+  }
+
+  covers.map(cover => summarize(db, user, cover))
 }
 
 pub fn summarize(db: State, user: User, cover: Coverage) -> Summary {
@@ -84,6 +93,10 @@ pub fn summarize(db: State, user: User, cover: Coverage) -> Summary {
     my_standing: cover.standing(user.id),
     questions: questions.count(db, user, id),
   }
+}
+
+fn all_pending(db: State, user: User, covers: [Coverage]) -> List<Pending> {
+  covers.flat_map(cover => pending_for(db, user, cover))
 }
 
 pub fn pending_for(db: State, user: User, cover: Coverage) -> List<Pending> {

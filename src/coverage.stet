@@ -85,7 +85,17 @@ pub fn of_open_briefings(db: State, user: User) -> List<Coverage> {
     db.is_open(id) == any cover in result { cover.briefing_id == id }
   }
 
-  access.briefing_ids(db, user, is_open: true).map(id => Coverage(db, user, id))
+  of_briefings(db, user, access.briefing_ids(db, user, is_open: true))
+}
+
+pub fn of_briefings(db: State, user: User, ids: [Text]) -> List<Coverage> {
+  claim succeeds == every id in ids { db.briefings.row(id) is not none }
+  claim if succeeds {
+    result.size == ids.size
+      and every i, cover in result { cover.briefing_id == ids[i] and cover.is_of(db) }
+  }
+
+  ids.map(id => Coverage(db, user, id))
 }
 
 // The ids of the people who have to hear a briefing, or who had to when it was closed.

@@ -46,16 +46,35 @@ export query show(user: User, db: State, crew_id: Text) -> CrewCover {
   }
 
   crew = access.crew(db, user, crew_id)
-  briefings = coverage.of_open_briefings(db, user).map(cover => for_crew(db, user, crew_id, cover))
+  covers = coverage.of_open_briefings(db, user)
+  summaries = board.summarize_all(db, user, covers)
   CrewCover {
     name: crew.name,
     site: crew.site,
     foremen: foremen_of(db, crew_id),
-    briefings: briefings.sorted_by(briefing => briefing.gaps.is_empty()),
+    briefings: crew_briefings(db, crew_id, covers, summaries),
   }
 }
 
-fn for_crew(db: State, user: User, crew_id: Str, cover: Coverage) -> CrewBriefing {
+// Those that someone still has to hear come first.
+fn crew_briefings(
+  db: State,
+  crew_id: Str,
+  covers: [Coverage],
+  summaries: [Summary],
+) -> List<CrewBriefing> {
+  proved require summaries.size == covers.size and every cover in covers { cover.is_of(db) }
+  claim every listed in result { listed.is_right(db, crew_id) }
+  claim every id: Text {
+    (any cover in covers { cover.briefing_id == id }) == any listed in result { listed.id == id }
+  }
+
+  var briefings = List<CrewBriefing>()
+  for i, cover in covers { briefings.push(for_crew(db, crew_id, cover, summaries[i])) }
+  briefings.sorted_by(briefing => briefing.gaps.is_empty())
+}
+
+fn for_crew(db: State, crew_id: Str, cover: Coverage, summary: Summary) -> CrewBriefing {
   proved require cover.is_of(db)
   claim result.id == cover.briefing_id and result.is_right(db, crew_id)
 
@@ -75,7 +94,7 @@ fn for_crew(db: State, user: User, crew_id: Str, cover: Coverage) -> CrewBriefin
   prove identical(gaps.map(gap => gap.person), uncovered)
   CrewBriefing {
     id: cover.briefing_id,
-    summary: Summary { ..board.summarize(db, user, cover), tally: coverage.tally(on_crew) },
+    summary: Summary { ..summary, tally: coverage.tally(on_crew) },
     gaps,
     tellers: cover.tellers_for(db, crew_id),
   }

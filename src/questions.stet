@@ -12,28 +12,21 @@ pub data Asked { key id: Text, asker: Text, text: Text, asked_at: Moment, answer
 
 // `asked` has the user's own questions, or everyone's for a manager, with the unanswered first.
 // `shared` has the other questions that a manager has shared.
-pub data Questions { asked: List<Asked> = [], shared: List<SharedAnswer> = [], may_ask: Bool }
+pub data Questions { asked: List<Asked>, shared: List<SharedAnswer>, may_ask: Bool }
 
 export query list(user: User, db: State, briefing_id: Text) -> Questions {
   _ = access.briefing(db, user, briefing_id)
-  var questions = Questions { may_ask: access.asking_refusal(db, user, briefing_id) is none }
-  for readable in access.questions(db, user, briefing_id) {
-    if readable.in_full
-        is some(InFull { asker_id, question: Question { text, asked_at, answer } }) {
-      questions.asked.push(Asked {
-        id: readable.id,
-        asker: db.name_of(asker_id),
-        text,
-        asked_at,
-        answer,
-      })
-    } else if readable.shared is some(shared) {
-      questions.shared.push(shared)
-    }
+  readable = access.questions(db, user, briefing_id)
+  Questions {
+    asked: readable.filter_map(it => asked_of(db, it)).sorted_by(asked => asked.answer is not none),
+    shared: readable.filter(it => it.in_full is none).filter_map(it => it.shared),
+    may_ask: access.asking_refusal(db, user, briefing_id) is none,
   }
+}
 
-  questions.asked.sort_by(asked => asked.answer is not none)
-  questions
+fn asked_of(db: State, readable: access.Readable) -> Asked? {
+  InFull { asker_id, question: Question { text, asked_at, answer } } = try readable.in_full
+  Asked { id: readable.id, asker: db.name_of(asker_id), text, asked_at, answer }
 }
 
 // Counts the questions that the user may read in full.

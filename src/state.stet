@@ -129,6 +129,10 @@ pub spec fn State.question_row(self, briefing_id: Str, id: Str) -> Private<Quest
   @questions.row((briefing_id, id))
 }
 
+pub spec fn State.differs_only_in_questions(self, other: State) -> Bool {
+  identical(other, State { ..self, questions: other.questions })
+}
+
 // They're in the order that they were asked, each with its id.
 pub fn State.questions_about(self, briefing_id: Str) -> List<(Text, Private<Question>)> {
   claim every (id, stored) in result { identical(@question_row(briefing_id, id), some(stored)) }
