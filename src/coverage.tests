@@ -1,88 +1,327 @@
-// Plays random tellings, confirmations and cancellations on the real server, and compares all that
-// it says with a slow model that's written from the brief alone.
+// Plays random histories on the real server, and compares all that it says with a slow model that's
+// written from the brief and NOTES.md alone. Mo and Max are managers, and each has written a
+// briefing.
+import calls { Edit }
 import random
 import server/scenarios
+import ./board
+import ./briefings { written }
 import ./crew_cover
 import ./firm { Firm }
 import ./main { play }
 import ./network
+import ./people { Profile, account_of }
+import ./questions
+import ./sign_off
 import ./tellings
 
-const names: List<Text> = ["Ann", "Bo", "Cy", "Di", "Ed", "Fay", "Mo"]
-const south: List<Text> = ["Cy", "Di", "Ed"]
+// Gus is hired partway through.
+const names: List<Text> = ["Ann", "Bo", "Cy", "Di", "Ed", "Fay", "Gus", "Max", "Mo"]
 
-// Says whether each telling that stands, by teller and listener, has been confirmed.
-type Model { told: Map<(Text, Text), Bool> = Map() }
+// `told` says whether each telling that stands, by teller and listener, has been confirmed.
+type Spread {
+  id: Text,
+  writer: Text,
+  told: Map<(Text, Text), Bool> = Map(),
+  closed_with: List<Text>? = none,
+}
 
-fn Model.link(self, teller: Str, listener: Str) -> Bool { @told.get((teller, listener)) == true }
+fn Spread.link(self, teller: Str, listener: Str) -> Bool { @told.get((teller, listener)) == true }
 
-fn Model.distance(self, name: Str) -> Int? {
-  if name == "Mo" { return 0 }
-  if @link("Mo", name) { return 1 }
-  if names.any(a => @link("Mo", a) and @link(a, name)) { return 2 }
-  if names.any(a => names.any(b => @link("Mo", a) and @link(a, b) and @link(b, name))) { return 3 }
+fn Spread.distance(self, name: Str) -> Int? {
+  if name == @writer { return 0 }
+  if @link(@writer, name) { return 1 }
+  if names.any(a => @link(@writer, a) and @link(a, name)) { return 2 }
+  if names.any(a => names.any(b => @link(@writer, a) and @link(a, b) and @link(b, name))) {
+    return 3
+  }
+
   none
 }
 
-fn Model.may_tell(self, name: Str) -> Bool { @distance(name) is some(0..=2) }
+fn Spread.is_open(self) -> Bool { @closed_with is none }
+fn Spread.is_near(self, name: Str) -> Bool { @distance(name) is some(0..=2) }
 
-// A pair who have no telling get one. One that's waiting is usually confirmed, and else canceled.
-fn take_turn(firm: Firm, edit model: Model, teller: Str, listener: Str, is_mistake: Bool) {
-  is_confirmed = model.told.get((teller, listener)) else {
-    is_allowed = model.may_tell(teller) and listener != teller and listener != "Mo"
-    expect (firm.record(teller, listener) fails _) != is_allowed
-    if is_allowed { model.told[(teller, listener)] = false }
-    return
-  }
-
-  id = firm.telling(teller, listener)
-  if not is_confirmed and not is_mistake {
-    firm.confirm(listener, id)
-    model.told[(teller, listener)] = true
-    return
-  }
-
-  were_covered = names.filter(name => model.distance(name) is not none)
-  _ = model.told.swap_remove((teller, listener))
-  expect firm.client(teller).send(Server.tellings.impact(id)).uncovered.map(it => it.name)
-    == were_covered.filter(name => model.distance(name) is none)
-  firm.cancel(teller, id)
+fn Spread.tellers_of(self, name: Str) -> List<Text> {
+  names.filter(teller => @told.has((teller, name)))
 }
 
-fn expect_same(firm: Firm, model: Model) {
-  nodes = firm.client("Ann").send(Server.network.of_briefing(firm.briefing)).nodes
-  expect nodes.map(node => node.name) == names
-  for node in nodes {
-    expect node.standing.step().map(step => Int(step)) == model.distance(node.name)
+fn Spread.status(self, name: Str) -> Str {
+  if @distance(name) is not none { return "Covered" }
+  if @tellers_of(name).any(teller => @is_near(teller)) { return "Not covered: yet to confirm" }
+  if @tellers_of(name).is_empty() { "Not covered: not told" } else { "Not covered: chain broken" }
+}
+
+// `crews` has everyone who works here now, with their crew's name.
+type Model { crews: Map<Text, Text>, leavers: Set<Text> = Set(), spreads: List<Spread> }
+
+fn Model.present(self) -> List<Text> { names.filter(name => @crews.has(name)) }
+
+fn Model.audience(self, spread: Spread) -> List<Text> {
+  spread.closed_with else @present().filter(name => name != spread.writer)
+}
+
+// ## Turns
+// Each is tried whether or not it's allowed, and has to be refused just when the model says so.
+
+type Turn =
+  | pass_on(teller: Text, listener: Text, ending: Ending)
+  | close_or_reopen
+  | come_or_go(Text)
+  | move(Text, crew: Text)
+  | ask(Text)
+
+type Ending = confirm(caller: Text) | deny(caller: Text) | cancel(caller: Text)
+
+fn pick(edit dice: random.Rng, choices: [Text]) -> Text { choices[dice.below(choices.size)] }
+
+// Tellings are mostly confirmed, and mostly by the right person, so that chains grow.
+fn random_turn(edit dice: random.Rng, spread: Spread) -> Turn {
+  (name, other) = (pick(edit dice, names), pick(edit dice, names))
+  match dice.below(20) {
+    0 | 1 if not spread.is_open() => return :close_or_reopen
+    2 => return :close_or_reopen
+    3 | 4 if name != "Mo" => return :come_or_go(name)
+    5 => return :move(name, pick(edit dice, ["North", "South", "No crew"]))
+    6 => return :ask(name)
+    else => {}
   }
 
-  crew = copy firm.client("Cy").send(Server.crew_cover.show(firm.south)).briefings[0]
-  expect crew.gaps.map(gap => gap.person.name) == south.filter(name => model.distance(name) is none)
-  expect crew.tellers.on_crew.map(it => it.name).sorted() == south.filter(it => model.may_tell(it))
-  expect crew.tellers.elsewhere.map(it => it.name).sorted()
-    == names.filter(it => model.may_tell(it) and not south.has(it))
+  pairs = spread.told.keys()
+  (teller, listener) = if pairs.is_empty() or dice.below(3) > 0 {
+    (name, other)
+  } else {
+    pairs[dice.below(pairs.size)]
+  }
+
+  caller = pick(edit dice, [listener, listener, listener, teller, "Max", name])
+  is_confirmed = spread.link(teller, listener)
+  ending: Ending = match dice.below(6) {
+    0 => :deny(caller)
+    1 => :cancel(caller)
+    2 | 3 | 4 if is_confirmed => :cancel(caller)
+    else => :confirm(caller)
+  }
+
+  :pass_on(teller, listener, ending)
+}
+
+fn take_turn(edit firm: Firm, edit model: Model, which: Int, turn: Turn) {
+  (mo, spread) = (firm.client("Mo"), copy model.spreads[which])
+  firm.briefing = spread.id
+  match turn {
+    :pass_on(teller, listener, ending) => {
+      if not spread.told.has((teller, listener)) {
+        record(firm, edit model, which, teller, listener)
+      }
+
+      expect_same(firm, model, model.spreads[which])
+      answer(firm, edit model, which, teller, listener, ending)
+    }
+    :close_or_reopen => {
+      closer = if model.crews.has("Max") { "Max" } else { "Mo" }
+      firm.client(closer).send(Server.briefings.set_closed(spread.id, spread.is_open()))
+      model.spreads[which].closed_with = if spread.is_open() {
+        model.audience(spread)
+      } else {
+        none
+      }
+    }
+    :come_or_go(name) => if model.crews.swap_remove(name) is not none {
+      mo.send(Server.people.mark_left(firm.id(name)))
+      model.leavers.add(name)
+    } else {
+      if model.leavers.swap_remove(name) { firm.bring_back(name) } else { firm.hire(name, none) }
+      model.crews[name] = "No crew"
+    }
+    :move(name, crew) => if model.crews.has(name) and name != "Mo" {
+      moving = Edit.of(account_of(mo, name).profile, Profile { name, crew_id: crew_id(firm, crew) })
+      _ = mo.send(Server.people.update(firm.id(name), moving))
+      model.crews[name] = crew
+    }
+    :ask(name) => if model.crews.has(name) {
+      is_allowed = spread.is_open() and not spread.tellers_of(name).is_empty()
+      expect (firm.client(name).send(Server.questions.ask(spread.id, "Why?")) fails _) != is_allowed
+    }
+  }
+}
+
+fn crew_id(firm: Firm, crew: Str) -> Text? {
+  match crew {
+    "North" => firm.north
+    "South" => firm.south
+    else => none
+  }
+}
+
+fn Model.knows(self, name: Str) -> Bool { @crews.has(name) or @leavers.has(name) }
+
+fn record(firm: Firm, edit model: Model, which: Int, teller: Str, listener: Str) {
+  if not model.knows(teller) or not model.knows(listener) { return }
+  spread = copy model.spreads[which]
+  is_allowed = spread.is_open()
+    and model.crews.has(teller)
+    and spread.is_near(teller)
+    and listener != teller
+    and model.audience(spread).has(listener)
+  expect (firm.record(teller, listener) fails _) != is_allowed
+  if is_allowed { model.spreads[which].told[(teller, listener)] = false }
+}
+
+fn answer(firm: Firm, edit model: Model, which: Int, teller: Str, listener: Str, ending: Ending) {
+  before = copy model.spreads[which]
+  was_confirmed = before.told.get((teller, listener)) else return
+  id = firm.telling(teller, listener)
+  (:confirm(caller) | :deny(caller) | :cancel(caller)) = ending
+  if not model.knows(caller) { return }
+
+  var after = copy before
+  _ = after.told.swap_remove((teller, listener))
+  is_listener = caller == listener and model.crews.has(caller)
+  match ending {
+    :confirm(_) => {
+      is_allowed = is_listener and (was_confirmed or before.is_open())
+      expect (firm.confirm(caller, id) fails _) != is_allowed
+      if is_allowed { model.spreads[which].told[(teller, listener)] = true }
+    }
+    :deny(_) => {
+      is_allowed = is_listener and not was_confirmed
+      expect (firm.client(caller).send(Server.tellings.deny(id)) fails _) != is_allowed
+      if is_allowed { model.spreads[which] = after }
+    }
+    :cancel(_) => {
+      losers = model.audience(before)
+        .filter(it => before.distance(it) is not none and after.distance(it) is none)
+      expect firm.client("Mo").send(Server.tellings.impact(id)).uncovered.map(it => it.name)
+        == losers
+      is_allowed = model.crews.has(caller)
+        and (caller == teller or caller == listener or caller is "Mo" | "Max")
+      expect (firm.cancel(caller, id) fails _) != is_allowed
+      if is_allowed { model.spreads[which] = after }
+    }
+  }
+}
+
+// ## What the server says
+
+fn expect_same(firm: Firm, model: Model, spread: Spread) {
+  expect_same_drawing(firm, model, spread)
+  expect_same_sheet(firm, model, spread)
+  expect_same_board(firm, model, spread)
+  for crew in ["North", "South"] { expect_same_crew(firm, model, spread, crew) }
+}
+
+fn expect_same_drawing(firm: Firm, model: Model, spread: Spread) {
+  nodes = firm.client(model.present()[0]).send(Server.network.of_briefing(spread.id)).nodes
+  expect nodes.map(node => node.name) == names.filter(name => {
+    model.audience(spread).has(name)
+      or name == spread.writer
+      or names.any(it => spread.told.has((name, it)))
+  })
+
+  for node in nodes {
+    expect node.standing.step().map(step => Int(step)) == spread.distance(node.name)
+  }
+}
+
+fn expect_same_sheet(firm: Firm, model: Model, spread: Spread) {
+  sheet = firm.client("Mo").send(Server.sign_off.sheet(spread.id))
+  rows = sheet.lines()[1..].map(line => line.split(',').list().map(cell => Text(cell)))
+  expect rows.map(row => row[1]) == model.audience(spread)
+  for row in rows {
+    [_, name, crew, status, step, chain, confirmed] = row else panic("a row has seven cells")
+    expect crew == (model.crews.get(name) else "No crew") and status == spread.status(name)
+    distance = spread.distance(name) else {
+      expect step == "" and chain == "" and confirmed == ""
+      continue
+    }
+
+    people = chain.split_text(" > ").list()
+    expect step == "{distance}" and confirmed != "" and people.size == distance + 1
+    expect people[0] == spread.writer and people[distance] == name
+    for i in 0..distance { expect spread.link(people[i], people[i + 1]) }
+  }
+}
+
+fn expect_same_board(firm: Firm, model: Model, spread: Spread) {
+  viewer = copy model.present()[0]
+  shown = firm.client(viewer).send(Server.board.show())
+  closed = firm.client(viewer).send(Server.board.closed(1)).briefings
+  listed = if spread.is_open() { shown.briefings } else { closed }
+  expect shown.briefings.size == model.spreads.count(it => it.is_open())
+  expect closed.size == model.spreads.count(it => not it.is_open())
+
+  tally = listed.first_where(it => it.id == spread.id)?.tally else panic("it isn't listed")
+  audience = model.audience(spread)
+  expect [tally.step_1, tally.step_2, tally.step_3]
+    == [1, 2, 3].map(step => audience.count(it => spread.distance(it) == step))
+  expect [tally.waiting, tally.cut_off, tally.untold]
+    == ["yet to confirm", "chain broken", "not told"].map(
+      why => audience.count(it => spread.status(it).ends_with(why))
+    )
+
+  expect shown.pending.filter(it => it.briefing_id == spread.id).map(it => it.teller).sorted()
+    == spread.tellers_of(viewer).filter(it => spread.is_open() and not spread.link(it, viewer))
+}
+
+fn expect_same_crew(firm: Firm, model: Model, spread: Spread, crew: Str) {
+  (mo, id) = (firm.client("Mo"), crew_id(firm, crew) else panic("it's a crew"))
+  on_crew = names.filter(name => model.crews.get(name) == crew)
+  expect mo.send(Server.crew_cover.overview()).first_where(it => it.id == id)?.uncovered
+    == on_crew.count(name => model.spreads.any(it => it.is_open() and it.distance(name) is none))
+
+  briefings = mo.send(Server.crew_cover.show(id)).briefings
+  expect briefings.any(it => it.id == spread.id) == spread.is_open()
+  shown = briefings.first_where(it => it.id == spread.id) else return
+  expect shown.gaps.map(gap => gap.person.name) == on_crew.filter(it => spread.distance(it) is none)
+  for gap in shown.gaps {
+    expect gap.told_by.sorted()
+      == spread.tellers_of(gap.person.name).filter(it => spread.is_near(it))
+  }
+
+  able =
+    model.present().filter(it => spread.is_near(it)).sorted_by(it => spread.distance(it) else 3)
+  expect shown.tellers.on_crew.map(it => it.name) == able.filter(it => on_crew.has(it))
+  expect shown.tellers.elsewhere.map(it => it.name) == able.filter(it => not on_crew.has(it))
+}
+
+// Random tellings seldom make a long chain, so each briefing begins with two.
+fn set_up() -> (Firm, Model) {
+  var firm = Firm()
+  firm.hire("Max", none)
+  firm.client("Mo").send(Server.people.set_role(firm.id("Max"), :manager))
+  var spreads: List<Spread> = [
+    Spread { id: firm.briefing, writer: "Mo" },
+    Spread { id: written(firm.client("Max"), "Ties"), writer: "Max" },
+  ]
+
+  for edit spread in spreads {
+    firm.briefing = spread.id
+    for chain in [[spread.writer, "Fay", "Ann", "Ed"], [spread.writer, "Cy", "Di", "Bo"]] {
+      for i in 0..3 {
+        firm.tell("{chain[i]}>{chain[i + 1]}")
+        spread.told[(chain[i], chain[i + 1])] = true
+      }
+    }
+  }
+
+  var crews = Map<Text, Text>()
+  for name in ["Fay", "Ann", "Bo"] { crews[name] = "North" }
+  for name in ["Cy", "Di", "Ed"] { crews[name] = "South" }
+  for name in ["Mo", "Max"] { crews[name] = "No crew" }
+  (firm, Model { crews, spreads })
 }
 
 test "the server agrees with a plain model" with scenarios {
-  set_time_limit(120s)
+  set_time_limit(5m)
   seed = each(0..12)
   play(() => {
-    // Random tellings seldom make a long chain, so it begins with two.
-    firm = Firm()
-    var model = Model {}, dice = random.new(u64(seed))
-    for chain in [["Mo", "Fay", "Ann", "Ed"], ["Mo", "Cy", "Di", "Bo"]] {
-      for i in 0..3 {
-        firm.tell("{chain[i]}>{chain[i + 1]}")
-        model.told[(chain[i], chain[i + 1])] = true
-      }
-    }
-
-    for _ in 0..40 {
-      pair = (names[dice.below(names.size)], names[dice.below(names.size)])
-      for _ in 0..=dice.below(2) {
-        take_turn(firm, edit model, pair.0, pair.1, is_mistake: dice.below(4) == 0)
-        expect_same(firm, model)
-      }
+    var (firm, model) = set_up()
+    var dice = random.new(u64(seed))
+    for _ in 0..100 {
+      which = dice.below(2)
+      take_turn(edit firm, edit model, which, random_turn(edit dice, model.spreads[which]))
+      for spread in model.spreads { expect_same(firm, model, spread) }
     }
   })
 }

@@ -37,6 +37,12 @@ pub fn Firm.hire(edit self, name: Str, crew_id: Text?, is_foreman: Bool = false)
   @people[name] = invited(name, crew_id, is_foreman)
 }
 
+// Leaving signed them out, so they sign in again.
+pub fn Firm.bring_back(edit self, name: Str) {
+  @client("Mo").send(Server.people.bring_back(@id(name)))
+  @people[name] = (signed_in(name), @id(name))
+}
+
 pub fn Firm.client(self, name: Str) -> TestClient { copy @people[name].0 }
 pub fn Firm.id(self, name: Str) -> Text { copy @people[name].1 }
 
