@@ -1,7 +1,7 @@
 // Plays random histories on the real server, and compares all that it says with a slow model that's
 // written from the brief and NOTES.md alone. Mo and Max are managers, and each has written a
 // briefing.
-import calls { Edit }
+import calls { CallError, Edit }
 import random
 import server/scenarios
 import ./board
@@ -141,9 +141,20 @@ fn take_turn(edit firm: Firm, edit model: Model, which: Int, turn: Turn) {
     }
     :ask(name) => if model.crews.has(name) {
       is_allowed = spread.is_open() and not spread.tellers_of(name).is_empty()
-      expect (firm.client(name).send(Server.questions.ask(spread.id, "Why?")) fails _) != is_allowed
+      expect is_accepted(() => firm.client(name).send(Server.questions.ask(spread.id, "Why?")))
+        == is_allowed
     }
   }
+}
+
+// If only a rule stopped it, the caller gets a server error and no reason, so that fails the test.
+fn is_accepted(call: fn() fails CallError) -> Bool {
+  call() catch refusal {
+    expect refusal.kind is :forbidden | :invalid | :signed_out
+    return false
+  }
+
+  true
 }
 
 fn crew_id(firm: Firm, crew: Str) -> Text? {
@@ -164,7 +175,7 @@ fn record(firm: Firm, edit model: Model, which: Int, teller: Str, listener: Str)
     and spread.is_near(teller)
     and listener != teller
     and model.audience(spread).has(listener)
-  expect (firm.record(teller, listener) fails _) != is_allowed
+  expect is_accepted(() => firm.record(teller, listener)) == is_allowed
   if is_allowed { model.spreads[which].told[(teller, listener)] = false }
 }
 
@@ -181,12 +192,12 @@ fn answer(firm: Firm, edit model: Model, which: Int, teller: Str, listener: Str,
   match ending {
     :confirm(_) => {
       is_allowed = is_listener and (was_confirmed or before.is_open())
-      expect (firm.confirm(caller, id) fails _) != is_allowed
+      expect is_accepted(() => firm.confirm(caller, id)) == is_allowed
       if is_allowed { model.spreads[which].told[(teller, listener)] = true }
     }
     :deny(_) => {
       is_allowed = is_listener and not was_confirmed
-      expect (firm.client(caller).send(Server.tellings.deny(id)) fails _) != is_allowed
+      expect is_accepted(() => firm.client(caller).send(Server.tellings.deny(id))) == is_allowed
       if is_allowed { model.spreads[which] = after }
     }
     :cancel(_) => {
@@ -196,7 +207,7 @@ fn answer(firm: Firm, edit model: Model, which: Int, teller: Str, listener: Str,
         == losers
       is_allowed = model.crews.has(caller)
         and (caller == teller or caller == listener or caller is "Mo" | "Max")
-      expect (firm.cancel(caller, id) fails _) != is_allowed
+      expect is_accepted(() => firm.cancel(caller, id)) == is_allowed
       if is_allowed { model.spreads[which] = after }
     }
   }
