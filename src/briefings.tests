@@ -1,3 +1,5 @@
+import calls { Seen }
+import tasks
 import test_tabs { css }
 import time
 import server/scenarios { TestClient, kill, start, wait }
@@ -7,6 +9,7 @@ import ./firm { Firm }
 import ./main { play }
 import ./people { invited }
 import ./reading
+import ./tellings
 
 pub fn details(title: Str, due: Str = "") -> Details {
   script = "Check the tag.\n\nClip on above four meters."
@@ -30,6 +33,37 @@ test "a briefing can be due today, but not on a day that has passed" with scenar
     _ = written(manager, "Ties", due: "2027-03-01")
     expect written(manager, "Wind", due: "2027-02-27") fails e
       and e.message == "That date has already passed."
+  })
+}
+
+test "a day isn't past until it's over in every time zone, at noon UTC on the next" with scenarios {
+  play(() => {
+    manager = signed_in("admin")
+    wait(2h + 55m)
+    _ = written(manager, "Ties", due: "2027-02-28")
+    wait(10m)
+    expect written(manager, "Wind", due: "2027-02-28") fails e
+      and e.message == "That date has already passed."
+  })
+}
+
+test "if a correction races the first telling, just one of them wins" with scenarios {
+  play(() => {
+    simulate(only: [], () => {
+      ((_, ann_id), mo) = (invited("ann"), signed_in("admin"))
+      id = written(mo, "Ties")
+      telling = Server.tellings.record(id, Seen.of(details("Ties").wording), Set.of([ann_id]))
+      rewording = Server.briefings.update(id, Edit.of(details("Ties"), details("Wind")))
+      statuses = tasks.map_index(2, i => {
+        if i == 0 { mo.post_call(telling).status() } else { mo.post_call(rewording).status() }
+      })
+
+      (was_told, was_reworded) = (statuses[0] < 300, statuses[1] < 300)
+      expect was_told != was_reworded and statuses.all(status => status < 500)
+      saved = mo.send(Server.briefings.to_edit(id))
+      expect saved.are_words_fixed == was_told
+      expect saved.details == details(if was_told { "Ties" } else { "Wind" })
+    })
   })
 }
 

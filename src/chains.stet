@@ -18,6 +18,11 @@ pub data Telling {
 pub fn Telling.counts(self) -> Bool { @confirmed_at is not none and @canceled is none }
 pub fn Telling.is_waiting(self) -> Bool { @confirmed_at is none and @canceled is none }
 
+// This fails if the `where` above is dropped.
+pub proof fn nobody_tells_themselves(telling: Telling) {
+  claim telling.teller_id != telling.listener_id
+}
+
 // One briefing's tellings, by id.
 pub type Tellings = Map<Text, Telling>
 

@@ -42,6 +42,33 @@ test "if nobody on the crew can pass it on, others are suggested, but not anyone
   })
 }
 
+test "only the eight nearest the manager are suggested from other crews" {
+  set_time_limit(120s)
+  play(() => {
+    var firm = Firm("Mo>Fay Fay>Ann Mo>Bo")
+    for name in ["Gus", "Hal", "Ivy", "Jo", "Kit"] {
+      firm.hire(name, none)
+      firm.tell("Mo>{name}")
+    }
+
+    tab = firm.open("Cy", "/crews/{firm.south}")
+    expect tellers(tab).map(tag => Text(tag.cut(' ').0))
+      == ["Mo", "Bo", "Fay", "Gus", "Hal", "Ivy", "Jo", "Kit"]
+    expect tab.is_visible("and 1 more")
+  })
+}
+
+test "a briefing that the whole crew has heard comes last, even if it's the newest" {
+  play(() => {
+    var firm = Firm()
+    ties = copy firm.briefing
+    firm.briefing = written(firm.client("Mo"), "Ties")
+    firm.tell("Mo>Fay Mo>Ann Mo>Bo")
+    shown = firm.client("Fay").send(Server.crew_cover.show(firm.north))
+    expect shown.briefings.map(it => it.id) == [ties, firm.briefing]
+  })
+}
+
 test "a crew's page is for its own foreman and the managers" {
   play(() => {
     firm = Firm()

@@ -1,5 +1,6 @@
 import test_tabs { css }
 import server/scenarios { TestClient, anonymous, checkpoint }
+import ./account
 import ./account { mailed_code, signed_in }
 import ./firm { Firm }
 import ./main { play }
@@ -49,6 +50,18 @@ test "a manager can disable another, even the first, but not themselves" with sc
     ann.send(Server.people.mark_left(account_of(ann, "admin").id))
     expect first.send(Server.people.list()) fails e and e.kind is :signed_out
     expect ann.send(Server.people.mark_left(ann_id)) fails e and e.kind is :forbidden
+  })
+}
+
+test "someone who has left can't sign in until they're brought back" with scenarios {
+  play(() => {
+    ((_, ann_id), manager) = (invited("ann"), signed_in("admin"))
+    signing_in = Server.account.sign_in("ann@example.com", "a-password")
+    manager.send(Server.people.mark_left(ann_id))
+    expect anonymous().send(signing_in) fails e and e.kind is :forbidden
+    expect invited("ann") fails e and e.code == "taken"
+    manager.send(Server.people.bring_back(ann_id))
+    anonymous().send(signing_in)
   })
 }
 

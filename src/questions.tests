@@ -63,6 +63,25 @@ test "the board counts what a manager has to answer, and each asker's own answer
   })
 }
 
+test "the unanswered come first, a shared answer is listed once, and it can be unshared" {
+  play(() => {
+    firm = Firm("Mo>Ann Mo>Bo")
+    for text in ["Why?", "When?"] { ask_as(firm, "Ann", text) }
+    (mo, id) = (firm.client("Mo"), copy seen_by(firm, "Ann").asked[0].id)
+    shared = Answer { text: "Wind.", is_shared: true }
+    _ = mo.send(Server.questions.answer(firm.briefing, id, Edit.of(none, some(shared))))
+    for name in ["Ann", "Mo"] {
+      seen = seen_by(firm, name)
+      expect seen.asked.map(it => it.text) == ["When?", "Why?"] and seen.shared.is_empty()
+    }
+
+    expect seen_by(firm, "Bo").shared == [SharedAnswer { question: "Why?", answer: "Wind." }]
+    unsharing = Edit.of(some(shared), some(Answer { ..shared, is_shared: false }))
+    _ = mo.send(Server.questions.answer(firm.briefing, id, unsharing))
+    expect seen_by(firm, "Bo") == Questions { asked: [], shared: [], may_ask: true }
+  })
+}
+
 test "a question goes to the manager, and reaches the others only once it's shared" {
   set_time_limit(120s)
   play(() => {

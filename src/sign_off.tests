@@ -1,7 +1,9 @@
+import calls { Edit }
 import test_tabs
 import server/scenarios { wait }
 import ./firm { Firm }
 import ./main { play }
+import ./people { Profile, account_of }
 
 with scenarios
 
@@ -26,6 +28,28 @@ test "the sheet has a row for everyone, with the chain that covers them" with te
       "Ties,Ed,South,Not covered: yet to confirm,,,",
       "Ties,Fay,North,Covered,2,Mo > Ann > Fay,2027-03-01T09",
     ]
+  })
+}
+
+test "the sheet's time is when the listener confirmed, and not when it was recorded" {
+  play(() => {
+    firm = Firm("Mo?Ann")
+    wait(2h)
+    firm.confirm("Ann", firm.telling("Mo", "Ann"))
+    sheet = firm.client("Mo").send(Server.sign_off.sheet(firm.briefing))
+    expect sheet.lines()[1].starts_with("Ties,Ann,North,Covered,1,Mo > Ann,2027-03-01T11:00:")
+  })
+}
+
+test "a name can't shift the sheet's columns, or run as a formula" {
+  play(() => {
+    firm = Firm()
+    (mo, name) = (firm.client("Mo"), "=1,North,Covered")
+    ann = account_of(mo, "Ann").profile
+    _ = mo.send(Server.people.update(firm.id("Ann"), Edit.of(ann, Profile { ..ann, name })))
+    sheet = mo.send(Server.sign_off.sheet(firm.briefing))
+    rows = csv.rows(sheet, ',') catch _ { panic("the sheet is well formed") }
+    expect rows[1] == ["Ties", "'{name}", "North", "Not covered: not told", "", "", ""]
   })
 }
 

@@ -141,6 +141,13 @@ test "a listener works here, and didn't write the briefing" {
     == "a listener works here, and didn't write the briefing"
 }
 
+// An index keeps this rule, since the store saves no change that has a conflict.
+test "a teller has one telling to each listener, unless the earlier one was canceled" {
+  (telling, is_refused) = each(("ann?bo", true), ("ann?di", true), ("mo?di", false))
+  added = copy tellings_from(telling).values()[0]
+  expect sample_state(is_closed: false).tellings.has_conflict("new", added) == is_refused
+}
+
 test "nobody confirms for someone else" {
   rule = "nobody confirms for someone else"
   expect broken_by("di", db => put(edit db, "ann?di", "ann>di")) == ""
