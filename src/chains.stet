@@ -147,6 +147,8 @@ pub proof fn canceling_uncovers_exactly(
     == (steps_from(before, manager).has(person) and not relying_on(before, manager, id).has(person))
 
   more_tellings_keep_a_chain(after, before, manager, person, 3)
+
+  // The same tellings count afterward as would without this one, so the chains are the same.
   more_tellings_keep_a_chain(after, without(before, id), manager, person, 3)
   more_tellings_keep_a_chain(without(before, id), after, manager, person, 3)
 }

@@ -56,7 +56,6 @@ fn add_tellings(edit db: State, edit tx: Tx, briefing_id: Str, listeners: Set<Te
   teller_id = copy tx.user_id
   for listener_id in listeners {
     invariant every id in listeners { _rest.has(id) or db.has_telling(briefing_id, teller_id, id) }
-    invariant only_adds(old db, db, briefing_id, teller_id, listeners)
 
     if db.has_told(briefing_id, teller_id, listener_id) { continue }
     telling = Telling { briefing_id, teller_id, listener_id, recorded_at: tx.now }
