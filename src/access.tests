@@ -60,6 +60,23 @@ test "nobody but its asker and the managers can tell what a question says" with 
   })
 }
 
+// privacy.stet can't see the ids that later rows are given, which might count the hidden ones.
+test "no reply shows that a private question was asked at all" with scenarios {
+  set_time_limit(5m)
+  two_worlds.run(play, worlds => {
+    firm = Firm("Mo>Fay Fay>Ann")
+    ann = firm.client("Ann")
+    _ = worlds.secretly(
+      owner: ann,
+      outsiders: [firm.client("Fay"), anonymous()],
+      () => ann.post_call(Server.questions.ask(firm.briefing, "Is Fay right?")),
+    )
+
+    firm.tell("Ann?Fay")
+    firm.client("Fay").send(Server.tellings.deny(firm.telling("Ann", "Fay")))
+  })
+}
+
 test "nobody can tell who asked a question that's been shared" with scenarios {
   set_time_limit(5m)
   two_worlds.run(play, worlds => {

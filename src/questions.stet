@@ -48,6 +48,15 @@ export mutation ask(
   text: QuestionText,
 ) {
   claim succeeds == ((old db).is_open(briefing_id) and (old db).is_listener(briefing_id, user.id))
+  claim if succeeds {
+    any id: Text {
+      (old db).question_row(briefing_id, id) is none
+        and db.question_row(briefing_id, id)?.owner == user.id
+    }
+  }
+
+  // Nothing of it is copied to another table, where privacy.stet wouldn't look for it.
+  claim (old db).differs_only_in_questions(db)
 
   _ = access.briefing(db, user, briefing_id)
   if access.asking_refusal(db, user, briefing_id) is some(reason) { fail calls.forbidden(reason) }
@@ -63,6 +72,8 @@ export mutation answer(
   id: Text,
   change: Edit<Answer?>,
 ) -> Answer? {
+  claim (old db).differs_only_in_questions(db)
+
   (asker_id, question) = access.question_to_answer(db, user, briefing_id, id)
   given = change.over(question.answer) else fail calls.invalid("Write an answer.")
   db.save_question(briefing_id, id, asker_id, Question { ..question, answer: given })

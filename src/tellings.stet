@@ -82,6 +82,12 @@ spec fn only_adds(
   }
 }
 
+spec fn changes_only(before: State, after: State, id: Text) -> Bool {
+  every other_id: Text {
+    other_id == id or identical(before.tellings.row(other_id), after.tellings.row(other_id))
+  }
+}
+
 export mutation confirm(user: User, edit db: State, edit tx: Tx, id: Text) {
   claim succeeds
     == ((old db).tellings.row(id) is some(was)
@@ -92,6 +98,8 @@ export mutation confirm(user: User, edit db: State, edit tx: Tx, id: Text) {
   claim if succeeds {
     db.tellings.row(id) is some(now) and now.confirmed_at is not none and now.canceled is none
   }
+
+  claim changes_only(old db, db, id)
 
   telling = access.telling(db, user, id, :answer)
   if telling.canceled is some(cancellation) {
@@ -112,6 +120,7 @@ export mutation deny(user: User, edit db: State, edit tx: Tx, id: Text) {
       and (was.confirmed_at is none or was.canceled is not none))
 
   claim if succeeds { db.tellings.row(id)?.canceled is not none }
+  claim changes_only(old db, db, id)
 
   // It gives no warning, so it mustn't uncover anyone.
   claim if succeeds and db.tellings.row(id) is some(denied) {
@@ -185,6 +194,7 @@ export mutation cancel(user: User, edit db: State, edit tx: Tx, seen: Seen<Impac
   }
 
   claim if succeeds { db.tellings.row(seen.value.id)?.canceled is not none }
+  claim changes_only(old db, db, seen.value.id)
 
   // Of the people who have to hear the briefing, it uncovers just those whom the warning named.
   claim if succeeds and (old db).tellings.row(seen.value.id) is some(was) and was.canceled is none {
