@@ -1,4 +1,6 @@
 // Where everyone stands with one briefing. Every screen gets its figures from here.
+part coverage_lemmas
+
 import unicode
 import server/backend { User }
 import ../share/steps { Standing, Step, Tally, can_pass_on, max_steps }
@@ -71,11 +73,6 @@ fn by_listener(tellings: Tellings) -> Map<Text, Tellings> {
   }
 
   heard
-}
-
-pub proof fn standing_is_right(cover: Coverage, db: State, person_id: Str) {
-  require cover.is_of(db)
-  claim cover.standing(person_id) == db.standing(cover.briefing_id, person_id)
 }
 
 // The newest comes first.
@@ -250,43 +247,6 @@ pub spec fn counts_just(
     and tally.uncovered() == db.headcount(
       (id, person) => is_wanted(id, person) and not db.has_chain(briefing_id, id, 3)
     )
-}
-
-pub proof fn tally_is_right(
-  db: State,
-  briefing_id: Str,
-  listed: [Colleague],
-  is_wanted: fn(Text, state.Person) -> Bool,
-) {
-  require lists_just(db, briefing_id, listed, is_wanted)
-  claim if tally(listed) returns counted { counts_just(db, briefing_id, counted, is_wanted) }
-
-  size_is_headcount(
-    db,
-    briefing_id,
-    listed.filter(it => it.standing is :covered(1..=3)),
-    (id, person) => is_wanted(id, person) and db.distance(briefing_id, id) is some(1..=3),
-  )
-  size_is_headcount(
-    db,
-    briefing_id,
-    listed.filter(it => it.standing is not :covered(_)),
-    (id, person) => is_wanted(id, person) and not db.has_chain(briefing_id, id, 3),
-  )
-}
-
-proof fn size_is_headcount(
-  db: State,
-  briefing_id: Str,
-  listed: [Colleague],
-  is_wanted: fn(Text, state.Person) -> Bool,
-) {
-  require lists_just(db, briefing_id, listed, is_wanted)
-  claim listed.size == db.headcount(is_wanted)
-
-  spec rows = db.people.entries().filter(((id, person)) => is_wanted(id, person))
-  pigeonhole(listed, it => it.id, rows.map(row => row.0))
-  pigeonhole(rows, row => row.0, listed.map(it => it.id))
 }
 
 // Who could tell someone on a crew. Each list begins with those nearest the manager.
