@@ -33,6 +33,7 @@ pub data Summary {
 
 pub spec fn Summary.is_right(self, db: State, user: User) -> Bool {
   coverage.counts_just(db, @id, @tally, (id, _) => db.has_to_hear(@id, id))
+    and db.briefings.row(@id)?.wording.title == @title
     and @my_standing == db.standing(@id, user.id)
 }
 
@@ -41,6 +42,10 @@ pub data Board { pending: List<Pending>, briefings: List<Summary> }
 export query show(user: User, db: State) -> Board {
   claim if succeeds {
     every summary in result.briefings { summary.is_right(db, user) }
+  }
+
+  claim succeeds and every id: Text {
+    db.is_open(id) == any summary in result.briefings { summary.id == id }
   }
 
   open = coverage.of_open_briefings(db, user)
@@ -67,6 +72,8 @@ export query closed(user: User, db: State, page: Size) -> ClosedPage {
 pub fn summarize_all(db: State, user: User, covers: [Coverage]) -> List<Summary> {
   proved require every cover in covers { cover.is_of(db) }
   claim every summary in result { summary.is_right(db, user) }
+  claim result.size == covers.size
+    and every i, cover in covers { result[i].id == cover.briefing_id }
   claim result.size == covers.size and every i, cover in covers {
     summarize(db, user, cover) returns _ and identical(result[i], summarize(db, user, cover))
   }

@@ -16,11 +16,12 @@ pub data CrewBriefing { key id: Text, summary: Summary, gaps: List<Gap>, tellers
 
 pub data CrewCover { name: Text, site: Text, foremen: List<Text>, briefings: List<CrewBriefing> }
 
-// The foreman's two lists have just the right people.
+// The foreman's two lists have just the right people, under the right title and counts.
 spec fn CrewBriefing.is_right(self, db: State, crew_id: Text) -> Bool {
   coverage.lists_just(db, @id, @gaps.map(gap => gap.person), (id, person) => {
     person.crew_id == crew_id and db.has_to_hear(@id, id) and not db.has_chain(@id, id, 3)
   })
+    and db.briefings.row(@id)?.wording.title == @summary.title
     and @tellers.are_right(db, @id, crew_id)
     and coverage.counts_just(
       db,
@@ -63,7 +64,10 @@ fn crew_briefings(
   covers: [Coverage],
   summaries: [Summary],
 ) -> List<CrewBriefing> {
-  proved require summaries.size == covers.size and every cover in covers { cover.is_of(db) }
+  proved require summaries.size == covers.size and every i, cover in covers {
+    cover.is_of(db) and summaries[i].title == cover.briefing.wording.title
+  }
+
   claim every listed in result { listed.is_right(db, crew_id) }
   claim every id: Text {
     (any cover in covers { cover.briefing_id == id }) == any listed in result { listed.id == id }
@@ -75,7 +79,7 @@ fn crew_briefings(
 }
 
 fn for_crew(db: State, crew_id: Str, cover: Coverage, summary: Summary) -> CrewBriefing {
-  proved require cover.is_of(db)
+  proved require cover.is_of(db) and summary.title == cover.briefing.wording.title
   claim result.id == cover.briefing_id and result.is_right(db, crew_id)
 
   on_crew = cover.audience(db).filter(person => person.crew_id == crew_id)
