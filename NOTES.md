@@ -45,7 +45,7 @@ The brief is silent on these. Each has the answer that the app gives today.
 - The tellers who are suggested are those on the same crew. If there are none, it's the eight from elsewhere who are nearest the manager.
 - A listener can ask a question before they confirm. A shared answer is shown to tellers beside the words.
 - A listener who says "I didn't hear it" cancels that telling. The teller can record a new one.
-- Before a telling is canceled, the app names everyone who would be uncovered. If that list changes meanwhile, it asks again.
+- Before a telling is canceled, the app names everyone who would be uncovered. If those people change meanwhile, even for others of the same name, it asks again.
 - A mistaken telling can be canceled even after its briefing has been closed.
 - Someone who has been invited is counted, and can be told, before they first sign in.
 - Someone who has left is taken off their crew, and has to be given one again if they come back. They can't sign in or be told, and aren't counted or suggested as a teller. What they told others still counts.

@@ -12,32 +12,52 @@ Open http://127.0.0.1:8080, and sign in with those as the safety manager. Add a 
 `stet prove` checks the proofs, and `stet test --scripts` runs the tests. Those need Node 22.15 or later, Python 3.9 or later, and Chromium.
 
 ## What's proved
-For any set of tellings (src/chains.stet):
-- Someone is covered exactly when a chain of three or fewer confirmed, uncanceled tellings leads to them from the manager, and their step is the length of the shortest.
-- Canceling a telling uncovers exactly those who are left without such a chain, and never covers anyone.
+Someone is *covered* when three or fewer confirmed, uncanceled tellings of a briefing lead to them from its writer, and their *step* is the length of the shortest such chain. src/meaning.stet says that in terms of the saved rows, and the claims are written against it.
 
-For every mutation, and checked again at each write (src/rules.stet):
+**What the server says,** whatever is saved:
+- A crew's page has every open briefing. For each, it lists exactly those on the crew who are uncovered. It also lists exactly those who could tell them, on the crew and elsewhere: everyone who still works here and is at step 2 or nearer.
+- The sign-off sheet has one row for each person who has to hear the briefing. It says "Covered" exactly when they are, with their step and a shortest chain.
+- The warning before a cancellation names exactly those who have to hear the briefing and would be left without a chain. Among those who have to hear it, canceling uncovers just the people who were named. It never covers anyone, and "I didn't hear it" uncovers nobody.
+- The board has every open briefing. How many are covered and uncovered is right there, among the closed ones, at the top of a briefing's screen and on a crew's page. So is each person's standing in the drawing, and the reader's own on the board and the briefing's screen.
+- A crew is counted as having nobody uncovered exactly when everyone on it is covered for every open briefing.
+
+**How saved data may change,** for every mutation, and checked again at each write (src/rules.stet):
 - Nobody confirms for someone else, or records a telling in another's name.
-- A new telling's teller has a confirmed chain of two steps or fewer.
+- A new telling's teller has a confirmed chain of two steps or fewer. Its listener works here, and is neither its teller nor the briefing's writer.
 - Only its teller, its listener or a manager cancels a telling. It's never erased or rewritten.
-- Only a manager changes people, crews and briefings, or answers a question.
-- A briefing's words are fixed once it has been told, and a closed one takes no tellings, confirmations or questions.
+- Only a manager changes people, crews and briefings, or answers a question. A person's crew exists.
+- A briefing is never erased and keeps its writer, and its words are fixed once it has been told.
+- A closed briefing takes no tellings, confirmations or questions. It's closed with just the people who had to hear it, and they don't change until it's reopened.
 - Only a listener asks a question, in their own name, and it stays as they asked it.
 
-The last two rest on small lookups of whether a briefing is told or closed and who its listeners are. Those are only tested. The rules say what's refused, so it's also only tested that what they allow goes through.
+The lookups that these rules share with the mutations, such as whether a briefing is open, have claims of their own.
 
-A question's text can only be read through two functions in src/access.stet, and by the rules. It's proved that one answers just for its asker and the managers, and the other just once it's shared. The proofs take Stet's store and accounts on trust.
+**What's accepted.** A valid telling, confirmation, denial or question is accepted and saved, and each of those mutations claims exactly when. So is a cancellation whose warning is still current. A crew's page goes to just its foreman and the managers, and the sheet to just the managers.
+
+**Private questions** (src/privacy.stet). For anyone but a manager, no query's reply or refusal depends on who asked someone else's question. Unless it's shared, none depends on what it says, its answer, or whether it exists. The same goes for the replies to asking and answering, and neither copies a question to another table. The compiler checks that other modules find a question only through src/access.stet.
+
+### Where the proofs stop
+- They end at what a query returns, and for the sheet, at its rows. They don't cover the page, or writing the CSV file.
+- They're about calls that return, so they don't rule out a panic, as on a telling whose teller has no row.
+- They take Stet's store and accounts on trust, including who the caller is and that `Staff` is a manager.
+- The rules are about changes. Of rows that another release saved, a start only checks that each person's crew exists.
+- src/privacy.stet lists today's exports by hand. It says nothing of how long a reply takes, or of open screens refreshing when something is saved.
 
 ## What's only tested
-- Everything that the screens and the sign-off sheet make of those steps: the counts, the drawing, the foreman's lists and the names in the warning before a cancellation. Page tests read them back, and src/coverage.tests compares the server with a plain model over random histories.
-- That no reply gives away a private question, who asked a shared one, or an email address, and that workers, visitors and leavers are refused what isn't theirs (src/access.tests).
+- The rest of what the screens show: the order of each list, the counts at each step and for each crew, who is drawn and the arrows, the reader's own chain, what's waiting to be confirmed, and the sheet's other cells. Page tests read them back.
+- That the parts fit together. src/coverage.tests compares the server with a plain model over random histories, which have two managers, leavers, closings, denials and callers who aren't allowed.
+- That a question's words reach its asker and the managers, and everyone once it's shared. src/access.tests also looks for a leak of one on the whole server.
+- That no reply gives away an email address, and that workers, visitors and leavers are refused the managers' other routes (src/access.tests).
+- That a manager's valid changes go through, the limit on due dates, and that someone who has left can't sign in.
 - Screens that are out of date, races, lost replies, crashes and restarts.
 - A firm of 300 with ten open briefings, on the built server (test/large_firm.py).
+
+That a teller has just one standing telling to each listener isn't proved. A unique index checks it at each write.
 
 The app can't know that anything was really said aloud. It knows that two accounts agree that it was.
 
 ## Reading the code
-Start with src/chains.stet, which is the brief's rule. src/state.stet has what's saved, src/rules.stet how it may change, and src/access.stet who may see and do what. src/coverage.stet turns steps into what the screens show. Most other files in src/ export what the screens in site/src/ call.
+Start with src/chains.stet, which is the brief's rule. src/state.stet has what's saved, src/rules.stet how it may change, and src/access.stet who may see and do what. src/coverage.stet turns steps into what the screens show. src/meaning.stet and src/privacy.stet are only for proofs. Most other files in src/ export what the screens in site/src/ call.
 
 The page uses Stet's look, data_table, zoomable, tree_view, dialog, menus, tabs and toasts. It leaves out combobox's MultiSelect for choosing listeners, since large boxes to tick are easier in gloves than typing, and show who still needs telling. The drawing is its own SVG, because tree_view can't show a second telling to the same person. A phone gets tree_view in its place.
 
