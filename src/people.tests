@@ -1,7 +1,8 @@
 import test_tabs { css }
-import server/scenarios { TestClient, anonymous, checkpoint }
+import server/scenarios { TestClient, anonymous, checkpoint, wait }
 import ./account
 import ./account { mailed_code, signed_in }
+import ./crews { added_crew }
 import ./firm { Firm }
 import ./main { play }
 import ./people
@@ -142,5 +143,52 @@ test "someone who has been invited is counted, until the invitation is withdrawn
     expect not office.is_visible("Change Gus")
     office.click("Briefings")
     expect office.is_visible("0 of 6 covered")
+  })
+}
+
+test "an address that's been invited can't be given to someone else" with scenarios, test_tabs {
+  play(() => {
+    (mo, since) = (signed_in("admin"), checkpoint())
+    mo.send(Server.people.invite("smiths@example.com", Profile { name: "Gus" }))
+    gus_code = mailed_code("smiths", since)
+    office = mo.open_tab("/people")
+    office.click("Invite someone")
+    office.type("Full name", "Hal")
+    office.type("Email", each("smiths@example.com", "Smiths@Example.com"))
+    office.click("Send the invitation")
+    expect account_of(mo, "smiths").profile.name == "Gus"
+    expect office.is_visible("Gus has already been invited at that address.")
+    anonymous().send(Server.reset.set_password(gus_code, "a-password"))
+  })
+}
+
+// Mo sends Gus a new invitation, and the request is held up while `meanwhile` runs.
+fn invite_again_slowly(mo: TestClient, meanwhile: fn(Account)) {
+  mo.send(Server.people.invite("gus@example.com", Profile { name: "Gus" }))
+  office = mo.open_tab("/people")
+  office.click("Change Gus")
+  office.set_network(:late_request(5s))
+  office.click("Send a new invitation")
+  meanwhile(account_of(mo, "gus"))
+  wait(20s)
+}
+
+test "a new invitation doesn't undo a move to a crew" with scenarios, test_tabs {
+  play(() => {
+    mo = signed_in("admin")
+    moved = Profile { name: "Gus", crew_id: added_crew(mo, "North") }
+    invite_again_slowly(mo, gus => {
+      _ = mo.send(Server.people.update(gus.id, Edit.of(gus.profile, moved)))
+    })
+
+    expect account_of(mo, "gus").profile == moved
+  })
+}
+
+test "a new invitation doesn't undo a withdrawal" with scenarios, test_tabs {
+  play(() => {
+    mo = signed_in("admin")
+    invite_again_slowly(mo, gus => mo.send(Server.people.withdraw(gus.id)))
+    expect mo.send(Server.people.list()).map(it => it.email) == ["admin@example.com"]
   })
 }
