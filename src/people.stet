@@ -67,8 +67,17 @@ data Invitation { email: Text, profile: Profile }
 
 Invitation is backend.Change {
   fn save(self, staff: Staff, edit db: State, edit tx: Tx) {
+    claim keeps_everyone(old db, db)
+
     member = password_reset.invite(edit tx, @email, members.as_staff(staff), database)
     save_profile(edit db, member.id, @profile, has_left: false)
+  }
+}
+
+// Tellings and sheets refer to a person's row, so whoever is put in it takes over their record.
+spec fn keeps_everyone(before: State, after: State) -> Bool {
+  every id: Text {
+    before.people.row(id) is none or after.people.row(id) == before.people.row(id)
   }
 }
 
