@@ -48,6 +48,7 @@ The brief is silent on these. Each has the answer that the app gives today.
 - Before a telling is canceled, the app names everyone who would be uncovered. If those people change meanwhile, even for others of the same name, it asks again.
 - A mistaken telling can be canceled even after its briefing has been closed.
 - Someone who has been invited is counted, and can be told, before they first sign in.
+- Each person needs an email address of their own. Inviting one that's in use is refused, even if its invitation is yet to be accepted. "Send a new invitation" only replaces the link.
 - Someone who has left is taken off their crew, and has to be given one again if they come back. They can't sign in or be told, and aren't counted or suggested as a teller. What they told others still counts.
 - The people whom a closed briefing counts are listed under the crews that they're on today.
 - A due date can't be set to a day that's over in every time zone. Passing it only marks the briefing as overdue, by the reader's own calendar.

@@ -107,7 +107,9 @@ fn set_up_users(name: Str) -> Customer {
   expect signed_out.post("/_calls/sign_out", "").status() == 204
   (worker, worker_id) = invited(name, added_crew(manager, "{name}'s crew"), is_foreman: true)
   manager.send(Server.people.invite("new-{name}@example.com", Profile { name }))
-  manager.send(Server.people.withdraw(account_of(manager, "new-{name}").id))
+  newcomer_id = account_of(manager, "new-{name}").id
+  manager.send(Server.people.invite_again(newcomer_id))
+  manager.send(Server.people.withdraw(newcomer_id))
   (leaver, leaver_id) = invited_manager("left-{name}")
   for title in ["Ties at {name}", "Wind at {name}"] {
     (id, said) = (written(manager, title), Seen.of(details(title).wording))

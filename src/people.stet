@@ -55,7 +55,7 @@ export query list(staff: Staff) -> List<Account> {
   })
 }
 
-// Adds a worker, and mails them a link. Until they've used it, inviting them again sends a new one.
+// Adds a worker, and mails them a link.
 // Checking the mail settings needs a port, which a transaction can't use. So this returns `After`,
 // and Invitation's `save` is the transaction.
 export mutation invite(_: Staff, email: Text, profile: Profile) -> After<Invitation, ()> {
@@ -70,7 +70,30 @@ Invitation is backend.Change {
     claim keeps_everyone(old db, db)
 
     member = password_reset.invite(edit tx, @email, members.as_staff(staff), database)
+
+    // For an invitation that's yet to be accepted, that gave its member. Failing keeps their link.
+    if db.people.get(member.id) is some(person) {
+      fail calls.invalid("{person.name} has already been invited at that address.", field: "email")
+    }
+
     save_profile(edit db, member.id, @profile, has_left: false)
+  }
+}
+
+// Mails a new link to someone who hasn't accepted, and ends their old one.
+export mutation invite_again(_: Staff, id: Text) -> After<Reminder, ()> {
+  account_mail.check_can_send()
+  After(Reminder { id })
+}
+
+data Reminder { id: Text }
+
+Reminder is backend.Change {
+  fn save(self, staff: Staff, edit db: State, edit tx: Tx) {
+    claim keeps_everyone(old db, db)
+
+    member = tx.members.get(@id) else fail calls.not_found("That invitation has been withdrawn.")
+    _ = password_reset.invite(edit tx, member.name, members.as_staff(staff), database)
   }
 }
 

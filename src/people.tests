@@ -66,6 +66,23 @@ test "someone who has left can't sign in until they're brought back" with scenar
   })
 }
 
+test "a new invitation ends the old link, and is only for someone who hasn't accepted"
+    with scenarios {
+  play(() => {
+    (mo, since) = (signed_in("admin"), checkpoint())
+    mo.send(Server.people.invite("gus@example.com", Profile { name: "Gus" }))
+    (old_code, again) =
+      (mailed_code("gus", since), Server.people.invite_again(account_of(mo, "gus").id))
+    since_first = checkpoint()
+    mo.send(again)
+    expect anonymous().send(Server.reset.set_password(old_code, "a-password")) fails e
+      and e.code == "bad-link"
+    anonymous().send(Server.reset.set_password(mailed_code("gus", since_first), "a-password"))
+    expect mo.send(again) fails e and e.code == "taken"
+    expect signed_in("gus").send(again) fails e and e.kind is :forbidden
+  })
+}
+
 test "a foreman needs a crew, and it has to exist" with scenarios {
   play(() => {
     expect invited("ann", is_foreman: true) fails e
@@ -159,6 +176,19 @@ test "an address that's been invited can't be given to someone else" with scenar
     expect account_of(mo, "smiths").profile.name == "Gus"
     expect office.is_visible("Gus has already been invited at that address.")
     anonymous().send(Server.reset.set_password(gus_code, "a-password"))
+  })
+}
+
+test "an invitation whose reply is lost isn't refused as a second one" with scenarios, test_tabs {
+  play(() => {
+    office = signed_in("admin").open_tab("/people")
+    office.click("Invite someone")
+    office.type("Full name", "Gus")
+    office.type("Email", "gus@example.com")
+    office.set_network(:lost_reply(1))
+    office.click("Send the invitation")
+    wait(45s)
+    expect office.is_visible("Change Gus") and not office.is_visible("Send the invitation")
   })
 }
 

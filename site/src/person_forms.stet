@@ -101,7 +101,7 @@ action promote(account: Account) {
 action invite_again(account: Account) {
   overlap if running
 
-  await Server.people.invite(account.email, account.profile)
+  await Server.people.invite_again(account.id)
   toasts.show("A new invitation is on its way to {account.email}.", kind: :success)
 }
 
