@@ -210,3 +210,27 @@ test "a worker isn't offered a manager's buttons or screens" with scenarios, tes
     }
   })
 }
+
+test "a briefing isn't closed on the word that nobody is uncovered, once three people are"
+    with scenarios, test_tabs {
+  play(() => {
+    firm = Firm("Mo>Fay Fay>Ann Fay>Bo Mo>Cy Cy>Di Cy>Ed")
+    tab = firm.open_briefing("Mo")
+    tab.click("Close briefing")
+    expect tab.has_text(css("dialog"), "0 people are uncovered.")
+    firm.cancel("Fay", firm.telling("Mo", "Fay"))
+    wait(15s)
+    tab.click("Close it")
+    expect is_open(firm)
+    expect tab.is_visible("More people are uncovered now, so it hasn't been closed.")
+
+    tab.click("Close briefing")
+    expect tab.has_text(css("dialog"), "3 people are uncovered.")
+    tab.click("Close it")
+    expect not is_open(firm)
+  })
+}
+
+fn is_open(firm: Firm) -> Bool {
+  not firm.client("Mo").send(Server.reading.briefing(firm.briefing)).summary.is_closed
+}
