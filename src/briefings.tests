@@ -7,8 +7,10 @@ import ./account { signed_in }
 import ./board
 import ./firm { Firm }
 import ./main { play }
+import ./people
 import ./people { invited }
 import ./reading
+import ./sign_off
 import ./tellings
 
 pub fn details(title: Str, due: Str = "") -> Details {
@@ -233,4 +235,42 @@ test "a briefing isn't closed on the word that nobody is uncovered, once three p
 
 fn is_open(firm: Firm) -> Bool {
   not firm.client("Mo").send(Server.reading.briefing(firm.briefing)).summary.is_closed
+}
+
+type Meanwhile = cancels | is_hired | comes_back | confirms | leaves | swaps_places
+
+// The change comes while the question is open, or after it's answered and before the server hears.
+test "a briefing closes just if no more are uncovered than the manager was told"
+    with scenarios, test_tabs {
+  set_time_limit(120s)
+  (change, is_late) = (each(Meanwhile.all), each(false, true))
+  play(() => {
+    var firm = Firm("Mo>Fay Fay>Ann Mo?Bo Mo>Cy")
+    mo = firm.client("Mo")
+    mo.send(Server.people.mark_left(firm.id("Ed")))
+    tab = firm.open_briefing("Mo")
+    tab.click("Close briefing")
+    expect tab.has_text(css("dialog"), "2 people are uncovered.")
+    if is_late {
+      tab.set_network(:late_request(5s))
+      tab.click("Close it")
+    }
+
+    match change {
+      :cancels => firm.cancel("Ann", firm.telling("Fay", "Ann"))
+      :is_hired => firm.hire("Gus", none)
+      :comes_back => firm.bring_back("Ed")
+      :confirms => firm.tell("Mo>Bo")
+      :leaves => mo.send(Server.people.mark_left(firm.id("Di")))
+      :swaps_places => {
+        firm.tell("Mo>Bo")
+        firm.cancel("Cy", firm.telling("Mo", "Cy"))
+      }
+    }
+
+    wait(15s)
+    if not is_late { tab.click("Close it") }
+    sheet = mo.send(Server.sign_off.sheet(firm.briefing))
+    expect is_open(firm) == (sheet.lines().count(row => row.contains("Not covered")) > 2)
+  })
 }
