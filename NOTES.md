@@ -46,6 +46,7 @@ The brief is silent on these. Each has the answer that the app gives today.
 - A listener can ask a question before they confirm. A shared answer is shown to tellers beside the words.
 - A listener who says "I didn't hear it" cancels that telling. The teller can record a new one.
 - Before a telling is canceled, the app names everyone who would be uncovered. If those people change meanwhile, even for others of the same name, it asks again.
+- Before a briefing is closed, the app says how many are uncovered. If there are more by the time that the manager agrees, it stays open.
 - A mistaken telling can be canceled even after its briefing has been closed.
 - Someone who has been invited is counted, and can be told, before they first sign in.
 - Each person needs an email address of their own. Inviting one that's in use is refused, even if its invitation is yet to be accepted. "Send a new invitation" only replaces the link.

@@ -34,7 +34,7 @@ The lookups that these rules share with the mutations, such as whether a briefin
 
 **What's accepted.** A valid telling, confirmation, denial or question is accepted and saved, and each of those mutations claims exactly when. So is a cancellation whose warning is still current. A crew's page goes to just its foreman and the managers, and the sheet to just the managers.
 
-**What's refused.** An invitation, new or repeated, can't change the name or crew of anyone who is already listed.
+**What's refused.** An invitation, new or repeated, can't change the name or crew of anyone who is already listed. Closing a briefing is refused exactly when more people are uncovered than the call says that the manager was told.
 
 **Private questions** (src/privacy.stet). For anyone but a manager, no query's reply or refusal depends on who asked someone else's question. Unless it's shared, none depends on what it says, its answer, or whether it exists. The same goes for the replies to asking and answering, and neither copies a question to another table. The compiler checks that other modules find a question only through src/access.stet.
 

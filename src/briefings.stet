@@ -55,13 +55,32 @@ export mutation update(
   Details { wording, due }
 }
 
-export mutation set_closed(_: Staff, edit db: State, id: Text, is_closed: Bool) {
-  _ = saved(db, id)
-  if not is_closed {
-    db.closings.remove(id)
-  } else if db.is_open(id) {
-    db.closings.insert(id, state.Closing { audience: coverage.audience_of(db, id) })
+// `uncovered` is how many the manager was told are. It's fine if there are fewer by now.
+export mutation close(_: Staff, edit db: State, id: Text, uncovered: Int) {
+  claim if (old db).is_open(id) {
+    succeeds
+      == ((old db).headcount((person_id, _) => {
+        (old db).has_to_hear(id, person_id) and not (old db).has_chain(id, person_id, 3)
+      }) <= uncovered)
   }
+
+  claim if succeeds { not db.is_open(id) }
+
+  _ = saved(db, id)
+  if not db.is_open(id) { return }
+  (audience, steps) = (coverage.audience_of(db, id), db.steps_of(id))
+  people = db.people.all().to_list()
+  if people.count(((person_id, _)) => audience.has(person_id) and not steps.has(person_id))
+      > uncovered {
+    fail calls.invalid("More people are uncovered now, so it hasn't been closed.")
+  }
+
+  db.closings.insert(id, state.Closing { audience })
+}
+
+export mutation reopen(_: Staff, edit db: State, id: Text) {
+  _ = saved(db, id)
+  db.closings.remove(id)
 }
 
 // The server doesn't know the manager's time zone, so it refuses a day once that's over everywhere.

@@ -22,6 +22,12 @@ pub fn written(manager: TestClient, title: Str, due: Str = "") -> Text {
   manager.send(Server.briefings.write(details(title, due)))
 }
 
+// Closes it with however many are uncovered now.
+pub fn close_as(manager: TestClient, id: Str) {
+  uncovered = manager.send(Server.reading.briefing(id)).summary.tally.uncovered()
+  manager.send(Server.briefings.close(id, uncovered))
+}
+
 test "a worker can't write a briefing" with scenarios {
   play(() => {
     expect written(invited("ann").0, "Ties") fails e and e.kind is :forbidden
@@ -111,9 +117,8 @@ test "a closed briefing takes no tellings or confirmations, but a mistake can be
     with scenarios {
   play(() => {
     firm = Firm("Mo>Ann Mo?Bo Mo>Cy")
-    closing = Server.briefings.set_closed(firm.briefing, true)
-    expect firm.client("Fay").send(closing) fails e and e.kind is :forbidden
-    firm.client("Mo").send(closing)
+    expect close_as(firm.client("Fay"), firm.briefing) fails e and e.kind is :forbidden
+    close_as(firm.client("Mo"), firm.briefing)
     refusal = "This briefing has been closed."
     expect firm.record("Ann", "Di") fails e and e.message == refusal
     expect firm.confirm("Bo", firm.telling("Mo", "Bo")) fails e and e.message == refusal
@@ -127,14 +132,14 @@ test "a closed briefing's figures hold as people come and go, until it's reopene
   play(() => {
     var firm = Firm("Mo>Ann Mo>Bo")
     mo = firm.client("Mo")
-    mo.send(Server.briefings.set_closed(firm.briefing, true))
+    close_as(mo, firm.briefing)
     mo.send(Server.people.mark_left(firm.id("Ann")))
     for name in ["Gus", "Hal"] { firm.hire(name, firm.north) }
-    mo.send(Server.briefings.set_closed(firm.briefing, true))
+    close_as(mo, firm.briefing)
     tab = firm.open("Mo", "/closed")
     expect tab.is_visible("2 of 6 covered")
 
-    mo.send(Server.briefings.set_closed(firm.briefing, false))
+    mo.send(Server.briefings.reopen(firm.briefing))
     tab.click("Briefings")
     expect tab.is_visible("1 of 7 covered")
   })
@@ -144,7 +149,8 @@ test "closed briefings come twelve to a page" with scenarios, test_tabs {
   play(() => {
     mo = signed_in("admin")
     for number in 1..=14 {
-      mo.send(Server.briefings.set_closed(written(mo, "{number}"), number > 1))
+      id = written(mo, "{number}")
+      if number > 1 { close_as(mo, id) }
     }
 
     tab = mo.open_tab("/")
@@ -248,7 +254,7 @@ test "a briefing closes just if no more are uncovered than the manager was told"
     var firm = Firm("Mo>Fay Fay>Ann Mo?Bo Mo>Cy")
     mo = firm.client("Mo")
     mo.send(Server.people.mark_left(firm.id("Ed")))
-    tab = firm.open_briefing("Mo")
+    tab = firm.open_briefing("Mo", "?tab=questions")  // The drawing would need Chromium.
     tab.click("Close briefing")
     expect tab.has_text(css("dialog"), "2 people are uncovered.")
     if is_late {

@@ -120,11 +120,15 @@ fn take_turn(edit firm: Firm, edit model: Model, which: Int, turn: Turn) {
     }
     :close_or_reopen => {
       closer = if model.crews.has("Max") { "Max" } else { "Mo" }
-      firm.client(closer).send(Server.briefings.set_closed(spread.id, spread.is_open()))
-      model.spreads[which].closed_with = if spread.is_open() {
-        model.audience(spread)
+      manager = firm.client(closer)
+      if spread.is_open() {
+        uncovered = model.audience(spread).count(it => spread.distance(it) is none)
+        expect not is_accepted(() => manager.send(Server.briefings.close(spread.id, uncovered - 1)))
+        manager.send(Server.briefings.close(spread.id, uncovered))
+        model.spreads[which].closed_with = model.audience(spread)
       } else {
-        none
+        manager.send(Server.briefings.reopen(spread.id))
+        model.spreads[which].closed_with = none
       }
     }
     :come_or_go(name) => if model.crews.swap_remove(name) is not none {

@@ -1,6 +1,6 @@
 import test_tabs { BrowserTab, css }
 import server/scenarios { becomes_true }
-import ./briefings { written }
+import ./briefings { close_as, written }
 import ./firm { Firm }
 import ./main { play }
 import ./people
@@ -92,7 +92,7 @@ test "a manager sees how many on each crew are missing any open briefing" {
     tab.reload()
     expect tab.texts(css(".crews .badge")) == ["3 uncovered", "3 uncovered"]
 
-    firm.client("Mo").send(Server.briefings.set_closed(wind, true))
+    close_as(firm.client("Mo"), wind)
     tab.click("North")
     expect tab.texts(css("article h2")) == ["Ties"] and tab.is_visible("Everyone covered")
   })

@@ -27,7 +27,7 @@ test "only a listener can ask, while the briefing is open, and the form is offer
         != is_listener
     }
 
-    firm.client("Mo").send(Server.briefings.set_closed(firm.briefing, true))
+    briefings.close_as(firm.client("Mo"), firm.briefing)
     expect ask_as(firm, "Ann", "Why?") fails e and e.message == "This briefing has been closed."
   })
 }

@@ -13,10 +13,11 @@ pub view ManagerButtons(summary: Summary) {
   }
 
   fn close() {
-    uncovered = summary.tally.uncovered().with_noun("person is", "people are")
-    detail = "{uncovered} uncovered. Nobody can tell it or confirm it unless you reopen it."
+    uncovered = summary.tally.uncovered()
+    how_many = uncovered.with_noun("person is", "people are")
+    detail = "{how_many} uncovered. Nobody can tell it or confirm it unless you reopen it."
     if await dialog.confirm("Close this briefing?", detail, accept: "Close it", decline: "Back") {
-      await Server.briefings.set_closed(summary.id, true)
+      await Server.briefings.close(summary.id, uncovered)
     }
   }
 
@@ -29,7 +30,7 @@ pub view ManagerButtons(summary: Summary) {
       "Sign-off sheet"
     </button>
     if summary.is_closed {
-      <button class="ghost" on.click={await Server.briefings.set_closed(summary.id, false)}>
+      <button class="ghost" on.click={await Server.briefings.reopen(summary.id)}>
         <Icon name={icons.archive_restore}/>
         "Reopen"
       </button>
