@@ -280,3 +280,17 @@ test "a briefing closes just if no more are uncovered than the manager was told"
     expect is_open(firm) == (sheet.lines().count(row => row.contains("Not covered")) > 2)
   })
 }
+
+test "a correction that's being typed isn't wiped when the words lock" with scenarios, test_tabs {
+  play(() => {
+    firm = Firm()
+    tab = firm.open_briefing("Mo", "/edit")
+    tab.type(script_label, "Clip on above two meters.")
+    firm.tell("Mo?Ann")
+    wait(15s)
+    expect tab.value(script_label) == "Clip on above two meters."
+    tab.click("Save")
+    expect tab.is_visible("Someone has been told these words, so they can't change. Write a copy.")
+    expect tab.value(script_label) == "Clip on above two meters."
+  })
+}
