@@ -1,0 +1,96 @@
+// Screens follow everyone's changes. None of those may silently take away what someone has entered.
+import calls { Edit }
+import test_tabs { BrowserTab }
+import server/scenarios { wait }
+import ./briefings
+import ./briefings { close_as, details }
+import ./firm { Firm }
+import ./main { play }
+import ./people
+import ./people { Profile, account_of }
+import ./questions
+
+with scenarios, test_tabs
+
+type Change = telling | cancellation | new_due_date | closing | move | new_name | hire | answer
+
+// Ann has asked a question about the briefing.
+fn set_up() -> Firm {
+  firm = Firm("Mo>Ann Mo>Di")
+  firm.client("Ann").send(Server.questions.ask(firm.briefing, "Why?"))
+  firm
+}
+
+// Mo makes it from another device, to the briefing or to Ann.
+fn make(edit firm: Firm, change: Change) {
+  (mo, id) = (firm.client("Mo"), copy firm.briefing)
+  ann = account_of(mo, "Ann").profile
+  match change {
+    :telling => firm.tell("Mo>Bo")
+    :cancellation => {
+      firm.tell("Mo>Ann")
+      firm.cancel("Mo", firm.telling("Mo", "Ann"))
+    }
+    :new_due_date => {
+      _ = mo.send(
+        Server.briefings.update(id, Edit.of(details("Ties"), details("Ties", "2027-04-01")))
+      )
+    }
+    :closing => close_as(mo, id)
+    :move => {
+      _ = mo.send(
+        Server.people.update(firm.id("Ann"), Edit.of(ann, Profile { ..ann, crew_id: firm.south }))
+      )
+    }
+    :new_name => {
+      _ = mo.send(
+        Server.people.update(firm.id("Ann"), Edit.of(ann, Profile { ..ann, name: "Zoe" }))
+      )
+    }
+    :hire => firm.hire("Abe", firm.north)
+    :answer => for asked in mo.send(Server.questions.list(id)).asked {
+      sharing = Edit.of(none, some(questions.Answer { text: "Wind.", is_shared: true }))
+      _ = mo.send(Server.questions.answer(id, asked.id, sharing))
+    }
+  }
+
+  wait(15s)
+}
+
+type Form = title | script | question | answer | profile | crew
+
+// Returns the tab, and the label of a field in it.
+fn open(edit firm: Firm, form: Form) -> (BrowserTab, Text) {
+  match form {
+    :title | :script => {
+      firm.briefing = briefings.written(firm.client("Mo"), "Ties")  // Its words aren't fixed yet.
+      label = if form is :title { "Title" } else { "What to say, with one point on each line" }
+      (firm.open_briefing("Mo", "/edit"), label)
+    }
+    :question => (firm.open_briefing("Ann", "?tab=questions"), "Your question")
+    :answer => (firm.open_briefing("Mo", "?tab=questions"), "Answer Ann")
+    :profile => {
+      tab = firm.open("Mo", "/people")
+      tab.click("Change Ann")
+      tab.click("Edit name and crew")
+      (tab, "Full name")
+    }
+    :crew => {
+      tab = firm.open("Mo", "/crews")
+      tab.click("Edit North")
+      (tab, "Site")
+    }
+  }
+}
+
+test "what's being typed is still in its field, or is quoted, whatever is saved meanwhile" {
+  set_time_limit(120s)
+  (form, change) = (each(Form.all), each(Change.all))
+  play(() => {
+    var firm = set_up()
+    (tab, label) = open(edit firm, form)
+    tab.type(label, "Half a thought")
+    make(edit firm, change)
+    expect tab.screen().contains("Half a thought")
+  })
+}
