@@ -46,6 +46,7 @@ The brief is silent on these. Each has the answer that the app gives today.
 - A listener can ask a question before they confirm. A shared answer is shown to tellers beside the words.
 - A listener who says "I didn't hear it" cancels that telling. The teller can record a new one.
 - Before a telling is canceled, the app names everyone who would be uncovered. If those people change meanwhile, even for others of the same name, it asks again.
+- A correction that's being typed when the first telling is recorded can't be saved. It stays in its fields, to be copied into a new briefing.
 - Before a briefing is closed, the app says how many are uncovered. If there are more by the time that the manager agrees, it stays open.
 - A mistaken telling can be canceled even after its briefing has been closed.
 - Someone who has been invited is counted, and can be told, before they first sign in.

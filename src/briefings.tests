@@ -198,7 +198,6 @@ test "if someone is told during an edit, the words lock, and a copy is offered"
   play(() => {
     firm = Firm()
     tab = firm.open_briefing("Mo", "/edit")
-    tab.type("Title", "Wind")
     firm.tell("Mo?Ann")
     wait(15s)
     expect tab.is_disabled("Title") and tab.value("Title") == "Ties"
@@ -278,6 +277,23 @@ test "a briefing closes just if no more are uncovered than the manager was told"
     if not is_late { tab.click("Close it") }
     sheet = mo.send(Server.sign_off.sheet(firm.briefing))
     expect is_open(firm) == (sheet.lines().count(row => row.contains("Not covered")) > 2)
+  })
+}
+
+test "once the words are fixed, the form locks them and still saves a date"
+    with scenarios, test_tabs {
+  // A browser's fields rewrite some line breaks, which mustn't be taken for a correction.
+  (title, script) = each(("Ties", "One.\nTwo."), (" Ties ", "\nOne.\r\nTwo.\n"))
+  play(() => {
+    ((_, ann_id), mo, wording) = (invited("ann"), signed_in("admin"), Wording { title, script })
+    id = mo.send(Server.briefings.write(Details { wording, due: none }))
+    mo.send(Server.tellings.record(id, Seen.of(wording), Set.of([ann_id])))
+    tab = mo.open_tab("/briefings/{id}/edit")
+    expect tab.is_disabled("Title") and tab.is_disabled(script_label)
+    tab.type("Everyone should hear it by (optional)", "2027-03-05")
+    tab.click("Save")
+    expect mo.send(Server.briefings.to_edit(id)).details
+      == Details { wording, due: time.Date.parse("2027-03-05") }
   })
 }
 

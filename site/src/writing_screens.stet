@@ -40,12 +40,9 @@ view EditBriefingScreen(id: Text) at "/briefings/{id}/edit" in Shell {
   live saved = await Server.briefings.to_edit(id)
   var draft = Draft.of(@saved.details)
 
-  // If someone is told meanwhile, what's been typed in the locked fields mustn't be sent.
-  task lock_words {
-    restart on @saved.are_words_fixed
-
-    if @saved.are_words_fixed { @draft.wording.set(@saved.details.wording) }
-  }
+  // If someone is told partway through a correction, its fields stay open, to copy it from.
+  live is_reworded = @draft.wording.title.text() != @saved.details.wording.title
+    or @draft.wording.script.text() != @saved.details.wording.script
 
   <title>"Edit a briefing"</title>
   <form
@@ -67,7 +64,7 @@ view EditBriefingScreen(id: Text) at "/briefings/{id}/edit" in Shell {
         </span>
       </p>
     }
-    <DetailsFields details={edit @draft} are_words_fixed={@saved.are_words_fixed}/>
+    <DetailsFields details={edit @draft} are_words_locked={@saved.are_words_fixed and not @is_reworded}/>
     <footer>
       <button class="primary">"Save"</button>
       <button type="button" on.click={router.push("/briefings/{id}")}>"Cancel"</button>
@@ -75,8 +72,8 @@ view EditBriefingScreen(id: Text) at "/briefings/{id}/edit" in Shell {
   </form>
 }
 
-view DetailsFields(edit details: Draft<Details>, are_words_fixed: Bool = false) {
-  <Field label="Title" value={edit @details.wording.title} required disabled={are_words_fixed}/>
+view DetailsFields(edit details: Draft<Details>, are_words_locked: Bool = false) {
+  <Field label="Title" value={edit @details.wording.title} required disabled={are_words_locked}/>
   <div>
     <label>
       "What to say, with one point on each line"
@@ -84,7 +81,7 @@ view DetailsFields(edit details: Draft<Details>, are_words_fixed: Bool = false) 
         rows="8"
         value={edit @details.wording.script}
         required
-        disabled={are_words_fixed}
+        disabled={are_words_locked}
       ></textarea>
     </label>
   </div>
