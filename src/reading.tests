@@ -1,8 +1,10 @@
+import calls { Edit }
 import test_tabs { css }
 import server/scenarios { wait }
 import ./firm { Firm }
 import ./main { play }
 import ./people
+import ./people { Profile, account_of }
 
 with scenarios, test_tabs
 
@@ -101,5 +103,21 @@ test "a teller who loses their chain while they're talking is told why it isn't 
     wait(10s)
     expect tab.has_text(css("body"), "you aren't covered for it yourself")
     expect firm.history().size == 1
+  })
+}
+
+test "a listener who is moved to another crew during the talk is still recorded" {
+  play(() => {
+    firm = Firm("Mo>Di")
+    tab = firm.open_briefing("Di", "/tell")
+    tab.click("Ed")
+    tab.click("North 3 uncovered")
+    tab.click("Ann")
+    ann = account_of(firm.client("Mo"), "Ann").profile
+    moving = Edit.of(ann, Profile { ..ann, crew_id: firm.south })
+    _ = firm.client("Mo").send(Server.people.update(firm.id("Ann"), moving))
+    wait(15s)
+    tab.click("Record who listened")
+    expect firm.history()[1..].map(it => it.listener).sorted() == ["Ann", "Ed"]
   })
 }
