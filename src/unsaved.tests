@@ -94,3 +94,19 @@ test "what's being typed is still in its field, or is quoted, whatever is saved 
     expect tab.screen().contains("Half a thought")
   })
 }
+
+// Ann and Ed are ticked, and Bo is ticked by mistake and then cleared.
+test "just those who were ticked are recorded, whatever is saved meanwhile" {
+  set_time_limit(120s)
+  (change, reloads) = (each(Change.all.filter(it => it is not :closing)), each(false, true))
+  play(() => {
+    var firm = set_up()
+    tab = firm.open_briefing("Di", "/tell")
+    for target in ["Ed", "North 2 uncovered", "Bo", "Ann", "Bo"] { tab.click(target) }
+    if reloads { tab.reload() }
+    make(edit firm, change)
+    tab.click("Record who listened")
+    recorded = firm.history().filter(it => it.teller == "Di").map(it => it.listener_id)
+    expect recorded.sorted() == [firm.id("Ann"), firm.id("Ed")].sorted()
+  })
+}
