@@ -121,3 +121,15 @@ test "a listener who is moved to another crew during the talk is still recorded"
     expect firm.history()[1..].map(it => it.listener).sorted() == ["Ann", "Ed"]
   })
 }
+
+test "a listener who leaves during the talk doesn't stop the others from being recorded" {
+  play(() => {
+    firm = Firm("Mo>Di")
+    tab = firm.open_briefing("Di", "/tell")
+    for name in ["Cy", "Ed"] { tab.click(name) }
+    firm.client("Mo").send(Server.people.mark_left(firm.id("Cy")))
+    wait(15s)
+    tab.click("Record who listened")
+    expect firm.history()[1..].map(it => it.listener) == ["Ed"]
+  })
+}

@@ -1,5 +1,6 @@
 // The words in large type to read aloud, and then a box to tick for each person who listened.
 import calls
+import editing { Draft }
 import icons { Icon }
 import router
 import widgets/toasts
@@ -15,15 +16,19 @@ view TellScreen(id: Text) at "/briefings/{id}/tell" in Shell {
   live talk = await Server.reading.talk(id)
   live decision = calls.deciding_on(@talk.wording)
 
+  // The ticks are kept here, since someone who is moved to another crew gets a new box.
+  var ticked = Draft<List<Text>>.blank()
+
+  // Someone who has left since they were ticked has no box to clear, so they're left out.
+  fn record(ids: List<Text>) {
+    listeners = ids.filter(it => @talk.groups.any(group => group.people.any(person => person.id == it)))
+    await Server.tellings.record(id, @decision.seen, Set.of(listeners))
+    toasts.show("Recorded. It counts for each listener once they confirm it.", kind: :success)
+    router.push("/briefings/{id}")
+  }
+
   <title>"Give “{@talk.wording.title}”"</title>
-  <form
-    class="talk"
-    on.submit={
-      await Server.tellings.record(id, @decision.seen, form)
-      toasts.show("Recorded. It counts for each listener once they confirm it.", kind: :success)
-      router.push("/briefings/{id}")
-    }
-  >
+  <form class="talk" edits={edit @ticked} key={id} on.submit={await record(form)}>
     <a class="back" href="/briefings/{id}"><Icon name={icons.arrow_left}/>"Back to the briefing"</a>
     <article class="card stack">
       <hgroup>
@@ -45,7 +50,12 @@ view TellScreen(id: Text) at "/briefings/{id}/tell" in Shell {
         <p class="empty">"There's nobody to tell yet."</p>
       }
       for i, group in @talk.groups key group.crew_id else "" {
-        <CrewTicks group={group} already_told={@talk.already_told} starts_open={i == 0}/>
+        <CrewTicks
+          group={group}
+          already_told={@talk.already_told}
+          ticked={edit @ticked}
+          starts_open={i == 0}
+        />
       }
     </div>
     <footer>
@@ -55,7 +65,7 @@ view TellScreen(id: Text) at "/briefings/{id}/tell" in Shell {
   </form>
 }
 
-view CrewTicks(group: Group, already_told: [Text], starts_open: Bool) {
+view CrewTicks(group: Group, already_told: [Text], edit ticked: Draft<List<Text>>, starts_open: Bool) {
   live uncovered = group.people.count(person => not person.standing.is_covered())
 
   <details open={starts_open}>
@@ -67,13 +77,13 @@ view CrewTicks(group: Group, already_told: [Text], starts_open: Bool) {
     </summary>
     <div class="ticks">
       for person in group.people {
-        <Tick person={person} is_told={already_told.has(person.id)}/>
+        <Tick person={person} is_told={already_told.has(person.id)} ticked={edit @ticked}/>
       }
     </div>
   </details>
 }
 
-view Tick(person: Colleague, is_told: Bool) {
+view Tick(person: Colleague, is_told: Bool, edit ticked: Draft<List<Text>>) {
   if is_told {
     <div class="tick told">
       <Icon name={icons.check}/>
@@ -82,7 +92,7 @@ view Tick(person: Colleague, is_told: Bool) {
     </div>
   } else {
     <label class="tick">
-      <input type="checkbox" name="listeners" value={person.id} aria-label={person.name}/>
+      <input type="checkbox" checked={edit @ticked} value={person.id} aria-label={person.name}/>
       <span>{person.name}</span>
       <StandingTag standing={person.standing}/>
     </label>
