@@ -21,7 +21,8 @@ view TellScreen(id: Text) at "/briefings/{id}/tell" in Shell {
 
   // Someone who has left since they were ticked has no box to clear, so they're left out.
   fn record(ids: List<Text>) {
-    listeners = ids.filter(it => @talk.groups.any(group => group.people.any(person => person.id == it)))
+    listeners =
+      ids.filter(it => @talk.groups.any(group => group.people.any(person => person.id == it)))
     await Server.tellings.record(id, @decision.seen, Set.of(listeners))
     toasts.show("Recorded. It counts for each listener once they confirm it.", kind: :success)
     router.push("/briefings/{id}")
@@ -65,7 +66,12 @@ view TellScreen(id: Text) at "/briefings/{id}/tell" in Shell {
   </form>
 }
 
-view CrewTicks(group: Group, already_told: [Text], edit ticked: Draft<List<Text>>, starts_open: Bool) {
+view CrewTicks(
+  group: Group,
+  already_told: [Text],
+  edit ticked: Draft<List<Text>>,
+  starts_open: Bool,
+) {
   live uncovered = group.people.count(person => not person.standing.is_covered())
 
   <details open={starts_open}>

@@ -64,7 +64,10 @@ view EditBriefingScreen(id: Text) at "/briefings/{id}/edit" in Shell {
         </span>
       </p>
     }
-    <DetailsFields details={edit @draft} are_words_locked={@saved.are_words_fixed and not @is_reworded}/>
+    <DetailsFields
+      details={edit @draft}
+      are_words_locked={@saved.are_words_fixed and not @is_reworded}
+    />
     <footer>
       <button class="primary">"Save"</button>
       <button type="button" on.click={router.push("/briefings/{id}")}>"Cancel"</button>
