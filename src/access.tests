@@ -92,6 +92,9 @@ test "nobody can tell who asked a question that's been shared" with scenarios {
     id = copy mo.send(Server.questions.list(firm.briefing)).asked[0].id
     sharing = Edit.of(none, some(questions.Answer { text: "The green one.", is_shared: true }))
     _ = mo.send(Server.questions.answer(firm.briefing, id, sharing))
+
+    // The test finds no arguments for this call by itself.
+    _ = firm.client("Fay").post_call(Server.people.invite_again(firm.id("Ann")))
   })
 }
 
