@@ -25,23 +25,24 @@ Someone is *covered* when three or fewer confirmed, uncanceled tellings of a bri
 - Nobody confirms for someone else, or records a telling in another's name.
 - A new telling's teller has a confirmed chain of two steps or fewer. Its listener works here, and is neither its teller nor the briefing's writer.
 - Only its teller, its listener or a manager cancels a telling. It's never erased or rewritten.
-- Only a manager changes people, crews and briefings, or answers a question. A person's crew exists.
+- Only a manager changes crews, briefings, or someone's name or crew, marks them as having left, or answers a question. A person's crew exists.
 - A briefing is never erased and keeps its writer, and its words are fixed once it has been told.
-- A closed briefing takes no tellings, confirmations or questions. It's closed with just the people who had to hear it, and they don't change until it's reopened.
+- A closed briefing takes no tellings, confirmations or questions. It's closed with just the people who had to hear it, and nobody is added or dropped until it's reopened. Its sheet can still change, if a telling is canceled or someone is renamed.
 - Only a listener asks a question, in their own name, and it stays as they asked it.
 
 The lookups that these rules share with the mutations, such as whether a briefing is open, have claims of their own.
 
 **What's accepted.** A valid telling, confirmation, denial or question is accepted and saved, and each of those mutations claims exactly when. So is a cancellation whose warning is still current. A crew's page goes to just its foreman and the managers, and the sheet to just the managers.
 
-**What's refused.** An invitation, new or repeated, can't change the name or crew of anyone who is already listed. Closing a briefing is refused exactly when more people are uncovered than the call says that the manager was told.
+**What's refused.** An invitation, new or repeated, can't change the name or crew of anyone who is already listed. Closing a briefing is refused exactly when more people are uncovered than the page says it showed the manager.
 
 **Private questions** (src/privacy.stet). For anyone but a manager, no query's reply or refusal depends on who asked someone else's question. Unless it's shared, none depends on what it says, its answer, or whether it exists. The same goes for the replies to asking and answering, and neither copies a question to another table. The compiler checks that other modules find a question only through src/access.stet.
 
 ### Where the proofs stop
 - They end at what a query returns, and for the sheet, at its rows. They don't cover the page, or writing the CSV file.
 - They're about calls that return, so they don't rule out a panic, as on a telling whose teller has no row.
-- They take Stet's store and accounts on trust, including who the caller is and that `Staff` is a manager.
+- They take Stet's store and accounts on trust, including who the caller is and that `Staff` is a manager. That only a manager gives roles is only tested.
+- They're about accounts, and not about who holds them. A manager who invites a worker's name at an address of their own can confirm under that name.
 - The rules are about changes. Of rows that another release saved, a start only checks that each person's crew exists.
 - src/privacy.stet lists today's exports by hand. It says nothing of how long a reply takes, or of open screens refreshing when something is saved.
 
@@ -52,6 +53,7 @@ The lookups that these rules share with the mutations, such as whether a briefin
 - That no reply gives away an email address, and that workers, visitors and leavers are refused the managers' other routes (src/access.tests).
 - That a manager's valid changes go through, the limit on due dates, and that someone who has left can't sign in.
 - Screens that are out of date, races, lost replies, crashes and restarts.
+- That other people's changes don't silently take away what's being typed or ticked (src/unsaved.tests).
 - A firm of 300 with ten open briefings, on the built server (test/large_firm.py).
 
 That a teller has just one standing telling to each listener isn't proved. A unique index checks it at each write.
