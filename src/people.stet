@@ -71,7 +71,7 @@ Invitation is backend.Change {
 
     member = password_reset.invite(edit tx, @email, members.as_staff(staff), database)
 
-    // For an invitation that's yet to be accepted, that gave its member. Failing keeps their link.
+    // `invite` reuses the account of someone who has yet to accept. Failing keeps their old link.
     if db.people.get(member.id) is some(person) {
       fail calls.invalid("{person.name} has already been invited at that address.", field: "email")
     }
