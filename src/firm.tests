@@ -1,13 +1,16 @@
 // A small firm for scenes. Mo is the manager. Fay is foreman of North, with Ann and Bo, and Cy is
 // foreman of South, with Di and Ed. Mo has written a briefing called Ties.
 import calls { Edit, Seen }
+import csv
 import test_tabs { BrowserTab }
 import server/scenarios { TestClient }
 import ./account { signed_in }
+import ./briefings
 import ./briefings { details, written }
 import ./crews { added_crew }
 import ./network
 import ./people { Profile, account_of, invited }
+import ./sign_off
 import ./tellings
 
 // `briefing` is the one that the methods are about.
@@ -20,6 +23,21 @@ pub type Firm {
 
 // Sets up the firm, and plays out these tellings, as `tell` does.
 pub fn Firm.new(tellings: Str = "") -> Firm {
+  var firm = with_north_staffed()
+  for name in ["Cy", "Di", "Ed"] { firm.hire(name, firm.south, is_foreman: name == "Cy") }
+  firm.tell(tellings)
+  firm
+}
+
+// Nobody is on South, and North has Gus too. He's the only one of its four who hasn't been told.
+pub fn Firm.of_one_crew() -> Firm {
+  var firm = with_north_staffed()
+  firm.hire("Gus", firm.north)
+  firm.tell("Mo>Fay Fay>Ann Ann>Bo")
+  firm
+}
+
+fn with_north_staffed() -> Firm {
   mo = signed_in("admin")
   first = account_of(mo, "admin")
   _ = mo.send(Server.people.update(first.id, Edit.of(first.profile, Profile { name: "Mo" })))
@@ -28,14 +46,14 @@ pub fn Firm.new(tellings: Str = "") -> Firm {
   var firm = Firm { people: Map(), north, south, briefing: written(mo, "Ties") }
   firm.people["Mo"] = (mo, first.id)
   for name in ["Fay", "Ann", "Bo"] { firm.hire(name, north, is_foreman: name == "Fay") }
-  for name in ["Cy", "Di", "Ed"] { firm.hire(name, south, is_foreman: name == "Cy") }
-  firm.tell(tellings)
   firm
 }
 
 pub fn Firm.hire(edit self, name: Str, crew_id: Text?, is_foreman: Bool = false) {
   @people[name] = invited(name, crew_id, is_foreman)
 }
+
+pub fn Firm.mark_left(self, name: Str) { @client("Mo").send(Server.people.mark_left(@id(name))) }
 
 // Leaving signed them out, so they sign in again.
 pub fn Firm.bring_back(edit self, name: Str) {
@@ -76,6 +94,16 @@ pub fn Firm.confirm(self, name: Str, id: Str) { @client(name).send(Server.tellin
 pub fn Firm.cancel(self, name: Str, id: Str) {
   impact = @client("Mo").send(Server.tellings.impact(id))
   @client(name).send(Server.tellings.cancel(Seen.of(impact)))
+}
+
+pub fn Firm.close(self) { briefings.close_as(@client("Mo"), @briefing) }
+pub fn Firm.reopen(self) { @client("Mo").send(Server.briefings.reopen(@briefing)) }
+
+// Returns the sheet's rows, below its headings.
+pub fn Firm.sheet(self) -> List<List<Text>> {
+  text = @client("Mo").send(Server.sign_off.sheet(@briefing))
+  rows = csv.rows(text, ',') catch _ { panic("the sheet is well formed") }
+  rows[1..]
 }
 
 pub fn Firm.history(self) -> List<tellings.Entry> {

@@ -1,8 +1,9 @@
 import calls { Edit }
-import test_tabs
+import test_tabs { css }
 import server/scenarios { wait }
 import ./firm { Firm }
 import ./main { play }
+import ./people
 import ./people { Profile, account_of }
 
 with scenarios
@@ -58,5 +59,55 @@ test "only a manager can download it" {
     firm = Firm()
     expect firm.client("Fay").send(Server.sign_off.sheet(firm.briefing)) fails e
       and e.kind is :forbidden
+  })
+}
+
+// ## People who have left
+
+fn names_on_sheet(firm: Firm) -> List<Text> { firm.sheet().map(row => row[1]) }
+
+test "someone who was briefed and has left keeps their row through a reopening" with test_tabs {
+  play(() => {
+    firm = Firm.of_one_crew()
+    confirmed_at = firm.history()[2].confirmed_at else panic("Bo has confirmed")
+    firm.close()
+    firm.mark_left("Bo")
+    firm.reopen()
+    expect firm.open("Mo", "/").is_visible("2 of 3 covered")
+    expect names_on_sheet(firm) == ["Ann", "Bo", "Fay", "Gus"]
+    rows = firm.sheet()
+    expect rows[1][2..]
+      == ["Left the firm", "Covered", "3", "Mo > Fay > Ann > Bo", "{confirmed_at}"]
+
+    firm.close()
+    expect firm.sheet() == rows
+  })
+}
+
+test "a leaver has a row for just as long as a telling that they confirmed stands" with test_tabs {
+  play(() => {
+    firm = Firm.of_one_crew()
+    firm.tell("Fay?Gus")
+    for name in ["Gus", "Bo"] { firm.mark_left(name) }
+    expect names_on_sheet(firm) == ["Ann", "Bo", "Fay"]
+
+    tab = firm.open_briefing("Mo", "?tab=record")
+    tab.click("Cancel Fay to Ann")
+    expect tab.texts(css(".impact li")) == ["Ann"]
+    tab.click("Cancel the telling")
+    expect firm.sheet()[1][1..4] == ["Bo", "Left the firm", "Not covered: chain broken"]
+
+    firm.cancel("Mo", firm.telling("Ann", "Bo"))
+    expect names_on_sheet(firm) == ["Ann", "Fay"]
+  })
+}
+
+test "a briefed leaver who comes back after the closing keeps their row" {
+  play(() => {
+    var firm = Firm.of_one_crew()
+    firm.mark_left("Bo")
+    firm.close()
+    firm.bring_back("Bo")
+    expect firm.sheet()[1][1..4] == ["Bo", "No crew", "Covered"]
   })
 }
