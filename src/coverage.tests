@@ -242,10 +242,13 @@ fn expect_same_drawing(firm: Firm, model: Model, spread: Spread) {
 fn expect_same_sheet(firm: Firm, model: Model, spread: Spread) {
   sheet = firm.client("Mo").send(Server.sign_off.sheet(spread.id))
   rows = sheet.lines()[1..].map(line => line.split(',').list().map(cell => Text(cell)))
-  expect rows.map(row => row[1]) == model.audience(spread)
+  expect rows.map(row => row[1]) == names.filter(name => {
+    model.audience(spread).has(name) or names.any(teller => spread.link(teller, name))
+  })
+
   for row in rows {
     [_, name, crew, status, step, chain, confirmed] = row else panic("a row has seven cells")
-    expect crew == (model.crews.get(name) else "No crew") and status == spread.status(name)
+    expect crew == (model.crews.get(name) else "Left the firm") and status == spread.status(name)
     distance = spread.distance(name) else {
       expect step == "" and chain == "" and confirmed == ""
       continue

@@ -52,6 +52,15 @@ pub spec fn State.has_link(self, briefing_id: Str, teller_id: Str, listener_id: 
   }
 }
 
+// They've confirmed hearing it from someone, and that hasn't been canceled. They may be uncovered.
+pub spec fn State.has_confirmed(self, briefing_id: Str, person_id: Str) -> Bool {
+  any id: Text {
+    @uncanceled(briefing_id, id) is some(telling)
+      and telling.listener_id == person_id
+      and telling.confirmed_at is not none
+  }
+}
+
 // These people are a shortest chain from the briefing's writer to this one, or there's no chain and
 // no people.
 pub spec fn State.is_shortest_chain(self, briefing_id: Str, person_id: Str, chain: [Text]) -> Bool {

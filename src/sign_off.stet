@@ -21,11 +21,14 @@ export query sheet(user: User, db: State, briefing_id: Text) -> Text {
   "\u{feff}{sheet.take_text()}"  // Excel misreads accents without that mark.
 }
 
-// There's one row for each person who has to hear the briefing, and no others.
+// There's one row for each person who has to hear the briefing or has confirmed it, and no others.
+// So once someone has confirmed, only a cancellation can take away their row.
 fn rows(user: User, db: State, briefing_id: Str) -> List<List<Text>> {
   claim if succeeds {
     any people: List<Colleague> {
-      coverage.lists_just(db, briefing_id, people, (id, _) => db.has_to_hear(briefing_id, id))
+      coverage.lists_just(db, briefing_id, people, (id, _) => {
+        db.has_to_hear(briefing_id, id) or db.has_confirmed(briefing_id, id)
+      })
         and result.size == people.size
         and every i, row in result { is_row_for(db, briefing_id, people[i].id, row) }
     }
@@ -36,8 +39,9 @@ fn rows(user: User, db: State, briefing_id: Str) -> List<List<Text>> {
 }
 
 spec fn is_row_for(db: State, briefing_id: Str, person_id: Str, row: [Text]) -> Bool {
-  [_, name, _, status, step, chain, _] = row else return false
+  [_, name, crew, status, step, chain, _] = row else return false
   db.people.row(person_id)?.name == name
+    and (db.people.row(person_id)?.has_left == false or crew == "Left the firm")
     and (status == "Covered") == db.has_chain(briefing_id, person_id, 3)
     and step == (if db.distance(briefing_id, person_id) is some(number) { "{number}" } else { "" })
     and any ids: List<Text> {
