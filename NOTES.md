@@ -9,7 +9,6 @@ The brief is silent on these. Each has the answer that the app gives today.
 - **Is every briefing for the whole firm?** Yes, including people who join while it's open, and people who are on no crew.
 - **How far is a manager trusted?** They can't set anyone's password or confirm for them. But they choose the address that an invitation goes to, can rename people, and can demote or disable another manager. So by swapping two names, a manager can make a sheet say that someone who never heard it is covered, even once it's closed, and no screen shows the swap.
 - **Should a closed briefing's sheet be final?** It isn't. A teller or a listener can still cancel a telling. Whoever that uncovers is on no foreman's page, and can't be told again unless it's reopened.
-- **Should someone who was briefed and then left stay on the sheet?** Only if it was closed before they left. "Reopen" takes one press and drops them, and closing it again doesn't put them back. Their tellings stay in the record.
 - **Should a corrected copy close the original?** It doesn't. The old words can be passed on until a manager closes them, and the copy starts with the same title, which is all that a listener is shown when they confirm.
 - **Should a closed briefing's unanswered questions stay on the board?** They move to Closed with it, and closing doesn't mention them.
 - **How are namesakes told apart?** Only by their crew. Two people of one name on one crew look alike in a teller's list and on the sheet.
@@ -40,6 +39,7 @@ The brief is silent on these. Each has the answer that the app gives today.
 - A briefing is never erased, and its writer never changes.
 - A closed briefing takes no new tellings, confirmations or questions.
 - A closed briefing counts just the people who had to hear it when it was closed, whoever comes or goes, until it's reopened.
+- Nobody's leaving, and no closing or reopening, takes a person with a confirmed, uncanceled telling off the sign-off sheet.
 
 ### Questions
 - Only someone who has been told a briefing can ask about it, and only in their own name.
@@ -58,5 +58,6 @@ The brief is silent on these. Each has the answer that the app gives today.
 - Someone who has been invited is counted, and can be told, before they first sign in.
 - Each person needs an email address of their own. Inviting one that's in use is refused, even if its invitation is yet to be accepted. "Send a new invitation" only replaces the link.
 - Someone who has left is taken off their crew, and has to be given one again if they come back. They can't sign in or be told, and aren't counted or suggested as a teller. What they told others still counts.
-- The people whom a closed briefing counts are listed under the crews that they're on today.
+- The sheet has a row for each person whom the briefing counts, and for anyone else who confirmed hearing it, until that's canceled. So it can have more rows than the board counts. Having told others doesn't keep a row.
+- The people whom a closed briefing counts are listed under the crews that they're on today. On every sheet, a leaver's crew is "Left the firm".
 - A due date can't be set to a day that's over in every time zone. Passing it only marks the briefing as overdue, by the reader's own calendar. Its badge leaves out the year.

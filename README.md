@@ -16,7 +16,7 @@ Someone is *covered* when three or fewer confirmed, uncanceled tellings of a bri
 
 **What the server says,** whatever is saved:
 - A crew's page has every open briefing. For each, it lists exactly those on the crew who are uncovered. It also lists exactly those who could tell them, on the crew and elsewhere: everyone who still works here and is at step 2 or nearer.
-- The sign-off sheet has one row for each person who has to hear the briefing. It says "Covered" exactly when they are, with their step and a shortest chain.
+- The sign-off sheet has one row for each person who has to hear the briefing or is the listener in a confirmed, uncanceled telling of it, and no others. It says "Covered" exactly when they are, with their step and a shortest chain. A leaver's row says "Left the firm".
 - The warning before a cancellation names exactly those who have to hear the briefing and would be left without a chain. Among those who have to hear it, canceling uncovers just the people who were named. It never covers anyone, and "I didn't hear it" uncovers nobody.
 - The board has every open briefing. How many are covered and uncovered is right there, among the closed ones, at the top of a briefing's screen and on a crew's page. So is each person's standing in the drawing, and the reader's own on the board and the briefing's screen.
 - A crew is counted as having nobody uncovered exactly when everyone on it is covered for every open briefing.

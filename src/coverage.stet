@@ -112,6 +112,10 @@ pub fn Coverage.step(self, person_id: Str) -> Step? { @steps.get(person_id) }
 
 pub fn Coverage.heard_by(self, person_id: Str) -> Tellings { @heard.get(person_id) else Map() }
 
+fn Coverage.has_confirmed(self, person_id: Str) -> Bool {
+  @heard_by(person_id).any((_, telling) => telling.counts())
+}
+
 // The step that this telling gives its listener once it's confirmed, if that's near enough.
 pub fn Coverage.step_by_way_of(self, telling: Telling) -> Step? {
   Step.of(try @step(telling.teller_id) + 1)
@@ -225,6 +229,16 @@ pub fn Coverage.audience(self, db: State) -> List<Colleague> {
   claim lists_just(db, @briefing_id, result, (id, _) => db.has_to_hear(@briefing_id, id))
 
   @everyone(db).filter(colleague => @has_to_hear(colleague.id))
+}
+
+// The audience, and anyone else who has confirmed it, as someone who has left may have.
+pub fn Coverage.on_sheet(self, db: State) -> List<Colleague> {
+  proved require @is_of(db)
+  claim lists_just(db, @briefing_id, result, (id, _) => {
+    db.has_to_hear(@briefing_id, id) or db.has_confirmed(@briefing_id, id)
+  })
+
+  @everyone(db).filter(colleague => @has_to_hear(colleague.id) or @has_confirmed(colleague.id))
 }
 
 pub fn tally(colleagues: [Colleague]) -> Tally {

@@ -35,7 +35,7 @@ fn rows(user: User, db: State, briefing_id: Str) -> List<List<Text>> {
   }
 
   cover = Coverage(db, user, briefing_id)
-  cover.audience(db).map(person => row_for(db, cover, person))
+  cover.on_sheet(db).map(person => row_for(db, cover, person))
 }
 
 spec fn is_row_for(db: State, briefing_id: Str, person_id: Str, row: [Text]) -> Bool {
@@ -61,7 +61,7 @@ fn row_for(db: State, cover: Coverage, person: Colleague) -> List<Text> {
   [
     cover.briefing.wording.title,
     person.name,
-    person.crew,
+    if person.has_left { "Left the firm" } else { person.crew },
     status(person.standing),
     person.standing.step().map(step => "{step}") else "",
     chain.join(" > "),
