@@ -1,8 +1,9 @@
 import calls { Edit }
 import tasks
 import test_tabs { css }
-import server/scenarios { anonymous, becomes_true, kill, start }
+import server/scenarios { anonymous, becomes_true, kill, start, wait }
 import ./briefings { details }
+import ./crew_cover
 import ./firm { Firm }
 import ./main { play }
 import ./network
@@ -225,5 +226,71 @@ test "the record lists each telling, newest first" with test_tabs {
     expect tab.texts(css("tbody td:nth-child(2)")) == ["Mo", "Ann", "Mo"]
     expect tab.texts(css("tbody .status")) == ["Canceled by Cy", "Yet to confirm", "Confirmed"]
     expect tab.count(css("tbody button")) == 1 and tab.is_visible("Cancel Ann to Bo")
+  })
+}
+
+// ## While a briefing is closed
+
+const closed = "This briefing has been closed."
+
+test "nobody cancels or denies a closed briefing's tellings, until it's reopened" {
+  play(() => {
+    firm = Firm.of_one_crew()
+    firm.tell("Fay?Gus")
+    firm.close()
+    (sheet, to_ann) = (firm.sheet(), firm.telling("Fay", "Ann"))
+    for name in ["Fay", "Ann", "Mo"] {
+      expect firm.cancel(name, to_ann) fails e and e.message == closed
+    }
+
+    for name in ["Gus", "Ann"] {
+      expect firm.client(name).send(Server.tellings.deny(firm.telling("Fay", name))) fails e
+        and e.message == closed
+    }
+
+    expect firm.sheet() == sheet
+
+    firm.reopen()
+    firm.cancel("Fay", to_ann)
+    shown = firm.client("Fay").send(Server.crew_cover.show(firm.north))
+    expect shown.briefings[0].gaps.map(gap => gap.person.name) == ["Ann", "Bo", "Gus"]
+  })
+}
+
+test "a warning that was open when the briefing closed cancels nothing" with test_tabs {
+  is_pressed_first = each(false, true)
+  play(() => {
+    firm = Firm.of_one_crew()
+    tab = firm.open_briefing("Fay", "?tab=record")
+    tab.click("Cancel Fay to Ann")
+    if is_pressed_first {
+      tab.set_network(:late_request(5s))
+      tab.click("Cancel the telling")
+    }
+
+    firm.close()
+    wait(15s)
+    for _ in 0..2 {
+      tab.click("Cancel the telling")
+      wait(15s)
+      expect tab.has_text(css("dialog"), closed)
+    }
+
+    tab.click("Keep it")
+    expect statuses(firm)[1] == "Fay Ann confirmed" and tab.is_visible("3 of 4 covered")
+  })
+}
+
+test "a closed briefing's record offers no canceling, and says what has to happen first"
+    with test_tabs {
+  play(() => {
+    firm = Firm.of_one_crew()
+    firm.close()
+    advice = "To cancel a telling, a safety manager has to reopen this briefing first."
+    tab = firm.open_briefing(each("Fay", "Mo"), "?tab=record")
+    expect tab.count(css("tbody button")) == 0 and tab.is_visible(advice)
+    firm.reopen()
+    expect becomes_true(15s, () => tab.is_visible("Cancel Fay to Ann"))
+    expect not tab.is_visible(advice)
   })
 }
