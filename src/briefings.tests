@@ -113,8 +113,7 @@ test "a telling of words that have since been corrected is refused" with scenari
   })
 }
 
-test "a closed briefing takes no tellings or confirmations, but a mistake can be canceled"
-    with scenarios {
+test "a closed briefing takes no tellings, confirmations or cancellations" with scenarios {
   play(() => {
     firm = Firm("Mo>Ann Mo?Bo Mo>Cy")
     expect close_as(firm.client("Fay"), firm.briefing) fails e and e.kind is :forbidden
@@ -123,7 +122,7 @@ test "a closed briefing takes no tellings or confirmations, but a mistake can be
     expect firm.record("Ann", "Di") fails e and e.message == refusal
     expect firm.confirm("Bo", firm.telling("Mo", "Bo")) fails e and e.message == refusal
     expect firm.client("Bo").send(Server.reading.briefing(firm.briefing)).pending.is_empty()
-    firm.cancel("Cy", firm.telling("Mo", "Cy"))
+    expect firm.cancel("Cy", firm.telling("Mo", "Cy")) fails e and e.message == refusal
   })
 }
 

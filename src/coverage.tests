@@ -200,7 +200,7 @@ fn answer(firm: Firm, edit model: Model, which: Int, teller: Str, listener: Str,
       if is_allowed { model.spreads[which].told[(teller, listener)] = true }
     }
     :deny(_) => {
-      is_allowed = is_listener and not was_confirmed
+      is_allowed = is_listener and not was_confirmed and before.is_open()
       expect is_accepted(() => firm.client(caller).send(Server.tellings.deny(id))) == is_allowed
       if is_allowed { model.spreads[which] = after }
     }
@@ -209,7 +209,8 @@ fn answer(firm: Firm, edit model: Model, which: Int, teller: Str, listener: Str,
         .filter(it => before.distance(it) is not none and after.distance(it) is none)
       expect firm.client("Mo").send(Server.tellings.impact(id)).uncovered.map(it => it.name)
         == losers
-      is_allowed = model.crews.has(caller)
+      is_allowed = before.is_open()
+        and model.crews.has(caller)
         and (caller == teller or caller == listener or caller is "Mo" | "Max")
       expect is_accepted(() => firm.cancel(caller, id)) == is_allowed
       if is_allowed { model.spreads[which] = after }

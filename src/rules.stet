@@ -28,8 +28,11 @@ pub State is saved_state.Stored {
     words = tx.keeps_rule("words that have been told never change", keeps_words(before, after))
     proved require words
 
-    closed = tx.keeps_rule("a closed briefing isn't told or confirmed", keeps_closed(before, after))
+    closed = tx.keeps_rule("a closed briefing's tellings don't change", keeps_closed(before, after))
     proved require closed
+    if not tx.skips_proof {
+      proved require keeps_closed_chains(before, after)
+    }
 
     audience = tx.keeps_rule(
       "a closed briefing counts those who had to hear it when it was closed",
@@ -124,11 +127,37 @@ fn keeps_words(before: State, after: State) -> Bool {
 }
 
 fn keeps_closed(before: State, after: State) -> Bool {
-  after.tellings.all_new_values(
-    before.tellings,
-    telling => (telling.briefing_id, telling.confirmed_at),
-    ((briefing_id, _)) => before.is_open(briefing_id),
-  )
+  after.tellings.all_changes(before.tellings, (_, was, now) => {
+    (was is not some(earlier) or before.is_open(earlier.briefing_id))
+      and (now is not some(later) or before.is_open(later.briefing_id))
+  })
+}
+
+// A closed briefing keeps all that its chains are made of, which is its writer and its tellings.
+spec fn keeps_closed_chains(before: State, after: State) -> Bool {
+  every briefing_id: Text {
+    if before.briefings.row(briefing_id) is some(briefing)
+        and before.closings.row(briefing_id) is not none {
+      after.briefings.row(briefing_id)?.author_id == briefing.author_id and every id: Text {
+        after.uncanceled(briefing_id, id) == before.uncanceled(briefing_id, id)
+      }
+    }
+  }
+}
+
+// So nobody's cover or step changes while it's closed.
+pub proof fn closing_fixes_cover(before: State, after: State, briefing_id: Str, length: Int) {
+  require keeps_closed_chains(before, after)
+  require before.briefings.row(briefing_id) is not none
+  require before.closings.row(briefing_id) is not none
+  claim every person_id: Text {
+    after.has_chain(briefing_id, person_id, length)
+      == before.has_chain(briefing_id, person_id, length)
+  }
+
+  decreases max(length, 0)
+
+  if length > 0 { closing_fixes_cover(before, after, briefing_id, length - 1) }
 }
 
 // A closing begins with the right people, and is never edited. Reopening the briefing removes it.

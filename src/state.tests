@@ -91,11 +91,13 @@ test "words that have been told never change" {
     == "words that have been told never change"
 }
 
-test "a closed briefing isn't told or confirmed" {
-  rule = "a closed briefing isn't told or confirmed"
+test "a closed briefing's tellings don't change" {
+  rule = "a closed briefing's tellings don't change"
   expect broken_by("bo", is_closed: true, db => put(edit db, "new", "bo?di")) == rule
   expect broken_by("di", is_closed: true, db => put(edit db, "ann?di", "ann>di")) == rule
-  expect broken_by("di", is_closed: true, db => cancel(edit db, "ann?di", "di")) == ""
+  expect broken_by("di", is_closed: true, db => cancel(edit db, "ann?di", "di")) == rule
+  expect broken_by("mo", is_closed: true, db => cancel(edit db, "ann>bo", "mo")) == rule
+  expect broken_by("mo", is_closed: true, db => db.tellings.remove("ann>bo")) == rule
 }
 
 test "a briefing is closed with just the people who have to hear it" {
