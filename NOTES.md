@@ -8,7 +8,6 @@ The brief is silent on these. Each has the answer that the app gives today.
 - **What if a teller loses their chain before the listener confirms?** The listener may still confirm, since they did hear it, and is warned that it won't cover them. It starts to count if the teller gets back to step 2 or nearer.
 - **Is every briefing for the whole firm?** Yes, including people who join while it's open, and people who are on no crew.
 - **How far is a manager trusted?** They can't set anyone's password or confirm for them. But they choose the address that an invitation goes to, can rename people, and can demote or disable another manager. So by swapping two names, a manager can make a sheet say that someone who never heard it is covered, even once it's closed, and no screen shows the swap.
-- **Should a closed briefing's sheet be final?** It isn't. A teller or a listener can still cancel a telling. Whoever that uncovers is on no foreman's page, and can't be told again unless it's reopened.
 - **Should a corrected copy close the original?** It doesn't. The old words can be passed on until a manager closes them, and the copy starts with the same title, which is all that a listener is shown when they confirm.
 - **Should a closed briefing's unanswered questions stay on the board?** They move to Closed with it, and closing doesn't mention them.
 - **How are namesakes told apart?** Only by their crew. Two people of one name on one crew look alike in a teller's list and on the sheet.
@@ -37,7 +36,8 @@ The brief is silent on these. Each has the answer that the app gives today.
 ### Briefings
 - A briefing's words never change once a telling of it has been recorded.
 - A briefing is never erased, and its writer never changes.
-- A closed briefing takes no new tellings, confirmations or questions.
+- A closed briefing takes no new tellings, confirmations or questions. Nobody can cancel its tellings or say "I didn't hear it", not even a safety manager.
+- Nobody's cover changes while a briefing is closed.
 - A closed briefing counts just the people who had to hear it when it was closed, whoever comes or goes, until it's reopened.
 - Nobody's leaving, and no closing or reopening, takes a person with a confirmed, uncanceled telling off the sign-off sheet.
 
@@ -54,7 +54,7 @@ The brief is silent on these. Each has the answer that the app gives today.
 - Before a telling is canceled, the app names everyone who would be uncovered. If those people change meanwhile, even for others of the same name, it asks again.
 - A correction that's being typed when the first telling is recorded can't be saved. It stays in its fields, to be copied into a new briefing.
 - Before a briefing is closed, the app says how many are uncovered. If there are more by the time that the manager agrees, it stays open.
-- A mistaken telling can be canceled even after its briefing has been closed.
+- A closed briefing's record offers no canceling, and says that a safety manager has to reopen it first. A warning that was already open stays, and is refused with "This briefing has been closed."
 - Someone who has been invited is counted, and can be told, before they first sign in.
 - Each person needs an email address of their own. Inviting one that's in use is refused, even if its invitation is yet to be accepted. "Send a new invitation" only replaces the link.
 - Someone who has left is taken off their crew, and has to be given one again if they come back. They can't sign in or be told, and aren't counted or suggested as a teller. What they told others still counts.

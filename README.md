@@ -27,12 +27,12 @@ Someone is *covered* when three or fewer confirmed, uncanceled tellings of a bri
 - Only its teller, its listener or a manager cancels a telling. It's never erased or rewritten.
 - Only a manager changes crews, briefings, or someone's name or crew, marks them as having left, or answers a question. A person's crew exists.
 - A briefing is never erased and keeps its writer, and its words are fixed once it has been told.
-- A closed briefing takes no tellings, confirmations or questions. It's closed with just the people who had to hear it, and nobody is added or dropped until it's reopened. Its sheet can still change, if a telling is canceled or someone is renamed.
+- A closed briefing takes no tellings, confirmations, cancellations or questions, and nobody's cover or step changes. It's closed with just the people who had to hear it, and it counts those until it's reopened. Its sheet still shows today's names and crews.
 - Only a listener asks a question, in their own name, and it stays as they asked it.
 
 The lookups that these rules share with the mutations, such as whether a briefing is open, have claims of their own.
 
-**What's accepted.** A valid telling, confirmation, denial or question is accepted and saved, and each of those mutations claims exactly when. So is a cancellation whose warning is still current. A crew's page goes to just its foreman and the managers, and the sheet to just the managers.
+**What's accepted.** A valid telling, confirmation, denial or question is accepted and saved, and each of those mutations claims exactly when. So is a cancellation whose warning is still current, if its briefing is open. A crew's page goes to just its foreman and the managers, and the sheet to just the managers.
 
 **What's refused.** An invitation, new or repeated, can't change the name or crew of anyone who is already listed. Closing a briefing is refused exactly when more people are uncovered than the page says it showed the manager.
 

@@ -117,7 +117,8 @@ export mutation deny(user: User, edit db: State, edit tx: Tx, id: Text) {
   claim succeeds
     == ((old db).tellings.row(id) is some(was)
       and was.listener_id == user.id
-      and (was.confirmed_at is none or was.canceled is not none))
+      and (was.confirmed_at is none or was.canceled is not none)
+      and (old db).is_open(was.briefing_id))
 
   claim if succeeds { db.tellings.row(id)?.canceled is not none }
   claim changes_only(old db, db, id)
@@ -131,6 +132,7 @@ export mutation deny(user: User, edit db: State, edit tx: Tx, id: Text) {
   }
 
   telling = access.telling(db, user, id, :answer)
+  access.check_open(db, telling.briefing_id)
   if telling.counts() {
     fail calls.invalid("You've already confirmed it. You can cancel it in the briefing's record.")
   }
@@ -187,10 +189,11 @@ fn impact_of(db: State, id: Str, telling: Telling) -> Impact {
   }
 }
 
-// It's refused if it would now uncover anyone but the people who were shown.
+// It's refused if the briefing is closed, or it would now uncover anyone but those who were shown.
 export mutation cancel(user: User, edit db: State, edit tx: Tx, seen: Seen<Impact>) {
   claim if impact(user, old db, seen.value.id) returns current and current == seen.value {
     succeeds
+      == ((old db).tellings.row(current.id) is some(was) and (old db).is_open(was.briefing_id))
   }
 
   claim if succeeds { db.tellings.row(seen.value.id)?.canceled is not none }
@@ -208,6 +211,7 @@ export mutation cancel(user: User, edit db: State, edit tx: Tx, seen: Seen<Impac
 
   id = seen.value.id
   telling = access.telling(db, user, id, :cancel)
+  access.check_open(db, telling.briefing_id)
   if telling.canceled is none { seen.check_unchanged(impact_of(db, id, telling)) }
   mark_canceled(edit db, tx, id, telling)
   proof state.canceling_drops_its_chains(old db, db, id, telling.briefing_id, 3)
@@ -240,6 +244,7 @@ pub data Entry {
 
 // Every telling of a briefing, oldest first.
 pub fn history(db: State, user: User, briefing_id: Str) -> List<Entry> {
+  is_open = db.is_open(briefing_id)
   access.tellings(db, user, briefing_id).map((id, telling) => Entry {
     id,
     teller_id: telling.teller_id,
@@ -257,6 +262,8 @@ pub fn history(db: State, user: User, briefing_id: Str) -> List<Entry> {
     confirmed_at: telling.confirmed_at,
     canceled_at: telling.canceled?.at,
     canceled_by: telling.canceled.map(it => db.name_of(it.by_id)),
-    may_cancel: telling.canceled is none and access.telling_refusal(user, telling, :cancel) is none,
+    may_cancel: is_open
+      and telling.canceled is none
+      and access.telling_refusal(user, telling, :cancel) is none,
   })
 }

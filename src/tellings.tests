@@ -2,6 +2,7 @@ import calls { Edit }
 import tasks
 import test_tabs { css }
 import server/scenarios { anonymous, becomes_true, kill, start, wait }
+import ./briefings
 import ./briefings { details }
 import ./crew_cover
 import ./firm { Firm }
@@ -278,6 +279,24 @@ test "a warning that was open when the briefing closed cancels nothing" with tes
 
     tab.click("Keep it")
     expect statuses(firm)[1] == "Fay Ann confirmed" and tab.is_visible("3 of 4 covered")
+  })
+}
+
+test "if a cancellation races the closing, just one of them wins" {
+  play(() => {
+    simulate(only: [], () => {
+      firm = Firm.of_one_crew()
+      impact = firm.client("Fay").send(Server.tellings.impact(firm.telling("Fay", "Ann")))
+      racers = [
+        (firm.client("Mo"), Server.briefings.close(firm.briefing, 1)),
+        (firm.client("Fay"), Server.tellings.cancel(Seen.of(impact))),
+      ]
+
+      replies = tasks.map_index(2, i => racers[i].0.post_call(racers[i].1).status())
+      (was_closed, was_canceled) = (replies[0] < 300, replies[1] < 300)
+      expect was_closed != was_canceled and replies.all(status => status < 500)
+      expect statuses(firm)[1] == if was_closed { "Fay Ann confirmed" } else { "Fay Ann canceled" }
+    })
   })
 }
 

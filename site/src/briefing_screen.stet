@@ -77,7 +77,7 @@ view BriefingScreen(id: Text, edit tab: Tab = :map) at "/briefings/{id}" in Shel
     match @tab {
       :map => <ChainMap told={@told}/>
       :questions => <QuestionsPanel briefing_id={id} shown={@asked} is_manager={@me.is_manager}/>
-      :record => <RecordTable history={@told.history}/>
+      :record => <RecordTable history={@told.history} is_closed={@summary.is_closed}/>
     }
   </tabs.Panel>
 }

@@ -17,11 +17,14 @@ const columns = [
   data_table.actions_column("Actions", width: 128),
 ]
 
-pub view RecordTable(history: [Entry]) {
+pub view RecordTable(history: [Entry], is_closed: Bool) {
   live entries = Map.of(history, entry => (entry.id, entry))
   live rows = history.map(row_for)
   live table = data_table.table(@rows, row => row.id, columns, default_sort: "-recorded_at")
 
+  if is_closed {
+    <p class="alert">"To cancel a telling, a safety manager has to reopen this briefing first."</p>
+  }
   <DataTable table={@table} label="Tellings" empty="Nobody has been told yet.">
     view cell(row, field) {
       entry = @entries.get(row.id) else return
