@@ -55,6 +55,14 @@ pub fn Firm.hire(edit self, name: Str, crew_id: Text?, is_foreman: Bool = false)
 
 pub fn Firm.mark_left(self, name: Str) { @client("Mo").send(Server.people.mark_left(@id(name))) }
 
+// Other methods still know them by the name that they were hired under.
+pub fn Firm.rename(self, name: Str, new_name: Str) {
+  mo = @client("Mo")
+  was = mo.send(Server.people.list()).first_where(it => it.id == @id(name))?.profile
+    else panic("{name} isn't listed")
+  _ = mo.send(Server.people.update(@id(name), Edit.of(was, Profile { ..was, name: new_name })))
+}
+
 // Leaving signed them out, so they sign in again.
 pub fn Firm.bring_back(edit self, name: Str) {
   @client("Mo").send(Server.people.bring_back(@id(name)))
@@ -112,6 +120,6 @@ pub fn Firm.history(self) -> List<tellings.Entry> {
 
 // Returns the id of the latest telling between these two.
 pub fn Firm.telling(self, teller: Str, listener: Str) -> Text {
-  @history().last_where(it => it.teller == teller and it.listener == listener)?.id
+  @history().last_where(it => it.teller_id == @id(teller) and it.listener_id == @id(listener))?.id
     else panic("{teller} hasn't told {listener}")
 }

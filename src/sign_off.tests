@@ -111,3 +111,53 @@ test "a briefed leaver who comes back after the closing keeps their row" {
     expect firm.sheet()[1][1..4] == ["Bo", "No crew", "Covered"]
   })
 }
+
+// ## Renaming
+
+// Returns each row's name and its last cell.
+fn names_confirmed(firm: Firm) -> List<Text> {
+  firm.sheet().map(row => "{row[1]}:{row[row.size - 1]}")
+}
+
+test "swapping two names shows on the sheet and in the record" with test_tabs {
+  is_closed = each(false, true)
+  play(() => {
+    firm = Firm.of_one_crew()
+    if is_closed { firm.close() }
+    firm.rename("Bo", "Gus")
+    firm.rename("Gus", "Bo")
+    tab = firm.open_briefing("Mo", "?tab=record")
+    listeners = css("tbody td:nth-child(1)")
+    expect tab.texts(listeners) == ["Gus (confirmed as Bo)", "Ann", "Fay"]
+    tab.click("Sign-off sheet")
+    expect tab.downloads()[0].text().lines()[0].ends_with(",Confirmed (UTC),Confirmed as")
+    expect names_confirmed(firm) == ["Ann:", "Bo:", "Fay:", "Gus:Bo"]
+    rows = firm.sheet()
+    expect rows[1][3] == "Not covered: not told" and rows[3][3..5] == ["Covered", "3"]
+
+    firm.rename("Bo", "Bo")
+    firm.rename("Gus", "Gus")
+    expect names_confirmed(firm) == ["Ann:", "Bo:", "Fay:", "Gus:"]
+    tab.reload()
+    expect tab.texts(listeners) == ["Bo", "Ann", "Fay"]
+  })
+}
+
+test "the sheet has the name from the confirmation that it dates, and the record has each"
+    with test_tabs {
+  play(() => {
+    firm = Firm("Mo>Ann Ann>Bo Mo?Bo")
+    firm.rename("Bo", "=Rob")
+    firm.confirm("Bo", firm.telling("Mo", "Bo"))
+    firm.rename("Bo", "Bob")
+    firm.confirm("Bo", firm.telling("Mo", "Bo"))    // A second press changes nothing.
+    expect names_confirmed(firm)[1] == "Bob:'=Rob"  // The quote stops it running as a formula.
+
+    firm.cancel("Mo", firm.telling("Mo", "Bo"))
+    expect names_confirmed(firm)[1] == "Bob:Bo"
+    firm.cancel("Mo", firm.telling("Mo", "Ann"))
+    expect names_confirmed(firm)[1] == "Bob:"
+    expect firm.open_briefing("Di", "?tab=record").texts(css("tbody td:nth-child(1)"))
+      == ["Bob (confirmed as =Rob)", "Bob (confirmed as Bo)", "Ann"]
+  })
+}
