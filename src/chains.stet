@@ -12,6 +12,7 @@ pub data Telling {
   listener_id: Text,
   recorded_at: Moment,
   confirmed_at: Moment? = none,
+  confirmed_as: Text? = none,  // The listener's name then. The first release didn't save it.
   canceled: Cancellation? = none,
 } where teller_id != listener_id
 

@@ -19,10 +19,12 @@ import ./tellings
 const names: List<Text> = ["Ann", "Bo", "Cy", "Di", "Ed", "Fay", "Gus", "Max", "Mo"]
 
 // `told` says whether each telling that stands, by teller and listener, has been confirmed.
+// `confirmed_as` has the listener's full name at that moment.
 type Spread {
   id: Text,
   writer: Text,
   told: Map<(Text, Text), Bool> = Map(),
+  confirmed_as: Map<(Text, Text), Text> = Map(),
   closed_with: List<Text>? = none,
 }
 
@@ -52,8 +54,17 @@ fn Spread.status(self, name: Str) -> Str {
   if @tellers_of(name).is_empty() { "Not covered: not told" } else { "Not covered: chain broken" }
 }
 
-// `crews` has everyone who works here now, with their crew's name.
-type Model { crews: Map<Text, Text>, leavers: Set<Text> = Set(), spreads: List<Spread> }
+// `crews` has everyone who works here now, with their crew's name. Renaming someone changes just
+// their surname, so the model knows people by their first names, and those set the order of lists.
+type Model {
+  crews: Map<Text, Text>,
+  leavers: Set<Text> = Set(),
+  surnames: Map<Text, Text> = Map(),
+  spreads: List<Spread>,
+}
+
+fn Model.full_name(self, name: Str) -> Text { "{name}{@surnames.get(name) else ""}" }
+fn first_name(full_name: Str) -> Text { full_name.cut(' ').0 }
 
 fn Model.present(self) -> List<Text> { names.filter(name => @crews.has(name)) }
 
@@ -69,6 +80,7 @@ type Turn =
   | close_or_reopen
   | come_or_go(Text)
   | move(Text, crew: Text)
+  | rename(Text, surname: Text)
   | ask(Text)
 
 type Ending = confirm(caller: Text) | deny(caller: Text) | cancel(caller: Text)
@@ -78,12 +90,13 @@ fn pick(edit dice: random.Rng, choices: [Text]) -> Text { choices[dice.below(cho
 // Tellings are mostly confirmed, and mostly by the right person, so that chains grow.
 fn random_turn(edit dice: random.Rng, spread: Spread) -> Turn {
   (name, other) = (pick(edit dice, names), pick(edit dice, names))
-  match dice.below(20) {
+  match dice.below(22) {
     0 | 1 if not spread.is_open() => return :close_or_reopen
     2 => return :close_or_reopen
     3 | 4 if name != "Mo" => return :come_or_go(name)
     5 => return :move(name, pick(edit dice, ["North", "South", "No crew"]))
     6 => return :ask(name)
+    7 | 8 => return :rename(name, pick(edit dice, ["", " Fox", " Lee"]))
     else => {}
   }
 
@@ -139,9 +152,14 @@ fn take_turn(edit firm: Firm, edit model: Model, which: Int, turn: Turn) {
       model.crews[name] = "No crew"
     }
     :move(name, crew) => if model.crews.has(name) and name != "Mo" {
-      moving = Edit.of(account_of(mo, name).profile, Profile { name, crew_id: crew_id(firm, crew) })
+      moved = Profile { name: model.full_name(name), crew_id: crew_id(firm, crew) }
+      moving = Edit.of(account_of(mo, name).profile, moved)
       _ = mo.send(Server.people.update(firm.id(name), moving))
       model.crews[name] = crew
+    }
+    :rename(name, surname) => if model.knows(name) {
+      model.surnames[name] = surname
+      firm.rename(name, model.full_name(name))
     }
     :ask(name) => if model.crews.has(name) {
       is_allowed = spread.is_open() and not spread.tellers_of(name).is_empty()
@@ -197,7 +215,10 @@ fn answer(firm: Firm, edit model: Model, which: Int, teller: Str, listener: Str,
     :confirm(_) => {
       is_allowed = is_listener and (was_confirmed or before.is_open())
       expect is_accepted(() => firm.confirm(caller, id)) == is_allowed
-      if is_allowed { model.spreads[which].told[(teller, listener)] = true }
+      if is_allowed and not was_confirmed {
+        model.spreads[which].told[(teller, listener)] = true
+        model.spreads[which].confirmed_as[(teller, listener)] = model.full_name(listener)
+      }
     }
     :deny(_) => {
       is_allowed = is_listener and not was_confirmed and before.is_open()
@@ -208,7 +229,7 @@ fn answer(firm: Firm, edit model: Model, which: Int, teller: Str, listener: Str,
       losers = model.audience(before)
         .filter(it => before.distance(it) is not none and after.distance(it) is none)
       expect firm.client("Mo").send(Server.tellings.impact(id)).uncovered.map(it => it.name)
-        == losers
+        == losers.map(it => model.full_name(it))
       is_allowed = before.is_open()
         and model.crews.has(caller)
         and (caller == teller or caller == listener or caller is "Mo" | "Max")
@@ -229,36 +250,41 @@ fn expect_same(firm: Firm, model: Model, spread: Spread) {
 
 fn expect_same_drawing(firm: Firm, model: Model, spread: Spread) {
   nodes = firm.client(model.present()[0]).send(Server.network.of_briefing(spread.id)).nodes
-  expect nodes.map(node => node.name) == names.filter(name => {
+  expect nodes.map(node => first_name(node.name)) == names.filter(name => {
     model.audience(spread).has(name)
       or name == spread.writer
       or names.any(it => spread.told.has((name, it)))
   })
 
   for node in nodes {
-    expect node.standing.step().map(step => Int(step)) == spread.distance(node.name)
+    expect node.standing.step().map(step => Int(step)) == spread.distance(first_name(node.name))
   }
 }
 
 fn expect_same_sheet(firm: Firm, model: Model, spread: Spread) {
   sheet = firm.client("Mo").send(Server.sign_off.sheet(spread.id))
   rows = sheet.lines()[1..].map(line => line.split(',').list().map(cell => Text(cell)))
-  expect rows.map(row => row[1]) == names.filter(name => {
+  expect rows.map(row => first_name(row[1])) == names.filter(name => {
     model.audience(spread).has(name) or names.any(teller => spread.link(teller, name))
   })
 
   for row in rows {
-    [_, name, crew, status, step, chain, confirmed] = row else panic("a row has seven cells")
+    [_, full_name, crew, status, step, chain, confirmed, confirmed_as] =
+      row else panic("a row has eight cells")
+    name = first_name(full_name)
+    expect full_name == model.full_name(name)
     expect crew == (model.crews.get(name) else "Left the firm") and status == spread.status(name)
     distance = spread.distance(name) else {
-      expect step == "" and chain == "" and confirmed == ""
+      expect step == "" and chain == "" and confirmed == "" and confirmed_as == ""
       continue
     }
 
-    people = chain.split_text(" > ").list()
+    people = chain.split_text(" > ").list().map(it => first_name(it))
     expect step == "{distance}" and confirmed != "" and people.size == distance + 1
     expect people[0] == spread.writer and people[distance] == name
     for i in 0..distance { expect spread.link(people[i], people[i + 1]) }
+    kept = spread.confirmed_as[(people[distance - 1], name)]
+    expect confirmed_as == if kept == full_name { "" } else { kept }
   }
 }
 
@@ -279,7 +305,10 @@ fn expect_same_board(firm: Firm, model: Model, spread: Spread) {
       why => audience.count(it => spread.status(it).ends_with(why))
     )
 
-  expect shown.pending.filter(it => it.briefing_id == spread.id).map(it => it.teller).sorted()
+  expect shown.pending
+      .filter(it => it.briefing_id == spread.id)
+      .map(it => first_name(it.teller))
+      .sorted()
     == spread.tellers_of(viewer).filter(it => spread.is_open() and not spread.link(it, viewer))
 }
 
@@ -292,16 +321,18 @@ fn expect_same_crew(firm: Firm, model: Model, spread: Spread, crew: Str) {
   briefings = mo.send(Server.crew_cover.show(id)).briefings
   expect briefings.any(it => it.id == spread.id) == spread.is_open()
   shown = briefings.first_where(it => it.id == spread.id) else return
-  expect shown.gaps.map(gap => gap.person.name) == on_crew.filter(it => spread.distance(it) is none)
+  expect shown.gaps.map(gap => first_name(gap.person.name))
+    == on_crew.filter(it => spread.distance(it) is none)
   for gap in shown.gaps {
-    expect gap.told_by.sorted()
-      == spread.tellers_of(gap.person.name).filter(it => spread.is_near(it))
+    expect gap.told_by.map(it => first_name(it)).sorted()
+      == spread.tellers_of(first_name(gap.person.name)).filter(it => spread.is_near(it))
   }
 
   able =
     model.present().filter(it => spread.is_near(it)).sorted_by(it => spread.distance(it) else 3)
-  expect shown.tellers.on_crew.map(it => it.name) == able.filter(it => on_crew.has(it))
-  expect shown.tellers.elsewhere.map(it => it.name) == able.filter(it => not on_crew.has(it))
+  expect shown.tellers.on_crew.map(it => first_name(it.name)) == able.filter(it => on_crew.has(it))
+  expect shown.tellers.elsewhere.map(it => first_name(it.name))
+    == able.filter(it => not on_crew.has(it))
 }
 
 // Random tellings seldom make a long chain, so each briefing begins with two.
@@ -320,6 +351,7 @@ fn set_up() -> (Firm, Model) {
       for i in 0..3 {
         firm.tell("{chain[i]}>{chain[i + 1]}")
         spread.told[(chain[i], chain[i + 1])] = true
+        spread.confirmed_as[(chain[i], chain[i + 1])] = chain[i + 1]
       }
     }
   }

@@ -58,6 +58,12 @@ pub State is saved_state.Stored {
       tx.keeps_rule("nobody confirms for someone else", keeps_confirmers(before, after, tx))
     proved require confirmers
 
+    names = tx.keeps_rule(
+      "a confirmation keeps the name that its listener had",
+      keeps_names(before, after),
+    )
+    proved require names
+
     cancelers = tx.keeps_rule(
       "only its teller, its listener or a manager cancels a telling",
       keeps_cancelers(before, after, tx),
@@ -206,6 +212,19 @@ fn keeps_confirmers(before: State, after: State, tx: Tx) -> Bool {
   })
 }
 
+// The name is saved in the change that confirms the telling, and no other change touches it.
+fn keeps_names(before: State, after: State) -> Bool {
+  after.tellings.all_changes(before.tellings, (_, was, now) => {
+    telling = now else return true
+    if was?.confirmed_at is none and telling.confirmed_at is not none {
+      before.people.get(telling.listener_id) is some(listener)
+        and telling.confirmed_as == listener.name
+    } else {
+      telling.confirmed_as == was?.confirmed_as
+    }
+  })
+}
+
 fn keeps_cancelers(before: State, after: State, tx: Tx) -> Bool {
   after.tellings.all_changes(before.tellings, (_, was, now) => {
     telling = now else return true
@@ -220,8 +239,9 @@ fn keeps_record(before: State, after: State) -> Bool {
   after.tellings.all_changes(before.tellings, (_, old_row, new_row) => {
     was = old_row else return true
     now = new_row else return false
-    confirmed_at = if was.confirmed_at is none { now.confirmed_at } else { was.confirmed_at }
-    was.canceled is none and now == Telling { ..was, confirmed_at, canceled: now.canceled }
+    Telling { confirmed_at, confirmed_as, .. } = if was.confirmed_at is none { now } else { was }
+    was.canceled is none
+      and now == Telling { ..was, confirmed_at, confirmed_as, canceled: now.canceled }
   })
 }
 

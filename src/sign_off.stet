@@ -39,7 +39,7 @@ fn rows(user: User, db: State, briefing_id: Str) -> List<List<Text>> {
 }
 
 spec fn is_row_for(db: State, briefing_id: Str, person_id: Str, row: [Text]) -> Bool {
-  [_, name, crew, status, step, chain, _] = row else return false
+  [_, name, crew, status, step, chain, confirmed, confirmed_as] = row else return false
   db.people.row(person_id)?.name == name
     and (db.people.row(person_id)?.has_left == false or crew == "Left the firm")
     and (status == "Covered") == db.has_chain(briefing_id, person_id, 3)
@@ -48,6 +48,27 @@ spec fn is_row_for(db: State, briefing_id: Str, person_id: Str, row: [Text]) -> 
       db.is_shortest_chain(briefing_id, person_id, ids)
         and chain == ids.map(id => db.people.row(id)?.name else "").join(" > ")
     }
+    and dates_confirmation(db, briefing_id, person_id, confirmed, confirmed_as)
+}
+
+// The last two cells are about one confirmation that covers the person, if there is one.
+spec fn dates_confirmation(
+  db: State,
+  briefing_id: Str,
+  person_id: Str,
+  confirmed: Str,
+  confirmed_as: Str,
+) -> Bool {
+  step = db.distance(briefing_id, person_id) else return confirmed == "" and confirmed_as == ""
+  step == 0 or any id: Text {
+    db.uncanceled(briefing_id, id) is some(telling)
+      and telling.listener_id == person_id
+      and db.distance(briefing_id, telling.teller_id) is some(nearer)
+      and nearer == step - 1
+      and telling.confirmed_at is some(at)
+      and confirmed == "{at}"
+      and confirmed_as == if telling.confirmed_as is some(kept) and db.people.row(person_id)?.name != kept { kept } else { "" }
+  }
 }
 
 fn row_for(db: State, cover: Coverage, person: Colleague) -> List<Text> {

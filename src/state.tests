@@ -3,7 +3,7 @@
 import ./chains { Cancellation, tellings_from }
 
 // Mo and Max are managers, and Mo has written the briefing "b". Ann, Bo and Cy are at steps 1, 2
-// and 3, and Di has yet to confirm Ann's telling. Ed has left.
+// and 3, and Di has yet to confirm Ann's telling. Ed has left. Only Ann's confirmation has a name.
 fn sample_state(is_closed: Bool) -> State {
   var sample = State {}
   sample.crews.insert("north", Crew { name: "North", site: "" })
@@ -19,6 +19,7 @@ fn sample_state(is_closed: Bool) -> State {
     sample.tellings.insert(id, telling)
   }
 
+  set_name(edit sample, "mo>ann", "Annie")
   sample.questions.insert(("b", "q"), question_by("ann"))
   sample
 }
@@ -121,6 +122,15 @@ fn put(edit db: State, id: Str, telling: Str) {
   db.tellings.put(id, tellings_from(telling).values()[0])
 }
 
+fn confirm(edit db: State, id: Str, name: Text?) {
+  _ = db.tellings.update(id, it => { it.confirmed_at = Moment.epoch() })
+  set_name(edit db, id, name)
+}
+
+fn set_name(edit db: State, id: Str, name: Text?) {
+  _ = db.tellings.update(id, it => { it.confirmed_as = name })
+}
+
 fn cancel(edit db: State, id: Str, by_id: Str) {
   _ = db.tellings.update(id, it => { it.canceled = Cancellation { by_id, at: Moment.epoch() } })
 }
@@ -152,9 +162,19 @@ test "a teller has one telling to each listener, unless the earlier one was canc
 
 test "nobody confirms for someone else" {
   rule = "nobody confirms for someone else"
-  expect broken_by("di", db => put(edit db, "ann?di", "ann>di")) == ""
+  expect broken_by("di", db => confirm(edit db, "ann?di", "Someone")) == ""
   expect broken_by(each("ann", "mo", "bo"), db => put(edit db, "ann?di", "ann>di")) == rule
   expect broken_by("bo", db => put(edit db, "new", "bo>di")) == rule
+}
+
+test "a confirmation keeps the name that its listener had" {
+  rule = "a confirmation keeps the name that its listener had"
+  expect broken_by("di", db => confirm(edit db, "ann?di", each(none, some(Text("Gus"))))) == rule
+  expect broken_by("di", db => set_name(edit db, "ann?di", "Someone")) == rule
+  expect broken_by("mo", db => set_name(edit db, "mo>ann", each(none, some(Text("Gus"))))) == rule
+
+  // Nobody knows what Bo was called when he confirmed, so it can't be filled in later.
+  expect broken_by("bo", db => set_name(edit db, "ann>bo", "Someone")) == rule
 }
 
 test "only its teller, its listener or a manager cancels a telling" {
