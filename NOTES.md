@@ -7,7 +7,7 @@ The brief is silent on these. Each has the answer that the app gives today.
 - **Should the words be hidden until someone has heard them?** No. Safety information is never kept from a worker. Reading it just doesn't count as being briefed.
 - **What if a teller loses their chain before the listener confirms?** The listener may still confirm, since they did hear it, and is warned that it won't cover them. It starts to count if the teller gets back to step 2 or nearer.
 - **Is every briefing for the whole firm?** Yes, including people who join while it's open, and people who are on no crew.
-- **How far is a manager trusted?** They can't set anyone's password or confirm for them. But they choose the address that an invitation goes to, can rename people, and can demote or disable another manager. So by swapping two names, a manager can make a sheet say that someone who never heard it is covered, even once it's closed, and no screen shows the swap.
+- **How far is a manager trusted?** They can't set anyone's password or confirm for them. But they choose the address that an invitation goes to, can rename people, and can demote or disable another manager.
 - **Should a corrected copy close the original?** It doesn't. The old words can be passed on until a manager closes them, and the copy starts with the same title, which is all that a listener is shown when they confirm.
 - **Should a closed briefing's unanswered questions stay on the board?** They move to Closed with it, and closing doesn't mention them.
 - **How are namesakes told apart?** Only by their crew. Two people of one name on one crew look alike in a teller's list and on the sheet.
@@ -24,6 +24,7 @@ The brief is silent on these. Each has the answer that the app gives today.
 ### Tellings
 - A telling counts only once its listener confirms it.
 - Nobody can confirm for someone else, not even a safety manager.
+- The name under which someone confirmed never changes, even when they're renamed or the telling is canceled.
 - Nobody can record a telling in someone else's name, or to themselves.
 - Nobody can be told a briefing that they wrote, or be told any once they've left.
 - A person's step is the length of their shortest confirmed chain to the manager. They're covered if that's three or fewer.
@@ -59,5 +60,6 @@ The brief is silent on these. Each has the answer that the app gives today.
 - Each person needs an email address of their own. Inviting one that's in use is refused, even if its invitation is yet to be accepted. "Send a new invitation" only replaces the link.
 - Someone who has left is taken off their crew, and has to be given one again if they come back. They can't sign in or be told, and aren't counted or suggested as a teller. What they told others still counts.
 - The sheet has a row for each person whom the briefing counts, and for anyone else who confirmed hearing it, until that's canceled. So it can have more rows than the board counts. Having told others doesn't keep a row.
+- If a listener confirmed under another name than today's, the record says "Gus (confirmed as Bo)". The sheet's "Confirmed as" does the same for the confirmation that the row dates, so it's empty for anyone who is uncovered. Confirmations from before names were kept have none.
 - The people whom a closed briefing counts are listed under the crews that they're on today. On every sheet, a leaver's crew is "Left the firm".
 - A due date can't be set to a day that's over in every time zone. Passing it only marks the briefing as overdue, by the reader's own calendar. Its badge leaves out the year.

@@ -16,13 +16,14 @@ Someone is *covered* when three or fewer confirmed, uncanceled tellings of a bri
 
 **What the server says,** whatever is saved:
 - A crew's page has every open briefing. For each, it lists exactly those on the crew who are uncovered. It also lists exactly those who could tell them, on the crew and elsewhere: everyone who still works here and is at step 2 or nearer.
-- The sign-off sheet has one row for each person who has to hear the briefing or is the listener in a confirmed, uncanceled telling of it, and no others. It says "Covered" exactly when they are, with their step and a shortest chain. A leaver's row says "Left the firm".
+- The sign-off sheet has one row for each person who has to hear the briefing or is the listener in a confirmed, uncanceled telling of it, and no others. It says "Covered" exactly when they are, with their step and a shortest chain. A leaver's row says "Left the firm". A covered row has the time of a confirmation that gives them their step, and the name kept with that one if it isn't today's.
 - The warning before a cancellation names exactly those who have to hear the briefing and would be left without a chain. Among those who have to hear it, canceling uncovers just the people who were named. It never covers anyone, and "I didn't hear it" uncovers nobody.
 - The board has every open briefing. How many are covered and uncovered is right there, among the closed ones, at the top of a briefing's screen and on a crew's page. So is each person's standing in the drawing, and the reader's own on the board and the briefing's screen.
 - A crew is counted as having nobody uncovered exactly when everyone on it is covered for every open briefing.
 
 **How saved data may change,** for every mutation, and checked again at each write (src/rules.stet):
 - Nobody confirms for someone else, or records a telling in another's name.
+- A confirmation is saved with its listener's name at that moment, and that name never changes.
 - A new telling's teller has a confirmed chain of two steps or fewer. Its listener works here, and is neither its teller nor the briefing's writer.
 - Only its teller, its listener or a manager cancels a telling. It's never erased or rewritten.
 - Only a manager changes crews, briefings, or someone's name or crew, marks them as having left, or answers a question. A person's crew exists.
@@ -47,8 +48,8 @@ The lookups that these rules share with the mutations, such as whether a briefin
 - src/privacy.stet lists today's exports by hand. It says nothing of how long a reply takes, or of open screens refreshing when something is saved.
 
 ## What's only tested
-- The rest of what the screens show: the order of each list, the counts at each step and for each crew, who is drawn and the arrows, the reader's own chain, what's waiting to be confirmed, and the sheet's other cells. Page tests read them back.
-- That the parts fit together. src/coverage.tests compares the server with a plain model over random histories, which have two managers, leavers, closings, denials and callers who aren't allowed.
+- The rest of what the screens show: the order of each list, the counts at each step and for each crew, who is drawn and the arrows, the reader's own chain, what's waiting to be confirmed, the record, and the sheet's other cells. Page tests read them back.
+- That the parts fit together. src/coverage.tests compares the server with a plain model over random histories, which have two managers, leavers, renamings, closings, denials and callers who aren't allowed.
 - That a question's words reach its asker and the managers, and everyone once it's shared. src/access.tests also looks for a leak of one on the whole server.
 - That no reply gives away an email address, and that workers, visitors and leavers are refused the managers' other routes (src/access.tests).
 - That a manager's valid changes go through, the limit on due dates, and that someone who has left can't sign in.

@@ -168,6 +168,19 @@ pub fn Coverage.chain_to(self, db: State, person_id: Str) -> List<Text> {
   chain
 }
 
+// The telling that ends someone's shortest chain. The writer and the uncovered have none.
+pub fn Coverage.last_link(self, db: State, person_id: Str) -> Telling? {
+  proved require @is_of(db)
+  claim (result is not none) == (db.distance(@briefing_id, person_id) is some(1..=3))
+  claim if result is some(telling) { db.is_last_link(@briefing_id, person_id, telling) }
+
+  step = try @step(person_id)
+  if step == 0 { return none }
+  proof state.steps_follow_links(db, @briefing_id, person_id, step)
+  teller_id = @nearest_teller(person_id) else panic("someone who is covered has been told")
+  @heard_by(person_id).values().first_where(it => it.counts() and it.teller_id == teller_id)
+}
+
 // A person, and where they stand.
 pub data Colleague {
   key id: Text,

@@ -71,6 +71,16 @@ pub spec fn State.is_shortest_chain(self, briefing_id: Str, person_id: Str, chai
     and every i in 0..step { @has_link(briefing_id, chain[i], chain[i + 1]) }
 }
 
+// This is a saved telling that counts, to this person from someone who is a step nearer.
+pub spec fn State.is_last_link(self, briefing_id: Str, person_id: Str, telling: Telling) -> Bool {
+  (any id: Text { @uncanceled(briefing_id, id) == telling })
+    and telling.listener_id == person_id
+    and telling.confirmed_at is not none
+    and @distance(briefing_id, telling.teller_id) is some(nearer)
+    and @distance(briefing_id, person_id) is some(step)
+    and step == nearer + 1
+}
+
 // The length of someone's shortest chain, or none if they have none of three steps or fewer.
 pub spec fn State.distance(self, briefing_id: Str, person_id: Str) -> Step? {
   claim (result is not none) == @has_chain(briefing_id, person_id, 3)

@@ -3,11 +3,12 @@ import csv
 import server/backend { User }
 import ../share/steps { Standing }
 import ./access
+import ./chains { Telling }
 import ./coverage { Colleague, Coverage }
 import ./state { State }
 
 const headings: List<Text> = [
-  "Briefing", "Name", "Crew", "Status", "Step", "Shortest chain", "Confirmed (UTC)",
+  "Briefing", "Name", "Crew", "Status", "Step", "Shortest chain", "Confirmed (UTC)", "Confirmed as",
 ]
 
 // Returns the text of a CSV file.
@@ -60,14 +61,12 @@ spec fn dates_confirmation(
   confirmed_as: Str,
 ) -> Bool {
   step = db.distance(briefing_id, person_id) else return confirmed == "" and confirmed_as == ""
-  step == 0 or any id: Text {
-    db.uncanceled(briefing_id, id) is some(telling)
-      and telling.listener_id == person_id
-      and db.distance(briefing_id, telling.teller_id) is some(nearer)
-      and nearer == step - 1
+  step == 0 or any telling: Telling {
+    is_renamed = db.people.row(person_id)?.name != telling.confirmed_as
+    db.is_last_link(briefing_id, person_id, telling)
       and telling.confirmed_at is some(at)
       and confirmed == "{at}"
-      and confirmed_as == if telling.confirmed_as is some(kept) and db.people.row(person_id)?.name != kept { kept } else { "" }
+      and confirmed_as == if is_renamed { telling.confirmed_as else "" } else { "" }
   }
 }
 
@@ -76,9 +75,7 @@ fn row_for(db: State, cover: Coverage, person: Colleague) -> List<Text> {
   claim is_row_for(db, cover.briefing_id, person.id, result)
 
   chain = cover.chain_to(db, person.id).map(id => db.name_of(id))
-  teller_id = cover.nearest_teller(person.id)
-  last_link = cover.heard_by(person.id).values().first_where(it => teller_id == it.teller_id)
-  confirmed_at = if person.standing.is_covered() { last_link?.confirmed_at } else { none }
+  last_link = cover.last_link(db, person.id)
   [
     cover.briefing.wording.title,
     person.name,
@@ -86,7 +83,8 @@ fn row_for(db: State, cover: Coverage, person: Colleague) -> List<Text> {
     status(person.standing),
     person.standing.step().map(step => "{step}") else "",
     chain.join(" > "),
-    confirmed_at.map(at => "{at}") else "",
+    last_link?.confirmed_at.map(at => "{at}") else "",
+    if last_link is some(telling) { db.former_name(telling) else "" } else { "" },
   ]
 }
 

@@ -24,9 +24,9 @@ test "the sheet has a row for everyone, with the chain that covers them" with te
     expect rows.map(row => Text(row.cut_text(":00:").0)) == [
       "Ties,Ann,North,Covered,1,Mo > Ann,2027-03-01T09",
       "Ties,Bo,North,Covered,1,Mo > Bo,2027-03-01T10",
-      "Ties,Cy,South,Not covered: not told,,,",
-      "Ties,Di,South,Not covered: chain broken,,,",
-      "Ties,Ed,South,Not covered: yet to confirm,,,",
+      "Ties,Cy,South,Not covered: not told,,,,",
+      "Ties,Di,South,Not covered: chain broken,,,,",
+      "Ties,Ed,South,Not covered: yet to confirm,,,,",
       "Ties,Fay,North,Covered,2,Mo > Ann > Fay,2027-03-01T09",
     ]
   })
@@ -50,7 +50,7 @@ test "a name can't shift the sheet's columns, or run as a formula" {
     _ = mo.send(Server.people.update(firm.id("Ann"), Edit.of(ann, Profile { ..ann, name })))
     sheet = mo.send(Server.sign_off.sheet(firm.briefing))
     rows = csv.rows(sheet, ',') catch _ { panic("the sheet is well formed") }
-    expect rows[1] == ["Ties", "'{name}", "North", "Not covered: not told", "", "", ""]
+    expect rows[1] == ["Ties", "'{name}", "North", "Not covered: not told", "", "", "", ""]
   })
 }
 
@@ -77,7 +77,7 @@ test "someone who was briefed and has left keeps their row through a reopening" 
     expect names_on_sheet(firm) == ["Ann", "Bo", "Fay", "Gus"]
     rows = firm.sheet()
     expect rows[1][2..]
-      == ["Left the firm", "Covered", "3", "Mo > Fay > Ann > Bo", "{confirmed_at}"]
+      == ["Left the firm", "Covered", "3", "Mo > Fay > Ann > Bo", "{confirmed_at}", ""]
 
     firm.close()
     expect firm.sheet() == rows

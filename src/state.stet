@@ -113,6 +113,12 @@ pub fn State.name_of(self, person_id: Str) -> Text {
   @people.get(person_id)?.name else panic("everyone who has had an account has a row")
 }
 
+// The name under which its listener confirmed a telling, if that isn't their name today.
+pub fn State.former_name(self, telling: Telling) -> Text? {
+  kept = try telling.confirmed_as
+  if kept == @name_of(telling.listener_id) { none } else { kept }
+}
+
 // They're in the order that they were recorded.
 pub fn State.tellings_of(self, briefing_id: Str) -> Tellings {
   claim every id: Text {

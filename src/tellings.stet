@@ -78,7 +78,8 @@ spec fn only_adds(
         and added.briefing_id == briefing_id
         and added.teller_id == teller_id
         and listeners.has(added.listener_id)
-        and added.is_waiting())
+        and added.is_waiting()
+        and added.confirmed_as is none)
   }
 }
 
@@ -108,7 +109,8 @@ export mutation confirm(user: User, edit db: State, edit tx: Tx, id: Text) {
 
   if telling.confirmed_at is none {
     access.check_open(db, telling.briefing_id)
-    db.tellings.put(id, Telling { ..telling, confirmed_at: tx.now })
+    confirmed_as = db.name_of(telling.listener_id)
+    db.tellings.put(id, Telling { ..telling, confirmed_at: tx.now, confirmed_as })
   }
 }
 
@@ -234,6 +236,7 @@ pub data Entry {
   teller: Text,
   listener_id: Text,
   listener: Text,
+  former_name: Text?,
   status: Status,
   recorded_at: Moment,
   confirmed_at: Moment?,
@@ -251,6 +254,7 @@ pub fn history(db: State, user: User, briefing_id: Str) -> List<Entry> {
     teller: db.name_of(telling.teller_id),
     listener_id: telling.listener_id,
     listener: db.name_of(telling.listener_id),
+    former_name: db.former_name(telling),
     status: if telling.counts() {
       :confirmed
     } else if telling.is_waiting() {

@@ -11,6 +11,7 @@ fn told(teller: Str, listener: Str) -> Entry {
     teller,
     listener_id: listener,
     listener,
+    former_name: none,
     status: :confirmed,
     recorded_at: Moment.epoch(),
     confirmed_at: Moment.epoch(),

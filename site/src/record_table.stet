@@ -10,7 +10,7 @@ data Row { id: Text, teller: Text, listener: Text, recorded_at: Moment, status: 
 Row is fields.Fields
 
 const columns = [
-  data_table.column("listener", "Listener"),
+  data_table.column("listener", "Listener", cell_class: "wrap"),
   data_table.column("teller", "Told by"),
   data_table.column("recorded_at", "Recorded", cell_class: "wide-only"),
   data_table.column("status", "Status", filter: true, cell_class: "wrap"),
@@ -39,7 +39,8 @@ pub view RecordTable(history: [Entry], is_closed: Bool) {
 }
 
 fn row_for(entry: Entry) -> Row {
-  Entry { id, teller, listener, recorded_at, status, .. } = entry
+  Entry { id, teller, recorded_at, status, .. } = entry
+  listener = entry.listener + (entry.former_name.map(name => " (confirmed as {name})") else "")
   Row { id, teller, listener, recorded_at, status: status_label(status) }
 }
 
