@@ -55,6 +55,7 @@ The lookups that these rules share with the mutations, such as whether a briefin
 - That a manager's valid changes go through, the limit on due dates, and that someone who has left can't sign in.
 - Screens that are out of date, races, lost replies, crashes and restarts.
 - That other people's changes don't silently take away what's being typed or ticked (src/unsaved.tests).
+- That data from the first release still opens, and its confirmations show no name (test/old_data.py).
 - A firm of 300 with ten open briefings, on the built server (test/large_firm.py).
 
 That a teller has just one standing telling to each listener isn't proved. A unique index checks it at each write.
