@@ -2,7 +2,7 @@ import calls { Seen }
 import tasks
 import test_tabs { css }
 import time
-import server/scenarios { TestClient, kill, start, wait }
+import server/scenarios { TestClient, becomes_true, kill, start, wait }
 import ./account { signed_in }
 import ./board
 import ./firm { Firm }
@@ -162,6 +162,7 @@ test "closed briefings come twelve to a page" with scenarios, test_tabs {
 }
 
 const script_label = "What to say, with one point on each line"
+const due_label = "Everyone should hear it by (optional)"
 
 test "a manager writes a briefing, corrects it, closes it and reopens it"
     with scenarios, test_tabs {
@@ -171,10 +172,10 @@ test "a manager writes a briefing, corrects it, closes it and reopens it"
     tab.click("Write a briefing")
     tab.type("Title", "Wind")
     tab.type(script_label, "Stop at 23 mph.")
-    tab.type("Everyone should hear it by (optional)", "2027-02-20")
+    tab.type(due_label, "2027-02-20")
     tab.click("Put it on the board")
     expect tab.is_visible("That date has already passed.")
-    tab.type("Everyone should hear it by (optional)", "2027-03-05")
+    tab.type(due_label, "2027-03-05")
     tab.click("Put it on the board")
     expect tab.is_visible("Due Mar 5") and tab.is_visible("0 of 6 covered")
 
@@ -289,7 +290,7 @@ test "once the words are fixed, the form locks them and still saves a date"
     mo.send(Server.tellings.record(id, Seen.of(wording), Set.of([ann_id])))
     tab = mo.open_tab("/briefings/{id}/edit")
     expect tab.is_disabled("Title") and tab.is_disabled(script_label)
-    tab.type("Everyone should hear it by (optional)", "2027-03-05")
+    tab.type(due_label, "2027-03-05")
     tab.click("Save")
     expect mo.send(Server.briefings.to_edit(id)).details
       == Details { wording, due: time.Date.parse("2027-03-05") }
@@ -307,5 +308,59 @@ test "a correction that's being typed isn't wiped when the words lock" with scen
     tab.click("Save")
     expect tab.is_visible("Someone has been told these words, so they can't change. Write a copy.")
     expect tab.value(script_label) == "Clip on above two meters."
+  })
+}
+
+// ## Corrected copies
+
+test "saving a corrected copy closes the original, unless the copy is refused"
+    with scenarios, test_tabs {
+  set_time_limit(120s)
+  play(() => {
+    var firm = Firm.of_one_crew()
+    firm.tell("Fay?Gus")
+    tab = firm.open_briefing("Mo", "/edit")
+    tab.click("write a corrected copy")
+    tab.type(due_label, "2027-02-22")
+    tab.click("Put it on the board")
+    expect tab.is_visible("That date has already passed.") and is_open(firm)
+
+    tab.type(due_label, "")
+    tab.set_network(each(:ok, :lost_reply(1)))
+    tab.click("Put it on the board")
+    wait(45s)
+    expect not is_open(firm)
+    tab.click("Closed")
+    expect tab.texts(css(".figure")) == ["3 of 4 covered"]
+    tab.click("Briefings")
+    expect tab.texts(css(".figure")) == ["0 of 4 covered"]
+
+    gus_board = firm.client("Gus").send(Server.board.show())
+    expect gus_board.pending.is_empty()
+    expect firm.record("Fay", "Gus") fails e and e.message == "This briefing has been closed."
+    original = replace(edit firm.briefing, gus_board.briefings[0].id)
+    expect firm.record("Fay", "Gus") fails e and e.message.contains("you aren't covered")
+
+    firm.client("Mo").send(Server.briefings.reopen(original))
+    expect becomes_true(
+      15s,
+      () => tab.texts(css(".figure")) == ["0 of 4 covered", "3 of 4 covered"],
+    )
+  })
+}
+
+test "only a copy's form says that it closes the original, and only a copy does"
+    with scenarios, test_tabs {
+  play(() => {
+    firm = Firm("Mo>Ann")
+    tab = firm.open("Mo", "/write?from={firm.briefing}")
+    expect tab.screen().contains("Saving this copy closes the original")
+    tab.click("Cancel")
+    tab.click("Write a briefing")
+    expect not tab.screen().contains("closes the original")
+    tab.type("Title", "Ties")
+    tab.type(script_label, "Ask first.")
+    tab.click("Put it on the board")
+    expect tab.is_visible("0 of 6 covered") and is_open(firm)
   })
 }
