@@ -23,7 +23,20 @@ export query starting_point(_: Staff, db: State, copied_id: Text?) -> Wording? {
   saved(db, try copied_id).wording
 }
 
-export mutation write(_: Staff, edit db: State, edit tx: Tx, details: Details) -> Text {
+// If it's a corrected copy, `original_id` is the briefing that it takes the place of.
+export mutation write(_: Staff, edit db: State, edit tx: Tx, original_id: Text?, details: Details) -> Text {
+  // The old words and their correction are never both left open.
+  claim if succeeds and original_id is some(id) { not db.is_open(id) }
+  claim if succeeds { db.briefings.row(result)?.wording == details.wording }
+  claim if fails { identical(db, old db) }
+
+  // It closes nothing else, leaves a closed original as it is, and tells nobody.
+  claim every id: Text {
+    (original_id == id and (old db).is_open(id)) or db.closings.row(id) == (old db).closings.row(id)
+  }
+
+  claim identical(db.tellings, (old db).tellings)
+
   Details { wording, due } = details
   check_not_past(due, tx.now)
   id = tx.new_id()

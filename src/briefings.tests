@@ -19,7 +19,7 @@ pub fn details(title: Str, due: Str = "") -> Details {
 }
 
 pub fn written(manager: TestClient, title: Str, due: Str = "") -> Text {
-  manager.send(Server.briefings.write(details(title, due)))
+  manager.send(Server.briefings.write(none, details(title, due)))
 }
 
 // Closes it with however many are uncovered now.
@@ -286,7 +286,7 @@ test "once the words are fixed, the form locks them and still saves a date"
   (title, script) = each(("Ties", "One.\nTwo."), (" Ties ", "\nOne.\r\nTwo.\n"))
   play(() => {
     ((_, ann_id), mo, wording) = (invited("ann"), signed_in("admin"), Wording { title, script })
-    id = mo.send(Server.briefings.write(Details { wording, due: none }))
+    id = mo.send(Server.briefings.write(none, Details { wording, due: none }))
     mo.send(Server.tellings.record(id, Seen.of(wording), Set.of([ann_id])))
     tab = mo.open_tab("/briefings/{id}/edit")
     expect tab.is_disabled("Title") and tab.is_disabled(script_label)

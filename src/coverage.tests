@@ -5,6 +5,7 @@ import calls { CallError, Edit }
 import random
 import server/scenarios
 import ./board
+import ./briefings
 import ./briefings { written }
 import ./crew_cover
 import ./firm { Firm }
@@ -167,6 +168,14 @@ fn take_turn(edit firm: Firm, edit model: Model, which: Int, turn: Turn) {
         == is_allowed
     }
   }
+}
+
+// Mo corrects a briefing, which either manager may have written, and which may be closed.
+fn correct(firm: Firm, edit model: Model, which: Int) {
+  original = copy model.spreads[which]
+  id = firm.client("Mo").send(Server.briefings.write(original.id, briefings.details("Ties")))
+  model.spreads[which].closed_with = model.audience(original)
+  model.spreads.push(Spread { id, writer: "Mo" })
 }
 
 // If only a rule stopped it, the caller gets a server error and no reason, so that fails the test.
@@ -372,6 +381,12 @@ test "the server agrees with a plain model" with scenarios {
     for _ in 0..100 {
       which = dice.below(2)
       take_turn(edit firm, edit model, which, random_turn(edit dice, model.spreads[which]))
+      for spread in model.spreads { expect_same(firm, model, spread) }
+    }
+
+    // These come last, since a copy leaves everyone on every crew uncovered.
+    for which in 0..2 {
+      correct(firm, edit model, which)
       for spread in model.spreads { expect_same(firm, model, spread) }
     }
   })

@@ -17,7 +17,7 @@ view NewBriefingScreen(from: Text? = none) at "/write" in Shell {
     edits={edit @draft}
     key={from else ""}
     on.submit={
-      id = await Server.briefings.write(form)
+      id = await Server.briefings.write(from, form)
       form.reset()
       router.replace("/briefings/{id}")
     }
