@@ -8,7 +8,6 @@ The brief is silent on these. Each has the answer that the app gives today.
 - **What if a teller loses their chain before the listener confirms?** The listener may still confirm, since they did hear it, and is warned that it won't cover them. It starts to count if the teller gets back to step 2 or nearer.
 - **Is every briefing for the whole firm?** Yes, including people who join while it's open, and people who are on no crew.
 - **How far is a manager trusted?** They can't set anyone's password or confirm for them. But they choose the address that an invitation goes to, can rename people, and can demote or disable another manager.
-- **Should a corrected copy close the original?** It doesn't. The old words can be passed on until a manager closes them, and the copy starts with the same title, which is all that a listener is shown when they confirm.
 - **Should a closed briefing's unanswered questions stay on the board?** They move to Closed with it, and closing doesn't mention them.
 - **How are namesakes told apart?** Only by their crew. Two people of one name on one crew look alike in a teller's list and on the sheet.
 - **Should there be a limit on questions?** There's none. One listener can post thousands, and none can be removed.
@@ -36,6 +35,7 @@ The brief is silent on these. Each has the answer that the app gives today.
 
 ### Briefings
 - A briefing's words never change once a telling of it has been recorded.
+- Saving a corrected copy closes the original in the same step, however many are uncovered. If the copy is refused, the original stays open, and one that's already closed stays as it is.
 - A briefing is never erased, and its writer never changes.
 - A closed briefing takes no new tellings, confirmations or questions. Nobody can cancel its tellings or say "I didn't hear it", not even a safety manager.
 - Nobody's cover changes while a briefing is closed.
@@ -53,7 +53,8 @@ The brief is silent on these. Each has the answer that the app gives today.
 - A listener can ask a question before they confirm. A shared answer is shown to tellers beside the words.
 - A listener who says "I didn't hear it" cancels that telling. The teller can record a new one.
 - Before a telling is canceled, the app names everyone who would be uncovered. If those people change meanwhile, even for others of the same name, it asks again.
-- A correction that's being typed when the first telling is recorded can't be saved. It stays in its fields, to be copied into a new briefing.
+- A correction that's being typed when the first telling is recorded can't be saved. It stays in its fields, to be pasted into a corrected copy.
+- A corrected copy's form says beforehand that it closes the original. The copy starts with nobody told, and its writer is whoever saved it. A manager can still reopen the original.
 - Before a briefing is closed, the app says how many are uncovered. If there are more by the time that the manager agrees, it stays open.
 - A closed briefing's record offers no canceling, and says that a safety manager has to reopen it first. A warning that was already open stays, and is refused with "This briefing has been closed."
 - Someone who has been invited is counted, and can be told, before they first sign in.

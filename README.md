@@ -35,6 +35,8 @@ The lookups that these rules share with the mutations, such as whether a briefin
 
 **What's accepted.** A valid telling, confirmation, denial or question is accepted and saved, and each of those mutations claims exactly when. So is a cancellation whose warning is still current, if its briefing is open. A crew's page goes to just its foreman and the managers, and the sheet to just the managers.
 
+**Corrected copies.** Once a copy is saved, its original is closed. A refused copy changes nothing. Writing a briefing closes no other, leaves a closed original as it was, and records no telling.
+
 **What's refused.** An invitation, new or repeated, can't change the name or crew of anyone who is already listed. Closing a briefing is refused exactly when more people are uncovered than the page says it showed the manager.
 
 **Private questions** (src/privacy.stet). For anyone but a manager, no query's reply or refusal depends on who asked someone else's question. Unless it's shared, none depends on what it says, its answer, or whether it exists. The same goes for the replies to asking and answering, and neither copies a question to another table. The compiler checks that other modules find a question only through src/access.stet.
@@ -49,7 +51,7 @@ The lookups that these rules share with the mutations, such as whether a briefin
 
 ## What's only tested
 - The rest of what the screens show: the order of each list, the counts at each step and for each crew, who is drawn and the arrows, the reader's own chain, what's waiting to be confirmed, the record, and the sheet's other cells. Page tests read them back.
-- That the parts fit together. src/coverage.tests compares the server with a plain model over random histories, which have two managers, leavers, renamings, closings, denials and callers who aren't allowed.
+- That the parts fit together. src/coverage.tests compares the server with a plain model over random histories, which have two managers, leavers, renamings, closings, corrected copies, denials and callers who aren't allowed.
 - That a question's words reach its asker and the managers, and everyone once it's shared. src/access.tests also looks for a leak of one on the whole server.
 - That no reply gives away an email address, and that workers, visitors and leavers are refused the managers' other routes (src/access.tests).
 - That a manager's valid changes go through, the limit on due dates, and that someone who has left can't sign in.

@@ -24,7 +24,13 @@ export query starting_point(_: Staff, db: State, copied_id: Text?) -> Wording? {
 }
 
 // If it's a corrected copy, `original_id` is the briefing that it takes the place of.
-export mutation write(_: Staff, edit db: State, edit tx: Tx, original_id: Text?, details: Details) -> Text {
+export mutation write(
+  _: Staff,
+  edit db: State,
+  edit tx: Tx,
+  original_id: Text?,
+  details: Details,
+) -> Text {
   // The old words and their correction are never both left open.
   claim if succeeds and original_id is some(id) { not db.is_open(id) }
   claim if succeeds { db.briefings.row(result)?.wording == details.wording }
@@ -39,6 +45,11 @@ export mutation write(_: Staff, edit db: State, edit tx: Tx, original_id: Text?,
 
   Details { wording, due } = details
   check_not_past(due, tx.now)
+  if original_id is some(corrected_id) {
+    _ = saved(db, corrected_id)
+    if db.is_open(corrected_id) { mark_closed(edit db, corrected_id) }
+  }
+
   id = tx.new_id()
   db.briefings.insert(id, Briefing { author_id: tx.user_id, written_at: tx.now, wording, due })
   id
@@ -88,7 +99,11 @@ export mutation close(_: Staff, edit db: State, id: Text, uncovered: Int) {
     fail calls.invalid("More people are uncovered now, so it hasn't been closed.")
   }
 
-  db.closings.insert(id, state.Closing { audience })
+  mark_closed(edit db, id)
+}
+
+fn mark_closed(edit db: State, id: Str) {
+  db.closings.insert(id, state.Closing { audience: coverage.audience_of(db, id) })
 }
 
 export mutation reopen(_: Staff, edit db: State, id: Text) {

@@ -364,3 +364,20 @@ test "only a copy's form says that it closes the original, and only a copy does"
     expect tab.is_visible("0 of 6 covered") and is_open(firm)
   })
 }
+
+test "a crash never saves a copy without closing its original, or the reverse" with scenarios {
+  play(() => {
+    firm = Firm.of_one_crew()
+    mo = firm.client("Mo")
+    reply = simulate(() => mo.post_call(Server.briefings.write(firm.briefing, details("Wind"))))
+    open = mo.send(Server.board.show()).briefings.map(it => it.title)
+    expect open == ["Wind"] or (open == ["Ties"] and reply.end is not :status(200..=299))
+  })
+}
+
+test "a copy of a briefing that doesn't exist is refused" with scenarios {
+  play(() => {
+    expect signed_in("admin").send(Server.briefings.write("missing", details("Ties"))) fails e
+      and e.kind is :not_found
+  })
+}

@@ -4,7 +4,7 @@ import router
 import ../../src/briefings { Details, Wording }
 import ./layout { Field, Shell }
 
-// With `from`, it starts as a copy of that briefing.
+// With `from`, it starts as a copy of that briefing, which saving it closes.
 view NewBriefingScreen(from: Text? = none) at "/write" in Shell {
   live copied = await Server.briefings.starting_point(from)
   var draft = Draft<Details>.blank().preset((edit new) => {
@@ -28,6 +28,11 @@ view NewBriefingScreen(from: Text? = none) at "/write" in Shell {
         "It may be retold twice, so keep it short. Its words are fixed once anyone has been told."
       </p>
     </hgroup>
+    if from is not none {
+      <p class="alert warning">
+        "Saving this copy closes the original, if it's open, however many people are uncovered. The copy starts with nobody told."
+      </p>
+    }
     <DetailsFields details={edit @draft}/>
     <footer>
       <button class="primary">"Put it on the board"</button>
