@@ -1,9 +1,12 @@
+import calls { Seen }
 import test_tabs { css }
 import server/scenarios { becomes_true, wait }
 import ./briefings
+import ./briefings { details, written }
 import ./firm { Firm }
 import ./main { play }
 import ./people { invited_manager }
+import ./tellings
 
 with scenarios, test_tabs
 
@@ -111,5 +114,77 @@ test "a question goes to the manager, and reaches the others only once it's shar
     fay.visit("/briefings/{firm.briefing}?tab=questions")
     expect fay.texts(css(".question")) == ["Which tag?"]
       and not fay.has_text(css(".questions"), "Ann")
+  })
+}
+
+// ## Closing a briefing that has questions
+
+test "a closed briefing stays on a manager's board until its last question is answered" {
+  set_time_limit(120s)
+  play(() => {
+    firm = Firm.of_one_crew()
+    for text in ["Which tag?", "The tie on lift 3 is loose. Do we stop?"] {
+      ask_as(firm, "Ann", text)
+    }
+
+    (id, reply) =
+      (copy seen_by(firm, "Ann").asked[0].id, Answer { text: "Green.", is_shared: true })
+    _ = firm.client("Mo")
+      .send(Server.questions.answer(firm.briefing, id, Edit.of(none, some(reply))))
+
+    mo = firm.open_briefing("Mo", "?tab=record")
+    mo.click("Close briefing")
+    expect mo.has_text(css("dialog"), "1 person is uncovered and 1 question is unanswered.")
+    mo.click("Close it")
+    mo.click("Briefings")
+    expect mo.texts(css(".unanswered b")) == ["Ties"]
+    for name in ["Fay", "Ann"] { expect not firm.open(name, "/").screen().contains("Ties") }
+
+    mo.click("1 question to answer")
+    mo.type("Answer Ann", "Yes, stop.")
+    mo.click("Send the answer to Ann")
+    mo.click("Briefings")
+    expect not mo.screen().contains("Ties") and mo.count(css(".unanswered")) == 0
+  })
+}
+
+test "questions never block a closing, and its warning leaves them out if there are none" {
+  play(() => {
+    firm = Firm.of_one_crew()
+    mo = firm.open_briefing("Mo", "?tab=record")
+    mo.click("Close briefing")
+    expect mo.has_text(css("dialog"), "1 person is uncovered. Nobody can")
+    for name in ["Ann", "Bo"] { ask_as(firm, name, "Why?") }
+    wait(15s)
+    mo.click("Close it")
+    mo.click("Reopen")
+    mo.click("Close briefing")
+    expect mo.has_text(css("dialog"), "1 person is uncovered and 2 questions are unanswered.")
+  })
+}
+
+test "every manager's board lists those briefings newest first, however they were closed" {
+  play(() => {
+    var firm = Firm("Mo>Ann")
+    (mo, ties) = (firm.client("Mo"), copy firm.briefing)
+    for _ in 0..2 { ask_as(firm, "Ann", "Why?") }
+
+    // These fill the first page of closed briefings.
+    for number in 0..12 { briefings.close_as(mo, written(mo, "{number}")) }
+    firm.briefing = written(mo, "Wind")
+    mo.send(
+      Server.tellings.record(
+        firm.briefing,
+        Seen.of(details("Wind").wording),
+        Set.of([firm.id("Ann")]),
+      )
+    )
+    ask_as(firm, "Ann", "When?")
+    firm.close()
+    _ = mo.send(Server.briefings.write(ties, details("Ties")))
+
+    tab = invited_manager("Max").0.open_tab("/")
+    expect tab.texts(css(".unanswered b")) == ["Wind", "Ties"]
+    expect tab.texts(css(".unanswered a")) == ["1 question to answer", "2 questions to answer"]
   })
 }
