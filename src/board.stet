@@ -37,7 +37,10 @@ pub spec fn Summary.is_right(self, db: State, user: User) -> Bool {
     and @my_standing == db.standing(@id, user.id)
 }
 
-pub data Board { pending: List<Pending>, briefings: List<Summary> }
+// A closed briefing, and how many of its questions are unanswered.
+pub data Unanswered { key id: Text, title: Text, count: Int }
+
+pub data Board { pending: List<Pending>, briefings: List<Summary>, unanswered: List<Unanswered> }
 
 export query show(user: User, db: State) -> Board {
   claim if succeeds {
@@ -48,8 +51,14 @@ export query show(user: User, db: State) -> Board {
     db.is_open(id) == any summary in result.briefings { summary.id == id }
   }
 
+  // No unanswered question is off a manager's board, since the open briefings are all there too.
+  claim succeeds and every id: Text {
+    (any listed in result.unanswered { listed.id == id })
+      == (access.is_manager(user) and db.briefings.row(id) is not none and not db.is_open(id) and db.has_unanswered(id))
+  }
+
   open = coverage.of_open_briefings(db, user)
-  Board { pending: all_pending(db, user, open), briefings: summarize_all(db, user, open) }
+  Board { pending: all_pending(db, user, open), briefings: summarize_all(db, user, open), unanswered: [] }
 }
 
 pub data ClosedPage { briefings: List<Summary>, has_more: Bool }

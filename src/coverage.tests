@@ -26,6 +26,7 @@ type Spread {
   writer: Text,
   told: Map<(Text, Text), Bool> = Map(),
   confirmed_as: Map<(Text, Text), Text> = Map(),
+  unanswered: Int = 0,
   closed_with: List<Text>? = none,
 }
 
@@ -83,6 +84,7 @@ type Turn =
   | move(Text, crew: Text)
   | rename(Text, surname: Text)
   | ask(Text)
+  | reply
 
 type Ending = confirm(caller: Text) | deny(caller: Text) | cancel(caller: Text)
 
@@ -91,13 +93,14 @@ fn pick(edit dice: random.Rng, choices: [Text]) -> Text { choices[dice.below(cho
 // Tellings are mostly confirmed, and mostly by the right person, so that chains grow.
 fn random_turn(edit dice: random.Rng, spread: Spread) -> Turn {
   (name, other) = (pick(edit dice, names), pick(edit dice, names))
-  match dice.below(22) {
+  match dice.below(24) {
     0 | 1 if not spread.is_open() => return :close_or_reopen
     2 => return :close_or_reopen
     3 | 4 if name != "Mo" => return :come_or_go(name)
     5 => return :move(name, pick(edit dice, ["North", "South", "No crew"]))
-    6 => return :ask(name)
-    7 | 8 => return :rename(name, pick(edit dice, ["", " Fox", " Lee"]))
+    6 | 7 => return :rename(name, pick(edit dice, ["", " Fox", " Lee"]))
+    8 | 9 => return :ask(name)
+    10 => return :reply
     else => {}
   }
 
@@ -166,6 +169,13 @@ fn take_turn(edit firm: Firm, edit model: Model, which: Int, turn: Turn) {
       is_allowed = spread.is_open() and not spread.tellers_of(name).is_empty()
       expect is_accepted(() => firm.client(name).send(Server.questions.ask(spread.id, "Why?")))
         == is_allowed
+      if is_allowed { model.spreads[which].unanswered += 1 }
+    }
+    :reply => if spread.unanswered > 0 {
+      id = copy mo.send(Server.questions.list(spread.id)).asked[0].id
+      reply = questions.Answer { text: "Wind.", is_shared: false }
+      _ = mo.send(Server.questions.answer(spread.id, id, Edit.of(none, some(reply))))
+      model.spreads[which].unanswered -= 1
     }
   }
 }
@@ -254,6 +264,7 @@ fn expect_same(firm: Firm, model: Model, spread: Spread) {
   expect_same_drawing(firm, model, spread)
   expect_same_sheet(firm, model, spread)
   expect_same_board(firm, model, spread)
+  expect_same_questions(firm, model, spread)
   for crew in ["North", "South"] { expect_same_crew(firm, model, spread, crew) }
 }
 
@@ -319,6 +330,16 @@ fn expect_same_board(firm: Firm, model: Model, spread: Spread) {
       .map(it => first_name(it.teller))
       .sorted()
     == spread.tellers_of(viewer).filter(it => spread.is_open() and not spread.link(it, viewer))
+}
+
+fn expect_same_questions(firm: Firm, model: Model, spread: Spread) {
+  shown = firm.client("Mo").send(Server.board.show())
+  expect shown.briefings.first_where(it => it.id == spread.id)?.questions.unanswered
+    == if spread.is_open() { some(spread.unanswered) } else { none }
+  expect shown.unanswered.map(it => (it.id, it.count))
+    == model.spreads.reversed()
+      .filter(it => not it.is_open() and it.unanswered > 0)
+      .map(it => (it.id, it.unanswered))
 }
 
 fn expect_same_crew(firm: Firm, model: Model, spread: Spread, crew: Str) {

@@ -121,6 +121,14 @@ pub spec fn State.has_to_hear(self, briefing_id: Str, person_id: Str) -> Bool {
   @people.row(person_id)?.has_left == false and @briefings.row(briefing_id)?.author_id != person_id
 }
 
+pub spec fn State.has_unanswered(self, briefing_id: Str) -> Bool {
+  any id: Text {
+    @question_row(briefing_id, id) is some(stored)
+      and stored.read(private_rows.read_as(stored.owner)) is some(question)
+      and question.answer is none
+  }
+}
+
 pub spec fn State.headcount(self, is_counted: fn(Text, Person) -> Bool) -> Int {
   @people.entries().count(((id, person)) => is_counted(id, person))
 }
