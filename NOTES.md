@@ -8,7 +8,6 @@ The brief is silent on these. Each has the answer that the app gives today.
 - **What if a teller loses their chain before the listener confirms?** The listener may still confirm, since they did hear it, and is warned that it won't cover them. It starts to count if the teller gets back to step 2 or nearer.
 - **Is every briefing for the whole firm?** Yes, including people who join while it's open, and people who are on no crew.
 - **How far is a manager trusted?** They can't set anyone's password or confirm for them. But they choose the address that an invitation goes to, can rename people, and can demote or disable another manager.
-- **Should a closed briefing's unanswered questions stay on the board?** They move to Closed with it, and closing doesn't mention them.
 - **How are namesakes told apart?** Only by their crew. Two people of one name on one crew look alike in a teller's list and on the sheet.
 - **Should there be a limit on questions?** There's none. One listener can post thousands, and none can be removed.
 
@@ -55,7 +54,8 @@ The brief is silent on these. Each has the answer that the app gives today.
 - Before a telling is canceled, the app names everyone who would be uncovered. If those people change meanwhile, even for others of the same name, it asks again.
 - A correction that's being typed when the first telling is recorded can't be saved. It stays in its fields, to be pasted into a corrected copy.
 - A corrected copy's form says beforehand that it closes the original. The copy starts with nobody told, and its writer is whoever saved it. A manager can still reopen the original.
-- Before a briefing is closed, the app says how many are uncovered. If there are more by the time that the manager agrees, it stays open.
+- Before a briefing is closed, the app says how many are uncovered. If there are more by the time that the manager agrees, it stays open. It also says how many questions are unanswered, if any are, which never blocks the closing.
+- A manager's board lists each closed briefing that has unanswered questions, with its title, their number and a link, until the last is answered. The one that was written last comes first. Nobody else's board has that list.
 - A closed briefing's record offers no canceling, and says that a safety manager has to reopen it first. A warning that was already open stays, and is refused with "This briefing has been closed."
 - Someone who has been invited is counted, and can be told, before they first sign in.
 - Each person needs an email address of their own. Inviting one that's in use is refused, even if its invitation is yet to be accepted. "Send a new invitation" only replaces the link.

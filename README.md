@@ -19,6 +19,7 @@ Someone is *covered* when three or fewer confirmed, uncanceled tellings of a bri
 - The sign-off sheet has one row for each person who has to hear the briefing or is the listener in a confirmed, uncanceled telling of it, and no others. It says "Covered" exactly when they are, with their step and a shortest chain. A leaver's row says "Left the firm". A covered row has the time of a confirmation that gives them their step, and the name kept with that one if it isn't today's.
 - The warning before a cancellation names exactly those who have to hear the briefing and would be left without a chain. Among those who have to hear it, canceling uncovers just the people who were named. It never covers anyone, and "I didn't hear it" uncovers nobody.
 - The board has every open briefing. How many are covered and uncovered is right there, among the closed ones, at the top of a briefing's screen and on a crew's page. So is each person's standing in the drawing, and the reader's own on the board and the briefing's screen.
+- A manager's board also lists exactly the closed briefings that have an unanswered question. Nobody else's lists any.
 - A crew is counted as having nobody uncovered exactly when everyone on it is covered for every open briefing.
 
 **How saved data may change,** for every mutation, and checked again at each write (src/rules.stet):
@@ -50,7 +51,7 @@ The lookups that these rules share with the mutations, such as whether a briefin
 - src/privacy.stet lists today's exports by hand. It says nothing of how long a reply takes, or of open screens refreshing when something is saved.
 
 ## What's only tested
-- The rest of what the screens show: the order of each list, the counts at each step and for each crew, who is drawn and the arrows, the reader's own chain, what's waiting to be confirmed, the record, and the sheet's other cells. Page tests read them back.
+- The rest of what the screens show: the order of each list, the counts at each step and for each crew, the counts of questions, who is drawn and the arrows, the reader's own chain, what's waiting to be confirmed, the record, and the sheet's other cells. Page tests read them back.
 - That the parts fit together. src/coverage.tests compares the server with a plain model over random histories, which have two managers, leavers, renamings, closings, corrected copies, denials and callers who aren't allowed.
 - That a question's words reach its asker and the managers, and everyone once it's shared. src/access.tests also looks for a leak of one on the whole server.
 - That no reply gives away an email address, and that workers, visitors and leavers are refused the managers' other routes (src/access.tests).

@@ -54,11 +54,38 @@ export query show(user: User, db: State) -> Board {
   // No unanswered question is off a manager's board, since the open briefings are all there too.
   claim succeeds and every id: Text {
     (any listed in result.unanswered { listed.id == id })
-      == (access.is_manager(user) and db.briefings.row(id) is not none and not db.is_open(id) and db.has_unanswered(id))
+      == (access.is_manager(user)
+        and db.briefings.row(id) is not none
+        and not db.is_open(id)
+        and db.has_unanswered(id))
   }
 
   open = coverage.of_open_briefings(db, user)
-  Board { pending: all_pending(db, user, open), briefings: summarize_all(db, user, open), unanswered: [] }
+  Board {
+    pending: all_pending(db, user, open),
+    briefings: summarize_all(db, user, open),
+    unanswered: if access.is_manager(user) { closed_with_questions(db, user) } else { [] },
+  }
+}
+
+// The newest comes first. There may be years of these, so their coverage isn't worked out.
+fn closed_with_questions(db: State, manager: User) -> List<Unanswered> {
+  proved require access.is_manager(manager)
+  claim succeeds and every id: Text {
+    (any listed in result { listed.id == id })
+      == (db.briefings.row(id) is not none and not db.is_open(id) and db.has_unanswered(id))
+  }
+
+  closed_ids = access.briefing_ids(db, manager, is_open: false)
+  closed_ids.map(id => unanswered_of(db, manager, id)).filter(listed => listed.count > 0)
+}
+
+fn unanswered_of(db: State, manager: User, id: Text) -> Unanswered {
+  proved require access.is_manager(manager) and db.briefings.row(id) is not none
+  claim succeeds and result.id == id and (result.count > 0) == db.has_unanswered(id)
+
+  title = access.briefing(db, manager, id).wording.title
+  Unanswered { id, title, count: questions.count(db, manager, id).unanswered }
 }
 
 pub data ClosedPage { briefings: List<Summary>, has_more: Bool }

@@ -33,10 +33,12 @@ fn asked_of(db: State, readable: access.Readable) -> Asked? {
 pub data Counts { unanswered: Int, answered: Int }
 
 pub fn count(db: State, user: User, briefing_id: Str) -> Counts {
-  readable = access.questions(db, user, briefing_id).filter_map(it => it.in_full?.question)
+  claim if access.is_manager(user) { (result.unanswered > 0) == db.has_unanswered(briefing_id) }
+
+  readable = access.questions(db, user, briefing_id)
   Counts {
-    unanswered: readable.count(question => question.answer is none),
-    answered: readable.count(question => question.answer is not none),
+    unanswered: readable.count(it => it.in_full is some(full) and full.question.answer is none),
+    answered: readable.count(it => it.in_full is some(full) and full.question.answer is not none),
   }
 }
 

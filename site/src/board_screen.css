@@ -11,3 +11,5 @@ h2 a { color: inherit; text-decoration: none }
 h2 a::after { content: ""; position: absolute; inset: 0 }
 .briefing-card .mine { margin-top: auto; padding-top: 0.75rem; border-top: 1px solid var(--border); font-weight: 500 }
 .news { position: relative; display: flex; align-items: center; gap: 0.4rem; align-self: start; font-weight: 600 }
+.unanswered b { overflow-wrap: anywhere }
+.unanswered .news { flex: none; align-self: center }

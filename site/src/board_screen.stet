@@ -3,7 +3,7 @@ import icons { Icon }
 import locale
 import ../../share/steps { Standing, can_pass_on }
 import ../../src/account
-import ../../src/board { Summary }
+import ../../src/board { Summary, Unanswered }
 import ../../src/crew_cover
 import ../../src/questions
 import ./confirm_card { ConfirmCard }
@@ -34,6 +34,7 @@ view BoardScreen() at "/" in Shell {
       </span>
     </p>
   }
+  if not @shown.unanswered.is_empty() { <UnansweredList briefings={@shown.unanswered}/> }
   if @shown.briefings.is_empty() {
     <div class="empty">
       <p>"There are no open briefings."</p>
@@ -50,6 +51,27 @@ view BoardScreen() at "/" in Shell {
       <BriefingCard summary={summary} is_manager={@me.is_manager}/>
     }
   </ul>
+}
+
+view UnansweredList(briefings: [Unanswered]) {
+  <div class="card stack unanswered">
+    <h2>"Closed, with unanswered questions"</h2>
+    <ul class="list">
+      for briefing in briefings {
+        <li>
+          <div><b>{briefing.title}</b></div>
+          <QuestionsLink briefing_id={briefing.id} text={to_answer(briefing.count)}/>
+        </li>
+      }
+    </ul>
+  </div>
+}
+
+view QuestionsLink(briefing_id: Text, text: Str) {
+  <a class="news" href="/briefings/{briefing_id}?tab=questions#details">
+    <Icon name={icons.message_circle}/>
+    {text}
+  </a>
 }
 
 view ClosedScreen(page: Size = 1) at "/closed" in Shell {
@@ -87,10 +109,7 @@ view BriefingCard(summary: Summary, is_manager: Bool) {
     <TallyBar tally={@tally}/>
     <TallyKey tally={@tally}/>
     if question_news(summary.questions, is_manager) is some(news) {
-      <a class="news" href="/briefings/{summary.id}?tab=questions#details">
-        <Icon name={icons.message_circle}/>
-        {news}
-      </a>
+      <QuestionsLink briefing_id={summary.id} text={news}/>
     }
     if not summary.is_closed {
       <p class="mine {tone_of(summary.my_standing)}">{where_i_stand(summary.my_standing)}</p>
@@ -98,9 +117,11 @@ view BriefingCard(summary: Summary, is_manager: Bool) {
   </li>
 }
 
+fn to_answer(count: Int) -> Text { "{count.with_noun("question", "questions")} to answer" }
+
 fn question_news(counts: questions.Counts, is_manager: Bool) -> Text? {
   if is_manager and counts.unanswered > 0 {
-    return "{counts.unanswered.with_noun("question", "questions")} to answer"
+    return to_answer(counts.unanswered)
   }
 
   if not is_manager and counts.answered > 0 {

@@ -15,7 +15,14 @@ pub view ManagerButtons(summary: Summary) {
   fn close() {
     uncovered = summary.tally.uncovered()
     how_many = uncovered.with_noun("person is", "people are")
-    detail = "{how_many} uncovered. Nobody can tell it or confirm it unless you reopen it."
+    unanswered = summary.questions.unanswered
+    questions = if unanswered > 0 {
+      " and {unanswered.with_noun("question is", "questions are")} unanswered"
+    } else {
+      ""
+    }
+
+    detail = "{how_many} uncovered{questions}. Nobody can tell it or confirm it unless you reopen it."
     if await dialog.confirm("Close this briefing?", detail, accept: "Close it", decline: "Back") {
       await Server.briefings.close(summary.id, uncovered)
     }
