@@ -1,15 +1,7 @@
 # Notes
 
 ## Open questions for the owner
-The brief is silent on these. Each has the answer that the app gives today.
-
-- **If a firm has two safety managers, which is "the manager"?** The one who wrote the briefing. The other has to be told like anyone else. If the writer leaves, their chains still count, but nobody new can get to step 1.
-- **Should the words be hidden until someone has heard them?** No. Safety information is never kept from a worker. Reading it just doesn't count as being briefed.
-- **What if a teller loses their chain before the listener confirms?** The listener may still confirm, since they did hear it, and is warned that it won't cover them. It starts to count if the teller gets back to step 2 or nearer.
-- **Is every briefing for the whole firm?** Yes, including people who join while it's open, and people who are on no crew.
-- **How far is a manager trusted?** They can't set anyone's password or confirm for them. But they choose the address that an invitation goes to, can rename people, and can demote or disable another manager.
-- **How are namesakes told apart?** Only by their crew. Two people of one name on one crew look alike in a teller's list and on the sheet.
-- **Should there be a limit on questions?** There's none. One listener can post thousands, and none can be removed.
+There are none.
 
 ## Rules that must always hold
 ### Who may see and do what
@@ -47,6 +39,13 @@ The brief is silent on these. Each has the answer that the app gives today.
 - Nobody else can read a question until a safety manager shares it, with its answer.
 
 ## Other rules that a user would notice
+- "The manager" is whoever wrote the briefing. Another safety manager has to be told like anyone else. If the writer leaves, their chains still count, but nobody new can get to step 1.
+- A briefing's words are never hidden from a worker. Reading them just doesn't count as being briefed.
+- Every briefing is for the whole firm, including people who join while it's open, and people who are on no crew.
+- A listener may confirm after their teller loses their chain, and is warned that it won't cover them. It starts to count if the teller gets back to step 2 or nearer.
+- A manager can't set anyone's password or confirm for them. They're trusted to choose the address that an invitation goes to, to rename people, and to demote or disable another manager.
+- Namesakes are told apart only by their crew.
+- There's no limit on questions, and none can be removed.
 - Someone who is already covered can be told again, by someone else. That may shorten their chain, and gives them a second one to fall back on.
 - The tellers who are suggested are those on the same crew. If there are none, it's the eight from elsewhere who are nearest the manager.
 - A listener can ask a question before they confirm. A shared answer is shown to tellers beside the words.

@@ -2,7 +2,7 @@
 
 A scaffolding firm's board for safety briefings that are passed on aloud. The safety manager writes one, whoever has been briefed tells others and ticks who listened, and each listener confirms it and can ask a question. Nobody counts as covered unless they're within three confirmed steps of the manager.
 
-The app draws who told whom, and shows each foreman who on the crew is uncovered and who could tell them. Before a mistaken telling is canceled, it names everyone who would lose their cover. [NOTES.md](NOTES.md) has the rules, and the questions that the brief left open.
+The app draws who told whom, and shows each foreman who on the crew is uncovered and who could tell them. Before a mistaken telling is canceled, it names everyone who would lose their cover. [NOTES.md](NOTES.md) has the rules.
 
 ## Starting it
     ADMIN_EMAIL=you@example.com ADMIN_PASSWORD=choose-a-long-one stet run
@@ -46,7 +46,7 @@ The lookups that these rules share with the mutations, such as whether a briefin
 - They end at what a query returns, and for the sheet, at its rows. They don't cover the page, or writing the CSV file.
 - They're about calls that return, so they don't rule out a panic, as on a telling whose teller has no row.
 - They take Stet's store and accounts on trust, including who the caller is and that `Staff` is a manager. That only a manager gives roles is only tested.
-- They're about accounts, and not about who holds them. A manager who invites a worker's name at an address of their own can confirm under that name.
+- They're about accounts, and not about who holds them. A manager who invites a worker's name at an address of their own can confirm under that name. So can a worker who was given that name before confirming.
 - The rules are about changes. Of rows that another release saved, a start only checks that each person's crew exists.
 - src/privacy.stet lists today's exports by hand. It says nothing of how long a reply takes, or of open screens refreshing when something is saved.
 
