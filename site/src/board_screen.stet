@@ -120,9 +120,7 @@ view BriefingCard(summary: Summary, is_manager: Bool) {
 fn to_answer(count: Int) -> Text { "{count.with_noun("question", "questions")} to answer" }
 
 fn question_news(counts: questions.Counts, is_manager: Bool) -> Text? {
-  if is_manager and counts.unanswered > 0 {
-    return to_answer(counts.unanswered)
-  }
+  if is_manager and counts.unanswered > 0 { return to_answer(counts.unanswered) }
 
   if not is_manager and counts.answered > 0 {
     return "{counts.answered.with_noun("answer", "answers")} for you"

@@ -22,7 +22,8 @@ pub view ManagerButtons(summary: Summary) {
       ""
     }
 
-    detail = "{how_many} uncovered{questions}. Nobody can tell it or confirm it unless you reopen it."
+    detail =
+      "{how_many} uncovered{questions}. Nobody can tell it or confirm it unless you reopen it."
     if await dialog.confirm("Close this briefing?", detail, accept: "Close it", decline: "Back") {
       await Server.briefings.close(summary.id, uncovered)
     }
