@@ -29,7 +29,7 @@ Someone is *covered* when three or fewer confirmed, uncanceled tellings of a bri
 - Only its teller, its listener or a manager cancels a telling. It's never erased or rewritten.
 - Only a manager changes crews, briefings, or someone's name or crew, marks them as having left, or answers a question. A person's crew exists.
 - A briefing is never erased and keeps its writer, and its words are fixed once it has been told.
-- A closed briefing takes no tellings, confirmations, cancellations or questions, and nobody's cover or step changes. It's closed with just the people who had to hear it, and it counts those until it's reopened. Its sheet still shows today's names and crews.
+- A closed briefing takes no tellings, confirmations, cancellations or questions, and nobody's cover or step changes. It's closed with just the people who had to hear it, and it counts those until it's reopened. The names and crews on its sheet can still change.
 - Only a listener asks a question, in their own name, and it stays as they asked it.
 
 The lookups that these rules share with the mutations, such as whether a briefing is open, have claims of their own.
@@ -59,7 +59,7 @@ The lookups that these rules share with the mutations, such as whether a briefin
 - Screens that are out of date, races, lost replies, crashes and restarts.
 - That other people's changes don't silently take away what's being typed or ticked (src/unsaved.tests).
 - That data from the first release still opens, and its confirmations show no name (test/old_data.py).
-- A firm of 300 with ten open briefings, on the built server (test/large_firm.py).
+- A firm of 300 with ten open briefings and 1,000 questions, on the built server (test/large_firm.py).
 
 That a teller has just one standing telling to each listener isn't proved. A unique index checks it at each write.
 

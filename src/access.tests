@@ -127,6 +127,7 @@ fn set_up_users(name: Str) -> Customer {
     }
   }
 
+  _ = manager.send(Server.briefings.write(written(manager, "Ice"), details("Ice at {name}")))
   Customer {
     people: [worker],
     staff: [copy manager],

@@ -57,7 +57,7 @@ fn make(edit firm: Firm, change: Change) {
   wait(15s)
 }
 
-type Form = title | script | question | answer | profile | crew
+type Form = title | script | correction | question | answer | profile | crew
 
 // Returns the tab, and the label of a field in it.
 fn open(edit firm: Firm, form: Form) -> (BrowserTab, Text) {
@@ -67,6 +67,7 @@ fn open(edit firm: Firm, form: Form) -> (BrowserTab, Text) {
       label = if form is :title { "Title" } else { "What to say, with one point on each line" }
       (firm.open_briefing("Mo", "/edit"), label)
     }
+    :correction => (firm.open("Mo", "/write?from={firm.briefing}"), "Title")
     :question => (firm.open_briefing("Ann", "?tab=questions"), "Your question")
     :answer => (firm.open_briefing("Mo", "?tab=questions"), "Answer Ann")
     :profile => {

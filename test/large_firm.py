@@ -9,7 +9,7 @@ import time
 
 from built_server import accept_invitation, invite, serving, signed_in
 
-CREWS, CREW_SIZE, BRIEFINGS = 20, 15, 10
+CREWS, CREW_SIZE, BRIEFINGS, QUESTIONS = 20, 15, 10, 1000
 
 
 def set_up_crew(manager, number, log_path):
@@ -57,6 +57,13 @@ def check(log_path):
     assert len(timed(foreman, "crew_cover/show", crew_id=crew_id)["briefings"][0]["gaps"]) == 14
     assert len(timed(foreman, "network/of_briefing", id=ids[0])["nodes"]) == 301
     assert [crew["uncovered"] for crew in timed(manager, "crew_cover/overview")] == [14] * CREWS
+
+    for _ in range(QUESTIONS):
+        foreman.call("questions/ask", briefing_id=ids[0], text="x" * 500)
+    details = {"wording": {"title": "Corrected", "script": "x" * 3000}, "due": None}
+    timed(manager, "briefings/write", original_id=ids[0], details=details)
+    assert [(it["id"], it["count"]) for it in timed(manager, "board/show")["unanswered"]] == [(ids[0], QUESTIONS)]
+    assert len(timed(manager, "sign_off/sheet", briefing_id=ids[0]).splitlines()) == 301
 
 
 with tempfile.TemporaryDirectory() as folder, serving(folder) as log_path:
