@@ -3,7 +3,7 @@ import calls { Edit }
 import time
 import server/backend { Now, Staff, Tx }
 import ./coverage
-import ./state { Briefing, State }
+import ./state { Briefing, Posting, State }
 
 pub type Wording = state.Wording
 
@@ -103,7 +103,13 @@ export mutation close(_: Staff, edit db: State, id: Text, uncovered: Int) {
 }
 
 fn mark_closed(edit db: State, id: Str) {
-  db.closings.insert(id, state.Closing { audience: coverage.audience_of(db, id) })
+  audience = coverage.audience_of(db, id)
+  var postings = Map<Text, Posting>()
+  for person_id in audience {
+    postings[person_id] = Posting { crew_id: db.people.get(person_id)?.crew_id }
+  }
+
+  db.closings.insert(id, state.Closing { audience, postings })
 }
 
 export mutation reopen(_: Staff, edit db: State, id: Text) {

@@ -144,6 +144,32 @@ test "a closed briefing's figures hold as people come and go, until it's reopene
   })
 }
 
+test "a closed briefing keeps each person's crew, as they move or leave and as crews change"
+    with scenarios, test_tabs {
+  play(() => {
+    var firm = Firm("Mo>Ann Mo>Cy")
+    firm.hire("Hal", none)
+    firm.close()
+    for name in ["Cy", "Di", "Hal"] { firm.move(name, firm.north) }
+    firm.mark_left("Ed")
+    firm.remove_crew(firm.south)
+    firm.rename_crew(firm.north, "Yard")
+
+    tab = firm.open_briefing("Mo")
+    tallies = css(".crew-tallies li > span")
+    expect tab.texts(tallies)
+      == ["South (removed)", "1 of 3", "Yard", "1 of 3", "No crew", "0 of 1"]
+    expect tab.texts(css(".map .note")) == ["Wrote the briefing", "South (removed)", "Yard"]
+    expect firm.sheet().map(row => "{row[1]}: {row[2]}") == [
+      "Ann: Yard", "Bo: Yard", "Cy: South (removed)", "Di: South (removed)", "Ed: Left the firm",
+      "Fay: Yard", "Hal: No crew",
+    ]
+
+    tab.click("Reopen")
+    expect tab.texts(tallies) == ["Yard", "2 of 6"]
+  })
+}
+
 test "closed briefings come twelve to a page" with scenarios, test_tabs {
   play(() => {
     mo = signed_in("admin")

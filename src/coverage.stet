@@ -6,12 +6,13 @@ import server/backend { User }
 import ../share/steps { Standing, Step, Tally, can_pass_on, max_steps }
 import ./access
 import ./chains { Telling, Tellings }
-import ./state { Briefing, State }
+import ./state { Briefing, Posting, State }
 
 pub type Coverage {
   pub readonly briefing_id: Text,
   pub readonly briefing: Briefing,
   audience_ids: Set<Text>,
+  postings: Map<Text, Posting>,  // It's empty while the briefing is open.
   steps: Map<Text, Step>,
   heard: Map<Text, Tellings>,  // Each listener's tellings, apart from any that were canceled.
 }
@@ -20,6 +21,9 @@ pub type Coverage {
 pub spec fn Coverage.is_of(self, db: State) -> Bool {
   db.briefings.row(@briefing_id) == @briefing
     and every id: Text { @audience_ids.has(id) == db.has_to_hear(@briefing_id, id) }
+    and every id: Text {
+      @postings.get(id) == db.closings.row(@briefing_id)?.postings.get(id)
+    }
     and every id: Text { @steps.get(id) == db.distance(@briefing_id, id) }
     and is_by_listener(@heard, id => db.uncanceled(@briefing_id, id))
 }
@@ -44,6 +48,7 @@ pub fn Coverage.new(db: State, user: User, briefing_id: Str) -> Coverage {
     briefing_id,
     briefing: access.briefing(db, user, briefing_id),
     audience_ids: audience_of(db, briefing_id),
+    postings: db.closings.get(briefing_id)?.postings else Map(),
     steps: db.steps_of(briefing_id),
     heard: by_listener(access.tellings(db, user, briefing_id)),
   }
@@ -107,6 +112,10 @@ pub fn audience_of(db: State, briefing_id: Str) -> Set<Text> {
 }
 
 pub fn Coverage.has_to_hear(self, person_id: Str) -> Bool { @audience_ids.has(person_id) }
+
+fn Coverage.crew_of(self, person_id: Str, person: state.Person) -> Text? {
+  if @postings.get(person_id) is some(kept) { kept.crew_id } else { person.crew_id }
+}
 
 pub fn Coverage.step(self, person_id: Str) -> Step? { @steps.get(person_id) }
 
@@ -181,7 +190,7 @@ pub fn Coverage.last_link(self, db: State, person_id: Str) -> Telling? {
   @heard_by(person_id).values().first_where(it => it.counts() and it.teller_id == teller_id)
 }
 
-// A person, and where they stand.
+// A person, the crew that the briefing puts them under, and where they stand.
 pub data Colleague {
   key id: Text,
   name: Text,
@@ -194,7 +203,7 @@ pub data Colleague {
 pub spec fn Colleague.is_right(self, db: State, briefing_id: Str) -> Bool {
   db.people.row(@id) is some(person)
     and @name == person.name
-    and @crew_id == person.crew_id
+    and @crew_id == db.listed_crew(briefing_id, @id)
     and @has_left == person.has_left
     and @standing == db.standing(briefing_id, @id)
 }
@@ -227,8 +236,8 @@ pub fn Coverage.everyone(self, db: State) -> List<Colleague> {
   colleagues = db.people.all().to_list().map(((id, person)) => Colleague {
     id,
     name: person.name,
-    crew_id: person.crew_id,
-    crew: db.crew_name(person.crew_id),
+    crew_id: @crew_of(id, person),
+    crew: db.crew_name(@crew_of(id, person)),
     has_left: person.has_left,
     standing: @standing(id),
   })
@@ -284,12 +293,12 @@ pub spec fn Tellers.are_right(self, db: State, briefing_id: Str, crew_id: Text?)
     not person.has_left
       and db.has_chain(briefing_id, id, 2)
       and crew_id is not none
-      and person.crew_id == crew_id
+      and db.listed_crew(briefing_id, id) == crew_id
   })
     and lists_just(db, briefing_id, @elsewhere, (id, person) => {
       not person.has_left
         and db.has_chain(briefing_id, id, 2)
-        and (crew_id is none or person.crew_id != crew_id)
+        and (crew_id is none or db.listed_crew(briefing_id, id) != crew_id)
     })
 }
 
@@ -322,7 +331,7 @@ pub data Group { crew_id: Text?, name: Text, people: List<Colleague> }
 
 // Sorts people into their crews, in order of name, and leaves out any crew that has none of them.
 pub fn by_crew(db: State, colleagues: [Colleague]) -> List<Group> {
-  var groups = db.crews_by_name().map(((id, crew)) => group_of(colleagues, id, crew.name))
+  var groups = db.all_crew_ids().map(id => group_of(colleagues, id, db.crew_name(id)))
   groups.push(group_of(colleagues, none, state.no_crew))
   groups.filter(group => not group.people.is_empty())
 }

@@ -20,14 +20,15 @@ import ./tellings
 const names: List<Text> = ["Ann", "Bo", "Cy", "Di", "Ed", "Fay", "Gus", "Max", "Mo"]
 
 // `told` says whether each telling that stands, by teller and listener, has been confirmed.
-// `confirmed_as` has the listener's full name at that moment.
+// `confirmed_as` has the listener's full name at that moment. `closed_with` has those who were
+// counted at the closing, each with their crew.
 type Spread {
   id: Text,
   writer: Text,
   told: Map<(Text, Text), Bool> = Map(),
   confirmed_as: Map<(Text, Text), Text> = Map(),
   unanswered: Int = 0,
-  closed_with: List<Text>? = none,
+  closed_with: Map<Text, Text>? = none,
 }
 
 fn Spread.link(self, teller: Str, listener: Str) -> Bool { @told.get((teller, listener)) == true }
@@ -71,7 +72,17 @@ fn first_name(full_name: Str) -> Text { full_name.cut(' ').0 }
 fn Model.present(self) -> List<Text> { names.filter(name => @crews.has(name)) }
 
 fn Model.audience(self, spread: Spread) -> List<Text> {
-  spread.closed_with else @present().filter(name => name != spread.writer)
+  spread.closed_with?.keys() else @present().filter(name => name != spread.writer)
+}
+
+fn Model.close(edit self, which: Int) {
+  if not @spreads[which].is_open() { return }
+  @spreads[which].closed_with = Map.of(@audience(@spreads[which]), name => (name, @crews[name]))
+}
+
+fn Model.crew_on_sheet(self, spread: Spread, name: Str) -> Text {
+  today = @crews.get(name) else return "Left the firm"
+  spread.closed_with?.get(name) else today
 }
 
 // ## Turns
@@ -142,7 +153,7 @@ fn take_turn(edit firm: Firm, edit model: Model, which: Int, turn: Turn) {
         uncovered = model.audience(spread).count(it => spread.distance(it) is none)
         expect not is_accepted(() => manager.send(Server.briefings.close(spread.id, uncovered - 1)))
         manager.send(Server.briefings.close(spread.id, uncovered))
-        model.spreads[which].closed_with = model.audience(spread)
+        model.close(which)
       } else {
         manager.send(Server.briefings.reopen(spread.id))
         model.spreads[which].closed_with = none
@@ -184,7 +195,7 @@ fn take_turn(edit firm: Firm, edit model: Model, which: Int, turn: Turn) {
 fn correct(firm: Firm, edit model: Model, which: Int) {
   original = copy model.spreads[which]
   id = firm.client("Mo").send(Server.briefings.write(original.id, briefings.details("Ties")))
-  model.spreads[which].closed_with = model.audience(original)
+  model.close(which)
   model.spreads.push(Spread { id, writer: "Mo" })
 }
 
@@ -293,7 +304,7 @@ fn expect_same_sheet(firm: Firm, model: Model, spread: Spread) {
       row else panic("a row has eight cells")
     name = first_name(full_name)
     expect full_name == model.full_name(name)
-    expect crew == (model.crews.get(name) else "Left the firm") and status == spread.status(name)
+    expect crew == model.crew_on_sheet(spread, name) and status == spread.status(name)
     distance = spread.distance(name) else {
       expect step == "" and chain == "" and confirmed == "" and confirmed_as == ""
       continue

@@ -65,7 +65,7 @@ fn crew_briefings(
   summaries: [Summary],
 ) -> List<CrewBriefing> {
   proved require summaries.size == covers.size and every i, cover in covers {
-    cover.is_of(db) and summaries[i].title == cover.briefing.wording.title
+    cover.is_of(db) and db.is_open(cover.briefing_id) and summaries[i].title == cover.briefing.wording.title
   }
 
   claim every listed in result { listed.is_right(db, crew_id) }
@@ -80,6 +80,7 @@ fn crew_briefings(
 
 fn for_crew(db: State, crew_id: Str, cover: Coverage, summary: Summary) -> CrewBriefing {
   proved require cover.is_of(db) and summary.title == cover.briefing.wording.title
+  proved require db.is_open(cover.briefing_id)
   claim result.id == cover.briefing_id and result.is_right(db, crew_id)
 
   on_crew = cover.audience(db).filter(person => person.crew_id == crew_id)

@@ -43,4 +43,5 @@ export mutation remove(_: Staff, edit db: State, id: Text, seen: Seen<Details>) 
   seen.check_unchanged(Details(crew))
   if db.crew_size(id) > 0 { fail calls.invalid("Move everyone off this crew first.") }
   db.crews.remove(id)
+  db.removed_crews.put(id, crew)
 }

@@ -7,6 +7,7 @@ import server/scenarios { TestClient }
 import ./account { signed_in }
 import ./briefings
 import ./briefings { details, written }
+import ./crews
 import ./crews { added_crew }
 import ./network
 import ./people { Profile, account_of, invited }
@@ -57,10 +58,32 @@ pub fn Firm.mark_left(self, name: Str) { @client("Mo").send(Server.people.mark_l
 
 // Other methods still know them by the name that they were hired under.
 pub fn Firm.rename(self, name: Str, new_name: Str) {
+  @edit_profile(name, was => Profile { ..was, name: new_name })
+}
+
+pub fn Firm.move(self, name: Str, crew_id: Text?) {
+  @edit_profile(name, was => Profile { ..was, crew_id })
+}
+
+fn Firm.edit_profile(self, name: Str, edited: fn(Profile) -> Profile) {
   mo = @client("Mo")
   was = mo.send(Server.people.list()).first_where(it => it.id == @id(name))?.profile
     else panic("{name} isn't listed")
-  _ = mo.send(Server.people.update(@id(name), Edit.of(was, Profile { ..was, name: new_name })))
+  _ = mo.send(Server.people.update(@id(name), Edit.of(was, edited(was))))
+}
+
+pub fn Firm.rename_crew(self, id: Str, name: Str) {
+  was = @crew_details(id)
+  _ = @client("Mo").send(Server.crews.update(id, Edit.of(was, crews.Details { ..was, name })))
+}
+
+pub fn Firm.remove_crew(self, id: Str) {
+  @client("Mo").send(Server.crews.remove(id, Seen.of(@crew_details(id))))
+}
+
+fn Firm.crew_details(self, id: Str) -> crews.Details {
+  @client("Mo").send(Server.crews.list()).first_where(it => it.id == id)?.details
+    else panic("that crew isn't listed")
 }
 
 // Leaving signed them out, so they sign in again.

@@ -121,6 +121,12 @@ pub spec fn State.has_to_hear(self, briefing_id: Str, person_id: Str) -> Bool {
   @people.row(person_id)?.has_left == false and @briefings.row(briefing_id)?.author_id != person_id
 }
 
+// The crew that a briefing puts someone under. It's today's, unless its closing kept theirs.
+pub spec fn State.listed_crew(self, briefing_id: Str, person_id: Str) -> Text? {
+  if @closings.row(briefing_id)?.postings.get(person_id) is some(kept) { return kept.crew_id }
+  @people.row(person_id)?.crew_id
+}
+
 pub spec fn State.has_unanswered(self, briefing_id: Str) -> Bool {
   any id: Text {
     @question_row(briefing_id, id) is some(stored)

@@ -11,11 +11,22 @@ pub State is saved_state.Stored {
 
   fn rules(before: State, after: State, edit tx: Tx) {
     // A new table won't compile until it's listed here, and it needs rules of its own.
-    State { crews: _, people: _, briefings: _, closings: _, tellings: _, questions: _ } = after
+    State {
+      crews: _,
+      removed_crews: _,
+      people: _,
+      briefings: _,
+      closings: _,
+      tellings: _,
+      questions: _,
+    } = after
 
     roster =
       tx.keeps_rule("only a manager changes people and crews", keeps_roster(before, after, tx))
     proved require roster
+
+    removed = tx.keeps_rule("a removed crew keeps its name", keeps_removed_crews(before, after))
+    proved require removed
 
     writers =
       tx.keeps_rule("only a manager writes or changes a briefing", keeps_writers(before, after, tx))
@@ -39,6 +50,12 @@ pub State is saved_state.Stored {
       keeps_audience(before, after),
     )
     proved require audience
+
+    postings = tx.keeps_rule(
+      "a closing keeps the crew that each counted person was on",
+      keeps_postings(before, after),
+    )
+    proved require postings
 
     tellers =
       tx.keeps_rule("nobody records a telling in another's name", keeps_tellers(before, after, tx))
@@ -113,6 +130,16 @@ fn keeps_crews(before: State, after: State) -> Bool {
     )
 }
 
+// A crew's row moves to `removed_crews` as it was, and nothing else changes that table.
+fn keeps_removed_crews(before: State, after: State) -> Bool {
+  after.crews.all_changes(before.crews, (id, was, now) => {
+    now is not none or after.removed_crews.get(id) == was
+  })
+    and after.removed_crews.all_changes(before.removed_crews, (id, _, _) => {
+      before.crews.has(id) and not after.crews.has(id)
+    })
+}
+
 // ## Briefings
 
 fn keeps_writers(before: State, after: State, tx: Tx) -> Bool {
@@ -179,6 +206,16 @@ fn keeps_audience(before: State, after: State) -> Bool {
 fn is_everyone_but(db: State, audience: Set<Text>, author_id: Str) -> Bool {
   audience.all(id => db.people.has(id)) and db.people.all().to_list().all(((id, person)) => {
     audience.has(id) == (not person.has_left and id != author_id)
+  })
+}
+
+fn keeps_postings(before: State, after: State) -> Bool {
+  after.closings.all_changes(before.closings, (_, was, now) => {
+    Closing { audience, postings } = now else return true
+    if was is some(earlier) { return postings == earlier.postings }
+    audience.all(id => postings.has(id)) and postings.all((id, posting) => {
+      audience.has(id) and posting.crew_id == before.people.get(id)?.crew_id
+    })
   })
 }
 

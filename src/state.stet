@@ -58,8 +58,12 @@ pub data Wording { title: Title, script: Script }
 // Every chain for a briefing begins at the manager who wrote it.
 pub data Briefing { author_id: Text, written_at: Moment, wording: Wording, due: time.Date? = none }
 
-// Who had to hear a briefing when it was closed. Its figures then hold as people come and go.
-pub data Closing { audience: Set<Text> }
+// Where someone was when a briefing was closed, which may have been on no crew.
+pub data Posting { crew_id: Text? }
+
+// Who had to hear a briefing when it was closed, and where each was. Its figures then hold as
+// people come, go and move. Earlier releases saved no postings.
+pub data Closing { audience: Set<Text>, postings: Map<Text, Posting> = Map() }
 
 // `pair` is the briefing, the teller and the listener. Only one telling that stands can have each.
 pub data TellingIndexes {
@@ -83,6 +87,7 @@ pub data Question { text: QuestionText, asked_at: Moment, answer: Answer? = none
 
 pub type State {
   pub crews: store.Table<Text, Crew> = store.Table(),
+  pub removed_crews: store.Table<Text, Crew> = store.Table(),  // Briefings may still name these.
   pub people: store.Table<Text, Person, store.InMemory, PersonIndexes> = store.Table(),
   pub briefings: store.Table<Text, Briefing> = store.Table(),
   pub closings: store.Table<Text, Closing> = store.Table(),  // by briefing
@@ -99,10 +104,19 @@ pub fn State.crews_by_name(self) -> List<(Text, Crew)> {
   @crews.all().to_list().sorted_by(((_, crew)) => unicode.lower(crew.name))
 }
 
+// Every crew that there has ever been, in order of name.
+pub fn State.all_crew_ids(self) -> List<Text> {
+  crews = @crews.all().to_list() + @removed_crews.all().to_list()
+  crews.sorted_by(((_, crew)) => unicode.lower(crew.name)).map(((id, _)) => id)
+}
+
 pub const no_crew = "No crew"
 
 pub fn State.crew_name(self, crew_id: Text?) -> Text {
-  @crews.get(crew_id else return no_crew)?.name else panic("a person's crew exists")
+  id = crew_id else return no_crew
+  if @crews.get(id) is some(crew) { return crew.name }
+  removed = @removed_crews.get(id) else panic("a removed crew keeps its name")
+  "{removed.name} (removed)"
 }
 
 pub fn State.crew_size(self, crew_id: Str) -> Int { @people.count_by(it => it.crew, crew_id) }

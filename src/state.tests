@@ -4,9 +4,12 @@ import ./chains { Cancellation, tellings_from }
 
 // Mo and Max are managers, and Mo has written the briefing "b". Ann, Bo and Cy are at steps 1, 2
 // and 3, and Di has yet to confirm Ann's telling. Ed has left. Only Ann's confirmation has a name.
+// Everyone who works here is on North. East is empty, and West has been removed.
 fn sample_state(is_closed: Bool) -> State {
   var sample = State {}
   sample.crews.insert("north", Crew { name: "North", site: "" })
+  sample.crews.insert("east", Crew { name: "East", site: "" })
+  sample.removed_crews.insert("west", Crew { name: "West", site: "" })
   for id in ["mo", "max", "ann", "bo", "cy", "di"] {
     sample.people.insert(id, Person { name: "Someone", crew_id: "north" })
   }
@@ -25,7 +28,9 @@ fn sample_state(is_closed: Bool) -> State {
 }
 
 fn close(edit db: State, id: Str, audience: Str) {
-  db.closings.put(id, Closing { audience: Set.of(audience.words().list().map(it => Text(it))) })
+  ids = audience.words().list().map(it => Text(it))
+  postings = Map.of(ids, it => (it, Posting { crew_id: "north" }))
+  db.closings.put(id, Closing { audience: Set.of(ids), postings })
 }
 
 fn question_by(asker_id: Str, text: Str = "Why?", is_answered: Bool = false) -> Private<Question> {
@@ -62,8 +67,21 @@ test "only a manager changes people and crews" {
 
 test "a person's crew exists" {
   rule = "a person's crew exists"
-  expect broken_by("mo", db => db.crews.remove("north")) == rule
+  expect broken_by("mo", db => remove_crew(edit db, "north")) == rule
   expect broken_by("mo", db => db.people.put("ann", Person { name: "Ann", crew_id: "x" })) == rule
+}
+
+fn remove_crew(edit db: State, id: Str) {
+  db.removed_crews.put(id, db.crews.get(id) else panic("it's a crew"))
+  db.crews.remove(id)
+}
+
+test "a removed crew keeps its name" {
+  (rule, yard) = ("a removed crew keeps its name", Crew { name: "Yard", site: "" })
+  expect broken_by("mo", db => remove_crew(edit db, "east")) == ""
+  expect broken_by("mo", db => db.crews.remove("east")) == rule
+  expect broken_by("mo", db => db.removed_crews.remove("west")) == rule
+  expect broken_by("mo", db => db.removed_crews.put(each("west", "east", "x"), yard)) == rule
 }
 
 test "only a manager writes or changes a briefing" {
@@ -115,6 +133,19 @@ test "the people whom a closed briefing counts don't change until it's reopened"
   expect broken_by("mo", is_closed: true, db => close(edit db, "b", audience))
     == "a closed briefing counts those who had to hear it when it was closed"
   expect broken_by("mo", is_closed: true, db => db.closings.remove("b")) == ""
+}
+
+test "a closing keeps the crew that each counted person was on" {
+  rule = "a closing keeps the crew that each counted person was on"
+  (is_closed, slip) = (each(false, true), each("moved", "missing", "extra"))
+  expect rule == broken_by("mo", is_closed, db => {
+    if not is_closed { close(edit db, "b", "max ann bo cy di") }
+    _ = db.closings.update("b", closing => match slip {
+      "moved" => closing.postings["ann"] = Posting { crew_id: "east" }
+      "missing" => _ = closing.postings.swap_remove("ann")
+      else => closing.postings["mo"] = Posting { crew_id: "north" }
+    })
+  })
 }
 
 // Saves a telling that's written as in `tellings_from`.
