@@ -6,12 +6,13 @@ import ./coverage
 import ./state { Briefing, Posting, State }
 
 pub type Wording = state.Wording
+pub type Scope = state.Scope
 
 // What the manager's form has.
-pub data Details { wording: Wording, due: time.Date? }
+pub data Details { wording: Wording, due: time.Date?, scope: Scope = :whole_firm }
 
 fn Details.new(briefing: Briefing) -> Details {
-  Details { wording: briefing.wording, due: briefing.due }
+  Details { wording: briefing.wording, due: briefing.due, scope: briefing.scope }
 }
 
 fn saved(db: State, id: Str) -> Briefing {
@@ -34,6 +35,7 @@ export mutation write(
   // The old words and their correction are never both left open.
   claim if succeeds and original_id is some(id) { not db.is_open(id) }
   claim if succeeds { db.briefings.row(result)?.wording == details.wording }
+  claim if succeeds { db.briefings.row(result)?.scope == details.scope }
   claim if fails { identical(db, old db) }
 
   // It closes nothing else, leaves a closed original as it is, and tells nobody.
@@ -43,7 +45,8 @@ export mutation write(
 
   claim identical(db.tellings, (old db).tellings)
 
-  Details { wording, due } = details
+  Details { wording, due, scope } = details
+  check_crews(db, scope, was: none)
   check_not_past(due, tx.now)
   if original_id is some(corrected_id) {
     _ = saved(db, corrected_id)
@@ -51,7 +54,7 @@ export mutation write(
   }
 
   id = tx.new_id()
-  db.briefings.insert(id, Briefing { author_id: tx.user_id, written_at: tx.now, wording, due })
+  db.briefings.insert(id, Briefing { author_id: tx.user_id, written_at: tx.now, wording, due, scope })
   id
 }
 
@@ -69,14 +72,27 @@ export mutation update(
   change: Edit<Details>,
 ) -> Details {
   briefing = saved(db, id)
-  Details { wording, due } = change.over(Details(briefing))
+  Details { wording, due, scope } = change.over(Details(briefing))
   if wording != briefing.wording and db.has_been_told(id) {
     fail calls.invalid("Someone has been told these words, so they can't change. Write a copy.")
   }
 
+  check_crews(db, scope, was: briefing.scope)
   if due != briefing.due { check_not_past(due, now) }
-  db.briefings.put(id, Briefing { ..briefing, wording, due })
-  Details { wording, due }
+  db.briefings.put(id, Briefing { ..briefing, wording, due, scope })
+  Details { wording, due, scope }
+}
+
+// A crew that has been removed may stay on a briefing, but can't be added to one.
+fn check_crews(db: State, scope: Scope, was: Scope?) {
+  :crews(chosen) = scope else return
+  if chosen.is_empty() { fail calls.invalid("Choose at least one crew.") }
+  for id in chosen {
+    is_kept = was is some(:crews(earlier)) and earlier.has(id)
+    if not is_kept and not db.crews.has(id) {
+      fail calls.invalid("A crew that has been removed can't be chosen.")
+    }
+  }
 }
 
 // `uncovered` is how many the manager was told are. It's fine if there are fewer by now.

@@ -105,10 +105,12 @@ pub fn audience_of(db: State, briefing_id: Str) -> Set<Text> {
   claim every id: Text { result.has(id) == db.has_to_hear(briefing_id, id) }
 
   if db.closings.get(briefing_id) is some(closing) { return closing.audience }
-  author_id = db.briefings.get(briefing_id)?.author_id
-  present =
-    db.people.all().to_list().filter(((id, person)) => not person.has_left and author_id != id)
-  Set.of(present.map(((id, _)) => id))
+  Briefing { author_id, scope, .. } = db.briefings.get(briefing_id) else return Set()
+  counted = db.people.all().to_list().filter(((id, person)) => {
+    not person.has_left and id != author_id and scope.includes(person.crew_id)
+  })
+
+  Set.of(counted.map(((id, _)) => id))
 }
 
 pub fn Coverage.has_to_hear(self, person_id: Str) -> Bool { @audience_ids.has(person_id) }

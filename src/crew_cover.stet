@@ -31,6 +31,12 @@ spec fn CrewBriefing.is_right(self, db: State, crew_id: Text) -> Bool {
     )
 }
 
+spec fn is_missing(db: State, briefing_id: Str, person_id: Str) -> Bool {
+  db.is_open(briefing_id)
+    and db.has_to_hear(briefing_id, person_id)
+    and not db.has_chain(briefing_id, person_id, 3)
+}
+
 export query show(user: User, db: State, crew_id: Text) -> CrewCover {
   spec is_its_foreman =
     db.people.row(user.id) is some(me) and me.is_foreman and me.crew_id == crew_id
@@ -42,12 +48,26 @@ export query show(user: User, db: State, crew_id: Text) -> CrewCover {
 
   claim if succeeds {
     every id: Text {
-      db.is_open(id) == any listed in result.briefings { listed.id == id }
+      (db.is_open(id) and db.is_for(id, crew_id))
+        == any listed in result.briefings { listed.id == id }
+    }
+  }
+
+  // Leaving briefings off the page never hides anyone who still has to hear one.
+  claim if succeeds {
+    every id: Text {
+      every person_id: Text {
+        if db.people.row(person_id)?.crew_id == crew_id and is_missing(db, id, person_id) {
+          any listed in result.briefings {
+            listed.id == id and any gap in listed.gaps { gap.person.id == person_id }
+          }
+        }
+      }
     }
   }
 
   crew = access.crew(db, user, crew_id)
-  covers = coverage.of_open_briefings(db, user)
+  covers = coverage.of_open_briefings(db, user).filter(it => it.briefing.scope.includes(crew_id))
   summaries = board.summarize_all(db, user, covers)
   CrewCover {
     name: crew.name,
@@ -65,7 +85,9 @@ fn crew_briefings(
   summaries: [Summary],
 ) -> List<CrewBriefing> {
   proved require summaries.size == covers.size and every i, cover in covers {
-    cover.is_of(db) and db.is_open(cover.briefing_id) and summaries[i].title == cover.briefing.wording.title
+    cover.is_of(db)
+      and db.is_open(cover.briefing_id)
+      and summaries[i].title == cover.briefing.wording.title
   }
 
   claim every listed in result { listed.is_right(db, crew_id) }
@@ -119,15 +141,13 @@ fn foremen_of(db: State, crew_id: Str) -> List<Text> {
   on_crew.filter(person => person.is_foreman).map(person => person.name).sorted()
 }
 
-// `uncovered` counts the people who are uncovered for at least one open briefing.
+// `uncovered` counts the people who are uncovered for an open briefing that they have to hear.
 pub data Overview { key id: Text, foremen: List<Text>, uncovered: Int }
 
 spec fn is_all_covered(db: State, crew_id: Text) -> Bool {
   every person_id: Text {
     every briefing_id: Text {
-      if db.people.row(person_id)?.crew_id == crew_id and db.is_open(briefing_id) {
-        db.has_chain(briefing_id, person_id, 3)
-      }
+      if db.people.row(person_id)?.crew_id == crew_id { not is_missing(db, briefing_id, person_id) }
     }
   }
 }
@@ -142,7 +162,9 @@ fn count_uncovered(db: State, covers: [Coverage], crew_id: Text) -> Int {
 
   on_crew = db.people.all_with_key(it => it.crew, crew_id).keys()
   prove every id: Text { on_crew.has(id) == (db.people.row(id)?.crew_id == crew_id) }
-  on_crew.count(person_id => covers.any(cover => cover.step(person_id) is none))
+  on_crew.count(
+    person_id => covers.any(cover => cover.has_to_hear(person_id) and cover.step(person_id) is none)
+  )
 }
 
 // This has each crew whose page the user may open.

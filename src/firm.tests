@@ -6,11 +6,12 @@ import test_tabs { BrowserTab }
 import server/scenarios { TestClient }
 import ./account { signed_in }
 import ./briefings
-import ./briefings { details, written }
+import ./briefings { Details, Scope, details, written }
 import ./crews
 import ./crews { added_crew }
 import ./network
 import ./people { Profile, account_of, invited }
+import ./reading
 import ./sign_off
 import ./tellings
 
@@ -37,6 +38,19 @@ pub fn Firm.of_one_crew() -> Firm {
   firm.tell("Mo>Fay Fay>Ann Ann>Bo")
   firm
 }
+
+// Ties is for North alone, and Hal works here too, on no crew.
+pub fn Firm.for_north(tellings: Str = "") -> Firm {
+  var firm = Firm()
+  firm.hire("Hal", none)
+  firm.choose(only([firm.north]))
+  firm.tell(tellings)
+  firm
+}
+
+pub const north_briefed = "Mo>Fay Fay>Ann Fay>Bo"
+
+pub fn only(crew_ids: [Text]) -> Scope { :crews(Set.of(crew_ids)) }
 
 fn with_north_staffed() -> Firm {
   mo = signed_in("admin")
@@ -125,6 +139,21 @@ pub fn Firm.confirm(self, name: Str, id: Str) { @client(name).send(Server.tellin
 pub fn Firm.cancel(self, name: Str, id: Str) {
   impact = @client("Mo").send(Server.tellings.impact(id))
   @client(name).send(Server.tellings.cancel(Seen.of(impact)))
+}
+
+pub fn Firm.details(self) -> Details {
+  @client("Mo").send(Server.briefings.to_edit(@briefing)).details
+}
+
+pub fn Firm.choose(self, scope: Scope) {
+  was = @details()
+  _ = @client("Mo").send(Server.briefings.update(@briefing, Edit.of(was, Details { ..was, scope })))
+}
+
+// Returns how many are covered, as in "2 of 3".
+pub fn Firm.figure(self) -> Text {
+  tally = @client("Mo").send(Server.reading.briefing(@briefing)).summary.tally
+  "{tally.covered()} of {tally.total()}"
 }
 
 pub fn Firm.close(self) { briefings.close_as(@client("Mo"), @briefing) }

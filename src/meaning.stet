@@ -115,10 +115,24 @@ pub spec fn State.relies_on(self, briefing_id: Str, person_id: Str, id: Text) ->
   @has_chain(briefing_id, person_id, 3) and not @has_chain_without(id, briefing_id, person_id, 3)
 }
 
-// A briefing is for everyone who works here but its writer, until its closing fixes who that was.
+// The briefing is for the whole firm, or this is one of its chosen crews.
+pub spec fn State.is_for(self, briefing_id: Str, crew_id: Text?) -> Bool {
+  briefing = @briefings.row(briefing_id) else return false
+  match briefing.scope {
+    :whole_firm => true
+    :crews(chosen) => crew_id is some(id) and chosen.has(id)
+  }
+}
+
+// Anyone who works here can be told a briefing, apart from its writer.
+pub spec fn State.may_hear(self, briefing_id: Str, person_id: Str) -> Bool {
+  @people.row(person_id)?.has_left == false and @briefings.row(briefing_id)?.author_id != person_id
+}
+
+// Of those, it counts the ones whose crew it's for, until its closing fixes who that was.
 pub spec fn State.has_to_hear(self, briefing_id: Str, person_id: Str) -> Bool {
   if @closings.row(briefing_id) is some(closing) { return closing.audience.has(person_id) }
-  @people.row(person_id)?.has_left == false and @briefings.row(briefing_id)?.author_id != person_id
+  @may_hear(briefing_id, person_id) and @is_for(briefing_id, @people.row(person_id)?.crew_id)
 }
 
 // The crew that a briefing puts someone under. It's today's, unless its closing kept theirs.

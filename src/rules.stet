@@ -39,6 +39,12 @@ pub State is saved_state.Stored {
     words = tx.keeps_rule("words that have been told never change", keeps_words(before, after))
     proved require words
 
+    choices = tx.keeps_rule(
+      "a briefing is for at least one crew, and gains only crews that exist",
+      keeps_choices(before, after),
+    )
+    proved require choices
+
     closed = tx.keeps_rule("a closed briefing's tellings don't change", keeps_closed(before, after))
     proved require closed
     if not tx.skips_proof {
@@ -159,6 +165,15 @@ fn keeps_words(before: State, after: State) -> Bool {
   })
 }
 
+fn keeps_choices(before: State, after: State) -> Bool {
+  after.briefings.all_changes(before.briefings, (_, was, now) => {
+    some(:crews(chosen)) = now?.scope else return true
+    not chosen.is_empty() and chosen.all(id => {
+      before.crews.has(id) or (was?.scope is some(:crews(earlier)) and earlier.has(id))
+    })
+  })
+}
+
 fn keeps_closed(before: State, after: State) -> Bool {
   after.tellings.all_changes(before.tellings, (_, was, now) => {
     (was is not some(earlier) or before.is_open(earlier.briefing_id))
@@ -199,13 +214,16 @@ fn keeps_audience(before: State, after: State) -> Bool {
     closing = now else return true
     if was is some(earlier) { return closing.audience == earlier.audience }
     briefing = before.briefings.get(id) else return false
-    is_everyone_but(before, closing.audience, briefing.author_id)
+    is_audience_of(before, closing.audience, briefing)
   })
 }
 
-fn is_everyone_but(db: State, audience: Set<Text>, author_id: Str) -> Bool {
+fn is_audience_of(db: State, audience: Set<Text>, briefing: Briefing) -> Bool {
   audience.all(id => db.people.has(id)) and db.people.all().to_list().all(((id, person)) => {
-    audience.has(id) == (not person.has_left and id != author_id)
+    audience.has(id)
+      == (not person.has_left
+        and id != briefing.author_id
+        and briefing.scope.includes(person.crew_id))
   })
 }
 

@@ -55,8 +55,23 @@ pub PersonIndexes is store.Indexes<Text, Person> {
 // What a teller says aloud. Each line of the script is one point.
 pub data Wording { title: Title, script: Script }
 
+// Whom a briefing is for. The crews are given by id, and some may have been removed since.
+pub type Scope = whole_firm | crews(Set<Text>)
+
+// Only the whole firm includes the people who are on no crew.
+pub fn Scope.includes(self, crew_id: Text?) -> Bool {
+  :crews(chosen) = self else return true
+  crew_id is some(id) and chosen.has(id)
+}
+
 // Every chain for a briefing begins at the manager who wrote it.
-pub data Briefing { author_id: Text, written_at: Moment, wording: Wording, due: time.Date? = none }
+pub data Briefing {
+  author_id: Text,
+  written_at: Moment,
+  wording: Wording,
+  due: time.Date? = none,
+  scope: Scope = :whole_firm,
+}
 
 // Where someone was when a briefing was closed, which may have been on no crew.
 pub data Posting { crew_id: Text? }

@@ -18,6 +18,8 @@ fn sample_state(is_closed: Bool) -> State {
   sample.briefings.insert("b", briefing_by("mo"))
   if is_closed { close(edit sample, "b", "ann bo ed") }
   sample.briefings.insert("untold", briefing_by("mo"))
+  sample.briefings.insert("for east", briefing_by("mo"))
+  choose(edit sample, "for east", "east")
   for id, telling in tellings_from("mo>ann ann>bo bo>cy ann?di mo!di") {
     sample.tellings.insert(id, telling)
   }
@@ -110,6 +112,19 @@ test "words that have been told never change" {
     == "words that have been told never change"
 }
 
+// The crews are written as "east north", or as "firm" for the whole firm.
+fn choose(edit db: State, id: Str, crews: Str) {
+  ids = Set.of(crews.words().list().map(it => Text(it)))
+  scope: Scope = if crews == "firm" { :whole_firm } else { :crews(ids) }
+  _ = db.briefings.update(id, it => { it.scope = scope })
+}
+
+test "a briefing is for at least one crew, and gains only crews that exist" {
+  expect broken_by("mo", db => choose(edit db, "untold", "east north")) == ""
+  expect broken_by("mo", db => choose(edit db, "untold", each("", "north west", "x")))
+    == "a briefing is for at least one crew, and gains only crews that exist"
+}
+
 test "a closed briefing's tellings don't change" {
   rule = "a closed briefing's tellings don't change"
   expect broken_by("bo", is_closed: true, db => put(edit db, "new", "bo?di")) == rule
@@ -126,6 +141,8 @@ test "a briefing is closed with just the people who have to hear it" {
   expect broken_by("mo", db => close(edit db, "b", "max ann bo cy")) == rule
   expect broken_by("mo", db => close(edit db, "b", "{everyone} {each("mo", "ed", "x")}")) == rule
   expect broken_by("mo", db => close(edit db, "missing", everyone)) == rule
+  expect broken_by("mo", db => close(edit db, "for east", "")) == ""
+  expect broken_by("mo", db => close(edit db, "for east", everyone)) == rule
 }
 
 test "the people whom a closed briefing counts don't change until it's reopened" {

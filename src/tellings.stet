@@ -4,7 +4,6 @@ import calls { Seen }
 import server/backend { Tx, User }
 import ./access
 import ./chains { Cancellation, Telling }
-import ./coverage
 import ./state { State }
 
 // The teller passes the words that they read out, in case the manager has corrected them since.
@@ -21,7 +20,7 @@ export mutation record(
       and (old db).has_chain(briefing_id, user.id, 2)
       and (old db).briefings.row(briefing_id)?.wording == said.value
       and not listeners.is_empty()
-      and every id in listeners { id != user.id and (old db).has_to_hear(briefing_id, id) })
+      and every id in listeners { id != user.id and (old db).may_hear(briefing_id, id) })
 
   // It saves a telling for everyone who was ticked, and for nobody else.
   claim if succeeds {
@@ -149,12 +148,13 @@ pub data Named { key id: Text, name: Text }
 // What canceling a telling would do. `uncovered` has those who'd lose their cover.
 pub data Impact { id: Text, teller: Text, listener: Text, uncovered: List<Named> }
 
-// It names just those who have to hear the briefing, and have no short chain without the telling.
+// It names just those who work here, counted or not, and have no short chain without the telling.
 spec fn Impact.is_right(self, db: State, briefing_id: Str) -> Bool {
   every person in @uncovered { db.people.row(person.id)?.name == person.name }
     and every person_id: Text {
       @names(person_id)
-        == (db.has_to_hear(briefing_id, person_id) and db.relies_on(briefing_id, person_id, @id))
+        == (db.people.row(person_id)?.has_left == false
+          and db.relies_on(briefing_id, person_id, @id))
     }
 }
 
@@ -180,9 +180,8 @@ fn impact_of(db: State, id: Str, telling: Telling) -> Impact {
   claim result.id == id and result.is_right(db, telling.briefing_id)
 
   relying = db.relying_on(telling.briefing_id, id)
-  audience = coverage.audience_of(db, telling.briefing_id)
-  uncovered =
-    relying.filter(it => audience.has(it)).map(it => Named { id: it, name: db.name_of(it) })
+  present = relying.filter(it => db.people.get(it)?.has_left == false)
+  uncovered = present.map(it => Named { id: it, name: db.name_of(it) })
   Impact {
     id,
     teller: db.name_of(telling.teller_id),
@@ -201,10 +200,10 @@ export mutation cancel(user: User, edit db: State, edit tx: Tx, seen: Seen<Impac
   claim if succeeds { db.tellings.row(seen.value.id)?.canceled is not none }
   claim changes_only(old db, db, seen.value.id)
 
-  // Of the people who have to hear the briefing, it uncovers just those whom the warning named.
+  // Of the people who work here, it uncovers just those whom the warning named.
   claim if succeeds and (old db).tellings.row(seen.value.id) is some(was) and was.canceled is none {
     every person_id: Text {
-      if db.has_to_hear(was.briefing_id, person_id) {
+      if db.people.row(person_id)?.has_left == false {
         db.has_chain(was.briefing_id, person_id, 3)
           == ((old db).has_chain(was.briefing_id, person_id, 3) and not seen.value.names(person_id))
       }

@@ -1,4 +1,4 @@
-// A crew's page: for each open briefing, who is still uncovered and who could tell them.
+// A crew's page: for each of its open briefings, who is still uncovered and who could tell them.
 import avatar { Avatar }
 import icons { Icon }
 import locale
@@ -19,7 +19,7 @@ view CrewScreen(id: Text) at "/crews/{id}" in Shell {
     </hgroup>
   </header>
   if @crew.briefings.is_empty() {
-    <p class="empty">"There are no open briefings."</p>
+    <p class="empty">"There are no open briefings for this crew."</p>
   }
   for briefing in @crew.briefings { <BriefingGaps briefing={briefing}/> }
 }
