@@ -2,6 +2,7 @@
 import calls { Edit }
 import time
 import server/backend { Now, Staff, Tx }
+import ./access
 import ./coverage
 import ./state { Briefing, Posting, State }
 
@@ -71,15 +72,33 @@ export mutation update(
   id: Text,
   change: Edit<Details>,
 ) -> Details {
+  claim if succeeds { db.briefings.row(id)?.scope == result.scope }
+  claim if fails { identical(db, old db) }
+
+  // Once it has been told, no edit excuses anyone from hearing it.
+  claim if (old db).has_been_told(id) {
+    every person_id: Text {
+      if (old db).has_to_hear(id, person_id) { db.has_to_hear(id, person_id) }
+    }
+  }
+
+  claim db.has_same_steps(old db)
+
   briefing = saved(db, id)
   Details { wording, due, scope } = change.over(Details(briefing))
   if wording != briefing.wording and db.has_been_told(id) {
     fail calls.invalid("Someone has been told these words, so they can't change. Write a copy.")
   }
 
+  if scope != briefing.scope { access.check_open(db, id) }
   check_crews(db, scope, was: briefing.scope)
+  if db.has_been_told(id) and not scope.keeps_all_of(briefing.scope) {
+    fail calls.invalid("People have been told this, so no crew can be taken off it.")
+  }
+
   if due != briefing.due { check_not_past(due, now) }
   db.briefings.put(id, Briefing { ..briefing, wording, due, scope })
+  proof state.steps_follow_tellings(old db, db)
   Details { wording, due, scope }
 }
 

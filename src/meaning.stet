@@ -97,6 +97,14 @@ pub spec fn State.distance(self, briefing_id: Str, person_id: Str) -> Step? {
   none
 }
 
+pub spec fn State.has_same_steps(self, other: State) -> Bool {
+  every briefing_id: Text {
+    every person_id: Text {
+      @distance(briefing_id, person_id) == other.distance(briefing_id, person_id)
+    }
+  }
+}
+
 // Someone who is uncovered is waiting if confirming a telling would cover them.
 pub spec fn State.standing(self, briefing_id: Str, person_id: Str) -> Standing {
   if @distance(briefing_id, person_id) is some(step) { return :covered(step) }
@@ -252,4 +260,35 @@ pub proof fn canceling_drops_its_chains(
   if length > 0 {
     canceling_drops_its_chains(before, after, id, briefing_id, length - 1)
   }
+}
+
+spec fn has_same_links(before: State, after: State) -> Bool {
+  identical(after.tellings, before.tellings) and every id: Text {
+    after.briefings.row(id)?.author_id == before.briefings.row(id)?.author_id
+  }
+}
+
+// Steps depend on nothing but the tellings and who wrote each briefing.
+pub proof fn steps_follow_tellings(before: State, after: State) {
+  require has_same_links(before, after)
+  claim after.has_same_steps(before)
+
+  same_chains(before, after, 0)
+  same_chains(before, after, 1)
+  same_chains(before, after, 2)
+  same_chains(before, after, 3)
+}
+
+proof fn same_chains(before: State, after: State, length: Int) {
+  require has_same_links(before, after)
+  claim every briefing_id: Text {
+    every person_id: Text {
+      after.has_chain(briefing_id, person_id, length)
+        == before.has_chain(briefing_id, person_id, length)
+    }
+  }
+
+  decreases max(length, 0)
+
+  if length > 0 { same_chains(before, after, length - 1) }
 }

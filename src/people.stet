@@ -105,9 +105,12 @@ spec fn keeps_everyone(before: State, after: State) -> Bool {
 }
 
 export mutation update(_: Staff, edit db: State, id: Text, change: Edit<Profile>) -> Profile {
+  claim db.has_same_steps(old db)
+
   person = db.people.get(id) else fail calls.not_found()
   profile = change.over(Profile(person))
   save_profile(edit db, id, profile, person.has_left)
+  proof state.steps_follow_tellings(old db, db)
   profile
 }
 

@@ -45,6 +45,12 @@ pub State is saved_state.Stored {
     )
     proved require choices
 
+    scopes = tx.keeps_rule(
+      "a briefing's crews only grow once it's told, and stay while it's closed",
+      keeps_scopes(before, after),
+    )
+    proved require scopes
+
     closed = tx.keeps_rule("a closed briefing's tellings don't change", keeps_closed(before, after))
     proved require closed
     if not tx.skips_proof {
@@ -171,6 +177,14 @@ fn keeps_choices(before: State, after: State) -> Bool {
     not chosen.is_empty() and chosen.all(id => {
       before.crews.has(id) or (was?.scope is some(:crews(earlier)) and earlier.has(id))
     })
+  })
+}
+
+fn keeps_scopes(before: State, after: State) -> Bool {
+  after.briefings.all_changes(before.briefings, (id, was, now) => {
+    (some(earlier), some(later)) = (was?.scope, now?.scope) else return true
+    (before.is_open(id) or later == earlier)
+      and (not before.has_been_told(id) or later.keeps_all_of(earlier))
   })
 }
 

@@ -64,6 +64,12 @@ pub fn Scope.includes(self, crew_id: Text?) -> Bool {
   crew_id is some(id) and chosen.has(id)
 }
 
+// It's for everyone that `earlier` is for, whichever crews they move to.
+pub fn Scope.keeps_all_of(self, earlier: Scope) -> Bool {
+  :crews(chosen) = self else return true
+  earlier is :crews(ids) and ids.all(id => chosen.has(id))
+}
+
 // Every chain for a briefing begins at the manager who wrote it.
 pub data Briefing {
   author_id: Text,

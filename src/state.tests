@@ -16,6 +16,7 @@ fn sample_state(is_closed: Bool) -> State {
 
   sample.people.insert("ed", Person { name: "Someone", has_left: true })
   sample.briefings.insert("b", briefing_by("mo"))
+  choose(edit sample, "b", "north west")
   if is_closed { close(edit sample, "b", "ann bo ed") }
   sample.briefings.insert("untold", briefing_by("mo"))
   sample.briefings.insert("for east", briefing_by("mo"))
@@ -123,6 +124,17 @@ test "a briefing is for at least one crew, and gains only crews that exist" {
   expect broken_by("mo", db => choose(edit db, "untold", "east north")) == ""
   expect broken_by("mo", db => choose(edit db, "untold", each("", "north west", "x")))
     == "a briefing is for at least one crew, and gains only crews that exist"
+}
+
+test "a briefing's crews only grow once it's told, and stay while it's closed" {
+  rule = "a briefing's crews only grow once it's told, and stay while it's closed"
+  for crews in ["north west east", "firm"] {
+    expect broken_by("mo", db => choose(edit db, "b", crews)) == ""
+    expect broken_by("mo", is_closed: true, db => choose(edit db, "b", crews)) == rule
+  }
+
+  expect broken_by("mo", db => choose(edit db, "b", each("north", "east west"))) == rule
+  expect broken_by("mo", db => choose(edit db, "for east", "north")) == ""
 }
 
 test "a closed briefing's tellings don't change" {
