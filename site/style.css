@@ -65,6 +65,8 @@ body::before {
 .figure { color: var(--muted-foreground) }
 .figure b { font-size: 1.75rem; line-height: 1 }
 
+.for-whom { font-weight: 500; overflow-wrap: anywhere }
+
 .back { display: inline-flex; align-items: center; gap: 0.4rem; justify-self: start; text-decoration: none }
 .eyebrow {
   color: var(--primary-text); font-size: 0.8125rem; font-weight: 700;

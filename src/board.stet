@@ -25,6 +25,7 @@ pub data Summary {
   author: Text,
   written_at: Moment,
   due: time.Date?,
+  crews: List<Text>?,  // The chosen crews' names, in order, or none if it's for the whole firm.
   is_closed: Bool,
   tally: Tally,
   my_standing: Standing,
@@ -131,11 +132,17 @@ pub fn summarize(db: State, user: User, cover: Coverage) -> Summary {
     author: db.name_of(briefing.author_id),
     written_at: briefing.written_at,
     due: briefing.due,
+    crews: names_of_crews(db, briefing.scope),
     is_closed: not db.is_open(id),
     tally: coverage.tally(audience),
     my_standing: cover.standing(user.id),
     questions: questions.count(db, user, id),
   }
+}
+
+fn names_of_crews(db: State, scope: state.Scope) -> List<Text>? {
+  :crews(chosen) = scope else return none
+  db.all_crew_ids().filter(id => chosen.has(id)).map(id => db.crew_name(id))
 }
 
 fn all_pending(db: State, user: User, covers: [Coverage]) -> List<Pending> {

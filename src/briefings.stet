@@ -20,9 +20,15 @@ fn saved(db: State, id: Str) -> Briefing {
   db.briefings.get(id) else fail calls.not_found("There's no such briefing.")
 }
 
-// The words that a new briefing starts with, if it's a copy of another.
-export query starting_point(_: Staff, db: State, copied_id: Text?) -> Wording? {
-  saved(db, try copied_id).wording
+// What a new briefing starts with, if it's a copy of another.
+export query starting_point(_: Staff, db: State, copied_id: Text?) -> Details? {
+  original = saved(db, try copied_id)
+  scope: Scope = match original.scope {
+    :whole_firm => :whole_firm
+    :crews(chosen) => :crews(Set.of(db.crews.all().keys().filter(id => chosen.has(id))))
+  }
+
+  Details { wording: original.wording, due: none, scope }
 }
 
 // If it's a corrected copy, `original_id` is the briefing that it takes the place of.
@@ -55,7 +61,14 @@ export mutation write(
   }
 
   id = tx.new_id()
-  db.briefings.insert(id, Briefing { author_id: tx.user_id, written_at: tx.now, wording, due, scope })
+  db.briefings.insert(id, Briefing {
+    author_id: tx.user_id,
+    written_at: tx.now,
+    wording,
+    due,
+    scope,
+  })
+
   id
 }
 

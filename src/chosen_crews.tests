@@ -1,8 +1,8 @@
 // Briefings for chosen crews: whom they count, and how the choice is made and changed.
 import calls { Edit, Seen }
 import tasks
-import test_tabs { css }
-import server/scenarios
+import test_tabs { BrowserTab, css }
+import server/scenarios { wait }
 import ./briefings
 import ./briefings { Details, details }
 import ./crews { added_crew }
@@ -21,7 +21,7 @@ test "a briefing counts only its crew, and no other crew's foreman is troubled w
     (fay, cy) = (firm.open("Fay", "/"), firm.open("Cy", "/"))
     expect fay.count(css(".crew-alert")) == 0 and cy.count(css(".crew-alert")) == 0
     fay.click("My crew")
-    expect fay.texts(css("article h2")) == ["Ties"]
+    expect fay.texts(css("article h2")) == ["Ties"] and fay.is_visible("For North")
     cy.click("My crew")
     expect cy.is_visible("There are no open briefings for this crew.")
     expect firm.open("Mo", "/crews").texts(css(".crews .badge")) == ["All covered", "All covered"]
@@ -140,5 +140,117 @@ test "if taking off a crew races the first telling, it's saved whole or refused"
       expect statuses[0] < 300 and statuses[1] < 500
       expect firm.details() == if statuses[1] < 300 { edited } else { was }
     })
+  })
+}
+
+// ## The forms
+
+const due_label = "Everyone should hear it by (optional)"
+
+fn boxes(tab: BrowserTab) -> List<Text> { tab.texts(css(".crew-boxes label")) }
+fn ticked(tab: BrowserTab) -> List<Text> { boxes(tab).filter(name => tab.is_checked(name)) }
+
+fn start_writing(firm: Firm) -> BrowserTab {
+  tab = firm.open("Mo", "/write")
+  tab.type("Title", "Wind")
+  tab.type("What to say, with one point on each line", "Stop at 23 mph.")
+  tab
+}
+
+test "a briefing is for the whole firm unless crews are chosen" {
+  play(() => {
+    tab = start_writing(Firm.for_north(north_briefed))
+    tab.click("Put it on the board")
+    expect tab.is_visible("For the whole firm")
+    tab.click("Briefings")
+    expect tab.texts(css(".for-whom")) == ["For the whole firm", "For North"]
+    expect tab.texts(css(".figure")) == ["0 of 7 covered", "3 of 3 covered"]
+  })
+}
+
+test "a manager ticks crews, and can untick one that's removed meanwhile" {
+  set_time_limit(120s)
+  play(() => {
+    firm = Firm()
+    (east, _) = (added_crew(firm.client("Mo"), "East"), added_crew(firm.client("Mo"), "depot"))
+    tab = start_writing(firm)
+    tab.click("Chosen crews")
+    tab.click("Put it on the board")
+    expect tab.is_visible("Choose at least one crew.")
+
+    for name in ["South", "East", "depot"] { tab.click(name) }
+    firm.remove_crew(east)
+    wait(15s)
+    tab.click("Put it on the board")
+    expect tab.is_visible("A crew that has been removed can't be chosen.")
+    tab.click("East (removed)")
+    expect boxes(tab) == ["depot", "North", "South"]
+    tab.click("Put it on the board")
+    expect tab.is_visible("For depot, South") and tab.texts(css(".figure")) == ["0 of 3 covered"]
+  })
+}
+
+test "a refused change of crews saves nothing, and stays in the form" {
+  play(() => {
+    firm = Firm.for_north()
+    tab = firm.open_briefing("Mo", "/edit")
+    tab.click("North")
+    tab.click("Save")
+    expect tab.is_visible("Choose at least one crew.")
+
+    tab.click("South")
+    tab.type(due_label, "2027-03-08")
+    firm.tell("Mo?Fay")
+    wait(each(0s, 15s))
+    tab.click("Save")
+    expect tab.is_visible(cannot_shrink)
+    expect firm.details() == Details { ..details("Ties"), scope: only([firm.north]) }
+    expect ticked(tab) == ["South"] and tab.value(due_label) == "2027-03-08"
+
+    tab.click("The whole firm")
+    tab.click("Save")
+    expect firm.details() == details("Ties", "2027-03-08")
+  })
+}
+
+test "a removed crew stays on its briefing, isn't its namesake, and is left out of a copy" {
+  set_time_limit(120s)
+  play(() => {
+    firm = Firm.for_north()
+    east = added_crew(firm.client("Mo"), "East")
+    firm.choose(only([firm.north, east]))
+    firm.tell(north_briefed)
+    firm.remove_crew(east)
+    firm.rename_crew(firm.north, "Mill Lane")
+    firm.move("Hal", added_crew(firm.client("Mo"), "East"))
+
+    tab = firm.open_briefing("Mo", "/edit")
+    expect boxes(tab) == ["East", "East (removed)", "Mill Lane", "South"]
+    expect ticked(tab) == ["East (removed)", "Mill Lane"]
+    tab.type(due_label, "2027-03-08")
+    tab.click("Save")
+    expect tab.is_visible("For East (removed), Mill Lane") and firm.figure() == "3 of 3"
+    expect firm.details().due == details("Ties", "2027-03-08").due
+
+    tab.click("Edit")
+    tab.click("write a corrected copy")
+    expect boxes(tab) == ["East", "Mill Lane", "South"] and ticked(tab) == ["Mill Lane"]
+    for target in ["Mill Lane", "South", "Put it on the board", "Briefings"] { tab.click(target) }
+    expect tab.texts(css(".for-whom, .figure")) == ["For South", "0 of 3 covered"]
+    tab.click("Closed")
+    expect tab.texts(css(".for-whom, .figure"))
+      == ["For East (removed), Mill Lane", "3 of 3 covered"]
+  })
+}
+
+test "a copy whose crews have all been removed doesn't turn into one for the whole firm" {
+  play(() => {
+    firm = Firm()
+    east = added_crew(firm.client("Mo"), "East")
+    firm.choose(only([east]))
+    firm.remove_crew(east)
+    tab = firm.open("Mo", "/write?from={firm.briefing}")
+    tab.click("Put it on the board")
+    expect tab.is_visible("Choose at least one crew.")
   })
 }

@@ -14,6 +14,13 @@ export query list(_: Staff, db: State) -> List<Listed> {
   crews.map(((id, crew)) => Listed { id, details: Details(crew), size: db.crew_size(id) })
 }
 
+pub data Choice { key id: Text, name: Text, is_removed: Bool }
+
+// The crews for a briefing's form. That may have a removed one ticked, so those are here too.
+export query choices(_: Staff, db: State) -> List<Choice> {
+  db.all_crew_ids().map(id => Choice { id, name: db.crew_name(id), is_removed: not db.crews.has(id) })
+}
+
 export mutation add(_: Staff, edit db: State, edit tx: Tx, details: Details) -> Text {
   id = tx.new_id()
   save(edit db, id, details)

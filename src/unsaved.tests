@@ -111,3 +111,16 @@ test "just those who were ticked are recorded, whatever is saved meanwhile" {
     expect recorded.sorted() == [firm.id("Ann"), firm.id("Ed")].sorted()
   })
 }
+
+test "the crews that are ticked for a briefing stay ticked, whatever is saved meanwhile" {
+  set_time_limit(120s)
+  (change, is_copy) = (each(Change.all), each(false, true))
+  play(() => {
+    var firm = set_up()
+    tab = firm.open_briefing("Mo", "/edit")
+    if is_copy { tab.click("write a corrected copy") }
+    for target in ["Chosen crews", "South"] { tab.click(target) }
+    make(edit firm, change)
+    expect tab.is_checked("South") and not tab.is_checked("North")
+  })
+}

@@ -8,7 +8,7 @@ import ../../src/crew_cover
 import ../../src/questions
 import ./confirm_card { ConfirmCard }
 import ./layout { Shell }
-import ./standing { DueBadge, TallyBar, TallyKey, tone_of }
+import ./standing { DueBadge, ForWhom, TallyBar, TallyKey, tone_of }
 
 view BoardScreen() at "/" in Shell {
   live me = await Server.account.me()
@@ -101,6 +101,7 @@ view BriefingCard(summary: Summary, is_manager: Bool) {
     <div>
       <h2><a href="/briefings/{summary.id}">{summary.title}</a></h2>
       <p class="muted">"{summary.author} · {locale.moment_date(summary.written_at)}"</p>
+      <ForWhom summary={summary}/>
     </div>
     <div class="row">
       <p class="figure"><b>"{@tally.covered()}"</b> " of {@tally.total()} covered"</p>

@@ -13,7 +13,7 @@ import ./my_standing { MyStanding }
 import ./questions_panel { QuestionsPanel }
 import ./record_table { RecordTable }
 import ./script { Script }
-import ./standing { DueBadge, TallyBar, TallyKey }
+import ./standing { DueBadge, ForWhom, TallyBar, TallyKey }
 
 table Tab   | label: Str {
   map       | "Who told whom"
@@ -38,6 +38,7 @@ view BriefingScreen(id: Text, edit tab: Tab = :map) at "/briefings/{id}" in Shel
         "Written by {@summary.author} on {locale.moment_date(@summary.written_at)}"
         <DueBadge summary={@summary}/>
       </p>
+      <ForWhom summary={@summary}/>
     </hgroup>
     if @me.is_manager { <ManagerButtons summary={@summary}/> }
   </header>

@@ -5,7 +5,7 @@ import locale
 import ../../share/steps { can_pass_on }
 import ../../src/crew_cover { CrewBriefing, Gap }
 import ./layout { Shell }
-import ./standing { DueBadge, StandingTag, TallyBar }
+import ./standing { DueBadge, ForWhom, StandingTag, TallyBar }
 import ./teller_list { TellerList }
 
 view CrewScreen(id: Text) at "/crews/{id}" in Shell {
@@ -36,6 +36,7 @@ view BriefingGaps(briefing: CrewBriefing) {
     <div class="row">
       <div class="title">
         <h2><a href="/briefings/{briefing.id}">{@summary.title}</a></h2>
+        <ForWhom summary={@summary}/>
         <div class="row">
           <p class="figure">
             <b>"{@summary.tally.covered()}"</b> " of {@summary.tally.total()} covered"

@@ -1,4 +1,4 @@
-// How a standing, a tally and a due date are shown, so that they look the same on every screen.
+// How a standing, a tally, the chosen crews and a due date look, on every screen.
 import locale
 import ../../share/steps { Standing, Tally }
 import ../../src/board { Summary }
@@ -73,6 +73,10 @@ pub view TallyKey(tally: Tally) {
       <li class={tone_of(standing)}><b>"{count}"</b> " {phrase_for(standing)}"</li>
     }
   </ul>
+}
+
+pub view ForWhom(summary: Summary) {
+  <p class="for-whom">"For {summary.crews?.join(", ") else "the whole firm"}"</p>
 }
 
 // A briefing is only overdue while someone is still uncovered.
