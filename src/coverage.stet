@@ -199,6 +199,7 @@ pub data Colleague {
   crew_id: Text?,
   crew: Text,
   has_left: Bool,
+  is_counted: Bool,
   standing: Standing,
 }
 
@@ -207,6 +208,7 @@ pub spec fn Colleague.is_right(self, db: State, briefing_id: Str) -> Bool {
     and @name == person.name
     and @crew_id == db.listed_crew(briefing_id, @id)
     and @has_left == person.has_left
+    and @is_counted == db.has_to_hear(briefing_id, @id)
     and @standing == db.standing(briefing_id, @id)
 }
 
@@ -241,6 +243,7 @@ pub fn Coverage.everyone(self, db: State) -> List<Colleague> {
     crew_id: @crew_of(id, person),
     crew: db.crew_name(@crew_of(id, person)),
     has_left: person.has_left,
+    is_counted: @has_to_hear(id),
     standing: @standing(id),
   })
 

@@ -6,12 +6,13 @@ import ./state { State }
 import ./tellings { Entry }
 
 // `teller_id` is who they hang from in the drawing, which is their teller who is nearest the
-// manager.
+// manager. A carrier works here and takes part, though they neither wrote it nor have to hear it.
 pub data Node {
   key id: Text,
   name: Text,
   crew: Text,
   has_left: Bool,
+  is_carrier: Bool,
   standing: Standing,
   teller_id: Text?,
 }
@@ -28,9 +29,13 @@ export query of_briefing(user: User, db: State, id: Text) -> Network {
   history = tellings.history(db, user, id)
   tellers = Set.of(history.filter(it => it.status is not :canceled).map(it => it.teller_id))
 
-  // Someone who has left is only drawn if a chain may run through them.
+  // Someone who isn't counted is drawn if they're in a telling that stands. If they've left, they
+  // have to be its teller, so that a chain may run through them.
   people = cover.everyone(db).filter(person => {
-    cover.has_to_hear(person.id) or person.standing is :covered(0) or tellers.has(person.id)
+    person.is_counted
+      or person.standing is :covered(0)
+      or tellers.has(person.id)
+      or (not person.has_left and person.standing is not :untold)
   })
 
   nodes = people.map(person => Node {
@@ -38,6 +43,7 @@ export query of_briefing(user: User, db: State, id: Text) -> Network {
     name: person.name,
     crew: person.crew,
     has_left: person.has_left,
+    is_carrier: not (person.is_counted or person.has_left or person.standing is :covered(0)),
     standing: person.standing,
     teller_id: cover.nearest_teller(person.id),
   })

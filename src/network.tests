@@ -87,3 +87,37 @@ test "a phone gets the tree as an outline, whose rows open a person's tellings" 
     expect not tab.overflows_horizontally(css("html"))
   })
 }
+
+test "someone on another crew carries a briefing, and is drawn as not counted" {
+  set_time_limit(120s)
+  play(() => {
+    firm = Firm.for_north("Mo>Cy Cy>Fay Fay>Ann")
+    crew = firm.open("Fay", "/crews/{firm.north}")
+    expect crew.texts(css(".gaps b")) == ["Bo"]
+    expect crew.texts(css(".tellers .tag")) == ["Fay step 2"]
+
+    tab = firm.open_briefing("Mo")
+    expect firm.figure() == "2 of 3" and column_of(tab, "Ann: Step 3") == 3
+    expect tab.texts(css(".map .name")) == ["Mo", "Cy", "Fay", "Ann"]
+    expect tab.texts(css(".map .note"))
+      == ["Wrote the briefing", "Not counted · South", "North", "North"]
+    expect tab.texts(css(".untold .tag")) == ["Bo North"]
+
+    tab.resize(390, 2000)
+    expect tab.texts(css("[role=tree] .badge")) == ["Not counted"]
+    tab.click(css(".outline-name", text: "Cy"))
+    expect tab.texts(css("dialog .badge")) == ["Not counted"]
+    tab.click("Cancel Mo to Cy")
+    expect tab.texts(css(".impact li")) == ["Ann", "Cy", "Fay"]
+    tab.click("Cancel the telling")
+    expect firm.figure() == "0 of 3"
+  })
+}
+
+test "someone who isn't counted is drawn for just as long as they're in a telling" {
+  play(() => {
+    firm = Firm.for_north("Mo?Hal Mo>Di")
+    firm.cancel("Mo", firm.telling("Mo", "Di"))
+    expect firm.open_briefing("Ed").texts(css(".map .name")) == ["Mo", "Hal"]
+  })
+}

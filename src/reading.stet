@@ -41,7 +41,8 @@ export query briefing(user: User, db: State, id: Text) -> Reading {
   }
 }
 
-// What a teller needs. `groups` begins with their own crew, and each begins with its uncovered.
+// What a teller needs. `groups` has the chosen crews and then the others, and the teller's own crew
+// leads its half. Each group begins with those who aren't covered.
 pub data Talk {
   wording: Wording,
   answers: List<access.SharedAnswer>,
@@ -53,14 +54,19 @@ pub data Talk {
 export query talk(user: User, db: State, id: Text) -> Talk {
   saved = access.briefing_to_tell(db, user, id)
   cover = Coverage(db, user, id)
-  others = cover.audience(db).filter(person => person.id != user.id)
+  others = cover.everyone(db).filter(person => {
+    not person.has_left and person.id != saved.author_id and person.id != user.id
+  })
+
   groups = coverage.by_crew(db, others.sorted_by(person => person.standing.is_covered()))
   my_crew = db.people.get(user.id)?.crew_id
   Talk {
     wording: saved.wording,
     answers: access.questions(db, user, id).filter_map(it => it.shared),
     listeners_step: (cover.step(user.id) else panic("a teller is covered")) + 1,
-    groups: groups.sorted_by(group => my_crew is none or group.crew_id != my_crew),
+    groups: groups.sorted_by(group => {
+      (not saved.scope.includes(group.crew_id), my_crew is none or group.crew_id != my_crew)
+    }),
     already_told: others.filter(person => db.has_told(id, user.id, person.id)).map(it => it.id),
   }
 }

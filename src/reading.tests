@@ -5,6 +5,7 @@ import ./firm { Firm }
 import ./main { play }
 import ./people
 import ./people { Profile, account_of }
+import ./questions
 
 with scenarios, test_tabs
 
@@ -131,5 +132,23 @@ test "a listener who leaves during the talk doesn't stop the others from being r
     wait(15s)
     tab.click("Record who listened")
     expect firm.history()[1..].map(it => it.listener) == ["Ed"]
+  })
+}
+
+test "a teller can tick people who aren't counted, who come last and aren't called uncovered" {
+  play(() => {
+    firm = Firm.for_north("Mo>Di Mo>Cy")
+    tab = firm.open_briefing("Di", "/tell")
+    expect tab.texts(css("summary"))
+      == ["North 3 uncovered", "South not counted", "No crew not counted"]
+    tab.click("South not counted")
+    expect tab.texts(css("details:nth-of-type(2) .tick > span"))
+      == ["Ed", "Not counted", "Cy", "Step 1"]
+    tab.click("Ed")
+    tab.click("Record who listened")
+    firm.client("Ed").send(Server.questions.ask(firm.briefing, "Why?"))
+    firm.confirm("Ed", firm.telling("Di", "Ed"))
+    expect firm.open_briefing("Bo").texts(css(".tellers .tag"))
+      == ["Mo manager", "Cy step 1, South", "Di step 1, South", "Ed step 2, South"]
   })
 }

@@ -4,7 +4,7 @@ import extra/zoomable { Zoomable }
 import ../../src/network { Network, Node }
 import ./map_layout { Layout, Line, Place, beyond_limit, box_height, box_width, column_x }
 import ./person_dialog { PersonDialog }
-import ./standing { StandingTag, label_of, tone_of }
+import ./standing { NotCountedTag, StandingTag, label_of, not_counted, tone_of }
 
 pub view ChainMap(told: Network) {
   live layout = Layout(told)
@@ -96,6 +96,7 @@ view Arrow(line: Line, is_lit: Bool) {
 
 view PersonBox(place: Place, ...g) {
   live node = place.node
+  live mark = if @node.is_carrier { ", {not_counted}" } else { "" }
 
   <g
     class="person-box {tone_of(@node.standing)}"
@@ -103,7 +104,7 @@ view PersonBox(place: Place, ...g) {
     transform="translate({place.x()} {place.y()})"
     role="button"
     tabindex="0"
-    aria-label="{@node.name}: {label_of(@node.standing)}"
+    aria-label="{@node.name}: {label_of(@node.standing)}{@mark}"
     ...
   >
     <rect class="face" width={box_width} height={box_height} rx="5"/>
@@ -115,6 +116,7 @@ view PersonBox(place: Place, ...g) {
 
 fn note_on(node: Node) -> Text {
   if node.has_left { return "Has left" }
+  if node.is_carrier { return "{not_counted} · {node.crew}" }
   match node.standing {
     :covered(0) => "Wrote the briefing"
     :covered(_) => node.crew
@@ -146,6 +148,7 @@ view Outline(layout: Layout, on.open: Text) {
       node = @nodes.first_where(it => it.id == row.id) else return
       <span class="outline-name">{node.name}</span>
       <StandingTag standing={node.standing}/>
+      if node.is_carrier { " " <NotCountedTag/> }
     }
   </tree_view.Tree>
 }

@@ -1,7 +1,7 @@
 import ../../share/steps { Standing }
 
 fn node(id: Str, standing: Standing, teller_id: Text? = none) -> Node {
-  Node { id, name: id, crew: "", has_left: false, standing, teller_id }
+  Node { id, name: id, crew: "", has_left: false, is_carrier: false, standing, teller_id }
 }
 
 fn told(teller: Str, listener: Str) -> Entry {

@@ -28,6 +28,10 @@ pub view StandingTag(standing: Standing) {
   <span class="tag {tone_of(standing)}">{label_of(standing)}</span>
 }
 
+pub const not_counted = "Not counted"
+
+pub view NotCountedTag() {<span class="badge">{not_counted}</span>}
+
 // The people in a chain, beginning with the manager.
 pub view Chain(names: [Text]) {
   if names.size > 1 {

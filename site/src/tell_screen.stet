@@ -10,7 +10,7 @@ import ../../src/tellings
 import ./layout { Shell }
 import ./questions_panel { SharedAnswers }
 import ./script { Script }
-import ./standing { StandingTag }
+import ./standing { NotCountedTag, StandingTag }
 
 view TellScreen(id: Text) at "/briefings/{id}/tell" in Shell {
   live talk = await Server.reading.talk(id)
@@ -78,7 +78,13 @@ view CrewTicks(
     <summary>
       {group.name}
       <small class="muted">
-        if @uncovered == 0 { " all covered" } else { " {@uncovered} uncovered" }
+        if not group.people.any(person => person.is_counted) {
+          " not counted"
+        } else if @uncovered == 0 {
+          " all covered"
+        } else {
+          " {@uncovered} uncovered"
+        }
       </small>
     </summary>
     <div class="ticks">
@@ -100,7 +106,11 @@ view Tick(person: Colleague, is_told: Bool, edit ticked: Draft<List<Text>>) {
     <label class="tick">
       <input type="checkbox" checked={edit @ticked} value={person.id} aria-label={person.name}/>
       <span>{person.name}</span>
-      <StandingTag standing={person.standing}/>
+      if person.is_counted or person.standing.is_covered() {
+        <StandingTag standing={person.standing}/>
+      } else {
+        <NotCountedTag/>
+      }
     </label>
   }
 }
