@@ -207,6 +207,7 @@ pub spec fn Colleague.is_right(self, db: State, briefing_id: Str) -> Bool {
   db.people.row(@id) is some(person)
     and @name == person.name
     and @crew_id == db.listed_crew(briefing_id, @id)
+    and db.is_crew_called(@crew_id, @crew)
     and @has_left == person.has_left
     and @is_counted == db.has_to_hear(briefing_id, @id)
     and @standing == db.standing(briefing_id, @id)
@@ -258,7 +259,7 @@ pub fn Coverage.audience(self, db: State) -> List<Colleague> {
   @everyone(db).filter(colleague => @has_to_hear(colleague.id))
 }
 
-// The audience, and anyone else who has confirmed it, as someone who has left may have.
+// The audience, and anyone else who has confirmed it, as a leaver or someone on another crew may.
 pub fn Coverage.on_sheet(self, db: State) -> List<Colleague> {
   proved require @is_of(db)
   claim lists_just(db, @briefing_id, result, (id, _) => {

@@ -300,10 +300,11 @@ fn expect_same_sheet(firm: Firm, model: Model, spread: Spread) {
   })
 
   for row in rows {
-    [_, full_name, crew, status, step, chain, confirmed, confirmed_as] =
-      row else panic("a row has eight cells")
+    [_, full_name, crew, status, step, chain, confirmed, confirmed_as, had_to] =
+      row else panic("a row has nine cells")
     name = first_name(full_name)
     expect full_name == model.full_name(name)
+    expect had_to == if model.audience(spread).has(name) { "Yes" } else { "No" }
     expect crew == model.crew_on_sheet(spread, name) and status == spread.status(name)
     distance = spread.distance(name) else {
       expect step == "" and chain == "" and confirmed == "" and confirmed_as == ""

@@ -149,6 +149,13 @@ pub spec fn State.listed_crew(self, briefing_id: Str, person_id: Str) -> Text? {
   @people.row(person_id)?.crew_id
 }
 
+// A crew goes by today's name, or by its last one if it has been removed.
+pub spec fn State.is_crew_called(self, crew_id: Text?, name: Str) -> Bool {
+  id = crew_id else return name == "No crew"
+  if @crews.row(id) is some(crew) { return name == crew.name }
+  @removed_crews.row(id) is some(removed) and name == "{removed.name} (removed)"
+}
+
 pub spec fn State.has_unanswered(self, briefing_id: Str) -> Bool {
   any id: Text {
     @question_row(briefing_id, id) is some(stored)

@@ -9,6 +9,7 @@ import ./state { State }
 
 const headings: List<Text> = [
   "Briefing", "Name", "Crew", "Status", "Step", "Shortest chain", "Confirmed (UTC)", "Confirmed as",
+  "Had to hear it",
 ]
 
 // Returns the text of a CSV file.
@@ -40,9 +41,12 @@ fn rows(user: User, db: State, briefing_id: Str) -> List<List<Text>> {
 }
 
 spec fn is_row_for(db: State, briefing_id: Str, person_id: Str, row: [Text]) -> Bool {
-  [_, name, crew, status, step, chain, confirmed, confirmed_as] = row else return false
+  [_, name, crew, status, step, chain, confirmed, confirmed_as, had_to] = row else return false
   db.people.row(person_id)?.name == name
     and (db.people.row(person_id)?.has_left == false or crew == "Left the firm")
+    and (db.people.row(person_id)?.has_left == true
+      or db.is_crew_called(db.listed_crew(briefing_id, person_id), crew))
+    and had_to == (if db.has_to_hear(briefing_id, person_id) { "Yes" } else { "No" })
     and (status == "Covered") == db.has_chain(briefing_id, person_id, 3)
     and step == (if db.distance(briefing_id, person_id) is some(number) { "{number}" } else { "" })
     and any ids: List<Text> {
@@ -52,7 +56,7 @@ spec fn is_row_for(db: State, briefing_id: Str, person_id: Str, row: [Text]) -> 
     and dates_confirmation(db, briefing_id, person_id, confirmed, confirmed_as)
 }
 
-// The last two cells are about one confirmation that covers the person, if there is one.
+// These two cells are about one confirmation that covers the person, if there is one.
 spec fn dates_confirmation(
   db: State,
   briefing_id: Str,
@@ -85,6 +89,7 @@ fn row_for(db: State, cover: Coverage, person: Colleague) -> List<Text> {
     chain.join(" > "),
     last_link?.confirmed_at.map(at => "{at}") else "",
     if last_link is some(telling) { db.former_name(telling) else "" } else { "" },
+    if person.is_counted { "Yes" } else { "No" },
   ]
 }
 

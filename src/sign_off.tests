@@ -1,7 +1,7 @@
 import calls { Edit }
 import test_tabs { css }
 import server/scenarios { wait }
-import ./firm { Firm }
+import ./firm { Firm, north_briefed }
 import ./main { play }
 import ./people
 import ./people { Profile, account_of }
@@ -24,9 +24,9 @@ test "the sheet has a row for everyone, with the chain that covers them" with te
     expect rows.map(row => Text(row.cut_text(":00:").0)) == [
       "Ties,Ann,North,Covered,1,Mo > Ann,2027-03-01T09",
       "Ties,Bo,North,Covered,1,Mo > Bo,2027-03-01T10",
-      "Ties,Cy,South,Not covered: not told,,,,",
-      "Ties,Di,South,Not covered: chain broken,,,,",
-      "Ties,Ed,South,Not covered: yet to confirm,,,,",
+      "Ties,Cy,South,Not covered: not told,,,,,Yes",
+      "Ties,Di,South,Not covered: chain broken,,,,,Yes",
+      "Ties,Ed,South,Not covered: yet to confirm,,,,,Yes",
       "Ties,Fay,North,Covered,2,Mo > Ann > Fay,2027-03-01T09",
     ]
   })
@@ -50,7 +50,7 @@ test "a name can't shift the sheet's columns, or run as a formula" {
     _ = mo.send(Server.people.update(firm.id("Ann"), Edit.of(ann, Profile { ..ann, name })))
     sheet = mo.send(Server.sign_off.sheet(firm.briefing))
     rows = csv.rows(sheet, ',') catch _ { panic("the sheet is well formed") }
-    expect rows[1] == ["Ties", "'{name}", "North", "Not covered: not told", "", "", "", ""]
+    expect rows[1] == ["Ties", "'{name}", "North", "Not covered: not told", "", "", "", "", "Yes"]
   })
 }
 
@@ -77,7 +77,7 @@ test "someone who was briefed and has left keeps their row through a reopening" 
     expect names_on_sheet(firm) == ["Ann", "Bo", "Fay", "Gus"]
     rows = firm.sheet()
     expect rows[1][2..]
-      == ["Left the firm", "Covered", "3", "Mo > Fay > Ann > Bo", "{confirmed_at}", ""]
+      == ["Left the firm", "Covered", "3", "Mo > Fay > Ann > Bo", "{confirmed_at}", "", "No"]
 
     firm.close()
     expect firm.sheet() == rows
@@ -114,10 +114,8 @@ test "a briefed leaver who comes back after the closing keeps their row" {
 
 // ## Renaming
 
-// Returns each row's name and its last cell.
-fn names_confirmed(firm: Firm) -> List<Text> {
-  firm.sheet().map(row => "{row[1]}:{row[row.size - 1]}")
-}
+// Returns each row's name and its "Confirmed as".
+fn names_confirmed(firm: Firm) -> List<Text> { firm.sheet().map(row => "{row[1]}:{row[7]}") }
 
 test "swapping two names shows on the sheet and in the record" with test_tabs {
   is_closed = each(false, true)
@@ -130,7 +128,10 @@ test "swapping two names shows on the sheet and in the record" with test_tabs {
     listeners = css("tbody td:nth-child(1)")
     expect tab.texts(listeners) == ["Gus (confirmed as Bo)", "Ann", "Fay"]
     tab.click("Sign-off sheet")
-    expect tab.downloads()[0].text().lines()[0].ends_with(",Confirmed (UTC),Confirmed as")
+    expect tab.downloads()[0]
+      .text()
+      .lines()[0]
+      .ends_with(",Confirmed (UTC),Confirmed as,Had to hear it")
     expect names_confirmed(firm) == ["Ann:", "Bo:", "Fay:", "Gus:Bo"]
     rows = firm.sheet()
     expect rows[1][3] == "Not covered: not told" and rows[3][3..5] == ["Covered", "3"]
@@ -159,5 +160,48 @@ test "the sheet has the name from the confirmation that it dates, and the record
     expect names_confirmed(firm)[1] == "Bob:"
     expect firm.open_briefing("Di", "?tab=record").texts(css("tbody td:nth-child(1)"))
       == ["Bob (confirmed as =Rob)", "Bob (confirmed as Bo)", "Ann"]
+  })
+}
+
+// ## Chosen crews
+
+// Returns each row's name, crew, status, step and "Had to hear it".
+fn short_rows(firm: Firm) -> List<Text> {
+  firm.sheet().map(row => "{row[1..5].join(",")},{row[8]}")
+}
+
+test "someone who isn't counted has a row once they've confirmed, until that's canceled" {
+  play(() => {
+    firm = Firm.for_north("Mo>Cy Cy>Fay Fay>Ann Cy?Di")
+    expect short_rows(firm) == [
+      "Ann,North,Covered,3,Yes",
+      "Bo,North,Not covered: not told,,Yes",
+      "Cy,South,Covered,1,No",
+      "Fay,North,Covered,2,Yes",
+    ]
+
+    firm.cancel("Mo", firm.telling("Mo", "Cy"))
+    expect names_on_sheet(firm) == ["Ann", "Bo", "Fay"]
+  })
+}
+
+test "the sheet doesn't follow moves between crews until the briefing is reopened" {
+  play(() => {
+    firm = Firm.for_north(north_briefed)
+    briefed = short_rows(firm)
+    expect briefed
+      == ["Ann,North,Covered,2,Yes", "Bo,North,Covered,2,Yes", "Fay,North,Covered,1,Yes"]
+    firm.close()
+    firm.move("Bo", firm.south)
+    firm.move("Di", firm.north)
+    expect short_rows(firm) == briefed
+
+    firm.reopen()
+    expect short_rows(firm) == [
+      "Ann,North,Covered,2,Yes",
+      "Bo,South,Covered,2,No",
+      "Di,North,Not covered: not told,,Yes",
+      "Fay,North,Covered,1,Yes",
+    ]
   })
 }

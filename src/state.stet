@@ -134,6 +134,8 @@ pub fn State.all_crew_ids(self) -> List<Text> {
 pub const no_crew = "No crew"
 
 pub fn State.crew_name(self, crew_id: Text?) -> Text {
+  claim @is_crew_called(crew_id, result)
+
   id = crew_id else return no_crew
   if @crews.get(id) is some(crew) { return crew.name }
   removed = @removed_crews.get(id) else panic("a removed crew keeps its name")
