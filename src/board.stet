@@ -29,6 +29,8 @@ pub data Summary {
   is_closed: Bool,
   tally: Tally,
   my_standing: Standing,
+  is_for_other_crews: Bool,
+  has_pending: Bool,  // The user has a telling of it to confirm.
   questions: questions.Counts,
 }
 
@@ -36,6 +38,7 @@ pub spec fn Summary.is_right(self, db: State, user: User) -> Bool {
   coverage.counts_just(db, @id, @tally, (id, _) => db.has_to_hear(@id, id))
     and db.briefings.row(@id)?.wording.title == @title
     and @my_standing == db.standing(@id, user.id)
+    and @is_for_other_crews != db.is_for(@id, db.people.row(user.id)?.crew_id)
 }
 
 // A closed briefing, and how many of its questions are unanswered.
@@ -136,6 +139,8 @@ pub fn summarize(db: State, user: User, cover: Coverage) -> Summary {
     is_closed: not db.is_open(id),
     tally: coverage.tally(audience),
     my_standing: cover.standing(user.id),
+    is_for_other_crews: not briefing.scope.includes(db.people.get(user.id)?.crew_id),
+    has_pending: db.is_open(id) and cover.heard_by(user.id).any((_, it) => it.is_waiting()),
     questions: questions.count(db, user, id),
   }
 }

@@ -1,7 +1,7 @@
 import test_tabs { css }
 import server/scenarios { becomes_true, wait }
 import ./briefings { written }
-import ./firm { Firm }
+import ./firm { Firm, north_briefed, only }
 import ./main { play }
 import ./people { invited }
 
@@ -87,5 +87,51 @@ test "a briefing falls due, and then overdue, on a screen that's left open overn
     expect tab.texts(css(".briefing-card .badge")) == ["Due today", "Due Mar 2"]
     wait(16h)
     expect tab.texts(css(".briefing-card .badge")) == ["Overdue since Mar 1", "Due today"]
+  })
+}
+
+// ## Chosen crews
+
+const no_need = "You don't have to hear this one"
+
+test "briefings for other crews come last, unless the board is a manager's" {
+  play(() => {
+    var firm = Firm.for_north(north_briefed)
+    others = css(".other-crews h2")
+    (cy, hal) = (firm.open("Cy", "/"), firm.open("Hal", "/"))
+    for tab in [cy, hal] {
+      expect tab.texts(others) == ["For other crews", "Ties"]
+      expect tab.texts(css(".mine")) == [no_need]
+    }
+
+    firm.briefing = written(firm.client("Mo"), "Wind")
+    firm.choose(only([firm.south]))
+    headings = css("main h2")
+    expect firm.open("Fay", "/").texts(headings) == ["Ties", "For other crews", "Wind"]
+    expect firm.open("Mo", "/").texts(headings) == ["Wind", "Ties"]
+
+    firm.move("Hal", firm.north)
+    expect becomes_true(15s, () => hal.texts(others) == ["For other crews", "Wind"])
+    expect hal.texts(css(".mine")) == ["You haven't been told yet", no_need]
+  })
+}
+
+test "someone who isn't counted is asked to confirm, but is never urged to hear it" {
+  play(() => {
+    firm = Firm.for_north("Mo>Cy Cy?Di")
+    mine = css(".mine, .my-standing h2")
+    expect firm.open("Cy", "/").texts(mine) == ["You're at step 1, and can pass it on"]
+    (card, screen) = (firm.open("Di", "/"), firm.open_briefing("Di", "?tab=questions"))
+    expect card.texts(mine) == ["Waiting for you to confirm"] and screen.count(mine) == 0
+
+    // Her chain is now broken, which would otherwise have her told to hear it again.
+    firm.cancel("Mo", firm.telling("Mo", "Cy"))
+    wait(15s)
+    expect card.texts(mine) == ["Waiting for you to confirm"] and screen.count(mine) == 0
+
+    screen.click("Yes, I heard Ties from Cy")
+    wait(15s)
+    expect card.texts(mine) == [no_need] and screen.texts(mine) == [no_need]
+    expect screen.count(css(".tellers")) == 0 and not screen.screen().contains("Hear it again")
   })
 }

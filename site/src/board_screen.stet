@@ -8,12 +8,14 @@ import ../../src/crew_cover
 import ../../src/questions
 import ./confirm_card { ConfirmCard }
 import ./layout { Shell }
-import ./standing { DueBadge, ForWhom, TallyBar, TallyKey, tone_of }
+import ./standing { DueBadge, ForWhom, TallyBar, TallyKey, is_excused, no_need_to_hear, tone_of }
 
 view BoardScreen() at "/" in Shell {
   live me = await Server.account.me()
   live shown = await Server.board.show()
   live crews = await Server.crew_cover.overview()
+  live leading = @shown.briefings.filter(it => @me.is_manager or not it.is_for_other_crews)
+  live for_others = @shown.briefings.filter(it => not @me.is_manager and it.is_for_other_crews)
 
   <title>"Briefings"</title>
   <header>
@@ -46,11 +48,13 @@ view BoardScreen() at "/" in Shell {
       }
     </div>
   }
-  <ul class="briefing-cards">
-    for summary in @shown.briefings {
-      <BriefingCard summary={summary} is_manager={@me.is_manager}/>
-    }
-  </ul>
+  if not @leading.is_empty() { <BriefingCards summaries={@leading} is_manager={@me.is_manager}/> }
+  if not @for_others.is_empty() {
+    <section class="other-crews">
+      <h2>"For other crews"</h2>
+      <BriefingCards summaries={@for_others} is_manager={@me.is_manager}/>
+    </section>
+  }
 }
 
 view UnansweredList(briefings: [Unanswered]) {
@@ -83,15 +87,17 @@ view ClosedScreen(page: Size = 1) at "/closed" in Shell {
   if @shown.briefings.is_empty() {
     <p class="empty">"There are none here."</p>
   }
-  <ul class="briefing-cards">
-    for summary in @shown.briefings {
-      <BriefingCard summary={summary} is_manager={@me.is_manager}/>
-    }
-  </ul>
+  <BriefingCards summaries={@shown.briefings} is_manager={@me.is_manager}/>
   <nav class="row" aria-label="Pages">
     if page > 1 { <a href="/closed?page={page - 1}">"Newer"</a> }
     if @shown.has_more { <a class="end" href="/closed?page={page + 1}">"Older"</a> }
   </nav>
+}
+
+view BriefingCards(summaries: [Summary], is_manager: Bool) {
+  <ul class="briefing-cards">
+    for summary in summaries { <BriefingCard summary={summary} is_manager={is_manager}/> }
+  </ul>
 }
 
 view BriefingCard(summary: Summary, is_manager: Bool) {
@@ -112,10 +118,18 @@ view BriefingCard(summary: Summary, is_manager: Bool) {
     if question_news(summary.questions, is_manager) is some(news) {
       <QuestionsLink briefing_id={summary.id} text={news}/>
     }
-    if not summary.is_closed {
-      <p class="mine {tone_of(summary.my_standing)}">{where_i_stand(summary.my_standing)}</p>
-    }
+    if not summary.is_closed { <WhereIStand summary={summary}/> }
   </li>
+}
+
+view WhereIStand(summary: Summary) {
+  if not is_excused(summary) {
+    <p class="mine {tone_of(summary.my_standing)}">{where_i_stand(summary.my_standing)}</p>
+  } else if summary.has_pending {
+    <p class="mine {tone_of(:waiting)}">{where_i_stand(:waiting)}</p>
+  } else {
+    <p class="mine {tone_of(:untold)}">{no_need_to_hear}</p>
+  }
 }
 
 fn to_answer(count: Int) -> Text { "{count.with_noun("question", "questions")} to answer" }

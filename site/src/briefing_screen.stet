@@ -13,7 +13,7 @@ import ./my_standing { MyStanding }
 import ./questions_panel { QuestionsPanel }
 import ./record_table { RecordTable }
 import ./script { Script }
-import ./standing { DueBadge, ForWhom, TallyBar, TallyKey }
+import ./standing { DueBadge, ForWhom, TallyBar, TallyKey, is_excused }
 
 table Tab   | label: Str {
   map       | "Who told whom"
@@ -29,6 +29,8 @@ view BriefingScreen(id: Text, edit tab: Tab = :map) at "/briefings/{id}" in Shel
   live question_count = @asked.asked.size + @asked.shared.size
   live summary = @shown.summary
   live tally = @summary.tally
+  live has_only_to_confirm =
+    @summary.my_standing is :waiting or (is_excused(@summary) and @summary.has_pending)
 
   <title>{@summary.title}</title>
   <header>
@@ -45,7 +47,7 @@ view BriefingScreen(id: Text, edit tab: Tab = :map) at "/briefings/{id}" in Shel
   for pending in @shown.pending { <ConfirmCard pending={pending}/> }
   if @summary.is_closed {
     <p class="alert">"This briefing is closed, so it takes no more tellings or questions."</p>
-  } else if @summary.my_standing is not :waiting {
+  } else if not @has_only_to_confirm {
     <MyStanding shown={@shown} may_ask={@asked.may_ask}/>
   }
   <div class="overview">

@@ -3,18 +3,24 @@ import icons { Icon }
 import ../../share/steps { Standing, can_pass_on }
 import ../../src/reading { Reading }
 import ./questions_panel { AskButton }
-import ./standing { Chain, tone_of }
+import ./standing { Chain, is_excused, no_need_to_hear, tone_of }
 import ./teller_list { TellerList }
 
 pub view MyStanding(shown: Reading, may_ask: Bool) {
   live mine = shown.summary.my_standing
+  live excused = is_excused(shown.summary)
 
-  <div class="card my-standing {tone_of(@mine)}">
+  <div class="card my-standing {tone_of(if @excused { :untold } else { @mine })}">
     <div>
-      <h2>{heading(@mine)}</h2>
-      <p class="muted">{advice(@mine)}</p>
-      <Chain names={shown.my_chain}/>
-      if not @mine.is_covered() { <TellerList tellers={shown.my_tellers}/> }
+      if @excused {
+        <h2>{no_need_to_hear}</h2>
+        <p class="muted">"It's for other crews, so you aren't counted."</p>
+      } else {
+        <h2>{heading(@mine)}</h2>
+        <p class="muted">{advice(@mine)}</p>
+        <Chain names={shown.my_chain}/>
+        if not @mine.is_covered() { <TellerList tellers={shown.my_tellers}/> }
+      }
       if may_ask { <div><AskButton briefing_id={shown.summary.id}/></div> }
     </div>
     if can_pass_on(@mine.step()) {

@@ -32,6 +32,13 @@ pub const not_counted = "Not counted"
 
 pub view NotCountedTag() {<span class="badge">{not_counted}</span>}
 
+pub const no_need_to_hear = "You don't have to hear this one"
+
+// The user is uncovered for an open briefing that doesn't count them, so nothing should urge them.
+pub fn is_excused(summary: Summary) -> Bool {
+  summary.is_for_other_crews and not summary.my_standing.is_covered()
+}
+
 // The people in a chain, beginning with the manager.
 pub view Chain(names: [Text]) {
   if names.size > 1 {
