@@ -8,7 +8,7 @@ import ./board
 import ./briefings
 import ./briefings { written }
 import ./crew_cover
-import ./firm { Firm }
+import ./firm { Firm, only }
 import ./main { play }
 import ./network
 import ./people { Profile, account_of }
@@ -19,12 +19,15 @@ import ./tellings
 // Gus is hired partway through.
 const names: List<Text> = ["Ann", "Bo", "Cy", "Di", "Ed", "Fay", "Gus", "Max", "Mo"]
 
+const crew_names: List<Text> = ["North", "South"]
+
 // `told` says whether each telling that stands, by teller and listener, has been confirmed.
 // `confirmed_as` has the listener's full name at that moment. `closed_with` has those who were
 // counted at the closing, each with their crew.
 type Spread {
   id: Text,
   writer: Text,
+  chosen: List<Text>? = none,  // The crews' names, or none for the whole firm.
   told: Map<(Text, Text), Bool> = Map(),
   confirmed_as: Map<(Text, Text), Text> = Map(),
   unanswered: Int = 0,
@@ -45,6 +48,7 @@ fn Spread.distance(self, name: Str) -> Int? {
 }
 
 fn Spread.is_open(self) -> Bool { @closed_with is none }
+fn Spread.is_for(self, crew: Str) -> Bool { @chosen?.has(crew) != false }
 fn Spread.is_near(self, name: Str) -> Bool { @distance(name) is some(0..=2) }
 
 fn Spread.tellers_of(self, name: Str) -> List<Text> {
@@ -72,7 +76,8 @@ fn first_name(full_name: Str) -> Text { full_name.cut(' ').0 }
 fn Model.present(self) -> List<Text> { names.filter(name => @crews.has(name)) }
 
 fn Model.audience(self, spread: Spread) -> List<Text> {
-  spread.closed_with?.keys() else @present().filter(name => name != spread.writer)
+  spread.closed_with?.keys()
+    else @present().filter(name => name != spread.writer and spread.is_for(@crews[name]))
 }
 
 fn Model.close(edit self, which: Int) {
@@ -91,6 +96,7 @@ fn Model.crew_on_sheet(self, spread: Spread, name: Str) -> Text {
 type Turn =
   | pass_on(teller: Text, listener: Text, ending: Ending)
   | close_or_reopen
+  | choose(List<Text>?)
   | come_or_go(Text)
   | move(Text, crew: Text)
   | rename(Text, surname: Text)
@@ -104,7 +110,7 @@ fn pick(edit dice: random.Rng, choices: [Text]) -> Text { choices[dice.below(cho
 // Tellings are mostly confirmed, and mostly by the right person, so that chains grow.
 fn random_turn(edit dice: random.Rng, spread: Spread) -> Turn {
   (name, other) = (pick(edit dice, names), pick(edit dice, names))
-  match dice.below(24) {
+  match dice.below(25) {
     0 | 1 if not spread.is_open() => return :close_or_reopen
     2 => return :close_or_reopen
     3 | 4 if name != "Mo" => return :come_or_go(name)
@@ -112,6 +118,8 @@ fn random_turn(edit dice: random.Rng, spread: Spread) -> Turn {
     6 | 7 => return :rename(name, pick(edit dice, ["", " Fox", " Lee"]))
     8 | 9 => return :ask(name)
     10 => return :reply
+    11 if dice.below(6) == 0 => return :choose(none)
+    11 => return :choose(crew_names.filter(_ => dice.below(2) == 0))
     else => {}
   }
 
@@ -158,6 +166,15 @@ fn take_turn(edit firm: Firm, edit model: Model, which: Int, turn: Turn) {
         manager.send(Server.briefings.reopen(spread.id))
         model.spreads[which].closed_with = none
       }
+    }
+    :choose(chosen) => {
+      // Both briefings have been told from the start.
+      wanted = Spread { ..spread, chosen }
+      loses_nobody =
+        ["North", "South", "No crew"].all(it => wanted.is_for(it) or not spread.is_for(it))
+      is_allowed = chosen == spread.chosen or (spread.is_open() and loses_nobody)
+      expect is_accepted(() => choose(firm, chosen)) == is_allowed
+      if is_allowed { model.spreads[which] = wanted }
     }
     :come_or_go(name) => if model.crews.swap_remove(name) is not none {
       mo.send(Server.people.mark_left(firm.id(name)))
@@ -217,6 +234,10 @@ fn crew_id(firm: Firm, crew: Str) -> Text? {
   }
 }
 
+fn choose(firm: Firm, chosen: List<Text>?) {
+  firm.choose(chosen.map(crews => only(crews.filter_map(it => crew_id(firm, it)))) else :whole_firm)
+}
+
 fn Model.knows(self, name: Str) -> Bool { @crews.has(name) or @leavers.has(name) }
 
 fn record(firm: Firm, edit model: Model, which: Int, teller: Str, listener: Str) {
@@ -226,7 +247,8 @@ fn record(firm: Firm, edit model: Model, which: Int, teller: Str, listener: Str)
     and model.crews.has(teller)
     and spread.is_near(teller)
     and listener != teller
-    and model.audience(spread).has(listener)
+    and listener != spread.writer
+    and model.crews.has(listener)
   expect is_accepted(() => firm.record(teller, listener)) == is_allowed
   if is_allowed { model.spreads[which].told[(teller, listener)] = false }
 }
@@ -256,8 +278,8 @@ fn answer(firm: Firm, edit model: Model, which: Int, teller: Str, listener: Str,
       if is_allowed { model.spreads[which] = after }
     }
     :cancel(_) => {
-      losers = model.audience(before)
-        .filter(it => before.distance(it) is not none and after.distance(it) is none)
+      losers =
+        model.present().filter(it => before.distance(it) is not none and after.distance(it) is none)
       expect firm.client("Mo").send(Server.tellings.impact(id)).uncovered.map(it => it.name)
         == losers.map(it => model.full_name(it))
       is_allowed = before.is_open()
@@ -276,7 +298,7 @@ fn expect_same(firm: Firm, model: Model, spread: Spread) {
   expect_same_sheet(firm, model, spread)
   expect_same_board(firm, model, spread)
   expect_same_questions(firm, model, spread)
-  for crew in ["North", "South"] { expect_same_crew(firm, model, spread, crew) }
+  for crew in crew_names { expect_same_crew(firm, model, spread, crew) }
 }
 
 fn expect_same_drawing(firm: Firm, model: Model, spread: Spread) {
@@ -285,10 +307,14 @@ fn expect_same_drawing(firm: Firm, model: Model, spread: Spread) {
     model.audience(spread).has(name)
       or name == spread.writer
       or names.any(it => spread.told.has((name, it)))
+      or (model.crews.has(name) and not spread.tellers_of(name).is_empty())
   })
 
   for node in nodes {
-    expect node.standing.step().map(step => Int(step)) == spread.distance(first_name(node.name))
+    name = first_name(node.name)
+    expect node.standing.step().map(step => Int(step)) == spread.distance(name)
+    expect node.is_carrier
+      == (model.crews.has(name) and name != spread.writer and not model.audience(spread).has(name))
   }
 }
 
@@ -328,7 +354,11 @@ fn expect_same_board(firm: Firm, model: Model, spread: Spread) {
   expect shown.briefings.size == model.spreads.count(it => it.is_open())
   expect closed.size == model.spreads.count(it => not it.is_open())
 
-  tally = listed.first_where(it => it.id == spread.id)?.tally else panic("it isn't listed")
+  summary = listed.first_where(it => it.id == spread.id) else panic("it isn't listed")
+  expect summary.crews == spread.chosen
+  expect summary.is_for_other_crews != spread.is_for(model.crews[viewer])
+
+  tally = summary.tally
   audience = model.audience(spread)
   expect [tally.step_1, tally.step_2, tally.step_3]
     == [1, 2, 3].map(step => audience.count(it => spread.distance(it) == step))
@@ -358,10 +388,12 @@ fn expect_same_crew(firm: Firm, model: Model, spread: Spread, crew: Str) {
   (mo, id) = (firm.client("Mo"), crew_id(firm, crew) else panic("it's a crew"))
   on_crew = names.filter(name => model.crews.get(name) == crew)
   expect mo.send(Server.crew_cover.overview()).first_where(it => it.id == id)?.uncovered
-    == on_crew.count(name => model.spreads.any(it => it.is_open() and it.distance(name) is none))
+    == on_crew.count(name => model.spreads.any(it => {
+      it.is_open() and it.is_for(crew) and it.distance(name) is none
+    }))
 
   briefings = mo.send(Server.crew_cover.show(id)).briefings
-  expect briefings.any(it => it.id == spread.id) == spread.is_open()
+  expect briefings.any(it => it.id == spread.id) == (spread.is_open() and spread.is_for(crew))
   shown = briefings.first_where(it => it.id == spread.id) else return
   expect shown.gaps.map(gap => first_name(gap.person.name))
     == on_crew.filter(it => spread.distance(it) is none)
@@ -378,7 +410,7 @@ fn expect_same_crew(firm: Firm, model: Model, spread: Spread, crew: Str) {
 }
 
 // Random tellings seldom make a long chain, so each briefing begins with two.
-fn set_up() -> (Firm, Model) {
+fn set_up(has_chosen_crews: Bool) -> (Firm, Model) {
   var firm = Firm()
   firm.hire("Max", none)
   firm.client("Mo").send(Server.people.set_role(firm.id("Max"), :manager))
@@ -387,8 +419,13 @@ fn set_up() -> (Firm, Model) {
     Spread { id: written(firm.client("Max"), "Ties"), writer: "Max" },
   ]
 
-  for edit spread in spreads {
+  for which, edit spread in spreads {
     firm.briefing = spread.id
+    if has_chosen_crews {
+      spread.chosen = [crew_names[which]]
+      choose(firm, spread.chosen)
+    }
+
     for chain in [[spread.writer, "Fay", "Ann", "Ed"], [spread.writer, "Cy", "Di", "Bo"]] {
       for i in 0..3 {
         firm.tell("{chain[i]}>{chain[i + 1]}")
@@ -407,9 +444,9 @@ fn set_up() -> (Firm, Model) {
 
 test "the server agrees with a plain model" with scenarios {
   set_time_limit(5m)
-  seed = each(0..12)
+  seed = each(0..20)
   play(() => {
-    var (firm, model) = set_up()
+    var (firm, model) = set_up(has_chosen_crews: seed >= 12)
     var dice = random.new(u64(seed))
     for _ in 0..100 {
       which = dice.below(2)
