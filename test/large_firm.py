@@ -45,6 +45,21 @@ def timed(client, export, **arguments):
     return result
 
 
+def check_chosen_crews(manager, crews):
+    """Writes a briefing for every crew but the first, and then adds that one."""
+    crew_ids, (_, foreman) = [crew_id for crew_id, _ in crews], crews[0]
+    was = {"wording": {"title": "Chosen", "script": "x" * 3000}, "due": None, "scope": {"crews": crew_ids[1:]}}
+    briefing_id = timed(manager, "briefings/write", details=was)
+    summary = timed(foreman, "reading/briefing", id=briefing_id)["summary"]
+    assert summary["is_for_other_crews"] and summary["tally"]["untold"] == 285
+    assert timed(manager, "reading/talk", id=briefing_id)["groups"][-1]["name"] == "Crew 0"
+
+    now = was | {"scope": {"crews": [crew["id"] for crew in timed(manager, "crews/choices")]}}
+    timed(manager, "briefings/update", id=briefing_id, change={"was": was, "now": now})
+    timed(manager, "briefings/close", id=briefing_id, uncovered=300)
+    assert len(timed(foreman, "board/closed", page=1)["briefings"][0]["crews"]) == CREWS
+
+
 def check(log_path):
     manager = signed_in("manager@example.com")
     crews = [set_up_crew(manager, number, log_path) for number in range(CREWS)]
@@ -64,6 +79,7 @@ def check(log_path):
     timed(manager, "briefings/write", original_id=ids[0], details=details)
     assert [(it["id"], it["count"]) for it in timed(manager, "board/show")["unanswered"]] == [(ids[0], QUESTIONS)]
     assert len(timed(manager, "sign_off/sheet", briefing_id=ids[0]).splitlines()) == 301
+    check_chosen_crews(manager, crews)
 
 
 with tempfile.TemporaryDirectory() as folder, serving(folder) as log_path:
