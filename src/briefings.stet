@@ -119,11 +119,8 @@ export mutation update(
 fn check_crews(db: State, scope: Scope, was: Scope?) {
   :crews(chosen) = scope else return
   if chosen.is_empty() { fail calls.invalid("Choose at least one crew.") }
-  for id in chosen {
-    is_kept = was is some(:crews(earlier)) and earlier.has(id)
-    if not is_kept and not db.crews.has(id) {
-      fail calls.invalid("A crew that has been removed can't be chosen.")
-    }
+  if not chosen.all(id => db.crews.has(id) or (was is some(:crews(kept)) and kept.has(id))) {
+    fail calls.invalid("A crew that has been removed can't be chosen.")
   }
 }
 
@@ -152,12 +149,19 @@ export mutation close(_: Staff, edit db: State, id: Text, uncovered: Int) {
 
 fn mark_closed(edit db: State, id: Str) {
   audience = coverage.audience_of(db, id)
+  db.closings.insert(id, state.Closing { audience, postings: postings_of(db, audience) })
+}
+
+fn postings_of(db: State, audience: Set<Text>) -> Map<Text, Posting> {
+  claim every id: Text { result.has(id) == audience.has(id) }
+  claim every id, posting in result { posting.crew_id == db.people.row(id)?.crew_id }
+
   var postings = Map<Text, Posting>()
   for person_id in audience {
     postings[person_id] = Posting { crew_id: db.people.get(person_id)?.crew_id }
   }
 
-  db.closings.insert(id, state.Closing { audience, postings })
+  postings
 }
 
 export mutation reopen(_: Staff, edit db: State, id: Text) {

@@ -66,6 +66,10 @@ pub fn Scope.includes(self, crew_id: Text?) -> Bool {
 
 // It's for everyone that `earlier` is for, whichever crews they move to.
 pub fn Scope.keeps_all_of(self, earlier: Scope) -> Bool {
+  claim result
+    == ((@includes(none) or not earlier.includes(none))
+      and every id: Text { @includes(id) or not earlier.includes(id) })
+
   :crews(chosen) = self else return true
   earlier is :crews(ids) and ids.all(id => chosen.has(id))
 }
