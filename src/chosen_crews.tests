@@ -213,6 +213,21 @@ test "a refused change of crews saves nothing, and stays in the form" {
   })
 }
 
+test "a form that's out of date doesn't take off a crew that was added elsewhere" {
+  play(() => {
+    firm = Firm.for_north()
+    tab = firm.open_briefing("Mo", "/edit")
+    tab.type(due_label, "2027-03-08")
+    both = only([firm.north, firm.south])
+    firm.choose(both)
+    wait(each(0s, 15s))
+    tab.click("Save")  // This press is stopped, to show the other change.
+    expect ticked(tab) == ["North", "South"]
+    tab.click("Save")
+    expect firm.details() == Details { ..details("Ties", "2027-03-08"), scope: both }
+  })
+}
+
 test "a removed crew stays on its briefing, isn't its namesake, and is left out of a copy" {
   set_time_limit(120s)
   play(() => {
