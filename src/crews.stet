@@ -18,7 +18,8 @@ pub data Choice { key id: Text, name: Text, is_removed: Bool }
 
 // The crews for a briefing's form. That may have a removed one ticked, so those are here too.
 export query choices(_: Staff, db: State) -> List<Choice> {
-  db.all_crew_ids().map(id => Choice { id, name: db.crew_name(id), is_removed: not db.crews.has(id) })
+  db.all_crew_ids()
+    .map(id => Choice { id, name: db.crew_name(id), is_removed: not db.crews.has(id) })
 }
 
 export mutation add(_: Staff, edit db: State, edit tx: Tx, details: Details) -> Text {

@@ -48,7 +48,9 @@ view BoardScreen() at "/" in Shell {
       }
     </div>
   }
-  if not @leading.is_empty() { <BriefingCards summaries={@leading} is_manager={@me.is_manager}/> }
+  if not @leading.is_empty() {
+    <BriefingCards summaries={@leading} is_manager={@me.is_manager}/>
+  }
   if not @for_others.is_empty() {
     <section class="other-crews">
       <h2>"For other crews"</h2>
@@ -96,7 +98,9 @@ view ClosedScreen(page: Size = 1) at "/closed" in Shell {
 
 view BriefingCards(summaries: [Summary], is_manager: Bool) {
   <ul class="briefing-cards">
-    for summary in summaries { <BriefingCard summary={summary} is_manager={is_manager}/> }
+    for summary in summaries {
+      <BriefingCard summary={summary} is_manager={is_manager}/>
+    }
   </ul>
 }
 

@@ -30,7 +30,7 @@ pub view StandingTag(standing: Standing) {
 
 pub const not_counted = "Not counted"
 
-pub view NotCountedTag() {<span class="badge">{not_counted}</span>}
+pub view NotCountedTag() { <span class="badge">{not_counted}</span> }
 
 pub const no_need_to_hear = "You don't have to hear this one"
 

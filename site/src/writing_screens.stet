@@ -115,7 +115,9 @@ view ScopeFields(edit scope: Draft<Scope>, choices: [Choice], saved: Scope? = no
       <div class="crew-boxes" role="group" aria-label="Crews to choose from">
         if @offered.is_empty() { <p class="muted">"There are no crews yet."</p> }
         for crew in @offered {
-          <label><input type="checkbox" checked={edit @scope.crews} value={crew.id}/> {crew.name}</label>
+          <label>
+            <input type="checkbox" checked={edit @scope.crews} value={crew.id}/> {crew.name}
+          </label>
         }
       </div>
     }
