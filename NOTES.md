@@ -1,7 +1,8 @@
 # Notes
 
 ## Open questions for the owner
-There are none.
+- **Should a foreman get every answer on their crew's page, and see which questions came from the crew?** The ticket "Answers on a crew's page" reads that way, but that would break two rules under Questions below, and what the form for asking promises. It would show private questions, and on a small crew "From this crew" as good as names the asker. So the rules were kept. A foreman gets only their own questions and the shared ones, and only their own are marked and put first. A manager gets all that the ticket describes.
+- **Should a crew's page say which answers are private?** A manager's list includes them, as the ticket's cases ask, and they look like the shared ones. So a manager could read one out to the crew without knowing.
 
 ## Rules that must always hold
 ### Who may see and do what
@@ -46,6 +47,8 @@ There are none.
 - Only someone who has been told a briefing can ask about it, and only in their own name.
 - Only the asker and the safety managers can tell who asked a question.
 - Nobody else can read a question until a safety manager shares it, with its answer.
+- An answer on a crew's page is the latest answer to that question, under the briefing that it was asked about.
+- Asking or answering never changes whom a crew's page lists as uncovered, or suggests as a teller.
 
 ## Other rules that a user would notice
 - "The manager" is whoever wrote the briefing. Another safety manager has to be told like anyone else. If the writer leaves, their chains still count, but nobody new can get to step 1.
@@ -55,6 +58,9 @@ There are none.
 - A removed crew can't be taken off a briefing that's been told, any more than another can. If a crew is removed while it's newly ticked in a form, saving is refused until it's unticked.
 - A refused edit saves nothing, and stays in the form. A closed briefing's due date can still change.
 - A crew's page lists only the open briefings that are for that crew or the whole firm.
+- Under each of those, "Questions and answers" lists the answered questions that the reader may read, in full, without names or times, even if the whole crew is covered. With none, there's no heading.
+- In that list, questions from someone who is on the crew today come first, marked "From this crew", if the reader may know who asked. The rest follow, and include a leaver's. Each group is in the order asked.
+- That list shows five at most. Then a link such as "and 2 more" opens the briefing's Questions tab. It counts only answered questions that the reader may read.
 - On a worker's or foreman's board, open briefings for other crews come last, under "For other crews". A manager's board and the Closed page keep one list.
 - Someone whom an open briefing doesn't count, and who is uncovered, reads "You don't have to hear this one". If they have a telling to confirm, they're only asked to confirm it, even if it wouldn't cover them.
 - Where a teller ticks listeners, the chosen crews come first, and the teller's own crew leads its half of the list. The others are called "not counted", and never uncovered.
