@@ -1,10 +1,13 @@
-// A foreman's view of their crew: who is still uncovered, and which coworkers could tell them.
+// A foreman's view of their crew: who is still uncovered, which coworkers could tell them, and the
+// answers to pass on.
 import server/backend { User }
 import ../share/steps { can_pass_on }
 import ./access
 import ./board { Summary }
 import ./coverage
 import ./coverage { Colleague, Coverage, Tellers }
+import ./crew_answers
+import ./crew_answers { Answered }
 import ./state { State }
 
 // Someone who is uncovered. `told_by` has the tellers whose tellings would cover them once they've
@@ -12,7 +15,13 @@ import ./state { State }
 pub data Gap { key id: Text, person: Colleague, told_by: List<Text> }
 
 // The summary's tally is of this crew alone.
-pub data CrewBriefing { key id: Text, summary: Summary, gaps: List<Gap>, tellers: Tellers }
+pub data CrewBriefing {
+  key id: Text,
+  summary: Summary,
+  gaps: List<Gap>,
+  tellers: Tellers,
+  answers: List<Answered>,
+}
 
 pub data CrewCover { name: Text, site: Text, foremen: List<Text>, briefings: List<CrewBriefing> }
 
@@ -69,11 +78,12 @@ export query show(user: User, db: State, crew_id: Text) -> CrewCover {
   crew = access.crew(db, user, crew_id)
   covers = coverage.of_open_briefings(db, user).filter(it => it.briefing.scope.includes(crew_id))
   summaries = board.summarize_all(db, user, covers)
+  answers = covers.map(cover => crew_answers.of_briefing(db, user, cover.briefing_id))
   CrewCover {
     name: crew.name,
     site: crew.site,
     foremen: foremen_of(db, crew_id),
-    briefings: crew_briefings(db, crew_id, covers, summaries),
+    briefings: crew_briefings(db, crew_id, covers, summaries, answers),
   }
 }
 
@@ -83,7 +93,9 @@ fn crew_briefings(
   crew_id: Str,
   covers: [Coverage],
   summaries: [Summary],
+  answers: [List<Answered>],
 ) -> List<CrewBriefing> {
+  proved require answers.size == covers.size
   proved require summaries.size == covers.size and every i, cover in covers {
     cover.is_of(db)
       and db.is_open(cover.briefing_id)
@@ -96,11 +108,20 @@ fn crew_briefings(
   }
 
   var briefings = List<CrewBriefing>()
-  for i, cover in covers { briefings.push(for_crew(db, crew_id, cover, summaries[i])) }
+  for i, cover in covers {
+    briefings.push(for_crew(db, crew_id, cover, summaries[i], answers[i]))
+  }
+
   briefings.sorted_by(briefing => briefing.gaps.is_empty())
 }
 
-fn for_crew(db: State, crew_id: Str, cover: Coverage, summary: Summary) -> CrewBriefing {
+fn for_crew(
+  db: State,
+  crew_id: Str,
+  cover: Coverage,
+  summary: Summary,
+  answers: [Answered],
+) -> CrewBriefing {
   proved require cover.is_of(db) and summary.title == cover.briefing.wording.title
   proved require db.is_open(cover.briefing_id)
   claim result.id == cover.briefing_id and result.is_right(db, crew_id)
@@ -124,6 +145,7 @@ fn for_crew(db: State, crew_id: Str, cover: Coverage, summary: Summary) -> CrewB
     summary: Summary { ..summary, tally: coverage.tally(on_crew) },
     gaps,
     tellers: cover.tellers_for(db, crew_id),
+    answers,
   }
 }
 

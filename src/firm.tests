@@ -11,6 +11,7 @@ import ./crews
 import ./crews { added_crew }
 import ./network
 import ./people { Profile, account_of, invited }
+import ./questions { Answer }
 import ./reading
 import ./sign_off
 import ./tellings
@@ -139,6 +140,19 @@ pub fn Firm.confirm(self, name: Str, id: Str) { @client(name).send(Server.tellin
 pub fn Firm.cancel(self, name: Str, id: Str) {
   impact = @client("Mo").send(Server.tellings.impact(id))
   @client(name).send(Server.tellings.cancel(Seen.of(impact)))
+}
+
+pub fn Firm.ask(self, name: Str, question: Str) {
+  @client(name).send(Server.questions.ask(@briefing, question))
+}
+
+// Mo answers the question that has these words, or corrects its answer.
+pub fn Firm.answer(self, question: Str, text: Str, is_shared: Bool) {
+  mo = @client("Mo")
+  asked = mo.send(Server.questions.list(@briefing)).asked.first_where(it => it.text == question)
+    else panic("nobody has asked that")
+  change = Edit.of(asked.answer, some(Answer { text, is_shared }))
+  _ = mo.send(Server.questions.answer(@briefing, asked.id, change))
 }
 
 pub fn Firm.details(self) -> Details {

@@ -1,10 +1,12 @@
-// A crew's page: for each of its open briefings, who is still uncovered and who could tell them.
+// A crew's page: for each of its open briefings, who is still uncovered, who could tell them, and
+// the answers to pass on.
 import avatar { Avatar }
 import icons { Icon }
 import locale
 import ../../share/steps { can_pass_on }
 import ../../src/crew_cover { CrewBriefing, Gap }
 import ./layout { Shell }
+import ./questions_panel { CrewAnswerList }
 import ./standing { DueBadge, ForWhom, StandingTag, TallyBar }
 import ./teller_list { TellerList }
 
@@ -66,6 +68,7 @@ view BriefingGaps(briefing: CrewBriefing) {
         </div>
       </div>
     }
+    <CrewAnswerList answers={briefing.answers}/>
   </article>
 }
 

@@ -5,6 +5,7 @@ import widgets/dialog
 import widgets/relative_time { RelativeTime }
 import widgets/toasts
 import ../../src/access { SharedAnswer }
+import ../../src/crew_answers { Answered }
 import ../../src/questions { Asked, Questions }
 
 pub view QuestionsPanel(briefing_id: Text, shown: Questions, is_manager: Bool) {
@@ -36,6 +37,23 @@ pub view SharedAnswers(answers: [SharedAnswer]) {
       <div><dt class="question">{shared.question}</dt><dd class="answer">{shared.answer}</dd></div>
     }
   </dl>
+}
+
+// What a crew's page shows under each briefing.
+pub view CrewAnswerList(answers: [Answered]) {
+  if answers.is_empty() { return }
+
+  <div class="stack questions">
+    <h3>"Questions and answers"</h3>
+    <dl class="shared-answers">
+      for i, answered in answers key i {
+        <div>
+          <dt class="question">{answered.question}</dt>
+          <dd class="answer">{answered.answer}</dd>
+        </div>
+      }
+    </dl>
+  </div>
 }
 
 view AskedCard(briefing_id: Text, asked: Asked, may_answer: Bool) {

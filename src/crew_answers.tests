@@ -1,0 +1,100 @@
+import test_tabs { BrowserTab, css }
+import server/scenarios { becomes_true }
+import ./briefings { written }
+import ./firm { Firm }
+import ./main { play }
+
+with scenarios, test_tabs
+
+const heading = "Questions and answers"
+
+fn briefed_firm() -> Firm { Firm("Mo>Fay Mo>Cy Fay>Ann Cy>Di") }
+
+fn north_page(firm: Firm, name: Str) -> BrowserTab { firm.open(name, "/crews/{firm.north}") }
+
+fn questions_on(tab: BrowserTab) -> List<Text> { tab.texts(css("dt")) }
+fn answers_on(tab: BrowserTab) -> List<Text> { tab.texts(css("dd")) }
+
+fn expect_only_bo_uncovered(tab: BrowserTab) {
+  expect tab.is_visible("2 of 3 covered") and tab.texts(css(".gaps b")) == ["Bo"]
+  expect tab.texts(css(".tellers .tag")) == ["Fay step 1", "Ann step 2"]
+}
+
+test "a question is listed once it's answered, and the rest of the page stays as it was" {
+  play(() => {
+    firm = briefed_firm()
+    fay = north_page(firm, "Fay")
+    expect_only_bo_uncovered(fay)
+
+    firm.ask("Fay", "Which tag?")
+    fay.reload()
+    expect not fay.is_visible(heading) and questions_on(fay).is_empty()
+    expect_only_bo_uncovered(fay)
+
+    firm.answer("Which tag?", "The green one.", is_shared: true)
+    expect becomes_true(15s, () => fay.is_visible(heading))
+    expect questions_on(fay) == ["Which tag?"] and answers_on(fay) == ["The green one."]
+    expect_only_bo_uncovered(fay)
+  })
+}
+
+test "only the latest answer is listed, and only under its own briefing" {
+  play(() => {
+    firm = briefed_firm()
+    firm.ask("Di", "What about rain?")
+    firm.answer("What about rain?", "Carry on.", is_shared: true)
+    fay = north_page(firm, "Fay")
+    expect questions_on(fay) == ["What about rain?"] and answers_on(fay) == ["Carry on."]
+
+    firm.answer("What about rain?", "Stop work.", is_shared: true)
+    expect becomes_true(15s, () => answers_on(fay) == ["Stop work."])
+    expect questions_on(fay) == ["What about rain?"]
+
+    _ = written(firm.client("Mo"), "Wind")
+    expect becomes_true(15s, () => fay.texts(css("article h2")) == ["Wind", "Ties"])
+    expect fay.texts(css("article")).map(card => card.contains(heading)) == [false, true]
+  })
+}
+
+test "the list stays when the crew is covered, and goes and comes back with its briefing" {
+  play(() => {
+    firm = briefed_firm()
+    firm.ask("Fay", "Which tag?")
+    firm.answer("Which tag?", "The green one.", is_shared: false)
+    firm.tell("Fay>Bo")
+    fay = north_page(firm, "Fay")
+    expect fay.is_visible("3 of 3 covered")
+    expect questions_on(fay) == ["Which tag?"] and answers_on(fay) == ["The green one."]
+
+    firm.close()
+    expect becomes_true(15s, () => not fay.is_visible("Ties"))
+    expect not fay.is_visible(heading) and questions_on(fay).is_empty()
+
+    firm.reopen()
+    expect becomes_true(15s, () => fay.is_visible("Ties"))
+    expect questions_on(fay) == ["Which tag?"] and answers_on(fay) == ["The green one."]
+
+    for name in ["Ann", "Cy"] {
+      expect north_page(firm, name)
+        .is_visible("Only this crew's foreman and the safety managers can open its page.")
+    }
+  })
+}
+
+test "someone else's question reaches a foreman only while it's shared" {
+  play(() => {
+    firm = briefed_firm()
+    firm.ask("Ann", "Is Fay right?")
+    firm.answer("Is Fay right?", "Not quite.", is_shared: false)
+    expect answers_on(north_page(firm, "Mo")) == ["Not quite."]
+    fay = north_page(firm, "Fay")
+    expect not fay.is_visible(heading)
+    for words in ["Is Fay right?", "Not quite."] { expect not fay.received_text().contains(words) }
+
+    firm.answer("Is Fay right?", "Not quite.", is_shared: true)
+    expect becomes_true(15s, () => answers_on(fay) == ["Not quite."])
+
+    firm.answer("Is Fay right?", "Not quite.", is_shared: false)
+    expect becomes_true(15s, () => not fay.is_visible(heading))
+  })
+}
