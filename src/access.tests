@@ -20,7 +20,7 @@ test "each route keeps users apart" with scenarios {
   access_test.run(play, set_up_users, [
     :shared("/_calls/reset/*"),
     :shared("/_calls/board/*"),
-    :shared_reply("/_calls/crew_cover/show"),  // It has every open briefing's title.
+    :shared_reply("/_calls/crew_cover/show"),  // It has briefings' titles and shared answers.
     :shared("/_calls/network/*"),
     :shared_input("/_calls/questions/*", "briefing_id"),
     :shared("/_calls/reading/*"),
@@ -79,19 +79,18 @@ test "no reply shows that a private question was asked at all" with scenarios {
 
 test "nobody can tell who asked a question that's been shared" with scenarios {
   set_time_limit(5m)
+  other = each("Bo", "Di")  // Bo is on Ann's crew, and Di isn't.
   two_worlds.run(play, worlds => {
-    firm = Firm("Mo>Fay Fay>Ann Fay>Bo")
+    firm = Firm("Mo>Fay Fay>Ann Fay>{other}")
     (mo, asking) = (firm.client("Mo"), Server.questions.ask(firm.briefing, "Which tag?"))
     _ = worlds.secretly_either(
       owner: mo,
       outsiders: [firm.client("Fay"), anonymous()],
       () => firm.client("Ann").post_call(asking),
-      () => firm.client("Bo").post_call(asking),
+      () => firm.client(other).post_call(asking),
     )
 
-    id = copy mo.send(Server.questions.list(firm.briefing)).asked[0].id
-    sharing = Edit.of(none, some(questions.Answer { text: "The green one.", is_shared: true }))
-    _ = mo.send(Server.questions.answer(firm.briefing, id, sharing))
+    firm.answer("Which tag?", "The green one.", is_shared: true)
 
     // The test finds no arguments for this call by itself.
     _ = firm.client("Fay").post_call(Server.people.invite_again(firm.id("Ann")))

@@ -11,13 +11,28 @@ const heading = "Questions and answers"
 fn briefed_firm() -> Firm { Firm("Mo>Fay Mo>Cy Fay>Ann Cy>Di") }
 
 fn north_page(firm: Firm, name: Str) -> BrowserTab { firm.open(name, "/crews/{firm.north}") }
+fn south_page(firm: Firm, name: Str) -> BrowserTab { firm.open(name, "/crews/{firm.south}") }
 
-fn questions_on(tab: BrowserTab) -> List<Text> { tab.texts(css("dt")) }
+// A question that's marked "From this crew" is given with a star.
+fn questions_on(tab: BrowserTab) -> List<Text> {
+  tab.texts(css("dt")).map(text => {
+    text.strip_prefix("From this crew").map(rest => "*{rest.trim()}") else text
+  })
+}
+
 fn answers_on(tab: BrowserTab) -> List<Text> { tab.texts(css("dd")) }
 
 fn expect_only_bo_uncovered(tab: BrowserTab) {
   expect tab.is_visible("2 of 3 covered") and tab.texts(css(".gaps b")) == ["Bo"]
   expect tab.texts(css(".tellers .tag")) == ["Fay step 1", "Ann step 2"]
+}
+
+// Di asks, then Ann, then Fay, and Mo answers in the opposite order.
+fn firm_with_three_answers(is_shared: Bool) -> Firm {
+  (firm, askers) = (briefed_firm(), ["Di", "Ann", "Fay"])
+  for name in askers { firm.ask(name, "{name}'s") }
+  for name in askers.reversed() { firm.answer("{name}'s", "To {name}", is_shared) }
+  firm
 }
 
 test "a question is listed once it's answered, and the rest of the page stays as it was" {
@@ -33,7 +48,7 @@ test "a question is listed once it's answered, and the rest of the page stays as
 
     firm.answer("Which tag?", "The green one.", is_shared: true)
     expect becomes_true(15s, () => fay.is_visible(heading))
-    expect questions_on(fay) == ["Which tag?"] and answers_on(fay) == ["The green one."]
+    expect questions_on(fay) == ["*Which tag?"] and answers_on(fay) == ["The green one."]
     expect_only_bo_uncovered(fay)
   })
 }
@@ -64,7 +79,7 @@ test "the list stays when the crew is covered, and goes and comes back with its 
     firm.tell("Fay>Bo")
     fay = north_page(firm, "Fay")
     expect fay.is_visible("3 of 3 covered")
-    expect questions_on(fay) == ["Which tag?"] and answers_on(fay) == ["The green one."]
+    expect questions_on(fay) == ["*Which tag?"] and answers_on(fay) == ["The green one."]
 
     firm.close()
     expect becomes_true(15s, () => not fay.is_visible("Ties"))
@@ -72,7 +87,7 @@ test "the list stays when the crew is covered, and goes and comes back with its 
 
     firm.reopen()
     expect becomes_true(15s, () => fay.is_visible("Ties"))
-    expect questions_on(fay) == ["Which tag?"] and answers_on(fay) == ["The green one."]
+    expect questions_on(fay) == ["*Which tag?"] and answers_on(fay) == ["The green one."]
 
     for name in ["Ann", "Cy"] {
       expect north_page(firm, name)
@@ -96,5 +111,34 @@ test "someone else's question reaches a foreman only while it's shared" {
 
     firm.answer("Is Fay right?", "Not quite.", is_shared: false)
     expect becomes_true(15s, () => not fay.is_visible(heading))
+  })
+}
+
+test "a manager sees the crew's own questions first, and each group in the order asked" {
+  play(() => {
+    firm = firm_with_three_answers(is_shared: each(false, true))
+    north = north_page(firm, "Mo")
+    expect questions_on(north) == ["*Ann's", "*Fay's", "Di's"]
+    expect answers_on(north) == ["To Ann", "To Fay", "To Di"]
+    expect questions_on(south_page(firm, "Mo")) == ["*Di's", "Ann's", "Fay's"]
+  })
+}
+
+test "a question goes by its asker's crew today, and a leaver has none" {
+  play(() => {
+    firm = firm_with_three_answers(is_shared: each(false, true))
+    firm.move("Ann", firm.south)
+    expect questions_on(north_page(firm, "Mo")) == ["*Fay's", "Di's", "Ann's"]
+
+    firm.mark_left("Di")
+    expect questions_on(south_page(firm, "Mo")) == ["*Ann's", "Di's", "Fay's"]
+  })
+}
+
+test "neither a mark nor the order tells a foreman which crew someone else's question is from" {
+  play(() => {
+    firm = firm_with_three_answers(is_shared: true)
+    expect questions_on(north_page(firm, "Fay")) == ["*Fay's", "Di's", "Ann's"]
+    expect questions_on(south_page(firm, "Cy")) == ["Di's", "Ann's", "Fay's"]
   })
 }

@@ -78,7 +78,7 @@ export query show(user: User, db: State, crew_id: Text) -> CrewCover {
   crew = access.crew(db, user, crew_id)
   covers = coverage.of_open_briefings(db, user).filter(it => it.briefing.scope.includes(crew_id))
   summaries = board.summarize_all(db, user, covers)
-  answers = covers.map(cover => crew_answers.of_briefing(db, user, cover.briefing_id))
+  answers = covers.map(cover => crew_answers.of_briefing(db, user, cover.briefing_id, crew_id))
   CrewCover {
     name: crew.name,
     site: crew.site,

@@ -48,7 +48,10 @@ pub view CrewAnswerList(answers: [Answered]) {
     <dl class="shared-answers">
       for i, answered in answers key i {
         <div>
-          <dt class="question">{answered.question}</dt>
+          <dt class="question">
+            if answered.is_from_crew { <span class="badge from-crew">"From this crew"</span> }
+            <span>{answered.question}</span>
+          </dt>
           <dd class="answer">{answered.answer}</dd>
         </div>
       }
