@@ -142,3 +142,34 @@ test "neither a mark nor the order tells a foreman which crew someone else's que
     expect questions_on(south_page(firm, "Cy")) == ["Di's", "Ann's", "Fay's"]
   })
 }
+
+test "five are listed at most, and a link counts the other answered ones" {
+  play(() => {
+    (firm, from_di) = (briefed_firm(), ["D1", "D2", "D3", "D4", "D5"])
+    for question in from_di { firm.ask("Di", question) }
+    for question in ["A1", "A2", "A3"] { firm.ask("Ann", question) }
+    for question in from_di { firm.answer(question, "Yes.", is_shared: false) }
+    mo = north_page(firm, "Mo")
+    expect questions_on(mo) == ["D1", "D2", "D3", "D4", "D5"] and mo.count(css(".more")) == 0
+
+    for question in ["A1", "A2"] { firm.answer(question, "Yes.", is_shared: false) }
+    expect becomes_true(15s, () => questions_on(mo) == ["*A1", "*A2", "D1", "D2", "D3"])
+    mo.click("and 2 more")
+    expect mo.address() == "/briefings/{firm.briefing}?tab=questions#details"
+    expect mo.texts(css("h1")) == ["Ties"] and mo.count(css(".asked")) == 8
+  })
+}
+
+test "others' private questions take up none of a foreman's five, and aren't counted" {
+  play(() => {
+    firm = briefed_firm()
+    for number in 1..=12 {
+      firm.ask("Ann", "A{number}")
+      firm.answer("A{number}", "Yes.", is_shared: number % 2 == 0)
+    }
+
+    (fay, mo) = (north_page(firm, "Fay"), north_page(firm, "Mo"))
+    expect questions_on(fay) == ["A2", "A4", "A6", "A8", "A10"] and fay.is_visible("and 1 more")
+    expect questions_on(mo) == ["*A1", "*A2", "*A3", "*A4", "*A5"] and mo.is_visible("and 7 more")
+  })
+}

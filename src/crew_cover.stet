@@ -7,7 +7,7 @@ import ./board { Summary }
 import ./coverage
 import ./coverage { Colleague, Coverage, Tellers }
 import ./crew_answers
-import ./crew_answers { Answered }
+import ./crew_answers { CrewAnswers }
 import ./state { State }
 
 // Someone who is uncovered. `told_by` has the tellers whose tellings would cover them once they've
@@ -20,7 +20,7 @@ pub data CrewBriefing {
   summary: Summary,
   gaps: List<Gap>,
   tellers: Tellers,
-  answers: List<Answered>,
+  answers: CrewAnswers,
 }
 
 pub data CrewCover { name: Text, site: Text, foremen: List<Text>, briefings: List<CrewBriefing> }
@@ -93,7 +93,7 @@ fn crew_briefings(
   crew_id: Str,
   covers: [Coverage],
   summaries: [Summary],
-  answers: [List<Answered>],
+  answers: [CrewAnswers],
 ) -> List<CrewBriefing> {
   proved require answers.size == covers.size
   proved require summaries.size == covers.size and every i, cover in covers {
@@ -120,7 +120,7 @@ fn for_crew(
   crew_id: Str,
   cover: Coverage,
   summary: Summary,
-  answers: [Answered],
+  answers: CrewAnswers,
 ) -> CrewBriefing {
   proved require cover.is_of(db) and summary.title == cover.briefing.wording.title
   proved require db.is_open(cover.briefing_id)

@@ -68,7 +68,7 @@ view BriefingGaps(briefing: CrewBriefing) {
         </div>
       </div>
     }
-    <CrewAnswerList answers={briefing.answers}/>
+    <CrewAnswerList briefing_id={briefing.id} answers={briefing.answers}/>
   </article>
 }
 

@@ -5,7 +5,7 @@ import widgets/dialog
 import widgets/relative_time { RelativeTime }
 import widgets/toasts
 import ../../src/access { SharedAnswer }
-import ../../src/crew_answers { Answered }
+import ../../src/crew_answers { CrewAnswers }
 import ../../src/questions { Asked, Questions }
 
 pub view QuestionsPanel(briefing_id: Text, shown: Questions, is_manager: Bool) {
@@ -40,13 +40,13 @@ pub view SharedAnswers(answers: [SharedAnswer]) {
 }
 
 // What a crew's page shows under each briefing.
-pub view CrewAnswerList(answers: [Answered]) {
-  if answers.is_empty() { return }
+pub view CrewAnswerList(briefing_id: Text, answers: CrewAnswers) {
+  if answers.listed.is_empty() { return }
 
   <div class="stack questions">
     <h3>"Questions and answers"</h3>
     <dl class="shared-answers">
-      for i, answered in answers key i {
+      for i, answered in answers.listed key i {
         <div>
           <dt class="question">
             if answered.is_from_crew { <span class="badge from-crew">"From this crew"</span> }
@@ -56,6 +56,9 @@ pub view CrewAnswerList(answers: [Answered]) {
         </div>
       }
     </dl>
+    if answers.more > 0 {
+      <a class="more" href="/briefings/{briefing_id}?tab=questions#details">"and {answers.more} more"</a>
+    }
   </div>
 }
 
