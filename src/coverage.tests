@@ -7,6 +7,7 @@ import server/scenarios
 import ./board
 import ./briefings
 import ./briefings { written }
+import ./crew_answers { CrewAnswers }
 import ./crew_cover
 import ./firm { Firm, only }
 import ./main { play }
@@ -21,6 +22,8 @@ const names: List<Text> = ["Ann", "Bo", "Cy", "Di", "Ed", "Fay", "Gus", "Max", "
 
 const crew_names: List<Text> = ["North", "South"]
 
+data Question { asker: Text, text: Text, answer: Text? = none, is_shared: Bool = false }
+
 // `told` says whether each telling that stands, by teller and listener, has been confirmed.
 // `confirmed_as` has the listener's full name at that moment. `closed_with` has those who were
 // counted at the closing, each with their crew.
@@ -30,7 +33,7 @@ type Spread {
   chosen: List<Text>? = none,  // The crews' names, or none for the whole firm.
   told: Map<(Text, Text), Bool> = Map(),
   confirmed_as: Map<(Text, Text), Text> = Map(),
-  unanswered: Int = 0,
+  asked: List<Question> = [],
   closed_with: Map<Text, Text>? = none,
 }
 
@@ -48,6 +51,7 @@ fn Spread.distance(self, name: Str) -> Int? {
 }
 
 fn Spread.is_open(self) -> Bool { @closed_with is none }
+fn Spread.unanswered(self) -> Int { @asked.count(it => it.answer is none) }
 fn Spread.is_for(self, crew: Str) -> Bool { @chosen?.has(crew) != false }
 fn Spread.is_near(self, name: Str) -> Bool { @distance(name) is some(0..=2) }
 
@@ -65,6 +69,7 @@ fn Spread.status(self, name: Str) -> Str {
 // their surname, so the model knows people by their first names, and those set the order of lists.
 type Model {
   crews: Map<Text, Text>,
+  foremen: Set<Text>,
   leavers: Set<Text> = Set(),
   surnames: Map<Text, Text> = Map(),
   spreads: List<Spread>,
@@ -101,7 +106,7 @@ type Turn =
   | move(Text, crew: Text)
   | rename(Text, surname: Text)
   | ask(Text)
-  | reply
+  | reply(number: Int, text: Text, is_shared: Bool)
 
 type Ending = confirm(caller: Text) | deny(caller: Text) | cancel(caller: Text)
 
@@ -110,14 +115,16 @@ fn pick(edit dice: random.Rng, choices: [Text]) -> Text { choices[dice.below(cho
 // Tellings are mostly confirmed, and mostly by the right person, so that chains grow.
 fn random_turn(edit dice: random.Rng, spread: Spread) -> Turn {
   (name, other) = (pick(edit dice, names), pick(edit dice, names))
-  match dice.below(25) {
+  match dice.below(26) {
     0 | 1 if not spread.is_open() => return :close_or_reopen
     2 => return :close_or_reopen
     3 | 4 if name != "Mo" => return :come_or_go(name)
     5 => return :move(name, pick(edit dice, ["North", "South", "No crew"]))
     6 | 7 => return :rename(name, pick(edit dice, ["", " Fox", " Lee"]))
     8 | 9 => return :ask(name)
-    10 => return :reply
+    10 if spread.asked.find_where(it => it.answer is none) is some(number) =>
+      return :reply(number, "Ask {name}.", dice.below(2) == 0)
+    10 | 12 => return :reply(dice.below(spread.asked.size), "Ask {name}.", dice.below(2) == 0)
     11 if dice.below(6) == 0 => return :choose(none)
     11 => return :choose(crew_names.filter(_ => dice.below(2) == 0))
     else => {}
@@ -179,6 +186,7 @@ fn take_turn(edit firm: Firm, edit model: Model, which: Int, turn: Turn) {
     :come_or_go(name) => if model.crews.swap_remove(name) is not none {
       mo.send(Server.people.mark_left(firm.id(name)))
       model.leavers.add(name)
+      _ = model.foremen.swap_remove(name)
     } else {
       if model.leavers.swap_remove(name) { firm.bring_back(name) } else { firm.hire(name, none) }
       model.crews[name] = "No crew"
@@ -188,6 +196,7 @@ fn take_turn(edit firm: Firm, edit model: Model, which: Int, turn: Turn) {
       moving = Edit.of(account_of(mo, name).profile, moved)
       _ = mo.send(Server.people.update(firm.id(name), moving))
       model.crews[name] = crew
+      _ = model.foremen.swap_remove(name)
     }
     :rename(name, surname) => if model.knows(name) {
       model.surnames[name] = surname
@@ -195,15 +204,16 @@ fn take_turn(edit firm: Firm, edit model: Model, which: Int, turn: Turn) {
     }
     :ask(name) => if model.crews.has(name) {
       is_allowed = spread.is_open() and not spread.tellers_of(name).is_empty()
-      expect is_accepted(() => firm.client(name).send(Server.questions.ask(spread.id, "Why?")))
-        == is_allowed
-      if is_allowed { model.spreads[which].unanswered += 1 }
+      text = "Question {spread.asked.size} on briefing {which}?"
+      expect is_accepted(() => firm.ask(name, text)) == is_allowed
+      if is_allowed {
+        model.spreads[which].asked.push(Question { asker: name, text })
+      }
     }
-    :reply => if spread.unanswered > 0 {
-      id = copy mo.send(Server.questions.list(spread.id)).asked[0].id
-      reply = questions.Answer { text: "Wind.", is_shared: false }
-      _ = mo.send(Server.questions.answer(spread.id, id, Edit.of(none, some(reply))))
-      model.spreads[which].unanswered -= 1
+    :reply(number, text, is_shared) => {
+      question = spread.asked[number]
+      firm.answer(question.text, text, is_shared)
+      model.spreads[which].asked[number] = Question { ..question, answer: text, is_shared }
     }
   }
 }
@@ -377,11 +387,11 @@ fn expect_same_board(firm: Firm, model: Model, spread: Spread) {
 fn expect_same_questions(firm: Firm, model: Model, spread: Spread) {
   shown = firm.client("Mo").send(Server.board.show())
   expect shown.briefings.first_where(it => it.id == spread.id)?.questions.unanswered
-    == if spread.is_open() { some(spread.unanswered) } else { none }
+    == if spread.is_open() { some(spread.unanswered()) } else { none }
   expect shown.unanswered.map(it => (it.id, it.count))
     == model.spreads.reversed()
-      .filter(it => not it.is_open() and it.unanswered > 0)
-      .map(it => (it.id, it.unanswered))
+      .filter(it => not it.is_open() and it.unanswered() > 0)
+      .map(it => (it.id, it.unanswered()))
 }
 
 fn expect_same_crew(firm: Firm, model: Model, spread: Spread, crew: Str) {
@@ -407,9 +417,36 @@ fn expect_same_crew(firm: Firm, model: Model, spread: Spread, crew: Str) {
   expect shown.tellers.on_crew.map(it => first_name(it.name)) == able.filter(it => on_crew.has(it))
   expect shown.tellers.elsewhere.map(it => first_name(it.name))
     == able.filter(it => not on_crew.has(it))
+
+  expect_same_answers(shown.answers, spread, on_crew, "Mo")
+  for foreman in on_crew.filter(name => model.foremen.has(name)) {
+    page = firm.client(foreman).send(Server.crew_cover.show(id))
+    answers = page.briefings.first_where(it => it.id == spread.id)?.answers
+      else panic("a foreman has the same briefings")
+    expect_same_answers(answers, spread, on_crew, foreman)
+  }
 }
 
-// Random tellings seldom make a long chain, so each briefing begins with two.
+fn expect_same_answers(shown: CrewAnswers, spread: Spread, on_crew: [Text], reader: Str) {
+  var marked = List<(Text, Text, Bool)>(), rest = List<(Text, Text, Bool)>()
+  for question in spread.asked {
+    answer = question.answer else continue
+    knows_asker = reader == "Mo" or reader == question.asker
+    if knows_asker and on_crew.has(question.asker) {
+      marked.push((question.text, answer, true))
+    } else if knows_asker or question.is_shared {
+      rest.push((question.text, answer, false))
+    }
+  }
+
+  var wanted = marked + rest
+  expect shown.more == max(wanted.size - 5, 0)
+  wanted.truncate(5)
+  expect shown.listed.map(it => (it.question, it.answer, it.is_from_crew)) == wanted
+}
+
+// Random tellings seldom make a long chain, so each briefing begins with two. It also begins with
+// as many answers as fit on a crew's page.
 fn set_up(has_chosen_crews: Bool) -> (Firm, Model) {
   var firm = Firm()
   firm.hire("Max", none)
@@ -439,7 +476,15 @@ fn set_up(has_chosen_crews: Bool) -> (Firm, Model) {
   for name in ["Fay", "Ann", "Bo"] { crews[name] = "North" }
   for name in ["Cy", "Di", "Ed"] { crews[name] = "South" }
   for name in ["Mo", "Max"] { crews[name] = "No crew" }
-  (firm, Model { crews, spreads })
+  var model = Model { crews, foremen: Set.of(["Fay", "Cy"]), spreads }
+  for which in 0..2 {
+    for number, asker in ["Di", "Ann", "Cy", "Fay", "Bo"] {
+      take_turn(edit firm, edit model, which, :ask(asker))
+      take_turn(edit firm, edit model, which, :reply(number, "Wind.", number % 2 == which))
+    }
+  }
+
+  (firm, model)
 }
 
 test "the server agrees with a plain model" with scenarios {
