@@ -60,6 +60,25 @@ def check_chosen_crews(manager, crews):
     assert len(timed(foreman, "board/closed", page=1)["briefings"][0]["crews"]) == CREWS
 
 
+def check_answers(manager, crews, briefing_id):
+    """Answers the second foreman's questions at full length, and shares every other one."""
+    (other_crew_id, other_foreman), (crew_id, asker) = crews[:2]
+    for number in range(QUESTIONS):
+        asker.call("questions/ask", briefing_id=briefing_id, text=f"{number:<500}")
+    for number, asked in enumerate(manager.call("questions/list", briefing_id=briefing_id)["asked"]):
+        change = {"was": None, "now": {"text": "x" * 1000, "is_shared": number % 2 == 0}}
+        manager.call("questions/answer", briefing_id=briefing_id, id=asked["id"], change=change)
+
+    def answers_for(reader, crew_id):
+        briefings = timed(reader, "crew_cover/show", crew_id=crew_id)["briefings"]
+        answers = next(it["answers"] for it in briefings if it["id"] == briefing_id)
+        assert all(len(it["question"]) == 500 and len(it["answer"]) == 1000 for it in answers["listed"])
+        return [(int(it["question"]), it["is_from_crew"]) for it in answers["listed"]], answers["more"]
+
+    assert answers_for(manager, crew_id) == ([(n, True) for n in range(5)], QUESTIONS - 5)
+    assert answers_for(other_foreman, other_crew_id) == ([(2 * n, False) for n in range(5)], QUESTIONS // 2 - 5)
+
+
 def check(log_path):
     manager = signed_in("manager@example.com")
     crews = [set_up_crew(manager, number, log_path) for number in range(CREWS)]
@@ -79,6 +98,7 @@ def check(log_path):
     timed(manager, "briefings/write", original_id=ids[0], details=details)
     assert [(it["id"], it["count"]) for it in timed(manager, "board/show")["unanswered"]] == [(ids[0], QUESTIONS)]
     assert len(timed(manager, "sign_off/sheet", briefing_id=ids[0]).splitlines()) == 301
+    check_answers(manager, crews, ids[1])
     check_chosen_crews(manager, crews)
 
 
