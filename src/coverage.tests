@@ -13,7 +13,6 @@ import ./firm { Firm, only }
 import ./main { play }
 import ./network
 import ./people { Profile, account_of }
-import ./questions
 import ./sign_off
 import ./tellings
 

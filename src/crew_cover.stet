@@ -62,6 +62,10 @@ export query show(user: User, db: State, crew_id: Text) -> CrewCover {
     }
   }
 
+  claim if succeeds {
+    every listed in result.briefings { listed.answers.are_right(db, user, listed.id, crew_id) }
+  }
+
   // Leaving briefings off the page never hides anyone who still has to hear one.
   claim if succeeds {
     every id: Text {
@@ -78,7 +82,7 @@ export query show(user: User, db: State, crew_id: Text) -> CrewCover {
   crew = access.crew(db, user, crew_id)
   covers = coverage.of_open_briefings(db, user).filter(it => it.briefing.scope.includes(crew_id))
   summaries = board.summarize_all(db, user, covers)
-  answers = covers.map(cover => crew_answers.of_briefing(db, user, cover.briefing_id, crew_id))
+  answers = crew_answers.of_briefings(db, user, covers, crew_id)
   CrewCover {
     name: crew.name,
     site: crew.site,
@@ -105,6 +109,12 @@ fn crew_briefings(
   claim every listed in result { listed.is_right(db, crew_id) }
   claim every id: Text {
     (any cover in covers { cover.briefing_id == id }) == any listed in result { listed.id == id }
+  }
+
+  claim every listed in result {
+    any i, cover in covers {
+      cover.briefing_id == listed.id and identical(listed.answers, answers[i])
+    }
   }
 
   var briefings = List<CrewBriefing>()

@@ -164,6 +164,24 @@ pub spec fn State.has_unanswered(self, briefing_id: Str) -> Bool {
   }
 }
 
+// The question and its answer, if it has one and this reader may read it.
+pub spec fn State.answered_words(self, briefing_id: Str, id: Str, reader: User) -> (Text, Text)? {
+  stored = try @question_row(briefing_id, id)
+  question = try stored.read(private_rows.read_as(stored.owner))
+  answer = try question.answer
+  if answer.is_shared or @known_asker(briefing_id, id, reader) is not none {
+    (question.text, answer.text)
+  } else {
+    none
+  }
+}
+
+// Who asked the question, if this reader may know.
+pub spec fn State.known_asker(self, briefing_id: Str, id: Str, reader: User) -> Text? {
+  asker_id = try @question_row(briefing_id, id)?.owner
+  if reader.id == asker_id or reader.role >= Role.manager.rank() { asker_id } else { none }
+}
+
 pub spec fn State.headcount(self, is_counted: fn(Text, Person) -> Bool) -> Int {
   @people.entries().count(((id, person)) => is_counted(id, person))
 }

@@ -8,6 +8,7 @@ import ./access
 import ./account
 import ./board
 import ./coverage { Coverage }
+import ./crew_answers
 import ./crew_cover
 import ./network
 import ./questions
@@ -100,6 +101,7 @@ pub fn crew(one: State, other: State, user: User, id: Text) -> ProofOnly<Bool> f
   claim result
 
   proof same_summaries(one, other, user)
+  proof same_crew_answers(one, other, user, id)
   replies_alike(one, other, db => crew_cover.show(user, db, id))
 }
 
@@ -194,6 +196,33 @@ proof fn same_summaries(one: State, other: State, user: User) {
         and board.summarize_all(other, user, covers) returns b {
       prove every i in 0..covers.size { identical(a[i], b[i]) } by {
         same_summary(one, other, user, covers[i])
+      }
+    }
+  }
+}
+
+proof fn same_answers(one: State, other: State, user: User, briefing_id: Str, crew_id: Str) {
+  require should_look_alike(one, other, user)
+  claim if crew_answers.of_briefing(one, user, briefing_id, crew_id) returns a
+      and crew_answers.of_briefing(other, user, briefing_id, crew_id) returns b {
+    identical(a, b)
+  }
+
+  same_questions(one, other, user, briefing_id)
+}
+
+proof fn same_crew_answers(one: State, other: State, user: User, crew_id: Str) {
+  require should_look_alike(one, other, user)
+  claim every covers: List<Coverage> {
+    if crew_answers.of_briefings(one, user, covers, crew_id) returns a
+        and crew_answers.of_briefings(other, user, covers, crew_id) returns b {
+      identical(a, b)
+    }
+  } by {
+    if crew_answers.of_briefings(one, user, covers, crew_id) returns a
+        and crew_answers.of_briefings(other, user, covers, crew_id) returns b {
+      prove every i in 0..covers.size { identical(a[i], b[i]) } by {
+        same_answers(one, other, user, covers[i].briefing_id, crew_id)
       }
     }
   }

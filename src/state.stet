@@ -4,6 +4,7 @@ part rules
 
 import time
 import unicode
+import server/backend { User }
 import server/members
 import server/private_rows { Private }
 import server/saved_state

@@ -57,7 +57,9 @@ pub view CrewAnswerList(briefing_id: Text, answers: CrewAnswers) {
       }
     </dl>
     if answers.more > 0 {
-      <a class="more" href="/briefings/{briefing_id}?tab=questions#details">"and {answers.more} more"</a>
+      <a class="more" href="/briefings/{briefing_id}?tab=questions#details">
+        "and {answers.more} more"
+      </a>
     }
   </div>
 }
