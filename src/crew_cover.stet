@@ -1,5 +1,7 @@
 // A foreman's view of their crew: who is still uncovered, which coworkers could tell them, and the
 // answers to pass on.
+part crew_cover_lemmas
+
 import server/backend { User }
 import ../share/steps { can_pass_on }
 import ./access
