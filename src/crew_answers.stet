@@ -41,34 +41,33 @@ spec fn as_saved(db: State, user: User, briefing_id: Str, crew_id: Str, id: Str)
   Answered { question, answer, is_from_crew }
 }
 
+// As with board.summarize_all, this claim lets privacy.stet see past the loop.
+pub fn of_briefings(db: State, user: User, covers: [Coverage], crew_id: Str) -> List<CrewAnswers> {
+  claim result.size == covers.size and every i, cover in covers {
+    of_briefing(db, user, cover.briefing_id, crew_id) returns _
+      and identical(result[i], of_briefing(db, user, cover.briefing_id, crew_id))
+  }
+
+  covers.map(cover => of_briefing(db, user, cover.briefing_id, crew_id))
+}
+
 pub fn of_briefing(db: State, user: User, briefing_id: Str, crew_id: Str) -> CrewAnswers {
   claim result.are_right(db, user, briefing_id, crew_id)
 
   on_crew = Set.of(db.people.all_with_key(it => it.crew, crew_id).keys())
-  prove every id: Text { on_crew.has(id) == (db.people.row(id)?.crew_id == crew_id) }
   readable = access.questions(db, user, briefing_id)
   answered = readable.filter_map(it => answered_of(it, on_crew))
-  answers = shortlist(answered)
 
-  prove every it in readable {
-    answered_of(it, on_crew)
-      == if db.answered_words(briefing_id, it.id, user) is none {
-        none
-      } else {
-        some(as_saved(db, user, briefing_id, crew_id, it.id))
-      }
-  }
-
+  // These are the `ids` that the claim asks for.
   spec ids = readable.filter(it => answered_of(it, on_crew) is not none).map(it => it.id)
+  prove every id: Text { on_crew.has(id) == (db.people.row(id)?.crew_id == crew_id) }
   prove every id: Text {
     ids.has(id) == (db.answered_words(briefing_id, id, user) is not none)
   }
 
   prove ids.strictly_sorted((a, b) => a < b)
   prove identical(answered, ids.map(id => as_saved(db, user, briefing_id, crew_id, id)))
-  prove answers.are_first_five(answered)
-  prove answers.are_first_five(ids.map(id => as_saved(db, user, briefing_id, crew_id, id)))
-  answers
+  shortlist(answered)
 }
 
 // This crew's questions come first, and each group keeps its order.
@@ -93,14 +92,4 @@ fn answered_of(readable: Readable, on_crew: Set<Text>) -> Answered? {
   // The reader may not know who asked this, and on a small crew the mark would tell them.
   shared = try readable.shared
   Answered { question: shared.question, answer: shared.answer, is_from_crew: false }
-}
-
-// As with board.summarize_all, this claim lets privacy.stet see past the loop.
-pub fn of_briefings(db: State, user: User, covers: [Coverage], crew_id: Str) -> List<CrewAnswers> {
-  claim result.size == covers.size and every i, cover in covers {
-    of_briefing(db, user, cover.briefing_id, crew_id) returns _
-      and identical(result[i], of_briefing(db, user, cover.briefing_id, crew_id))
-  }
-
-  covers.map(cover => of_briefing(db, user, cover.briefing_id, crew_id))
 }
