@@ -2,7 +2,7 @@
 
 A scaffolding firm's board for safety briefings that are passed on aloud. The safety manager writes one, whoever has been briefed tells others and ticks who listened, and each listener confirms it and can ask a question. Nobody counts as covered unless they're within three confirmed steps of the manager.
 
-A briefing is for the whole firm or for chosen crews. It counts only their people, though anyone who works here can carry it. The app draws who told whom, and shows each foreman who on the crew is uncovered and who could tell them. Before a mistaken telling is canceled, it names everyone who would lose their cover. [NOTES.md](NOTES.md) has the rules.
+A briefing is for the whole firm or for chosen crews. It counts only their people, though anyone who works here can carry it. The app draws who told whom, and shows each foreman who on the crew is uncovered, who could tell them, and the answers to pass on. Before a mistaken telling is canceled, it names everyone who would lose their cover. [NOTES.md](NOTES.md) has the rules.
 
 ## Starting it
     ADMIN_EMAIL=you@example.com ADMIN_PASSWORD=choose-a-long-one stet run
@@ -16,6 +16,8 @@ Someone is *covered* when three or fewer confirmed, uncanceled tellings of a bri
 
 **What the server says,** whatever is saved:
 - A crew's page has just the open briefings that are for that crew or the whole firm. For each, it lists exactly those on the crew who have to hear it and are uncovered, and no briefing that it leaves out has any. It also lists exactly those who could tell them, on the crew and elsewhere: everyone who still works here and is at step 2 or nearer.
+- Under each of those briefings, it has the first five of that briefing's answered questions that the reader may read, each with its latest answer, and counts the rest. A manager may read them all, and a foreman their own and the shared ones. A question is marked "From this crew" exactly when the reader may know who asked it, and that person is on the crew today. The marked ones come first, and each group is in order of id. That this is the order of asking is only tested.
+- Asking or answering never changes which briefings a crew's page has, whom it lists as uncovered, or who it says could tell them.
 - The sign-off sheet has one row for each person who has to hear the briefing or is the listener in a confirmed, uncanceled telling of it, and no others. It says "Covered" exactly when they are, with their step and a shortest chain. "Had to hear it" is "Yes" exactly when they have to. A leaver's row says "Left the firm". Anyone else's names the crew that the closing kept for them, or else today's. A covered row has the time of a confirmation that gives them their step, and the name kept with that one if it isn't today's.
 - The warning before a cancellation names exactly those who work here, counted or not, and would be left without a chain. Among those who work here, canceling uncovers just the people who were named. It never covers anyone, and "I didn't hear it" uncovers nobody.
 - The board has every open briefing. How many of those who have to hear it are covered and uncovered is right there, among the closed ones, at the top of a briefing's screen and on a crew's page. So is each person's standing in the drawing, and the reader's own on the board and the briefing's screen, and whether it's for other crews than the reader's.
@@ -54,22 +56,22 @@ The lookups that these rules share with the mutations, such as whether a briefin
 - src/privacy.stet lists today's exports by hand. It says nothing of how long a reply takes, or of open screens refreshing when something is saved.
 
 ## What's only tested
-- The rest of what the screens show: the order of each list, the counts at each step and for each crew, the counts of questions, the crews that a briefing says it's for, whom a teller is offered, who is drawn or marked "Not counted", the arrows, the reader's own chain, what's waiting to be confirmed, the record, and the sheet's other cells. Page tests read them back.
-- That the parts fit together. src/coverage.tests compares the server with a plain model over random histories, which have two managers, chosen crews, moves, leavers, renamings, closings, corrected copies, denials and callers who aren't allowed.
+- The rest of what the screens show: the order of the other lists, the counts at each step and for each crew, the other counts of questions, the crews that a briefing says it's for, whom a teller is offered, who is drawn or marked "Not counted", the arrows, the reader's own chain, what's waiting to be confirmed, the record, and the sheet's other cells. Page tests read them back.
+- That the parts fit together. src/coverage.tests compares the server with a plain model over random histories, which have two managers, chosen crews, moves, leavers, renamings, closings, corrected copies, denials, private and shared answers, and callers who aren't allowed.
 - That a question's words reach its asker and the managers, and everyone once it's shared. src/access.tests also looks for a leak of one on the whole server.
 - That no reply gives away an email address, and that workers, visitors and leavers are refused the managers' other routes (src/access.tests).
 - That a manager's valid changes go through, what a corrected copy's form starts with, the limit on due dates, and that someone who has left can't sign in.
 - Screens that are out of date, races, lost replies, crashes and restarts.
 - That other people's changes don't silently take away what's being typed or ticked (src/unsaved.tests).
 - That data from both earlier releases still opens. The first's confirmations show no name, and the second's briefings are for the whole firm, with closings that go by today's crews (test/old_data.py).
-- A firm of 300 with ten open briefings and 1,000 questions, on the built server (test/large_firm.py).
+- A firm of 300 with ten open briefings, 1,000 unanswered questions and 1,000 answered ones, on the built server (test/large_firm.py).
 
 That a teller has just one standing telling to each listener isn't proved. A unique index checks it at each write.
 
 The app can't know that anything was really said aloud. It knows that two accounts agree that it was.
 
 ## Reading the code
-Start with src/chains.stet, which is the brief's rule. src/state.stet has what's saved, src/rules.stet how it may change, and src/access.stet who may see and do what. src/coverage.stet turns steps into what the screens show. src/meaning.stet and src/privacy.stet are only for proofs. Most other files in src/ export what the screens in site/src/ call.
+Start with src/chains.stet, which is the brief's rule. src/state.stet has what's saved, src/rules.stet how it may change, and src/access.stet who may see and do what. src/coverage.stet turns steps into what the screens show. src/meaning.stet, src/privacy.stet and the files of lemmas are only for proofs. Most other files in src/ export what the screens in site/src/ call.
 
 The page uses Stet's look, data_table, zoomable, tree_view, dialog, menus, tabs and toasts. It leaves out combobox's MultiSelect for choosing listeners, since large boxes to tick are easier in gloves than typing, and show who still needs telling. It's left out for choosing crews too, since the owner asked to tick them, and a firm has few enough to show them all. The drawing is its own SVG, because tree_view can't show a second telling to the same person. A phone gets tree_view in its place.
 
