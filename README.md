@@ -15,12 +15,16 @@ Open http://127.0.0.1:8080, and sign in with those as the safety manager. Add a 
 Someone is *covered* when three or fewer confirmed, uncanceled tellings of a briefing lead to them from its writer, and their *step* is the length of the shortest such chain. Someone *has to hear* an open briefing if they work here, didn't write it, and it's for their crew or the whole firm. src/meaning.stet says all that in terms of the saved rows, and the claims are written against it.
 
 **What the server says,** whatever is saved:
-- A crew's page has just the open briefings that are for that crew or the whole firm. For each, it lists exactly those on the crew who have to hear it and are uncovered, and no briefing that it leaves out has any. It also lists exactly those who could tell them, on the crew and elsewhere: everyone who still works here and is at step 2 or nearer.
-- Under each of those briefings, it has the first five of that briefing's answered questions that the reader may read, each with its latest answer, and counts the rest. A manager may read them all, and a foreman their own and the shared ones. A question is marked "From this crew" exactly when the reader may know who asked it, and that person is on the crew today. The marked ones come first, and each group is in order of id. That this is the order of asking is only tested.
+- A crew's page has just the open briefings that are for that crew or the whole firm. For each, it lists exactly those on the crew who have to hear it and are uncovered, so nobody is missed. Those who could tell them are exactly the people who still work here and are at step 2 or nearer. Of those, the screen shows the ones on the crew, or else up to eight others.
+- Under each of those briefings, a crew's page has the first five of its answered questions, each with its saved answer, and counts the rest. A manager's list is drawn from all of them, and a foreman's from their own and the shared ones.
+- In that list, a question is marked "From this crew" exactly when the reader may know who asked it, and that person is on the crew today. The marked ones come first. That each group is in the order of asking is only tested.
 - Asking or answering never changes which briefings a crew's page has, whom it lists as uncovered, or who it says could tell them.
-- The sign-off sheet has one row for each person who has to hear the briefing or is the listener in a confirmed, uncanceled telling of it, and no others. It says "Covered" exactly when they are, with their step and a shortest chain. "Had to hear it" is "Yes" exactly when they have to. A leaver's row says "Left the firm". Anyone else's names the crew that the closing kept for them, or else today's. A covered row has the time of a confirmation that gives them their step, and the name kept with that one if it isn't today's.
+- The sign-off sheet has one row for each person who has to hear the briefing or is the listener in a confirmed, uncanceled telling of it, and no others. It says "Covered" exactly when they are, with their step and a shortest chain. "Had to hear it" is "Yes" exactly when they have to.
+- On the sheet, a leaver's crew is "Left the firm". Anyone else's is the one that was saved when the briefing was closed, or else today's. A covered row says when they confirmed the telling that gives them their step, which may not be the first that covered them. It has the name that they confirmed under, if that isn't today's.
 - The warning before a cancellation names exactly those who work here, counted or not, and would be left without a chain. Among those who work here, canceling uncovers just the people who were named. It never covers anyone, and "I didn't hear it" uncovers nobody.
-- The board has every open briefing. How many of those who have to hear it are covered and uncovered is right there, among the closed ones, at the top of a briefing's screen and on a crew's page. So is each person's standing in the drawing, and the reader's own on the board and the briefing's screen, and whether it's for other crews than the reader's.
+- The board has every open briefing, and knows which are for other crews than the reader's.
+- The numbers of covered and uncovered people are right on the board, the Closed page, a crew's page and the top of a briefing's screen. They count just those who have to hear it.
+- Each person in the drawing has the right status: their step, "Yet to confirm", "Chain broken" or "Not told". So does the reader, on the board and on a briefing's screen.
 - A manager's board also lists exactly the closed briefings that have an unanswered question. Nobody else's lists any.
 - A crew is counted as having nobody uncovered exactly when everyone on it is covered for every open briefing that they have to hear.
 
@@ -29,26 +33,27 @@ Someone is *covered* when three or fewer confirmed, uncanceled tellings of a bri
 - A confirmation is saved with its listener's name at that moment, and that name never changes.
 - A new telling's teller has a confirmed chain of two steps or fewer. Its listener works here, and is neither its teller nor the briefing's writer.
 - Only its teller, its listener or a manager cancels a telling. It's never erased or rewritten.
-- Only a manager changes crews, briefings, or someone's name or crew, marks them as having left, or answers a question. A person's crew exists, and a removed crew keeps its name.
+- Only a manager changes crews, briefings, or someone's name or crew, marks them as having left, or answers a question.
+- A person's crew exists. It's proved that nobody is put on one that doesn't, and only tested that a crew with people on it can't be removed. A removed crew keeps its name.
 - A briefing is never erased and keeps its writer, and its words are fixed once it has been told.
 - A briefing is for the whole firm or at least one crew, and gains only crews that exist. Once it has been told, its choice can only grow, and while it's closed, that can't change.
 - A closed briefing takes no tellings, confirmations, cancellations or questions, and nobody's cover or step changes. It's closed with just the people who had to hear it, each with the crew that they were on, and it keeps those until it's reopened. People and crews can still be renamed.
-- Only a listener asks a question, in their own name, and it stays as they asked it.
+- Only a listener asks a question, in their own name, and its words never change once they're saved.
 
-The lookups that these rules share with the mutations, such as whether a briefing is open, have claims of their own.
+**What's accepted.** A valid telling, confirmation, denial or question is accepted and saved. A cancellation is accepted if its warning is still current and its briefing is open. A crew's page goes to just its foreman and the managers, and the sheet to just the managers.
 
-**What's accepted.** A valid telling, confirmation, denial or question is accepted and saved, and each of those mutations claims exactly when. So is a cancellation whose warning is still current, if its briefing is open. A crew's page goes to just its foreman and the managers, and the sheet to just the managers.
-
-**Changing crews.** Once a briefing has been told, everyone who had to hear it before an edit still has to afterward. Editing a briefing, or someone's name or crew, changes nobody's step.
+**Changing crews.** Once a briefing has been told, no edit of it excuses anyone from hearing it, though moving them off its crews does. Editing a briefing, or someone's name or crew, changes nobody's step.
 
 **Corrected copies.** Once a copy is saved, its original is closed. A refused copy changes nothing. Writing a briefing closes no other, leaves a closed original as it was, and records no telling.
 
 **What's refused.** An invitation, new or repeated, can't change the name or crew of anyone who is already listed. Closing a briefing is refused exactly when more people are uncovered than the page says it showed the manager.
 
-**Private questions** (src/privacy.stet). For anyone but a manager, no query's reply or refusal depends on who asked someone else's question. Unless it's shared, none depends on what it says, its answer, or whether it exists. The same goes for the replies to asking and answering, and neither copies a question to another table. The compiler checks that other modules find a question only through src/access.stet.
+**Private questions** (src/privacy.stet). No query tells a worker or a foreman who asked someone else's question, even by a refusal. Unless it's saved as shared, none gives away what it says, its answer, or that it exists. The same goes for the replies to asking and answering, and neither copies a question to another table. The compiler checks that other modules find a question only through src/access.stet.
 
 ### Where the proofs stop
 - They end at what a query returns, and for the sheet, at its rows. They don't cover the page, or writing the CSV file.
+- They start from the questions and answers as they're saved. It's only tested that those have the words that were typed, that a correction replaces the earlier answer, and that an answer is shared only when the manager says so.
+- A chain's tellings needn't be in order of time. Someone can be covered by a teller who, going by the tellings that stand, heard it after telling them.
 - They're about calls that return, so they don't rule out a panic, as on a telling whose teller has no row.
 - They take Stet's store and accounts on trust, including who the caller is and that `Staff` is a manager. That only a manager gives roles is only tested.
 - They're about accounts, and not about who holds them. A manager who invites a worker's name at an address of their own can confirm under that name. So can a worker who was given that name before confirming.
@@ -56,7 +61,7 @@ The lookups that these rules share with the mutations, such as whether a briefin
 - src/privacy.stet lists today's exports by hand. It says nothing of how long a reply takes, or of open screens refreshing when something is saved.
 
 ## What's only tested
-- The rest of what the screens show: the order of the other lists, the counts at each step and for each crew, the other counts of questions, the crews that a briefing says it's for, whom a teller is offered, who is drawn or marked "Not counted", the arrows, the reader's own chain, what's waiting to be confirmed, the record, and the sheet's other cells. Page tests read them back.
+- The rest of what the screens show: the order of the other lists, that the Closed page misses no briefing, the counts at each step and for each crew, the other counts of questions, the crews that a briefing says it's for, whom a teller is offered, who is drawn or marked "Not counted", the arrows, the reader's own chain, what's waiting to be confirmed, the record, and the sheet's other cells. Page tests read them back.
 - That the parts fit together. src/coverage.tests compares the server with a plain model over random histories, which have two managers, chosen crews, moves, leavers, renamings, closings, corrected copies, denials, private and shared answers, and callers who aren't allowed.
 - That a question's words reach its asker and the managers, and everyone once it's shared. src/access.tests also looks for a leak of one on the whole server.
 - That no reply gives away an email address, and that workers, visitors and leavers are refused the managers' other routes (src/access.tests).
