@@ -38,3 +38,40 @@ I saw each of these. None breaks a written rule, but each could hurt someone.
 - **Should a renaming leave a trace?** If a manager swaps Ann's and Bo's names before Ann confirms, the sheet says that Bo is covered and Ann isn't, and "Confirmed as" is empty.
 - **Should namesakes be told apart?** Two people of one name on one crew look alike on the sheet. The warning before a cancellation doesn't give even their crew.
 - **Should ticks outlast a closed tab?** A reload brings them back, but reopening a closed tab doesn't, and says nothing.
+
+## 2027-01-09, second review, at ca0ff6e
+Two new bugs, both on the page, and a second way to reach each of the first review's bugs 1 and 2. The code hasn't changed since that review. I found no wrong figure or panic in the server.
+
+**Tried on the built server:** 300 signed-in people with 21 open briefings, all polling their boards while 280 of them confirmed within 30 s. None was refused, the slowest confirmation took 0.03 s, and the sheet was the same after a kill. I also tried a mail relay that refuses, defers, stalls or is down over a restart, an invited manager, ADMIN_EMAIL set to addresses that are in use or withdrawn, a second server on the same data, and a journal cut short.
+
+**Tried in Chromium, against that server:** two managers in the same answer, briefing or profile, double taps on stacked cards, Back and links out of half-filled forms, namesakes' ticks, a demotion under open screens, a sign-out in another tab, confirming offline, odd dates and addresses, long names, and 1,000 people on a slowed phone. In a scene, ticks outlasted a session that ended during a talk.
+
+The names are again those of `Firm`. Kim is a second manager.
+
+### Bugs, worst first
+1. **An answer that was written as private is shared with everyone, after "Keep mine".**
+   - Input: `Firm("Mo>Di")`, and Di asks "Can I work at height?" Mo types "Not on your new tablets, Di.", and leaves "Share the question…" unticked. Meanwhile Kim answers "Yes, if clipped on." and shares that. Mo presses "Send the answer", is stopped, and presses "Keep mine" and then "Send the answer".
+   - Right: Mo's answer is saved as private, or he's told that the sharing has changed too. README.md says that an answer is shared only when the manager says so, and Kim never saw these words.
+   - Seen: the box ticks itself when Kim saves. The notice at the field says only "This changed to “Yes, if clipped on.” while you were editing", nothing marks the box, and "Keep mine" leaves it ticked. Bo can then read "Not on your new tablets, Di."
+2. **With no reload, a telling is still recorded for words that were never read out.** This is another way to reach the first review's bug 1.
+   - Input: nobody has been told a briefing. Mo opens "Give this briefing", reads out "Clip on above four meters" and ticks Ann. He taps Crews, and then the browser's Back. Before he leaves or while he's away, Kim corrects the words to "two meters". Mo presses "Record who listened".
+   - Right: Mo is told that the words have changed before anything is recorded.
+   - Seen: the new words, Ann still ticked, and no notice. The first press records that Mo told Ann.
+3. **After a reload, a ticked listener who has been renamed is silently left out.** This is another way to reach the first review's bug 2.
+   - Input: `Firm("Mo>Di")`. Di opens "Give this briefing", and ticks Ed and Bo. Mo renames Bo to Bob, who stays ticked. Di's page reloads, and Di presses "Record who listened".
+   - Right: both are recorded, or Di is told that a tick was lost.
+   - Seen: only Ed is recorded, and the page says "Recorded". Bob's crew comes back folded, so Di can't see that the tick has gone. Ticks did survive a reload after a hire, a confirmation, or the renaming of a crew or of someone else.
+4. **On a phone, "Who told whom" prints long names on top of each other.**
+   - Input: `Firm.for_north("Mo>Fay Fay>Ann Ann?Cy Ann?Di Ann?Ed")`, with the last three named José Antonio Fernández García, María del Carmen Rodríguez López and Mohammed Abdul Rahman Chowdhury. Mo opens Ties at a width of 390.
+   - Right: each name can be read beside its own status. This is a phone's only drawing, and names may have 100 characters.
+   - Seen: each name wraps over the rows around it, so that none of the three can be read, and "Not counted" is cut off. If Ties is for the whole firm, they fit at 390 and overlap at 360.
+
+### For the owner to decide
+I saw each of these. None breaks a written rule, but each could hurt someone.
+- **Should a corrected copy be stopped if the original's crews have grown since its form was opened?** Mo starts a copy of a briefing for North, and Kim adds South to the original. Mo saves, with no notice. The original is closed, the copy is for North alone, and South has to hear neither. The edit form does guard against this.
+- **Should a corrected briefing say that it was corrected?** The original's screen says only that it's closed, and still has the wrong words under "What to say". Someone who heard them finds a card of the same title that says "You haven't been told yet". The two sign-off sheets have the same title too, and neither has the words or the day that they were written.
+- **Should answers follow a corrected copy?** The shared ones leave the crew's page with the original. If a question led to the correction, its answer doesn't show on the asker's board either.
+- **Should a mistyped address be correctable?** The only way is "Withdraw the invitation", which takes one press, and a new invitation, which makes a new person. What Gus was told has to be recorded again, and a closed briefing's sheet says for good that he "Left the firm".
+- **Should a manager be told that an invitation's mail was refused?** If the relay says that there's no such address, only the server's log has that. The person stays "Invited", is counted, and can't confirm.
+- **Should "Bring them back" restore a manager's role without asking?** It takes one press, where "Make a safety manager" asks first, and the menu can't demote someone who has left.
+- **Should an arrow pass behind other people?** With "Mo>Fay Fay>Ann Ann>Bo Mo?Bo", Mo's dashed arrow to Bo comes out from behind Ann's box. It looks as if Bo has yet to confirm a telling of Ann's.
