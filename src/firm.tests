@@ -10,7 +10,7 @@ import ./briefings { Details, Scope, details, written }
 import ./crews
 import ./crews { added_crew }
 import ./network
-import ./people { Profile, account_of, invited }
+import ./people { Profile, account_of, invited, invited_manager }
 import ./questions { Answer }
 import ./reading
 import ./sign_off
@@ -68,6 +68,8 @@ fn with_north_staffed() -> Firm {
 pub fn Firm.hire(edit self, name: Str, crew_id: Text?, is_foreman: Bool = false) {
   @people[name] = invited(name, crew_id, is_foreman)
 }
+
+pub fn Firm.hire_manager(edit self, name: Str) { @people[name] = invited_manager(name) }
 
 pub fn Firm.mark_left(self, name: Str) { @client("Mo").send(Server.people.mark_left(@id(name))) }
 
@@ -146,13 +148,17 @@ pub fn Firm.ask(self, name: Str, question: Str) {
   @client(name).send(Server.questions.ask(@briefing, question))
 }
 
-// Mo answers the question that has these words, or corrects its answer.
-pub fn Firm.answer(self, question: Str, text: Str, is_shared: Bool) {
-  mo = @client("Mo")
-  asked = mo.send(Server.questions.list(@briefing)).asked.first_where(it => it.text == question)
-    else panic("nobody has asked that")
+// Returns the question that has these words.
+pub fn Firm.asked(self, question: Str) -> questions.Asked {
+  listed = @client("Mo").send(Server.questions.list(@briefing))
+  listed.asked.first_where(it => it.text == question) else panic("nobody has asked that")
+}
+
+// A manager answers that question, or corrects its answer.
+pub fn Firm.answer(self, question: Str, text: Str, is_shared: Bool, manager: Str = "Mo") {
+  asked = @asked(question)
   change = Edit.of(asked.answer, some(Answer { text, is_shared }))
-  _ = mo.send(Server.questions.answer(@briefing, asked.id, change))
+  _ = @client(manager).send(Server.questions.answer(@briefing, asked.id, change))
 }
 
 pub fn Firm.details(self) -> Details {
