@@ -1,4 +1,5 @@
 // Two managers, Mo and Kim, answer the same question at once.
+import random
 import test_tabs { BrowserTab, css }
 import server/scenarios { wait }
 import ./firm { Firm }
@@ -79,5 +80,89 @@ test "a correction stays private, though another manager shares the old words me
     send(mo)
     wait(15s)
     expect is_saved(firm, mine, is_shared: false) and not bo.received_text().contains(mine)
+  })
+}
+
+// ## Any order of events
+
+// `form` is what Mo has entered. `known` is the saved answer that he began from or last chose
+// about, and `offered` is the one that he's being asked about.
+data Model { saved: Answer?, known: Answer?, form: Answer, offered: Answer? = none }
+
+type Move = type_words | flip_box | press | press_late | rival | keep_mine | use_theirs
+
+// Kim changes the words, the sharing or both.
+fn rival_answer(edit dice: random.Rng, saved: Answer?, turn: Int) -> Answer {
+  was = saved else return Answer { text: "Kim's {turn}", is_shared: dice.below(2) == 0 }
+  match dice.below(3) {
+    0 => Answer { ..was, text: "Kim's {turn}" }
+    1 => Answer { ..was, is_shared: not was.is_shared }
+    else => Answer { text: "Kim's {turn}", is_shared: not was.is_shared }
+  }
+}
+
+// After a press that saves, Mo begins to edit the answer again.
+fn Model.after_press(edit self, mo: BrowserTab) {
+  if @saved != @known {
+    @offered = @saved
+    return
+  }
+
+  self = Model { saved: @form, known: @form, form: @form }
+  mo.click("Edit the answer")
+}
+
+fn make(firm: Firm, mo: BrowserTab, edit model: Model, edit dice: random.Rng, turn: Int) {
+  move = Move.all[dice.below(Move.all.size)]
+  match move {
+    :type_words => {
+      model.form.text = "Mo's {turn}"
+      mo.type(words, model.form.text)
+    }
+    :flip_box => {
+      model.form.is_shared = not model.form.is_shared
+      mo.click(share)
+    }
+    :press => {
+      send(mo)
+      model.after_press(mo)
+    }
+    :rival | :press_late => {
+      if move is :press_late {
+        mo.set_network(:late_request(1s))
+        mo.click("Send the answer to Di")
+      }
+
+      rival = rival_answer(edit dice, model.saved, turn)
+      kim_saves(firm, rival.text, rival.is_shared)
+      model.saved = rival
+      if move is :press_late { model.after_press(mo) }
+    }
+    :keep_mine | :use_theirs => if model.offered.take() is some(offered) {
+      mo.click(if move is :keep_mine { "Keep mine" } else { "Use theirs" })
+      if move is :use_theirs { model.form = offered }
+      model.known = offered
+    }
+  }
+}
+
+test "only a manager changes their own form, and it's saved whole, over an answer that they know" {
+  set_time_limit(120s)
+  seed = each(0..9)
+  play(() => {
+    firm = set_up()
+    var dice = random.new(u64(seed))
+    first = Answer { text: "First", is_shared: seed % 3 == 2 }
+    if seed % 3 > 0 { kim_saves(firm, first.text, first.is_shared) }
+    saved = firm.asked(question).answer
+    mo = questions_tab(firm, "Mo")
+    if saved is none { mo.type(words, first.text) } else { mo.click("Edit the answer") }
+
+    var model = Model { saved, known: saved, form: first }
+    for turn in 0..30 {
+      make(firm, mo, edit model, edit dice, turn)
+      expect mo.value(words) == model.form.text and mo.is_checked(share) == model.form.is_shared
+      expect firm.asked(question).answer == model.saved
+    }
   })
 }
