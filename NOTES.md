@@ -47,6 +47,7 @@
 - Only someone who has been told a briefing can ask about it, and only in their own name.
 - Only the asker and the safety managers can tell who asked a question.
 - Nobody else can read a question until a safety manager shares it, with its answer.
+- An answer is shared only if the manager who sent those words chose to share them.
 - An answer on a crew's page is the latest answer to that question, under the briefing that it was asked about.
 - Asking or answering never changes whom a crew's page lists as uncovered, or suggests as a teller.
 
@@ -72,6 +73,7 @@
 - Someone who is already covered can be told again, by someone else. That may shorten their chain, and gives them a second one to fall back on.
 - The tellers who are suggested are those on the same crew. If there are none, it's the eight from elsewhere who are nearest the manager.
 - A listener can ask a question before they confirm. A shared answer is shown to tellers beside the words.
+- Once a manager has begun an answer, by typing, ticking or pressing "Edit the answer", nobody else's save changes their form. If the saved words or sharing have changed, sending saves nothing and shows the other answer, until they choose. "Keep mine" keeps their words and their sharing, and "Use theirs" takes both of the other's. Neither sends it.
 - A listener who says "I didn't hear it" cancels that telling. The teller can record a new one.
 - Before a telling is canceled, the app names everyone who works here and would lose their cover, counted or not. If those people change meanwhile, even for others of the same name, it asks again.
 - A correction that's being typed when the first telling is recorded can't be saved. It stays in its fields, to be pasted into a corrected copy.

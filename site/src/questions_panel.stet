@@ -1,4 +1,5 @@
 // A briefing's questions: asking one, answering one, and the answers that are shared with everyone.
+import calls { Edit }
 import editing { Draft }
 import icons { Icon }
 import widgets/dialog
@@ -6,7 +7,7 @@ import widgets/relative_time { RelativeTime }
 import widgets/toasts
 import ../../src/access { SharedAnswer }
 import ../../src/crew_answers { CrewAnswers }
-import ../../src/questions { Asked, Questions }
+import ../../src/questions { Answer, Asked, Questions }
 
 pub view QuestionsPanel(briefing_id: Text, shown: Questions, is_manager: Bool) {
   <div class="stack questions">
@@ -84,9 +85,7 @@ view AskedCard(briefing_id: Text, asked: Asked, may_answer: Bool) {
     } else if asked.answer is some(answer) {
       <p class="answer">{answer.text}</p>
       <div class="row">
-        <span class="badge">
-          if answer.is_shared { "Shared with everyone, without a name" } else { "Private" }
-        </span>
+        <SharingTag answer={answer}/>
         if may_answer {
           <button class="ghost small" on.click={@is_editing = true}>"Edit the answer"</button>
         }
@@ -97,19 +96,48 @@ view AskedCard(briefing_id: Text, asked: Asked, may_answer: Bool) {
   </article>
 }
 
+view SharingTag(answer: Answer) {
+  <span class="badge">
+    if answer.is_shared { "Shared with everyone, without a name" } else { "Private" }
+  </span>
+}
+
 // `on.begin` keeps the form open if another manager answers first, so that the two can be compared.
 view AnswerForm(briefing_id: Text, asked: Asked, on.begin, on.close) {
-  var draft = Draft.of(asked.answer)
+  // The draft doesn't follow the saved answer, as other forms' do. That would merge two managers'
+  // changes part by part, and could share one's words by the other's choice.
+  var original = asked.answer
+  var draft = Draft<Answer>.blank().preset((edit new) => {
+    if @original is some(answer) { new.set(answer) }
+  })
 
-  <form
-    edits={edit @draft}
-    key={asked.id}
-    on.input={on.begin()}
-    on.submit={
-      await Server.questions.answer(briefing_id, asked.id, form)
-      await on.close()
+  // A save is refused unless it replaces `known`. The manager is then asked about `rival`.
+  var known = asked.answer
+  var rival: Answer? = none
+
+  fn send(answer: Answer) {
+    _ = await Server.questions.answer(
+      briefing_id,
+      asked.id,
+      Edit.of(@known, some(answer)),
+    ) catch e {
+      if e.code != "changed_elsewhere" { fail e }
+
+      // The page may not have had the change yet.
+      latest = await Server.questions.list(briefing_id)
+      @rival = latest.asked.first_where(it => it.id == asked.id)?.answer
+      return
     }
-  >
+
+    await on.close()
+  }
+
+  fn settle(theirs: Answer, takes_theirs: Bool) {
+    (@known, @rival) = (some(theirs), none)
+    if takes_theirs { @draft.set(theirs) }
+  }
+
+  <form edits={edit @draft} key={asked.id} on.input={on.begin()} on.submit={await send(form)}>
     <div>
       <textarea
         aria-label="Answer {asked.asker}"
@@ -122,6 +150,9 @@ view AnswerForm(briefing_id: Text, asked: Asked, on.begin, on.close) {
       <input type="checkbox" checked={edit @draft.is_shared}/>
       "Share the question and its answer with everyone, without {asked.asker}'s name"
     </label>
+    if @rival is some(theirs) {
+      <RivalAnswer answer={theirs} on.choose={settle(theirs, value)}/>
+    }
     <div class="row">
       <button class="primary" aria-label="Send the answer to {asked.asker}">
         "Send the answer"
@@ -131,6 +162,21 @@ view AnswerForm(briefing_id: Text, asked: Asked, on.begin, on.close) {
       }
     </div>
   </form>
+}
+
+// `on.choose` says whether the manager takes this answer in place of their own.
+view RivalAnswer(answer: Answer, on.choose: Bool) {
+  <div class="alert warning" role="alert">
+    <div class="stack">
+      <p>"That wasn't saved, because the answer changed to this while you were editing."</p>
+      <p class="answer">{answer.text}</p>
+      <div class="row"><SharingTag answer={answer}/></div>
+      <div class="row">
+        <button type="button" on.click={on.choose(false)}>"Keep mine"</button>
+        <button type="button" on.click={on.choose(true)}>"Use theirs"</button>
+      </div>
+    </div>
+  </div>
 }
 
 view AskForm(briefing_id: Text, on.sent) {
