@@ -1,4 +1,5 @@
 // A teller's ticks, while the firm changes and the page is reloaded or left.
+import random
 import test_tabs { BrowserTab, css }
 import server/scenarios { wait }
 import ./firm { Firm }
@@ -76,5 +77,65 @@ test "ticks come back on the same people, whatever their names and crews are by 
     expect_ticked(firm, di, listeners)
     press(di)
     expect_recorded(firm, "Di", listeners)
+  })
+}
+
+// ## Any order of events
+
+const workers: List<Text> = ["Ann", "Bo", "Di", "Ed"]
+
+data Model { ticked: List<Text> = [], left: List<Text> = [] }
+
+fn Model.listeners(self) -> List<Text> { @ticked.filter(it => not @left.has(it)) }
+
+fn pick(edit dice: random.Rng, choices: [Text]) -> Text { choices[dice.below(choices.size)] }
+
+fn flip_any(firm: Firm, tab: BrowserTab, edit model: Model, edit dice: random.Rng) {
+  name = pick(edit dice, workers.filter(it => not model.left.has(it)))
+  flip(firm, tab, name)
+  if model.ticked.has(name) {
+    model.ticked.retain(it => it != name)
+  } else {
+    model.ticked.push(name)
+  }
+}
+
+// New names come from the same few, so there are swaps and namesakes. Ed always stays.
+fn change_firm(edit firm: Firm, edit model: Model, edit dice: random.Rng) {
+  name = pick(edit dice, workers)
+  if model.left.has(name) {
+    firm.bring_back(name)
+    model.left.retain(it => it != name)
+    return
+  }
+
+  match dice.below(7) {
+    0 | 1 => firm.rename(name, pick(edit dice, workers))
+    2 | 3 => firm.move(name, pick(edit dice, [firm.north, firm.south]))
+    4 => firm.rename_crew(firm.north, pick(edit dice, ["North", "Wharf"]))
+    5 if name != "Ed" => {
+      firm.mark_left(name)
+      model.left.push(name)
+    }
+    else => firm.move(name, none)
+  }
+}
+
+test "just those who were ticked and still work here are shown ticked, and are recorded" {
+  set_time_limit(120s)
+  seed = each(0..8)
+  play(() => {
+    var firm = Firm(), model = Model {}, dice = random.new(u64(seed))
+    mo = firm.open_briefing("Mo", "/tell")
+    for _ in 0..12 {
+      flip_any(firm, mo, edit model, edit dice)
+      way = Return.all[dice.below(3)]
+      come_back(mo, way, () => for _ in 0..2 { change_firm(edit firm, edit model, edit dice) })
+      expect_ticked(firm, mo, model.listeners())
+    }
+
+    while model.listeners().is_empty() { flip_any(firm, mo, edit model, edit dice) }
+    press(mo)
+    expect_recorded(firm, "Mo", model.listeners())
   })
 }
