@@ -2,6 +2,8 @@
 import random
 import test_tabs { BrowserTab, css }
 import server/scenarios { wait }
+import ./account { sign_in_by_form }
+import ./briefings { written }
 import ./firm { Firm }
 import ./main { play }
 
@@ -77,6 +79,71 @@ test "ticks come back on the same people, whatever their names and crews are by 
     expect_ticked(firm, di, listeners)
     press(di)
     expect_recorded(firm, "Di", listeners)
+  })
+}
+
+test "one person's ticks never show for another in the same tab, or for another briefing" {
+  set_time_limit(120s)
+  play(() => {
+    firm = Firm("Mo>Di")
+    tab = firm.open_briefing("Mo", "/tell")
+    flip(firm, tab, "Ann")
+    tab.visit("/briefings/{written(firm.client("Mo"), "Wind")}/tell")
+    expect_ticked(firm, tab, [])
+
+    tab.click("Account: Mo")
+    tab.click("Sign out")
+    sign_in_by_form(tab, "di", "a-password")
+    tab.visit("/briefings/{firm.briefing}/tell")
+    expect tab.is_visible("Account: Di")
+    expect_ticked(firm, tab, [])
+  })
+}
+
+test "when a session ends during a talk, the ticks wait for that account alone" {
+  set_time_limit(120s)
+  next = each("di", "cy")
+  play(() => {
+    var firm = Firm("Mo>Di Mo>Cy")
+    tab = firm.open_briefing("Di", "/tell")
+    flip(firm, tab, "Ed")
+    firm.mark_left("Di")
+    wait(15s)
+    firm.bring_back("Di")
+    sign_in_by_form(tab, next, "a-password")
+    wait(15s)
+    expect tab.is_visible("Record who listened")
+    expect tab.is_checked("Ed") == (next == "di")
+  })
+}
+
+type Ending = cancel | link | recorded | recorded_elsewhere
+
+test "ticks don't outlast their talk" {
+  set_time_limit(120s)
+  ending = each(Ending.all)
+  play(() => {
+    firm = Firm("Mo>Di")
+    di = firm.open_briefing("Di", "/tell")
+    flip(firm, di, "Ed")
+    match ending {
+      :cancel => di.click("Cancel")
+      :link => di.click("Back to the briefing")
+      :recorded => press(di)
+      :recorded_elsewhere => firm.record("Di", "Ed")
+    }
+
+    wait(15s)
+    if ending is :recorded | :recorded_elsewhere { firm.cancel("Mo", firm.telling("Di", "Ed")) }
+    match ending {
+      :cancel | :recorded => di.back()
+      :link => di.click("Give this briefing")
+      :recorded_elsewhere => di.reload()
+    }
+
+    wait(15s)
+    expect di.is_visible(box_of(firm, "Ed"))
+    expect_ticked(firm, di, [])
   })
 }
 

@@ -1,6 +1,5 @@
 // The words in large type to read aloud, and then a box to tick for each person who listened.
 import calls
-import editing { Draft }
 import icons { Icon }
 import router
 import widgets/toasts
@@ -11,25 +10,28 @@ import ./layout { Shell }
 import ./questions_panel { SharedAnswers }
 import ./script { Script }
 import ./standing { NotCountedTag, StandingTag }
+import ./ticks { kept_ticks }
 
 view TellScreen(id: Text) at "/briefings/{id}/tell" in Shell {
   live talk = await Server.reading.talk(id)
   live decision = calls.deciding_on(@talk.wording)
-
-  // The ticks are kept here, since someone who is moved to another crew gets a new box.
-  var ticked = Draft<List<Text>>.blank()
+  live ticks = kept_ticks(id, @talk.already_told)
 
   // Someone who has left since they were ticked has no box to clear, so they're left out.
-  fn record(ids: List<Text>) {
-    listeners =
-      ids.filter(it => @talk.groups.any(group => group.people.any(person => person.id == it)))
-    await Server.tellings.record(id, @decision.seen, Set.of(listeners))
+  fn listeners() -> Set<Text> {
+    offered = Set.of(@talk.groups.flat_map(group => group.people.map(person => person.id)))
+    Set.of(@ticks.ids.filter(it => offered.has(it)))
+  }
+
+  fn record() {
+    await Server.tellings.record(id, @decision.seen, listeners())
+    @ticks.clear()
     toasts.show("Recorded. It counts for each listener once they confirm it.", kind: :success)
     router.push("/briefings/{id}")
   }
 
   <title>"Give “{@talk.wording.title}”"</title>
-  <form class="talk" edits={edit @ticked} key={id} on.submit={await record(form)}>
+  <form class="talk" autocomplete="off" data-never-store="" on.submit={await record()}>
     <a class="back" href="/briefings/{id}"><Icon name={icons.arrow_left}/>"Back to the briefing"</a>
     <article class="card stack">
       <hgroup>
@@ -54,27 +56,38 @@ view TellScreen(id: Text) at "/briefings/{id}/tell" in Shell {
         <CrewTicks
           group={group}
           already_told={@talk.already_told}
-          ticked={edit @ticked}
+          ticks={@ticks}
           starts_open={i == 0}
         />
       }
     </div>
     <footer>
       <button class="primary">"Record who listened"</button>
-      <button type="button" on.click={router.push("/briefings/{id}")}>"Cancel"</button>
+      <button
+        type="button"
+        on.click={
+          @ticks.clear()
+          router.push("/briefings/{id}")
+        }
+      >
+        "Cancel"
+      </button>
     </footer>
   </form>
 }
 
-view CrewTicks(
-  group: Group,
-  already_told: [Text],
-  edit ticked: Draft<List<Text>>,
-  starts_open: Bool,
-) {
+view CrewTicks(group: Group, already_told: [Text], ticks: kept_ticks, starts_open: Bool) {
   live uncovered = group.people.count(person => not person.standing.is_covered())
+  var has_had_tick = false
 
-  <details open={starts_open}>
+  // A crew unfolds to show a tick that a reload or a move has brought. Clearing one folds nothing.
+  task unfold {
+    run while group.people.any(person => ticks.ids.has(person.id))
+
+    @has_had_tick = true
+  }
+
+  <details open={starts_open or @has_had_tick}>
     <summary>
       {group.name}
       <small class="muted">
@@ -89,13 +102,13 @@ view CrewTicks(
     </summary>
     <div class="ticks">
       for person in group.people {
-        <Tick person={person} is_told={already_told.has(person.id)} ticked={edit @ticked}/>
+        <Tick person={person} is_told={already_told.has(person.id)} ticks={ticks}/>
       }
     </div>
   </details>
 }
 
-view Tick(person: Colleague, is_told: Bool, edit ticked: Draft<List<Text>>) {
+view Tick(person: Colleague, is_told: Bool, ticks: kept_ticks) {
   if is_told {
     <div class="tick told">
       <Icon name={icons.check}/>
@@ -104,7 +117,13 @@ view Tick(person: Colleague, is_told: Bool, edit ticked: Draft<List<Text>>) {
     </div>
   } else {
     <label class="tick">
-      <input type="checkbox" checked={edit @ticked} value={person.id} aria-label={person.name}/>
+      <input
+        type="checkbox"
+        value={person.id}
+        checked={ticks.ids.has(person.id)}
+        on.change={ticks.set(person.id, checked)}
+        aria-label={person.name}
+      />
       <span>{person.name}</span>
       if person.is_counted or person.standing.is_covered() {
         <StandingTag standing={person.standing}/>
