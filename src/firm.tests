@@ -170,6 +170,12 @@ pub fn Firm.choose(self, scope: Scope) {
   _ = @client("Mo").send(Server.briefings.update(@briefing, Edit.of(was, Details { ..was, scope })))
 }
 
+pub fn Firm.reword(self, wording: briefings.Wording, manager: Str) {
+  was = @details()
+  change = Edit.of(was, Details { ..was, wording })
+  _ = @client(manager).send(Server.briefings.update(@briefing, change))
+}
+
 // Returns how many are covered, as in "2 of 3".
 pub fn Firm.figure(self) -> Text {
   tally = @client("Mo").send(Server.reading.briefing(@briefing)).summary.tally

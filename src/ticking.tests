@@ -3,7 +3,7 @@ import random
 import test_tabs { BrowserTab, css }
 import server/scenarios { wait }
 import ./account { sign_in_by_form }
-import ./briefings { written }
+import ./briefings { Wording, written }
 import ./firm { Firm }
 import ./main { play }
 
@@ -144,6 +144,54 @@ test "ticks don't outlast their talk" {
     wait(15s)
     expect di.is_visible(box_of(firm, "Ed"))
     expect_ticked(firm, di, [])
+  })
+}
+
+// ## Corrected words
+
+const two_meters = Wording { title: "Ties", script: "Clip on above two meters." }
+
+fn with_kim() -> Firm {
+  var firm = Firm()
+  firm.hire_manager("Kim")
+  firm
+}
+
+fn expect_stopped(firm: Firm, tab: BrowserTab) {
+  expect_recorded(firm, "Mo", [])
+  expect tab.has_text(css("form"), "The words have changed")
+}
+
+test "the first press after a correction records nothing, however the teller got back" {
+  set_time_limit(120s)
+  way = each(Return.all)
+  play(() => {
+    firm = with_kim()
+    mo = firm.open_briefing("Mo")
+    mo.click("Give this briefing")
+    mo.click("Ann")
+    come_back(mo, way, () => firm.reword(two_meters, "Kim"))
+
+    // A double press counts as one.
+    mo.double_click("Record who listened")
+    wait(1s)
+    expect_stopped(firm, mo)
+    expect_ticked(firm, mo, ["Ann"])
+    press(mo)
+    expect_recorded(firm, "Mo", ["Ann"])
+  })
+}
+
+test "one press is enough for someone who first opens the screen after a correction" {
+  set_time_limit(120s)
+  play(() => {
+    firm = with_kim()
+    mo = firm.open_briefing("Mo")
+    firm.reword(two_meters, "Kim")
+    mo.click("Give this briefing")
+    mo.click("Ann")
+    press(mo)
+    expect_recorded(firm, "Mo", ["Ann"])
   })
 }
 
