@@ -254,3 +254,55 @@ test "just those who were ticked and still work here are shown ticked, and are r
     expect_recorded(firm, "Mo", model.listeners())
   })
 }
+
+// There are only three, so the words often change back.
+const wordings = [
+  two_meters,
+  Wording { ..two_meters, title: "Harnesses" },
+  Wording { ..two_meters, script: "Clip on above one meter." },
+]
+
+// Each tick has the words that it was made under, or that the teller was last warned of.
+fn is_any_stale(ticks: Map<Text, Int>, saved: Int) -> Bool { ticks.any((_, it) => it != saved) }
+
+test "a press is stopped whenever any tick was made under other words, and the next one isn't" {
+  set_time_limit(120s)
+  seed = each(0..6)
+  play(() => {
+    firm = with_kim()
+    var dice = random.new(u64(seed)), saved = 0, ticks = Map<Text, Int>()
+    firm.reword(wordings[saved], "Kim")
+    mo = firm.open_briefing("Mo", "/tell")
+    var stops = 0
+    while stops < 4 {
+      name = pick(edit dice, workers)
+      flip(firm, mo, name)
+      if ticks.swap_remove(name) is none { ticks[name] = saved }
+
+      // The correction may also land while the press is on its way.
+      saved = dice.below(3)
+      is_pressed = is_any_stale(ticks, saved) and dice.below(2) == 0
+      if is_pressed and dice.below(2) == 0 {
+        mo.set_network(:late_request(1s))
+        mo.click("Record who listened")
+        firm.reword(wordings[saved], "Kim")
+        wait(3s)
+      } else {
+        come_back(mo, Return.all[dice.below(3)], () => firm.reword(wordings[saved], "Kim"))
+        if is_pressed { press(mo) }
+      }
+
+      if is_pressed {
+        expect_stopped(firm, mo)
+        for ticked in ticks.keys() { ticks[ticked] = saved }
+        stops += 1
+      }
+
+      expect_ticked(firm, mo, ticks.keys())
+    }
+
+    come_back(mo, Return.all[seed % 3], () => {})
+    press(mo)
+    expect_recorded(firm, "Mo", ticks.keys())
+  })
+}
