@@ -22,7 +22,7 @@
 - Only someone who is covered can pass a briefing on, and not from step 3.
 - Canceling a telling uncovers exactly those who are left without a chain of three steps or fewer. It never covers anyone.
 - Only its teller, its listener or a safety manager can cancel a telling.
-- A telling is recorded for just the people who were ticked and still work here.
+- A telling is recorded for just the people who were ticked and still work here, and never for changed words without a warning.
 - One person's ticks never show for another.
 - A telling is never erased or rewritten, and a canceled one stays canceled.
 - Nobody has two tellings of one briefing from the same teller, unless the earlier one was canceled.
@@ -68,6 +68,7 @@
 - Someone whom an open briefing doesn't count, and who is uncovered, reads "You don't have to hear this one". If they have a telling to confirm, they're only asked to confirm it, even if it wouldn't cover them.
 - Where a teller ticks listeners, the chosen crews come first, and the teller's own crew leads its half of the list. The others are called "not counted", and never uncovered.
 - Ticks come back on the same people after a reload or Back, whatever their names and crews are by then, and their crews unfold. They last until they're recorded, or the teller presses Cancel, signs out, closes the tab, or starts again by "Give this briefing".
+- If the title or words differ from those under which any tick was made, the first press records nothing, and says that the words have changed. The ticks stay, and the next press records them. Words are read out before anyone is ticked, so a press is also stopped if they changed on the open screen before a tick.
 - Someone who works here and isn't counted is drawn only if they're in an uncanceled telling, and is marked "Not counted". The writer is always drawn, without that mark. A leaver who isn't counted is drawn only as a teller, and is marked "Has left".
 - A listener may confirm after their teller loses their chain, and is warned that it won't cover them. It starts to count if the teller gets back to step 2 or nearer.
 - A manager can't set anyone's password or confirm for them. They're trusted to choose the address that an invitation goes to, to rename people, and to demote or disable another manager.

@@ -182,6 +182,19 @@ test "the first press after a correction records nothing, however the teller got
   })
 }
 
+test "a correction between the reading and the ticking stops a press too, even after a reload" {
+  way = each(Return.all)
+  play(() => {
+    firm = with_kim()
+    mo = firm.open_briefing("Mo", "/tell")
+    come_back(mo, :stay, () => firm.reword(two_meters, "Kim"))
+    mo.click("Ann")
+    come_back(mo, way, () => {})
+    press(mo)
+    expect_stopped(firm, mo)
+  })
+}
+
 test "one press is enough for someone who first opens the screen after a correction" {
   set_time_limit(120s)
   play(() => {

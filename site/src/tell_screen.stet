@@ -1,5 +1,5 @@
 // The words in large type to read aloud, and then a box to tick for each person who listened.
-import calls
+import calls { Seen }
 import icons { Icon }
 import router
 import widgets/toasts
@@ -14,8 +14,7 @@ import ./ticks { kept_ticks }
 
 view TellScreen(id: Text) at "/briefings/{id}/tell" in Shell {
   live talk = await Server.reading.talk(id)
-  live decision = calls.deciding_on(@talk.wording)
-  live ticks = kept_ticks(id, @talk.already_told)
+  live ticks = kept_ticks(id, @talk.already_told, @talk.wording)
 
   // Someone who has left since they were ticked has no box to clear, so they're left out.
   fn listeners() -> Set<Text> {
@@ -23,8 +22,21 @@ view TellScreen(id: Text) at "/briefings/{id}/tell" in Shell {
     Set.of(@ticks.ids.filter(it => offered.has(it)))
   }
 
+  // The server refuses any words but the saved ones. Ticks that were made under two wordings can't
+  // all be right, so it's then sent no listeners, which it also refuses. Stopping a press here
+  // instead would let the second half of a double press through.
   fn record() {
-    await Server.tellings.record(id, @decision.seen, listeners())
+    said = @ticks.said.first() else @talk.wording
+    is_mixed = @ticks.said.size > 1
+    sent = if is_mixed { Set<Text>() } else { listeners() }
+
+    // allow(unchecked-edit): These are the words that the ticks were made under.
+    await Server.tellings.record(id, Seen.of(said), sent) catch e {
+      if not (e.code == "changed_elsewhere" or (is_mixed and e.kind is :invalid)) { fail e }
+      @ticks.go_on_with(@talk.wording)
+      fail calls.invalid("The words have changed, so nothing was recorded. Read them out again.")
+    }
+
     @ticks.clear()
     toasts.show("Recorded. It counts for each listener once they confirm it.", kind: :success)
     router.push("/briefings/{id}")
