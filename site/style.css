@@ -3,6 +3,10 @@
 /* High-visibility orange, on the cool gray of galvanized tube. */
 @palette { color: #d9480f; gray: cool }
 
+/* A name may be one word of 100 letters, and has to fit on a phone wherever it's shown. */
+h1, h2, p, li, label, summary, small, .tag, .outline-row { overflow-wrap: anywhere }
+.list .status { white-space: normal }
+
 .short-form { max-width: 28rem }
 
 /* A dialog that's opened from a table's cell would otherwise take on that cell's text. */
@@ -52,7 +56,7 @@ body::before {
   white-space: nowrap; background: color-mix(in srgb, var(--tone) 18%, transparent);
 }
 .tag:has(small) { white-space: normal }
-.tag small { font-size: inherit; font-weight: 400 }
+.tag small { flex: none; max-width: 40vw; font-size: inherit; font-weight: 400 }
 
 .tally-bar { display: flex; gap: 2px; height: 0.75rem; border-radius: 3px; overflow: hidden }
 .tally-bar:empty { background: var(--muted) }

@@ -53,7 +53,9 @@ test "long names can be read whole on a phone, with their marks, and a leaver is
     tab.resize(width, 2400)
     expect_readable_rows(tab)
     for name in names {
-      for words in ["Yet to confirm", "Not counted"] { expect tab.has_text(row_of(name), words) }
+      for words in ["Yet to confirm", "Not counted", "South"] {
+        expect tab.has_text(row_of(name), words)
+      }
     }
 
     for name in ["Fay", "Ann"] {

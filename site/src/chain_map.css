@@ -20,6 +20,9 @@
 .map-key li { display: flex; align-items: center; gap: 0.5rem; margin-block: 0 }
 .map-key svg { width: 32px; height: 8px }
 
-.outline-name { margin-inline-end: 0.5rem; font-weight: 500 }
+/* A tree's rows are otherwise one line high, whatever is in them. */
+.outline :global([role="treeitem"]) { height: auto }
+.outline-row { display: flex; flex-wrap: wrap; align-items: center; gap: 0.2rem 0.5rem; min-width: 0; padding-block: 0.35rem; white-space: normal }
+.outline-name { font-weight: 500 }
 .untold { display: flex; flex-wrap: wrap; gap: 0.4rem }
 .untold h3 { width: 100% }

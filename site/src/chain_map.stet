@@ -4,7 +4,7 @@ import extra/zoomable { Zoomable }
 import ../../src/network { Network, Node }
 import ./map_layout { Layout, Line, Place, beyond_limit, box_height, box_width, column_x }
 import ./person_dialog { PersonDialog }
-import ./standing { NotCountedTag, StandingTag, label_of, not_counted, tone_of }
+import ./standing { NodeTags, has_left, label_of, not_counted, tone_of }
 
 pub view ChainMap(told: Network) {
   live layout = Layout(told)
@@ -115,7 +115,7 @@ view PersonBox(place: Place, ...g) {
 }
 
 fn note_on(node: Node) -> Text {
-  if node.has_left { return "Has left" }
+  if node.has_left { return has_left }
   if node.is_carrier { return "{not_counted} · {node.crew}" }
   match node.standing {
     :covered(0) => "Wrote the briefing"
@@ -139,6 +139,7 @@ view Outline(layout: Layout, on.open: Text) {
   live nodes = layout.places.map(place => place.node)
 
   <tree_view.Tree
+    class="outline"
     items={items_under(@nodes, none)}
     label="Who told whom"
     selects_branches={true}
@@ -146,9 +147,13 @@ view Outline(layout: Layout, on.open: Text) {
   >
     view text(row) {
       node = @nodes.first_where(it => it.id == row.id) else return
-      <span class="outline-name">{node.name}</span>
-      <StandingTag standing={node.standing}/>
-      if node.is_carrier { " " <NotCountedTag/> }
+      <span class="outline-row">
+        <span class="outline-name">{node.name}</span>
+        <NodeTags node={node}/>
+        if not (node.has_left or node.standing is :covered(0)) {
+          <small class="muted">{node.crew}</small>
+        }
+      </span>
     }
   </tree_view.Tree>
 }

@@ -4,7 +4,7 @@ import ../../src/network { Node }
 import ../../src/tellings { Entry }
 import ./cancel_dialog { CancelButton }
 import ./record_table { StatusNote }
-import ./standing { Chain, NotCountedTag, StandingTag }
+import ./standing { Chain, NodeTags }
 
 pub view PersonDialog(node: Node, chain: [Node], history: [Entry], on.close) {
   live heard = history.filter(entry => entry.listener_id == node.id)
@@ -14,8 +14,7 @@ pub view PersonDialog(node: Node, chain: [Node], history: [Entry], on.close) {
     <div class="stack details">
       <div class="row">
         <h2>{node.name}</h2>
-        <StandingTag standing={node.standing}/>
-        if node.is_carrier { <NotCountedTag/> }
+        <NodeTags node={node}/>
         <button class="end" autofocus on.click={on.close()}>"Close"</button>
       </div>
       if node.standing.is_covered() { <Chain names={chain.map(it => it.name)}/> }
