@@ -222,3 +222,11 @@ test "a new invitation doesn't undo a withdrawal" with scenarios, test_tabs {
     expect mo.send(Server.people.list()).map(it => it.email) == ["admin@example.com"]
   })
 }
+
+test "People says who has to hear which briefings" with scenarios, test_tabs {
+  play(() => {
+    expect signed_in("admin").open_tab("/people").texts(css("hgroup p")) == [
+      "A briefing is for the whole firm or for chosen crews. Someone on no crew only has to hear those for the whole firm.",
+    ]
+  })
+}
