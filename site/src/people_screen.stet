@@ -31,7 +31,9 @@ view PeopleScreen() at "/people" in Shell {
   <header>
     <hgroup>
       <h1>"People"</h1>
-      <p>"Everyone here has to hear each briefing, unless they've left."</p>
+      <p>
+        "A briefing is for the whole firm or for chosen crews. Someone on no crew only has to hear those for the whole firm."
+      </p>
     </hgroup>
     <button class="primary" on.click={@is_inviting = true}>
       <Icon name={icons.user_plus}/>
