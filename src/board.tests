@@ -1,6 +1,7 @@
 import test_tabs { css }
 import server/scenarios { becomes_true, wait }
 import ./briefings { written }
+import ./crews { added_crew }
 import ./firm { Firm, north_briefed, only }
 import ./main { play }
 import ./people { invited }
@@ -87,6 +88,22 @@ test "a briefing falls due, and then overdue, on a screen that's left open overn
     expect tab.texts(css(".briefing-card .badge")) == ["Due today", "Due Mar 2"]
     wait(16h)
     expect tab.texts(css(".briefing-card .badge")) == ["Overdue since Mar 1", "Due today"]
+  })
+}
+
+test "a briefing that counts nobody isn't overdue, until it counts someone who is uncovered" {
+  play(() => {
+    var firm = Firm()
+    east = added_crew(firm.client("Mo"), "East", "")
+    firm.briefing = written(firm.client("Mo"), "Ties", due: "2027-03-02")
+    firm.choose(only([east]))
+    wait(96h)
+    tab = firm.open_briefing("Mo", "?tab=questions")
+    expect tab.is_visible("0 of 0 covered") and tab.texts(css("hgroup .badge")) == ["Due Mar 2"]
+
+    firm.move("Bo", east)
+    expect becomes_true(15s, () => tab.is_visible("0 of 1 covered"))
+    expect tab.texts(css("hgroup .badge")) == ["Overdue since Mar 2"]
   })
 }
 
