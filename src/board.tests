@@ -107,6 +107,42 @@ test "a briefing that counts nobody isn't overdue, until it counts someone who i
   })
 }
 
+// Who is on the one crew that the briefing is for.
+type East = nobody | untold | waiting | covered | leaver
+
+// It's March 5.
+table badge_for(east: East, due_day: Int) -> Str {
+  :covered            | _ => "Everyone covered"
+  :untold or :waiting | 4 => "Overdue since Mar 4"
+  _                   | 4 => "Due Mar 4"
+  _                   | 5 => "Due today"
+  _                   | _ => "Due Mar 6"
+}
+
+test "on every screen, a briefing is overdue just when its day is past and someone is uncovered" {
+  set_time_limit(120s)
+  (east, due_day) = (each(East.all), each(4, 5, 6))
+  play(() => {
+    var firm = Firm()
+    crew_id = added_crew(firm.client("Mo"), "East", "")
+    firm.close()
+    firm.briefing = written(firm.client("Mo"), "Ties", due: "2027-03-0{due_day}")
+    firm.choose(only([crew_id]))
+    if east is not :nobody { firm.move("Bo", crew_id) }
+    match east {
+      :waiting => firm.tell("Mo?Bo")
+      :covered => firm.tell("Mo>Bo")
+      :leaver => firm.mark_left("Bo")
+      :nobody | :untold => {}
+    }
+
+    wait(96h)
+    for address in ["/", "/briefings/{firm.briefing}?tab=questions", "/crews/{crew_id}"] {
+      expect firm.open("Mo", address).texts(css("main .badge")) == [badge_for(east, due_day)]
+    }
+  })
+}
+
 // ## Chosen crews
 
 const no_need = "You don't have to hear this one"
