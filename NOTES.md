@@ -92,4 +92,4 @@
 - The sheet has a row for each person whom the briefing counts, and for anyone else who confirmed hearing it, until that's canceled. So it can have more rows than the board counts. Having told others doesn't keep a row. Its last column, "Had to hear it", says whether the briefing counts them.
 - If a listener confirmed under another name than today's, the record says "Gus (confirmed as Bo)". The sheet's "Confirmed as" does the same for the confirmation that the row dates, so it's empty for anyone who is uncovered. Confirmations from before names were kept have none.
 - A closed briefing's screen and sheet put each person whom it counts under the crew that they were on at the closing, or under "No crew". Anyone else is under today's crew, and so is everyone if it was closed before closings kept crews. On every sheet, a leaver's crew is "Left the firm".
-- A due date can't be set to a day that's over in every time zone. Passing it only marks the briefing as overdue, by the reader's own calendar. Its badge leaves out the year.
+- A due date can't be set to a day that's over in every time zone. Passing it only marks the briefing as overdue, by the reader's own calendar, and only while someone is uncovered. One that counts nobody just shows "Due Mar 2". Its badge leaves out the year.

@@ -117,7 +117,7 @@ pub view DueBadge(summary: Summary) {
   } else if summary.tally.uncovered() == 0 and summary.tally.total() > 0 {
     <span class="badge success">"Everyone covered"</span>
   } else if summary.due is some(day) {
-    if @today is some(today) and day < today {
+    if @today is some(today) and day < today and summary.tally.uncovered() > 0 {
       <span class="badge danger">"Overdue since {locale.date(day, :month_and_day)}"</span>
     } else if @today == day {
       <span class="badge warning">"Due today"</span>
