@@ -1,8 +1,7 @@
 # Notes
 
 ## Open questions for the owner
-- **Should a foreman get every answer on their crew's page, and see which questions came from the crew?** The ticket "Answers on a crew's page" reads that way, but that would break two rules under Questions below, and what the form for asking promises. It would show private questions, and on a small crew "From this crew" as good as names the asker. So the rules were kept. A foreman gets only their own questions and the shared ones, and only their own are marked and put first. A manager gets all that the ticket describes.
-- **Should a crew's page say which answers are private?** A manager's list includes them, as the ticket's cases ask, and they look like the shared ones. So a manager could read one out to the crew without knowing.
+None.
 
 ## Rules that must always hold
 ### Who may see and do what
@@ -63,6 +62,7 @@
 - A crew's page lists only the open briefings that are for that crew or the whole firm.
 - Under each of those, "Questions and answers" lists the answered questions that the reader may read, in full, without names or times, even if the whole crew is covered. With none, there's no heading.
 - In that list, questions from someone who is on the crew today come first, marked "From this crew", if the reader may know who asked. The rest follow, and include a leaver's. Each group is in the order asked.
+- In that list, each unshared answer is labeled "Private: don't read out". A foreman gets only their own questions and the shared ones.
 - That list shows five at most. Then a link such as "and 2 more" opens the briefing's Questions tab. It counts only answered questions that the reader may read.
 - On a worker's or foreman's board, open briefings for other crews come last, under "For other crews". A manager's board and the Closed page keep one list.
 - Someone whom an open briefing doesn't count, and who is uncovered, reads "You don't have to hear this one". If they have a telling to confirm, they're only asked to confirm it, even if it wouldn't cover them.

@@ -427,21 +427,21 @@ fn expect_same_crew(firm: Firm, model: Model, spread: Spread, crew: Str) {
 }
 
 fn expect_same_answers(shown: CrewAnswers, spread: Spread, on_crew: [Text], reader: Str) {
-  var marked = List<(Text, Text, Bool)>(), rest = List<(Text, Text, Bool)>()
+  var marked = List<(Text, Text, Bool, Bool)>(), rest = List<(Text, Text, Bool, Bool)>()
   for question in spread.asked {
     answer = question.answer else continue
     knows_asker = reader == "Mo" or reader == question.asker
     if knows_asker and on_crew.has(question.asker) {
-      marked.push((question.text, answer, true))
+      marked.push((question.text, answer, true, not question.is_shared))
     } else if knows_asker or question.is_shared {
-      rest.push((question.text, answer, false))
+      rest.push((question.text, answer, false, not question.is_shared))
     }
   }
 
   var wanted = marked + rest
   expect shown.more == max(wanted.size - 5, 0)
   wanted.truncate(5)
-  expect shown.listed.map(it => (it.question, it.answer, it.is_from_crew)) == wanted
+  expect shown.listed.map(it => (it.question, it.answer, it.is_from_crew, it.is_private)) == wanted
 }
 
 // Random tellings seldom make a long chain, so each briefing begins with two. It also begins with

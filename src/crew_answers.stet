@@ -7,7 +7,7 @@ import ./state { State }
 
 const most_listed = 5
 
-pub data Answered { question: Text, answer: Text, is_from_crew: Bool }
+pub data Answered { question: Text, answer: Text, is_from_crew: Bool, is_private: Bool }
 
 // `more` counts the answers that the reader may read and that didn't fit.
 pub data CrewAnswers { listed: List<Answered>, more: Int }
@@ -38,7 +38,7 @@ spec fn as_saved(db: State, user: User, briefing_id: Str, crew_id: Str, id: Str)
   (question, answer) = db.answered_words(briefing_id, id, user) else ("", "")
   is_from_crew = db.known_asker(briefing_id, id, user) is some(asker_id)
     and db.people.row(asker_id)?.crew_id == crew_id
-  Answered { question, answer, is_from_crew }
+  Answered { question, answer, is_from_crew, is_private: not db.is_shared(briefing_id, id) }
 }
 
 // As with board.summarize_all, this claim lets privacy.stet see past the loop.
@@ -66,6 +66,12 @@ pub fn of_briefing(db: State, user: User, briefing_id: Str, crew_id: Str) -> Cre
   }
 
   prove ids.strictly_sorted((a, b) => a < b)
+  prove every it in readable {
+    if answered_of(it, on_crew) is some(listed) {
+      identical(listed, as_saved(db, user, briefing_id, crew_id, it.id))
+    }
+  }
+
   prove identical(answered, ids.map(id => as_saved(db, user, briefing_id, crew_id, id)))
   shortlist(answered)
 }
@@ -82,14 +88,21 @@ fn shortlist(answered: [Answered]) -> CrewAnswers {
 
 fn answered_of(readable: Readable, on_crew: Set<Text>) -> Answered? {
   if readable.in_full is some(InFull { asker_id, question }) {
+    answer = try question.answer
     return Answered {
       question: question.text,
-      answer: try question.answer?.text,
+      answer: answer.text,
       is_from_crew: on_crew.has(asker_id),
+      is_private: not answer.is_shared,
     }
   }
 
   // The reader may not know who asked this, and on a small crew the mark would tell them.
   shared = try readable.shared
-  Answered { question: shared.question, answer: shared.answer, is_from_crew: false }
+  Answered {
+    question: shared.question,
+    answer: shared.answer,
+    is_from_crew: false,
+    is_private: false,
+  }
 }

@@ -7,6 +7,7 @@ import ./main { play }
 with scenarios, test_tabs
 
 const heading = "Questions and answers"
+const private_label = "Private: don't read out"
 
 fn briefed_firm() -> Firm { Firm("Mo>Fay Mo>Cy Fay>Ann Cy>Di") }
 
@@ -15,9 +16,14 @@ fn south_page(firm: Firm, name: Str) -> BrowserTab { firm.open(name, "/crews/{fi
 
 // A question that's marked "From this crew" is given with a star.
 fn questions_on(tab: BrowserTab) -> List<Text> {
-  tab.texts(css("dt")).map(text => {
-    text.strip_prefix("From this crew").map(rest => "*{rest.trim()}") else text
+  tab.texts(css("dt")).map(whole => {
+    text = whole.replace(private_label, "")
+    text.strip_prefix("From this crew").map(rest => "*{rest.trim()}") else text.trim()
   })
+}
+
+fn private_labels_on(tab: BrowserTab) -> List<Bool> {
+  tab.texts(css("dt")).map(text => text.contains(private_label))
 }
 
 fn answers_on(tab: BrowserTab) -> List<Text> { tab.texts(css("dd")) }
@@ -111,6 +117,25 @@ test "someone else's question reaches a foreman only while it's shared" {
 
     firm.answer("Is Fay right?", "Not quite.", is_shared: false)
     expect becomes_true(15s, () => not fay.is_visible(heading))
+  })
+}
+
+test "each unshared answer is labeled, for a manager and for a foreman's own question" {
+  play(() => {
+    firm = Firm("Mo>Fay Fay>Ann")
+    for (name, question) in [("Ann", "A1"), ("Ann", "A2"), ("Fay", "F1")] {
+      firm.ask(name, question)
+      firm.answer(question, "Yes.", is_shared: question == "A2")
+    }
+
+    (mo, fay) = (north_page(firm, "Mo"), north_page(firm, "Fay"))
+    expect private_labels_on(mo) == [true, false, true] and private_labels_on(fay) == [true, false]
+    expect questions_on(mo) == ["*A1", "*A2", "*F1"] and questions_on(fay) == ["*F1", "A2"]
+
+    firm.answer("F1", "Yes.", is_shared: true)
+    expect becomes_true(15s, () => private_labels_on(mo) == [true, false, false])
+    expect becomes_true(15s, () => private_labels_on(fay) == [false, false])
+    expect questions_on(mo) == ["*A1", "*A2", "*F1"] and questions_on(fay) == ["*F1", "A2"]
   })
 }
 

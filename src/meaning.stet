@@ -176,6 +176,12 @@ pub spec fn State.answered_words(self, briefing_id: Str, id: Str, reader: User) 
   }
 }
 
+// The question has an answer, and that's shared with everyone.
+pub spec fn State.is_shared(self, briefing_id: Str, id: Str) -> Bool {
+  stored = @question_row(briefing_id, id) else return false
+  stored.read(private_rows.read_as(stored.owner))?.answer?.is_shared == true
+}
+
 // Who asked the question, if this reader may know.
 pub spec fn State.known_asker(self, briefing_id: Str, id: Str, reader: User) -> Text? {
   asker_id = try @question_row(briefing_id, id)?.owner

@@ -73,6 +73,7 @@ def check_answers(manager, crews, briefing_id):
         briefings = timed(reader, "crew_cover/show", crew_id=crew_id)["briefings"]
         answers = next(it["answers"] for it in briefings if it["id"] == briefing_id)
         assert all(len(it["question"]) == 500 and len(it["answer"]) == 1000 for it in answers["listed"])
+        assert all(it["is_private"] == (int(it["question"]) % 2 == 1) for it in answers["listed"])
         return [(int(it["question"]), it["is_from_crew"]) for it in answers["listed"]], answers["more"]
 
     assert answers_for(manager, crew_id) == ([(n, True) for n in range(5)], QUESTIONS - 5)

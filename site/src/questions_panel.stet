@@ -50,7 +50,10 @@ pub view CrewAnswerList(briefing_id: Text, answers: CrewAnswers) {
       for i, answered in answers.listed key i {
         <div>
           <dt class="question">
-            if answered.is_from_crew { <span class="badge from-crew">"From this crew"</span> }
+            if answered.is_from_crew { <span class="badge mark">"From this crew"</span> }
+            if answered.is_private {
+              <span class="badge warning mark">"Private: don't read out"</span>
+            }
             <span>{answered.question}</span>
           </dt>
           <dd class="answer">{answered.answer}</dd>
