@@ -195,6 +195,20 @@ test "a correction between the reading and the ticking stops a press too, even a
   })
 }
 
+test "a phone shows all of the warning, clear of its bottom bar" {
+  set_time_limit(120s)
+  play(() => {
+    firm = with_kim()
+    mo = firm.open_briefing("Mo", "/tell")
+    mo.resize(360, 600)
+    mo.click("Ann")
+    come_back(mo, :reload, () => firm.reword(two_meters, "Kim"))
+    press(mo)
+    warning = mo.bounding_box(css(".form-error"))
+    expect warning.y + warning.height <= mo.bounding_box(css("nav")).y
+  })
+}
+
 test "one press is enough for someone who first opens the screen after a correction" {
   set_time_limit(120s)
   play(() => {

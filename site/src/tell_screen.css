@@ -13,3 +13,6 @@ label.tick { cursor: pointer }
 .tick:has(:checked) { border-color: var(--primary); background: color-mix(in srgb, var(--primary) 8%, transparent) }
 .told { color: var(--muted-foreground); background: var(--muted); border-color: transparent }
 footer button { min-height: 3rem; padding-inline: 1.25rem }
+
+/* A refusal comes above the buttons, since a phone's bottom bar could hide it below them. */
+footer { order: 1 }
