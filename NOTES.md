@@ -70,7 +70,7 @@ None.
 - Ticks come back on the same people after a reload or Back, whatever their names and crews are by then, and their crews unfold. They last until they're recorded, or the teller presses Cancel, signs out, closes the tab, or starts again by "Give this briefing".
 - If the title or words differ from those under which any tick was made, the first press records nothing, and says that the words have changed. The ticks stay, and the next press records them. Words are read out before anyone is ticked, so a press is also stopped if they changed on the open screen before a tick.
 - Someone who works here and isn't counted is drawn only if they're in an uncanceled telling, and is marked "Not counted". The writer is always drawn, without that mark. A leaver who isn't counted is drawn only as a teller, and is marked "Has left".
-- On a phone, from 360 pixels wide, each row of "Who told whom" has the whole name, with the status, marks and crew that the wide drawing gives. A person's dialog has their status and marks too. No screen scrolls sideways.
+- On a phone, from 360 pixels wide, each row of "Who told whom" has the whole name, with the status, marks and crew that the wide drawing gives. A person's dialog has their status and marks too, and the page doesn't scroll sideways.
 - A listener may confirm after their teller loses their chain, and is warned that it won't cover them. It starts to count if the teller gets back to step 2 or nearer.
 - A manager can't set anyone's password or confirm for them. They're trusted to choose the address that an invitation goes to, to rename people, and to demote or disable another manager.
 - Namesakes are told apart only by their crew.

@@ -11,6 +11,30 @@ Open http://127.0.0.1:8080, and sign in with those as the safety manager. Add a 
 
 `stet prove` checks the proofs, and `stet test --scripts` runs the tests. Those need Node 22.15 or later, Python 3.9 or later, and Chromium.
 
+## Its limits
+The owner has chosen to leave these as they are.
+
+**Tellings and the sheet**
+- A closed tab loses its ticks, with no notice. So does signing out.
+- A chain's tellings needn't be in order of time. Someone can be covered by a teller who, going by the tellings that stand, heard it after telling them.
+- The sheet dates the telling that gives someone their step, and doesn't say when they were first covered.
+- "Reopen" doesn't ask first, and forgets who was counted at the closing and their crews. Closing again counts that day's people, so an untold leaver drops off the sheet.
+- In the wide drawing, an arrow can pass behind someone else's box, and seem to come from them.
+
+**Corrected copies**
+- A copy is for just the crews that are ticked in its form, even if the original has gained one since. It starts with no due date.
+- Nothing says that a briefing was corrected. The closed original keeps the wrong words, the two sheets can have the same title, and neither sheet has the words.
+- Questions and answers stay with the original, and so leave the crew's page.
+- A second copy of the same original doesn't close the first.
+- No manager can take over another's briefing. If its writer leaves before anyone can pass it on, a corrected copy is the only way on.
+
+**People**
+- A renaming leaves no trace, apart from the name under which someone has already confirmed.
+- Namesakes on one crew look alike, and the warning before a cancellation doesn't give crews.
+- An email address can't be corrected. Withdrawing the invitation and sending another makes a new person, who has to be told again, and a closed briefing's sheet says that the first "Left the firm".
+- If an invitation's mail is refused, only the server's log says so.
+- "Bring them back" restores a manager's role without asking, and someone who has left can't be demoted.
+
 ## What's proved
 Someone is *covered* when three or fewer confirmed, uncanceled tellings of a briefing lead to them from its writer, and their *step* is the length of the shortest such chain. Someone *has to hear* an open briefing if they work here, didn't write it, and it's for their crew or the whole firm. src/meaning.stet says all that in terms of the saved rows, and the claims are written against it.
 
@@ -18,6 +42,7 @@ Someone is *covered* when three or fewer confirmed, uncanceled tellings of a bri
 - A crew's page has just the open briefings that are for that crew or the whole firm. For each, it lists exactly those on the crew who have to hear it and are uncovered, so nobody is missed. Those who could tell them are exactly the people who still work here and are at step 2 or nearer. Of those, the screen shows the ones on the crew, or else up to eight others.
 - Under each of those briefings, a crew's page has the first five of its answered questions, each with its saved answer, and counts the rest. A manager's list is drawn from all of them, and a foreman's from their own and the shared ones.
 - In that list, a question is marked "From this crew" exactly when the reader may know who asked it, and that person is on the crew today. The marked ones come first. That each group is in the order of asking is only tested.
+- An answer in that list is marked as private exactly when it isn't shared.
 - Asking or answering never changes which briefings a crew's page has, whom it lists as uncovered, or who it says could tell them.
 - The sign-off sheet has one row for each person who has to hear the briefing or is the listener in a confirmed, uncanceled telling of it, and no others. It says "Covered" exactly when they are, with their step and a shortest chain. "Had to hear it" is "Yes" exactly when they have to.
 - On the sheet, a leaver's crew is "Left the firm". Anyone else's is the one that was saved when the briefing was closed, or else today's. A covered row says when they confirmed the telling that gives them their step, which may not be the first that covered them. It has the name that they confirmed under, if that isn't today's.
@@ -53,7 +78,7 @@ Someone is *covered* when three or fewer confirmed, uncanceled tellings of a bri
 ### Where the proofs stop
 - They end at what a query returns, and for the sheet, at its rows. They don't cover the page, or writing the CSV file.
 - They start from the questions and answers as they're saved. It's only tested that those have the words that were typed, that a correction replaces the earlier answer, and that an answer is shared only when the manager says so.
-- A chain's tellings needn't be in order of time. Someone can be covered by a teller who, going by the tellings that stand, heard it after telling them.
+- A telling is recorded only if the page sends the saved words, and for just the listeners that it sends. It's only tested that those are the people who were ticked, and the words that they were ticked under.
 - They're about calls that return, so they don't rule out a panic, as on a telling whose teller has no row.
 - They take Stet's store and accounts on trust, including who the caller is and that `Staff` is a manager. That only a manager gives roles is only tested.
 - They're about accounts, and not about who holds them. A manager who invites a worker's name at an address of their own can confirm under that name. So can a worker who was given that name before confirming.
@@ -61,13 +86,16 @@ Someone is *covered* when three or fewer confirmed, uncanceled tellings of a bri
 - src/privacy.stet lists today's exports by hand. It says nothing of how long a reply takes, or of open screens refreshing when something is saved.
 
 ## What's only tested
-- The rest of what the screens show: the order of the other lists, that the Closed page misses no briefing, the counts at each step and for each crew, the other counts of questions, the crews that a briefing says it's for, whom a teller is offered, who is drawn or marked "Not counted", the arrows, the reader's own chain, what's waiting to be confirmed, the record, and the sheet's other cells. Page tests read them back.
+- The rest of what the screens show: the order of the other lists, that the Closed page misses no briefing, the counts at each step and for each crew, the other counts of questions, the crews that a briefing says it's for, whether it's overdue, whom a teller is offered, who is drawn or marked "Not counted" or "Has left", the arrows, the reader's own chain, what's waiting to be confirmed, the record, and the sheet's other cells. Page tests read them back.
 - That the parts fit together. src/coverage.tests compares the server with a plain model over random histories, which have two managers, chosen crews, moves, leavers, renamings, closings, corrected copies, denials, private and shared answers, and callers who aren't allowed.
 - That a question's words reach its asker and the managers, and everyone once it's shared. src/access.tests also looks for a leak of one on the whole server.
 - That no reply gives away an email address, and that workers, visitors and leavers are refused the managers' other routes (src/access.tests).
 - That a manager's valid changes go through, what a corrected copy's form starts with, the limit on due dates, and that someone who has left can't sign in.
 - Screens that are out of date, races, lost replies, crashes and restarts.
 - That other people's changes don't silently take away what's being typed or ticked (src/unsaved.tests).
+- That when two managers answer at once, each one's words keep their own choice of sharing (src/answering.tests).
+- That ticks come back on the same people and for the same account, and that changed words stop the first press (src/ticking.tests).
+- That names of 100 characters can be read in a phone's outline, and widen no screen that lists people (src/phone.tests).
 - That data from both earlier releases still opens. The first's confirmations show no name, and the second's briefings are for the whole firm, with closings that go by today's crews (test/old_data.py).
 - A firm of 300 with ten open briefings, 1,000 unanswered questions and 1,000 answered ones, on the built server (test/large_firm.py).
 
@@ -79,6 +107,8 @@ The app can't know that anything was really said aloud. It knows that two accoun
 Start with src/chains.stet, which is the brief's rule. src/state.stet has what's saved, src/rules.stet how it may change, and src/access.stet who may see and do what. src/coverage.stet turns steps into what the screens show. src/meaning.stet, src/privacy.stet and the files of lemmas are only for proofs. Most other files in src/ export what the screens in site/src/ call.
 
 The page uses Stet's look, data_table, zoomable, tree_view, dialog, menus, tabs and toasts. It leaves out combobox's MultiSelect for choosing listeners, since large boxes to tick are easier in gloves than typing, and show who still needs telling. It's left out for choosing crews too, since the owner asked to tick them, and a firm has few enough to show them all. The drawing is its own SVG, because tree_view can't show a second telling to the same person. A phone gets tree_view in its place.
+
+Two forms do by hand what Stet's drafts would do. A teller's ticks are kept by site/src/ticks.stet, since they have to be stored with the words and end with the tab, which drafts.Autosave outlasts. The form for an answer asks its own "Keep mine" or "Use theirs", since a draft would merge the words and the sharing separately.
 
 ## Putting it online
 Stet's pages are experimental.
