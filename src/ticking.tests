@@ -105,7 +105,8 @@ test "when a session ends during a talk, the ticks wait for that account alone" 
   next = each("di", "cy")
   play(() => {
     var firm = Firm("Mo>Di Mo>Cy")
-    tab = firm.open_briefing("Di", "/tell")
+    tab = firm.open_briefing("Di", "?tab=questions")
+    tab.click("Give this briefing")
     flip(firm, tab, "Ed")
     firm.mark_left("Di")
     wait(15s)
