@@ -3,13 +3,12 @@ import server/access_test { Customer }
 import server/request_search
 import server/scenarios { anonymous }
 import server/two_worlds
-import ./account { signed_in }
-import ./briefings { details, written }
-import ./crews { added_crew }
+import ./briefings
 import ./firm { Firm }
+import ./helpers { account_of, added_crew, details, invited, invited_manager, signed_in, written }
 import ./main { play }
 import ./network
-import ./people { Profile, account_of, invited, invited_manager }
+import ./people { Profile }
 import ./questions
 import ./tellings
 

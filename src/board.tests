@@ -1,10 +1,9 @@
 import test_tabs { css }
 import server/scenarios { becomes_true, wait }
-import ./briefings { written }
-import ./crews { added_crew }
 import ./firm { Firm, north_briefed, only }
+import ./helpers { added_crew, invited, written }
 import ./main { play }
-import ./people { invited }
+import ./people
 
 with scenarios, test_tabs
 

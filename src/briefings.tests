@@ -3,30 +3,14 @@ import tasks
 import test_tabs { css }
 import time
 import server/scenarios { TestClient, becomes_true, kill, start, wait }
-import ./account { signed_in }
 import ./board
 import ./firm { Firm }
+import ./helpers { close_as, details, due_label, invited, script_label, signed_in, written }
 import ./main { play }
 import ./people
-import ./people { invited }
 import ./reading
 import ./sign_off
 import ./tellings
-
-pub fn details(title: Str, due: Str = "") -> Details {
-  script = "Check the tag.\n\nClip on above four meters."
-  Details { wording: Wording { title, script }, due: time.Date.parse(due) }
-}
-
-pub fn written(manager: TestClient, title: Str, due: Str = "") -> Text {
-  manager.send(Server.briefings.write(none, details(title, due)))
-}
-
-// Closes it with however many are uncovered now.
-pub fn close_as(manager: TestClient, id: Str) {
-  uncovered = manager.send(Server.reading.briefing(id)).summary.tally.uncovered()
-  manager.send(Server.briefings.close(id, uncovered))
-}
 
 test "a worker can't write a briefing" with scenarios {
   play(() => {
@@ -186,9 +170,6 @@ test "closed briefings come twelve to a page" with scenarios, test_tabs {
     expect tab.texts(css(".briefing-card h2")) == ["2"] and not tab.is_visible("Older")
   })
 }
-
-const script_label = "What to say, with one point on each line"
-const due_label = "Everyone should hear it by (optional)"
 
 test "a manager writes a briefing, corrects it, closes it and reopens it"
     with scenarios, test_tabs {

@@ -3,10 +3,9 @@ import calls { Edit, Seen }
 import tasks
 import test_tabs { BrowserTab, css }
 import server/scenarios { wait }
-import ./briefings
-import ./briefings { Details, details }
-import ./crews { added_crew }
+import ./briefings { Details }
 import ./firm { Firm, north_briefed, only }
+import ./helpers { added_crew, details, due_label, script_label }
 import ./main { play }
 import ./tellings
 
@@ -145,15 +144,13 @@ test "if taking off a crew races the first telling, it's saved whole or refused"
 
 // ## The forms
 
-const due_label = "Everyone should hear it by (optional)"
-
 fn boxes(tab: BrowserTab) -> List<Text> { tab.texts(css(".crew-boxes label")) }
 fn ticked(tab: BrowserTab) -> List<Text> { boxes(tab).filter(name => tab.is_checked(name)) }
 
 fn start_writing(firm: Firm) -> BrowserTab {
   tab = firm.open("Mo", "/write")
   tab.type("Title", "Wind")
-  tab.type("What to say, with one point on each line", "Stop at 23 mph.")
+  tab.type(script_label, "Stop at 23 mph.")
   tab
 }
 

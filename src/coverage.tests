@@ -6,13 +6,13 @@ import random
 import server/scenarios
 import ./board
 import ./briefings
-import ./briefings { written }
 import ./crew_answers { CrewAnswers }
 import ./crew_cover
 import ./firm { Firm, only }
+import ./helpers { account_of, details, pick, written }
 import ./main { play }
 import ./network
-import ./people { Profile, account_of }
+import ./people { Profile }
 import ./sign_off
 import ./tellings
 
@@ -108,8 +108,6 @@ type Turn =
   | reply(number: Int, text: Text, is_shared: Bool)
 
 type Ending = confirm(caller: Text) | deny(caller: Text) | cancel(caller: Text)
-
-fn pick(edit dice: random.Rng, choices: [Text]) -> Text { choices[dice.below(choices.size)] }
 
 // Tellings are mostly confirmed, and mostly by the right person, so that chains grow.
 fn random_turn(edit dice: random.Rng, spread: Spread) -> Turn {
@@ -220,7 +218,7 @@ fn take_turn(edit firm: Firm, edit model: Model, which: Int, turn: Turn) {
 // Mo corrects a briefing, which either manager may have written, and which may be closed.
 fn correct(firm: Firm, edit model: Model, which: Int) {
   original = copy model.spreads[which]
-  id = firm.client("Mo").send(Server.briefings.write(original.id, briefings.details("Ties")))
+  id = firm.client("Mo").send(Server.briefings.write(original.id, details("Ties")))
   model.close(which)
   model.spreads.push(Spread { id, writer: "Mo" })
 }

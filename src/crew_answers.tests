@@ -1,7 +1,7 @@
 import test_tabs { BrowserTab, css }
 import server/scenarios { becomes_true }
-import ./briefings { written }
 import ./firm { Firm }
+import ./helpers { written }
 import ./main { play }
 
 with scenarios, test_tabs

@@ -1,7 +1,7 @@
 import test_tabs { BrowserTab, css }
 import server/scenarios { becomes_true }
-import ./briefings { close_as, written }
 import ./firm { Firm }
+import ./helpers { close_as, written }
 import ./main { play }
 import ./people
 

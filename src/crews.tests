@@ -1,12 +1,8 @@
 import test_tabs { css }
 import server/scenarios { TestClient }
-import ./account { signed_in }
+import ./helpers { added_crew, invited, signed_in }
 import ./main { play }
-import ./people { invited }
-
-pub fn added_crew(manager: TestClient, name: Str, site: Str = "") -> Text {
-  manager.send(Server.crews.add(Details { name, site }))
-}
+import ./people
 
 test "no two crews have the same name" with scenarios {
   play(() => {

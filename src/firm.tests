@@ -4,13 +4,13 @@ import calls { Edit, Seen }
 import csv
 import test_tabs { BrowserTab }
 import server/scenarios { TestClient }
-import ./account { signed_in }
-import ./briefings
-import ./briefings { Details, Scope, details, written }
+import ./briefings { Details, Scope }
 import ./crews
-import ./crews { added_crew }
+import ./helpers {
+  account_of, added_crew, close_as, details, invited, invited_manager, signed_in, written,
+}
 import ./network
-import ./people { Profile, account_of, invited, invited_manager }
+import ./people { Profile }
 import ./questions { Answer }
 import ./reading
 import ./sign_off
@@ -182,7 +182,7 @@ pub fn Firm.figure(self) -> Text {
   "{tally.covered()} of {tally.total()}"
 }
 
-pub fn Firm.close(self) { briefings.close_as(@client("Mo"), @briefing) }
+pub fn Firm.close(self) { close_as(@client("Mo"), @briefing) }
 pub fn Firm.reopen(self) { @client("Mo").send(Server.briefings.reopen(@briefing)) }
 
 // Returns the sheet's rows, below its headings.

@@ -1,37 +1,11 @@
 import test_tabs { css }
 import server/scenarios { TestClient, anonymous, checkpoint, wait }
 import ./account
-import ./account { mailed_code, signed_in }
-import ./crews { added_crew }
 import ./firm { Firm }
+import ./helpers { account_of, added_crew, invited, invited_manager, mailed_code, signed_in }
 import ./main { play }
 import ./people
 import ./reset
-
-// Returns someone who has accepted the manager's invitation, and their account's id.
-pub fn invited(name: Str, crew_id: Text? = none, is_foreman: Bool = false) -> (TestClient, Text) {
-  (manager, since) = (signed_in("admin"), checkpoint())
-  manager.send(Server.people.invite("{name.lower_ascii()}@example.com", Profile {
-    name,
-    crew_id,
-    is_foreman,
-  }))
-
-  anonymous().send(Server.reset.set_password(mailed_code(name, since), "a-password"))
-  (signed_in(name), account_of(manager, name).id)
-}
-
-pub fn invited_manager(name: Str) -> (TestClient, Text) {
-  (client, id) = invited(name)
-  signed_in("admin").send(Server.people.set_role(id, :manager))
-  (client, id)
-}
-
-pub fn account_of(manager: TestClient, name: Str) -> Account {
-  everyone = manager.send(Server.people.list())
-  email = "{name.lower_ascii()}@example.com"
-  copy (everyone.first_where(it => it.email.lower_ascii() == email) else panic("not listed"))
-}
 
 test "a worker can't invite, promote, move or disable anyone" with scenarios {
   play(() => {

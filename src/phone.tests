@@ -4,7 +4,6 @@ import test_tabs { BrowserTab, css }
 import server/scenarios { wait }
 import ./firm { Firm }
 import ./main { play }
-import ./people
 import ./people { Profile }
 import ./tellings
 

@@ -2,10 +2,9 @@ import calls { Seen }
 import test_tabs { css }
 import server/scenarios { becomes_true, wait }
 import ./briefings
-import ./briefings { details, written }
 import ./firm { Firm }
+import ./helpers { close_as, details, invited_manager, written }
 import ./main { play }
-import ./people { invited_manager }
 import ./tellings
 
 with scenarios, test_tabs
@@ -30,7 +29,7 @@ test "only a listener can ask, while the briefing is open, and the form is offer
         != is_listener
     }
 
-    briefings.close_as(firm.client("Mo"), firm.briefing)
+    close_as(firm.client("Mo"), firm.briefing)
     expect ask_as(firm, "Ann", "Why?") fails e and e.message == "This briefing has been closed."
   })
 }
@@ -170,7 +169,7 @@ test "every manager's board lists those briefings newest first, however they wer
     for _ in 0..2 { ask_as(firm, "Ann", "Why?") }
 
     // These fill the first page of closed briefings.
-    for number in 0..12 { briefings.close_as(mo, written(mo, "{number}")) }
+    for number in 0..12 { close_as(mo, written(mo, "{number}")) }
     firm.briefing = written(mo, "Wind")
     mo.send(
       Server.tellings.record(

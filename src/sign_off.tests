@@ -2,9 +2,9 @@ import calls { Edit }
 import test_tabs { css }
 import server/scenarios { wait }
 import ./firm { Firm, north_briefed }
+import ./helpers { account_of }
 import ./main { play }
-import ./people
-import ./people { Profile, account_of }
+import ./people { Profile }
 
 with scenarios
 

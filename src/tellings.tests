@@ -3,9 +3,9 @@ import tasks
 import test_tabs { css }
 import server/scenarios { anonymous, becomes_true, kill, start, wait }
 import ./briefings
-import ./briefings { details }
 import ./crew_cover
 import ./firm { Firm }
+import ./helpers { account_of, details }
 import ./main { play }
 import ./network
 import ./people
@@ -118,7 +118,7 @@ test "a cancellation is refused if it would uncover a namesake of someone who wa
   play(() => {
     firm = Firm("Mo>Cy Cy>Ann Cy?Bo")
     (mo, bos_telling) = (firm.client("Mo"), firm.telling("Cy", "Bo"))
-    bo = people.account_of(mo, "Bo").profile
+    bo = account_of(mo, "Bo").profile
     _ = mo.send(
       Server.people.update(firm.id("Bo"), Edit.of(bo, people.Profile { ..bo, name: "Ann" }))
     )

@@ -2,9 +2,9 @@
 import random
 import test_tabs { BrowserTab, css }
 import server/scenarios { wait }
-import ./account { sign_in_by_form }
-import ./briefings { Wording, written }
+import ./briefings { Wording }
 import ./firm { Firm }
+import ./helpers { pick, sign_in_by_form, written }
 import ./main { play }
 
 with scenarios, test_tabs
@@ -230,8 +230,6 @@ const workers: List<Text> = ["Ann", "Bo", "Di", "Ed"]
 data Model { ticked: List<Text> = [], left: List<Text> = [] }
 
 fn Model.listeners(self) -> List<Text> { @ticked.filter(it => not @left.has(it)) }
-
-fn pick(edit dice: random.Rng, choices: [Text]) -> Text { choices[dice.below(choices.size)] }
 
 fn flip_any(firm: Firm, tab: BrowserTab, edit model: Model, edit dice: random.Rng) {
   name = pick(edit dice, workers.filter(it => not model.left.has(it)))

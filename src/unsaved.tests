@@ -3,11 +3,10 @@ import calls { Edit }
 import test_tabs { BrowserTab }
 import server/scenarios { wait }
 import ./briefings
-import ./briefings { close_as, details }
 import ./firm { Firm }
+import ./helpers { account_of, close_as, details, script_label, written }
 import ./main { play }
-import ./people
-import ./people { Profile, account_of }
+import ./people { Profile }
 import ./questions
 
 with scenarios, test_tabs
@@ -63,8 +62,8 @@ type Form = title | script | correction | question | answer | profile | crew
 fn open(edit firm: Firm, form: Form) -> (BrowserTab, Text) {
   match form {
     :title | :script => {
-      firm.briefing = briefings.written(firm.client("Mo"), "Ties")  // Its words aren't fixed yet.
-      label = if form is :title { "Title" } else { "What to say, with one point on each line" }
+      firm.briefing = written(firm.client("Mo"), "Ties")  // Its words aren't fixed yet.
+      label = if form is :title { "Title" } else { script_label }
       (firm.open_briefing("Mo", "/edit"), label)
     }
     :correction => (firm.open("Mo", "/write?from={firm.briefing}"), "Title")
