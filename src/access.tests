@@ -1,4 +1,4 @@
-import calls { Edit, Seen }
+import calls { Seen }
 import server/access_test { Customer }
 import server/request_search
 import server/scenarios { anonymous }
@@ -55,7 +55,7 @@ test "nobody but its asker and the managers can tell what a question says" with 
       () => ann.post_call(Server.questions.ask(firm.briefing, "Is Fay wrong?")),
     )
 
-    firm.client("Fay").send(Server.tellings.deny(firm.telling("Ann", "Fay")))
+    firm.deny("Fay", firm.telling("Ann", "Fay"))
   })
 }
 
@@ -72,7 +72,7 @@ test "no reply shows that a private question was asked at all" with scenarios {
     )
 
     firm.tell("Ann?Fay")
-    firm.client("Fay").send(Server.tellings.deny(firm.telling("Ann", "Fay")))
+    firm.deny("Fay", firm.telling("Ann", "Fay"))
   })
 }
 

@@ -1,9 +1,8 @@
 import test_tabs { css }
 import server/scenarios { becomes_true, wait }
 import ./firm { Firm, north_briefed, only }
-import ./helpers { added_crew, invited, written }
+import ./helpers { invited }
 import ./main { play }
-import ./people
 
 with scenarios, test_tabs
 
@@ -18,9 +17,9 @@ test "each briefing shows how many stand where, newest first" {
     // Di was told by Cy, who has since lost their chain. Ed has left, and isn't counted.
     var firm = Firm("Mo>Fay Mo>Ann Ann>Bo Mo>Cy Cy>Di Mo>Ed Bo?Cy")
     firm.cancel("Mo", firm.telling("Mo", "Cy"))
-    firm.client("Mo").send(Server.people.mark_left(firm.id("Ed")))
+    firm.mark_left("Ed")
     firm.hire("Gus", none)
-    _ = written(firm.client("Mo"), "Wind")
+    _ = firm.write("Wind")
 
     tab = firm.open("Bo", "/")
     expect tab.texts(css(".briefing-card h2")) == ["Wind", "Ties"]
@@ -82,7 +81,7 @@ test "a briefing falls due, and then overdue, on a screen that's left open overn
   set_time_limit(120s)
   play(() => {
     firm = Firm()
-    for due in ["2027-03-02", "2027-03-01"] { _ = written(firm.client("Mo"), "Wind", due) }
+    for due in ["2027-03-02", "2027-03-01"] { _ = firm.write("Wind", due) }
     tab = firm.open("Ann", "/")
     expect tab.texts(css(".briefing-card .badge")) == ["Due today", "Due Mar 2"]
     wait(16h)
@@ -93,8 +92,8 @@ test "a briefing falls due, and then overdue, on a screen that's left open overn
 test "a briefing that counts nobody isn't overdue, until it counts someone who is uncovered" {
   play(() => {
     var firm = Firm()
-    east = added_crew(firm.client("Mo"), "East", "")
-    firm.briefing = written(firm.client("Mo"), "Ties", due: "2027-03-02")
+    east = firm.add_crew("East")
+    firm.briefing = firm.write("Ties", due: "2027-03-02")
     firm.choose(only([east]))
     wait(96h)
     tab = firm.open_briefing("Mo", "?tab=questions")
@@ -123,9 +122,9 @@ test "on every screen, a briefing is overdue just when its day is past and someo
   (east, due_day) = (each(East.all), each(4, 5, 6))
   play(() => {
     var firm = Firm()
-    crew_id = added_crew(firm.client("Mo"), "East", "")
+    crew_id = firm.add_crew("East")
     firm.close()
-    firm.briefing = written(firm.client("Mo"), "Ties", due: "2027-03-0{due_day}")
+    firm.briefing = firm.write("Ties", due: "2027-03-0{due_day}")
     firm.choose(only([crew_id]))
     if east is not :nobody { firm.move("Bo", crew_id) }
     match east {
@@ -156,7 +155,7 @@ test "briefings for other crews come last, unless the board is a manager's" {
       expect tab.texts(css(".mine")) == [no_need]
     }
 
-    firm.briefing = written(firm.client("Mo"), "Wind")
+    firm.briefing = firm.write("Wind")
     firm.choose(only([firm.south]))
     headings = css("main h2")
     expect firm.open("Fay", "/").texts(headings) == ["Ties", "For other crews", "Wind"]

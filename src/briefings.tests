@@ -2,14 +2,12 @@ import calls { Seen }
 import tasks
 import test_tabs { css }
 import time
-import server/scenarios { TestClient, becomes_true, kill, start, wait }
+import server/scenarios { becomes_true, kill, start, wait }
 import ./board
 import ./firm { Firm }
 import ./helpers { close_as, details, due_label, invited, script_label, signed_in, written }
 import ./main { play }
-import ./people
 import ./reading
-import ./sign_off
 import ./tellings
 
 test "a worker can't write a briefing" with scenarios {
@@ -75,24 +73,18 @@ test "words can't change once someone has been told, but an overdue date can sta
     with scenarios {
   play(() => {
     var firm = Firm()
-    (mo, before) = (firm.client("Mo"), details("Ties", due: "2027-03-01"))
-    firm.briefing = written(mo, "Ties", due: "2027-03-01")
+    firm.briefing = firm.write("Ties", due: "2027-03-01")
     firm.tell("Mo?Ann")
     wait(72h)
-    rewording = Edit.of(before, details("Wind", due: "2027-03-01"))
-    expect mo.send(Server.briefings.update(firm.briefing, rewording)) fails e
-      and e.message.contains("they can't change")
-    for due in ["2027-03-01", "2027-03-09"] {
-      _ = mo.send(Server.briefings.update(firm.briefing, Edit.of(before, details("Ties", due))))
-    }
+    expect firm.reword(details("Wind").wording) fails e and e.message.contains("they can't change")
+    for due in ["2027-03-01", "2027-03-09"] { firm.set_due(due) }
   })
 }
 
 test "a telling of words that have since been corrected is refused" with scenarios {
   play(() => {
     firm = Firm()
-    rewording = Edit.of(details("Ties"), details("Wind"))
-    _ = firm.client("Mo").send(Server.briefings.update(firm.briefing, rewording))
+    firm.reword(details("Wind").wording)
     expect firm.record("Mo", "Ann") fails e and e.message.contains("just been corrected")
   })
 }
@@ -100,8 +92,8 @@ test "a telling of words that have since been corrected is refused" with scenari
 test "a closed briefing takes no tellings, confirmations or cancellations" with scenarios {
   play(() => {
     firm = Firm("Mo>Ann Mo?Bo Mo>Cy")
-    expect close_as(firm.client("Fay"), firm.briefing) fails e and e.kind is :forbidden
-    close_as(firm.client("Mo"), firm.briefing)
+    expect firm.close(manager: "Fay") fails e and e.kind is :forbidden
+    firm.close()
     refusal = "This briefing has been closed."
     expect firm.record("Ann", "Di") fails e and e.message == refusal
     expect firm.confirm("Bo", firm.telling("Mo", "Bo")) fails e and e.message == refusal
@@ -114,15 +106,14 @@ test "a closed briefing's figures hold as people come and go, until it's reopene
     with scenarios, test_tabs {
   play(() => {
     var firm = Firm("Mo>Ann Mo>Bo")
-    mo = firm.client("Mo")
-    close_as(mo, firm.briefing)
-    mo.send(Server.people.mark_left(firm.id("Ann")))
+    firm.close()
+    firm.mark_left("Ann")
     for name in ["Gus", "Hal"] { firm.hire(name, firm.north) }
-    close_as(mo, firm.briefing)
+    firm.close()
     tab = firm.open("Mo", "/closed")
     expect tab.is_visible("2 of 6 covered")
 
-    mo.send(Server.briefings.reopen(firm.briefing))
+    firm.reopen()
     tab.click("Briefings")
     expect tab.is_visible("1 of 7 covered")
   })
@@ -258,8 +249,7 @@ test "a briefing closes just if no more are uncovered than the manager was told"
   (change, is_late) = (each(Meanwhile.all), each(false, true))
   play(() => {
     var firm = Firm("Mo>Fay Fay>Ann Mo?Bo Mo>Cy")
-    mo = firm.client("Mo")
-    mo.send(Server.people.mark_left(firm.id("Ed")))
+    firm.mark_left("Ed")
     tab = firm.open_briefing("Mo", "?tab=questions")  // The drawing would need Chromium.
     tab.click("Close briefing")
     expect tab.has_text(css("dialog"), "2 people are uncovered.")
@@ -273,7 +263,7 @@ test "a briefing closes just if no more are uncovered than the manager was told"
       :is_hired => firm.hire("Gus", none)
       :comes_back => firm.bring_back("Ed")
       :confirms => firm.tell("Mo>Bo")
-      :leaves => mo.send(Server.people.mark_left(firm.id("Di")))
+      :leaves => firm.mark_left("Di")
       :swaps_places => {
         firm.tell("Mo>Bo")
         firm.cancel("Cy", firm.telling("Mo", "Cy"))
@@ -282,8 +272,7 @@ test "a briefing closes just if no more are uncovered than the manager was told"
 
     wait(15s)
     if not is_late { tab.click("Close it") }
-    sheet = mo.send(Server.sign_off.sheet(firm.briefing))
-    expect is_open(firm) == (sheet.lines().count(row => row.contains("Not covered")) > 2)
+    expect is_open(firm) == (firm.sheet().count(row => row[3].starts_with("Not covered")) > 2)
   })
 }
 
@@ -348,7 +337,8 @@ test "saving a corrected copy closes the original, unless the copy is refused"
     original = replace(edit firm.briefing, gus_board.briefings[0].id)
     expect firm.record("Fay", "Gus") fails e and e.message.contains("you aren't covered")
 
-    firm.client("Mo").send(Server.briefings.reopen(original))
+    firm.briefing = original
+    firm.reopen()
     expect becomes_true(
       15s,
       () => tab.texts(css(".figure")) == ["0 of 4 covered", "3 of 4 covered"],

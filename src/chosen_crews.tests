@@ -5,7 +5,7 @@ import test_tabs { BrowserTab, css }
 import server/scenarios { wait }
 import ./briefings { Details }
 import ./firm { Firm, north_briefed, only }
-import ./helpers { added_crew, details, due_label, script_label }
+import ./helpers { details, due_label, script_label }
 import ./main { play }
 import ./tellings
 
@@ -59,8 +59,7 @@ test "the warning before closing counts only the chosen crews" {
 test "a copy that's for no crew, or for one that's gone, is refused and closes nothing" {
   play(() => {
     firm = Firm()
-    mo = firm.client("Mo")
-    east = added_crew(mo, "East")
+    east = firm.add_crew("East")
     firm.choose(only([firm.north, east]))
     firm.remove_crew(east)
     for (scope, message) in [
@@ -69,7 +68,7 @@ test "a copy that's for no crew, or for one that's gone, is refused and closes n
       (only(["missing"]), "A crew that has been removed can't be chosen."),
     ] {
       copying = Server.briefings.write(firm.briefing, Details { ..details("Ties"), scope })
-      expect mo.send(copying) fails e and e.message == message
+      expect firm.client("Mo").send(copying) fails e and e.message == message
     }
 
     firm.tell("Mo>Ann")
@@ -89,7 +88,7 @@ test "the choice is free until a telling is recorded, and then only grows, even 
     }
 
     firm.tell("Mo?Fay")
-    firm.client("Fay").send(Server.tellings.deny(firm.telling("Mo", "Fay")))
+    firm.deny("Fay", firm.telling("Mo", "Fay"))
     expect firm.choose(only([firm.south])) fails e and e.message == cannot_shrink
     firm.choose(only([firm.north, firm.south]))
     expect firm.figure() == "0 of 6"
@@ -169,7 +168,7 @@ test "a manager ticks crews, and can untick one that's removed meanwhile" {
   set_time_limit(120s)
   play(() => {
     firm = Firm()
-    (east, _) = (added_crew(firm.client("Mo"), "East"), added_crew(firm.client("Mo"), "depot"))
+    (east, _) = (firm.add_crew("East"), firm.add_crew("depot"))
     tab = start_writing(firm)
     tab.click("Chosen crews")
     tab.click("Put it on the board")
@@ -229,12 +228,12 @@ test "a removed crew stays on its briefing, isn't its namesake, and is left out 
   set_time_limit(120s)
   play(() => {
     firm = Firm.for_north()
-    east = added_crew(firm.client("Mo"), "East")
+    east = firm.add_crew("East")
     firm.choose(only([firm.north, east]))
     firm.tell(north_briefed)
     firm.remove_crew(east)
     firm.rename_crew(firm.north, "Mill Lane")
-    firm.move("Hal", added_crew(firm.client("Mo"), "East"))
+    firm.move("Hal", firm.add_crew("East"))
 
     tab = firm.open_briefing("Mo", "/edit")
     expect boxes(tab) == ["East", "East (removed)", "Mill Lane", "South"]
@@ -258,7 +257,7 @@ test "a removed crew stays on its briefing, isn't its namesake, and is left out 
 test "a copy whose crews have all been removed doesn't turn into one for the whole firm" {
   play(() => {
     firm = Firm()
-    east = added_crew(firm.client("Mo"), "East")
+    east = firm.add_crew("East")
     firm.choose(only([east]))
     firm.remove_crew(east)
     tab = firm.open("Mo", "/write?from={firm.briefing}")

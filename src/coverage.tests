@@ -1,7 +1,7 @@
 // Plays random histories on the real server, and compares all that it says with a slow model that's
 // written from the brief and NOTES.md alone. Mo and Max are managers, and each has written a
 // briefing.
-import calls { CallError, Edit }
+import calls { CallError }
 import random
 import server/scenarios
 import ./board
@@ -9,12 +9,11 @@ import ./briefings
 import ./crew_answers { CrewAnswers }
 import ./crew_cover
 import ./firm { Firm, only }
-import ./helpers { account_of, details, pick, written }
+import ./helpers { pick }
 import ./main { play }
 import ./network
 import ./people { Profile }
 import ./sign_off
-import ./tellings
 
 // Gus is hired partway through.
 const names: List<Text> = ["Ann", "Bo", "Cy", "Di", "Ed", "Fay", "Gus", "Max", "Mo"]
@@ -147,7 +146,7 @@ fn random_turn(edit dice: random.Rng, spread: Spread) -> Turn {
 }
 
 fn take_turn(edit firm: Firm, edit model: Model, which: Int, turn: Turn) {
-  (mo, spread) = (firm.client("Mo"), copy model.spreads[which])
+  spread = copy model.spreads[which]
   firm.briefing = spread.id
   match turn {
     :pass_on(teller, listener, ending) => {
@@ -160,14 +159,14 @@ fn take_turn(edit firm: Firm, edit model: Model, which: Int, turn: Turn) {
     }
     :close_or_reopen => {
       closer = if model.crews.has("Max") { "Max" } else { "Mo" }
-      manager = firm.client(closer)
       if spread.is_open() {
+        manager = firm.client(closer)
         uncovered = model.audience(spread).count(it => spread.distance(it) is none)
         expect not is_accepted(() => manager.send(Server.briefings.close(spread.id, uncovered - 1)))
         manager.send(Server.briefings.close(spread.id, uncovered))
         model.close(which)
       } else {
-        manager.send(Server.briefings.reopen(spread.id))
+        firm.reopen(manager: closer)
         model.spreads[which].closed_with = none
       }
     }
@@ -181,7 +180,7 @@ fn take_turn(edit firm: Firm, edit model: Model, which: Int, turn: Turn) {
       if is_allowed { model.spreads[which] = wanted }
     }
     :come_or_go(name) => if model.crews.swap_remove(name) is not none {
-      mo.send(Server.people.mark_left(firm.id(name)))
+      firm.mark_left(name)
       model.leavers.add(name)
       _ = model.foremen.swap_remove(name)
     } else {
@@ -189,9 +188,7 @@ fn take_turn(edit firm: Firm, edit model: Model, which: Int, turn: Turn) {
       model.crews[name] = "No crew"
     }
     :move(name, crew) => if model.crews.has(name) and name != "Mo" {
-      moved = Profile { name: model.full_name(name), crew_id: crew_id(firm, crew) }
-      moving = Edit.of(account_of(mo, name).profile, moved)
-      _ = mo.send(Server.people.update(firm.id(name), moving))
+      firm.edit_profile(name, was => Profile { name: was.name, crew_id: crew_id(firm, crew) })
       model.crews[name] = crew
       _ = model.foremen.swap_remove(name)
     }
@@ -218,7 +215,7 @@ fn take_turn(edit firm: Firm, edit model: Model, which: Int, turn: Turn) {
 // Mo corrects a briefing, which either manager may have written, and which may be closed.
 fn correct(firm: Firm, edit model: Model, which: Int) {
   original = copy model.spreads[which]
-  id = firm.client("Mo").send(Server.briefings.write(original.id, details("Ties")))
+  id = firm.write_copy(original.id)
   model.close(which)
   model.spreads.push(Spread { id, writer: "Mo" })
 }
@@ -281,14 +278,13 @@ fn answer(firm: Firm, edit model: Model, which: Int, teller: Str, listener: Str,
     }
     :deny(_) => {
       is_allowed = is_listener and not was_confirmed and before.is_open()
-      expect is_accepted(() => firm.client(caller).send(Server.tellings.deny(id))) == is_allowed
+      expect is_accepted(() => firm.deny(caller, id)) == is_allowed
       if is_allowed { model.spreads[which] = after }
     }
     :cancel(_) => {
       losers =
         model.present().filter(it => before.distance(it) is not none and after.distance(it) is none)
-      expect firm.client("Mo").send(Server.tellings.impact(id)).uncovered.map(it => it.name)
-        == losers.map(it => model.full_name(it))
+      expect firm.impact(id).uncovered.map(it => it.name) == losers.map(it => model.full_name(it))
       is_allowed = before.is_open()
         and model.crews.has(caller)
         and (caller == teller or caller == listener or caller is "Mo" | "Max")
@@ -446,11 +442,10 @@ fn expect_same_answers(shown: CrewAnswers, spread: Spread, on_crew: [Text], read
 // as many answers as fit on a crew's page.
 fn set_up(has_chosen_crews: Bool) -> (Firm, Model) {
   var firm = Firm()
-  firm.hire("Max", none)
-  firm.client("Mo").send(Server.people.set_role(firm.id("Max"), :manager))
+  firm.hire_manager("Max")
   var spreads: List<Spread> = [
     Spread { id: firm.briefing, writer: "Mo" },
-    Spread { id: written(firm.client("Max"), "Ties"), writer: "Max" },
+    Spread { id: firm.write("Ties", manager: "Max"), writer: "Max" },
   ]
 
   for which, edit spread in spreads {

@@ -1,7 +1,6 @@
 import test_tabs { BrowserTab, css }
 import server/scenarios { becomes_true }
 import ./firm { Firm }
-import ./helpers { written }
 import ./main { play }
 
 with scenarios, test_tabs
@@ -71,7 +70,7 @@ test "only the latest answer is listed, and only under its own briefing" {
     expect becomes_true(15s, () => answers_on(fay) == ["Stop work."])
     expect questions_on(fay) == ["What about rain?"]
 
-    _ = written(firm.client("Mo"), "Wind")
+    _ = firm.write("Wind")
     expect becomes_true(15s, () => fay.texts(css("article h2")) == ["Wind", "Ties"])
     expect fay.texts(css("article")).map(card => card.contains(heading)) == [false, true]
   })

@@ -1,9 +1,7 @@
 import test_tabs { BrowserTab, css }
 import server/scenarios { becomes_true }
 import ./firm { Firm }
-import ./helpers { close_as, written }
 import ./main { play }
-import ./people
 
 with scenarios, test_tabs
 
@@ -32,7 +30,7 @@ test "if nobody on the crew can pass it on, others are suggested, but not anyone
   play(() => {
     firm = Firm("Mo>Ann Mo>Bo Bo>Fay Mo>Cy Cy>Di")
     firm.cancel("Mo", firm.telling("Mo", "Cy"))
-    firm.client("Mo").send(Server.people.mark_left(firm.id("Ann")))
+    firm.mark_left("Ann")
     tab = firm.open("Cy", "/crews/{firm.south}")
     expect tab.texts(css(".gaps b")) == ["Cy", "Di", "Ed"]
     expect tab.texts(css(".gaps li > .tag")) == ["Not told", "Chain broken", "Not told"]
@@ -62,7 +60,7 @@ test "a briefing that the whole crew has heard comes last, even if it's the newe
   play(() => {
     var firm = Firm()
     ties = copy firm.briefing
-    firm.briefing = written(firm.client("Mo"), "Ties")
+    firm.briefing = firm.write("Ties")
     firm.tell("Mo>Fay Mo>Ann Mo>Bo")
     shown = firm.client("Fay").send(Server.crew_cover.show(firm.north))
     expect shown.briefings.map(it => it.id) == [ties, firm.briefing]
@@ -84,15 +82,15 @@ test "a crew's page is for its own foreman and the managers" {
 
 test "a manager sees how many on each crew are missing any open briefing" {
   play(() => {
-    firm = Firm("Mo>Fay Mo>Ann Mo>Bo Mo>Cy")
+    var firm = Firm("Mo>Fay Mo>Ann Mo>Bo Mo>Cy")
     tab = firm.open("Mo", "/crews")
     expect tab.texts(css(".crews .badge")) == ["All covered", "2 uncovered"]
 
-    wind = written(firm.client("Mo"), "Wind")
+    firm.briefing = firm.write("Wind")
     tab.reload()
     expect tab.texts(css(".crews .badge")) == ["3 uncovered", "3 uncovered"]
 
-    close_as(firm.client("Mo"), wind)
+    firm.close()
     tab.click("North")
     expect tab.texts(css("article h2")) == ["Ties"] and tab.is_visible("Everyone covered")
   })

@@ -1,5 +1,5 @@
 import test_tabs { css }
-import server/scenarios { TestClient }
+import server/scenarios
 import ./helpers { added_crew, invited, signed_in }
 import ./main { play }
 import ./people

@@ -1,8 +1,12 @@
 // A small firm for scenes. Mo is the manager. Fay is foreman of North, with Ann and Bo, and Cy is
 // foreman of South, with Di and Ed. Mo has written a briefing called Ties.
+//
+// A scene changes the firm by these methods. It only writes out a call if that call is what it
+// tests, as in a race, or with arguments that no method would send.
 import calls { Edit, Seen }
 import csv
 import test_tabs { BrowserTab }
+import time
 import server/scenarios { TestClient }
 import ./briefings { Details, Scope }
 import ./crews
@@ -71,7 +75,9 @@ pub fn Firm.hire(edit self, name: Str, crew_id: Text?, is_foreman: Bool = false)
 
 pub fn Firm.hire_manager(edit self, name: Str) { @people[name] = invited_manager(name) }
 
-pub fn Firm.mark_left(self, name: Str) { @client("Mo").send(Server.people.mark_left(@id(name))) }
+pub fn Firm.mark_left(self, name: Str, manager: Str = "Mo") {
+  @client(manager).send(Server.people.mark_left(@id(name)))
+}
 
 // Other methods still know them by the name that they were hired under.
 pub fn Firm.rename(self, name: Str, new_name: Str) {
@@ -82,12 +88,14 @@ pub fn Firm.move(self, name: Str, crew_id: Text?) {
   @edit_profile(name, was => Profile { ..was, crew_id })
 }
 
-fn Firm.edit_profile(self, name: Str, edited: fn(Profile) -> Profile) {
+pub fn Firm.edit_profile(self, name: Str, edited: fn(Profile) -> Profile) {
   mo = @client("Mo")
   was = mo.send(Server.people.list()).first_where(it => it.id == @id(name))?.profile
     else panic("{name} isn't listed")
   _ = mo.send(Server.people.update(@id(name), Edit.of(was, edited(was))))
 }
+
+pub fn Firm.add_crew(self, name: Str) -> Text { added_crew(@client("Mo"), name) }
 
 pub fn Firm.rename_crew(self, id: Str, name: Str) {
   was = @crew_details(id)
@@ -132,26 +140,37 @@ pub fn Firm.tell(self, tellings: Str) {
   }
 }
 
-pub fn Firm.record(self, teller: Str, listener: Str) {
-  said = Seen.of(details("Ties").wording)
+// The teller has read out the words that a briefing of this title is written with.
+pub fn Firm.record(self, teller: Str, listener: Str, title: Str = "Ties") {
+  said = Seen.of(details(title).wording)
   @client(teller).send(Server.tellings.record(@briefing, said, Set.of([@id(listener)])))
 }
 
 pub fn Firm.confirm(self, name: Str, id: Str) { @client(name).send(Server.tellings.confirm(id)) }
 
+pub fn Firm.deny(self, name: Str, id: Str) { @client(name).send(Server.tellings.deny(id)) }
+
+// Returns the warning that comes before a telling is canceled.
+pub fn Firm.impact(self, id: Str) -> tellings.Impact {
+  @client("Mo").send(Server.tellings.impact(id))
+}
+
 pub fn Firm.cancel(self, name: Str, id: Str) {
-  impact = @client("Mo").send(Server.tellings.impact(id))
-  @client(name).send(Server.tellings.cancel(Seen.of(impact)))
+  @client(name).send(Server.tellings.cancel(Seen.of(@impact(id))))
 }
 
 pub fn Firm.ask(self, name: Str, question: Str) {
   @client(name).send(Server.questions.ask(@briefing, question))
 }
 
-// Returns the question that has these words.
+pub fn Firm.questions_seen_by(self, name: Str) -> questions.Questions {
+  @client(name).send(Server.questions.list(@briefing))
+}
+
+// Returns the first question that has these words.
 pub fn Firm.asked(self, question: Str) -> questions.Asked {
-  listed = @client("Mo").send(Server.questions.list(@briefing))
-  listed.asked.first_where(it => it.text == question) else panic("nobody has asked that")
+  @questions_seen_by("Mo").asked.first_where(it => it.text == question)
+    else panic("nobody has asked that")
 }
 
 // A manager answers that question, or corrects its answer.
@@ -161,19 +180,33 @@ pub fn Firm.answer(self, question: Str, text: Str, is_shared: Bool, manager: Str
   _ = @client(manager).send(Server.questions.answer(@briefing, asked.id, change))
 }
 
+// Returns the new briefing's id. The methods go on being about `briefing`.
+pub fn Firm.write(self, title: Str, due: Str = "", manager: Str = "Mo") -> Text {
+  written(@client(manager), title, due)
+}
+
+// Mo saves a corrected copy, which is called Ties. Returns its id.
+pub fn Firm.write_copy(self, original_id: Text) -> Text {
+  @client("Mo").send(Server.briefings.write(original_id, details("Ties")))
+}
+
 pub fn Firm.details(self) -> Details {
   @client("Mo").send(Server.briefings.to_edit(@briefing)).details
 }
 
-pub fn Firm.choose(self, scope: Scope) {
-  was = @details()
-  _ = @client("Mo").send(Server.briefings.update(@briefing, Edit.of(was, Details { ..was, scope })))
+pub fn Firm.choose(self, scope: Scope) { @edit_details("Mo", was => Details { ..was, scope }) }
+
+pub fn Firm.reword(self, wording: briefings.Wording, manager: Str = "Mo") {
+  @edit_details(manager, was => Details { ..was, wording })
 }
 
-pub fn Firm.reword(self, wording: briefings.Wording, manager: Str) {
+pub fn Firm.set_due(self, due: Str) {
+  @edit_details("Mo", was => Details { ..was, due: time.Date.parse(due) })
+}
+
+fn Firm.edit_details(self, manager: Str, edited: fn(Details) -> Details) {
   was = @details()
-  change = Edit.of(was, Details { ..was, wording })
-  _ = @client(manager).send(Server.briefings.update(@briefing, change))
+  _ = @client(manager).send(Server.briefings.update(@briefing, Edit.of(was, edited(was))))
 }
 
 // Returns how many are covered, as in "2 of 3".
@@ -182,8 +215,11 @@ pub fn Firm.figure(self) -> Text {
   "{tally.covered()} of {tally.total()}"
 }
 
-pub fn Firm.close(self) { close_as(@client("Mo"), @briefing) }
-pub fn Firm.reopen(self) { @client("Mo").send(Server.briefings.reopen(@briefing)) }
+pub fn Firm.close(self, manager: Str = "Mo") { close_as(@client(manager), @briefing) }
+
+pub fn Firm.reopen(self, manager: Str = "Mo") {
+  @client(manager).send(Server.briefings.reopen(@briefing))
+}
 
 // Returns the sheet's rows, below its headings.
 pub fn Firm.sheet(self) -> List<List<Text>> {

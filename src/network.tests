@@ -2,7 +2,6 @@ import test_tabs { BrowserTab, css }
 import server/scenarios
 import ./firm { Firm }
 import ./main { play }
-import ./people
 
 with scenarios, test_tabs
 
@@ -59,10 +58,7 @@ test "a telling is canceled from the drawing, and those who lose their chain mov
 test "a chain still runs through someone who has left" {
   play(() => {
     firm = Firm("Mo>Ann Mo>Ed Ann>Bo")
-    for name in ["Ann", "Ed"] {
-      firm.client("Mo").send(Server.people.mark_left(firm.id(name)))
-    }
-
+    for name in ["Ann", "Ed"] { firm.mark_left(name) }
     tab = firm.open_briefing("Bo")
     expect tab.texts(css(".map .name")) == ["Mo", "Ann", "Bo"]
     expect tab.texts(css(".map .note")) == ["Wrote the briefing", "Has left", "North"]

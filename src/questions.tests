@@ -1,21 +1,9 @@
-import calls { Seen }
 import test_tabs { css }
 import server/scenarios { becomes_true, wait }
-import ./briefings
 import ./firm { Firm }
-import ./helpers { close_as, details, invited_manager, written }
 import ./main { play }
-import ./tellings
 
 with scenarios, test_tabs
-
-fn ask_as(firm: Firm, name: Str, text: Str) {
-  firm.client(name).send(Server.questions.ask(firm.briefing, text))
-}
-
-fn seen_by(firm: Firm, name: Str) -> Questions {
-  firm.client(name).send(Server.questions.list(firm.briefing))
-}
 
 test "only a listener can ask, while the briefing is open, and the form is offered to just them" {
   play(() => {
@@ -23,42 +11,38 @@ test "only a listener can ask, while the briefing is open, and the form is offer
     firm.cancel("Mo", firm.telling("Mo", "Cy"))
     for name in ["Ann", "Bo", "Cy", "Di"] {
       is_listener = name is "Ann" | "Bo"
-      expect seen_by(firm, name).may_ask == is_listener
-      expect (ask_as(firm, name, "Why?") fails e
-          and e.message.contains("once someone has told you"))
+      expect firm.questions_seen_by(name).may_ask == is_listener
+      expect (firm.ask(name, "Why?") fails e and e.message.contains("once someone has told you"))
         != is_listener
     }
 
-    close_as(firm.client("Mo"), firm.briefing)
-    expect ask_as(firm, "Ann", "Why?") fails e and e.message == "This briefing has been closed."
+    firm.close()
+    expect firm.ask("Ann", "Why?") fails e and e.message == "This briefing has been closed."
   })
 }
 
 test "only a manager can answer, and another's answer isn't overwritten" {
   play(() => {
-    firm = Firm("Mo>Ann")
-    ask_as(firm, "Ann", "Why?")
-    id = copy seen_by(firm, "Ann").asked[0].id
-    first = Edit.of(none, some(Answer { text: "Wind.", is_shared: true }))
-    answering = Server.questions.answer(firm.briefing, id, first)
+    var firm = Firm("Mo>Ann")
+    firm.hire_manager("Max")
+    firm.ask("Ann", "Why?")
     for name in ["Ann", "Fay"] {
-      expect firm.client(name).send(answering) fails e and e.kind is :forbidden
+      expect firm.answer("Why?", "Wind.", is_shared: true, manager: name) fails e
+        and e.kind is :forbidden
     }
 
-    _ = firm.client("Mo").send(answering)
+    firm.answer("Why?", "Wind.", is_shared: true)
     late = Edit.of(none, some(Answer { text: "Ice.", is_shared: false }))
-    expect invited_manager("Max").0.send(Server.questions.answer(firm.briefing, id, late)) fails e
-      and e.code == "changed_elsewhere"
+    answering = Server.questions.answer(firm.briefing, firm.asked("Why?").id, late)
+    expect firm.client("Max").send(answering) fails e and e.code == "changed_elsewhere"
   })
 }
 
 test "the board counts what a manager has to answer, and each asker's own answers" {
   play(() => {
     firm = Firm("Mo>Ann Mo>Bo")
-    for name in ["Ann", "Ann", "Bo"] { ask_as(firm, name, "Why?") }
-    sharing = Edit.of(none, some(Answer { text: "Wind.", is_shared: true }))
-    id = copy seen_by(firm, "Ann").asked[0].id
-    _ = firm.client("Mo").send(Server.questions.answer(firm.briefing, id, sharing))
+    for name in ["Ann", "Ann", "Bo"] { firm.ask(name, "Why?") }
+    firm.answer("Why?", "Wind.", is_shared: true)
     expect firm.open("Mo", "/").texts(css(".news")) == ["2 questions to answer"]
     expect firm.open("Ann", "/").texts(css(".news")) == ["1 answer for you"]
     expect firm.open("Bo", "/").texts(css(".news")).is_empty()
@@ -68,19 +52,17 @@ test "the board counts what a manager has to answer, and each asker's own answer
 test "the unanswered come first, a shared answer is listed once, and it can be unshared" {
   play(() => {
     firm = Firm("Mo>Ann Mo>Bo")
-    for text in ["Why?", "When?"] { ask_as(firm, "Ann", text) }
-    (mo, id) = (firm.client("Mo"), copy seen_by(firm, "Ann").asked[0].id)
-    shared = Answer { text: "Wind.", is_shared: true }
-    _ = mo.send(Server.questions.answer(firm.briefing, id, Edit.of(none, some(shared))))
+    for text in ["Why?", "When?"] { firm.ask("Ann", text) }
+    firm.answer("Why?", "Wind.", is_shared: true)
     for name in ["Ann", "Mo"] {
-      seen = seen_by(firm, name)
+      seen = firm.questions_seen_by(name)
       expect seen.asked.map(it => it.text) == ["When?", "Why?"] and seen.shared.is_empty()
     }
 
-    expect seen_by(firm, "Bo").shared == [SharedAnswer { question: "Why?", answer: "Wind." }]
-    unsharing = Edit.of(some(shared), some(Answer { ..shared, is_shared: false }))
-    _ = mo.send(Server.questions.answer(firm.briefing, id, unsharing))
-    expect seen_by(firm, "Bo") == Questions { asked: [], shared: [], may_ask: true }
+    expect firm.questions_seen_by("Bo").shared
+      == [SharedAnswer { question: "Why?", answer: "Wind." }]
+    firm.answer("Why?", "Wind.", is_shared: false)
+    expect firm.questions_seen_by("Bo") == Questions { asked: [], shared: [], may_ask: true }
   })
 }
 
@@ -122,14 +104,9 @@ test "a closed briefing stays on a manager's board until its last question is an
   set_time_limit(120s)
   play(() => {
     firm = Firm.of_one_crew()
-    for text in ["Which tag?", "The tie on lift 3 is loose. Do we stop?"] {
-      ask_as(firm, "Ann", text)
-    }
+    for text in ["Which tag?", "The tie on lift 3 is loose. Do we stop?"] { firm.ask("Ann", text) }
 
-    (id, reply) =
-      (copy seen_by(firm, "Ann").asked[0].id, Answer { text: "Green.", is_shared: true })
-    _ = firm.client("Mo")
-      .send(Server.questions.answer(firm.briefing, id, Edit.of(none, some(reply))))
+    firm.answer("Which tag?", "Green.", is_shared: true)
 
     mo = firm.open_briefing("Mo", "?tab=record")
     mo.click("Close briefing")
@@ -153,7 +130,7 @@ test "questions never block a closing, and its warning leaves them out if there 
     mo = firm.open_briefing("Mo", "?tab=record")
     mo.click("Close briefing")
     expect mo.has_text(css("dialog"), "1 person is uncovered. Nobody can")
-    for name in ["Ann", "Bo"] { ask_as(firm, name, "Why?") }
+    for name in ["Ann", "Bo"] { firm.ask(name, "Why?") }
     wait(15s)
     mo.click("Close it")
     mo.click("Reopen")
@@ -165,24 +142,23 @@ test "questions never block a closing, and its warning leaves them out if there 
 test "every manager's board lists those briefings newest first, however they were closed" {
   play(() => {
     var firm = Firm("Mo>Ann")
-    (mo, ties) = (firm.client("Mo"), copy firm.briefing)
-    for _ in 0..2 { ask_as(firm, "Ann", "Why?") }
+    ties = copy firm.briefing
+    for _ in 0..2 { firm.ask("Ann", "Why?") }
 
     // These fill the first page of closed briefings.
-    for number in 0..12 { close_as(mo, written(mo, "{number}")) }
-    firm.briefing = written(mo, "Wind")
-    mo.send(
-      Server.tellings.record(
-        firm.briefing,
-        Seen.of(details("Wind").wording),
-        Set.of([firm.id("Ann")]),
-      )
-    )
-    ask_as(firm, "Ann", "When?")
-    firm.close()
-    _ = mo.send(Server.briefings.write(ties, details("Ties")))
+    for number in 0..12 {
+      firm.briefing = firm.write("{number}")
+      firm.close()
+    }
 
-    tab = invited_manager("Max").0.open_tab("/")
+    firm.briefing = firm.write("Wind")
+    firm.record("Mo", "Ann", title: "Wind")
+    firm.ask("Ann", "When?")
+    firm.close()
+    _ = firm.write_copy(ties)
+
+    firm.hire_manager("Max")
+    tab = firm.open("Max", "/")
     expect tab.texts(css(".unanswered b")) == ["Wind", "Ties"]
     expect tab.texts(css(".unanswered a")) == ["1 question to answer", "2 questions to answer"]
   })

@@ -1,11 +1,7 @@
-import calls { Edit }
 import test_tabs { css }
 import server/scenarios { wait }
 import ./firm { Firm }
-import ./helpers { account_of }
 import ./main { play }
-import ./people { Profile }
-import ./questions
 
 with scenarios, test_tabs
 
@@ -52,8 +48,7 @@ test "someone who is uncovered is shown whom to ask" {
 test "a second manager has to be told like anyone else" {
   play(() => {
     var firm = Firm()
-    firm.hire("Max", none)
-    firm.client("Mo").send(Server.people.set_role(firm.id("Max"), :manager))
+    firm.hire_manager("Max")
     expect firm.record("Max", "Ann") fails e and e.kind is :forbidden
     firm.tell("Mo>Max Max>Ann")
     expect firm.open_briefing("Ann").texts(css(".chain li")) == ["Mo", "Max", "Ann"]
@@ -114,9 +109,7 @@ test "a listener who is moved to another crew during the talk is still recorded"
     tab.click("Ed")
     tab.click("North 3 uncovered")
     tab.click("Ann")
-    ann = account_of(firm.client("Mo"), "Ann").profile
-    moving = Edit.of(ann, Profile { ..ann, crew_id: firm.south })
-    _ = firm.client("Mo").send(Server.people.update(firm.id("Ann"), moving))
+    firm.move("Ann", firm.south)
     wait(15s)
     tab.click("Record who listened")
     expect firm.history()[1..].map(it => it.listener).sorted() == ["Ann", "Ed"]
@@ -128,7 +121,7 @@ test "a listener who leaves during the talk doesn't stop the others from being r
     firm = Firm("Mo>Di")
     tab = firm.open_briefing("Di", "/tell")
     for name in ["Cy", "Ed"] { tab.click(name) }
-    firm.client("Mo").send(Server.people.mark_left(firm.id("Cy")))
+    firm.mark_left("Cy")
     wait(15s)
     tab.click("Record who listened")
     expect firm.history()[1..].map(it => it.listener) == ["Ed"]
@@ -146,7 +139,7 @@ test "a teller can tick people who aren't counted, who come last and aren't call
       == ["Ed", "Not counted", "Cy", "Step 1"]
     tab.click("Ed")
     tab.click("Record who listened")
-    firm.client("Ed").send(Server.questions.ask(firm.briefing, "Why?"))
+    firm.ask("Ed", "Why?")
     firm.confirm("Ed", firm.telling("Di", "Ed"))
     expect firm.open_briefing("Bo").texts(css(".tellers .tag"))
       == ["Mo manager", "Cy step 1, South", "Di step 1, South", "Ed step 2, South"]

@@ -1,10 +1,7 @@
-import calls { Edit }
 import test_tabs { css }
 import server/scenarios { wait }
 import ./firm { Firm, north_briefed }
-import ./helpers { account_of }
 import ./main { play }
-import ./people { Profile }
 
 with scenarios
 
@@ -37,20 +34,18 @@ test "the sheet's time is when the listener confirmed, and not when it was recor
     firm = Firm("Mo?Ann")
     wait(2h)
     firm.confirm("Ann", firm.telling("Mo", "Ann"))
-    sheet = firm.client("Mo").send(Server.sign_off.sheet(firm.briefing))
-    expect sheet.lines()[1].starts_with("Ties,Ann,North,Covered,1,Mo > Ann,2027-03-01T11:00:")
+    expect firm.sheet()[0]
+      .join(",")
+      .starts_with("Ties,Ann,North,Covered,1,Mo > Ann,2027-03-01T11:00:")
   })
 }
 
 test "a name can't shift the sheet's columns, or run as a formula" {
   play(() => {
-    firm = Firm()
-    (mo, name) = (firm.client("Mo"), "=1,North,Covered")
-    ann = account_of(mo, "Ann").profile
-    _ = mo.send(Server.people.update(firm.id("Ann"), Edit.of(ann, Profile { ..ann, name })))
-    sheet = mo.send(Server.sign_off.sheet(firm.briefing))
-    rows = csv.rows(sheet, ',') catch _ { panic("the sheet is well formed") }
-    expect rows[1] == ["Ties", "'{name}", "North", "Not covered: not told", "", "", "", "", "Yes"]
+    (firm, name) = (Firm(), "=1,North,Covered")
+    firm.rename("Ann", name)
+    expect firm.sheet()[0]
+      == ["Ties", "'{name}", "North", "Not covered: not told", "", "", "", "", "Yes"]
   })
 }
 

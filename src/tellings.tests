@@ -1,14 +1,12 @@
-import calls { Edit }
 import tasks
 import test_tabs { css }
 import server/scenarios { anonymous, becomes_true, kill, start, wait }
 import ./briefings
 import ./crew_cover
 import ./firm { Firm }
-import ./helpers { account_of, details }
+import ./helpers { details }
 import ./main { play }
 import ./network
-import ./people
 
 with scenarios
 
@@ -53,7 +51,7 @@ test "only the listener can confirm or deny a telling" {
 test "nobody tells themselves, the writer, a stranger or someone who has left" {
   play(() => {
     firm = Firm("Mo>Ann")
-    firm.client("Mo").send(Server.people.mark_left(firm.id("Ed")))
+    firm.mark_left("Ed")
     for (listener_id, message) in [
       (firm.id("Ann"), "You can't brief yourself."),
       (firm.id("Mo"), "Mo wrote this briefing."),
@@ -73,7 +71,7 @@ test "a telling is recorded once, but can be made again if it's denied" {
   play(() => {
     firm = Firm("Mo?Ann Mo?Ann")
     denied = firm.telling("Mo", "Ann")
-    firm.client("Ann").send(Server.tellings.deny(denied))
+    firm.deny("Ann", denied)
     expect firm.confirm("Ann", denied) fails e and e.message == "Ann has canceled that telling."
     firm.tell("Mo>Ann")
     expect statuses(firm) == ["Mo Ann canceled", "Mo Ann confirmed"]
@@ -83,7 +81,7 @@ test "a telling is recorded once, but can be made again if it's denied" {
 test "a screen that's out of date can't deny what's been confirmed since" {
   play(() => {
     firm = Firm("Mo>Ann")
-    expect firm.client("Ann").send(Server.tellings.deny(firm.telling("Mo", "Ann"))) fails e
+    expect firm.deny("Ann", firm.telling("Mo", "Ann")) fails e
       and e.message.contains("already confirmed")
   })
 }
@@ -106,7 +104,7 @@ test "a cancellation is refused if it would uncover someone who wasn't shown" {
   play(() => {
     firm = Firm("Mo>Ann")
     mo = firm.client("Mo")
-    impact = mo.send(Server.tellings.impact(firm.telling("Mo", "Ann")))
+    impact = firm.impact(firm.telling("Mo", "Ann"))
     firm.tell("Ann>Bo")
     expect impact.uncovered.map(it => it.name) == ["Ann"]
     expect mo.send(Server.tellings.cancel(Seen.of(impact))) fails e
@@ -118,11 +116,8 @@ test "a cancellation is refused if it would uncover a namesake of someone who wa
   play(() => {
     firm = Firm("Mo>Cy Cy>Ann Cy?Bo")
     (mo, bos_telling) = (firm.client("Mo"), firm.telling("Cy", "Bo"))
-    bo = account_of(mo, "Bo").profile
-    _ = mo.send(
-      Server.people.update(firm.id("Bo"), Edit.of(bo, people.Profile { ..bo, name: "Ann" }))
-    )
-    impact = mo.send(Server.tellings.impact(firm.telling("Mo", "Cy")))
+    firm.rename("Bo", "Ann")
+    impact = firm.impact(firm.telling("Mo", "Cy"))
 
     // One Ann gets a second chain, and the other comes to rely on Cy.
     firm.tell("Mo>Ann")
@@ -135,9 +130,8 @@ test "a cancellation is refused if it would uncover a namesake of someone who wa
 test "the warning leaves out someone who has left, but not whoever they told" {
   play(() => {
     firm = Firm("Mo>Ann Ann>Bo")
-    mo = firm.client("Mo")
-    mo.send(Server.people.mark_left(firm.id("Ann")))
-    impact = mo.send(Server.tellings.impact(firm.telling("Mo", "Ann")))
+    firm.mark_left("Ann")
+    impact = firm.impact(firm.telling("Mo", "Ann"))
     expect impact.uncovered.map(it => it.name) == ["Bo"]
   })
 }
@@ -147,7 +141,7 @@ test "if a confirmation races a cancellation, just one of them wins" {
     simulate(only: [], () => {
       firm = Firm("Mo?Ann")
       id = firm.telling("Mo", "Ann")
-      impact = firm.client("Mo").send(Server.tellings.impact(id))
+      impact = firm.impact(id)
       racers = [
         (firm.client("Ann"), Server.tellings.confirm(id)),
         (firm.client("Mo"), Server.tellings.cancel(Seen.of(impact))),
@@ -221,7 +215,7 @@ test "if someone confirms while the question is open, it's asked again" with tes
 test "the record lists each telling, newest first" with test_tabs {
   play(() => {
     firm = Firm("Mo>Ann Ann?Bo Mo?Cy")
-    firm.client("Cy").send(Server.tellings.deny(firm.telling("Mo", "Cy")))
+    firm.deny("Cy", firm.telling("Mo", "Cy"))
     tab = firm.open_briefing("Bo", "?tab=record")
     expect tab.texts(css("tbody td:nth-child(1)")) == ["Cy", "Bo", "Ann"]
     expect tab.texts(css("tbody td:nth-child(2)")) == ["Mo", "Ann", "Mo"]
@@ -245,8 +239,7 @@ test "nobody cancels or denies a closed briefing's tellings, until it's reopened
     }
 
     for name in ["Gus", "Ann"] {
-      expect firm.client(name).send(Server.tellings.deny(firm.telling("Fay", name))) fails e
-        and e.message == closed
+      expect firm.deny(name, firm.telling("Fay", name)) fails e and e.message == closed
     }
 
     expect firm.sheet() == sheet
@@ -286,7 +279,7 @@ test "if a cancellation races the closing, just one of them wins" {
   play(() => {
     simulate(only: [], () => {
       firm = Firm.of_one_crew()
-      impact = firm.client("Fay").send(Server.tellings.impact(firm.telling("Fay", "Ann")))
+      impact = firm.impact(firm.telling("Fay", "Ann"))
       racers = [
         (firm.client("Mo"), Server.briefings.close(firm.briefing, 1)),
         (firm.client("Fay"), Server.tellings.cancel(Seen.of(impact))),

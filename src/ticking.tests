@@ -4,7 +4,7 @@ import test_tabs { BrowserTab, css }
 import server/scenarios { wait }
 import ./briefings { Wording }
 import ./firm { Firm }
-import ./helpers { pick, sign_in_by_form, written }
+import ./helpers { pick, sign_in_by_form }
 import ./main { play }
 
 with scenarios, test_tabs
@@ -88,7 +88,7 @@ test "one person's ticks never show for another in the same tab, or for another 
     firm = Firm("Mo>Di")
     tab = firm.open_briefing("Mo", "/tell")
     flip(firm, tab, "Ann")
-    tab.visit("/briefings/{written(firm.client("Mo"), "Wind")}/tell")
+    tab.visit("/briefings/{firm.write("Wind")}/tell")
     expect_ticked(firm, tab, [])
 
     tab.click("Account: Mo")

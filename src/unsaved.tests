@@ -1,13 +1,9 @@
 // Screens follow everyone's changes. None of those may silently take away what someone has entered.
-import calls { Edit }
 import test_tabs { BrowserTab }
 import server/scenarios { wait }
-import ./briefings
 import ./firm { Firm }
-import ./helpers { account_of, close_as, details, script_label, written }
+import ./helpers { script_label }
 import ./main { play }
-import ./people { Profile }
-import ./questions
 
 with scenarios, test_tabs
 
@@ -16,40 +12,25 @@ type Change = telling | cancellation | new_due_date | closing | move | new_name 
 // Ann has asked a question about the briefing.
 fn set_up() -> Firm {
   firm = Firm("Mo>Ann Mo>Di")
-  firm.client("Ann").send(Server.questions.ask(firm.briefing, "Why?"))
+  firm.ask("Ann", "Why?")
   firm
 }
 
 // Mo makes it from another device, to the briefing or to Ann.
 fn make(edit firm: Firm, change: Change) {
-  (mo, id) = (firm.client("Mo"), copy firm.briefing)
-  ann = account_of(mo, "Ann").profile
   match change {
     :telling => firm.tell("Mo>Bo")
     :cancellation => {
       firm.tell("Mo>Ann")
       firm.cancel("Mo", firm.telling("Mo", "Ann"))
     }
-    :new_due_date => {
-      _ = mo.send(
-        Server.briefings.update(id, Edit.of(details("Ties"), details("Ties", "2027-04-01")))
-      )
-    }
-    :closing => close_as(mo, id)
-    :move => {
-      _ = mo.send(
-        Server.people.update(firm.id("Ann"), Edit.of(ann, Profile { ..ann, crew_id: firm.south }))
-      )
-    }
-    :new_name => {
-      _ = mo.send(
-        Server.people.update(firm.id("Ann"), Edit.of(ann, Profile { ..ann, name: "Zoe" }))
-      )
-    }
+    :new_due_date => firm.set_due("2027-04-01")
+    :closing => firm.close()
+    :move => firm.move("Ann", firm.south)
+    :new_name => firm.rename("Ann", "Zoe")
     :hire => firm.hire("Abe", firm.north)
-    :answer => for asked in mo.send(Server.questions.list(id)).asked {
-      sharing = Edit.of(none, some(questions.Answer { text: "Wind.", is_shared: true }))
-      _ = mo.send(Server.questions.answer(id, asked.id, sharing))
+    :answer => for asked in firm.questions_seen_by("Mo").asked {
+      firm.answer(asked.text, "Wind.", is_shared: true)
     }
   }
 
@@ -62,7 +43,7 @@ type Form = title | script | correction | question | answer | profile | crew
 fn open(edit firm: Firm, form: Form) -> (BrowserTab, Text) {
   match form {
     :title | :script => {
-      firm.briefing = written(firm.client("Mo"), "Ties")  // Its words aren't fixed yet.
+      firm.briefing = firm.write("Ties")  // Its words aren't fixed yet.
       label = if form is :title { "Title" } else { script_label }
       (firm.open_briefing("Mo", "/edit"), label)
     }
