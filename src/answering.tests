@@ -1,8 +1,9 @@
 // Two managers, Mo and Kim, answer the same question at once.
 import random
 import test_tabs { BrowserTab, css }
-import server/scenarios { wait }
+import server/scenarios
 import ./firm { Firm }
+import ./helpers { wait_for_screens, wait_out_double_press }
 import ./main { play }
 import ./questions { Answer }
 
@@ -24,15 +25,14 @@ fn set_up() -> Firm {
 
 fn questions_tab(firm: Firm, name: Str) -> BrowserTab { firm.open_briefing(name, "?tab=questions") }
 
-// It waits, so that the next press isn't taken for half of a double one.
 fn send(tab: BrowserTab) {
   tab.click("Send the answer to Di")
-  wait(1s)
+  wait_out_double_press()
 }
 
 fn kim_saves(firm: Firm, text: Str, is_shared: Bool) {
   firm.answer(question, text, is_shared, manager: "Kim")
-  wait(15s)
+  wait_for_screens()
 }
 
 fn is_saved(firm: Firm, text: Str, is_shared: Bool) -> Bool {
@@ -78,7 +78,7 @@ test "a correction stays private, though another manager shares the old words me
 
     mo.click("Keep mine")
     send(mo)
-    wait(15s)
+    wait_for_screens()
     expect is_saved(firm, mine, is_shared: false) and not bo.received_text().contains(mine)
   })
 }

@@ -1,7 +1,7 @@
 import test_tabs { css }
 import server/scenarios { becomes_true, wait }
 import ./firm { Firm, north_briefed, only }
-import ./helpers { invited }
+import ./helpers { invited, wait_for_retries, wait_for_screens }
 import ./main { play }
 
 with scenarios, test_tabs
@@ -44,7 +44,7 @@ test "a listener is asked as soon as it's recorded, and is covered once they con
 
     bo.set_network(each(:ok, :lost_reply(1), :repeat(5s)))
     bo.click("Yes, I heard Ties from Ann")
-    wait(45s)
+    wait_for_retries()
     expect bo.count(css(".confirm-card")) == 0 and fay.is_visible("2 of 6 covered")
   })
 }
@@ -177,11 +177,11 @@ test "someone who isn't counted is asked to confirm, but is never urged to hear 
 
     // Her chain is now broken, which would otherwise have her told to hear it again.
     firm.cancel("Mo", firm.telling("Mo", "Cy"))
-    wait(15s)
+    wait_for_screens()
     expect card.texts(mine) == ["Waiting for you to confirm"] and screen.count(mine) == 0
 
     screen.click("Yes, I heard Ties from Cy")
-    wait(15s)
+    wait_for_screens()
     expect card.texts(mine) == [no_need] and screen.texts(mine) == [no_need]
     expect screen.count(css(".tellers")) == 0 and not screen.screen().contains("Hear it again")
   })

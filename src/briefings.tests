@@ -5,7 +5,10 @@ import time
 import server/scenarios { becomes_true, kill, start, wait }
 import ./board
 import ./firm { Firm }
-import ./helpers { close_as, details, due_label, invited, script_label, signed_in, written }
+import ./helpers {
+  close_as, details, due_label, invited, script_label, signed_in, wait_for_retries,
+  wait_for_screens, written,
+}
 import ./main { play }
 import ./reading
 import ./tellings
@@ -197,7 +200,7 @@ test "if someone is told during an edit, the words lock, and a copy is offered"
     firm = Firm()
     tab = firm.open_briefing("Mo", "/edit")
     firm.tell("Mo?Ann")
-    wait(15s)
+    wait_for_screens()
     expect tab.is_disabled("Title") and tab.value("Title") == "Ties"
     tab.click("write a corrected copy")
     expect tab.value(script_label) == details("Ties").wording.script
@@ -224,7 +227,7 @@ test "a briefing isn't closed on the word that nobody is uncovered, once three p
     tab.click("Close briefing")
     expect tab.has_text(css("dialog"), "0 people are uncovered.")
     firm.cancel("Fay", firm.telling("Mo", "Fay"))
-    wait(15s)
+    wait_for_screens()
     tab.click("Close it")
     expect is_open(firm)
     expect tab.is_visible("More people are uncovered now, so it hasn't been closed.")
@@ -270,7 +273,7 @@ test "a briefing closes just if no more are uncovered than the manager was told"
       }
     }
 
-    wait(15s)
+    wait_for_screens()
     if not is_late { tab.click("Close it") }
     expect is_open(firm) == (firm.sheet().count(row => row[3].starts_with("Not covered")) > 2)
   })
@@ -299,7 +302,7 @@ test "a correction that's being typed isn't wiped when the words lock" with scen
     tab = firm.open_briefing("Mo", "/edit")
     tab.type(script_label, "Clip on above two meters.")
     firm.tell("Mo?Ann")
-    wait(15s)
+    wait_for_screens()
     expect tab.value(script_label) == "Clip on above two meters."
     tab.click("Save")
     expect tab.is_visible("Someone has been told these words, so they can't change. Write a copy.")
@@ -324,7 +327,7 @@ test "saving a corrected copy closes the original, unless the copy is refused"
     tab.type(due_label, "")
     tab.set_network(each(:ok, :lost_reply(1)))
     tab.click("Put it on the board")
-    wait(45s)
+    wait_for_retries()
     expect not is_open(firm)
     tab.click("Closed")
     expect tab.texts(css(".figure")) == ["3 of 4 covered"]

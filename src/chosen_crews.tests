@@ -2,10 +2,10 @@
 import calls { Edit, Seen }
 import tasks
 import test_tabs { BrowserTab, css }
-import server/scenarios { wait }
+import server/scenarios
 import ./briefings { Details }
 import ./firm { Firm, north_briefed, only }
-import ./helpers { details, due_label, script_label }
+import ./helpers { details, due_label, script_label, wait_for_screens }
 import ./main { play }
 import ./tellings
 
@@ -176,7 +176,7 @@ test "a manager ticks crews, and can untick one that's removed meanwhile" {
 
     for name in ["South", "East", "depot"] { tab.click(name) }
     firm.remove_crew(east)
-    wait(15s)
+    wait_for_screens()
     tab.click("Put it on the board")
     expect tab.is_visible("A crew that has been removed can't be chosen.")
     tab.click("East (removed)")
@@ -197,7 +197,7 @@ test "a refused change of crews saves nothing, and stays in the form" {
     tab.click("South")
     tab.type(due_label, "2027-03-08")
     firm.tell("Mo?Fay")
-    wait(each(0s, 15s))
+    if each(false, true) { wait_for_screens() }
     tab.click("Save")
     expect tab.is_visible(cannot_shrink)
     expect firm.details() == Details { ..details("Ties"), scope: only([firm.north]) }
@@ -216,7 +216,7 @@ test "a form that's out of date doesn't take off a crew that was added elsewhere
     tab.type(due_label, "2027-03-08")
     both = only([firm.north, firm.south])
     firm.choose(both)
-    wait(each(0s, 15s))
+    if each(false, true) { wait_for_screens() }
     tab.click("Save")  // This press is stopped, to show the other change.
     expect ticked(tab) == ["North", "South"]
     tab.click("Save")

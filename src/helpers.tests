@@ -3,7 +3,7 @@ import random
 import test_tabs { BrowserTab }
 import time
 import server/scenarios {
-  Checkpoint, TestClient, anonymous, as_user, becomes_true, checkpoint, last_as_reply,
+  Checkpoint, TestClient, anonymous, as_user, becomes_true, checkpoint, last_as_reply, wait,
 }
 import ./account
 import ./briefings { Details, Wording }
@@ -83,6 +83,17 @@ pub fn close_as(manager: TestClient, id: Str) {
 
 pub const script_label = "What to say, with one point on each line"
 pub const due_label = "Everyone should hear it by (optional)"
+
+// ## Waiting
+
+// By then every open screen has had its replies, and shows what's been saved from elsewhere.
+pub fn wait_for_screens() { wait(15s) }
+
+// A page sends a call again for up to 30 seconds, if that or its reply is lost.
+pub fn wait_for_retries() { wait(45s) }
+
+// A press within half a second of one that called the server is taken for part of it.
+pub fn wait_out_double_press() { wait(1s) }
 
 // ## Chance
 

@@ -2,7 +2,9 @@ import test_tabs { css }
 import server/scenarios { TestClient, anonymous, checkpoint, wait }
 import ./account
 import ./firm { Firm }
-import ./helpers { account_of, added_crew, invited, invited_manager, mailed_code, signed_in }
+import ./helpers {
+  account_of, added_crew, invited, invited_manager, mailed_code, signed_in, wait_for_retries,
+}
 import ./main { play }
 import ./people
 import ./reset
@@ -161,7 +163,7 @@ test "an invitation whose reply is lost isn't refused as a second one" with scen
     office.type("Email", "gus@example.com")
     office.set_network(:lost_reply(1))
     office.click("Send the invitation")
-    wait(45s)
+    wait_for_retries()
     expect office.is_visible("Change Gus") and not office.is_visible("Send the invitation")
   })
 }

@@ -1,6 +1,7 @@
 import test_tabs { css }
-import server/scenarios { becomes_true, wait }
+import server/scenarios { becomes_true }
 import ./firm { Firm }
+import ./helpers { wait_for_retries, wait_for_screens }
 import ./main { play }
 
 with scenarios, test_tabs
@@ -75,7 +76,7 @@ test "a question goes to the manager, and reaches the others only once it's shar
     ann.type("Your question", "Which tag?")
     ann.set_network(each(:ok, :lost_reply(1)))
     ann.click("Send the question")
-    wait(45s)
+    wait_for_retries()
 
     mo = firm.open("Mo", "/")
     mo.click("1 question to answer")
@@ -131,7 +132,7 @@ test "questions never block a closing, and its warning leaves them out if there 
     mo.click("Close briefing")
     expect mo.has_text(css("dialog"), "1 person is uncovered. Nobody can")
     for name in ["Ann", "Bo"] { firm.ask(name, "Why?") }
-    wait(15s)
+    wait_for_screens()
     mo.click("Close it")
     mo.click("Reopen")
     mo.click("Close briefing")

@@ -1,6 +1,7 @@
 import test_tabs { css }
 import server/scenarios { wait }
 import ./firm { Firm }
+import ./helpers { wait_for_retries, wait_for_screens }
 import ./main { play }
 
 with scenarios, test_tabs
@@ -81,7 +82,7 @@ test "a teller ticks who listened, from their own crew and from another" {
     tab.click("Fay")
     tab.set_network(each(:ok, :lost_reply(1), :repeat(5s)))
     tab.click("Record who listened")
-    wait(45s)
+    wait_for_retries()
     expect tab.address() == "/briefings/{firm.briefing}"
     expect firm.history()[3..].map(it => "{it.teller} {it.listener} {it.status.name}")
       == ["Di Ed waiting", "Di Fay waiting"]
@@ -110,7 +111,7 @@ test "a listener who is moved to another crew during the talk is still recorded"
     tab.click("North 3 uncovered")
     tab.click("Ann")
     firm.move("Ann", firm.south)
-    wait(15s)
+    wait_for_screens()
     tab.click("Record who listened")
     expect firm.history()[1..].map(it => it.listener).sorted() == ["Ann", "Ed"]
   })
@@ -122,7 +123,7 @@ test "a listener who leaves during the talk doesn't stop the others from being r
     tab = firm.open_briefing("Di", "/tell")
     for name in ["Cy", "Ed"] { tab.click(name) }
     firm.mark_left("Cy")
-    wait(15s)
+    wait_for_screens()
     tab.click("Record who listened")
     expect firm.history()[1..].map(it => it.listener) == ["Ed"]
   })

@@ -1,10 +1,10 @@
 import tasks
 import test_tabs { css }
-import server/scenarios { anonymous, becomes_true, kill, start, wait }
+import server/scenarios { anonymous, becomes_true, kill, start }
 import ./briefings
 import ./crew_cover
 import ./firm { Firm }
-import ./helpers { details }
+import ./helpers { details, wait_for_screens }
 import ./main { play }
 import ./network
 
@@ -263,10 +263,10 @@ test "a warning that was open when the briefing closed cancels nothing" with tes
     }
 
     firm.close()
-    wait(15s)
+    wait_for_screens()
     for _ in 0..2 {
       tab.click("Cancel the telling")
-      wait(15s)
+      wait_for_screens()
       expect tab.has_text(css("dialog"), closed)
     }
 

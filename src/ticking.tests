@@ -4,7 +4,7 @@ import test_tabs { BrowserTab, css }
 import server/scenarios { wait }
 import ./briefings { Wording }
 import ./firm { Firm }
-import ./helpers { pick, sign_in_by_form }
+import ./helpers { pick, sign_in_by_form, wait_for_screens, wait_out_double_press }
 import ./main { play }
 
 with scenarios, test_tabs
@@ -24,10 +24,9 @@ fn come_back(tab: BrowserTab, way: Return, meanwhile: fn()) {
   wait(2s)
 }
 
-// It waits, so that the next press isn't taken for half of a double one.
 fn press(tab: BrowserTab) {
   tab.click("Record who listened")
-  wait(1s)
+  wait_out_double_press()
 }
 
 // Names and crews change, so a box is found by its person's id.
@@ -109,10 +108,10 @@ test "when a session ends during a talk, the ticks wait for that account alone" 
     tab.click("Give this briefing")
     flip(firm, tab, "Ed")
     firm.mark_left("Di")
-    wait(15s)
+    wait_for_screens()
     firm.bring_back("Di")
     sign_in_by_form(tab, next, "a-password")
-    wait(15s)
+    wait_for_screens()
     expect tab.is_visible("Record who listened")
     expect tab.is_checked("Ed") == (next == "di")
   })
@@ -134,7 +133,7 @@ test "ticks don't outlast their talk" {
       :recorded_elsewhere => firm.record("Di", "Ed")
     }
 
-    wait(15s)
+    wait_for_screens()
     if ending is :recorded | :recorded_elsewhere { firm.cancel("Mo", firm.telling("Di", "Ed")) }
     match ending {
       :cancel | :recorded => di.back()
@@ -142,7 +141,7 @@ test "ticks don't outlast their talk" {
       :recorded_elsewhere => di.reload()
     }
 
-    wait(15s)
+    wait_for_screens()
     expect di.is_visible(box_of(firm, "Ed"))
     expect_ticked(firm, di, [])
   })
@@ -175,7 +174,7 @@ test "the first press after a correction records nothing, however the teller got
 
     // A double press counts as one.
     mo.double_click("Record who listened")
-    wait(1s)
+    wait_out_double_press()
     expect_stopped(firm, mo)
     expect_ticked(firm, mo, ["Ann"])
     press(mo)

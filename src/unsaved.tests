@@ -1,8 +1,8 @@
 // Screens follow everyone's changes. None of those may silently take away what someone has entered.
 import test_tabs { BrowserTab }
-import server/scenarios { wait }
+import server/scenarios
 import ./firm { Firm }
-import ./helpers { script_label }
+import ./helpers { script_label, wait_for_screens }
 import ./main { play }
 
 with scenarios, test_tabs
@@ -34,7 +34,7 @@ fn make(edit firm: Firm, change: Change) {
     }
   }
 
-  wait(15s)
+  wait_for_screens()
 }
 
 type Form = title | script | correction | question | answer | profile | crew
