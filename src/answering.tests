@@ -83,6 +83,20 @@ test "a correction stays private, though another manager shares the old words me
   })
 }
 
+test "\"Keep mine\" keeps the answer that an edit began from, though nothing has been typed" {
+  play(() => {
+    firm = set_up()
+    firm.answer(question, mine, is_shared: false)
+    mo = questions_tab(firm, "Mo")
+    mo.click("Edit the answer")
+    kim_saves(firm, theirs, is_shared: true)
+    send(mo)
+    mo.click("Keep mine")
+    send(mo)
+    expect is_saved(firm, mine, is_shared: false)
+  })
+}
+
 // ## Any order of events
 
 // `form` is what Mo has entered. `known` is the saved answer that he began from or last chose

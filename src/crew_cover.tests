@@ -95,3 +95,17 @@ test "a manager sees how many on each crew are missing any open briefing" {
     expect tab.texts(css("article h2")) == ["Ties"] and tab.is_visible("Everyone covered")
   })
 }
+
+test "a crew's page says so when its foreman has left, and nobody could tell it" {
+  play(() => {
+    var firm = Firm()
+    firm.hire_manager("Kim")
+    firm.mark_left("Fay")
+    firm.mark_left("Mo", manager: "Kim")
+    tab = firm.open("Kim", "/crews/{firm.north}")
+    expect tab.is_visible("Mill Lane · No foreman") and tab.is_visible("0 of 2 covered")
+    expect tab.texts(css(".gaps b")) == ["Ann", "Bo"]
+    expect tab.texts(css(".tellers")) == ["Nobody is near enough to the manager to pass it on."]
+    expect not tab.screen().contains("Give it yourself")
+  })
+}

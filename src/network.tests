@@ -117,3 +117,36 @@ test "someone who isn't counted is drawn for just as long as they're in a tellin
     expect firm.open_briefing("Ed").texts(css(".map .name")) == ["Mo", "Hal"]
   })
 }
+
+test "a box cuts a name after 19 characters, and Enter opens the whole of it" {
+  play(() => {
+    (firm, long_name) = (Firm("Mo>Ann Mo>Bo"), "Bohuslava Dvořáčková")
+    firm.rename("Ann", "Annabel Fotheringay")
+    firm.rename("Bo", long_name)
+    tab = firm.open_briefing("Mo")
+    expect tab.texts(css(".map .name")) == ["Mo", "Annabel Fotheringay", "Bohuslava Dvořáčko…"]
+    tab.press_in("{long_name}: Step 1", "enter")
+    expect tab.texts(css("dialog :is(h2, .tag)")) == [long_name, "Step 1"]
+    expect tab.texts(css("dialog .chain li")) == ["Mo", long_name]
+  })
+}
+
+test "a leaver whom a closed briefing counts is marked, and goes when it's reopened" {
+  set_time_limit(120s)
+  play(() => {
+    firm = Firm("Mo>Fay Fay>Ann")
+    firm.close()
+    firm.mark_left("Ann")
+    tab = firm.open_briefing("Mo")
+    expect tab.is_visible("2 of 6 covered") and column_of(tab, "Ann: Step 2") == 2
+    expect tab.texts(css(".map .note")) == ["Wrote the briefing", "North", "Has left"]
+
+    tab.resize(390, 2000)
+    expect tab.texts(css("[aria-level='3'] .outline-row > *")) == ["Ann", "Step 2", "Has left"]
+
+    tab.resize(1280, 2000)
+    tab.click("Reopen")
+    expect tab.is_visible("1 of 5 covered") and tab.texts(css(".map .name")) == ["Mo", "Fay"]
+    expect tab.texts(css(".untold .tag")) == ["Bo North", "Cy South", "Di South", "Ed South"]
+  })
+}

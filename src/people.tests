@@ -4,6 +4,7 @@ import ./account
 import ./firm { Firm }
 import ./helpers {
   account_of, added_crew, invited, invited_manager, mailed_code, signed_in, wait_for_retries,
+  wait_for_screens, wait_out_double_press,
 }
 import ./main { play }
 import ./people
@@ -120,6 +121,27 @@ test "a manager puts in their own name" with scenarios, test_tabs {
     office.type("Full name", "Mo Reed")
     office.click("Save")
     expect office.is_visible("Account: Mo Reed")
+  })
+}
+
+// README.md gives this among the limits.
+test "a foreman's tick is merged with another manager's move, after one stopped press"
+    with scenarios, test_tabs {
+  play(() => {
+    var firm = Firm()
+    firm.hire_manager("Kim")
+    kim = firm.open("Kim", "/people")
+    for target in ["Change Bo", "Edit name and crew", "Foreman of that crew"] { kim.click(target) }
+    firm.move("Bo", firm.south)
+    wait_for_screens()
+    kim.click("Save")
+    moved = Profile { name: "Bo", crew_id: firm.south }
+    expect account_of(firm.client("Mo"), "Bo").profile == moved
+    expect kim.texts(css("dialog option:checked")) == ["South"]
+
+    wait_out_double_press()
+    kim.click("Save")
+    expect account_of(firm.client("Mo"), "Bo").profile == Profile { ..moved, is_foreman: true }
   })
 }
 

@@ -99,6 +99,62 @@ test "a question goes to the manager, and reaches the others only once it's shar
   })
 }
 
+test "a question waits for its answer, and a canceled edit leaves that as it was" {
+  play(() => {
+    firm = Firm("Mo>Di")
+    (mo, di) =
+      (firm.open_briefing("Mo", "?tab=questions"), firm.open_briefing("Di", "?tab=questions"))
+    expect mo.is_visible("Nobody has asked anything yet.")
+    expect di.is_visible("No answers have been shared yet.")
+    di.type("Your question", "Which tag?")
+    di.click("Send the question")
+    expect di.is_visible("Waiting for the safety manager")
+
+    share = "Share the question and its answer with everyone, without Di's name"
+    wait_for_screens()
+    mo.type("Answer Di", "The green one.")
+    for target in [share, "Send the answer to Di"] { mo.click(target) }
+    wait_for_screens()
+    shown: List<Text> = ["The green one.", "Shared with everyone, without a name"]
+    expect di.texts(css(".asked :is(.answer, .badge)")) == shown
+
+    mo.click("Edit the answer")
+    mo.type("Answer Di", "The red one.")
+    for target in [share, "Cancel"] { mo.click(target) }
+    wait_for_screens()
+    for tab in [mo, di] {
+      expect tab.texts(css(".asked :is(.answer, .badge)")) == shown
+    }
+
+    mo.click("Edit the answer")
+    expect mo.value("Answer Di") == "The green one." and mo.is_checked(share)
+  })
+}
+
+test "a question can have 500 characters and an answer 1,000, and a longer one stays in its field" {
+  play(() => {
+    (firm, question, answer) = (Firm("Mo>Di"), "é".repeat(500), "é".repeat(1000))
+    di = firm.open_briefing("Di", "?tab=questions")
+    di.type("Your question", "{question}é")
+    di.click("Send the question")
+    expect di.is_visible("Ask in up to 500 characters.")
+      and di.value("Your question") == "{question}é"
+    di.type("Your question", question)
+    di.click("Send the question")
+    expect firm.questions_seen_by("Di").asked.map(it => it.text) == [question]
+
+    mo = firm.open_briefing("Mo", "?tab=questions")
+    mo.type("Answer Di", "{answer}é")
+    mo.click("Send the answer to Di")
+    expect mo.is_visible("Answer in up to 1,000 characters.")
+      and mo.value("Answer Di") == "{answer}é"
+    expect firm.asked(question).answer is none
+    mo.type("Answer Di", answer)
+    mo.click("Send the answer to Di")
+    expect firm.asked(question).answer?.text == answer
+  })
+}
+
 // ## Closing a briefing that has questions
 
 test "a closed briefing stays on a manager's board until its last question is answered" {

@@ -147,6 +147,25 @@ test "ticks don't outlast their talk" {
   })
 }
 
+test "each tab has its own ticks, and keeps them when the other records its own" {
+  set_time_limit(120s)
+  play(() => {
+    firm = Firm("Mo>Di")
+    first = firm.open_briefing("Di", "?tab=questions")
+    for target in ["Give this briefing", "Ed"] { first.click(target) }
+    second = firm.open_briefing("Di", "/tell")
+    expect_ticked(firm, second, [])
+    second.click("Cy")
+    press(second)
+
+    wait_for_screens()
+    expect_ticked(firm, first, ["Ed"])
+    expect first.texts(css(".told > :is(span, small)")) == ["Cy", "You've told them"]
+    press(first)
+    expect_recorded(firm, "Di", ["Cy", "Ed"])
+  })
+}
+
 // ## Corrected words
 
 const two_meters = Wording { title: "Ties", script: "Clip on above two meters." }
@@ -159,7 +178,7 @@ fn with_kim() -> Firm {
 
 fn expect_stopped(firm: Firm, tab: BrowserTab) {
   expect_recorded(firm, "Mo", [])
-  expect tab.has_text(css("form"), "The words have changed")
+  expect tab.is_visible("The words have changed, so nothing was recorded. Read them out again.")
 }
 
 test "the first press after a correction records nothing, however the teller got back" {
@@ -192,6 +211,25 @@ test "a correction between the reading and the ticking stops a press too, even a
     come_back(mo, way, () => {})
     press(mo)
     expect_stopped(firm, mo)
+  })
+}
+
+test "a press is stopped though the only tick from before the correction has been cleared" {
+  set_time_limit(120s)
+  is_double = each(false, true)
+  play(() => {
+    firm = with_kim()
+    mo = firm.open_briefing("Mo", "?tab=questions")
+    for target in ["Give this briefing", "Ann"] { mo.click(target) }
+    come_back(mo, :stay, () => firm.reword(two_meters, "Kim"))
+    expect mo.is_visible(two_meters.script)
+    for name in ["Bo", "Ann"] { mo.click(name) }
+    if is_double { mo.double_click("Record who listened") } else { mo.click("Record who listened") }
+    wait_out_double_press()
+    expect_stopped(firm, mo)
+    expect_ticked(firm, mo, ["Bo"])
+    press(mo)
+    expect_recorded(firm, "Mo", ["Bo"])
   })
 }
 
