@@ -92,6 +92,18 @@ test "a telling of words that have since been corrected is refused" with scenari
   })
 }
 
+test "a telling under two wordings is refused, whichever of them is saved" with scenarios {
+  (first, second) = each(("Ties", "Wind"), ("Wind", "Ties"))
+  play(() => {
+    firm = Firm()
+    (said, also_said) = (Seen.of(details(first).wording), details(second).wording)
+    recording =
+      Server.tellings.record(firm.briefing, said, Set.of([firm.id("Ann")]), also_said: [also_said])
+    expect firm.client("Mo").send(recording) fails e and e.code == "changed_elsewhere"
+    expect firm.history().is_empty()
+  })
+}
+
 test "a closed briefing takes no tellings, confirmations or cancellations" with scenarios {
   play(() => {
     firm = Firm("Mo>Ann Mo?Bo Mo>Cy")

@@ -6,7 +6,10 @@ import ./access
 import ./chains { Cancellation, Telling }
 import ./state { State }
 
-// The teller passes the words that they read out, in case the manager has corrected them since.
+const corrected = "The words have just been corrected. Read them out again."
+
+// The teller passes the words that they read out, in case the manager has corrected them since. If
+// a correction reached them partway through, they pass its words too, in `also_said`.
 export mutation record(
   user: User,
   edit db: State,
@@ -14,11 +17,13 @@ export mutation record(
   briefing_id: Text,
   said: Seen<state.Wording>,
   listeners: Set<Text>,
+  also_said: List<state.Wording> = [],
 ) {
   claim succeeds
     == ((old db).is_open(briefing_id)
       and (old db).has_chain(briefing_id, user.id, 2)
       and (old db).briefings.row(briefing_id)?.wording == said.value
+      and (every words in also_said { (old db).briefings.row(briefing_id)?.wording == words })
       and not listeners.is_empty()
       and every id in listeners { id != user.id and (old db).may_hear(briefing_id, id) })
 
@@ -30,7 +35,8 @@ export mutation record(
   claim only_adds(old db, db, briefing_id, tx.user_id, listeners)
 
   briefing = access.briefing_to_tell(db, user, briefing_id)
-  said.check_unchanged(briefing.wording, "The words have just been corrected. Read them out again.")
+  said.check_unchanged(briefing.wording, corrected)
+  for words in also_said { Seen.of(words).check_unchanged(briefing.wording, corrected) }
   if listeners.is_empty() { fail calls.invalid("Tick everyone who listened.") }
 
   for listener_id in listeners { check_can_listen(db, briefing, user.id, listener_id) }

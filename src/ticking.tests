@@ -233,6 +233,21 @@ test "a press is stopped though the only tick from before the correction has bee
   })
 }
 
+test "a correction that lands while a press is on its way stops just that press" {
+  play(() => {
+    firm = with_kim()
+    mo = firm.open_briefing("Mo", "/tell")
+    mo.click("Ann")
+    mo.set_network(:late_request(1s))
+    mo.click("Record who listened")
+    firm.reword(two_meters, "Kim")
+    wait_for_screens()
+    expect_stopped(firm, mo)
+    press(mo)
+    expect_recorded(firm, "Mo", ["Ann"])
+  })
+}
+
 test "a phone shows all of the warning, clear of its bottom bar" {
   set_time_limit(120s)
   play(() => {

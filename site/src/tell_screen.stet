@@ -1,11 +1,9 @@
 // The words in large type to read aloud, and then a box to tick for each person who listened.
-import calls { Seen }
 import icons { Icon }
 import router
 import widgets/toasts
 import ../../src/coverage { Colleague, Group }
 import ../../src/reading
-import ../../src/tellings
 import ./layout { Shell }
 import ./questions_panel { SharedAnswers }
 import ./script { Script }
@@ -16,28 +14,9 @@ view TellScreen(id: Text) at "/briefings/{id}/tell" in Shell {
   live talk = await Server.reading.talk(id)
   live ticks = kept_ticks(id, @talk.already_told, @talk.wording)
 
-  // Someone who has left since they were ticked has no box to clear, so they're left out.
-  fn listeners() -> Set<Text> {
-    offered = Set.of(@talk.groups.flat_map(group => group.people.map(person => person.id)))
-    Set.of(@ticks.ids.filter(it => offered.has(it)))
-  }
-
-  // The server refuses any words but the saved ones. Ticks that were made under two wordings can't
-  // all be right, so it's then sent no listeners, which it also refuses. Stopping a press here
-  // instead would let the second half of a double press through.
   fn record() {
-    said = @ticks.said.first() else @talk.wording
-    is_mixed = @ticks.said.size > 1
-    sent = if is_mixed { Set<Text>() } else { listeners() }
-
-    // allow(unchecked-edit): These are the words that the ticks were made under.
-    await Server.tellings.record(id, Seen.of(said), sent) catch e {
-      if not (e.code == "changed_elsewhere" or (is_mixed and e.kind is :invalid)) { fail e }
-      @ticks.go_on_with(@talk.wording)
-      fail calls.invalid("The words have changed, so nothing was recorded. Read them out again.")
-    }
-
-    @ticks.clear()
+    offered = Set.of(@talk.groups.flat_map(group => group.people.map(person => person.id)))
+    await @ticks.record(offered, latest_words: () => @talk.wording)
     toasts.show("Recorded. It counts for each listener once they confirm it.", kind: :success)
     router.push("/briefings/{id}")
   }
