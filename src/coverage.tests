@@ -306,18 +306,19 @@ fn expect_same(firm: Firm, model: Model, spread: Spread) {
 
 fn expect_same_drawing(firm: Firm, model: Model, spread: Spread) {
   nodes = firm.client(model.present()[0]).send(Server.network.of_briefing(spread.id)).nodes
-  expect nodes.map(node => first_name(node.name)) == names.filter(name => {
+  drawn = nodes.map(node => node.person)
+  expect drawn.map(person => first_name(person.name)) == names.filter(name => {
     model.audience(spread).has(name)
       or name == spread.writer
       or names.any(it => spread.told.has((name, it)))
       or (model.crews.has(name) and not spread.tellers_of(name).is_empty())
   })
 
-  for node in nodes {
-    name = first_name(node.name)
-    expect node.standing.step().map(step => Int(step)) == spread.distance(name)
-    expect node.is_carrier
-      == (model.crews.has(name) and name != spread.writer and not model.audience(spread).has(name))
+  for person in drawn {
+    name = first_name(person.name)
+    expect person.standing.step().map(step => Int(step)) == spread.distance(name)
+    expect person.is_counted == model.audience(spread).has(name)
+    expect person.has_left != model.crews.has(name)
   }
 }
 

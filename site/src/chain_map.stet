@@ -1,10 +1,11 @@
 // The drawing of who told whom. A phone is too narrow for it, and gets the same tree as an outline.
 import extra/tree_view
 import extra/zoomable { Zoomable }
-import ../../src/network { Network, Node }
+import ../../src/network { Network }
+import ./caption { Caption, CaptionTags }
 import ./map_layout { Layout, Line, Place, beyond_limit, box_height, box_width, column_x }
 import ./person_dialog { PersonDialog }
-import ./standing { NodeTags, has_left, label_of, not_counted, tone_of }
+import ./standing { tone_of }
 
 pub view ChainMap(told: Network) {
   live layout = Layout(told)
@@ -16,16 +17,16 @@ pub view ChainMap(told: Network) {
     if not @layout.untold.is_empty() {
       <div class="untold">
         <h3>"Not told yet"</h3>
-        for node in @layout.untold {
-          <span class="tag tone-untold">{node.name} <small>" {node.crew}"</small></span>
+        for person in @layout.untold {
+          <span class="tag tone-untold">{person.name} <small>" {person.crew}"</small></span>
         }
       </div>
     }
   </div>
-  if told.nodes.first_where(node => @opened_id == node.id) is some(node) {
+  if told.nodes.first_where(node => @opened_id == node.person.id)?.person is some(person) {
     <PersonDialog
-      node={node}
-      chain={@layout.chain_to(node.id)}
+      person={person}
+      chain={@layout.chain_to(person.id)}
       history={told.history}
       on.close={@opened_id = none}
     />
@@ -34,7 +35,7 @@ pub view ChainMap(told: Network) {
 
 view Drawing(layout: Layout, on.open: Text) {
   var pointed_id = ""
-  live lit = layout.chain_to(@pointed_id).map(node => node.id)
+  live lit = layout.chain_to(@pointed_id).map(person => person.id)
   live limit_x = column_x(beyond_limit) - 18
 
   <Zoomable label="Who told whom" most={3.0}>
@@ -95,33 +96,22 @@ view Arrow(line: Line, is_lit: Bool) {
 }
 
 view PersonBox(place: Place, ...g) {
-  live node = place.node
-  live mark = if @node.is_carrier { ", {not_counted}" } else { "" }
+  live caption = Caption(place.person)
 
   <g
-    class="person-box {tone_of(@node.standing)}"
-    class.uncovered={not @node.standing.is_covered()}
+    class="person-box {tone_of(@caption.standing)}"
+    class.uncovered={not @caption.standing.is_covered()}
     transform="translate({place.x()} {place.y()})"
     role="button"
     tabindex="0"
-    aria-label="{@node.name}: {label_of(@node.standing)}{@mark}"
+    aria-label={@caption.spoken()}
     ...
   >
     <rect class="face" width={box_width} height={box_height} rx="5"/>
     <rect class="edge" width="6" height={box_height} rx="2"/>
-    <text class="name" x="15" y="19">{shortened(@node.name, 19)}</text>
-    <text class="note" x="15" y="35">{shortened(note_on(@node), 26)}</text>
+    <text class="name" x="15" y="19">{shortened(@caption.name, 19)}</text>
+    <text class="note" x="15" y="35">{shortened(@caption.note(), 26)}</text>
   </g>
-}
-
-fn note_on(node: Node) -> Text {
-  if node.has_left { return has_left }
-  if node.is_carrier { return "{not_counted} · {node.crew}" }
-  match node.standing {
-    :covered(0) => "Wrote the briefing"
-    :covered(_) => node.crew
-    else => "{label_of(node.standing)} · {node.crew}"
-  }
 }
 
 // Text in an SVG doesn't wrap, or end in "…" by itself.
@@ -136,33 +126,30 @@ fn shortened(text: Str, most: Size) -> Text {
 }
 
 view Outline(layout: Layout, on.open: Text) {
-  live nodes = layout.places.map(place => place.node)
-
   <tree_view.Tree
     class="outline"
-    items={items_under(@nodes, none)}
+    items={items_under(layout.places, none)}
     label="Who told whom"
     selects_branches={true}
     on.select={on.open(value)}
   >
     view text(row) {
-      node = @nodes.first_where(it => it.id == row.id) else return
+      place = layout.places.first_where(it => it.id == row.id) else return
+      caption = Caption(place.person)
       <span class="outline-row">
-        <span class="outline-name">{node.name}</span>
-        <NodeTags node={node}/>
-        if not (node.has_left or node.standing is :covered(0)) {
-          <small class="muted">{node.crew}</small>
-        }
+        <span class="outline-name">{caption.name}</span>
+        <CaptionTags caption={caption}/>
+        if caption.crew is some(crew) { <small class="muted">{crew}</small> }
       </span>
     }
   </tree_view.Tree>
 }
 
-fn items_under(nodes: [Node], teller_id: Text?) -> List<tree_view.Item> {
-  nodes.filter(node => node.teller_id == teller_id).map(node => tree_view.Item {
-    id: node.id,
-    label: node.name,
-    children: items_under(nodes, node.id),
+fn items_under(places: [Place], teller_id: Text?) -> List<tree_view.Item> {
+  places.filter(place => place.teller_id == teller_id).map(place => tree_view.Item {
+    id: place.id,
+    label: place.person.name,
+    children: items_under(places, place.id),
     starts_open: true,
   })
 }

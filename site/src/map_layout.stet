@@ -1,6 +1,7 @@
 // Where each person and telling goes in the drawing. A column is a step, and one more column has
 // those who are beyond the limit. Each person hangs from their nearest teller, like a tree.
 import ../../share/steps { max_steps }
+import ../../src/coverage { Colleague }
 import ../../src/network { Network, Node }
 import ../../src/tellings { Entry }
 
@@ -12,7 +13,7 @@ const column_width = 228
 const row_height = 54
 const heading_height = 44
 
-pub data Place { key id: Text, node: Node, column: Int, row: Int }
+pub data Place { key id: Text, person: Colleague, teller_id: Text?, column: Int, row: Int }
 
 pub fn column_x(column: Int) -> Int { 4 + column * column_width }
 pub fn Place.x(self) -> Int { column_x(@column) }
@@ -22,17 +23,18 @@ pub fn Place.y(self) -> Int { heading_height + @row * row_height }
 pub data Line { key id: Text, entry: Entry, is_branch: Bool, path: Text }
 
 // `untold` has the people who aren't drawn, since no telling involves them.
-pub data Layout { places: List<Place>, lines: List<Line>, untold: List<Node> }
+pub data Layout { places: List<Place>, lines: List<Line>, untold: List<Colleague> }
 
 pub fn Layout.new(network: Network) -> Layout {
   standing = network.history.filter(entry => entry.status is not :canceled)
   tellers = Set.of(standing.map(entry => entry.teller_id))
-  untold = network.nodes.filter(node => node.standing is :untold and not tellers.has(node.id))
-  roots = network.nodes.filter(node => node.teller_id is none and not untold.has(node))
+  people = network.nodes.map(node => node.person)
+  untold = people.filter(person => person.standing is :untold and not tellers.has(person.id))
+  roots = network.nodes.filter(node => node.teller_id is none and not untold.has(node.person))
 
   var places = List<Place>()
-  for root in roots.sorted_by(node => not node.standing.is_covered()) {
-    column = if root.standing.is_covered() { 0 } else { beyond_limit }
+  for root in roots.sorted_by(node => not node.person.standing.is_covered()) {
+    column = if root.person.standing.is_covered() { 0 } else { beyond_limit }
     add_branch(edit places, network.nodes, root, column, row_count(places))
   }
 
@@ -47,9 +49,11 @@ pub fn Layout.new(network: Network) -> Layout {
 
 // Someone's first listener shares their row, and each of the others begins a new one.
 fn add_branch(edit places: List<Place>, nodes: [Node], node: Node, column: Int, row: Int) {
-  places.push(Place { id: node.id, node, column, row })
-  listeners = nodes.filter(other => other.teller_id == node.id)
-  for i, listener in listeners.sorted_by(it => (not it.standing.is_covered(), it.crew[..])) {
+  Node { person, teller_id } = node
+  places.push(Place { id: person.id, person, teller_id, column, row })
+  listeners = nodes.filter(other => other.teller_id == person.id)
+  in_order = listeners.sorted_by(it => (not it.person.standing.is_covered(), it.person.crew[..]))
+  for i, listener in in_order {
     add_branch(
       edit places,
       nodes,
@@ -63,7 +67,7 @@ fn add_branch(edit places: List<Place>, nodes: [Node], node: Node, column: Int, 
 fn row_count(places: [Place]) -> Int { (places.last()?.row else -1) + 1 }
 
 fn line_for(entry: Entry, from: Place, to: Place) -> Line {
-  is_branch = to.node.teller_id == from.id
+  is_branch = to.teller_id == from.id
   path = if is_branch { elbow(from, to) } else { curve(from, to) }
   Line { id: entry.id, entry, is_branch, path }
 }
@@ -99,8 +103,8 @@ pub fn Layout.width(self) -> Int { column_x(@last_column() + 1) - 12 }
 pub fn Layout.height(self) -> Int { heading_height + row_count(@places) * row_height }
 
 // This person, and everyone whom they hang from.
-pub fn Layout.chain_to(self, id: Str) -> List<Node> {
+pub fn Layout.chain_to(self, id: Str) -> List<Colleague> {
   place = @places.first_where(it => it.id == id) else return []
-  teller_id = place.node.teller_id else return [place.node]
-  @chain_to(teller_id) + [place.node]
+  teller_id = place.teller_id else return [place.person]
+  @chain_to(teller_id) + [place.person]
 }

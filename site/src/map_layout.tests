@@ -1,7 +1,17 @@
 import ../../share/steps { Standing }
 
 fn node(id: Str, standing: Standing, teller_id: Text? = none) -> Node {
-  Node { id, name: id, crew: "", has_left: false, is_carrier: false, standing, teller_id }
+  person = Colleague {
+    id,
+    name: id,
+    crew_id: none,
+    crew: "",
+    has_left: false,
+    is_counted: true,
+    standing,
+  }
+
+  Node { person, teller_id }
 }
 
 fn told(teller: Str, listener: Str) -> Entry {

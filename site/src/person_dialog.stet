@@ -1,23 +1,24 @@
 // One person's part in a briefing: their chain, whom they heard it from, and whom they told.
 import widgets/dialog
-import ../../src/network { Node }
+import ../../src/coverage { Colleague }
 import ../../src/tellings { Entry }
 import ./cancel_dialog { CancelButton }
+import ./caption { Caption, CaptionTags }
 import ./record_table { StatusNote }
-import ./standing { Chain, NodeTags }
+import ./standing { Chain }
 
-pub view PersonDialog(node: Node, chain: [Node], history: [Entry], on.close) {
-  live heard = history.filter(entry => entry.listener_id == node.id)
-  live told = history.filter(entry => entry.teller_id == node.id)
+pub view PersonDialog(person: Colleague, chain: [Colleague], history: [Entry], on.close) {
+  live heard = history.filter(entry => entry.listener_id == person.id)
+  live told = history.filter(entry => entry.teller_id == person.id)
 
-  <dialog.Dialog aria-label={node.name} on.close={on.close()}>
+  <dialog.Dialog aria-label={person.name} on.close={on.close()}>
     <div class="stack details">
       <div class="row">
-        <h2>{node.name}</h2>
-        <NodeTags node={node}/>
+        <h2>{person.name}</h2>
+        <CaptionTags caption={Caption(person)}/>
         <button class="end" autofocus on.click={on.close()}>"Close"</button>
       </div>
-      if node.standing.is_covered() { <Chain names={chain.map(it => it.name)}/> }
+      if person.standing.is_covered() { <Chain names={chain.map(it => it.name)}/> }
       if not @heard.is_empty() {
         <h3 class="eyebrow">"Heard it from"</h3>
         <ul class="list heard">

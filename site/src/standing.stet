@@ -2,7 +2,6 @@
 import locale
 import ../../share/steps { Standing, Tally }
 import ../../src/board { Summary }
-import ../../src/network { Node }
 
 pub fn label_of(standing: Standing) -> Text {
   match standing {
@@ -32,15 +31,6 @@ pub view StandingTag(standing: Standing) {
 pub const not_counted = "Not counted"
 
 pub view NotCountedTag() { <span class="badge">{not_counted}</span> }
-
-pub const has_left = "Has left"
-
-// Someone's status and marks in "Who told whom".
-pub view NodeTags(node: Node) {
-  <StandingTag standing={node.standing}/>
-  if node.has_left { <span class="badge">{has_left}</span> }
-  if node.is_carrier { <NotCountedTag/> }
-}
 
 pub const no_need_to_hear = "You don't have to hear this one"
 
