@@ -69,6 +69,12 @@ body::before {
 .figure { color: var(--muted-foreground) }
 .figure b { font-size: 1.75rem; line-height: 1 }
 
+/* Questions and their answers, wherever they're shown. */
+.questions { max-width: 48rem }
+.question, .answer { white-space: pre-line; overflow-wrap: anywhere; font-size: 1rem; color: var(--foreground) }
+.question { font-weight: 600 }
+.answer { margin: 0; padding-inline-start: 0.75rem; border-inline-start: 3px solid var(--border) }
+
 .for-whom { font-weight: 500; overflow-wrap: anywhere }
 
 .back { display: inline-flex; align-items: center; gap: 0.4rem; justify-self: start; text-decoration: none }

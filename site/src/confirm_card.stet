@@ -5,7 +5,7 @@ import widgets/relative_time { RelativeTime }
 import widgets/toasts
 import ../../src/board { Pending }
 import ../../src/tellings
-import ./questions_panel { AskButton }
+import ./ask_form { AskButton }
 
 pub view ConfirmCard(pending: Pending) {
   live about = "{pending.title} from {pending.teller}"

@@ -6,7 +6,7 @@ import locale
 import ../../share/steps { can_pass_on }
 import ../../src/crew_cover { CrewBriefing, Gap }
 import ./layout { Shell }
-import ./questions_panel { CrewAnswerList }
+import ./answers { CrewAnswerList }
 import ./standing { DueBadge, ForWhom, StandingTag, TallyBar }
 import ./teller_list { TellerList }
 

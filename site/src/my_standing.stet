@@ -2,7 +2,7 @@
 import icons { Icon }
 import ../../share/steps { Standing, can_pass_on }
 import ../../src/reading { Reading }
-import ./questions_panel { AskButton }
+import ./ask_form { AskButton }
 import ./standing { Chain, is_excused, no_need_to_hear, tone_of }
 import ./teller_list { TellerList }
 

@@ -5,7 +5,7 @@ import widgets/toasts
 import ../../src/coverage { Colleague, Group }
 import ../../src/reading
 import ./layout { Shell }
-import ./questions_panel { SharedAnswers }
+import ./answers { SharedAnswers }
 import ./script { Script }
 import ./standing { NotCountedTag, StandingTag }
 import ./ticks { kept_ticks }
