@@ -8,7 +8,10 @@ import ../../src/crew_cover
 import ../../src/questions
 import ./confirm_card { ConfirmCard }
 import ./layout { Shell }
-import ./standing { DueBadge, ForWhom, TallyBar, TallyKey, is_excused, no_need_to_hear, tone_of }
+import ./due_badge { DueBadge }
+import ./for_whom { ForWhom, is_excused, no_need_to_hear }
+import ./standing { tone_of }
+import ./tally { TallyBar, TallyFigure, TallyKey }
 
 view BoardScreen() at "/" in Shell {
   live me = await Server.account.me()
@@ -114,7 +117,7 @@ view BriefingCard(summary: Summary, is_manager: Bool) {
       <ForWhom summary={summary}/>
     </div>
     <div class="row">
-      <p class="figure"><b>"{@tally.covered()}"</b> " of {@tally.total()} covered"</p>
+      <TallyFigure tally={@tally}/>
       <span class="end"><DueBadge summary={summary}/></span>
     </div>
     <TallyBar tally={@tally}/>

@@ -13,7 +13,9 @@ import ./my_standing { MyStanding }
 import ./questions_panel { QuestionsPanel }
 import ./record_table { RecordTable }
 import ./script { Script }
-import ./standing { DueBadge, ForWhom, TallyBar, TallyKey, is_excused }
+import ./due_badge { DueBadge }
+import ./for_whom { ForWhom, is_excused }
+import ./tally { TallyBar, TallyFigure, TallyKey }
 
 table Tab   | label: Str {
   map       | "Who told whom"
@@ -56,7 +58,7 @@ view BriefingScreen(id: Text, edit tab: Tab = :map) at "/briefings/{id}" in Shel
       <Script text={@shown.wording.script}/>
     </article>
     <aside class="card stack" aria-label="Coverage">
-      <p class="figure"><b>"{@tally.covered()}"</b> " of {@tally.total()} covered"</p>
+      <TallyFigure tally={@tally}/>
       <TallyBar tally={@tally}/>
       <TallyKey tally={@tally}/>
       <ul class="crew-tallies">

@@ -7,7 +7,10 @@ import ../../share/steps { can_pass_on }
 import ../../src/crew_cover { CrewBriefing, Gap }
 import ./layout { Shell }
 import ./answers { CrewAnswerList }
-import ./standing { DueBadge, ForWhom, StandingTag, TallyBar }
+import ./due_badge { DueBadge }
+import ./for_whom { ForWhom }
+import ./standing { StandingTag }
+import ./tally { TallyBar, TallyFigure }
 import ./teller_list { TellerList }
 
 view CrewScreen(id: Text) at "/crews/{id}" in Shell {
@@ -40,9 +43,7 @@ view BriefingGaps(briefing: CrewBriefing) {
         <h2><a href="/briefings/{briefing.id}">{@summary.title}</a></h2>
         <ForWhom summary={@summary}/>
         <div class="row">
-          <p class="figure">
-            <b>"{@summary.tally.covered()}"</b> " of {@summary.tally.total()} covered"
-          </p>
+          <TallyFigure tally={@summary.tally}/>
           <DueBadge summary={@summary}/>
         </div>
       </div>

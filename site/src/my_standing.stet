@@ -3,7 +3,9 @@ import icons { Icon }
 import ../../share/steps { Standing, can_pass_on }
 import ../../src/reading { Reading }
 import ./ask_form { AskButton }
-import ./standing { Chain, is_excused, no_need_to_hear, tone_of }
+import ./chain { Chain }
+import ./for_whom { is_excused, no_need_to_hear }
+import ./standing { tone_of }
 import ./teller_list { TellerList }
 
 pub view MyStanding(shown: Reading, may_ask: Bool) {

@@ -5,7 +5,7 @@ import ../../src/tellings { Entry }
 import ./cancel_dialog { CancelButton }
 import ./caption { Caption, CaptionTags }
 import ./record_table { StatusNote }
-import ./standing { Chain }
+import ./chain { Chain }
 
 pub view PersonDialog(person: Colleague, chain: [Colleague], history: [Entry], on.close) {
   live heard = history.filter(entry => entry.listener_id == person.id)
