@@ -135,7 +135,7 @@ pub fn summarize(db: State, user: User, cover: Coverage) -> Summary {
     author: db.name_of(briefing.author_id),
     written_at: briefing.written_at,
     due: briefing.due,
-    crews: names_of_crews(db, briefing.scope),
+    crews: db.chosen_crew_names(briefing.scope),
     is_closed: not db.is_open(id),
     tally: coverage.tally(audience),
     my_standing: cover.standing(user.id),
@@ -143,11 +143,6 @@ pub fn summarize(db: State, user: User, cover: Coverage) -> Summary {
     has_pending: db.is_open(id) and cover.heard_by(user.id).any((_, it) => it.is_waiting()),
     questions: questions.count(db, user, id),
   }
-}
-
-fn names_of_crews(db: State, scope: state.Scope) -> List<Text>? {
-  :crews(chosen) = scope else return none
-  db.all_crew_ids().filter(id => chosen.has(id)).map(id => db.crew_name(id))
 }
 
 fn all_pending(db: State, user: User, covers: [Coverage]) -> List<Pending> {

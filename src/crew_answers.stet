@@ -2,7 +2,6 @@
 import server/backend { User }
 import ./access
 import ./access { InFull, Readable }
-import ./coverage { Coverage }
 import ./state { State }
 
 const most_listed = 5
@@ -39,16 +38,6 @@ spec fn as_saved(db: State, user: User, briefing_id: Str, crew_id: Str, id: Str)
   is_from_crew = db.known_asker(briefing_id, id, user) is some(asker_id)
     and db.people.row(asker_id)?.crew_id == crew_id
   Answered { question, answer, is_from_crew, is_private: not db.is_shared(briefing_id, id) }
-}
-
-// As with board.summarize_all, this claim lets privacy.stet see past the loop.
-pub fn of_briefings(db: State, user: User, covers: [Coverage], crew_id: Str) -> List<CrewAnswers> {
-  claim result.size == covers.size and every i, cover in covers {
-    of_briefing(db, user, cover.briefing_id, crew_id) returns _
-      and identical(result[i], of_briefing(db, user, cover.briefing_id, crew_id))
-  }
-
-  covers.map(cover => of_briefing(db, user, cover.briefing_id, crew_id))
 }
 
 pub fn of_briefing(db: State, user: User, briefing_id: Str, crew_id: Str) -> CrewAnswers {

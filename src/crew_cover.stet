@@ -2,10 +2,10 @@
 // answers to pass on.
 part crew_cover_lemmas
 
+import time
 import server/backend { User }
-import ../share/steps { can_pass_on }
+import ../share/steps { Tally, can_pass_on }
 import ./access
-import ./board { Summary }
 import ./coverage
 import ./coverage { Colleague, Coverage, Tellers }
 import ./crew_answers
@@ -16,10 +16,15 @@ import ./state { State }
 // confirmed.
 pub data Gap { key id: Text, person: Colleague, told_by: List<Text> }
 
-// The summary's tally is of this crew alone.
+// A briefing as it stands for one crew. `tally` counts just that crew, and `may_tell` says whether
+// the reader is near enough to give it.
 pub data CrewBriefing {
   key id: Text,
-  summary: Summary,
+  title: Text,
+  due: time.Date?,
+  crews: List<Text>?,
+  tally: Tally,
+  may_tell: Bool,
   gaps: List<Gap>,
   tellers: Tellers,
   answers: CrewAnswers,
@@ -32,12 +37,12 @@ spec fn CrewBriefing.is_right(self, db: State, crew_id: Text) -> Bool {
   coverage.lists_just(db, @id, @gaps.map(gap => gap.person), (id, person) => {
     person.crew_id == crew_id and db.has_to_hear(@id, id) and not db.has_chain(@id, id, 3)
   })
-    and db.briefings.row(@id)?.wording.title == @summary.title
+    and db.briefings.row(@id)?.wording.title == @title
     and @tellers.are_right(db, @id, crew_id)
     and coverage.counts_just(
       db,
       @id,
-      @summary.tally,
+      @tally,
       (id, person) => person.crew_id == crew_id and db.has_to_hear(@id, id),
     )
 }
@@ -83,60 +88,57 @@ export query show(user: User, db: State, crew_id: Text) -> CrewCover {
 
   crew = access.crew(db, user, crew_id)
   covers = coverage.of_open_briefings(db, user).filter(it => it.briefing.scope.includes(crew_id))
-  summaries = board.summarize_all(db, user, covers)
-  answers = crew_answers.of_briefings(db, user, covers, crew_id)
-  CrewCover {
-    name: crew.name,
-    site: crew.site,
-    foremen: foremen_of(db, crew_id),
-    briefings: crew_briefings(db, crew_id, covers, summaries, answers),
+  briefings = gaps_first(crew_briefings(db, user, crew_id, covers))
+  prove every id: Text {
+    (db.is_open(id) and db.is_for(id, crew_id)) == any listed in briefings { listed.id == id }
   }
+
+  proof misses_nobody(db, crew_id, briefings)
+  CrewCover { name: crew.name, site: crew.site, foremen: foremen_of(db, crew_id), briefings }
 }
 
-// Those that someone still has to hear come first.
-fn crew_briefings(
-  db: State,
-  crew_id: Str,
-  covers: [Coverage],
-  summaries: [Summary],
-  answers: [CrewAnswers],
-) -> List<CrewBriefing> {
-  proved require answers.size == covers.size
-  proved require summaries.size == covers.size and every i, cover in covers {
-    cover.is_of(db)
-      and db.is_open(cover.briefing_id)
-      and summaries[i].title == cover.briefing.wording.title
-  }
-
-  claim every listed in result { listed.is_right(db, crew_id) }
-  claim every id: Text {
-    (any cover in covers { cover.briefing_id == id }) == any listed in result { listed.id == id }
-  }
-
+// The briefings that someone still has to hear come first.
+fn gaps_first(briefings: [CrewBriefing]) -> List<CrewBriefing> {
   claim every listed in result {
-    any i, cover in covers {
-      cover.briefing_id == listed.id and identical(listed.answers, answers[i])
-    }
+    any given in briefings { identical(listed, given) }
   }
 
-  var briefings = List<CrewBriefing>()
-  for i, cover in covers {
-    briefings.push(for_crew(db, crew_id, cover, summaries[i], answers[i]))
+  claim every given in briefings {
+    any listed in result { identical(listed, given) }
   }
 
   briefings.sorted_by(briefing => briefing.gaps.is_empty())
 }
 
-fn for_crew(
+// This reads questions, and privacy.stet can't follow a loop that does. So the loop has a function
+// to itself, whose claim says what each item is.
+pub fn crew_briefings(
   db: State,
+  user: User,
   crew_id: Str,
-  cover: Coverage,
-  summary: Summary,
-  answers: CrewAnswers,
-) -> CrewBriefing {
-  proved require cover.is_of(db) and summary.title == cover.briefing.wording.title
-  proved require db.is_open(cover.briefing_id)
+  covers: [Coverage],
+) -> List<CrewBriefing> {
+  proved require every cover in covers { cover.is_of(db) and db.is_open(cover.briefing_id) }
+  claim result.size == covers.size and every i, cover in covers {
+    crew_briefing(db, user, crew_id, cover) returns _
+      and identical(result[i], crew_briefing(db, user, crew_id, cover))
+  }
+
+  claim every listed in result {
+    listed.is_right(db, crew_id) and listed.answers.are_right(db, user, listed.id, crew_id)
+  }
+
+  claim every id: Text {
+    (any cover in covers { cover.briefing_id == id }) == any listed in result { listed.id == id }
+  }
+
+  covers.map(cover => crew_briefing(db, user, crew_id, cover))
+}
+
+pub fn crew_briefing(db: State, user: User, crew_id: Str, cover: Coverage) -> CrewBriefing {
+  proved require cover.is_of(db) and db.is_open(cover.briefing_id)
   claim result.id == cover.briefing_id and result.is_right(db, crew_id)
+  claim result.answers.are_right(db, user, cover.briefing_id, crew_id)
 
   on_crew = cover.audience(db).filter(person => person.crew_id == crew_id)
   uncovered = on_crew.filter(person => not person.standing.is_covered())
@@ -154,10 +156,14 @@ fn for_crew(
   prove identical(gaps.map(gap => gap.person), uncovered)
   CrewBriefing {
     id: cover.briefing_id,
-    summary: Summary { ..summary, tally: coverage.tally(on_crew) },
+    title: cover.briefing.wording.title,
+    due: cover.briefing.due,
+    crews: db.chosen_crew_names(cover.briefing.scope),
+    tally: coverage.tally(on_crew),
+    may_tell: can_pass_on(cover.step(user.id)),
     gaps,
     tellers: cover.tellers_for(db, crew_id),
-    answers,
+    answers: crew_answers.of_briefing(db, user, cover.briefing_id, crew_id),
   }
 }
 

@@ -1,5 +1,22 @@
-// Proves that questions don't affect the people on a crew's page. Nothing calls this code.
+// Proves that a crew's page misses nobody, and that questions don't affect the people on it.
 part of crew_cover
+
+proof fn misses_nobody(db: State, crew_id: Text, briefings: [CrewBriefing]) {
+  require every listed in briefings { listed.is_right(db, crew_id) }
+  require every id: Text {
+    (db.is_open(id) and db.is_for(id, crew_id)) == any listed in briefings { listed.id == id }
+  }
+
+  claim every id: Text {
+    every person_id: Text {
+      if db.people.row(person_id)?.crew_id == crew_id and is_missing(db, id, person_id) {
+        any listed in briefings {
+          listed.id == id and any gap in listed.gaps { gap.person.id == person_id }
+        }
+      }
+    }
+  }
+}
 
 // Asking and answering each claim to change nothing but questions. So neither changes which
 // briefings are on a crew's page, whom it lists as uncovered, or whom it suggests.

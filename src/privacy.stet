@@ -8,7 +8,6 @@ import ./access
 import ./account
 import ./board
 import ./coverage { Coverage }
-import ./crew_answers
 import ./crew_cover
 import ./network
 import ./questions
@@ -100,8 +99,7 @@ pub fn crew(one: State, other: State, user: User, id: Text) -> ProofOnly<Bool> f
   proved require should_look_alike(one, other, user)
   claim result
 
-  proof same_summaries(one, other, user)
-  proof same_crew_answers(one, other, user, id)
+  proof same_crew_briefings(one, other, user, id)
   replies_alike(one, other, db => crew_cover.show(user, db, id))
 }
 
@@ -201,28 +199,35 @@ proof fn same_summaries(one: State, other: State, user: User) {
   }
 }
 
-proof fn same_answers(one: State, other: State, user: User, briefing_id: Str, crew_id: Str) {
-  require should_look_alike(one, other, user)
-  claim if crew_answers.of_briefing(one, user, briefing_id, crew_id) returns a
-      and crew_answers.of_briefing(other, user, briefing_id, crew_id) returns b {
+proof fn same_crew_briefing(one: State, other: State, user: User, crew_id: Str, cover: Coverage) {
+  require should_look_alike(one, other, user) and cover.is_of(one) and cover.is_of(other)
+  require one.is_open(cover.briefing_id)
+  claim if crew_cover.crew_briefing(one, user, crew_id, cover) returns a
+      and crew_cover.crew_briefing(other, user, crew_id, cover) returns b {
     identical(a, b)
   }
 
-  same_questions(one, other, user, briefing_id)
+  same_questions(one, other, user, cover.briefing_id)
 }
 
-proof fn same_crew_answers(one: State, other: State, user: User, crew_id: Str) {
+proof fn same_crew_briefings(one: State, other: State, user: User, crew_id: Str) {
   require should_look_alike(one, other, user)
   claim every covers: List<Coverage> {
-    if crew_answers.of_briefings(one, user, covers, crew_id) returns a
-        and crew_answers.of_briefings(other, user, covers, crew_id) returns b {
+    if every cover in covers {
+      cover.is_of(one) and cover.is_of(other) and one.is_open(cover.briefing_id)
+    }
+        and crew_cover.crew_briefings(one, user, crew_id, covers) returns a
+        and crew_cover.crew_briefings(other, user, crew_id, covers) returns b {
       identical(a, b)
     }
   } by {
-    if crew_answers.of_briefings(one, user, covers, crew_id) returns a
-        and crew_answers.of_briefings(other, user, covers, crew_id) returns b {
+    if every cover in covers {
+      cover.is_of(one) and cover.is_of(other) and one.is_open(cover.briefing_id)
+    }
+        and crew_cover.crew_briefings(one, user, crew_id, covers) returns a
+        and crew_cover.crew_briefings(other, user, crew_id, covers) returns b {
       prove every i in 0..covers.size { identical(a[i], b[i]) } by {
-        same_answers(one, other, user, covers[i].briefing_id, crew_id)
+        same_crew_briefing(one, other, user, crew_id, covers[i])
       }
     }
   }

@@ -147,6 +147,12 @@ pub fn State.crew_name(self, crew_id: Text?) -> Text {
   "{removed.name} (removed)"
 }
 
+// They're in order of name. The whole firm has none.
+pub fn State.chosen_crew_names(self, scope: Scope) -> List<Text>? {
+  :crews(chosen) = scope else return none
+  @all_crew_ids().filter(id => chosen.has(id)).map(id => @crew_name(id))
+}
+
 pub fn State.crew_size(self, crew_id: Str) -> Int { @people.count_by(it => it.crew, crew_id) }
 
 pub fn State.name_of(self, person_id: Str) -> Text {

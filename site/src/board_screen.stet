@@ -114,11 +114,13 @@ view BriefingCard(summary: Summary, is_manager: Bool) {
     <div>
       <h2><a href="/briefings/{summary.id}">{summary.title}</a></h2>
       <p class="muted">"{summary.author} · {locale.moment_date(summary.written_at)}"</p>
-      <ForWhom summary={summary}/>
+      <ForWhom crews={summary.crews}/>
     </div>
     <div class="row">
       <TallyFigure tally={@tally}/>
-      <span class="end"><DueBadge summary={summary}/></span>
+      <span class="end">
+        <DueBadge due={summary.due} tally={@tally} is_closed={summary.is_closed}/>
+      </span>
     </div>
     <TallyBar tally={@tally}/>
     <TallyKey tally={@tally}/>

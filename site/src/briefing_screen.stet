@@ -40,9 +40,9 @@ view BriefingScreen(id: Text, edit tab: Tab = :map) at "/briefings/{id}" in Shel
       <h1>{@summary.title}</h1>
       <p class="row">
         "Written by {@summary.author} on {locale.moment_date(@summary.written_at)}"
-        <DueBadge summary={@summary}/>
+        <DueBadge due={@summary.due} tally={@tally} is_closed={@summary.is_closed}/>
       </p>
-      <ForWhom summary={@summary}/>
+      <ForWhom crews={@summary.crews}/>
     </hgroup>
     if @me.is_manager { <ManagerButtons summary={@summary}/> }
   </header>

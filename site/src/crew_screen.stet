@@ -3,7 +3,6 @@
 import avatar { Avatar }
 import icons { Icon }
 import locale
-import ../../share/steps { can_pass_on }
 import ../../src/crew_cover { CrewBriefing, Gap }
 import ./layout { Shell }
 import ./answers { CrewAnswerList }
@@ -35,26 +34,24 @@ pub fn describe_crew(site: Str, foremen: [Text]) -> Text {
 }
 
 view BriefingGaps(briefing: CrewBriefing) {
-  live summary = briefing.summary
-
   <article class="card stack">
     <div class="row">
       <div class="title">
-        <h2><a href="/briefings/{briefing.id}">{@summary.title}</a></h2>
-        <ForWhom summary={@summary}/>
+        <h2><a href="/briefings/{briefing.id}">{briefing.title}</a></h2>
+        <ForWhom crews={briefing.crews}/>
         <div class="row">
-          <TallyFigure tally={@summary.tally}/>
-          <DueBadge summary={@summary}/>
+          <TallyFigure tally={briefing.tally}/>
+          <DueBadge due={briefing.due} tally={briefing.tally} is_closed={false}/>
         </div>
       </div>
-      if can_pass_on(@summary.my_standing.step()) and not briefing.gaps.is_empty() {
-        <a class="button" href="/briefings/{briefing.id}/tell" aria-label="Give {@summary.title}">
+      if briefing.may_tell and not briefing.gaps.is_empty() {
+        <a class="button" href="/briefings/{briefing.id}/tell" aria-label="Give {briefing.title}">
           <Icon name={icons.megaphone}/>
           "Give it yourself"
         </a>
       }
     </div>
-    <TallyBar tally={@summary.tally}/>
+    <TallyBar tally={briefing.tally}/>
     if not briefing.gaps.is_empty() {
       <div class="sides">
         <div>

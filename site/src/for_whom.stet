@@ -1,8 +1,8 @@
 // Whom a briefing is for, and what it says to someone whom it isn't for.
 import ../../src/board { Summary }
 
-pub view ForWhom(summary: Summary) {
-  <p class="for-whom">"For {summary.crews?.join(", ") else "the whole firm"}"</p>
+pub view ForWhom(crews: List<Text>?) {
+  <p class="for-whom">"For {crews?.join(", ") else "the whole firm"}"</p>
 }
 
 pub const no_need_to_hear = "You don't have to hear this one"
