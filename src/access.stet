@@ -82,15 +82,14 @@ pub fn tellings(db: State, user: User, briefing_id: Str) -> chains.Tellings {
   db.tellings_of(briefing_id)
 }
 
-// To answer a telling is to confirm or deny it.
-pub type TellingAction = answer | cancel
+pub type TellingAction = confirm_or_deny | cancel
 
 type Part = listener | teller | bystander
 
 // The first row that matches wins.
 table telling_rules(action: TellingAction, part: Part, is_manager: Bool) -> Str? {
   _       | :listener | _    => none
-  :answer | _         | _    => "Only the listener can say whether they heard it."
+  :confirm_or_deny | _         | _    => "Only the listener can say whether they heard it."
   :cancel | :teller   | _    => none
   :cancel | _         | true => none
   :cancel | _         | _    => "Only its teller, its listener or a safety manager can cancel it."
@@ -99,7 +98,7 @@ table telling_rules(action: TellingAction, part: Part, is_manager: Bool) -> Str?
 // Returns why the user may not do this, or none if they may. Screens ask this too, so that they
 // offer only what the server would allow.
 pub fn telling_refusal(user: User, saved: Telling, action: TellingAction) -> Str? {
-  claim if action is :answer { (result is none) == (saved.listener_id == user.id) }
+  claim if action is :confirm_or_deny { (result is none) == (saved.listener_id == user.id) }
 
   part: Part = if saved.listener_id == user.id {
     :listener

@@ -75,7 +75,7 @@ export mutation write(
 pub data Editable { details: Details, are_words_fixed: Bool }
 
 export query to_edit(_: Staff, db: State, id: Text) -> Editable {
-  Editable { details: Details(saved(db, id)), are_words_fixed: db.has_been_told(id) }
+  Editable { details: Details(saved(db, id)), are_words_fixed: db.has_any_tellings(id) }
 }
 
 export mutation update(
@@ -89,7 +89,7 @@ export mutation update(
   claim if fails { identical(db, old db) }
 
   // Once it has been told, no edit excuses anyone from hearing it.
-  claim if (old db).has_been_told(id) {
+  claim if (old db).has_any_tellings(id) {
     every person_id: Text {
       if (old db).has_to_hear(id, person_id) { db.has_to_hear(id, person_id) }
     }
@@ -99,13 +99,13 @@ export mutation update(
 
   briefing = saved(db, id)
   Details { wording, due, scope } = change.over(Details(briefing))
-  if wording != briefing.wording and db.has_been_told(id) {
+  if wording != briefing.wording and db.has_any_tellings(id) {
     fail calls.invalid("Someone has been told these words, so they can't change. Write a copy.")
   }
 
   if scope != briefing.scope { access.check_open(db, id) }
   check_crews(db, scope, was: briefing.scope)
-  if db.has_been_told(id) and not scope.keeps_all_of(briefing.scope) {
+  if db.has_any_tellings(id) and not scope.keeps_all_of(briefing.scope) {
     fail calls.invalid("People have been told this, so no crew can be taken off it.")
   }
 

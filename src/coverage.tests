@@ -104,7 +104,7 @@ type Turn =
   | move(Text, crew: Text)
   | rename(Text, surname: Text)
   | ask(Text)
-  | reply(number: Int, text: Text, is_shared: Bool)
+  | answer(number: Int, text: Text, is_shared: Bool)
 
 type Ending = confirm(caller: Text) | deny(caller: Text) | cancel(caller: Text)
 
@@ -119,8 +119,8 @@ fn random_turn(edit dice: random.Rng, spread: Spread) -> Turn {
     6 | 7 => return :rename(name, pick(edit dice, ["", " Fox", " Lee"]))
     8 | 9 => return :ask(name)
     10 if spread.asked.find_where(it => it.answer is none) is some(number) =>
-      return :reply(number, "Ask {name}.", dice.below(2) == 0)
-    10 | 12 => return :reply(dice.below(spread.asked.size), "Ask {name}.", dice.below(2) == 0)
+      return :answer(number, "Ask {name}.", dice.below(2) == 0)
+    10 | 12 => return :answer(dice.below(spread.asked.size), "Ask {name}.", dice.below(2) == 0)
     11 if dice.below(6) == 0 => return :choose(none)
     11 => return :choose(crew_names.filter(_ => dice.below(2) == 0))
     else => {}
@@ -155,7 +155,7 @@ fn take_turn(edit firm: Firm, edit model: Model, which: Int, turn: Turn) {
       }
 
       expect_same(firm, model, model.spreads[which])
-      answer(firm, edit model, which, teller, listener, ending)
+      end_telling(firm, edit model, which, teller, listener, ending)
     }
     :close_or_reopen => {
       closer = if model.crews.has("Max") { "Max" } else { "Mo" }
@@ -204,7 +204,7 @@ fn take_turn(edit firm: Firm, edit model: Model, which: Int, turn: Turn) {
         model.spreads[which].asked.push(Question { asker: name, text })
       }
     }
-    :reply(number, text, is_shared) => {
+    :answer(number, text, is_shared) => {
       question = spread.asked[number]
       firm.answer(question.text, text, is_shared)
       model.spreads[which].asked[number] = Question { ..question, answer: text, is_shared }
@@ -257,7 +257,14 @@ fn record(firm: Firm, edit model: Model, which: Int, teller: Str, listener: Str)
   if is_allowed { model.spreads[which].told[(teller, listener)] = false }
 }
 
-fn answer(firm: Firm, edit model: Model, which: Int, teller: Str, listener: Str, ending: Ending) {
+fn end_telling(
+  firm: Firm,
+  edit model: Model,
+  which: Int,
+  teller: Str,
+  listener: Str,
+  ending: Ending,
+) {
   before = copy model.spreads[which]
   was_confirmed = before.told.get((teller, listener)) else return
   id = firm.telling(teller, listener)
@@ -473,7 +480,7 @@ fn set_up(has_chosen_crews: Bool) -> (Firm, Model) {
   for which in 0..2 {
     for number, asker in ["Di", "Ann", "Cy", "Fay", "Bo"] {
       take_turn(edit firm, edit model, which, :ask(asker))
-      take_turn(edit firm, edit model, which, :reply(number, "Wind.", number % 2 == which))
+      take_turn(edit firm, edit model, which, :answer(number, "Wind.", number % 2 == which))
     }
   }
 

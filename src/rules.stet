@@ -167,7 +167,7 @@ fn keeps_authors(before: State, after: State, tx: Tx) -> Bool {
 
 fn keeps_words(before: State, after: State) -> Bool {
   after.briefings.all_changes(before.briefings, (id, was, now) => {
-    was is none or now?.wording == was?.wording or not before.has_been_told(id)
+    was is none or now?.wording == was?.wording or not before.has_any_tellings(id)
   })
 }
 
@@ -184,7 +184,7 @@ fn keeps_scopes(before: State, after: State) -> Bool {
   after.briefings.all_changes(before.briefings, (id, was, now) => {
     (some(earlier), some(later)) = (was?.scope, now?.scope) else return true
     (before.is_open(id) or later == earlier)
-      and (not before.has_been_told(id) or later.keeps_all_of(earlier))
+      and (not before.has_any_tellings(id) or later.keeps_all_of(earlier))
   })
 }
 

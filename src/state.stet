@@ -222,7 +222,7 @@ pub fn State.save_question(
 // what each means in terms of the rows, without the indexes.
 
 // A canceled telling counts here, since the record still refers to the words.
-pub fn State.has_been_told(self, briefing_id: Str) -> Bool {
+pub fn State.has_any_tellings(self, briefing_id: Str) -> Bool {
   claim result == any id: Text { @tellings.row(id)?.briefing_id == briefing_id }
 
   @tellings.count_by(it => it.briefing, briefing_id) > 0
@@ -234,7 +234,7 @@ pub fn State.is_open(self, briefing_id: Str) -> Bool {
   @briefings.has(briefing_id) and not @closings.has(briefing_id)
 }
 
-pub fn State.has_told(self, briefing_id: Str, teller_id: Str, listener_id: Str) -> Bool {
+pub fn State.has_telling_between(self, briefing_id: Str, teller_id: Str, listener_id: Str) -> Bool {
   claim result == @has_telling(briefing_id, teller_id, listener_id)
 
   @tellings.count_by(it => it.pair, (briefing_id, teller_id, listener_id)) > 0

@@ -62,7 +62,7 @@ fn add_tellings(edit db: State, edit tx: Tx, briefing_id: Str, listeners: Set<Te
   for listener_id in listeners {
     invariant every id in listeners { _rest.has(id) or db.has_telling(briefing_id, teller_id, id) }
 
-    if db.has_told(briefing_id, teller_id, listener_id) { continue }
+    if db.has_telling_between(briefing_id, teller_id, listener_id) { continue }
     telling = Telling { briefing_id, teller_id, listener_id, recorded_at: tx.now }
     db.tellings.insert(tx.new_id(), telling)
   }
@@ -107,7 +107,7 @@ export mutation confirm(user: User, edit db: State, edit tx: Tx, id: Text) {
 
   claim changes_only(old db, db, id)
 
-  telling = access.telling(db, user, id, :answer)
+  telling = access.telling(db, user, id, :confirm_or_deny)
   if telling.canceled is some(cancellation) {
     fail calls.invalid("{db.name_of(cancellation.by_id)} has canceled that telling.")
   }
@@ -138,7 +138,7 @@ export mutation deny(user: User, edit db: State, edit tx: Tx, id: Text) {
     }
   }
 
-  telling = access.telling(db, user, id, :answer)
+  telling = access.telling(db, user, id, :confirm_or_deny)
   access.check_open(db, telling.briefing_id)
   if telling.counts() {
     fail calls.invalid("You've already confirmed it. You can cancel it in the briefing's record.")

@@ -26,8 +26,8 @@ pub data Line { key id: Text, entry: Entry, is_branch: Bool, path: Text }
 pub data Layout { places: List<Place>, lines: List<Line>, untold: List<Colleague> }
 
 pub fn Layout.new(network: Network) -> Layout {
-  standing = network.history.filter(entry => entry.status is not :canceled)
-  tellers = Set.of(standing.map(entry => entry.teller_id))
+  uncanceled = network.history.filter(entry => entry.status is not :canceled)
+  tellers = Set.of(uncanceled.map(entry => entry.teller_id))
   people = network.nodes.map(node => node.person)
   untold = people.filter(person => person.standing is :untold and not tellers.has(person.id))
   roots = network.nodes.filter(node => node.teller_id is none and not untold.has(node.person))
@@ -39,7 +39,7 @@ pub fn Layout.new(network: Network) -> Layout {
   }
 
   by_id = Map.of(places, place => (place.id, place))
-  lines = standing.filter_map(entry => {
+  lines = uncanceled.filter_map(entry => {
     line_for(entry, try by_id.get(entry.teller_id), try by_id.get(entry.listener_id))
   })
 
