@@ -133,48 +133,3 @@ pub fn without(tellings: Tellings, id: Str) -> Tellings {
   _ = rest.swap_remove(id)
   rest
 }
-
-// Canceling a telling uncovers just the people whom `relying_on` names, and never covers anyone.
-pub proof fn canceling_uncovers_exactly(
-  before: Tellings,
-  after: Tellings,
-  manager: Str,
-  id: Text,
-  person: Text,
-) {
-  require after.get(id) is some(telling) and telling.canceled is not none
-  require every other: Text { other == id or after.get(other) == before.get(other) }
-  claim steps_from(after, manager).has(person)
-    == (steps_from(before, manager).has(person) and not relying_on(before, manager, id).has(person))
-
-  more_tellings_keep_a_chain(after, before, manager, person, 3)
-
-  // The same tellings count afterward as would without this one, so the chains are the same.
-  more_tellings_keep_a_chain(after, without(before, id), manager, person, 3)
-  more_tellings_keep_a_chain(without(before, id), after, manager, person, 3)
-}
-
-proof fn more_tellings_keep_a_chain(
-  fewer: Tellings,
-  more: Tellings,
-  manager: Str,
-  person: Str,
-  length: Int,
-) {
-  require every id, telling in fewer {
-    if telling.counts() { more.get(id) == telling }
-  }
-
-  claim if has_chain(fewer, manager, person, length) { has_chain(more, manager, person, length) }
-  decreases max(length, 0)
-
-  if length > 0 {
-    prove every _, telling in fewer {
-      if has_chain(fewer, manager, telling.teller_id, length - 1) {
-        has_chain(more, manager, telling.teller_id, length - 1)
-      }
-    } by {
-      more_tellings_keep_a_chain(fewer, more, manager, telling.teller_id, length - 1)
-    }
-  }
-}

@@ -260,7 +260,8 @@ proof fn chains_agree(
 }
 
 // Canceling a telling leaves just the chains that didn't go through it. So it makes no new one, and
-// loses none if the telling didn't count.
+// loses none if the telling didn't count. With the claim on `State.relying_on`, that means it
+// uncovers exactly the people whom that names.
 pub proof fn canceling_drops_its_chains(
   before: State,
   after: State,
