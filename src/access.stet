@@ -88,11 +88,11 @@ type Part = listener | teller | bystander
 
 // The first row that matches wins.
 table telling_rules(action: TellingAction, part: Part, is_manager: Bool) -> Str? {
-  _       | :listener | _    => none
+  _                | :listener | _    => none
   :confirm_or_deny | _         | _    => "Only the listener can say whether they heard it."
-  :cancel | :teller   | _    => none
-  :cancel | _         | true => none
-  :cancel | _         | _    => "Only its teller, its listener or a safety manager can cancel it."
+  :cancel          | :teller   | _    => none
+  :cancel          | _         | true => none
+  :cancel          | _         | _    => "Only its teller, its listener or a safety manager can cancel it."
 }
 
 // Returns why the user may not do this, or none if they may. Screens ask this too, so that they

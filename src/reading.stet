@@ -67,6 +67,8 @@ export query talk(user: User, db: State, id: Text) -> Talk {
     groups: groups.sorted_by(group => {
       (not saved.scope.includes(group.crew_id), my_crew is none or group.crew_id != my_crew)
     }),
-    already_told: others.filter(person => db.has_telling_between(id, user.id, person.id)).map(it => it.id),
+    already_told: others
+      .filter(person => db.has_telling_between(id, user.id, person.id))
+      .map(it => it.id),
   }
 }
