@@ -87,14 +87,23 @@ export query show(user: User, db: State, crew_id: Text) -> CrewCover {
   }
 
   crew = access.crew(db, user, crew_id)
-  covers = coverage.of_open_briefings(db, user).filter(it => it.briefing.scope.includes(crew_id))
-  briefings = gaps_first(crew_briefings(db, user, crew_id, covers))
+  briefings = gaps_first(crew_briefings(db, user, crew_id, open_for(db, user, crew_id)))
   prove every id: Text {
     (db.is_open(id) and db.is_for(id, crew_id)) == any listed in briefings { listed.id == id }
   }
 
   proof misses_nobody(db, crew_id, briefings)
   CrewCover { name: crew.name, site: crew.site, foremen: foremen_of(db, crew_id), briefings }
+}
+
+// The open briefings that are for this crew or the whole firm.
+fn open_for(db: State, user: User, crew_id: Text) -> List<Coverage> {
+  claim succeeds and every cover in result { cover.is_of(db) and db.is_open(cover.briefing_id) }
+  claim succeeds and every id: Text {
+    (db.is_open(id) and db.is_for(id, crew_id)) == any cover in result { cover.briefing_id == id }
+  }
+
+  coverage.of_open_briefings(db, user).filter(it => it.briefing.scope.includes(crew_id))
 }
 
 // The briefings that someone still has to hear come first.
