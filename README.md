@@ -52,7 +52,7 @@ The app can't know that anything was really said aloud. It knows that two accoun
 ## What's proved
 `stet prove` checks these for every input. They're written against src/meaning.stet, which says what words such as "covered" mean in terms of the saved rows.
 
-**Who is covered.** The server gets each person's step and status right, and the numbers of covered and uncovered people on the board, a briefing's screen and a crew's page. The board misses no open briefing, and a manager's also lists each closed one that has an unanswered question.
+**Who is covered.** The step and status of the reader, and of each person in the drawing, are right. So is a briefing's total of covered and uncovered people, on the board, its own screen and a crew's page. The board misses no open briefing, and a manager's also lists each closed one that has an unanswered question.
 
 **Tellings.** Nobody confirms for someone else, or records a telling in another's name. A teller is at step 2 or nearer, and a telling is recorded just when it's valid and all the words that come with it are the saved ones. A valid confirmation, denial or question is accepted too. No telling is ever erased or rewritten, and nor is the name that it was confirmed under.
 
@@ -81,7 +81,7 @@ The rules for how saved data may change are in src/rules.stet, and are also chec
 ## What's only tested
 `stet test --scripts` runs the tests, which need Node 22.15 or later, Python 3.9 or later, and Chromium. Whatever isn't named above should be taken as only tested.
 
-Most of the tests run the real page against the real server, and read back what it shows. That covers the order of lists, who is drawn and how they're marked, whom a teller is offered, due dates, the record, and long names on a phone. They also try out-of-date screens, two managers at once, reloads during a talk, lost replies and crashes.
+Most of the tests run the real page against the real server, and read back what it shows. That covers the order of lists, the counts at each step and for each crew on a briefing's screen, who is drawn and how they're marked, whom a teller is offered, due dates, the record, and long names on a phone. They also try out-of-date screens, two managers at once, reloads during a talk, lost replies and crashes.
 
 src/coverage.tests compares the server with a plain model over random histories. src/access.tests checks that no reply gives away an email address, and that workers, visitors and leavers are refused the managers' routes. Other tests check that a manager's valid changes go through, that only a manager gives roles, and that a crew with people on it can't be removed. The scripts in test/ open data from both earlier releases, and run a firm of 300 with ten briefings and 2,000 questions.
 
